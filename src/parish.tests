@@ -1,0 +1,71 @@
+// The people that scenes are played by. "Ann Lee" signs in as ann@example.com.
+import test_tabs { BrowserTab }
+import server/scenarios {
+  Checkpoint, TestClient, anonymous, as_user, becomes_true, checkpoint, last_as_reply,
+}
+import ../share/names { Name }
+import ./account
+import ./accounts
+import ./invitations
+import ./reset
+import ./roles { Role }
+import ./roll { Person }
+
+pub data Parishioner { id: Text, client: TestClient }
+
+// The settings in `play` add this admin, who isn't on the roll.
+pub fn admin() -> TestClient { signed_in("admin") }
+
+pub fn signed_in(login: Str) -> TestClient {
+  signing_in = Server.account.sign_in("{login}@example.com", "a-password")
+  as_user(login).with_login(anonymous().post_call(signing_in))
+}
+
+pub fn sign_in_by_form(tab: BrowserTab, login: Str, password: Str) {
+  tab.type("Email", "{login}@example.com")
+  tab.type("Password", password)
+  tab.click("Sign in")
+}
+
+pub fn name_from(full_name: Str) -> Name {
+  (given, family) = full_name.cut(' ')
+  Name { given, family: family else "Doe" }
+}
+
+// Puts someone on the roll without inviting them, and returns their id.
+pub fn enrolled(full_name: Str, beside: Str? = none) -> Text {
+  admin().send(Server.roll.add(name_from(full_name), beside.map(id => person(id).household)))
+}
+
+// Puts someone on the roll, in the household of the adult whose id is `beside`, and has them accept
+// an invitation.
+pub fn joined(full_name: Str, beside: Str? = none, role: Role = :member) -> Parishioner {
+  (id, since) = (enrolled(full_name, beside: beside), checkpoint())
+  login = name_from(full_name).given.lower_ascii()
+  admin().send(Server.invitations.send(id, "{login}@example.com"))
+  anonymous().send(Server.reset.set_password(mailed_code(login, since), "a-password"))
+  if role is not :member {
+    admin().send(Server.accounts.set_role(account_id(login), role))
+  }
+
+  Parishioner { id, client: signed_in(login) }
+}
+
+// Returns an adult as the roll shows them now.
+pub fn person(id: Str) -> Person {
+  everyone = admin().send(Server.roll.households()).flat_map(it => it.residents)
+  copy (everyone.first_where(it => it.person.id == id) else panic("not on the roll")).person
+}
+
+pub fn account_id(login: Str) -> Text {
+  everyone = admin().send(Server.accounts.list())
+  copy (everyone.first_where(it => it.email == "{login}@example.com") else panic("no account")).id
+}
+
+// Returns the code at the end of the link in the newest mail to them.
+pub fn mailed_code(login: Str, since: Checkpoint) -> Text {
+  to_them: Text = "MAIL {login}@example.com"
+  expect becomes_true(20s, () => not since.outgoing_calls(to_them).is_empty())
+  body = copy last_as_reply(since.outgoing_calls(to_them)).body
+  Text((body.cut('#').1 else panic("no link")).lines()[0])
+}
