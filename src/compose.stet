@@ -1,0 +1,120 @@
+// Composes a household's entry from what everyone in it allows. Every entry that anyone is shown,
+// on a screen or in the booklet, comes from `entry`.
+import ../share/choices { Audience, Choices }
+import ../share/entry { Detail, Entry, Listed }
+import ../share/home { Home }
+import ../share/names { Name }
+
+// `phone` is their own number. If it turns out to be shared, `phone_sharers` has the choices of
+// those who share it.
+pub data Resident {
+  name: Name,
+  is_clergy: Bool = false,
+  choices: Choices,
+  phone: Text = "",
+  phone_sharers: List<Choices> = [],
+}
+
+// `absent` has the choices of those who have moved out, and still have a say over the home.
+pub data Household { residents: List<Resident>, absent: List<Choices> = [], home: Home = Home {} }
+
+// The claims use this in place of `Audience.allows`, so that a slip in that can't hide from them.
+spec fn permits(choice: Audience, reader: Audience) -> Bool {
+  reader is :clergy or choice is :booklet or (reader is :members and choice is :members)
+}
+
+spec fn shows(shown: Detail?, text: Str, is_allowed: Bool) -> Bool {
+  if is_allowed and not text.is_blank() { shown?.text == text } else { shown is none }
+}
+
+// Returns none if the reader may see nobody's name, since even a bare address would show that
+// somebody there belongs to the parish.
+pub fn entry(household: Household, reader: Audience) -> Entry? {
+  claim (result is none) == every it in household.residents { not permits(it.choices.name, reader) }
+
+  // The adults are exactly those who allow their names to be shown.
+  claim if result is some(shown) {
+    is_permutation(
+      shown.adults,
+      household.residents
+        .filter(it => permits(it.choices.name, reader))
+        .map(it => listed(it, reader)),
+    )
+  }
+
+  // Each shared detail is shown exactly when everyone who shares it allows that.
+  spec everyone = household.residents.map(it => it.choices) + household.absent
+  claim if result is some(shown) {
+    shows(shown.address, household.home.address, everyone.all(it => permits(it.address, reader)))
+      and shows(shown.phone, household.home.phone, everyone.all(it => permits(it.phone, reader)))
+      and shows(
+        shown.children,
+        household.home.children,
+        everyone.all(it => permits(it.children, reader)),
+      )
+  }
+
+  var adults =
+    household.residents.filter(it => it.choices.name.allows(reader)).map(it => listed(it, reader))
+  if adults.is_empty() { return none }
+  adults.sort_by(it => it.name.sort_key())
+
+  // The details reach members only if somebody's name does.
+  is_unlisted = adults.all(it => it.is_confidential)
+  (home, sharers) = (household.home, household.sharers())
+  Entry {
+    adults,
+    address: detail(home.address, sharers.map(it => it.address), reader, is_unlisted),
+    phone: detail(home.phone, sharers.map(it => it.phone), reader, is_unlisted),
+    children: detail(home.children, sharers.map(it => it.children), reader, is_unlisted),
+  }
+}
+
+pub fn Household.sharers(self) -> List<Choices> { @residents.map(it => it.choices) + @absent }
+
+fn listed(resident: Resident, reader: Audience) -> Listed {
+  claim result.name == resident.name and result.is_clergy == resident.is_clergy
+  claim shows(
+    result.phone,
+    resident.phone,
+    permits(resident.choices.phone, reader)
+      and resident.phone_sharers.all(it => permits(it.phone, reader)),
+  )
+
+  own = resident.choices
+  limits = [own.phone] + resident.phone_sharers.map(it => it.phone)
+  Listed {
+    name: resident.name,
+    is_clergy: resident.is_clergy,
+    is_confidential: own.name is :clergy,
+    phone: detail(resident.phone, limits, reader, is_unlisted: own.name is :clergy),
+  }
+}
+
+fn detail(text: Str, limits: [Audience], reader: Audience, is_unlisted: Bool) -> Detail? {
+  if text.is_blank() or not limits.all(it => it.allows(reader)) { return none }
+  Detail { text, is_confidential: is_unlisted or limits.has(:clergy) }
+}
+
+// The harm to rule out is that a reader learns something from a housemate's entry. So two
+// households that differ only in the hidden adults' names and numbers get the same entry.
+pub proof fn hidden_adults_leave_no_trace(one: Household, other: Household, reader: Audience) {
+  require one.home == other.home and one.sharers() == other.sharers()
+  require identical(
+    one.residents.filter(it => permits(it.choices.name, reader)),
+    other.residents.filter(it => permits(it.choices.name, reader)),
+  )
+
+  claim entry(one, reader) == entry(other, reader)
+}
+
+// And nothing that the others choose can outvote one person who shares a detail.
+pub proof fn one_refusal_is_enough(household: Household, cautious: Resident, reader: Audience) {
+  require household.residents.has(cautious) or household.absent.has(cautious.choices)
+
+  claim if not permits(cautious.choices.address, reader) {
+    entry(household, reader)?.address is none
+  }
+
+  claim if not permits(cautious.choices.phone, reader) { entry(household, reader)?.phone is none }
+}
