@@ -1,5 +1,6 @@
 // A household's entry, as one audience sees it. It has no ids, counts or gaps, so whatever is
 // worked out from it, such as a heading, an order or a search, can't depend on anything hidden.
+import text_search
 import ./names { Name }
 
 // `is_confidential` tells clergy that other members can't see this.
@@ -9,3 +10,11 @@ pub data Listed { name: Name, is_clergy: Bool, is_confidential: Bool, phone: Det
 pub data Entry { adults: List<Listed>, address: Detail?, phone: Detail?, children: Detail? }
 
 pub fn Entry.heading(self) -> Text { names.heading(@adults.map(it => it.name)) }
+
+// Entries are ordered by all that they show, so that nothing hidden is left to break a tie.
+pub fn Entry.sort_key(self) -> List<Text> {
+  details = [@address, @phone, @children] + @adults.map(it => it.phone)
+  [text_search.fold(@heading())]
+    + @adults.flat_map(it => it.name.sort_key() + ["{it.is_clergy}"])
+    + details.map(it => it?.text else "")
+}

@@ -2,16 +2,49 @@
 // test the user themselves.
 import calls
 import server/backend { Staff, User }
+import ../share/choices { Audience }
 import ./roles { Role }
 import ./state { Adult, State }
 
 // An adult on the roll, with their id.
 pub data Enrolled { id: Text, adult: Adult }
 
-// Returns the user's own place on the roll. An admin needn't have one.
-pub fn find_self(db: State, user: User) -> Enrolled? {
-  (id, adult) = try db.adults.find(it => it.account, user.id)
+// ## An adult's own listing
+
+// Returns the place on the roll of whoever has this account. An admin needn't have one.
+pub fn find_self(db: State, account: Str) -> Enrolled? {
+  claim if result is some(own) {
+    db.adults.row(own.id) == own.adult and own.adult.account == account
+  }
+
+  (id, adult) = try db.adults.find(it => it.account, account)
   Enrolled { id, adult }
+}
+
+pub fn own_place(db: State, account: Str) -> Enrolled {
+  find_self(db, account)
+    else fail calls.forbidden("You aren't on the roll, so you have no listing.")
+}
+
+// ## Reading the directory
+
+// The right to read entries as one audience. Only this module can make one.
+pub check Viewer { pub readonly audience: Audience }
+
+pub fn viewer(db: State, user: User) -> Viewer {
+  // No role, however high, reads as clergy.
+  claim if succeeds and result.audience is :clergy {
+    any id: Text {
+      db.adults.row(id) is some(adult) and adult.account == user.id and adult.is_clergy
+    }
+  }
+
+  own = find_self(db, user.id)
+  if own is none and user.role < Role.volunteer.rank() {
+    fail calls.forbidden("You aren't on the parish roll. Ask the volunteer to add you.")
+  }
+
+  Viewer { audience: if own?.adult.is_clergy == true { :clergy } else { :members } }
 }
 
 // ## Volunteers and admins

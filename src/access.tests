@@ -1,10 +1,12 @@
+import calls { Edit }
 import server/access_test { Customer }
 import server/scenarios { anonymous }
 import server/two_worlds
 import ./accounts
 import ./invitations
+import ./listing
 import ./main { play }
-import ./parish { account_id, admin, enrolled, joined, signed_in }
+import ./parish { account_id, admin, all_to, enrolled, joined, name_from, signed_in }
 
 with scenarios
 
@@ -12,7 +14,9 @@ with scenarios
 // finds each export by itself.
 test "each route keeps households apart" {
   set_time_limit(5m)
-  access_test.run(play, set_up_household, [:shared("/_calls/reset/*")])
+  access_test.run(play, set_up_household, [
+    :shared("/_calls/reset/*"), :shared("/_calls/directory/list"),
+  ])
 }
 
 // This is called for each of two households, on one server.
@@ -46,6 +50,26 @@ test "only volunteers can tell what someone's email address is" {
       outsiders: [bo, anonymous()],
       () => office.post_call(Server.invitations.send(ann, "ann@example.com")),
       () => office.post_call(Server.invitations.send(ann, "amy@example.com")),
+    )
+  })
+}
+
+// One surname would sort before her husband's and the other after, and a neighbor lies between.
+test "no member, even her husband, can tell a hidden adult's name" {
+  set_time_limit(5m)
+  two_worlds.run(play, worlds => {
+    (ann, cy) = (joined("Ann Doe"), joined("Cy Fox"))
+    bo = joined("Bo Lee", beside: ann.id)
+    for neighbor in [bo, cy] { neighbor.choose(all_to(:booklet)) }
+    _ = worlds.secretly_either(
+      owner: ann.client,
+      outsiders: [bo.client, cy.client, anonymous()],
+      () => ann.client.post_call(
+        Server.listing.rename(Edit.of(name_from("Ann Doe"), name_from("Ann Abbot")))
+      ),
+      () => ann.client.post_call(
+        Server.listing.rename(Edit.of(name_from("Ann Doe"), name_from("Ann Zane")))
+      ),
     )
   })
 }

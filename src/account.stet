@@ -10,7 +10,7 @@ pub data Me { name: Text?, role: Role }
 
 export query me(user: User, db: State) -> Me {
   Me {
-    name: access.find_self(db, user).map(own => own.adult.name.full()),
+    name: access.find_self(db, user.id).map(own => own.adult.name.full()),
     role: roles.with_rank(user.role),
   }
 }

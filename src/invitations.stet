@@ -20,6 +20,7 @@ data Invitation { id: Text, email: Text }
 Invitation is backend.Change {
   fn save(self, volunteer: Staff, edit db: State, edit tx: Tx) {
     adult = access.on_roll(db, volunteer, @id)
+    if db.consents.has(@id) { fail already_joined() }
     if adult.account is some(earlier) { withdraw(volunteer, edit tx, earlier) }
     if tx.members.by_name(@email) is not none {
       fail calls.invalid(
@@ -34,9 +35,10 @@ Invitation is backend.Change {
 }
 
 fn withdraw(volunteer: Staff, edit tx: Tx, account: Str) {
-  if tx.members.get(account)?.invited != true {
-    fail calls.forbidden("They have already joined, so their address can't be changed.")
-  }
-
+  if tx.members.get(account)?.invited != true { fail already_joined() }
   members.withdraw_invitation(edit tx, account, members.as_staff(volunteer), database)
+}
+
+fn already_joined() -> calls.CallError {
+  calls.forbidden("They have already joined, so their address can't be changed.")
 }

@@ -1,12 +1,16 @@
 // The people that scenes are played by. "Ann Lee" signs in as ann@example.com.
+import calls { Edit }
 import test_tabs { BrowserTab }
 import server/scenarios {
   Checkpoint, TestClient, anonymous, as_user, becomes_true, checkpoint, last_as_reply,
 }
+import ../share/choices { Audience, Choices }
 import ../share/names { Name }
 import ./account
 import ./accounts
+import ./directory
 import ./invitations
+import ./listing
 import ./reset
 import ./roles { Role }
 import ./roll { Person }
@@ -68,4 +72,24 @@ pub fn mailed_code(login: Str, since: Checkpoint) -> Text {
   expect becomes_true(20s, () => not since.outgoing_calls(to_them).is_empty())
   body = copy last_as_reply(since.outgoing_calls(to_them)).body
   Text((body.cut('#').1 else panic("no link")).lines()[0])
+}
+
+pub fn all_to(audience: Audience) -> Choices {
+  Choices { name: audience, address: audience, phone: audience, children: audience }
+}
+
+pub fn Parishioner.choose(self, chosen: Choices) {
+  before = @client.send(Server.listing.mine()).choices
+  _ = @client.send(Server.listing.choose(Edit.of(before, chosen)))
+}
+
+// Returns a line for each entry in their directory, with all that it shows.
+pub fn Parishioner.reads(self) -> List<Text> {
+  @client.send(Server.directory.list()).map(entry => {
+    adults = entry.adults.map(it => {
+      if it.phone is some(own) { "{it.name.full()} {own.text}" } else { it.name.full() }
+    })
+
+    (adults + [entry.address, entry.phone, entry.children].filter_map(it => it?.text)).join(", ")
+  })
 }

@@ -4,7 +4,9 @@ import server/http
 import ./account
 import ./account_mail
 import ./accounts
+import ./directory
 import ./invitations
+import ./listing
 import ./reset
 import ./roll
 import ./state { database }
@@ -19,7 +21,9 @@ pub fn config() -> http.Config {
 pub fn add(edit router: backend.Router) {
   account.add_routes(edit router)
   accounts.add_routes(edit router)
+  directory.add_routes(edit router)
   invitations.add_routes(edit router)
+  listing.add_routes(edit router)
   reset.add_routes(edit router)
   roll.add_routes(edit router)
   backend.add_sign_out(edit router, database)

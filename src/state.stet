@@ -2,6 +2,7 @@
 import server/members
 import server/saved_state
 import server/store
+import ../share/choices { Choices }
 import ../share/names { Name }
 import ./roles { Role }
 
@@ -22,8 +23,13 @@ pub AdultIndexes is store.Indexes<Text, Adult> {
   }
 }
 
+pub data Consent { choices: Choices, given_at: Moment }
+
 pub type State {
   pub adults: store.Table<Text, Adult, store.InMemory, AdultIndexes> = store.Table(),  // by id
+
+  // By adult. There's no row until they've chosen.
+  pub consents: store.Table<Text, Consent> = store.Table(),
 }
 
 pub State is store.Tables
@@ -46,7 +52,7 @@ pub State is saved_state.Stored {
 
   // This runs after every change. If a rule is broken, nothing is saved.
   fn rules(before: State, after: State, edit tx: saved_state.Tx) {
-    State { adults } = after
+    State { adults, consents } = after
 
     roll_is_unchanged = adults.all_changes(before.adults, (_, was, now) => {
       (was?.household, was?.account, was?.is_clergy)
@@ -58,9 +64,49 @@ pub State is saved_state.Stored {
       roll_is_unchanged or tx.role >= Role.volunteer.rank(),
     )
     proved require kept_roll
+
+    only_own_choices =
+      consents.all_changes(before.consents, (id, _, _) => before.is_user(id, tx.user_id))
+    kept_choices = tx.keeps_rule("only an adult can change their choices", only_own_choices)
+    proved require kept_choices
+
+    // Otherwise a volunteer could answer for someone, or put a hidden name on a public listing.
+    listings_stay_own = adults.all_changes(before.adults, (id, was, now) => {
+      was is none
+        or now is none
+        or not before.consents.has(id)
+        or (was?.account == now?.account
+          and (was?.name == now?.name or before.is_user(id, tx.user_id)))
+    })
+
+    kept_listings =
+      tx.keeps_rule("an adult who has chosen keeps their account and their name", listings_stay_own)
+    proved require kept_listings
   }
 }
 
 pub fn State.is_lived_in(self, household: Str) -> Bool {
   @adults.count_by(it => it.household, household) > 0
+}
+
+// Returns whether this adult signs in with that account.
+pub fn State.is_user(self, id: Str, account: Str) -> Bool {
+  // The rules and the code both call this, so only this claim would notice a mistake in it.
+  claim result == (@adults.row(id) is some(adult) and adult.account == account)
+
+  @adults.get(id)?.account == account
+}
+
+pub fn State.choices_of(self, id: Str) -> Choices {
+  claim if @consents.row(id) is some(consent) {
+    result == consent.choices
+  } else {
+    result == Choices { name: :clergy, address: :clergy, phone: :clergy, children: :clergy }
+  }
+
+  @consents.get(id)?.choices else Choices {}
+}
+
+pub fn State.residents(self, household: Str) -> List<Text> {
+  @adults.all_with_key(it => it.household, household).keys()
 }

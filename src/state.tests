@@ -1,7 +1,8 @@
 // These tests break each rule in `State.rules` on purpose. The mutations never do, so nothing else
 // would notice if a rule were weakened or removed.
 
-// Ann and Bo live together. Vi is a volunteer who lives alone. Each one's account has their id.
+// Ann and Bo live together. Vi is a volunteer who lives alone. Each one's account has their id,
+// and only Ann has chosen.
 fn sample_state() -> State {
   var sample = State {}
   for (id, household) in [("ann", "lees"), ("bo", "lees"), ("vi", "vis")] {
@@ -9,6 +10,7 @@ fn sample_state() -> State {
     sample.adults.insert(id, Adult { name, household, account: id })
   }
 
+  sample.consents.insert("ann", Consent { choices: Choices {}, given_at: Moment.epoch() })
   sample
 }
 
@@ -32,4 +34,20 @@ test "only a volunteer adds, moves or removes people, or marks clergy" {
   expect broken_by("ann", db => change(edit db, "bo", it => it.is_clergy = true)) == rule
   expect broken_by("ann", db => change(edit db, "bo", it => it.household = "vis")) == rule
   expect broken_by("ann", db => db.adults.remove("bo")) == rule
+}
+
+test "only an adult can change their choices" {
+  rule = "only an adult can change their choices"
+  wider = Consent { choices: Choices { name: :booklet }, given_at: Moment.epoch() }
+  expect broken_by("ann", db => db.consents.put("ann", wider)) is none
+  expect broken_by(each("bo", "vi", ""), db => db.consents.put("ann", wider)) == rule
+  expect broken_by("vi", db => db.consents.put("bo", wider)) == rule
+}
+
+test "an adult who has chosen keeps their account and their name" {
+  rule = "an adult who has chosen keeps their account and their name"
+  expect broken_by("ann", db => change(edit db, "ann", it => it.name.family = "Kim")) is none
+  expect broken_by("vi", db => change(edit db, "bo", it => it.name.family = "Kim")) is none
+  expect broken_by("vi", db => change(edit db, "ann", it => it.name.family = "Kim")) == rule
+  expect broken_by("vi", db => change(edit db, "ann", it => it.account = "mal")) == rule
 }

@@ -1,0 +1,25 @@
+// Gathers a household's saved rows, and has compose.stet make its entry from them.
+import ../share/entry { Entry }
+import ./access { Viewer }
+import ./compose
+import ./compose { Household, Resident }
+import ./state { State }
+
+pub fn all(db: State, viewer: Viewer) -> List<Entry> {
+  var entries = List<Entry>()
+  for household in Set.of(db.adults.all().map(row => row.value().household)) {
+    if of_household(db, viewer, household) is some(entry) { entries.push(entry) }
+  }
+
+  entries.sort_by(it => it.sort_key())
+  entries
+}
+
+pub fn of_household(db: State, viewer: Viewer, id: Str) -> Entry? {
+  residents = db.adults.all_with_key(it => it.household, id).map(row => {
+    adult = row.value()
+    Resident { name: adult.name, is_clergy: adult.is_clergy, choices: db.choices_of(row.key()) }
+  })
+
+  compose.entry(Household { residents }, viewer.audience)
+}
