@@ -10,9 +10,9 @@ pub type Phone = Text
 pub data Home { address: Address = "", phone: Phone = "", children: Children = "" }
 
 pub fn is_phone_number(text: Str) -> Bool {
-  text.size <= 30
-    and 7 <= digits(text).size <= 15
-    and text.bytes.all(c => c is '0'..='9' | ' ' | '+' | '-' | '.' | '(' | ')')
+  text.size <= 30 and 7 <= digits(text).size <= 15 and text.bytes.all(is_phone_character)
 }
+
+pub fn is_phone_character(c: u8) -> Bool { c is '0'..='9' | ' ' | '+' | '-' | '.' | '(' | ')' }
 
 pub fn digits(text: Str) -> Text { text.bytes.filter(c => c.is_digit()).utf8_lossy() }

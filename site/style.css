@@ -20,3 +20,7 @@
 .sign-in-again[open] { display: grid; gap: 1rem }
 .sign-in-again > .row { order: -1 }
 .sign-in-again::backdrop { background: var(--background) }
+
+.toolbar { display: flex; flex-wrap: wrap; align-items: center; gap: .75rem }
+.toolbar .search { flex: 1 1 16rem; max-width: none }
+.cards { display: grid; grid-template-columns: repeat(auto-fill, minmax(min(20rem, 100%), 1fr)); gap: 1rem }

@@ -6,11 +6,14 @@ import ./roles { Role }
 import ./state { database, State }
 
 // `name` is none for an admin who isn't on the roll.
-pub data Me { name: Text?, role: Role }
+pub data Me { name: Text?, role: Role, is_clergy: Bool, has_chosen: Bool }
 
 export query me(user: User, db: State) -> Me {
+  own = access.find_self(db, user.id)
   Me {
-    name: access.find_self(db, user.id).map(own => own.adult.name.full()),
+    name: own?.adult.name.full(),
+    is_clergy: own?.adult.is_clergy == true,
+    has_chosen: own is some(enrolled) and db.consents.has(enrolled.id),
     role: roles.with_rank(user.role),
   }
 }

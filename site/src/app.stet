@@ -4,6 +4,7 @@ import site
 import ./layout { Doorway }
 import ./account_screen
 import ./accounts_screen
+import ./directory_screen
 import ./reset_screens
 import ./roll_screen
 import ./sign_in { SignInForm }

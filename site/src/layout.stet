@@ -38,6 +38,7 @@ pub view Shell(children: view()) in Layout {
     <header>
       <a class="brand" href="/"><Icon name={icons.church}/>"Parish directory"</a>
       <nav>
+        <a href="/" aria-current={current("")}><Icon name={icons.contact}/>"Directory"</a>
         if @me.role is not :member {
           <a href="/roll" aria-current={current("roll")}><Icon name={icons.users}/>"Roll"</a>
         }
@@ -64,3 +65,10 @@ fn current(segment: Str) -> Text? {
 // An input and its label. If what's typed is refused, Stet puts the reason after the label, inside
 // the div.
 pub view Field(label: Str, ...input) {<div><label>{label} <input .../></label></div>}
+
+pub view SearchField(label: Str, placeholder: Str, edit text: Text) {
+  <div class="input search">
+    <Icon name={icons.search}/>
+    <input type="search" aria-label={label} placeholder={placeholder} value={edit @text}/>
+  </div>
+}

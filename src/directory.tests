@@ -1,0 +1,52 @@
+import test_tabs { css }
+import server/scenarios { becomes_true }
+import ../share/choices { Choices }
+import ./main { play }
+import ./parish { Parishioner, all_to, joined }
+
+with scenarios, test_tabs
+
+// Ann Abbot is hidden, and lives with Bo Zane. Returns Bo, and Cy, who reads the directory.
+fn two_households() -> (Parishioner, Parishioner) {
+  bo = joined("Bo Zane")
+  _ = joined("Ann Abbot", beside: bo.id)
+  cy = joined("Cy Moss")
+  for listed in [bo, cy] { listed.choose(all_to(:members)) }
+  (bo, cy)
+}
+
+test "a hidden surname is in no heading, and doesn't decide the order" {
+  play(() => {
+    tab = two_households().1.client.open_tab("/")
+    expect tab.texts(css("h3")) == ["Moss", "Zane"]
+    expect tab.texts(css(".name")) == ["Cy Moss", "Bo Zane"]
+    expect tab.is_visible("2 households")
+  })
+}
+
+test "a search finds who is listed, and not who is hidden" {
+  play(() => {
+    tab = two_households().1.client.open_tab("/")
+    tab.type("Search the directory", "zan")
+    expect tab.texts(css("h3")) == ["Zane"] and tab.is_visible("1 of 2 households")
+    tab.type("Search the directory", each("abbot", "ann"))
+    expect tab.count(css("h3")) == 0
+    expect tab.is_visible("No listing matches. Some people choose not to be listed.")
+  })
+}
+
+test "a name that's withdrawn leaves a screen that's already open" {
+  play(() => {
+    (bo, cy) = two_households()
+    tab = cy.client.open_tab("/")
+    bo.choose(Choices {})
+    expect becomes_true(15s, () => tab.texts(css("h3")) == ["Moss"])
+  })
+}
+
+test "an empty directory says why" {
+  play(() => {
+    tab = joined("Ann Lee").client.open_tab("/")
+    expect tab.is_visible("Nobody is listed yet. People appear here once they choose to.")
+  })
+}
