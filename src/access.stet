@@ -58,10 +58,9 @@ pub fn roll(db: State, _volunteer: Staff) -> List<Enrolled> {
   db.adults.all().map(row => Enrolled { id: row.key(), adult: row.value() })
 }
 
-pub fn check_may_place(db: State, _volunteer: Staff, household: Str) {
-  if not db.is_lived_in(household) {
-    fail calls.invalid("Nobody lives in that household any more. Choose another.")
-  }
+// A volunteer can't use the roll to show themself more.
+pub fn check_not_self(adult: Adult, account: Str, deed: Str) {
+  if adult.account == account { fail calls.forbidden("Another volunteer has to {deed}.") }
 }
 
 pub fn on_roll(db: State, _volunteer: Staff, id: Str) -> Adult {

@@ -12,15 +12,15 @@ test "an admin makes someone a volunteer, demotes them, and disables them" with 
     office = admin().open_tab("/accounts")
     office.click("Change ann@example.com")
     office.click("Make volunteer")
-    expect ann.send(Server.roll.households()).size == 1
+    expect ann.send(Server.roll.list()).size == 1
 
     office.click("Change ann@example.com")
     office.click("Make member")
-    expect ann.send(Server.roll.households()) fails e and e.kind is :forbidden
+    expect ann.send(Server.roll.list()) fails e and e.kind is :forbidden
 
     office.click("Change ann@example.com")
     office.click("Disable")
-    expect ann.send(Server.roll.households()) fails e and e.kind is :signed_out
+    expect ann.send(Server.roll.list()) fails e and e.kind is :signed_out
     expect office.is_visible("Disabled")
   })
 }

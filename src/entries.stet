@@ -21,5 +21,6 @@ pub fn of_household(db: State, viewer: Viewer, id: Str) -> Entry? {
     Resident { name: adult.name, is_clergy: adult.is_clergy, choices: db.choices_of(row.key()) }
   })
 
-  compose.entry(Household { residents }, viewer.audience)
+  absent = db.absent(id).map(adult => db.choices_of(adult))
+  compose.entry(Household { residents, absent }, viewer.audience)
 }

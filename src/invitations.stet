@@ -12,7 +12,7 @@ import ./state { Adult, database, State }
 // Checking the mail settings needs a port, so the transaction is Invitation's `save`.
 export mutation send(_: Staff, id: Text, email: Text) -> After<Invitation, ()> {
   account_mail.check_can_send()
-  After(Invitation { id, email: email.trim() })
+  After(Invitation { id, email })
 }
 
 data Invitation { id: Text, email: Text }
@@ -22,16 +22,17 @@ Invitation is backend.Change {
     adult = access.on_roll(db, volunteer, @id)
     if db.consents.has(@id) { fail already_joined() }
     if adult.account is some(earlier) { withdraw(volunteer, edit tx, earlier) }
-    if tx.members.by_name(@email) is not none {
-      fail calls.invalid(
-        "Someone else has that address. Each adult needs their own.",
-        field: "email",
-      )
-    }
-
-    account = password_reset.invite(edit tx, @email, members.as_staff(volunteer), database)
-    db.adults.put(@id, Adult { ..adult, account: account.id })
+    db.adults.put(@id, Adult { ..adult, account: new_account(volunteer, edit tx, @email) })
   }
+}
+
+// Makes an account that has no password yet, queues its mail, and returns its id.
+pub fn new_account(volunteer: Staff, edit tx: Tx, email: Str) -> Text {
+  if tx.members.by_name(email.trim()) is not none {
+    fail calls.invalid("Someone else has that address. Each adult needs their own.", field: "email")
+  }
+
+  password_reset.invite(edit tx, email.trim(), members.as_staff(volunteer), database).id
 }
 
 fn withdraw(volunteer: Staff, edit tx: Tx, account: Str) {

@@ -1,5 +1,5 @@
 // The people that scenes are played by. "Ann Lee" signs in as ann@example.com.
-import calls { Edit }
+import calls { Edit, Seen }
 import test_tabs { BrowserTab }
 import server/scenarios {
   Checkpoint, TestClient, anonymous, as_user, becomes_true, checkpoint, last_as_reply,
@@ -38,7 +38,7 @@ pub fn name_from(full_name: Str) -> Name {
 
 // Puts someone on the roll without inviting them, and returns their id.
 pub fn enrolled(full_name: Str, beside: Str? = none) -> Text {
-  admin().send(Server.roll.add(name_from(full_name), beside.map(id => person(id).household)))
+  admin().send(Server.roll.add(name_from(full_name), none, beside.map(id => person(id).household)))
 }
 
 // Puts someone on the roll, in the household of the adult whose id is `beside`, and has them accept
@@ -57,8 +57,17 @@ pub fn joined(full_name: Str, beside: Str? = none, role: Role = :member) -> Pari
 
 // Returns an adult as the roll shows them now.
 pub fn person(id: Str) -> Person {
-  everyone = admin().send(Server.roll.households()).flat_map(it => it.residents)
+  everyone = admin().send(Server.roll.list()).flat_map(it => it.residents)
   copy (everyone.first_where(it => it.person.id == id) else panic("not on the roll")).person
+}
+
+// Has the admin move an adult in with another, or into a household of their own.
+pub fn move(id: Str, beside: Str? = none) {
+  admin().send(Server.roll.move(Seen.of(person(id)), beside.map(other => person(other).household)))
+}
+
+pub fn ordain(id: Str) {
+  admin().send(Server.roll.set_clergy(Seen.of(person(id)), true))
 }
 
 pub fn account_id(login: Str) -> Text {

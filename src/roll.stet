@@ -1,51 +1,177 @@
 // The roll that volunteers keep: who is in the parish, and who lives with whom.
-import server/backend { Staff, Tx }
+import calls { Edit, Seen }
+import server/backend { After, Staff, Tx }
+import server/members
 import ../share/names { Name }
 import ./access
-import ./access { Enrolled }
+import ./account_mail
+import ./households
+import ./invitations
+import ./roles { Role }
 import ./state { Adult, database, State }
 
 // A person as the volunteer saw them. The page passes this back with a decision, which is refused
 // if any of it has changed since.
 pub data Person { key id: Text, name: Name, household: Text, is_clergy: Bool }
 
-pub type Stage = not_invited | invited | joined
-pub data Resident { person: Person, email: Text?, stage: Stage }
-pub data Household { key id: Text, heading: Text, residents: List<Resident> }
+// The same for who is in a household.
+pub data Members { household: Text, ids: List<Text> }
+
+// A volunteer is told whether someone has chosen, but not what.
+pub type Stage = not_invited | invited | joined | chosen
+pub data Resident { person: Person, email: Text?, stage: Stage, is_self: Bool }
+
+// `absent_count` is how many have moved out and still have a say.
+pub data Household {
+  key id: Text,
+  heading: Text,
+  residents: List<Resident>,
+  members: Members,
+  absent_count: Int,
+}
 
 fn Person.new(id: Str, adult: Adult) -> Person {
   Person { id, name: adult.name, household: adult.household, is_clergy: adult.is_clergy }
 }
 
-fn describe(enrolled: Enrolled) -> Resident {
-  person = Person(enrolled.id, enrolled.adult)
-  account = database.members().get(enrolled.adult.account else "")
-    else return Resident { person, email: none, stage: :not_invited }
-  Resident { person, email: account.name, stage: if account.invited { :invited } else { :joined } }
-}
-
-export query households(volunteer: Staff) -> List<Household> {
-  roll = access.roll(database.state(), volunteer)
+export query list(volunteer: Staff) -> List<Household> {
+  db = database.state()
   var by_household = Map<Text, List<Resident>>()
-  for enrolled in roll.sorted_by(it => it.adult.name.sort_key()) {
-    by_household.get_or_insert(enrolled.adult.household, []).push(describe(enrolled))
+  for enrolled in access.roll(db, volunteer).sorted_by(it => it.adult.name.sort_key()) {
+    account = database.members().get(enrolled.adult.account else "")
+    by_household.get_or_insert(enrolled.adult.household, []).push(Resident {
+      person: Person(enrolled.id, enrolled.adult),
+      email: account?.name,
+      stage: stage(account?.invited, has_chosen: db.consents.has(enrolled.id)),
+      is_self: enrolled.adult.account == volunteer.id,
+    })
   }
 
-  by_household.map((id, residents) => {
-    Household { id, heading: names.heading(residents.map(it => it.person.name)), residents }
+  by_household.map((id, residents) => Household {
+    id,
+    heading: names.heading(residents.map(it => it.person.name)),
+    residents,
+    members: Members { household: id, ids: db.residents(id) },
+    absent_count: db.absent(id).size,
   })
 }
 
-// Adds an adult to a household, or to a new one of their own, and returns their id.
-export mutation add(
+table stage(is_invitation_open: Bool?, has_chosen: Bool) -> Stage {
+  _           | true  => :chosen
+  some(false) | false => :joined
+  some(true)  | false => :invited
+  none        | false => :not_invited
+}
+
+// Adds an adult to a household, or to a new one of their own, and returns their id. If there's an
+// email address, they're invited too.
+export mutation add(_: Staff, name: Name, email: Text?, household: Text?) -> After<Newcomer, Text> {
+  if email is not none { account_mail.check_can_send() }
+  After(Newcomer { name, email, household })
+}
+
+data Newcomer { name: Name, email: Text?, household: Text? }
+
+Newcomer is backend.Change {
+  fn save(self, volunteer: Staff, edit db: State, edit tx: Tx) -> Text {
+    household = households.existing_or_new(db, edit tx, @household)
+    var adult = Adult { name: @name, household }
+    if @email is some(email) {
+      adult.account = invitations.new_account(volunteer, edit tx, email)
+    }
+
+    id = tx.new_id()
+    db.adults.insert(id, adult)
+    id
+  }
+}
+
+// This is for an admin, whose account comes from the server's settings.
+export mutation add_self(_: Staff, edit db: State, edit tx: Tx, name: Name) {
+  if access.find_self(db, tx.user_id) is not none {
+    fail calls.invalid("You're already on the roll.")
+  }
+
+  db.adults.insert(tx.new_id(), Adult { name, household: tx.new_id(), account: tx.user_id })
+}
+
+export mutation correct_name(
+  volunteer: Staff,
+  edit db: State,
+  id: Text,
+  change: Edit<Name>,
+) -> Name {
+  adult = access.on_roll(db, volunteer, id)
+  if db.consents.has(id) {
+    fail calls.forbidden("They have made their choices, so only they can change their name.")
+  }
+
+  name = change.over(adult.name)
+  db.adults.put(id, Adult { ..adult, name })
+  name
+}
+
+export mutation set_clergy(
   volunteer: Staff,
   edit db: State,
   edit tx: Tx,
-  name: Name,
+  seen: Seen<Person>,
+  is_clergy: Bool,
+) {
+  adult = unchanged(db, volunteer, seen)
+  if is_clergy {
+    access.check_not_self(adult, tx.user_id, "mark you as clergy")
+  }
+
+  db.adults.put(seen.value.id, Adult { ..adult, is_clergy })
+}
+
+// Moves an adult to another household, or to a new one of their own.
+export mutation move(
+  volunteer: Staff,
+  edit db: State,
+  edit tx: Tx,
+  seen: Seen<Person>,
   household: Text?,
-) -> Text {
-  if household is some(existing) { access.check_may_place(db, volunteer, existing) }
-  id = tx.new_id()
-  db.adults.insert(id, Adult { name, household: household else tx.new_id() })
-  id
+) {
+  adult = unchanged(db, volunteer, seen)
+  if household == adult.household { return }
+  if household is not none {
+    access.check_not_self(adult, tx.user_id, "move you in with others")
+  }
+
+  households.move(
+    edit db,
+    tx.now,
+    seen.value.id,
+    households.existing_or_new(db, edit tx, household),
+  )
+}
+
+// Moves everyone to a new household, which has no details, and over which nobody else has a say.
+export mutation start_afresh(_: Staff, edit db: State, edit tx: Tx, seen: Seen<Members>) {
+  residents = db.residents(seen.value.household)
+  seen.check_unchanged(Members { household: seen.value.household, ids: residents })
+  household = tx.new_id()
+  for id in residents { households.move(edit db, tx.now, id, household) }
+}
+
+export mutation remove(volunteer: Staff, edit db: State, edit tx: Tx, seen: Seen<Person>) {
+  adult = unchanged(db, volunteer, seen)
+  if adult.account is some(account) {
+    if tx.members.get(account)?.role != Role.member.rank() {
+      fail calls.forbidden("They help to keep the roll. An admin has to make them a member first.")
+    }
+
+    members.remove_account(edit tx, account, members.as_staff(volunteer), database)
+  }
+
+  households.remove(edit db, tx.now, seen.value.id)
+}
+
+// `seen` comes from the browser, so it's only compared with the saved row.
+fn unchanged(db: State, volunteer: Staff, seen: Seen<Person>) -> Adult {
+  adult = access.on_roll(db, volunteer, seen.value.id)
+  seen.check_unchanged(Person(seen.value.id, adult))
+  adult
 }

@@ -25,11 +25,22 @@ pub AdultIndexes is store.Indexes<Text, Adult> {
 
 pub data Consent { choices: Choices, given_at: Moment }
 
+pub data SayIndexes { adult: store.Index<Text> }
+
+pub SayIndexes is store.Indexes<(Text, Text), Moment> {
+  fn add_keys(edit self, key: (Text, Text), _since: Moment) { @adult.add(key.1) }
+}
+
 pub type State {
   pub adults: store.Table<Text, Adult, store.InMemory, AdultIndexes> = store.Table(),  // by id
 
-  // By adult. There's no row until they've chosen.
+  // By adult. There's no row until they've chosen. It outlasts their place on the roll, since
+  // their say does.
   pub consents: store.Table<Text, Consent> = store.Table(),
+
+  // By household and adult: someone who has left a household, and whose choices still limit what
+  // it shares.
+  pub says: store.Table<(Text, Text), Moment, store.InMemory, SayIndexes> = store.Table(),
 }
 
 pub State is store.Tables
@@ -52,7 +63,7 @@ pub State is saved_state.Stored {
 
   // This runs after every change. If a rule is broken, nothing is saved.
   fn rules(before: State, after: State, edit tx: saved_state.Tx) {
-    State { adults, consents } = after
+    State { adults, consents, says } = after
 
     roll_is_unchanged = adults.all_changes(before.adults, (_, was, now) => {
       (was?.household, was?.account, was?.is_clergy)
@@ -82,6 +93,37 @@ pub State is saved_state.Stored {
     kept_listings =
       tx.keeps_rule("an adult who has chosen keeps their account and their name", listings_stay_own)
     proved require kept_listings
+
+    leavers_have_says = adults.all_changes(before.adults, (id, was, now) => {
+      previous = was else return true
+      now?.household == previous.household or says.has((previous.household, id))
+    })
+
+    kept_leavers = tx.keeps_rule("whoever leaves a household keeps a say there", leavers_have_says)
+    proved require kept_leavers
+
+    only_own_says = says.all_changes(before.says, (key, _, now) => {
+      now is not none or before.is_user(key.1, tx.user_id)
+    })
+
+    kept_says = tx.keeps_rule("only an adult can give up their say", only_own_says)
+    proved require kept_says
+
+    not_self_marked = adults.all_changes(before.adults, (_, was, now) => {
+      now?.account != tx.user_id or now?.is_clergy == false or was?.is_clergy == true
+    })
+
+    kept_marks = tx.keeps_rule("nobody marks themself as clergy", not_self_marked)
+    proved require kept_marks
+
+    not_self_placed = adults.all_changes(before.adults, (_, was, now) => {
+      adult = now else return true
+      adult.account != tx.user_id
+        or was?.household == adult.household
+        or not before.is_lived_in(adult.household)
+    })
+
+    tx.guard_rule("nobody puts themself into someone else's household", not_self_placed)
   }
 }
 
@@ -109,4 +151,13 @@ pub fn State.choices_of(self, id: Str) -> Choices {
 
 pub fn State.residents(self, household: Str) -> List<Text> {
   @adults.all_with_key(it => it.household, household).keys()
+}
+
+// Returns those who have a say over a household, and don't live there.
+pub fn State.absent(self, household: Str) -> List<Text> {
+  @says.all()
+    .under(household)
+    .keys()
+    .map(key => key.1)
+    .filter(id => @adults.get(id)?.household != household)
 }

@@ -2,7 +2,7 @@
 // would notice if a rule were weakened or removed.
 
 // Ann and Bo live together. Vi is a volunteer who lives alone. Each one's account has their id,
-// and only Ann has chosen.
+// and only Ann has chosen. She used to live with Vi.
 fn sample_state() -> State {
   var sample = State {}
   for (id, household) in [("ann", "lees"), ("bo", "lees"), ("vi", "vis")] {
@@ -11,6 +11,7 @@ fn sample_state() -> State {
   }
 
   sample.consents.insert("ann", Consent { choices: Choices {}, given_at: Moment.epoch() })
+  sample.says.insert(("vis", "ann"), Moment.epoch())
   sample
 }
 
@@ -50,4 +51,36 @@ test "an adult who has chosen keeps their account and their name" {
   expect broken_by("vi", db => change(edit db, "bo", it => it.name.family = "Kim")) is none
   expect broken_by("vi", db => change(edit db, "ann", it => it.name.family = "Kim")) == rule
   expect broken_by("vi", db => change(edit db, "ann", it => it.account = "mal")) == rule
+}
+
+test "whoever leaves a household keeps a say there" {
+  rule = "whoever leaves a household keeps a say there"
+  expect broken_by("vi", db => change(edit db, "ann", it => it.household = "new")) == rule
+  expect broken_by("vi", db => db.adults.remove("ann")) == rule
+  expect broken_by("vi", db => {
+    db.adults.remove("ann")
+    db.says.put(("lees", "ann"), Moment.epoch())
+  }) is none
+}
+
+test "only an adult can give up their say" {
+  expect broken_by("ann", db => db.says.remove(("vis", "ann"))) is none
+  expect broken_by(each("bo", "vi"), db => db.says.remove(("vis", "ann")))
+    == "only an adult can give up their say"
+}
+
+test "nobody marks themself as clergy" {
+  expect broken_by("vi", db => change(edit db, "vi", it => it.is_clergy = true))
+    == "nobody marks themself as clergy"
+}
+
+test "nobody puts themself into someone else's household" {
+  for household in ["lees", "new"] {
+    broken = broken_by("vi", db => {
+      change(edit db, "vi", it => it.household = household)
+      db.says.put(("vis", "vi"), Moment.epoch())
+    })
+
+    expect (broken is none) == (household == "new")
+  }
 }

@@ -3,7 +3,7 @@ import ../../src/roll { Household }
 import ./layout { Shell }
 
 view RollScreen() at "/roll" in Shell {
-  live households = await Server.roll.households()
+  live households = await Server.roll.list()
 
   <title>"Roll"</title>
   <h1>"Roll"</h1>

@@ -1,0 +1,28 @@
+// Moving adults between households. However someone leaves one, their choices go on limiting what
+// it shares, so that regrouping can never widen them.
+import calls
+import server/backend { Tx }
+import ./state { Adult, State }
+
+pub fn existing_or_new(db: State, edit tx: Tx, household: Str?) -> Text {
+  existing = household else return tx.new_id()
+  if not db.is_lived_in(existing) {
+    fail calls.invalid("Nobody lives in that household any more. Choose another.")
+  }
+
+  existing
+}
+
+pub fn move(edit db: State, now: Moment, id: Str, household: Str) {
+  adult = db.adults.get(id) else panic("only someone on the roll is moved")
+  db.adults.put(id, Adult { ..adult, household })
+  leave(edit db, now, id, adult.household)
+}
+
+pub fn remove(edit db: State, now: Moment, id: Str) {
+  adult = db.adults.get(id) else panic("only someone on the roll is removed")
+  db.adults.remove(id)
+  leave(edit db, now, id, adult.household)
+}
+
+fn leave(edit db: State, now: Moment, id: Str, household: Str) { db.says.put((household, id), now) }
