@@ -24,3 +24,8 @@
 .toolbar { display: flex; flex-wrap: wrap; align-items: center; gap: .75rem }
 .toolbar .search { flex: 1 1 16rem; max-width: none }
 .cards { display: grid; grid-template-columns: repeat(auto-fill, minmax(min(20rem, 100%), 1fr)); gap: 1rem }
+.cards.roomy { grid-template-columns: repeat(auto-fill, minmax(min(26rem, 100%), 1fr)) }
+.pair { display: grid; grid-template-columns: repeat(auto-fit, minmax(10rem, 1fr)); gap: 1rem }
+.form-dialog { width: 30rem }
+.form-dialog h2 { margin-bottom: 1rem }
+form p.muted { font-size: .875rem }

@@ -1,4 +1,5 @@
 import tasks
+import test_tabs { BrowserTab, css }
 import server/scenarios
 import ./account
 import ./main { play }
@@ -101,5 +102,84 @@ test "of two volunteers who move the same adult at once, one is told that it has
       expect replies.count(reply => reply.status() == 200) == 1
       expect replies.count(reply => reply.contains("changed_elsewhere")) == 1
     })
+  })
+}
+
+// ## Through the page
+
+fn add_by_form(tab: BrowserTab, given: Str, family: Str, email: Str) {
+  tab.type("First name", given)
+  tab.type("Surname", family)
+  tab.type("Email", email)
+  tab.click("Add")
+}
+
+test "a volunteer builds a household, and is told of a mistake" with test_tabs {
+  play(() => {
+    tab = admin().open_tab("/roll")
+    expect tab.has_text(css("main"), "The roll is empty.")
+    tab.click("New household")
+    add_by_form(tab, "Ann", "Lee", "ann@example.com")
+    tab.click("Add an adult to Lee")
+    add_by_form(tab, "Bo", "Kim", "ann@example.com")
+    expect tab.is_visible("Someone else has that address. Each adult needs their own.")
+    add_by_form(tab, "Bo", "Kim", "")
+    expect tab.texts(css("article h2")) == ["Kim & Lee"]
+    expect tab.texts(css(".status")) == ["Not invited", "Invited"]
+
+    tab.click("Change Bo Kim")
+    tab.click("Send an invitation")
+    tab.type("Email", "bo@example.com")
+    tab.click("Send")
+    tab.click("Change Bo Kim")
+    tab.click("Correct the name")
+    tab.type("Surname", "Lee")
+    tab.click("Save")
+    expect tab.texts(css("article h2")) == ["Lee"]
+    expect tab.texts(css(".status")) == ["Invited", "Invited"]
+  })
+}
+
+test "the roll counts its people, and finds who is still to choose" with test_tabs {
+  play(() => {
+    (ann, tom) = (joined("Ann Lee"), joined("Tom Ray"))
+    _ = (joined("Bo Lee", beside: ann.id), enrolled("Cy Moss"))
+    for adult in [ann, tom] { adult.choose(all_to(:clergy)) }
+    ordain(tom.id)
+
+    tab = admin().open_tab("/roll")
+    expect tab.texts(css(".stats dd")) == ["3", "4", "1", "2"]
+    expect tab.texts(css(".status")) == ["Has chosen", "Joined", "Not invited", "Has chosen"]
+    tab.click("Still waiting")
+    expect tab.texts(css("article h2")) == ["Lee", "Moss"]
+    tab.type("Search the roll", "bo@")
+    expect tab.texts(css("article h2")) == ["Lee"]
+  })
+}
+
+test "a volunteer moves, marks and removes an adult" with test_tabs {
+  play(() => {
+    (ann, _) = (enrolled("Ann Lee"), enrolled("Bo Kim"))
+    tab = admin().open_tab("/roll")
+    tab.click("Change Ann Lee")
+    tab.click("Move to another household")
+    tab.type("To live with", "Bo Kim")
+    tab.press("tab")
+    tab.click("Move")
+    expect tab.texts(css("article h2")) == ["Kim & Lee"]
+
+    tab.click("Change Ann Lee")
+    tab.click("Mark as clergy")
+    tab.click("Yes, they are clergy")
+    expect person(ann).is_clergy
+
+    tab.click("Change Ann Lee")
+    tab.click("Take off the roll")
+    tab.click("Remove")
+    expect tab.texts(css("article h2")) == ["Kim"]
+    expect tab.has_text(css("article"), "Still limited by 1 former resident.")
+    tab.click("Start Kim afresh")
+    tab.click("Erase and start afresh")
+    expect not tab.has_text(css("article"), "Still limited")
   })
 }

@@ -1,22 +1,71 @@
 // The volunteer's roll, household by household.
+import icons { Icon }
+import text_search
+import ../../src/account
 import ../../src/roll { Household }
-import ./layout { Shell }
+import ./layout { SearchField, Shell }
+import ./roll_card { HouseholdCard }
+import ./roll_dialogs { AddDialog, AddSelfDialog }
 
-view RollScreen() at "/roll" in Shell {
+view RollScreen(edit search: Text = "", edit only_waiting: Bool = false) at "/roll" in Shell {
   live households = await Server.roll.list()
+  live me = await Server.account.me()
+  live everyone = @households.flat_map(it => it.residents)
+  live found = @households.filter(household => {
+    matches(household, @search)
+      and (not @only_waiting or household.residents.any(it => it.stage is not :chosen))
+  })
+
+  var is_adding = false
+  var is_adding_self = false
 
   <title>"Roll"</title>
-  <h1>"Roll"</h1>
-  for household in @households { <HouseholdCard household={household}/> }
+  <header>
+    <hgroup>
+      <h1>"Roll"</h1>
+      <p>"You group people and mark clergy. Their details and choices are their own."</p>
+    </hgroup>
+    if @me.name is none {
+      <button on.click={@is_adding_self = true}>"Add myself"</button>
+    }
+    <button class="primary" on.click={@is_adding = true}>
+      <Icon name={icons.plus}/>
+      "New household"
+    </button>
+  </header>
+  <dl class="stats">
+    <div><dt>"Households"</dt><dd>"{@households.size}"</dd></div>
+    <div><dt>"Adults"</dt><dd>"{@everyone.size}"</dd></div>
+    <div><dt>"Clergy"</dt><dd>"{@everyone.count(it => it.person.is_clergy)}"</dd></div>
+    <div><dt>"Yet to choose"</dt><dd>"{@everyone.count(it => it.stage is not :chosen)}"</dd></div>
+  </dl>
+  <div class="toolbar">
+    <SearchField label="Search the roll" placeholder="Name or email" text={edit @search}/>
+    <div class="segmented" role="group" aria-label="Show">
+      <button aria-pressed={not @only_waiting} on.click={@only_waiting = false}>"Everyone"</button>
+      <button aria-pressed={@only_waiting} on.click={@only_waiting = true}>"Still waiting"</button>
+    </div>
+  </div>
+  if @households.is_empty() {
+    <p class="empty">
+      "The roll is empty. Start a household with its first adult, then add the rest."
+    </p>
+  } else if @found.is_empty() {
+    <p class="empty">"No household matches."</p>
+  }
+  <div class="cards roomy">
+    for household in @found {
+      <HouseholdCard household={household} households={@households}/>
+    }
+  </div>
+  if @is_adding {
+    <AddDialog household={none} on.close={@is_adding = false}/>
+  }
+  if @is_adding_self { <AddSelfDialog on.close={@is_adding_self = false}/> }
 }
 
-view HouseholdCard(household: Household) {
-  <article class="card">
-    <h2>{household.heading}</h2>
-    <ul class="list">
-      for resident in household.residents key resident.person.id {
-        <li>{resident.person.name.full()}</li>
-      }
-    </ul>
-  </article>
+fn matches(household: Household, search: Str) -> Bool {
+  household.residents.any(resident => {
+    text_search.contains("{resident.person.name.full()} {resident.email else ""}", search.trim())
+  })
 }
