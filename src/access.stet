@@ -2,7 +2,9 @@
 // test the user themselves.
 import calls
 import server/backend { Staff, User }
+import server/private_rows
 import ../share/choices { Audience }
+import ../share/home { Home }
 import ./roles { Role }
 import ./state { Adult, State }
 
@@ -24,6 +26,44 @@ pub fn find_self(db: State, account: Str) -> Enrolled? {
 pub fn own_place(db: State, account: Str) -> Enrolled {
   find_self(db, account)
     else fail calls.forbidden("You aren't on the roll, so you have no listing.")
+}
+
+// The same, for a call from a screen that was drawn for this household.
+pub fn own_place_in(db: State, account: Str, household: Str) -> Enrolled {
+  own = own_place(db, account)
+  if own.adult.household != household {
+    fail calls.not_found("You've been moved to another household since this page was drawn.")
+  }
+
+  own
+}
+
+// Returns the details that this account may see and edit, or none if they first have to ask a
+// keeper. With no keeper to ask, they start from a blank, and never see what was there.
+pub fn editable_home(db: State, account: Str) -> Home? {
+  claim if succeeds and result is some(home) and home != (Home {}) {
+    find_self(db, account) is some(own) and own.adult.standing is :keeper
+  }
+
+  own = own_place(db, account)
+  household = own.adult.household
+  if own.adult.standing is not :keeper {
+    return if db.has_keeper(household) { none } else { Home {} }
+  }
+
+  saved = db.homes.get(household) else return Home {}
+  copy (saved.read(private_rows.read_as(household)) else panic("a household owns its home")).details
+}
+
+// Returns those who have asked to see this account's home, and so have told its keepers their
+// names.
+pub fn askers(db: State, account: Str) -> List<Enrolled> {
+  own = own_place(db, account)
+  if own.adult.standing is not :keeper { return [] }
+  db.adults
+    .all_with_key(it => it.household, own.adult.household)
+    .map(row => Enrolled { id: row.key(), adult: row.value() })
+    .filter(it => it.adult.standing is :asking)
 }
 
 // ## Reading the directory

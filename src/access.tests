@@ -2,11 +2,14 @@ import calls { Edit }
 import server/access_test { Customer }
 import server/scenarios { anonymous }
 import server/two_worlds
+import ../share/choices { Choices }
+import ../share/home { Home }
 import ./accounts
+import ./homes
 import ./invitations
 import ./listing
 import ./main { play }
-import ./parish { account_id, admin, all_to, enrolled, joined, name_from, signed_in }
+import ./parish { account_id, admin, all_to, enrolled, joined, move, name_from, person, signed_in }
 
 with scenarios
 
@@ -22,19 +25,22 @@ test "each route keeps households apart" {
 // This is called for each of two households, on one server.
 fn set_up_household(name: Str) -> Customer {
   member = joined(name)
+  spouse = joined("spouse-{name}", beside: member.id)
+  member.save_home(Home { address: "1 {name} Road" })
+  spouse.client.send(Server.homes.ask(person(spouse.id).household))
   signed_out = signed_in(name)
   expect signed_out.post("/_calls/sign_out", "").status() == 204
   volunteer = joined("clerk-{name}", role: :volunteer).client
   leaver = joined("left-{name}", role: :volunteer).client
-  admin().send(Server.invitations.send(enrolled("new-{name}"), "new-{name}@example.com"))
+  office = admin()
+  office.send(Server.invitations.send(enrolled("new-{name}"), "new-{name}@example.com"))
+  disabling = Server.accounts.set_disabled(account_id(office, "left-{name}"), true)
   Customer {
-    people: [member.client],
-    staff: [admin(), copy volunteer],
+    people: [member.client, spouse.client],
+    staff: [copy office, copy volunteer],
     staff_only: ["/_calls/accounts/*", "/_calls/invitations/*", "/_calls/roll/*"],
     refused: [(signed_out, "/_calls/account/me"), (volunteer, "/_calls/accounts/*")],
-    leavers: [
-      (leaver, admin().new_call(Server.accounts.set_disabled(account_id("left-{name}"), true))),
-    ],
+    leavers: [(leaver, office.new_call(disabling))],
   }
 }
 
@@ -71,5 +77,27 @@ test "no member, even her husband, can tell a hidden adult's name" {
         Server.listing.rename(Edit.of(name_from("Ann Doe"), name_from("Ann Zane")))
       ),
     )
+  })
+}
+
+test "no volunteer, member or newly placed housemate can tell a hidden address or phone number" {
+  set_time_limit(5m)
+  two_worlds.run(play, worlds => {
+    (ann, cy, office) = (joined("Ann Lee"), joined("Cy Fox"), admin())
+    bo = joined("Bo Lee", beside: ann.id)
+    ann.choose(Choices { name: :booklet })
+    for neighbor in [bo, cy] { neighbor.choose(all_to(:booklet)) }
+    household = person(ann.id).household
+    elm = Home { address: "12 Elm St", phone: "555-0100", children: "Mia" }
+    oak = Home { address: "3 Oak Rd", phone: "555-0199", children: "Theo" }
+    _ = worlds.secretly_either(
+      owner: ann.client,
+      outsiders: [office, bo.client, cy.client, anonymous()],
+      () => ann.client.post_call(Server.homes.save(household, Edit.of(Home {}, elm))),
+      () => ann.client.post_call(Server.homes.save(household, Edit.of(Home {}, oak))),
+    )
+
+    // Then the volunteer puts a stranger in with them.
+    move(cy.id, beside: bo.id)
   })
 }

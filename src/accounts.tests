@@ -28,7 +28,7 @@ test "an admin makes someone a volunteer, demotes them, and disables them" with 
 test "a volunteer can't give a role or disable anyone" {
   play(() => {
     (ann, _) = (joined("Ann Lee", role: :volunteer).client, joined("Bo Kim"))
-    bo = account_id("bo")
+    bo = account_id(admin(), "bo")
     expect ann.send(Server.accounts.set_role(bo, :volunteer)) fails e and e.kind is :forbidden
     expect ann.send(Server.accounts.set_disabled(bo, true)) fails e and e.kind is :forbidden
   })
@@ -37,8 +37,8 @@ test "a volunteer can't give a role or disable anyone" {
 test "an admin can disable another, even the first, but not themselves" {
   play(() => {
     (ann, first) = (joined("Ann Lee", role: :admin).client, admin())
-    own_id = account_id("ann")
-    ann.send(Server.accounts.set_disabled(account_id("admin"), true))
+    own_id = account_id(admin(), "ann")
+    ann.send(Server.accounts.set_disabled(account_id(admin(), "admin"), true))
     expect first.send(Server.accounts.list()) fails e and e.kind is :signed_out
     expect ann.send(Server.accounts.set_disabled(own_id, true)) fails e and e.kind is :forbidden
   })

@@ -1,5 +1,7 @@
 // Gathers a household's saved rows, and has compose.stet make its entry from them.
+import server/private_rows
 import ../share/entry { Entry }
+import ../share/home { Home }
 import ./access { Viewer }
 import ./compose
 import ./compose { Household, Resident }
@@ -22,5 +24,10 @@ pub fn of_household(db: State, viewer: Viewer, id: Str) -> Entry? {
   })
 
   absent = db.absent(id).map(adult => db.choices_of(adult))
-  compose.entry(Household { residents, absent }, viewer.audience)
+  compose.entry(Household { residents, absent, home: saved_home(db, id) }, viewer.audience)
+}
+
+fn saved_home(db: State, household: Str) -> Home {
+  saved = db.homes.get(household) else return Home {}
+  copy (saved.read(private_rows.read_as(household)) else panic("a household owns its home")).details
 }

@@ -15,7 +15,7 @@ pub fn existing_or_new(db: State, edit tx: Tx, household: Str?) -> Text {
 
 pub fn move(edit db: State, now: Moment, id: Str, household: Str) {
   adult = db.adults.get(id) else panic("only someone on the roll is moved")
-  db.adults.put(id, Adult { ..adult, household })
+  db.adults.put(id, Adult { ..adult, household, standing: :placed })
   leave(edit db, now, id, adult.household)
 }
 
@@ -25,4 +25,7 @@ pub fn remove(edit db: State, now: Moment, id: Str) {
   leave(edit db, now, id, adult.household)
 }
 
-fn leave(edit db: State, now: Moment, id: Str, household: Str) { db.says.put((household, id), now) }
+fn leave(edit db: State, now: Moment, id: Str, household: Str) {
+  db.says.put((household, id), now)
+  if not db.is_lived_in(household) { db.homes.remove(household) }
+}

@@ -10,10 +10,16 @@ import server/compression
 import server/config
 import server/earlier_pages
 import server/http
+import server/private_rows
 import server/saved_state
+import ./access
 import ./accounts
+import ./entries
 import ./routes
 import ./state { database }
+
+// A saved address or phone number is only read for its keepers, or to compose an entry.
+claim never uses private_rows.read_as except [access.editable_home, entries.of_household]
 
 fn main() {
   system.private_file_modes()  // so that this machine's other users can't read what it saves

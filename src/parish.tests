@@ -5,11 +5,12 @@ import server/scenarios {
   Checkpoint, TestClient, anonymous, as_user, becomes_true, checkpoint, last_as_reply,
 }
 import ../share/choices { Audience, Choices }
+import ../share/home { Home }
 import ../share/names { Name }
 import ./account
 import ./accounts
 import ./directory
-import ./invitations
+import ./homes
 import ./listing
 import ./reset
 import ./roles { Role }
@@ -17,7 +18,8 @@ import ./roll { Person }
 
 pub data Parishioner { id: Text, client: TestClient }
 
-// The settings in `play` add this admin, who isn't on the roll.
+// The settings in `play` add this admin, who isn't on the roll. Each call signs them in again, and
+// an account keeps only its 20 latest sessions.
 pub fn admin() -> TestClient { signed_in("admin") }
 
 pub fn signed_in(login: Str) -> TestClient {
@@ -36,28 +38,35 @@ pub fn name_from(full_name: Str) -> Name {
   Name { given, family: family else "Doe" }
 }
 
-// Puts someone on the roll without inviting them, and returns their id.
+// Puts someone on the roll, in the household of the adult whose id is `beside`, and returns their
+// id.
 pub fn enrolled(full_name: Str, beside: Str? = none) -> Text {
-  admin().send(Server.roll.add(name_from(full_name), none, beside.map(id => person(id).household)))
+  add(admin(), full_name, none, beside)
 }
 
-// Puts someone on the roll, in the household of the adult whose id is `beside`, and has them accept
-// an invitation.
+// The same, and has them accept an invitation.
 pub fn joined(full_name: Str, beside: Str? = none, role: Role = :member) -> Parishioner {
-  (id, since) = (enrolled(full_name, beside: beside), checkpoint())
+  (office, since) = (admin(), checkpoint())
   login = name_from(full_name).given.lower_ascii()
-  admin().send(Server.invitations.send(id, "{login}@example.com"))
+  id = add(office, full_name, "{login}@example.com", beside)
   anonymous().send(Server.reset.set_password(mailed_code(login, since), "a-password"))
   if role is not :member {
-    admin().send(Server.accounts.set_role(account_id(login), role))
+    office.send(Server.accounts.set_role(account_id(office, login), role))
   }
 
   Parishioner { id, client: signed_in(login) }
 }
 
+fn add(office: TestClient, full_name: Str, email: Text?, beside: Str?) -> Text {
+  household = beside.map(id => find_person(office, id).household)
+  office.send(Server.roll.add(name_from(full_name), email, household))
+}
+
 // Returns an adult as the roll shows them now.
-pub fn person(id: Str) -> Person {
-  everyone = admin().send(Server.roll.list()).flat_map(it => it.residents)
+pub fn person(id: Str) -> Person { find_person(admin(), id) }
+
+fn find_person(office: TestClient, id: Str) -> Person {
+  everyone = office.send(Server.roll.list()).flat_map(it => it.residents)
   copy (everyone.first_where(it => it.person.id == id) else panic("not on the roll")).person
 }
 
@@ -70,8 +79,8 @@ pub fn ordain(id: Str) {
   admin().send(Server.roll.set_clergy(Seen.of(person(id)), true))
 }
 
-pub fn account_id(login: Str) -> Text {
-  everyone = admin().send(Server.accounts.list())
+pub fn account_id(office: TestClient, login: Str) -> Text {
+  everyone = office.send(Server.accounts.list())
   copy (everyone.first_where(it => it.email == "{login}@example.com") else panic("no account")).id
 }
 
@@ -90,6 +99,12 @@ pub fn all_to(audience: Audience) -> Choices {
 pub fn Parishioner.choose(self, chosen: Choices) {
   before = @client.send(Server.listing.mine()).choices
   _ = @client.send(Server.listing.choose(Edit.of(before, chosen)))
+}
+
+pub fn Parishioner.save_home(self, details: Home) {
+  own = @client.send(Server.homes.mine())
+  before = own.details else panic("they aren't a keeper")
+  _ = @client.send(Server.homes.save(own.household, Edit.of(before, details)))
 }
 
 // Returns a line for each entry in their directory, with all that it shows.

@@ -5,6 +5,7 @@ import ./account
 import ./account_mail
 import ./accounts
 import ./directory
+import ./homes
 import ./invitations
 import ./listing
 import ./reset
@@ -22,6 +23,7 @@ pub fn add(edit router: backend.Router) {
   account.add_routes(edit router)
   accounts.add_routes(edit router)
   directory.add_routes(edit router)
+  homes.add_routes(edit router)
   invitations.add_routes(edit router)
   listing.add_routes(edit router)
   reset.add_routes(edit router)

@@ -1,10 +1,16 @@
 // What the server saves, and the rules that every change has to follow.
 import server/members
+import server/private_rows { Private }
 import server/saved_state
 import server/store
 import ../share/choices { Choices }
+import ../share/home { Home }
 import ../share/names { Name }
 import ./roles { Role }
+
+// A volunteer only places an adult in a household. To see and edit its details, they have to be a
+// keeper, which takes another keeper's word, or else entering the details themself.
+pub type Standing = placed | asking | keeper
 
 // Someone on the roll. A household is just the adults who have its id.
 pub data Adult {
@@ -12,6 +18,7 @@ pub data Adult {
   household: Text,
   account: Text? = none,  // This is none until they're invited.
   is_clergy: Bool = false,
+  standing: Standing = :placed,
 }
 
 pub data AdultIndexes { household: store.Index<Text>, account: store.Index<Text> }
@@ -24,6 +31,8 @@ pub AdultIndexes is store.Indexes<Text, Adult> {
 }
 
 pub data Consent { choices: Choices, given_at: Moment }
+
+pub data SavedHome { details: Home }
 
 pub data SayIndexes { adult: store.Index<Text> }
 
@@ -41,6 +50,9 @@ pub type State {
   // By household and adult: someone who has left a household, and whose choices still limit what
   // it shares.
   pub says: store.Table<(Text, Text), Moment, store.InMemory, SayIndexes> = store.Table(),
+
+  // by household, which owns the row
+  pub homes: store.Table<Text, Private<SavedHome>> = store.Table(),
 }
 
 pub State is store.Tables
@@ -63,7 +75,7 @@ pub State is saved_state.Stored {
 
   // This runs after every change. If a rule is broken, nothing is saved.
   fn rules(before: State, after: State, edit tx: saved_state.Tx) {
-    State { adults, consents, says } = after
+    State { adults, consents, says, homes } = after
 
     roll_is_unchanged = adults.all_changes(before.adults, (_, was, now) => {
       (was?.household, was?.account, was?.is_clergy)
@@ -124,6 +136,30 @@ pub State is saved_state.Stored {
     })
 
     tx.guard_rule("nobody puts themself into someone else's household", not_self_placed)
+
+    only_by_keepers = homes.all_changes(before.homes, (household, _, now) => {
+      if now is none {
+        not after.is_lived_in(household)
+      } else {
+        after.is_keeper(tx.user_id, household)
+      }
+    })
+
+    tx.guard_rule(
+      "only a keeper changes a home's details, until nobody lives there",
+      only_by_keepers,
+    )
+
+    keepers_are_let_in = adults.all_changes(before.adults, (_, was, now) => {
+      adult = now else return true
+      adult.standing is not :keeper
+        or (was?.standing, was?.household, was?.account)
+          == (some(adult.standing), some(adult.household), adult.account)
+        or before.is_keeper(tx.user_id, adult.household)
+        or (adult.account == tx.user_id and not before.has_keeper(adult.household))
+    })
+
+    tx.guard_rule("only a keeper lets another adult see a home's details", keepers_are_let_in)
   }
 }
 
@@ -160,4 +196,13 @@ pub fn State.absent(self, household: Str) -> List<Text> {
     .keys()
     .map(key => key.1)
     .filter(id => @adults.get(id)?.household != household)
+}
+
+pub fn State.is_keeper(self, account: Str, household: Str) -> Bool {
+  (_, adult) = @adults.find(it => it.account, account) else return false
+  adult.household == household and adult.standing is :keeper
+}
+
+pub fn State.has_keeper(self, household: Str) -> Bool {
+  @adults.all_with_key(it => it.household, household).values().any(it => it.standing is :keeper)
 }

@@ -2,7 +2,7 @@
 // would notice if a rule were weakened or removed.
 
 // Ann and Bo live together. Vi is a volunteer who lives alone. Each one's account has their id,
-// and only Ann has chosen. She used to live with Vi.
+// and only Ann has chosen. She keeps her home's details, and used to live with Vi.
 fn sample_state() -> State {
   var sample = State {}
   for (id, household) in [("ann", "lees"), ("bo", "lees"), ("vi", "vis")] {
@@ -12,6 +12,8 @@ fn sample_state() -> State {
 
   sample.consents.insert("ann", Consent { choices: Choices {}, given_at: Moment.epoch() })
   sample.says.insert(("vis", "ann"), Moment.epoch())
+  change(edit sample, "ann", it => it.standing = :keeper)
+  sample.homes.insert("lees", Private("lees", SavedHome { details: Home {} }))
   sample
 }
 
@@ -83,4 +85,24 @@ test "nobody puts themself into someone else's household" {
 
     expect (broken is none) == (household == "new")
   }
+}
+
+test "only a keeper changes a home's details, until nobody lives there" {
+  rule = "only a keeper changes a home's details, until nobody lives there"
+  moved = Private("lees", SavedHome { details: Home { address: "3 Oak Rd" } })
+  expect broken_by("ann", db => db.homes.put("lees", moved)) is none
+  expect broken_by(each("bo", "vi"), db => db.homes.put("lees", moved)) == rule
+  expect broken_by("vi", db => db.homes.remove("lees")) == rule
+}
+
+test "only a keeper lets another adult see a home's details" {
+  rule = "only a keeper lets another adult see a home's details"
+  expect broken_by("ann", db => change(edit db, "bo", it => it.standing = :keeper)) is none
+  expect broken_by("vi", db => change(edit db, "vi", it => it.standing = :keeper)) is none
+  expect broken_by(each("bo", "vi"), db => change(edit db, "bo", it => it.standing = :keeper))
+    == rule
+  expect broken_by("vi", db => {
+    change(edit db, "ann", it => it.household = "new")
+    db.says.put(("lees", "ann"), Moment.epoch())
+  }) == rule
 }

@@ -32,7 +32,11 @@ pub view HouseholdCard(household: Household, households: [Household]) {
     </ul>
     if household.absent_count > 0 { <AbsentNote household={household}/> }
     if @is_adding {
-      <AddDialog household={household} on.close={@is_adding = false}/>
+      <AddDialog
+        household={household.id}
+        title="Add to {household.heading}"
+        on.close={@is_adding = false}
+      />
     }
   </article>
 }

@@ -32,19 +32,13 @@ view NewNameFields() {
 }
 
 // With no household, the adult gets a new one.
-pub view AddDialog(household: Household?, on.close) {
-  live title = if household is some(existing) {
-    "Add to {existing.heading}"
-  } else {
-    "New household"
-  }
-
+pub view AddDialog(household: Text?, title: Str, on.close) {
   fn add(name: Name, email: Text?) {
-    _ = await Server.roll.add(name, email, household?.id)
+    _ = await Server.roll.add(name, email, household)
     toasts.show("{name.full()} is on the roll.", kind: :success)
   }
 
-  <FormDialog title={@title} on.close={on.close()}>
+  <FormDialog title={title} on.close={on.close()}>
     <form
       on.submit={
         await add(form)
@@ -78,6 +72,7 @@ pub view AddSelfDialog(on.close) {
 
 pub view InviteDialog(resident: Resident, on.close) {
   <FormDialog title="Invite {resident.person.name.full()}" on.close={on.close()}>
+    // allow(unchecked-edit): the address is only a suggestion, and nobody who has joined is changed.
     <form
       on.submit={
         await Server.invitations.send(resident.person.id, form)

@@ -59,7 +59,7 @@ view RollScreen(edit search: Text = "", edit only_waiting: Bool = false) at "/ro
     }
   </div>
   if @is_adding {
-    <AddDialog household={none} on.close={@is_adding = false}/>
+    <AddDialog household={none} title="New household" on.close={@is_adding = false}/>
   }
   if @is_adding_self { <AddSelfDialog on.close={@is_adding_self = false}/> }
 }

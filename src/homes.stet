@@ -1,0 +1,70 @@
+// The details that an adult shares with their household, and their say over any that they've left.
+import calls { Edit }
+import server/backend { Tx, User }
+import server/private_rows { Private }
+import ../share/home { Home }
+import ./access
+import ./state { Adult, SavedHome, State }
+
+pub data Asker { key id: Text, name: Text }
+
+// Nothing here says who lives there now, or where it is.
+pub data FormerHome { key household: Text, since: Moment }
+
+// `details` is none for someone who has to ask a keeper first.
+pub data OwnHome {
+  household: Text,
+  details: Home?,
+  is_keeper: Bool,
+  has_asked: Bool,
+  askers: List<Asker>,
+  former: List<FormerHome>,
+}
+
+export query mine(user: User, db: State) -> OwnHome {
+  own = access.own_place(db, user.id)
+  says = db.says.all_with_key(it => it.adult, own.id)
+  OwnHome {
+    household: own.adult.household,
+    details: access.editable_home(db, user.id),
+    is_keeper: own.adult.standing is :keeper,
+    has_asked: own.adult.standing is :asking,
+    askers: access.askers(db, user.id).map(it => Asker { id: it.id, name: it.adult.name.full() }),
+    former: says
+      .map(row => FormerHome { household: row.key().0, since: row.value() })
+      .filter(it => it.household != own.adult.household and db.is_lived_in(it.household)),
+  }
+}
+
+// `household` is the one that the form was drawn for.
+export mutation save(edit db: State, edit tx: Tx, household: Text, change: Edit<Home>) -> Home {
+  own = access.own_place_in(db, tx.user_id, household)
+  before = access.editable_home(db, tx.user_id) else fail calls.forbidden(
+    "Someone else in your household keeps these details. Ask them to let you in."
+  )
+  details = change.over(before)
+  db.adults.put(own.id, Adult { ..own.adult, standing: :keeper })
+  db.homes.put(household, Private(household, SavedHome { details }))
+  details
+}
+
+// Tells the keepers this adult's name, so that they can let them in.
+export mutation ask(edit db: State, edit tx: Tx, household: Text) {
+  own = access.own_place_in(db, tx.user_id, household)
+  if own.adult.standing is :placed {
+    db.adults.put(own.id, Adult { ..own.adult, standing: :asking })
+  }
+}
+
+export mutation answer(edit db: State, edit tx: Tx, id: Text, is_let_in: Bool) {
+  asker = access.askers(db, tx.user_id).first_where(it => it.id == id)
+    else fail calls.not_found("They're no longer waiting for an answer.")
+  adult = db.adults.get(asker.id) else panic("an asker is on the roll")
+  db.adults.put(id, Adult { ..adult, standing: if is_let_in { :keeper } else { :placed } })
+}
+
+// From then on, that household's details go as far as those who are left allow.
+export mutation give_up_say(edit db: State, edit tx: Tx, household: Text) {
+  own = access.own_place(db, tx.user_id)
+  db.says.remove((household, own.id))
+}

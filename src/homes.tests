@@ -1,0 +1,116 @@
+import calls { Seen }
+import tasks
+import server/scenarios
+import ../share/choices { Choices }
+import ./main { play }
+import ./parish { Parishioner, admin, all_to, enrolled, joined, move, ordain, person }
+import ./roll
+
+with scenarios
+
+const elm_street = Home { address: "12 Elm St", phone: "555-0100", children: "Mia" }
+
+// Bo allows everything, and keeps the details. Ann allows her name, but not the address or the
+// children's names.
+fn the_lees() -> (Parishioner, Parishioner) {
+  bo = joined("Bo Lee")
+  ann = joined("Ann Lee", beside: bo.id)
+  bo.choose(all_to(:booklet))
+  ann.choose(Choices { name: :members, phone: :members })
+  bo.save_home(elm_street)
+  (ann, bo)
+}
+
+test "members see what both allow, and clergy see the rest" {
+  play(() => {
+    (_, cy) = (the_lees(), joined("Cy Moss"))
+    expect cy.reads() == ["Ann Lee, Bo Lee, 555-0100"]
+    ordain(cy.id)
+    expect cy.reads() == ["Ann Lee, Bo Lee, 12 Elm St, 555-0100, Mia", "Cy Moss"]
+  })
+}
+
+test "an adult who hasn't answered holds back all that their household shares" {
+  play(() => {
+    (_, bo) = the_lees()
+    _ = enrolled("Gran Lee", beside: bo.id)
+    expect bo.reads() == ["Ann Lee, Bo Lee"]
+  })
+}
+
+test "moving a cautious adult out shows nothing more, until they give up their say" {
+  play(() => {
+    (ann, bo) = the_lees()
+    move(ann.id)
+    expect bo.reads() == ["Ann Lee", "Bo Lee, 555-0100"]
+
+    // This only ever ends the caller's own say.
+    bo.client.send(Server.homes.give_up_say(person(bo.id).household))
+    expect bo.reads() == ["Ann Lee", "Bo Lee, 555-0100"]
+
+    former = ann.client.send(Server.homes.mine()).former
+    ann.client.send(Server.homes.give_up_say(former[0].household))
+    expect bo.reads() == ["Ann Lee", "Bo Lee, 12 Elm St, 555-0100, Mia"]
+  })
+}
+
+test "taking them off the roll shows nothing more, and a fresh start needs the details again" {
+  play(() => {
+    (ann, bo) = the_lees()
+    admin().send(Server.roll.remove(Seen.of(person(ann.id))))
+    expect bo.reads() == ["Bo Lee, 555-0100"]
+
+    admin().send(Server.roll.start_afresh(Seen.of(admin().send(Server.roll.list())[0].members)))
+    expect bo.reads() == ["Bo Lee"]
+    bo.save_home(elm_street)
+    expect bo.reads() == ["Bo Lee, 12 Elm St, 555-0100, Mia"]
+  })
+}
+
+test "someone who is placed in a household can't see or edit its details until they're let in" {
+  play(() => {
+    (ann, bo) = the_lees()
+    household = person(ann.id).household
+    expect ann.client.send(Server.homes.mine()).details is none
+    expect ann.client.send(Server.homes.save(household, Edit.of(Home {}, elm_street))) fails e
+      and e.kind is :forbidden
+    expect bo.client.send(Server.homes.answer(ann.id, true)) fails e and e.kind is :not_found
+
+    ann.client.send(Server.homes.ask(household))
+    expect ann.client.send(Server.homes.answer(ann.id, true)) fails e and e.kind is :not_found
+    bo.client.send(Server.homes.answer(ann.id, true))
+    expect ann.client.send(Server.homes.mine()).details == elm_street
+  })
+}
+
+test "moving the keeper out doesn't show the details to whoever is left, or to the keeper later" {
+  play(() => {
+    (ann, bo) = the_lees()
+    move(bo.id)
+    expect ann.client.send(Server.homes.mine()).details == Home {}
+    ann.save_home(Home { address: "3 Oak Rd" })
+    move(bo.id, beside: ann.id)
+    expect bo.client.send(Server.homes.mine()).details is none
+  })
+}
+
+test "a form that was opened before a move isn't saved to either household" {
+  play(() => {
+    (ann, bo) = (joined("Ann Lee"), joined("Bo Kim"))
+    late = Server.homes.save(person(ann.id).household, Edit.of(Home {}, elm_street))
+    move(ann.id, beside: bo.id)
+    expect ann.client.send(late) fails e and e.message.contains("moved to another household")
+  })
+}
+
+test "of two adults who enter the first details at once, one becomes the keeper" {
+  play(() => {
+    simulate(only: [], () => {
+      ann = joined("Ann Lee")
+      couple = [copy ann.client, joined("Bo Lee", beside: ann.id).client]
+      saving = Server.homes.save(person(ann.id).household, Edit.of(Home {}, elm_street))
+      replies = tasks.map_index(2, i => couple[i].post_call(saving))
+      expect replies.map(it => it.status()).sorted() == [200, 403]
+    })
+  })
+}
