@@ -2,9 +2,8 @@
 // test the user themselves.
 import calls
 import server/backend { Staff, User }
-import server/private_rows
 import ../share/choices { Audience }
-import ../share/home { Home }
+import ../share/home { Home, Phone }
 import ./roles { Role }
 import ./state { Adult, State }
 
@@ -51,9 +50,10 @@ pub fn editable_home(db: State, account: Str) -> Home? {
     return if db.has_keeper(household) { none } else { Home {} }
   }
 
-  saved = db.homes.get(household) else return Home {}
-  copy (saved.read(private_rows.read_as(household)) else panic("a household owns its home")).details
+  db.home_of(household)
 }
+
+pub fn own_phone(db: State, account: Str) -> Phone { db.phone_of(own_place(db, account).id) }
 
 // Returns those who have asked to see this account's home, and so have told its keepers their
 // names.

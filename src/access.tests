@@ -7,7 +7,7 @@ import ../share/home { Home }
 import ./accounts
 import ./homes
 import ./invitations
-import ./listing
+import ./listing { Personal }
 import ./main { play }
 import ./parish { account_id, admin, all_to, enrolled, joined, move, name_from, person, signed_in }
 
@@ -61,21 +61,20 @@ test "only volunteers can tell what someone's email address is" {
 }
 
 // One surname would sort before her husband's and the other after, and a neighbor lies between.
-test "no member, even her husband, can tell a hidden adult's name" {
+test "no member, even her husband, can tell a hidden adult's name or number" {
   set_time_limit(5m)
   two_worlds.run(play, worlds => {
     (ann, cy) = (joined("Ann Doe"), joined("Cy Fox"))
     bo = joined("Bo Lee", beside: ann.id)
     for neighbor in [bo, cy] { neighbor.choose(all_to(:booklet)) }
+    before = Personal { name: name_from("Ann Doe"), phone: "" }
+    abbot = Personal { name: name_from("Ann Abbot"), phone: "555-0111" }
+    zane = Personal { name: name_from("Ann Zane"), phone: "555-0122" }
     _ = worlds.secretly_either(
       owner: ann.client,
       outsiders: [bo.client, cy.client, anonymous()],
-      () => ann.client.post_call(
-        Server.listing.rename(Edit.of(name_from("Ann Doe"), name_from("Ann Abbot")))
-      ),
-      () => ann.client.post_call(
-        Server.listing.rename(Edit.of(name_from("Ann Doe"), name_from("Ann Zane")))
-      ),
+      () => ann.client.post_call(Server.listing.save(Edit.of(before, abbot))),
+      () => ann.client.post_call(Server.listing.save(Edit.of(before, zane))),
     )
   })
 }
@@ -99,5 +98,6 @@ test "no volunteer, member or newly placed housemate can tell a hidden address o
 
     // Then the volunteer puts a stranger in with them.
     move(cy.id, beside: bo.id)
+    for housemate in [bo, cy] { housemate.save_phone("555-0133") }
   })
 }

@@ -1,11 +1,10 @@
 // Gathers a household's saved rows, and has compose.stet make its entry from them.
-import server/private_rows
 import ../share/entry { Entry }
-import ../share/home { Home }
 import ./access { Viewer }
 import ./compose
 import ./compose { Household, Resident }
-import ./state { State }
+import ./state { Adult, State }
+import ./traces
 
 pub fn all(db: State, viewer: Viewer) -> List<Entry> {
   var entries = List<Entry>()
@@ -18,16 +17,26 @@ pub fn all(db: State, viewer: Viewer) -> List<Entry> {
 }
 
 pub fn of_household(db: State, viewer: Viewer, id: Str) -> Entry? {
-  residents = db.adults.all_with_key(it => it.household, id).map(row => {
-    adult = row.value()
-    Resident { name: adult.name, is_clergy: adult.is_clergy, choices: db.choices_of(row.key()) }
-  })
+  household = Household {
+    residents: db.adults
+      .all_with_key(it => it.household, id)
+      .map(row => resident(db, row.key(), row.value())),
+    absent: db.absent(id).map(adult => db.choices_of(adult)),
+    home: db.home_of(id),
+  }
 
-  absent = db.absent(id).map(adult => db.choices_of(adult))
-  compose.entry(Household { residents, absent, home: saved_home(db, id) }, viewer.audience)
+  compose.entry(household, viewer.audience)
 }
 
-fn saved_home(db: State, household: Str) -> Home {
-  saved = db.homes.get(household) else return Home {}
-  copy (saved.read(private_rows.read_as(household)) else panic("a household owns its home")).details
+fn resident(db: State, id: Str, adult: Adult) -> Resident {
+  phone = db.phone_of(id)
+  sharers =
+    traces.households_sharing(db, id, phone).flat_map(it => db.residents(it) + db.absent(it))
+  Resident {
+    name: adult.name,
+    is_clergy: adult.is_clergy,
+    choices: db.choices_of(id),
+    phone,
+    phone_sharers: sharers.map(it => db.choices_of(it)),
+  }
 }

@@ -5,6 +5,7 @@ import server/private_rows { Private }
 import ../share/home { Home }
 import ./access
 import ./state { Adult, SavedHome, State }
+import ./traces
 
 pub data Asker { key id: Text, name: Text }
 
@@ -45,6 +46,7 @@ export mutation save(edit db: State, edit tx: Tx, household: Text, change: Edit<
   details = change.over(before)
   db.adults.put(own.id, Adult { ..own.adult, standing: :keeper })
   db.homes.put(household, Private(household, SavedHome { details }))
+  traces.record(edit db, tx.now, household)
   details
 }
 

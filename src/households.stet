@@ -3,6 +3,7 @@
 import calls
 import server/backend { Tx }
 import ./state { Adult, State }
+import ./traces
 
 pub fn existing_or_new(db: State, edit tx: Tx, household: Str?) -> Text {
   existing = household else return tx.new_id()
@@ -17,11 +18,14 @@ pub fn move(edit db: State, now: Moment, id: Str, household: Str) {
   adult = db.adults.get(id) else panic("only someone on the roll is moved")
   db.adults.put(id, Adult { ..adult, household, standing: :placed })
   leave(edit db, now, id, adult.household)
+  traces.record(edit db, now, household)
 }
 
 pub fn remove(edit db: State, now: Moment, id: Str) {
   adult = db.adults.get(id) else panic("only someone on the roll is removed")
   db.adults.remove(id)
+  db.phones.remove(id)
+  db.traces.remove(id)
   leave(edit db, now, id, adult.household)
 }
 

@@ -1,17 +1,21 @@
 // An adult's own listing. No mutation here takes an adult's id, so none can be aimed at another's.
 import calls { Edit }
 import server/backend { Tx, User }
+import server/private_rows { Private }
 import ../share/choices { Choices }
+import ../share/home { Phone }
 import ../share/names { Name }
 import ./access
-import ./state { Adult, Consent, State }
+import ./state { Adult, Consent, SavedPhone, State }
+import ./traces
 
-pub data OwnListing { name: Name, choices: Choices, chosen_at: Moment? }
+pub data Personal { name: Name, phone: Phone }
+pub data OwnListing { personal: Personal, choices: Choices, chosen_at: Moment? }
 
 export query mine(user: User, db: State) -> OwnListing {
   own = access.own_place(db, user.id)
   OwnListing {
-    name: own.adult.name,
+    personal: Personal { name: own.adult.name, phone: access.own_phone(db, user.id) },
     choices: db.choices_of(own.id),
     chosen_at: db.consents.get(own.id)?.given_at,
   }
@@ -26,9 +30,11 @@ export mutation choose(edit db: State, edit tx: Tx, change: Edit<Choices>) -> Ch
   chosen
 }
 
-export mutation rename(edit db: State, edit tx: Tx, change: Edit<Name>) -> Name {
+export mutation save(edit db: State, edit tx: Tx, change: Edit<Personal>) -> Personal {
   own = access.own_place(db, tx.user_id)
-  name = change.over(own.adult.name)
-  db.adults.put(own.id, Adult { ..own.adult, name })
-  name
+  personal = change.over(Personal { name: own.adult.name, phone: access.own_phone(db, tx.user_id) })
+  db.adults.put(own.id, Adult { ..own.adult, name: personal.name })
+  db.phones.put(own.id, Private(own.id, SavedPhone { number: personal.phone }))
+  traces.record(edit db, tx.now, own.adult.household)
+  personal
 }

@@ -17,9 +17,16 @@ import ./accounts
 import ./entries
 import ./routes
 import ./state { database }
+import ./traces
 
-// A saved address or phone number is only read for its keepers, or to compose an entry.
-claim never uses private_rows.read_as except [access.editable_home, entries.of_household]
+// A saved address or phone number is only read for whoever keeps it, to compose an entry, or to
+// compare it with the others that its household has had.
+claim never uses private_rows.read_as except [
+  access.editable_home,
+  access.own_phone,
+  entries.of_household,
+  traces.record,
+]
 
 fn main() {
   system.private_file_modes()  // so that this machine's other users can't read what it saves

@@ -5,13 +5,13 @@ import server/scenarios {
   Checkpoint, TestClient, anonymous, as_user, becomes_true, checkpoint, last_as_reply,
 }
 import ../share/choices { Audience, Choices }
-import ../share/home { Home }
+import ../share/home { Home, Phone }
 import ../share/names { Name }
 import ./account
 import ./accounts
 import ./directory
 import ./homes
-import ./listing
+import ./listing { Personal }
 import ./reset
 import ./roles { Role }
 import ./roll { Person }
@@ -99,6 +99,11 @@ pub fn all_to(audience: Audience) -> Choices {
 pub fn Parishioner.choose(self, chosen: Choices) {
   before = @client.send(Server.listing.mine()).choices
   _ = @client.send(Server.listing.choose(Edit.of(before, chosen)))
+}
+
+pub fn Parishioner.save_phone(self, phone: Phone) {
+  before = @client.send(Server.listing.mine()).personal
+  _ = @client.send(Server.listing.save(Edit.of(before, Personal { ..before, phone })))
 }
 
 pub fn Parishioner.save_home(self, details: Home) {

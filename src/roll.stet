@@ -9,6 +9,7 @@ import ./households
 import ./invitations
 import ./roles { Role }
 import ./state { Adult, database, State }
+import ./traces
 
 // A person as the volunteer saw them. The page passes this back with a decision, which is refused
 // if any of it has changed since.
@@ -82,6 +83,7 @@ Newcomer is backend.Change {
 
     id = tx.new_id()
     db.adults.insert(id, adult)
+    traces.record(edit db, tx.now, household)
     id
   }
 }

@@ -4,7 +4,7 @@ import server/private_rows { Private }
 import server/saved_state
 import server/store
 import ../share/choices { Choices }
-import ../share/home { Home }
+import ../share/home { Home, Phone }
 import ../share/names { Name }
 import ./roles { Role }
 
@@ -34,6 +34,12 @@ pub data Consent { choices: Choices, given_at: Moment }
 
 pub data SavedHome { details: Home }
 
+pub data SavedPhone { number: Phone }
+
+// A record that an adult has shared an address or a phone number in a household (traces.stet).
+pub data Trace { fingerprint: Text, household: Text }
+pub data Traces { all: List<Trace> }
+
 pub data SayIndexes { adult: store.Index<Text> }
 
 pub SayIndexes is store.Indexes<(Text, Text), Moment> {
@@ -53,6 +59,10 @@ pub type State {
 
   // by household, which owns the row
   pub homes: store.Table<Text, Private<SavedHome>> = store.Table(),
+
+  // By adult, who owns the row.
+  pub phones: store.Table<Text, Private<SavedPhone>> = store.Table(),
+  pub traces: store.Table<Text, Private<Traces>> = store.Table(),
 }
 
 pub State is store.Tables
@@ -75,7 +85,7 @@ pub State is saved_state.Stored {
 
   // This runs after every change. If a rule is broken, nothing is saved.
   fn rules(before: State, after: State, edit tx: saved_state.Tx) {
-    State { adults, consents, says, homes } = after
+    State { adults, consents, says, homes, phones, traces } = after
 
     roll_is_unchanged = adults.all_changes(before.adults, (_, was, now) => {
       (was?.household, was?.account, was?.is_clergy)
@@ -160,6 +170,19 @@ pub State is saved_state.Stored {
     })
 
     tx.guard_rule("only a keeper lets another adult see a home's details", keepers_are_let_in)
+
+    only_own_phone = phones.all_changes(before.phones, (id, _, now) => {
+      before.is_user(id, tx.user_id) or (now is none and not adults.has(id))
+    })
+
+    kept_phones = tx.keeps_rule("only an adult can change their own number", only_own_phone)
+    proved require kept_phones
+
+    traces_last =
+      traces.all_changes(before.traces, (id, _, now) => now is not none or not adults.has(id))
+    kept_traces =
+      tx.keeps_rule("what an adult has shared is remembered while they're on the roll", traces_last)
+    proved require kept_traces
   }
 }
 
@@ -205,4 +228,17 @@ pub fn State.is_keeper(self, account: Str, household: Str) -> Bool {
 
 pub fn State.has_keeper(self, household: Str) -> Bool {
   @adults.all_with_key(it => it.household, household).values().any(it => it.standing is :keeper)
+}
+
+// ## Private rows
+// main.stet limits who may call these.
+
+pub fn State.home_of(self, household: Str) -> Home {
+  saved = @homes.get(household) else return Home {}
+  copy (saved.read(private_rows.read_as(household)) else panic("a household owns its home")).details
+}
+
+pub fn State.phone_of(self, id: Str) -> Phone {
+  saved = @phones.get(id) else return ""
+  copy (saved.read(private_rows.read_as(id)) else panic("an adult owns their number")).number
 }

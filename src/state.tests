@@ -14,6 +14,7 @@ fn sample_state() -> State {
   sample.says.insert(("vis", "ann"), Moment.epoch())
   change(edit sample, "ann", it => it.standing = :keeper)
   sample.homes.insert("lees", Private("lees", SavedHome { details: Home {} }))
+  sample.traces.insert("ann", Private("ann", Traces { all: [] }))
   sample
 }
 
@@ -105,4 +106,16 @@ test "only a keeper lets another adult see a home's details" {
     change(edit db, "ann", it => it.household = "new")
     db.says.put(("lees", "ann"), Moment.epoch())
   }) == rule
+}
+
+test "only an adult can change their own number" {
+  number = Private("ann", SavedPhone { number: "555-0111" })
+  expect broken_by("ann", db => db.phones.put("ann", number)) is none
+  expect broken_by(each("bo", "vi"), db => db.phones.put("ann", number))
+    == "only an adult can change their own number"
+}
+
+test "what an adult has shared is remembered while they're on the roll" {
+  expect broken_by(each("ann", "vi"), db => db.traces.remove("ann"))
+    == "what an adult has shared is remembered while they're on the roll"
 }

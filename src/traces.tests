@@ -1,0 +1,84 @@
+import calls { Seen }
+import server/scenarios
+import ../share/choices { Choices }
+import ../share/home { Home }
+import ./homes
+import ./main { play }
+import ./parish { Parishioner, admin, all_to, joined, move, person }
+import ./roll
+
+with scenarios
+
+expect phone_fingerprint("+1 (217) 555-0100") == phone_fingerprint("555.0100")
+expect phone_fingerprint("555-0100") != phone_fingerprint("555-0101")
+expect address_fingerprint(" 12, ÉLM Street\nSpringfield") == address_fingerprint("12 Elm St")
+expect address_fingerprint("12 Elm St") != address_fingerprint("14 Elm St")
+expect address_fingerprint(" ") is none
+
+// Bo allows everything, and Ann only her name.
+fn the_lees() -> (Parishioner, Parishioner) {
+  bo = joined("Bo Lee")
+  ann = joined("Ann Lee", beside: bo.id)
+  bo.choose(all_to(:booklet))
+  ann.choose(Choices { name: :members })
+  (ann, bo)
+}
+
+test "an adult's own number follows their own choice" {
+  play(() => {
+    (ann, bo) = the_lees()
+    ann.save_phone("555-0111")
+    bo.save_phone("555-0122")
+    expect bo.reads() == ["Ann Lee, Bo Lee 555-0122"]
+  })
+}
+
+test "the home phone can't be passed off as one's own, even once it's been cleared" {
+  play(() => {
+    (_, bo) = the_lees()
+    bo.save_home(Home { phone: "555-0100" })
+    if each(false, true) { bo.save_home(Home {}) }
+    bo.save_phone("(217) 555 0100")
+    expect bo.reads() == ["Ann Lee, Bo Lee"]
+  })
+}
+
+test "a number that two adults both gave stays shared, whatever the volunteer does" {
+  play(() => {
+    (ann, bo) = the_lees()
+    for adult in [ann, bo] { adult.save_phone("555-0100") }
+    match each(0..3) {
+      0 => move(ann.id)
+      1 => move(bo.id)
+      else => admin().send(Server.roll.remove(Seen.of(person(ann.id))))
+    }
+
+    expect not bo.reads().join("; ").contains("555")
+  })
+}
+
+test "an address that's typed into a new household brings its sharers' says with it" {
+  play(() => {
+    (ann, bo) = the_lees()
+    bo.save_home(Home { address: "12 Elm St" })
+    move(bo.id)
+    bo.save_home(Home { address: "12 Elm Street" })
+    expect bo.reads() == ["Ann Lee", "Bo Lee"]
+
+    // Once she gives that up, saving the form again doesn't bring it back.
+    ann.client.send(Server.homes.give_up_say(person(bo.id).household))
+    bo.save_home(Home { address: "12 Elm Street", children: "Mia" })
+    expect bo.reads() == ["Ann Lee", "Bo Lee, 12 Elm Street, Mia"]
+  })
+}
+
+test "someone who has left has no say over a new address, and can't test a guess at it" {
+  play(() => {
+    (ann, bo) = the_lees()
+    bo.save_home(Home { address: "12 Elm St" })
+    move(bo.id)
+    ann.save_home(Home { address: "9 Quiet Lane" })
+    bo.save_home(Home { address: each("3 Oak Rd", "9 Quiet Lane") })
+    expect bo.reads()[1].starts_with("Bo Lee, ")
+  })
+}
