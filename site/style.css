@@ -29,3 +29,5 @@
 .form-dialog { width: 30rem }
 .form-dialog h2 { margin-bottom: 1rem }
 form p.muted { font-size: .875rem }
+.card hgroup h2 { font-size: 1.25rem }
+.card hgroup p { font-size: .9rem }

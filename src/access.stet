@@ -87,6 +87,13 @@ pub fn viewer(db: State, user: User) -> Viewer {
   Viewer { audience: if own?.adult.is_clergy == true { :clergy } else { :members } }
 }
 
+// Returns a viewer who sees what both this one and that audience may.
+pub fn Viewer.narrowed_to(self, audience: Audience) -> Viewer {
+  claim result.audience is not :clergy or (@audience is :clergy and audience is :clergy)
+
+  Viewer { audience: if audience.allows(@audience) { audience } else { @audience } }
+}
+
 // ## Volunteers and admins
 
 pub fn check_admin(staff: Staff) {

@@ -7,3 +7,13 @@ import ./state { State }
 
 // The page searches this list itself, so a search has nothing hidden to match.
 export query list(user: User, db: State) -> List<Entry> { entries.all(db, access.viewer(db, user)) }
+
+pub data Clergy { names: List<Text>, unlisted_count: Int }
+
+// Says whom "clergy only" means, so that anyone can notice a mark that shouldn't be there.
+export query clergy(user: User, db: State) -> Clergy {
+  listed =
+    entries.all(db, access.viewer(db, user)).flat_map(it => it.adults).filter(it => it.is_clergy)
+  total = db.adults.all().values().count(it => it.is_clergy)
+  Clergy { names: listed.map(it => it.name.full()), unlisted_count: total - listed.size }
+}

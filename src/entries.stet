@@ -30,8 +30,7 @@ pub fn of_household(db: State, viewer: Viewer, id: Str) -> Entry? {
 
 fn resident(db: State, id: Str, adult: Adult) -> Resident {
   phone = db.phone_of(id)
-  sharers =
-    traces.households_sharing(db, id, phone).flat_map(it => db.residents(it) + db.absent(it))
+  sharers = traces.households_sharing(db, id, phone).flat_map(it => db.sharers(it))
   Resident {
     name: adult.name,
     is_clergy: adult.is_clergy,

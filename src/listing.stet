@@ -2,24 +2,48 @@
 import calls { Edit }
 import server/backend { Tx, User }
 import server/private_rows { Private }
-import ../share/choices { Choices }
+import ../share/choices { Audience, Choices }
+import ../share/entry { Entry }
 import ../share/home { Phone }
 import ../share/names { Name }
 import ./access
+import ./entries
 import ./state { Adult, Consent, SavedPhone, State }
 import ./traces
 
 pub data Personal { name: Name, phone: Phone }
-pub data OwnListing { personal: Personal, choices: Choices, chosen_at: Moment? }
+
+// How far everyone else who shares the home lets each of its details go.
+pub data Limits { address: Audience, phone: Audience, children: Audience }
+
+pub data OwnListing {
+  personal: Personal,
+  choices: Choices,
+  chosen_at: Moment?,
+  limits: Limits,
+  for_members: Entry?,
+  for_booklet: Entry?,
+}
 
 export query mine(user: User, db: State) -> OwnListing {
-  own = access.own_place(db, user.id)
+  (own, viewer) = (access.own_place(db, user.id), access.viewer(db, user))
+  household = own.adult.household
+  others = db.sharers(household).filter(id => id != own.id).map(id => db.choices_of(id))
   OwnListing {
     personal: Personal { name: own.adult.name, phone: access.own_phone(db, user.id) },
     choices: db.choices_of(own.id),
     chosen_at: db.consents.get(own.id)?.given_at,
+    limits: Limits {
+      address: narrowest(others.map(it => it.address)),
+      phone: narrowest(others.map(it => it.phone)),
+      children: narrowest(others.map(it => it.children)),
+    },
+    for_members: entries.of_household(db, viewer.narrowed_to(:members), household),
+    for_booklet: entries.of_household(db, viewer.narrowed_to(:booklet), household),
   }
 }
+
+fn narrowest(audiences: [Audience]) -> Audience { audiences.min_by(it => Int(it)) else :booklet }
 
 // An Edit is refused if the choices have changed since the form was drawn, so a tab that was left
 // open can't widen what has since been narrowed.

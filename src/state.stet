@@ -221,6 +221,11 @@ pub fn State.absent(self, household: Str) -> List<Text> {
     .filter(id => @adults.get(id)?.household != household)
 }
 
+// Returns everyone whose choices limit what a household shares.
+pub fn State.sharers(self, household: Str) -> List<Text> {
+  @residents(household) + @absent(household)
+}
+
 pub fn State.is_keeper(self, account: Str, household: Str) -> Bool {
   (_, adult) = @adults.find(it => it.account, account) else return false
   adult.household == household and adult.standing is :keeper

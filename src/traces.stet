@@ -51,7 +51,7 @@ pub fn households_sharing(db: State, id: Str, phone: Str) -> List<Text> {
 // Those who have left the roll or have never chosen are left behind, since they might never be able
 // to give the say up.
 fn carry_says(edit db: State, now: Moment, source: Str, target: Str) {
-  for id in db.residents(source) + db.absent(source) {
+  for id in db.sharers(source) {
     adult = db.adults.get(id) else continue
     if db.consents.has(id) and adult.household != target { db.says.put((target, id), now) }
   }

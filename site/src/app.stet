@@ -5,6 +5,7 @@ import ./layout { Doorway }
 import ./account_screen
 import ./accounts_screen
 import ./directory_screen
+import ./listing_screen
 import ./reset_screens
 import ./roll_screen
 import ./sign_in { SignInForm }

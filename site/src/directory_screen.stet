@@ -22,6 +22,14 @@ view DirectoryScreen(edit search: Text = "", edit only_clergy: Bool = false) at 
       </p>
     </hgroup>
   </header>
+  if @me.name is not none and not @me.has_chosen {
+    <p class="alert primary">
+      <Icon name={icons.shield_check}/>
+      <span>
+        "Only clergy can find you so far. " <a href="/listing">"Choose how you're listed"</a>
+      </span>
+    </p>
+  }
   if @me.is_clergy {
     <p class="alert">
       <Icon name={icons.lock}/>

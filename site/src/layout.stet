@@ -39,6 +39,11 @@ pub view Shell(children: view()) in Layout {
       <a class="brand" href="/"><Icon name={icons.church}/>"Parish directory"</a>
       <nav>
         <a href="/" aria-current={current("")}><Icon name={icons.contact}/>"Directory"</a>
+        if @me.name is not none {
+          <a href="/listing" aria-current={current("listing")}>
+            <Icon name={icons.shield_check}/>"My listing"
+          </a>
+        }
         if @me.role is not :member {
           <a href="/roll" aria-current={current("roll")}><Icon name={icons.users}/>"Roll"</a>
         }
