@@ -1,6 +1,7 @@
 import calls { Seen }
 import tasks
-import server/scenarios
+import test_tabs { css }
+import server/scenarios { becomes_true }
 import ../share/choices { Choices }
 import ./main { play }
 import ./parish { Parishioner, admin, all_to, enrolled, joined, move, ordain, person }
@@ -112,5 +113,54 @@ test "of two adults who enter the first details at once, one becomes the keeper"
       replies = tasks.map_index(2, i => couple[i].post_call(saving))
       expect replies.map(it => it.status()).sorted() == [200, 403]
     })
+  })
+}
+
+// ## Through the page
+
+test "one adult enters the details, and lets the other in" with test_tabs {
+  play(() => {
+    bo = joined("Bo Lee")
+    ann = joined("Ann Lee", beside: bo.id)
+    for adult in [ann, bo] { adult.choose(Choices { name: :members, address: :members }) }
+    his = bo.client.open_tab("/listing")
+    his.type("Address", "12 Elm St")
+    his.type("Home phone", "555-0100")
+    his.click("Save household details")
+    expect his.texts(css("#for-members .address")) == ["12 Elm St"]
+
+    hers = ann.client.open_tab("/listing")
+    expect not hers.screen().contains("555-0100")
+    hers.click("Ask to see and edit them")
+    expect becomes_true(15s, () => his.is_visible("Let Ann Lee in"))
+    his.click("Let Ann Lee in")
+    expect becomes_true(15s, () => hers.is_visible("Save household details"))
+    expect hers.value("Home phone") == "555-0100"
+  })
+}
+
+test "someone who was moved out is asked about their say" with test_tabs {
+  play(() => {
+    (ann, bo) = the_lees()
+    move(ann.id)
+    tab = ann.client.open_tab("/listing")
+    tab.click("Give up my say")
+    tab.click("Give it up")
+    expect not tab.is_visible("Give up my say")
+    expect bo.reads()[1] == "Bo Lee, 12 Elm St, 555-0100, Mia"
+  })
+}
+
+test "clergy are shown which details to keep to themselves, and can find each other"
+    with test_tabs {
+  play(() => {
+    (_, tom) = (the_lees(), joined("Tom Ray"))
+    ordain(tom.id)
+    tab = tom.client.open_tab("/")
+    expect tab.texts(css(".entry :has(> .confidential) > :is(.name, .address, .phone)"))
+      == ["12 Elm St", "Tom Ray"]
+    expect tab.count(css(".children .confidential")) == 1
+    tab.click(css("button", text: "Clergy"))
+    expect tab.texts(css("h3")) == ["Ray"]
   })
 }

@@ -8,7 +8,7 @@
 .audiences label:has(:checked) { border-color: var(--primary-text); font-weight: 600 }
 .audiences input { flex: none; margin: 0 }
 
-.held-back { display: flex; gap: .4rem; margin: 0; font-size: .875rem; color: light-dark(#8a5200, #f0b95e) }
+.held-back { display: flex; gap: .4rem; margin: 0; font-size: .875rem; color: var(--warning) }
 .held-back :global(svg) { flex: none; margin-top: .2em }
 footer { align-items: center }
 

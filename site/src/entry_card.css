@@ -11,5 +11,5 @@ p { margin: 0 }
 .address { white-space: pre-line }
 .phone { white-space: nowrap; font-variant-numeric: tabular-nums; text-decoration: none }
 .phone:hover { text-decoration: underline }
-.confidential { display: inline-flex; align-items: center; height: 1.5em; color: light-dark(#9a5b00, #f0b95e) }
+.confidential { display: inline-flex; align-items: center; height: 1.5em; color: var(--warning) }
 .confidential :global(svg) { width: .85rem; height: .85rem }

@@ -4,13 +4,16 @@ import icons { Icon }
 import widgets/toasts
 import ../../share/entry { Entry }
 import ../../src/directory
+import ../../src/homes
 import ../../src/listing { Personal }
 import ./choices_form { ChoicesForm }
 import ./entry_card { EntryCard }
+import ./home_form { AskerNotice, FormerHomeNotice, HomeCard }
 import ./layout { Field, Shell }
 
 view ListingScreen() at "/listing" in Shell {
   live own = await Server.listing.mine()
+  live home = await Server.homes.mine()
   live clergy = await Server.directory.clergy()
 
   <title>"My listing"</title>
@@ -22,9 +25,12 @@ view ListingScreen() at "/listing" in Shell {
       </p>
     </hgroup>
   </header>
+  for asker in @home.askers { <AskerNotice asker={asker}/> }
+  for former in @home.former { <FormerHomeNotice former={former}/> }
   <div class="listing">
     <div class="stack forms">
       <ChoicesForm own={@own} clergy={@clergy}/>
+      <HomeCard own={@home}/>
       <PersonalForm personal={@own.personal}/>
     </div>
     <aside class="stack" aria-label="What others see">

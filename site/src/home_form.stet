@@ -1,0 +1,102 @@
+// The part of an adult's listing that they share with their household.
+import editing { Draft }
+import locale
+import widgets/dialog
+import widgets/toasts
+import ../../share/home { Home }
+import ../../src/homes { Asker, FormerHome, OwnHome }
+import ./layout { Field }
+
+pub view HomeCard(own: OwnHome) {
+  <div class="card stack">
+    <hgroup>
+      <h2>"Shared with your household"</h2>
+      <p>"Each of these goes only as far as every adult in your household allows."</p>
+    </hgroup>
+    if own.details is some(details) {
+      <HomeForm household={own.household} details={details} is_keeper={own.is_keeper}/>
+    } else if own.has_asked {
+      <p role="status">
+        "You've asked. Whoever keeps these details will see that on their own listing."
+      </p>
+    } else {
+      <p>
+        "Someone else in your household keeps these details. Your choices above already apply to them. If you ask to edit them too, that person is told your name."
+      </p>
+      <div>
+        <button on.click={await Server.homes.ask(own.household)}>"Ask to see and edit them"</button>
+      </div>
+    }
+  </div>
+}
+
+view HomeForm(household: Text, details: Home, is_keeper: Bool) {
+  var draft = Draft.of(details)
+
+  <form
+    edits={edit @draft}
+    key={household}
+    on.submit={
+      await Server.homes.save(household, form)
+      toasts.show("Your household's details are saved.", kind: :success)
+    }
+  >
+    <div>
+      <label>
+        "Address"
+        <textarea rows="2" value={edit @draft.address} autocomplete="street-address"></textarea>
+      </label>
+    </div>
+    <div class="pair">
+      <Field label="Home phone" type="tel" value={edit @draft.phone} autocomplete="off"/>
+      <Field label="Children's first names" value={edit @draft.children} autocomplete="off"/>
+    </div>
+    if not is_keeper {
+      <p class="muted">
+        "Nobody keeps these details at the moment. What you save replaces any that were entered before."
+      </p>
+    }
+    <footer><button>"Save household details"</button></footer>
+  </form>
+}
+
+pub view AskerNotice(asker: Asker) {
+  <div class="alert primary notice">
+    <p>"{asker.name} asks to see and edit your household's details. Do they live with you?"</p>
+    <button
+      class="small"
+      aria-label="Let {asker.name} in"
+      on.click={await Server.homes.answer(asker.id, true)}
+    >
+      "Yes, let them in"
+    </button>
+    <button
+      class="small"
+      aria-label="Refuse {asker.name}"
+      on.click={await Server.homes.answer(asker.id, false)}
+    >
+      "No"
+    </button>
+  </div>
+}
+
+pub view FormerHomeNotice(former: FormerHome) {
+  <div class="alert warning notice">
+    <p>
+      "Since {locale.date_time(former.since)}, your choices have also limited a household that you're no longer listed in. If you don't share its address or phone any more, you can leave that to those who do."
+    </p>
+    <button
+      class="small"
+      on.click={
+        is_sure = await dialog.confirm(
+          "Give up your say over that household?",
+          detail: "Its address, phone and children's names will go as far as the others allow. You can't take this back.",
+          accept: "Give it up",
+        )
+        if is_sure { await Server.homes.give_up_say(former.household) }
+      }
+    >
+      "Give up my say"
+    </button>
+  </div>
+}
