@@ -100,6 +100,8 @@ pub fn check_admin(staff: Staff) {
   if staff.role < Role.admin.rank() { fail calls.forbidden("Only an admin can do that.") }
 }
 
+pub fn booklet_viewer(_volunteer: Staff) -> Viewer { Viewer { audience: :booklet } }
+
 // A volunteer sees everyone's name, since they have to group them.
 pub fn roll(db: State, _volunteer: Staff) -> List<Enrolled> {
   db.adults.all().map(row => Enrolled { id: row.key(), adult: row.value() })

@@ -38,7 +38,9 @@ fn set_up_household(name: Str) -> Customer {
   Customer {
     people: [member.client, spouse.client],
     staff: [copy office, copy volunteer],
-    staff_only: ["/_calls/accounts/*", "/_calls/invitations/*", "/_calls/roll/*"],
+    staff_only: [
+      "/_calls/accounts/*", "/_calls/booklet/*", "/_calls/invitations/*", "/_calls/roll/*",
+    ],
     refused: [(signed_out, "/_calls/account/me"), (volunteer, "/_calls/accounts/*")],
     leavers: [(leaver, office.new_call(disabling))],
   }

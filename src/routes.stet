@@ -4,6 +4,7 @@ import server/http
 import ./account
 import ./account_mail
 import ./accounts
+import ./booklet
 import ./directory
 import ./homes
 import ./invitations
@@ -22,6 +23,7 @@ pub fn config() -> http.Config {
 pub fn add(edit router: backend.Router) {
   account.add_routes(edit router)
   accounts.add_routes(edit router)
+  booklet.add_routes(edit router)
   directory.add_routes(edit router)
   homes.add_routes(edit router)
   invitations.add_routes(edit router)

@@ -40,6 +40,11 @@ pub data SavedPhone { number: Phone }
 pub data Trace { fingerprint: Text, household: Text }
 pub data Traces { all: List<Trace> }
 
+pub type ParishName = Text
+  where not it.is_blank() and it.char_count() <= 80, "Enter a name of up to 80 characters."
+
+pub type Foreword = Text where it.char_count() <= 1_000, "Keep the foreword to 1,000 characters."
+
 pub data SayIndexes { adult: store.Index<Text> }
 
 pub SayIndexes is store.Indexes<(Text, Text), Moment> {
@@ -47,6 +52,8 @@ pub SayIndexes is store.Indexes<(Text, Text), Moment> {
 }
 
 pub type State {
+  pub parish: ParishName = "Our parish",
+  pub foreword: Foreword = "",
   pub adults: store.Table<Text, Adult, store.InMemory, AdultIndexes> = store.Table(),  // by id
 
   // By adult. There's no row until they've chosen. It outlasts their place on the roll, since
@@ -85,7 +92,12 @@ pub State is saved_state.Stored {
 
   // This runs after every change. If a rule is broken, nothing is saved.
   fn rules(before: State, after: State, edit tx: saved_state.Tx) {
-    State { adults, consents, says, homes, phones, traces } = after
+    State { parish, foreword, adults, consents, says, homes, phones, traces } = after
+
+    is_volunteer = tx.role >= Role.volunteer.rank()
+    is_same_cover = parish == before.parish and foreword == before.foreword
+    kept_cover = tx.keeps_rule("only a volunteer changes the cover", is_same_cover or is_volunteer)
+    proved require kept_cover
 
     roll_is_unchanged = adults.all_changes(before.adults, (_, was, now) => {
       (was?.household, was?.account, was?.is_clergy)
@@ -94,7 +106,7 @@ pub State is saved_state.Stored {
 
     kept_roll = tx.keeps_rule(
       "only a volunteer adds, moves or removes people, or marks clergy",
-      roll_is_unchanged or tx.role >= Role.volunteer.rank(),
+      roll_is_unchanged or is_volunteer,
     )
     proved require kept_roll
 

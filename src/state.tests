@@ -119,3 +119,8 @@ test "what an adult has shared is remembered while they're on the roll" {
   expect broken_by(each("ann", "vi"), db => db.traces.remove("ann"))
     == "what an adult has shared is remembered while they're on the roll"
 }
+
+test "only a volunteer changes the cover" {
+  expect broken_by("vi", db => db.parish = "St Brigid's") is none
+  expect broken_by("ann", db => db.parish = "St Brigid's") == "only a volunteer changes the cover"
+}

@@ -4,6 +4,7 @@ import site
 import ./layout { Doorway }
 import ./account_screen
 import ./accounts_screen
+import ./booklet_screen
 import ./directory_screen
 import ./listing_screen
 import ./reset_screens

@@ -36,7 +36,7 @@ pub view Shell(children: view()) in Layout {
 
   <div class="shell">
     <header>
-      <a class="brand" href="/"><Icon name={icons.church}/>"Parish directory"</a>
+      <a class="brand" href="/"><Icon name={icons.church}/><span>{@me.parish}</span></a>
       <nav>
         <a href="/" aria-current={current("")}><Icon name={icons.contact}/>"Directory"</a>
         if @me.name is not none {
@@ -46,6 +46,9 @@ pub view Shell(children: view()) in Layout {
         }
         if @me.role is not :member {
           <a href="/roll" aria-current={current("roll")}><Icon name={icons.users}/>"Roll"</a>
+          <a href="/booklet" aria-current={current("booklet")}>
+            <Icon name={icons.book_open}/>"Booklet"
+          </a>
         }
         if @me.role is :admin {
           <a href="/accounts" aria-current={current("accounts")}>
@@ -76,4 +79,18 @@ pub view SearchField(label: Str, placeholder: Str, edit text: Text) {
     <Icon name={icons.search}/>
     <input type="search" aria-label={label} placeholder={placeholder} value={edit @text}/>
   </div>
+}
+
+pub view FormDialog(title: Str, on.close, children: view()) {
+  <dialog.Dialog class="form-dialog" aria-label={title} on.close={on.close()}>
+    <h2>{title}</h2>
+    children()
+  </dialog.Dialog>
+}
+
+pub view Buttons(accept: Str, on.cancel) {
+  <footer>
+    <button class="primary">{accept}</button>
+    <button type="button" on.click={on.cancel()}>"Cancel"</button>
+  </footer>
 }

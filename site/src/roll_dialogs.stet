@@ -3,26 +3,11 @@ import calls
 import editing { Draft }
 import text_search
 import widgets/combobox
-import widgets/dialog
 import widgets/toasts
 import ../../share/names { Name }
 import ../../src/invitations
 import ../../src/roll { Household, Person, Resident }
-import ./layout { Field }
-
-view FormDialog(title: Str, on.close, children: view()) {
-  <dialog.Dialog class="form-dialog" aria-label={title} on.close={on.close()}>
-    <h2>{title}</h2>
-    children()
-  </dialog.Dialog>
-}
-
-view Buttons(accept: Str, on.cancel) {
-  <footer>
-    <button class="primary">{accept}</button>
-    <button type="button" on.click={on.cancel()}>"Cancel"</button>
-  </footer>
-}
+import ./layout { Buttons, Field, FormDialog }
 
 view NewNameFields() {
   <div class="pair">
