@@ -1,6 +1,7 @@
 // The people that scenes are played by. "Ann Lee" signs in as ann@example.com.
 import calls { Edit, Seen }
 import test_tabs { BrowserTab }
+import text_search
 import server/scenarios {
   Checkpoint, TestClient, anonymous, as_user, becomes_true, checkpoint, last_as_reply,
 }
@@ -47,7 +48,7 @@ pub fn enrolled(full_name: Str, beside: Str? = none) -> Text {
 // The same, and has them accept an invitation.
 pub fn joined(full_name: Str, beside: Str? = none, role: Role = :member) -> Parishioner {
   (office, since) = (admin(), checkpoint())
-  login = name_from(full_name).given.lower_ascii()
+  login = text_search.fold(name_from(full_name).given)
   id = add(office, full_name, "{login}@example.com", beside)
   anonymous().send(Server.reset.set_password(mailed_code(login, since), "a-password"))
   if role is not :member {
