@@ -5,8 +5,16 @@ import ./roles
 import ./roles { Role }
 import ./state { database, State }
 
-// `name` is none for an admin who isn't on the roll.
-pub data Me { name: Text?, role: Role, is_clergy: Bool, has_chosen: Bool, parish: Text }
+// `name` is none for an admin who isn't on the roll. `is_asked` means that a housemate is waiting
+// to be let in.
+pub data Me {
+  name: Text?,
+  role: Role,
+  is_clergy: Bool,
+  has_chosen: Bool,
+  is_asked: Bool,
+  parish: Text,
+}
 
 export query me(user: User, db: State) -> Me {
   own = access.find_self(db, user.id)
@@ -14,6 +22,7 @@ export query me(user: User, db: State) -> Me {
     name: own?.adult.name.full(),
     is_clergy: own?.adult.is_clergy == true,
     has_chosen: own is some(enrolled) and db.consents.has(enrolled.id),
+    is_asked: own is not none and not access.askers(db, user.id).is_empty(),
     parish: db.parish,
     role: roles.with_rank(user.role),
   }

@@ -131,8 +131,10 @@ test "one adult enters the details, and lets the other in" with test_tabs {
 
     hers = ann.client.open_tab("/listing")
     expect not hers.screen().contains("555-0100")
+    his.visit("/")
     hers.click("Ask to see and edit them")
-    expect becomes_true(15s, () => his.is_visible("Let Ann Lee in"))
+    expect becomes_true(15s, () => his.is_visible("Answer them"))
+    his.click("Answer them")
     his.click("Let Ann Lee in")
     expect becomes_true(15s, () => hers.is_visible("Save household details"))
     expect hers.value("Home phone") == "555-0100"

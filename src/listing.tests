@@ -70,9 +70,11 @@ test "an adult chooses, and sees what members and the booklet will" with test_ta
 
     tab.click("Your name: Booklet too")
     tab.click("Your phone numbers: All members")
+    expect tab.is_visible("Not saved yet")
     tab.set_network(each(:ok, :lost_reply(1)))
     tab.click("Save my choices")
     wait(45s)
+    expect not tab.is_visible("Not saved yet")
     expect tab.texts(css("#for-members .name")) == ["Ann Lee-Kim"]
     expect tab.texts(css("#for-members .phone")) == ["555-0111"]
     expect tab.texts(css("#for-booklet .name")) == ["Ann Lee-Kim"]
@@ -107,5 +109,14 @@ test "everyone is told who the clergy are, but not a hidden one's name" with tes
     for id in [tom.id, joined("Di Orr").id] { ordain(id) }
     tab = joined("Ann Lee").client.open_tab("/listing")
     expect tab.has_text(css("main"), "“Clergy” means Tom Ray and 1 person who isn't listed.")
+  })
+}
+
+test "keeping everything for clergy counts as choosing" with test_tabs {
+  play(() => {
+    tab = joined("Ann Lee").client.open_tab("/listing")
+    tab.click("Save my choices")
+    tab.visit("/")
+    expect not tab.is_visible("Choose how you're listed")
   })
 }

@@ -150,7 +150,7 @@ test "the roll counts its people, and finds who is still to choose" with test_ta
     tab = admin().open_tab("/roll")
     expect tab.texts(css(".stats dd")) == ["3", "4", "1", "2"]
     expect tab.texts(css(".status")) == ["Has chosen", "Joined", "Not invited", "Has chosen"]
-    tab.click("Still waiting")
+    tab.click(css("button", text: "Yet to choose"))
     expect tab.texts(css("article h2")) == ["Lee", "Moss"]
     tab.type("Search the roll", "bo@")
     expect tab.texts(css("article h2")) == ["Lee"]

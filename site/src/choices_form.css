@@ -11,6 +11,15 @@
 .held-back { display: flex; gap: .4rem; margin: 0; font-size: .875rem; color: var(--warning) }
 .held-back :global(svg) { flex: none; margin-top: .2em }
 footer { align-items: center }
+footer small { order: -1; margin-inline-end: auto }
+
+/* Someone who has just narrowed a choice mustn't leave without seeing that it needs saving. */
+footer.is-unsaved { position: sticky; bottom: 0; padding-bottom: 1rem; margin-bottom: -1rem; background: var(--card) }
+footer strong { color: var(--warning) }
+
+@media (max-width: 48rem) {
+  footer.is-unsaved { bottom: 3.4rem }
+}
 
 @media (max-width: 34rem) {
   .choice small { display: block; margin: 0 }

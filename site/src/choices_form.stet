@@ -9,6 +9,7 @@ import ../../src/listing { OwnListing }
 
 pub view ChoicesForm(own: OwnListing, clergy: Clergy) {
   var draft = Draft.of(own.choices)
+  live is_unsaved = @draft.value() != own.choices
 
   <form
     class="card"
@@ -47,10 +48,12 @@ pub view ChoicesForm(own: OwnListing, clergy: Clergy) {
       limit={own.limits.children}
       chosen={edit @draft.children}
     />
-    <footer>
+    <footer class.is-unsaved={@is_unsaved}>
       <button class="primary">"Save my choices"</button>
       <small class="muted">
-        if own.chosen_at is some(moment) {
+        if @is_unsaved {
+          <strong>"Not saved yet"</strong>
+        } else if own.chosen_at is some(moment) {
           "Last saved {locale.date_time(moment)}"
         } else {
           "You haven't chosen yet."

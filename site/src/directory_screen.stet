@@ -30,6 +30,14 @@ view DirectoryScreen(edit search: Text = "", edit only_clergy: Bool = false) at 
       </span>
     </p>
   }
+  if @me.is_asked {
+    <p class="alert primary">
+      <Icon name={icons.house}/>
+      <span>
+        "Someone asks to edit your household's details. " <a href="/listing">"Answer them"</a>
+      </span>
+    </p>
+  }
   if @me.is_clergy {
     <p class="alert">
       <Icon name={icons.lock}/>

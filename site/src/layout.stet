@@ -75,10 +75,7 @@ fn current(segment: Str) -> Text? {
 pub view Field(label: Str, ...input) {<div><label>{label} <input .../></label></div>}
 
 pub view SearchField(label: Str, placeholder: Str, edit text: Text) {
-  <div class="input search">
-    <Icon name={icons.search}/>
-    <input type="search" aria-label={label} placeholder={placeholder} value={edit @text}/>
-  </div>
+  <input type="search" aria-label={label} placeholder={placeholder} value={edit @text}/>
 }
 
 pub view FormDialog(title: Str, on.close, children: view()) {

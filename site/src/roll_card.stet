@@ -124,7 +124,12 @@ view ResidentRow(resident: Resident, is_alone: Bool, households: [Household]) {
     match @open {
       some(:invite) => <InviteDialog resident={resident} on.close={@open = none}/>
       some(:rename) => <NameDialog person={@person} on.close={@open = none}/>
-      some(:move) => <MoveDialog person={@person} households={households} on.close={@open = none}/>
+      some(:move) => <MoveDialog
+        person={@person}
+        is_alone={is_alone}
+        households={households}
+        on.close={@open = none}
+      />
       none => {}
     }
   </li>

@@ -102,7 +102,7 @@ pub view NameDialog(person: Person, on.close) {
   </FormDialog>
 }
 
-pub view MoveDialog(person: Person, households: [Household], on.close) {
+pub view MoveDialog(person: Person, is_alone: Bool, households: [Household], on.close) {
   live decision = calls.deciding_on(person)
   var search = ""
   live options = households
@@ -129,7 +129,12 @@ pub view MoveDialog(person: Person, households: [Household], on.close) {
         />
       </div>
       <p class="muted">
-        "Their choices will limit what the new household shares. They also keep a say over the old one, until they give it up."
+        "Their choices will limit what the new household shares. "
+        if is_alone {
+          "Nobody will be left in the old one, so its details are erased."
+        } else {
+          "They also keep a say over the old one, until they give it up."
+        }
       </p>
       <Buttons accept="Move" on.cancel={on.close()}/>
     </form>

@@ -43,7 +43,7 @@ view RollScreen(edit search: Text = "", edit only_waiting: Bool = false) at "/ro
     <SearchField label="Search the roll" placeholder="Name or email" text={edit @search}/>
     <div class="segmented" role="group" aria-label="Show">
       <button aria-pressed={not @only_waiting} on.click={@only_waiting = false}>"Everyone"</button>
-      <button aria-pressed={@only_waiting} on.click={@only_waiting = true}>"Still waiting"</button>
+      <button aria-pressed={@only_waiting} on.click={@only_waiting = true}>"Yet to choose"</button>
     </div>
   </div>
   if @households.is_empty() {
