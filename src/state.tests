@@ -1,4 +1,4 @@
-// These tests break each rule in `State.rules` on purpose. The mutations never do, so nothing else
+// These tests break each rule in rules.stet on purpose. The mutations never do, so nothing else
 // would notice if a rule were weakened or removed.
 
 // Ann and Bo live together. Vi is a volunteer who lives alone. Each one's account has their id,
@@ -115,9 +115,9 @@ test "only an adult can change their own number" {
     == "only an adult can change their own number"
 }
 
-test "what an adult has shared is remembered while they're on the roll" {
+test "an adult has traces for as long as they're on the roll" {
   expect broken_by(each("ann", "vi"), db => db.traces.remove("ann"))
-    == "what an adult has shared is remembered while they're on the roll"
+    == "an adult has traces for as long as they're on the roll"
 }
 
 test "only a volunteer changes the cover" {

@@ -1,0 +1,127 @@
+// The rules that every change has to follow, whichever mutation makes it. Each `proved require` has
+// the prover show that no mutation ever breaks that rule. `was` and `now` are a row before and
+// after the change, and are none where it doesn't exist.
+part of state
+
+pub State is saved_state.Stored {
+  keeps_members = true
+  keeps_jobs = true
+  staff_role = Role.volunteer.rank()
+
+  // This runs after every change. If a rule is broken, nothing is saved.
+  fn rules(before: State, after: State, edit tx: saved_state.Tx) {
+    State { parish, foreword, adults, consents, says, homes, phones, traces } = after
+
+    // ## The roll
+
+    is_volunteer = tx.role >= Role.volunteer.rank()
+    is_same_cover = parish == before.parish and foreword == before.foreword
+    kept_cover = tx.keeps_rule("only a volunteer changes the cover", is_same_cover or is_volunteer)
+    proved require kept_cover
+
+    roll_is_unchanged = adults.all_changes(before.adults, (_, was, now) => {
+      (was?.household, was?.account, was?.is_clergy)
+        == (now?.household, now?.account, now?.is_clergy)
+    })
+
+    kept_roll = tx.keeps_rule(
+      "only a volunteer adds, moves or removes people, or marks clergy",
+      roll_is_unchanged or is_volunteer,
+    )
+    proved require kept_roll
+
+    not_self_marked = adults.all_changes(before.adults, (_, was, now) => {
+      now?.account != tx.user_id or now?.is_clergy == false or was?.is_clergy == true
+    })
+
+    kept_marks = tx.keeps_rule("nobody marks themself as clergy", not_self_marked)
+    proved require kept_marks
+
+    not_self_placed = adults.all_changes(before.adults, (_, was, now) => {
+      adult = now else return true
+      adult.account != tx.user_id
+        or was?.household == adult.household
+        or not before.is_lived_in(adult.household)
+    })
+
+    tx.guard_rule("nobody puts themself into someone else's household", not_self_placed)
+
+    // ## An adult's own listing
+
+    only_own_choices =
+      consents.all_changes(before.consents, (id, _, _) => before.is_user(id, tx.user_id))
+    kept_choices = tx.keeps_rule("only an adult can change their choices", only_own_choices)
+    proved require kept_choices
+
+    only_own_phone = phones.all_changes(before.phones, (id, _, now) => {
+      before.is_user(id, tx.user_id) or (now is none and not adults.has(id))
+    })
+
+    kept_phones = tx.keeps_rule("only an adult can change their own number", only_own_phone)
+    proved require kept_phones
+
+    // Otherwise a volunteer could answer for someone, or put a hidden name on a public listing.
+    listings_stay_own = adults.all_changes(before.adults, (id, was, now) => {
+      was is none
+        or now is none
+        or not before.consents.has(id)
+        or (was?.account == now?.account
+          and (was?.name == now?.name or before.is_user(id, tx.user_id)))
+    })
+
+    kept_listings =
+      tx.keeps_rule("an adult who has chosen keeps their account and their name", listings_stay_own)
+    proved require kept_listings
+
+    // ## Regrouping never takes a limit off what was shared
+
+    leavers_have_says = adults.all_changes(before.adults, (id, was, now) => {
+      previous = was else return true
+      now?.household == previous.household or says.has((previous.household, id))
+    })
+
+    kept_leavers = tx.keeps_rule("whoever leaves a household keeps a say there", leavers_have_says)
+    proved require kept_leavers
+
+    only_own_says = says.all_changes(before.says, (key, _, now) => {
+      now is not none or before.is_user(key.1, tx.user_id)
+    })
+
+    kept_says = tx.keeps_rule("only an adult can give up their say", only_own_says)
+    proved require kept_says
+
+    traces_last =
+      traces.all_changes(before.traces, (id, _, now) => now is not none or not adults.has(id))
+    kept_traces =
+      tx.keeps_rule("an adult has traces for as long as they're on the roll", traces_last)
+    proved require kept_traces
+
+    // ## Being placed in a household doesn't open its details
+
+    only_by_keepers = homes.all_changes(before.homes, (household, _, now) => {
+      if now is none {
+        not after.is_lived_in(household)
+      } else {
+        after.is_keeper(tx.user_id, household)
+      }
+    })
+
+    tx.guard_rule(
+      "only a keeper changes a home's details, until nobody lives there",
+      only_by_keepers,
+    )
+
+    keepers_are_let_in = adults.all_changes(before.adults, (_, was, now) => {
+      adult = now else return true
+      was_keeper = was is some(previous)
+        and previous.standing is :keeper
+        and (previous.household, previous.account) == (adult.household, adult.account)
+      if adult.standing is not :keeper or was_keeper { return true }
+
+      is_first = adult.account == tx.user_id and not before.has_keeper(adult.household)
+      is_first or before.is_keeper(tx.user_id, adult.household)
+    })
+
+    tx.guard_rule("only a keeper lets another adult see a home's details", keepers_are_let_in)
+  }
+}
