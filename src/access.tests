@@ -1,5 +1,6 @@
 import calls { Edit }
 import server/access_test { Customer }
+import server/request_search
 import server/scenarios { anonymous }
 import server/two_worlds
 import ../share/choices { Choices }
@@ -20,6 +21,12 @@ test "each route keeps households apart" {
   access_test.run(play, set_up_household, [
     :shared("/_calls/reset/*"), :shared("/_calls/directory/*"),
   ])
+}
+
+// This sends generated requests, and fails if one gets a 500 in place of a refusal in words.
+test "no request breaks a rule" (seed: request_search.Seed) {
+  set_time_limit(5m)
+  request_search.run(play, seed, set_up_household)
 }
 
 // This is called for each of two households, on one server.

@@ -116,6 +116,18 @@ test "of two adults who enter the first details at once, one becomes the keeper"
   })
 }
 
+test "a move never shows the address, even if the server crashes or its disk fails partway" {
+  play(() => {
+    (ann, bo) = the_lees()
+    same_call = admin().with_header("idempotency-key", "one-move")
+    moving = Server.roll.move(Seen.of(person(ann.id)), none)
+    _ = simulate(() => same_call.post_call(moving))
+    expect not bo.reads().join("; ").contains("Elm")
+    same_call.send(moving)
+    expect bo.reads() == ["Ann Lee", "Bo Lee, 555-0100"]
+  })
+}
+
 // ## Through the page
 
 test "one adult enters the details, and lets the other in" with test_tabs {
