@@ -1,0 +1,92 @@
+#!/usr/bin/env node
+// Fills the built server with a large parish, and checks that its lists are whole and in order.
+// It prints how long each one takes.
+import assert from "node:assert/strict";
+import { spawn } from "node:child_process";
+import { setTimeout as sleep } from "node:timers/promises";
+
+const householdCount = 1500;
+const password = "a-long-password";
+const url = process.env.URL;
+
+const server = spawn(process.env.PROGRAM, {
+  timeout: 120_000,
+  env: {
+    ...process.env,
+    ADMIN_EMAIL: "admin@example.com",
+    ADMIN_PASSWORD: password,
+    SMTP: "log",
+    MAIL_FROM: "app@example.com",
+    SITE_URL: url,
+  },
+});
+
+let log = "";
+for (const stream of [server.stdout, server.stderr]) stream.on("data", text => (log += text));
+
+async function waitForLog(pattern) {
+  for (let tries = 0; tries < 300 && !pattern.test(log); tries++) await sleep(100);
+  return log.match(pattern) ?? assert.fail(`the server never logged ${pattern}:\n${log.slice(-2000)}`);
+}
+
+// Returns a function that calls exports, and keeps its own session.
+function newClient() {
+  let cookie = "";
+  return async (name, args = {}) => {
+    const headers = { "content-type": "application/json", origin: url, cookie };
+    const reply = await fetch(`${url}/_calls/${name}`, { method: "POST", headers, body: JSON.stringify(args) });
+    cookie ||= reply.headers.getSetCookie().map(line => line.split(";")[0]).join("; ");
+    const body = await reply.text();
+    assert.equal(reply.status, 200, `${name}: ${body}`);
+    return JSON.parse(body);
+  };
+}
+
+async function timed(client, name) {
+  const start = performance.now();
+  const result = await client(name);
+  console.log(`${name}: ${Math.round(performance.now() - start)} ms`);
+  return result;
+}
+
+async function addPriest(admin) {
+  await admin("roll/add", { name: { given: "Tom", family: "Adeyemi" }, email: "tom@example.com" });
+  const [, code] = await waitForLog(/reset#(\w+)"/);
+  await newClient()("reset/set_password", { code, password });
+  const [{ residents }] = await admin("roll/list");
+  await admin("roll/set_clergy", { seen: residents[0].person, is_clergy: true });
+
+  const priest = newClient();
+  await priest("account/sign_in", { email: "tom@example.com", password });
+  return priest;
+}
+
+// The surnames are added out of order.
+async function addCouples(admin) {
+  const surnames = Array.from({ length: householdCount }, (_, i) => `Lee${1000 + ((i * 7) % householdCount)}`);
+  await inBatches(surnames, family => admin("roll/add", { name: { given: "Ann", family } }));
+  const households = (await admin("roll/list")).slice(1);
+  await inBatches(households, ({ id, heading }) =>
+    admin("roll/add", { name: { given: "Bo", family: heading }, household: id }));
+  return surnames;
+}
+
+async function inBatches(items, send) {
+  for (let at = 0; at < items.length; at += 20) await Promise.all(items.slice(at, at + 20).map(send));
+}
+
+try {
+  await waitForLog(/listening on/);
+  const admin = newClient();
+  await admin("account/sign_in", { email: "admin@example.com", password });
+  const priest = await addPriest(admin);
+  const surnames = await addCouples(admin);
+
+  const entries = await timed(priest, "directory/list");
+  assert.deepEqual(entries.map(entry => entry.adults[0].name.family), ["Adeyemi", ...surnames.sort()]);
+  assert.equal(entries.flatMap(entry => entry.adults).length, 2 * householdCount + 1);
+  assert.equal((await timed(admin, "roll/list")).length, householdCount + 1);
+  assert.deepEqual(await timed(admin, "directory/list"), []);
+} finally {
+  server.kill();
+}
