@@ -1,8 +1,11 @@
+import calls { Edit }
 import test_tabs { css }
 import server/scenarios { becomes_true }
 import ../share/choices { Choices }
+import ../share/home { Home }
+import ./listing { Personal }
 import ./main { play }
-import ./parish { Parishioner, all_to, joined }
+import ./parish { Parishioner, all_to, joined, name_from }
 
 with scenarios, test_tabs
 
@@ -48,5 +51,24 @@ test "an empty directory says why" {
   play(() => {
     tab = joined("Ann Lee").client.open_tab("/")
     expect tab.is_visible("Nobody is listed yet. People appear here once they choose to.")
+  })
+}
+
+test "households with the same names are ordered by what's shown, and not by when they were added" {
+  play(() => {
+    addresses = each(["1 Ash St", "2 Yew St"], ["2 Yew St", "1 Ash St"])
+    namesakes = [joined("Ann Lee"), joined("Bo Lee")]
+    for i, adult in namesakes {
+      before = adult.client.send(Server.listing.mine()).personal
+      _ = adult.client.send(Server.listing.save(Edit.of(before, Personal {
+        name: name_from("Jo Lee"),
+        phone: "",
+      })))
+
+      adult.choose(all_to(:members))
+      adult.save_home(Home { address: addresses[i] })
+    }
+
+    expect namesakes[0].reads() == ["Jo Lee, 1 Ash St", "Jo Lee, 2 Yew St"]
   })
 }

@@ -79,6 +79,10 @@ test "someone who is placed in a household can't see or edit its details until t
 
     ann.client.send(Server.homes.ask(household))
     expect ann.client.send(Server.homes.answer(ann.id, true)) fails e and e.kind is :not_found
+    bo.client.send(Server.homes.answer(ann.id, false))
+    expect ann.client.send(Server.homes.mine()).details is none
+
+    ann.client.send(Server.homes.ask(household))
     bo.client.send(Server.homes.answer(ann.id, true))
     expect ann.client.send(Server.homes.mine()).details == elm_street
   })

@@ -2,6 +2,7 @@
 // what members and the booklet show with a plain account of who has shared what. That account knows
 // nothing of says, keepers' rows or traces.
 import calls { Seen }
+import server/private_rows { Private }
 import server/scenarios
 import ../share/choices { Audience, Choices }
 import ../share/entry { Entry }
@@ -133,4 +134,21 @@ fn summary(entries: [Entry]) -> List<Text> {
   entries.map(
     entry => "{entry.adults.map(it => it.name.full()).join(", ")}: {entry.address?.text else ""}"
   )
+}
+
+test "an adult's number is erased when they leave the roll, and a home when it empties" {
+  var db = State {}
+  for id in ["ann", "bo"] {
+    db.adults.insert(id, Adult { name: parish.name_from(id), household: "lees" })
+    db.phones.insert(id, Private(id, state.SavedPhone { number: "555-0100" }))
+  }
+
+  db.homes.insert("lees", Private("lees", state.SavedHome {
+    details: Home { address: "12 Elm St" },
+  }))
+
+  remove(edit db, Moment.epoch(), "ann")
+  expect db.phones.all().keys() == ["bo"] and db.homes.has("lees")
+  move(edit db, Moment.epoch(), "bo", "new")
+  expect not db.homes.has("lees")
 }

@@ -28,6 +28,7 @@ test "a whole parish reads the same after a restart" with scenarios, test_tabs {
       == ["Adeyemi", "Callahan", "Lindqvist & Okafor", "Núñez", "Whitcombe-Featherstone"]
     expect member.texts(css(".phone"))
       == ["(217) 555-0101", "(217) 555-0148", "(217) 555-0172", "(217) 555-0190"]
+    expect member.attribute("(217) 555-0172", "href") == "tel:2175550172"
     expect member.texts(css(".children")) == ["with Ada and Nils"]
 
     clergy = signed_in("thomas").open_tab("/", browser: "rectory")

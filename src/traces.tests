@@ -4,7 +4,7 @@ import ../share/choices { Choices }
 import ../share/home { Home }
 import ./homes
 import ./main { play }
-import ./parish { Parishioner, admin, all_to, joined, move, person }
+import ./parish { Parishioner, admin, all_to, enrolled, joined, move, person }
 import ./roll
 
 with scenarios
@@ -80,5 +80,34 @@ test "someone who has left has no say over a new address, and can't test a guess
     ann.save_home(Home { address: "9 Quiet Lane" })
     bo.save_home(Home { address: each("3 Oak Rd", "9 Quiet Lane") })
     expect bo.reads()[1].starts_with("Bo Lee, ")
+  })
+}
+
+test "someone who comes to a household later shares its phone too" {
+  play(() => {
+    (ann, _) = the_lees()
+    ann.save_home(Home { phone: "555-0100" })
+    is_new_to_roll = each(false, true)
+    cy = joined("Cy Lee", beside: if is_new_to_roll { some(ann.id[..]) } else { none })
+    if not is_new_to_roll { move(cy.id, beside: ann.id) }
+
+    move(cy.id)
+    cy.choose(all_to(:booklet))
+    cy.save_phone("555-0100")
+    expect cy.reads() == ["Ann Lee, Bo Lee", "Cy Lee"]
+  })
+}
+
+test "a fresh start ends the say of someone who was placed by mistake and has never chosen" {
+  play(() => {
+    bo = joined("Bo Lee")
+    bo.choose(all_to(:members))
+    bo.save_home(Home { address: "12 Elm St" })
+    move(enrolled("Cy Moss", beside: bo.id))
+    expect bo.reads() == ["Bo Lee"]
+
+    admin().send(Server.roll.start_afresh(Seen.of(admin().send(Server.roll.list())[0].members)))
+    bo.save_home(Home { address: "12 Elm St" })
+    expect bo.reads() == ["Bo Lee, 12 Elm St"]
   })
 }
