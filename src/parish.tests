@@ -6,10 +6,12 @@ import server/scenarios {
   Checkpoint, TestClient, anonymous, as_user, becomes_true, checkpoint, last_as_reply,
 }
 import ../share/choices { Audience, Choices }
+import ../share/entry { Entry }
 import ../share/home { Home, Phone }
 import ../share/names { Name }
 import ./account
 import ./accounts
+import ./booklet
 import ./directory
 import ./homes
 import ./listing { Personal }
@@ -76,6 +78,14 @@ pub fn move(id: Str, beside: Str? = none) {
   admin().send(Server.roll.move(Seen.of(person(id)), beside.map(other => person(other).household)))
 }
 
+// Has the admin start this adult's household afresh.
+pub fn start_afresh(id: Str) {
+  office = admin()
+  household = office.send(Server.roll.list()).first_where(it => it.members.ids.has(id))
+    else panic("not on the roll")
+  office.send(Server.roll.start_afresh(Seen.of(household.members)))
+}
+
 pub fn ordain(id: Str) {
   admin().send(Server.roll.set_clergy(Seen.of(person(id)), true))
 }
@@ -114,12 +124,18 @@ pub fn Parishioner.save_home(self, details: Home) {
 }
 
 // Returns a line for each entry in their directory, with all that it shows.
-pub fn Parishioner.reads(self) -> List<Text> {
-  @client.send(Server.directory.list()).map(entry => {
-    adults = entry.adults.map(it => {
-      if it.phone is some(own) { "{it.name.full()} {own.text}" } else { it.name.full() }
-    })
+pub fn Parishioner.reads(self) -> List<Text> { @client.send(Server.directory.list()).map(as_line) }
 
-    (adults + [entry.address, entry.phone, entry.children].filter_map(it => it?.text)).join(", ")
+// The same for the booklet.
+pub fn printed() -> List<Text> {
+  lines = admin().send(Server.booklet.preview()).sections.flat_map(it => it.lines)
+  lines.filter_map(line => if line is :listing(shown) { some(as_line(shown)) } else { none })
+}
+
+fn as_line(shown: Entry) -> Text {
+  adults = shown.adults.map(it => {
+    if it.phone is some(own) { "{it.name.full()} {own.text}" } else { it.name.full() }
   })
+
+  (adults + [shown.address, shown.phone, shown.children].filter_map(it => it?.text)).join(", ")
 }

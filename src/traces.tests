@@ -2,9 +2,12 @@ import calls { Seen }
 import server/scenarios
 import ../share/choices { Choices }
 import ../share/home { Home }
+import ./directory
 import ./homes
 import ./main { play }
-import ./parish { Parishioner, admin, all_to, enrolled, joined, move, person }
+import ./parish {
+  Parishioner, admin, all_to, enrolled, joined, move, ordain, person, printed, start_afresh,
+}
 import ./roll
 
 with scenarios
@@ -109,5 +112,96 @@ test "a fresh start ends the say of someone who was placed by mistake and has ne
     admin().send(Server.roll.start_afresh(Seen.of(admin().send(Server.roll.list())[0].members)))
     bo.save_home(Home { address: "12 Elm St" })
     expect bo.reads() == ["Bo Lee, 12 Elm St"]
+  })
+}
+
+// ## A housemate who hasn't chosen
+
+const elm_street = Home { address: "12 Elm St", phone: "555-0100" }
+const in_full = "Bo Lee, 12 Elm St, 555-0100"
+
+// Bo allows everything, and enters the details of the home that he shares with this adult.
+fn bo_beside(id: Str) -> Parishioner {
+  bo = joined("Bo Lee", beside: id)
+  bo.choose(all_to(:booklet))
+  bo.save_home(elm_street)
+  bo
+}
+
+// Bo is moved out of this adult's household, and types its details into his new one.
+fn bo_apart_from(id: Str) -> Parishioner {
+  bo = bo_beside(id)
+  move(bo.id)
+  bo.save_home(elm_street)
+  bo
+}
+
+test "details that are typed into a new household stay with clergy, if she still lives there" {
+  play(() => {
+    bo = bo_apart_from(enrolled("Ann Lee"))
+    expect bo.reads() == ["Bo Lee"] and printed() == ["Bo Lee"]
+
+    tom = joined("Tom Ray")
+    ordain(tom.id)
+    expect tom.reads() == ["Ann Lee, 12 Elm St, 555-0100", in_full, "Tom Ray"]
+    for lee in tom.client.send(Server.directory.list())[..2] {
+      expect lee.address?.is_confidential == true and lee.phone?.is_confidential == true
+    }
+  })
+}
+
+test "starting the new household afresh and retyping doesn't shake her off" {
+  play(() => {
+    bo = bo_apart_from(enrolled("Ann Lee"))
+    start_afresh(bo.id)
+    bo.save_home(Home { address: "12 elm street", phone: "(217) 555-0100" })
+    expect bo.reads() == ["Bo Lee"] and printed() == ["Bo Lee"]
+  })
+}
+
+test "once she chooses, her say in the new household is like any other" {
+  play(() => {
+    ann = joined("Ann Lee")
+    bo = bo_apart_from(ann.id)
+    ann.choose(Choices { address: :booklet, phone: :members })
+    expect bo.reads() == [in_full] and printed() == ["Bo Lee, 12 Elm St"]
+
+    ann.client.send(Server.homes.give_up_say(person(bo.id).household))
+    expect printed() == [in_full]
+  })
+}
+
+test "she has no say over details that she never shared" {
+  play(() => {
+    bo = bo_beside(enrolled("Ann Lee"))
+    move(bo.id)
+    bo.save_home(Home { address: "9 Ash Way", phone: "555-0999" })
+    expect printed() == ["Bo Lee, 9 Ash Way, 555-0999"]
+  })
+}
+
+test "once she's off the roll, a fresh start ends her say in the new household" {
+  play(() => {
+    ann = enrolled("Ann Lee")
+    bo = bo_apart_from(ann)
+    admin().send(Server.roll.remove(Seen.of(person(ann))))
+    expect bo.reads() == ["Bo Lee"] and printed() == ["Bo Lee"]
+
+    start_afresh(bo.id)
+    bo.save_home(elm_street)
+    expect printed() == [in_full]
+  })
+}
+
+test "if she's the one who was moved out, a fresh start ends her say" {
+  play(() => {
+    ann = enrolled("Ann Lee")
+    bo = bo_beside(ann)
+    move(ann)
+    expect bo.reads() == ["Bo Lee"] and printed() == ["Bo Lee"]
+
+    start_afresh(bo.id)
+    bo.save_home(elm_street)
+    expect printed() == [in_full]
   })
 }
