@@ -21,6 +21,11 @@ pub fn move(edit db: State, now: Moment, id: Str, household: Str) {
   traces.record(edit db, now, household)
 }
 
+// Moves everyone to a new household, which has no details, and over which nobody else has a say.
+pub fn start_afresh(edit db: State, now: Moment, household: Str, fresh: Str) {
+  for id in db.residents(household) { move(edit db, now, id, fresh) }
+}
+
 pub fn remove(edit db: State, now: Moment, id: Str) {
   adult = db.adults.get(id) else panic("only someone on the roll is removed")
   db.adults.remove(id)

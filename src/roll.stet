@@ -150,12 +150,10 @@ export mutation move(
   )
 }
 
-// Moves everyone to a new household, which has no details, and over which nobody else has a say.
 export mutation start_afresh(_: Staff, edit db: State, edit tx: Tx, seen: Seen<Members>) {
   residents = db.residents(seen.value.household)
   seen.check_unchanged(Members { household: seen.value.household, ids: residents })
-  household = tx.new_id()
-  for id in residents { households.move(edit db, tx.now, id, household) }
+  households.start_afresh(edit db, tx.now, seen.value.household, tx.new_id())
 }
 
 export mutation remove(volunteer: Staff, edit db: State, edit tx: Tx, seen: Seen<Person>) {
