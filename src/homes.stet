@@ -46,7 +46,7 @@ export mutation save(edit db: State, edit tx: Tx, household: Text, change: Edit<
   details = change.over(before)
   db.adults.put(own.id, Adult { ..own.adult, standing: :keeper })
   db.homes.put(household, Private(household, SavedHome { details }))
-  traces.record(edit db, tx.now, household)
+  traces.record(edit db, tx.now, household, :home_saved(before))
   details
 }
 

@@ -18,11 +18,14 @@ pub fn move(edit db: State, now: Moment, id: Str, household: Str) {
   adult = db.adults.get(id) else panic("only someone on the roll is moved")
   db.adults.put(id, Adult { ..adult, household, standing: :placed })
   leave(edit db, now, id, adult.household)
-  traces.record(edit db, now, household)
+  traces.record(edit db, now, household, :arrived(id))
 }
 
 // Moves everyone to a new household, which has no details, and over which nobody else has a say.
 pub fn start_afresh(edit db: State, now: Moment, household: Str, fresh: Str) {
+  // An empty household may have been started afresh already.
+  if not db.is_lived_in(household) { return }
+  db.successors.insert(household, fresh)
   for id in db.residents(household) { move(edit db, now, id, fresh) }
 }
 

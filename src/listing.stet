@@ -59,6 +59,6 @@ export mutation save(edit db: State, edit tx: Tx, change: Edit<Personal>) -> Per
   personal = change.over(Personal { name: own.adult.name, phone: access.own_phone(db, tx.user_id) })
   db.adults.put(own.id, Adult { ..own.adult, name: personal.name })
   db.phones.put(own.id, Private(own.id, SavedPhone { number: personal.phone }))
-  traces.record(edit db, tx.now, own.adult.household)
+  traces.record(edit db, tx.now, own.adult.household, :own_number_saved)
   personal
 }

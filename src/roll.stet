@@ -83,7 +83,7 @@ Newcomer is backend.Change {
 
     id = tx.new_id()
     db.adults.insert(id, adult)
-    traces.record(edit db, tx.now, household)
+    traces.record(edit db, tx.now, household, :arrived(id))
     id
   }
 }

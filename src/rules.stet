@@ -10,7 +10,7 @@ pub State is saved_state.Stored {
 
   // This runs after every change. If a rule is broken, nothing is saved.
   fn rules(before: State, after: State, edit tx: saved_state.Tx) {
-    State { parish, foreword, adults, consents, says, homes, phones, traces } = after
+    State { parish, foreword, adults, consents, says, successors, homes, phones, traces } = after
 
     // ## The roll
 
@@ -95,6 +95,10 @@ pub State is saved_state.Stored {
     kept_traces =
       tx.keeps_rule("an adult has traces for as long as they're on the roll", traces_last)
     proved require kept_traces
+
+    successors_are_fixed = successors.all_old_rows(before.successors, _ => false)
+    kept_successors = tx.keeps_rule("a fresh start is never forgotten", successors_are_fixed)
+    proved require kept_successors
 
     // ## Being placed in a household doesn't open its details
 

@@ -61,9 +61,12 @@ pub type State {
   // their say does.
   pub consents: store.Table<Text, Consent> = store.Table(),
 
-  // By household and adult: someone who has left a household, and whose choices still limit what
-  // it shares.
+  // By household and adult: someone who has left a household, or whose details were typed into it,
+  // and whose choices limit what it shares.
   pub says: store.Table<(Text, Text), Moment, store.InMemory, SayIndexes> = store.Table(),
+
+  // By household: the one that took its place when it was started afresh.
+  pub successors: store.Table<Text, Text> = store.Table(),
 
   // By household, which owns the row.
   pub homes: store.Table<Text, Private<SavedHome>> = store.Table(),
@@ -110,6 +113,13 @@ pub fn State.choices_of(self, id: Str) -> Choices {
 
 pub fn State.residents(self, household: Str) -> List<Text> {
   @adults.all_with_key(it => it.household, household).keys()
+}
+
+// Returns the id that a household has now, since each fresh start gives it a new one.
+pub fn State.current_id(self, household: Str) -> Text {
+  var id = Text(household)
+  while @successors.get(id) is some(next) { id = next }
+  id
 }
 
 // Returns those who have a say over a household, and don't live there.

@@ -12,6 +12,7 @@ fn sample_state() -> State {
 
   sample.consents.insert("ann", Consent { choices: Choices {}, given_at: Moment.epoch() })
   sample.says.insert(("vis", "ann"), Moment.epoch())
+  sample.successors.insert("old-lees", "lees")
   change(edit sample, "ann", it => it.standing = :keeper)
   sample.homes.insert("lees", Private("lees", SavedHome { details: Home {} }))
   sample.traces.insert("ann", Private("ann", Traces { all: [] }))
@@ -118,6 +119,13 @@ test "only an adult can change their own number" {
 test "an adult has traces for as long as they're on the roll" {
   expect broken_by(each("ann", "vi"), db => db.traces.remove("ann"))
     == "an adult has traces for as long as they're on the roll"
+}
+
+test "a fresh start is never forgotten" {
+  rule = "a fresh start is never forgotten"
+  expect broken_by("vi", db => db.successors.put("old-vis", "vis")) is none
+  expect broken_by("vi", db => db.successors.put("old-lees", "vis")) == rule
+  expect broken_by("vi", db => db.successors.remove("old-lees")) == rule
 }
 
 test "only a volunteer changes the cover" {

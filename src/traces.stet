@@ -8,6 +8,7 @@ import text_search
 import unicode
 import server/private_rows { Private }
 import ../share/home
+import ../share/home { Home }
 import ./state { State, Trace, Traces }
 
 // This ignores punctuation, and a country or area code.
@@ -23,19 +24,33 @@ fn address_fingerprint(address: Str) -> Text? {
   if words.is_empty() { none } else { "address {words[..min(2, words.size)].join(" ")}" }
 }
 
+// What has just happened in a household. `before` is what the form had in it.
+pub type Event = arrived(adult: Text) | home_saved(before: Home) | own_number_saved
+
 // Call this whenever a household gains an adult or a detail.
-pub fn record(edit db: State, now: Moment, household: Str) {
+pub fn record(edit db: State, now: Moment, household: Str, event: Event) {
   shared = shared_fingerprints(db, household)
+  typed = if event is :home_saved(before) {
+    home_fingerprints(db.home_of(household)).filter(it => not home_fingerprints(before).has(it))
+  } else {
+    []
+  }
+
   for id in db.residents(household) {
     var traces = traces_of(db, id)
     for fingerprint in shared {
+      // Saving a detail that's unchanged mustn't bring back a say that was given up.
       trace = Trace { fingerprint, household }
-      if traces.has(trace) { continue }
-      for earlier in traces.filter(it => it.fingerprint == fingerprint) {
-        carry_says(edit db, now, earlier.household, household)
+      is_first = not traces.has(trace)
+      if not (is_first or typed.has(fingerprint) or event == :arrived(id)) { continue }
+      for earlier in traces.filter(it => it.fingerprint == fingerprint and it != trace) {
+        give_says(edit db, now, household, still_at_home(db, earlier))
+        if is_first {
+          give_says(edit db, now, household, able_to_give_up(db, earlier.household))
+        }
       }
 
-      traces.push(trace)
+      if is_first { traces.push(trace) }
     }
 
     db.traces.put(id, Private(id, Traces { all: traces }))
@@ -48,20 +63,38 @@ pub fn households_sharing(db: State, id: Str, phone: Str) -> List<Text> {
   traces_of(db, id).filter(it => it.fingerprint == fingerprint).map(it => it.household)
 }
 
-// Those who have left the roll or have never chosen are left behind, since they might never be able
-// to give the say up.
-fn carry_says(edit db: State, now: Moment, source: Str, target: Str) {
-  for id in db.sharers(source) {
-    adult = db.adults.get(id) else continue
-    if db.consents.has(id) and adult.household != target { db.says.put((target, id), now) }
+// Returns those who still live where a detail was shared, whether or not they have chosen. That's
+// in the trace's own household, or in the one that the detail was brought there from.
+fn still_at_home(db: State, trace: Trace) -> List<Text> {
+  upstream = db.absent(trace.household).filter(id => {
+    adult = db.adults.get(id) else return false
+    own = traces_of(db, id).filter(it => it.fingerprint == trace.fingerprint)
+    was_moved_out = own.has(trace)
+    not was_moved_out and own.any(it => db.current_id(it.household) == adult.household)
+  })
+
+  db.residents(db.current_id(trace.household)) + upstream
+}
+
+// Returns those with a say over a household who are on the roll and have chosen. The others might
+// never be able to give a say up, so theirs follows a detail only while they're still at home.
+fn able_to_give_up(db: State, household: Str) -> List<Text> {
+  db.sharers(household).filter(id => db.adults.has(id) and db.consents.has(id))
+}
+
+fn give_says(edit db: State, now: Moment, household: Str, ids: [Text]) {
+  for id in ids {
+    if db.adults.get(id)?.household != household { db.says.put((household, id), now) }
   }
 }
 
 fn shared_fingerprints(db: State, household: Str) -> List<Text> {
   own = db.residents(household).filter_map(id => phone_fingerprint(db.phone_of(id)))
-  details = db.home_of(household)
-  own.filter(number => own.count(it => it == number) > 1)
-    + [address_fingerprint(details.address), phone_fingerprint(details.phone)].filter_map(it => it)
+  own.filter(number => own.count(it => it == number) > 1) + home_fingerprints(db.home_of(household))
+}
+
+fn home_fingerprints(details: Home) -> List<Text> {
+  [address_fingerprint(details.address), phone_fingerprint(details.phone)].filter_map(it => it)
 }
 
 fn traces_of(db: State, id: Str) -> List<Trace> {

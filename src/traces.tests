@@ -205,3 +205,99 @@ test "if she's the one who was moved out, a fresh start ends her say" {
     expect printed() == [in_full]
   })
 }
+
+test "a fresh start ends her say even if the household that she was moved to has the same details" {
+  play(() => {
+    ann = joined("Ann Lee")
+    bo = bo_beside(ann.id)
+    move(ann.id)
+    ann.save_home(elm_street)
+    start_afresh(bo.id)
+    bo.save_home(elm_street)
+    expect printed() == [in_full]
+  })
+}
+
+test "starting her own household afresh isn't moving her out" {
+  play(() => {
+    ann = enrolled("Ann Lee")
+    bo = bo_beside(ann)
+    original = person(ann).household
+    if each(false, true) { start_afresh(ann) }
+    move(bo.id)
+    start_afresh(ann)
+
+    // Nor is she lost by a fresh start of the empty household that she used to be listed in.
+    admin().send(Server.roll.start_afresh(Seen.of(roll.Members { household: original, ids: [] })))
+    bo.save_home(elm_street)
+    expect printed() == ["Bo Lee"]
+  })
+}
+
+test "a fresh start doesn't shake her off once the housemate who brought the details has gone" {
+  play(() => {
+    bo = bo_apart_from(enrolled("Ann Lee"))
+    di = joined("Di Orr", beside: bo.id)
+    di.choose(all_to(:booklet))
+    move(bo.id)
+    start_afresh(di.id)
+    di.save_home(elm_street)
+    expect printed() == ["Bo Lee", "Di Orr"]
+  })
+}
+
+test "a fresh start frees a new address that was typed over hers" {
+  play(() => {
+    bo = bo_apart_from(enrolled("Ann Lee"))
+    bo.save_home(Home { address: "9 Ash Way" })
+    expect printed() == ["Bo Lee"]
+
+    start_afresh(bo.id)
+    bo.save_home(Home { address: "9 Ash Way" })
+    expect printed() == ["Bo Lee, 9 Ash Way"]
+  })
+}
+
+test "she gets a say even in a household that had the details before he lived with her" {
+  play(() => {
+    (ann, di) = (enrolled("Ann Lee"), joined("Di Orr"))
+    di.choose(Choices { ..all_to(:booklet), name: :clergy })
+    bo = bo_beside(di.id)
+    is_retyped = each(false, true)
+    if is_retyped { bo.save_home(Home {}) }
+    move(bo.id, beside: ann)
+    bo.save_home(elm_street)
+    move(bo.id, beside: di.id)
+    if is_retyped { bo.save_home(elm_street) }
+    expect printed() == ["Bo Lee"]
+  })
+}
+
+test "retyping gives a say to whoever lives there then, but not back to someone who has left" {
+  play(() => {
+    (ann, bo) = the_lees()
+    bo.save_home(elm_street)
+    cy = joined("Cy Lee", beside: ann.id)
+    cy.choose(Choices { ..all_to(:booklet), name: :clergy })
+    for adult in [ann, bo] { move(adult.id) }
+    bo.save_home(elm_street)
+    ann.client.send(Server.homes.give_up_say(person(bo.id).household))
+    for details in [Home {}, elm_street] { bo.save_home(details) }
+    expect printed() == [in_full]
+
+    _ = enrolled("Gran Lee", beside: cy.id)
+    expect printed() == [in_full]
+    for details in [Home {}, elm_street] { bo.save_home(details) }
+    expect printed() == ["Bo Lee"]
+  })
+}
+
+test "her home phone can't be passed off as his own number after he's moved" {
+  play(() => {
+    bo = bo_beside(enrolled("Ann Lee"))
+    move(bo.id)
+    start_afresh(bo.id)
+    bo.save_phone("555-0100")
+    expect printed() == ["Bo Lee"]
+  })
+}
