@@ -11,6 +11,7 @@ import server/config
 import server/earlier_pages
 import server/http
 import server/private_rows
+import server/rules
 import server/saved_state
 import ./access
 import ./accounts
@@ -25,6 +26,7 @@ claim never uses private_rows.read_as except [
   access.editable_home,
   access.own_phone,
   entries.of_household,
+  traces.give_missing_says,
   traces.record,
 ]
 
@@ -38,6 +40,7 @@ fn main() {
     // After a deploy, a returning visitor then downloads only what has changed in the scripts.
     earlier_pages.remember(edit page, database.upload_folder().path)
     accounts.add_first_admin()
+    database.change(rules.no_caller(), (db, tx) => traces.give_missing_says(edit db, tx.now))
 
     // Up to four cores serve requests. They share what's provided above, and each has its own
     // copy of anything that's created inside this call (stet doc SERVICE.cores).

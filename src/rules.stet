@@ -10,7 +10,18 @@ pub State is saved_state.Stored {
 
   // This runs after every change. If a rule is broken, nothing is saved.
   fn rules(before: State, after: State, edit tx: saved_state.Tx) {
-    State { parish, foreword, adults, consents, says, successors, homes, phones, traces } = after
+    State {
+      parish,
+      foreword,
+      adults,
+      consents,
+      says,
+      successors,
+      homes,
+      phones,
+      traces,
+      are_says_complete: _,
+    } = after
 
     // ## The roll
 

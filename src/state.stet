@@ -74,6 +74,9 @@ pub type State {
   // By adult, who owns the row.
   pub phones: store.Table<Text, Private<SavedPhone>> = store.Table(),
   pub traces: store.Table<Text, Private<Traces>> = store.Table(),
+
+  // Whether `traces.give_missing_says` has been run on this data.
+  pub are_says_complete: Bool = false,
 }
 
 pub State is store.Tables

@@ -57,6 +57,29 @@ pub fn record(edit db: State, now: Moment, household: Str, event: Event) {
   }
 }
 
+// Data from an earlier release may lack the says of those who hadn't chosen when a detail was
+// retyped. This gives them, once. Whoever last chose before their housemate left was given a say at
+// the time, so if they have none now, they gave it up.
+pub fn give_missing_says(edit db: State, now: Moment) {
+  if db.are_says_complete { return }
+  db.are_says_complete = true
+  for (id, household) in db.adults.all().map(row => (row.key(), row.value().household)) {
+    shared = shared_fingerprints(db, household)
+    for earlier in traces_of(db, id) {
+      if earlier.household == household or not shared.has(earlier.fingerprint) { continue }
+      left_at = db.says.get((earlier.household, id))
+      missed = still_at_home(db, earlier).filter(other => {
+        had_chosen = db.consents.get(other) is some(consent)
+          and left_at is some(moment)
+          and consent.given_at < moment
+        not had_chosen and not db.says.has((household, other))
+      })
+
+      give_says(edit db, now, household, missed)
+    }
+  }
+}
+
 // Returns the households in which this adult has shared this number.
 pub fn households_sharing(db: State, id: Str, phone: Str) -> List<Text> {
   fingerprint = phone_fingerprint(phone) else return []

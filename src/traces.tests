@@ -301,3 +301,52 @@ test "her home phone can't be passed off as his own number after he's moved" {
     expect printed() == ["Bo Lee"]
   })
 }
+
+// ## Data from an earlier release
+
+// Bo left Ann's household at hour 2 and typed these details into his own, where she has no say.
+// Returns who has one there after the upgrade.
+fn says_after_upgrade(his: Home, she_chose_at: Duration?) -> List<Text> {
+  var db = State {}
+  for (id, household, details) in [("ann", "hers", elm_street), ("bo", "his", his)] {
+    db.adults.insert(id, state.Adult { name: parish.name_from(id), household })
+    db.homes.insert(household, Private(household, state.SavedHome { details }))
+  }
+
+  shared = Trace { fingerprint: "address 12 elm", household: "hers" }
+  typed = Trace {
+    fingerprint: address_fingerprint(his.address) else panic("blank"),
+    household: "his",
+  }
+
+  db.traces.insert("ann", Private("ann", Traces { all: [shared] }))
+  db.traces.insert("bo", Private("bo", Traces { all: [shared, typed] }))
+  db.says.insert(("hers", "bo"), Moment.epoch() + 2h)
+  if she_chose_at is some(time) {
+    db.consents.insert("ann", state.Consent {
+      choices: Choices {},
+      given_at: Moment.epoch() + time,
+    })
+  }
+
+  give_missing_says(edit db, Moment.epoch() + 4h)
+  db.absent("his")
+}
+
+test "an upgrade gives a say that was missed, but not one that was given up or never due" {
+  expect says_after_upgrade(elm_street, she_chose_at: none) == ["ann"]
+  expect says_after_upgrade(elm_street, she_chose_at: 3h) == ["ann"]
+  expect says_after_upgrade(elm_street, she_chose_at: 1h) == []
+  expect says_after_upgrade(Home { address: "9 Ash Way" }, she_chose_at: none) == []
+}
+
+test "a restart doesn't bring back a say that was given up" {
+  play(() => {
+    ann = joined("Ann Lee")
+    bo = bo_apart_from(ann.id)
+    ann.client.send(Server.homes.give_up_say(person(bo.id).household))
+    scenarios.kill()
+    scenarios.start([])
+    expect printed() == [in_full]
+  })
+}
