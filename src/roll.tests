@@ -179,6 +179,7 @@ test "a volunteer moves, marks and removes an adult" with test_tabs {
     expect tab.texts(css("article h2")) == ["Kim"]
     expect tab.has_text(css("article"), "Still limited by 1 former resident.")
     tab.click("Start Kim afresh")
+    expect tab.screen().contains("Anyone who still lives where those were shared keeps a say.")
     tab.click("Erase and start afresh")
     expect not tab.has_text(css("article"), "Still limited")
   })

@@ -1,4 +1,5 @@
 import calls { Seen }
+import test_tabs { css }
 import server/scenarios
 import ../share/choices { Choices }
 import ../share/home { Home }
@@ -299,6 +300,16 @@ test "her home phone can't be passed off as his own number after he's moved" {
     start_afresh(bo.id)
     bo.save_phone("555-0100")
     expect printed() == ["Bo Lee"]
+  })
+}
+
+test "his listing tells him that the details are held back" with test_tabs {
+  play(() => {
+    tab = bo_apart_from(enrolled("Ann Lee")).client.open_tab("/listing")
+    expect tab.texts(css(".preview :is(.name, .address, .phone)")) == ["Bo Lee", "Bo Lee"]
+    expect tab.is_visible(
+      "For now the home phone is for clergy only, until everyone who shares it allows more."
+    )
   })
 }
 

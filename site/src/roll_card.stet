@@ -52,7 +52,7 @@ view AbsentNote(household: Household) {
       on.click={
         is_sure = await dialog.confirm(
           "Start this household afresh?",
-          detail: "Do this if they have moved house, or if someone who has left can't give up their say. Their address, home phone and children are erased, and they'll have to enter them again.",
+          detail: "Do this if they have moved house, or if someone who has left can't give up their say. Their address, home phone and children are erased, and they'll have to enter them again. Anyone who still lives where those were shared keeps a say.",
           accept: "Erase and start afresh",
           is_destructive: true,
         )
