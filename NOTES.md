@@ -1,11 +1,7 @@
 # Notes
 
 ## Open questions
-1. **May the volunteer see a name that is for clergy only?** They can't group people whom they can't name, so the roll shows them every adult's name and email address. It shows no address, phone number, child or choice. Each adult is told so where they choose.
-2. **Should a say end when someone dies or leaves the parish?** The app can't tell that from a volunteer taking a cautious person off the roll, so their last choices go on limiting their old household. The way out takes two steps: a volunteer starts the household afresh, and one of its adults types the details again.
-3. **Is a detail shared between people who have never been in one household?** Here it isn't. If the app compared details across the parish, anyone could test a guess at a hidden address, or hide a neighbor's by claiming it. So people who live together have to be grouped together. Someone who has been placed in a household can still confirm a guess at the details that it had then, by seeing that their own copy is held back.
-4. **Who checks the volunteer?** They mark who is clergy, and type the address that an invitation goes to. So a dishonest one could invite a second address of their own, and mark that as clergy or answer for someone who hasn't joined yet. Every adult is shown who counts as clergy. Should a second person have to approve these?
-5. **How does an adult with no email address choose?** They can't, since nobody may choose for them. They can be on the roll, where they and their household's shared details stay with clergy only.
+1. **Does someone still live in a household after it's started afresh?** Here they do, since the app can't tell whether they have moved house. So if Ann hasn't chosen, starting her own household afresh doesn't end her say over the address that Bo took from it. If she has really left that address, the volunteer has to move her out, and then start Bo's household afresh.
 
 ## Rules that must always hold
 Who may see and do what:
@@ -13,19 +9,21 @@ Who may see and do what:
 - A member sees what was allowed to members, and changes only their own listing and their own home's details.
 - Clergy see every name and detail, with those that are for clergy only marked.
 - A volunteer keeps the roll and previews the booklet. They read the directory as a member does, unless they are clergy too.
+- A volunteer sees every name and email address on the roll, but no address, phone number, child or choice there.
 - An admin is a volunteer who also gives out roles and disables accounts.
 
 What is shown:
 - My name goes only as far as I allow. Until I choose, everything of mine is for clergy only.
 - A shared address or phone number appears only to audiences that everyone sharing it allows. The same goes for children's names.
-- What everyone allows does appear.
+- What everyone with a say allows does appear.
 - Searching, sorting and headings never reveal a hidden name or detail. A household with no name to show has no entry.
 - The booklet has only what was allowed into it, whoever previews it.
 
 What nobody can do to me:
-- Nobody but me can change my choices or my own phone number.
+- Nobody but me can change my choices or my own phone number. Nobody chooses for me if I have no email address.
 - Once I have chosen, nobody but me can change my name, and my listing can't be handed to another account.
-- Moving me out of a household, or off the roll, doesn't widen what I shared there. I keep my say until I give it up.
+- Moving me out of a household, or off the roll, doesn't widen what I shared there. I keep my say until I give it up, and my death or departure alone doesn't end it. The one limit is that a fresh start of that household ends my say if I'm off the roll, or if I was moved out and have never chosen.
+- While I live in the household where I shared an address or home phone, moving a housemate out doesn't let them show it more widely than I allow, even if I haven't chosen.
 - Putting someone in my household doesn't show them my hidden name or my home's hidden details.
 - Only someone who lives in my home can change its details.
 - Only a volunteer adds, moves or removes people, or marks clergy.
@@ -38,7 +36,12 @@ What nobody can do to me:
 - A heading is the surnames of the adults who are shown, in alphabetical order. The booklet refers from each later surname to that heading.
 - The first adult to enter a home's details keeps them. Another adult there may ask to see and edit them, which tells the keepers their name, and a keeper lets them in. If no keeper is left, the next adult starts from a blank form.
 - An adult's own number counts as shared if it has been their household's home phone, or a housemate's own number at the same time. Numbers are compared by their last seven digits.
-- If someone types a former home's address or phone number into a new household, those who shared it get a say there too, provided that they are on the roll and have chosen. Addresses are compared by their first two words.
+- When a shared address or home phone is typed into another household, everyone who at that moment still lives in the household where it was shared gets a say in the new one, whether or not they have chosen. Starting the new household afresh and retyping doesn't shake them off. Addresses are compared by their first two words.
+- Others with a say over the old household get one too, the first time, provided that they are on the roll and have chosen.
+- The same happens when someone is moved into a household that already has a detail that they shared elsewhere.
+- A say covers all that a household shares, even details that are entered later, until it's started afresh.
+- Saving a detail unchanged doesn't bring back a say that was given up. Typing it in anew does, for someone who still lives where it was shared.
+- Someone who has been placed in a household can confirm a guess at the details that it had then, by seeing that their own copy is held back.
 - A household's details are erased when its last adult leaves. Those who lived there keep the few digits and words that its numbers and addresses are compared by, until they leave the roll.
 - Taking someone off the roll erases their name, their own number and their account. A volunteer or an admin has to be made a member first.
 - Each adult is told how far the others who share their home let each detail go, but not who holds it back.
