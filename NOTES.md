@@ -42,8 +42,9 @@ What nobody can do to me:
 - A say covers all that a household shares, even details that are entered later, until it's started afresh.
 - Saving a detail unchanged doesn't bring back a say that was given up. Typing it in anew does, for someone who still lives where it was shared.
 - Someone who has been placed in a household can confirm a guess at the details that it had then, by seeing that their own copy is held back.
-- A household's details are erased when its last adult leaves. Those who lived there keep the few digits and words that its numbers and addresses are compared by, until they leave the roll.
+- A household's details are erased when its last adult leaves. Those who lived there keep the few digits and words that its numbers and addresses are compared by.
 - Taking someone off the roll erases their name, their own number and their account. A volunteer or an admin has to be made a member first.
+- If they had shared details with anyone, those few digits and words are kept, under a hash of their email address. Whoever is later given that address counts as having shared them. They start with no choices, and the says that they left behind stay as they were.
 - Each adult is told how far the others who share their home let each detail go, but not who holds it back.
 - Members are told the names of the clergy who are listed, and how many aren't.
 - A volunteer is told whether someone has chosen, but not what.

@@ -29,8 +29,10 @@ pub fn start_afresh(edit db: State, now: Moment, household: Str, fresh: Str) {
   for id in db.residents(household) { move(edit db, now, id, fresh) }
 }
 
-pub fn remove(edit db: State, now: Moment, id: Str) {
+// `email` is none for someone who was never invited.
+pub fn remove(edit db: State, now: Moment, id: Str, email: Str?) {
   adult = db.adults.get(id) else panic("only someone on the roll is removed")
+  if email is some(address) { traces.set_aside(edit db, id, address) }
   db.adults.remove(id)
   db.phones.remove(id)
   db.traces.remove(id)

@@ -7,6 +7,7 @@ import server/password_reset
 import ./access
 import ./account_mail
 import ./state { Adult, database, State }
+import ./traces
 
 // Mails an adult a link. Until they've used it, this can send a new one, or correct the address.
 // Checking the mail settings needs a port, so the transaction is Invitation's `save`.
@@ -23,6 +24,7 @@ Invitation is backend.Change {
     if db.consents.has(@id) { fail already_joined() }
     if adult.account is some(earlier) { withdraw(volunteer, edit tx, earlier) }
     db.adults.put(@id, Adult { ..adult, account: new_account(volunteer, edit tx, @email) })
+    traces.restore(edit db, tx.now, @id, @email)
   }
 }
 

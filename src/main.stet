@@ -28,6 +28,8 @@ claim never uses private_rows.read_as except [
   entries.of_household,
   traces.give_missing_says,
   traces.record,
+  traces.restore,
+  traces.set_aside,
 ]
 
 fn main() {

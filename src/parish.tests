@@ -52,12 +52,16 @@ pub fn joined(full_name: Str, beside: Str? = none, role: Role = :member) -> Pari
   (office, since) = (admin(), checkpoint())
   login = text_search.fold(name_from(full_name).given)
   id = add(office, full_name, "{login}@example.com", beside)
-  anonymous().send(Server.reset.set_password(mailed_code(login, since), "a-password"))
+  accept_invitation(login, since)
   if role is not :member {
     office.send(Server.accounts.set_role(account_id(office, login), role))
   }
 
   Parishioner { id, client: signed_in(login) }
+}
+
+pub fn accept_invitation(login: Str, since: Checkpoint) {
+  anonymous().send(Server.reset.set_password(mailed_code(login, since), "a-password"))
 }
 
 fn add(office: TestClient, full_name: Str, email: Text?, beside: Str?) -> Text {
@@ -77,6 +81,8 @@ fn find_person(office: TestClient, id: Str) -> Person {
 pub fn move(id: Str, beside: Str? = none) {
   admin().send(Server.roll.move(Seen.of(person(id)), beside.map(other => person(other).household)))
 }
+
+pub fn take_off_roll(id: Str) { admin().send(Server.roll.remove(Seen.of(person(id)))) }
 
 // Has the admin start this adult's household afresh.
 pub fn start_afresh(id: Str) {

@@ -123,7 +123,7 @@ fn Story.take_step(edit self, who: Int, step: Step) {
       @confidences.retain(it => it.sharer != who)
     }
     :take_off_roll => {
-      households.remove(edit @db, tx.now, id)
+      households.remove(edit @db, tx.now, id, email: none)
       @leave(who, house, to: none)
     }
   }

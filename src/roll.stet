@@ -84,6 +84,7 @@ Newcomer is backend.Change {
     id = tx.new_id()
     db.adults.insert(id, adult)
     traces.record(edit db, tx.now, household, :arrived(id))
+    if @email is some(email) { traces.restore(edit db, tx.now, id, email) }
     id
   }
 }
@@ -94,7 +95,9 @@ export mutation add_self(_: Staff, edit db: State, edit tx: Tx, name: Name) {
     fail calls.invalid("You're already on the roll.")
   }
 
-  db.adults.insert(tx.new_id(), Adult { name, household: tx.new_id(), account: tx.user_id })
+  id = tx.new_id()
+  db.adults.insert(id, Adult { name, household: tx.new_id(), account: tx.user_id })
+  if tx.members.get(tx.user_id) is some(own) { traces.restore(edit db, tx.now, id, own.name) }
 }
 
 export mutation correct_name(
@@ -158,6 +161,7 @@ export mutation start_afresh(_: Staff, edit db: State, edit tx: Tx, seen: Seen<M
 
 export mutation remove(volunteer: Staff, edit db: State, edit tx: Tx, seen: Seen<Person>) {
   adult = unchanged(db, volunteer, seen)
+  email = tx.members.get(adult.account else "")?.name
   if adult.account is some(account) {
     if tx.members.get(account)?.role != Role.member.rank() {
       fail calls.forbidden("They help to keep the roll. An admin has to make them a member first.")
@@ -166,7 +170,7 @@ export mutation remove(volunteer: Staff, edit db: State, edit tx: Tx, seen: Seen
     members.remove_account(edit tx, account, members.as_staff(volunteer), database)
   }
 
-  households.remove(edit db, tx.now, seen.value.id)
+  households.remove(edit db, tx.now, seen.value.id, email)
 }
 
 // `seen` comes from the browser, so it's only compared with the saved row.

@@ -20,6 +20,7 @@ pub State is saved_state.Stored {
       homes,
       phones,
       traces,
+      left_traces,
       are_says_complete: _,
     } = after
 
@@ -106,6 +107,11 @@ pub State is saved_state.Stored {
     kept_traces =
       tx.keeps_rule("an adult has traces for as long as they're on the roll", traces_last)
     proved require kept_traces
+
+    left_traces_last = left_traces.all_changes(before.left_traces, (_, _, now) => now is not none)
+    kept_left_traces =
+      tx.keeps_rule("the traces of someone who has left the roll are kept", left_traces_last)
+    proved require kept_left_traces
 
     successors_are_fixed = successors.all_old_rows(before.successors, _ => false)
     kept_successors = tx.keeps_rule("a fresh start is never forgotten", successors_are_fixed)

@@ -75,6 +75,10 @@ pub type State {
   pub phones: store.Table<Text, Private<SavedPhone>> = store.Table(),
   pub traces: store.Table<Text, Private<Traces>> = store.Table(),
 
+  // By a hash of their email address, which owns the row: the traces of those who have been taken
+  // off the roll, in case they're added again.
+  pub left_traces: store.Table<Text, Private<Traces>> = store.Table(),
+
   // Whether `traces.give_missing_says` has been run on this data.
   pub are_says_complete: Bool = false,
 }

@@ -16,6 +16,7 @@ fn sample_state() -> State {
   change(edit sample, "ann", it => it.standing = :keeper)
   sample.homes.insert("lees", Private("lees", SavedHome { details: Home {} }))
   sample.traces.insert("ann", Private("ann", Traces { all: [] }))
+  sample.left_traces.insert("hash", Private("hash", Traces { all: [] }))
   sample
 }
 
@@ -119,6 +120,11 @@ test "only an adult can change their own number" {
 test "an adult has traces for as long as they're on the roll" {
   expect broken_by(each("ann", "vi"), db => db.traces.remove("ann"))
     == "an adult has traces for as long as they're on the roll"
+}
+
+test "the traces of someone who has left the roll are kept" {
+  expect broken_by("vi", db => db.left_traces.remove("hash"))
+    == "the traces of someone who has left the roll are kept"
 }
 
 test "a fresh start is never forgotten" {

@@ -4,6 +4,8 @@
 //
 // An adult's traces cover only the time that they lived in a household. So someone who has left
 // can't test guesses at its new address.
+import codec
+import sha256
 import text_search
 import unicode
 import server/private_rows { Private }
@@ -56,6 +58,39 @@ pub fn record(edit db: State, now: Moment, household: Str, event: Event) {
     db.traces.put(id, Private(id, Traces { all: traces }))
   }
 }
+
+// Call this before an adult is taken off the roll. Otherwise they could be added again as a
+// stranger, and retype what they had shared. What they shared with nobody is forgotten.
+pub fn set_aside(edit db: State, id: Str, email: Str) {
+  shared = traces_of(db, id).filter(it => {
+    (db.sharers(it.household) + db.residents(db.current_id(it.household))).any(other => other != id)
+  })
+
+  if shared.is_empty() { return }
+  key = email_key(email)
+  kept = merged(traces_in(db.left_traces.get(key)), shared)
+  db.left_traces.put(key, Private(key, Traces { all: kept }))
+}
+
+// Call this whenever an adult is given an email address. It copies what was set aside under that
+// address, and doesn't move it, since an invitation can still be sent elsewhere.
+pub fn restore(edit db: State, now: Moment, id: Str, email: Str) {
+  household =
+    db.adults.get(id)?.household else panic("only someone on the roll is given an address")
+  own = traces_of(db, id)
+  restored = traces_in(db.left_traces.get(email_key(email))).filter(it => not own.has(it))
+  if restored.is_empty() { return }
+  db.traces.put(id, Private(id, Traces { all: own + restored }))
+
+  shared = shared_fingerprints(db, household)
+  for earlier in restored.filter(it => shared.has(it.fingerprint) and it.household != household) {
+    owed = still_at_home(db, earlier) + able_to_give_up(db, earlier.household)
+    give_says(edit db, now, household, owed)
+  }
+}
+
+// Addresses that differ only in case are the same, as they are for signing in.
+fn email_key(email: Str) -> Text { codec.hex(sha256.sha256(unicode.fold_simple(email.trim()))) }
 
 // Data from an earlier release may lack the says of those who hadn't chosen when a detail was
 // retyped. This gives them, once. Whoever last chose before their housemate left was given a say at
@@ -120,7 +155,13 @@ fn home_fingerprints(details: Home) -> List<Text> {
   [address_fingerprint(details.address), phone_fingerprint(details.phone)].filter_map(it => it)
 }
 
-fn traces_of(db: State, id: Str) -> List<Trace> {
-  saved = db.traces.get(id) else return []
-  copy (saved.read(private_rows.read_as(id)) else panic("an adult owns their traces")).all
+fn merged(traces: [Trace], more: [Trace]) -> List<Trace> {
+  traces + more.filter(it => not traces.has(it))
+}
+
+fn traces_of(db: State, id: Str) -> List<Trace> { traces_in(db.traces.get(id)) }
+
+fn traces_in(row: Private<Traces>?) -> List<Trace> {
+  saved = row else return []
+  copy (saved.read(private_rows.read_as(saved.owner)) else panic("its owner can read a row")).all
 }

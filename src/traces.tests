@@ -8,8 +8,10 @@ import ./homes
 import ./main { play }
 import ./parish {
   Parishioner, admin, all_to, enrolled, joined, move, ordain, person, printed, start_afresh,
+  take_off_roll,
 }
 import ./roll
+import ./invitations
 
 with scenarios
 
@@ -310,6 +312,97 @@ test "his listing tells him that the details are held back" with test_tabs {
     expect tab.is_visible(
       "For now the home phone is for clergy only, until everyone who shares it allows more."
     )
+  })
+}
+
+// ## Leaving the roll and coming back
+
+// Sends this adult an invitation, which they accept.
+fn invited(id: Str, login: Str) -> Parishioner {
+  since = scenarios.checkpoint()
+  admin().send(Server.invitations.send(id, "{login}@example.com"))
+  parish.accept_invitation(login, since)
+  Parishioner { id, client: parish.signed_in(login) }
+}
+
+test "being taken off the roll and added again doesn't shake her off" {
+  play(() => {
+    take_off_roll(bo_beside(enrolled("Ann Lee")).id)
+    bo = if each(false, true) { joined("Bo Lee") } else { invited(enrolled("Bo Lee"), "BO") }
+    bo.choose(all_to(:booklet))
+    bo.save_phone("555-0100")
+    bo.save_home(Home { address: "9 Ash Way" })
+    expect printed() == ["Bo Lee, 9 Ash Way"]
+
+    bo.save_home(elm_street)
+    expect bo.reads() == ["Bo Lee"] and printed() == ["Bo Lee"]
+  })
+}
+
+test "nor does coming back into a household that already has her address" {
+  play(() => {
+    take_off_roll(bo_beside(enrolled("Ann Lee")).id)
+    di = joined("Di Orr")
+    di.choose(all_to(:booklet))
+    di.save_home(elm_street)
+    bo = if each(false, true) {
+      joined("Bo Lee", beside: di.id)
+    } else {
+      invited(enrolled("Bo Lee", beside: di.id), "bo")
+    }
+
+    bo.choose(all_to(:booklet))
+    expect printed() == ["Bo Lee, Di Orr"]
+  })
+}
+
+test "nor does lending his email address to someone else first" {
+  play(() => {
+    take_off_roll(bo_beside(enrolled("Ann Lee")).id)
+    decoy = enrolled("Cy Moss")
+    for login in ["bo", "cy"] {
+      admin().send(Server.invitations.send(decoy, "{login}@example.com"))
+    }
+
+    bo = joined("Bo Lee")
+    bo.choose(all_to(:booklet))
+    bo.save_home(elm_street)
+    expect printed() == ["Bo Lee"]
+  })
+}
+
+test "nor does coming back as an admin" {
+  play(() => {
+    take_off_roll(bo_beside(enrolled("Ann Lee")).id)
+    scenarios.kill()
+    scenarios.start(["ADMIN_EMAIL=bo@example.com"])
+    bo = Parishioner { id: "", client: parish.signed_in("bo") }
+    bo.client.send(Server.roll.add_self(parish.name_from("Bo Lee")))
+    bo.choose(all_to(:booklet))
+    bo.save_home(elm_street)
+    expect printed() == ["Bo Lee"]
+  })
+}
+
+test "someone who comes back with another email address is a stranger" {
+  play(() => {
+    take_off_roll(bo_beside(enrolled("Ann Lee")).id)
+    rob = joined("Rob Lee")
+    rob.choose(all_to(:booklet))
+    rob.save_home(elm_street)
+    expect printed() == ["Rob Lee, 12 Elm St, 555-0100"]
+  })
+}
+
+test "someone who lived alone isn't held back by their own earlier choices" {
+  play(() => {
+    earlier = joined("Bo Lee")
+    earlier.save_home(elm_street)
+    take_off_roll(earlier.id)
+    bo = joined("Bo Lee")
+    bo.choose(all_to(:booklet))
+    bo.save_phone("555-0100")
+    expect printed() == ["Bo Lee 555-0100"]
   })
 }
 
