@@ -110,3 +110,30 @@ test "no volunteer, member or newly placed housemate can tell a hidden address o
     for housemate in [bo, cy] { housemate.save_phone("555-0133") }
   })
 }
+
+// While he has tries left he could, as NOTES.md says.
+test "a placed housemate who has used his tries learns nothing from a guess that's right" {
+  set_time_limit(5m)
+  is_moved_out = each(false, true)
+  two_worlds.run(play, worlds => {
+    (ann, cy, office) = (joined("Ann Lee"), joined("Cy Fox"), admin())
+    cy.choose(all_to(:booklet))
+    household = person(ann.id).household
+    elm = Home { address: "12 Elm St", phone: "555-0100" }
+    oak = Home { address: "3 Oak Rd", phone: "555-0199" }
+    _ = worlds.secretly_either(
+      owner: ann.client,
+      outsiders: [office, cy.client],
+      () => ann.client.post_call(Server.homes.save(household, Edit.of(Home {}, elm))),
+      () => ann.client.post_call(Server.homes.save(household, Edit.of(Home {}, oak))),
+    )
+
+    move(cy.id, beside: ann.id)
+    if is_moved_out { move(cy.id) }
+    for n in 0..10 { cy.save_phone("555-020{n}") }
+    before = cy.client.send(Server.listing.mine()).personal
+    right = Personal { ..before, phone: elm.phone }
+    _ = cy.client.post_call(Server.listing.save(Edit.of(before, right)))
+    _ = cy.client.post_call(Server.homes.save(person(cy.id).household, Edit.of(Home {}, elm)))
+  })
+}

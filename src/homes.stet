@@ -6,6 +6,7 @@ import ../share/home { Home }
 import ./access
 import ./state { Adult, SavedHome, State }
 import ./traces
+import ./tries
 
 pub data Asker { key id: Text, name: Text }
 
@@ -44,6 +45,7 @@ export mutation save(edit db: State, edit tx: Tx, household: Text, change: Edit<
     "Someone else in your household keeps these details. Ask them to let you in."
   )
   details = change.over(before)
+  if tries.has_anything_new(before, details) { tries.use_one(edit db, tx.now, tx.user_id) }
   db.adults.put(own.id, Adult { ..own.adult, standing: :keeper })
   db.homes.put(household, Private(household, SavedHome { details }))
   traces.record(edit db, tx.now, household, :home_saved(before))

@@ -24,7 +24,7 @@ type Step =
   | give_up_says(Who)
   | take_off_roll(Who)
 
-data Character { user: Parishioner, name: Text, choices: Choices, house: Int? }
+data Character { user: Parishioner, name: Text, choices: Choices, house: Int?, tries: Int = 10 }
 
 // `sharers` are all who have lived there, apart from those who have left and given up their say.
 data House { id: Text, address: Text = "", sharers: Set<Int> = Set() }
@@ -81,6 +81,12 @@ fn Story.take_step(edit self, step: Step) {
     }
     :enter_address(_) => {
       if user.client.send(Server.homes.mine()).details is none { return }
+      if @cast[who].tries == 0 {
+        expect user.save_home(Home { address: "1 Too Many St" }) fails _
+        return
+      }
+
+      @cast[who].tries -= 1
       @addresses_used += 1
       @houses[home].address = "{@addresses_used} Elm St"
       user.save_home(Home { address: @houses[home].address })

@@ -10,6 +10,7 @@ import ./access
 import ./entries
 import ./state { Adult, Consent, SavedPhone, State }
 import ./traces
+import ./tries
 
 pub data Personal { name: Name, phone: Phone }
 
@@ -56,7 +57,9 @@ export mutation choose(edit db: State, edit tx: Tx, change: Edit<Choices>) -> Ch
 
 export mutation save(edit db: State, edit tx: Tx, change: Edit<Personal>) -> Personal {
   own = access.own_place(db, tx.user_id)
-  personal = change.over(Personal { name: own.adult.name, phone: access.own_phone(db, tx.user_id) })
+  before = Personal { name: own.adult.name, phone: access.own_phone(db, tx.user_id) }
+  personal = change.over(before)
+  if tries.is_new(before.phone, personal.phone) { tries.use_one(edit db, tx.now, tx.user_id) }
   db.adults.put(own.id, Adult { ..own.adult, name: personal.name })
   db.phones.put(own.id, Private(own.id, SavedPhone { number: personal.phone }))
   traces.record(edit db, tx.now, own.adult.household, :own_number_saved)

@@ -26,6 +26,7 @@ claim never uses private_rows.read_as except [
   access.editable_home,
   access.own_phone,
   entries.of_household,
+  state.State.rules,
   traces.give_missing_says,
   traces.record,
   traces.restore,

@@ -54,6 +54,7 @@ data Story {
   houses: List<House> = [],
   confidences: Set<Confidence> = Set(),
   ids_used: Int = 0,
+  now: Moment = Moment.epoch(),
 }
 
 test "wherever a detail is retyped, it's held back for those who live with it, and no further" (
@@ -91,7 +92,8 @@ fn two_households() -> Story {
 fn Story.take_step(edit self, who: Int, step: Step) {
   house = @cast[who].house else return
   (id, household) = ("{who}", @household_of(who))
-  var tx = fake_tx(id, Moment.epoch())
+  @now += 720h  // so that nobody runs out of tries
+  var tx = fake_tx(id, @now)
   match step {
     :choose(address, phone) => {
       choices = Choices { name: :booklet, address, phone }

@@ -21,6 +21,7 @@ pub State is saved_state.Stored {
       phones,
       traces,
       left_traces,
+      tries_back_at,
       are_says_complete: _,
     } = after
 
@@ -144,5 +145,33 @@ pub State is saved_state.Stored {
     })
 
     tx.guard_rule("only a keeper lets another adult see a home's details", keepers_are_let_in)
+
+    // ## Nor can its details be found by trying them all
+
+    // These spell the limits out, so that a slip in tries.stet can't change them too.
+    earliest = max(before.tries_back_at.get(tx.user_id) else tx.now, tx.now) + 720h
+    uses_try = tries_back_at.get(tx.user_id) is some(at) and earliest <= at <= tx.now + 7_200h
+    tries_are_limited =
+      tries_back_at.all_changes(before.tries_back_at, (id, _, _) => id == tx.user_id and uses_try)
+    kept_tries =
+      tx.keeps_rule("an account has ten tries, and earns one back in 30 days", tries_are_limited)
+    proved require kept_tries
+
+    no_new_number = phones.all_changes(before.phones, (id, _, _) => {
+      is_kept_or_cleared(before.phone_of(id), after.phone_of(id))
+    })
+
+    no_new_details = homes.all_changes(before.homes, (household, _, _) => {
+      (was, now) = (before.home_of(household), after.home_of(household))
+      is_kept_or_cleared(was.address, now.address) and is_kept_or_cleared(was.phone, now.phone)
+    })
+
+    kept_guesses = tx.keeps_rule(
+      "entering a new address or number uses a try",
+      uses_try or (no_new_number and no_new_details),
+    )
+    proved require kept_guesses
   }
 }
+
+fn is_kept_or_cleared(was: Str, now: Str) -> Bool { now == was or now.is_blank() }

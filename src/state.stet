@@ -79,6 +79,9 @@ pub type State {
   // off the roll, in case they're added again.
   pub left_traces: store.Table<Text, Private<Traces>> = store.Table(),
 
+  // By account: when it will have all of its tries again (tries.stet).
+  pub tries_back_at: store.Table<Text, Moment> = store.Table(),
+
   // Whether `traces.give_missing_says` has been run on this data.
   pub are_says_complete: Bool = false,
 }

@@ -17,6 +17,7 @@ fn sample_state() -> State {
   sample.homes.insert("lees", Private("lees", SavedHome { details: Home {} }))
   sample.traces.insert("ann", Private("ann", Traces { all: [] }))
   sample.left_traces.insert("hash", Private("hash", Traces { all: [] }))
+  sample.tries_back_at.insert("bo", Moment.epoch() + 6_480h)
   sample
 }
 
@@ -33,6 +34,8 @@ fn broken_by(user_id: Str, make_edit: fn(edit State)) -> Text? {
 fn change(edit db: State, id: Str, make_edit: fn(edit Adult)) {
   expect db.adults.update(id, make_edit)
 }
+
+fn use_try(edit db: State, account: Str) { db.tries_back_at.put(account, Moment.epoch() + 720h) }
 
 test "only a volunteer adds, moves or removes people, or marks clergy" {
   rule = "only a volunteer adds, moves or removes people, or marks clergy"
@@ -93,7 +96,11 @@ test "nobody puts themself into someone else's household" {
 test "only a keeper changes a home's details, until nobody lives there" {
   rule = "only a keeper changes a home's details, until nobody lives there"
   moved = Private("lees", SavedHome { details: Home { address: "3 Oak Rd" } })
-  expect broken_by("ann", db => db.homes.put("lees", moved)) is none
+  expect broken_by("ann", db => {
+    db.homes.put("lees", moved)
+    use_try(edit db, "ann")
+  }) is none
+
   expect broken_by(each("bo", "vi"), db => db.homes.put("lees", moved)) == rule
   expect broken_by("vi", db => db.homes.remove("lees")) == rule
 }
@@ -112,7 +119,11 @@ test "only a keeper lets another adult see a home's details" {
 
 test "only an adult can change their own number" {
   number = Private("ann", SavedPhone { number: "555-0111" })
-  expect broken_by("ann", db => db.phones.put("ann", number)) is none
+  expect broken_by("ann", db => {
+    db.phones.put("ann", number)
+    use_try(edit db, "ann")
+  }) is none
+
   expect broken_by(each("bo", "vi"), db => db.phones.put("ann", number))
     == "only an adult can change their own number"
 }
@@ -137,4 +148,22 @@ test "a fresh start is never forgotten" {
 test "only a volunteer changes the cover" {
   expect broken_by("vi", db => db.parish = "St Brigid's") is none
   expect broken_by("ann", db => db.parish = "St Brigid's") == "only a volunteer changes the cover"
+}
+
+test "an account has ten tries, and earns one back in 30 days" {
+  rule = "an account has ten tries, and earns one back in 30 days"
+  expect broken_by("bo", db => db.tries_back_at.put("bo", Moment.epoch() + 7_200h)) is none
+  too_few_or_many = each(7_199h, 7_201h, 720h)
+  expect broken_by("bo", db => db.tries_back_at.put("bo", Moment.epoch() + too_few_or_many)) == rule
+  expect broken_by(each("bo", "vi"), db => db.tries_back_at.remove("bo")) == rule
+  expect broken_by("vi", db => use_try(edit db, "ann")) == rule
+}
+
+test "entering a new address or number uses a try" {
+  rule = "entering a new address or number uses a try"
+  number = Private("ann", SavedPhone { number: "555-0111" })
+  expect broken_by("ann", db => db.phones.put("ann", number)) == rule
+  details = each(Home { address: "3 Oak Rd" }, Home { phone: "555-0111" })
+  expect broken_by("ann", db => db.homes.put("lees", Private("lees", SavedHome { details })))
+    == rule
 }

@@ -1,0 +1,126 @@
+import calls { Edit }
+import tasks
+import test_tabs
+import server/scenarios { Reply, kill, start, wait }
+import ../share/choices { Choices }
+import ../share/home { Phone }
+import ./homes
+import ./listing { Personal }
+import ./main { play }
+import ./parish { Parishioner, all_to, joined, move, name_from, person, printed, signed_in }
+
+with scenarios
+
+// Ann keeps her home phone for clergy. Returns Cy, who was placed with her and moved out again.
+fn once_placed() -> Parishioner {
+  ann = joined("Ann Lee")
+  ann.choose(Choices {})
+  ann.save_home(Home { address: "12 Elm St", phone: "555-0731" })
+  cy = joined("Cy Fox", beside: ann.id)
+  cy.choose(all_to(:booklet))
+  move(cy.id)
+  cy
+}
+
+fn Parishioner.try_number(self, phone: Phone) -> Reply {
+  before = @client.send(Server.listing.mine()).personal
+  @client.post_call(Server.listing.save(Edit.of(before, Personal { ..before, phone })))
+}
+
+fn Parishioner.try_home(self, details: Home) -> Reply {
+  own = @client.send(Server.homes.mine())
+  before = own.details else panic("they aren't a keeper")
+  @client.post_call(Server.homes.save(own.household, Edit.of(before, details)))
+}
+
+fn Parishioner.use_tries(self, count: Int) {
+  for n in 0..count { @save_phone("555-1{n.zero_pad(3)}") }
+}
+
+test "someone who was placed in a household can't find its phone by trying every number" {
+  set_time_limit(2m)
+  play(() => {
+    cy = once_placed()
+    var accepted = 0
+    for n in 0..=731 {
+      if cy.try_number("555-{n.zero_pad(4)}").status() == 200 { accepted += 1 }
+    }
+
+    expect accepted == 10 and printed() == ["Cy Fox 555-0009"]
+  })
+}
+
+test "an own number, a home phone and an address all use the same tries, wherever one lives" {
+  play(() => {
+    cy = once_placed()
+    for n in 0..4 { cy.save_home(Home { address: "{n} Elm St" }) }
+    parish.start_afresh(cy.id)
+    for n in 0..3 { cy.save_home(Home { phone: "555-000{n}" }) }
+    move(cy.id)
+    cy.use_tries(3)
+    kill()
+    start([])
+    expect cy.try_number("555-0731").contains("no_tries_left")
+    expect cy.try_home(Home { phone: "555-0731" }).contains("no_tries_left")
+    expect cy.try_home(Home { address: "12 Elm St" }).contains("no_tries_left")
+  })
+}
+
+test "with no tries left, an adult can still rename themself, clear a detail and choose" {
+  play(() => {
+    bo = joined("Bo Lee")
+    bo.save_home(Home { address: "3 Oak Rd", phone: "555-0100" })
+    bo.use_tries(9)
+    before = bo.client.send(Server.listing.mine()).personal
+    renamed = Personal { ..before, name: name_from("Bo Kim") }
+    _ = bo.client.send(Server.listing.save(Edit.of(before, renamed)))
+    bo.save_home(Home { address: "3 Oak Rd" })
+    bo.save_phone("")
+    bo.choose(all_to(:booklet))
+    expect printed() == ["Bo Kim, 3 Oak Rd"]
+    expect bo.try_number("555-0111").contains("no_tries_left")
+  })
+}
+
+test "a try comes back every 30 days, up to ten" {
+  var db = State {}
+
+  // Each pair is a day, and how many tries there are then.
+  for (day, left) in [(0, 10), (29, 0), (30, 1), (95, 2), (120, 1), (100, 0), (9_000, 10)] {
+    now = Moment.epoch() + 24h * day
+    for _ in 0..left { use_one(edit db, now, "bo") }
+    expect use_one(edit db, now, "bo") fails _
+  }
+
+  expect use_one(edit db, Moment.epoch(), "ann") succeeds
+}
+
+test "of two saves that go for the last try at once, one is refused" {
+  play(() => {
+    bo = joined("Bo Lee")
+    bo.use_tries(9)
+    (before, household) = (bo.client.send(Server.listing.mine()).personal, person(bo.id).household)
+    own = Server.listing.save(Edit.of(before, Personal { ..before, phone: "555-0111" }))
+    shared = Server.homes.save(household, Edit.of(Home {}, Home { phone: "555-0122" }))
+    simulate(only: [], () => {
+      replies = tasks.map_index(2, i => {
+        if i == 0 { bo.client.post_call(own) } else { bo.client.post_call(shared) }
+      })
+
+      expect replies.map(it => it.status()).sorted() == [200, 403]
+    })
+  })
+}
+
+test "the form says how long to wait, and keeps what was typed" with test_tabs {
+  play(() => {
+    bo = joined("Bo Lee")
+    bo.use_tries(10)
+    wait(36h)
+    tab = bo.client.open_tab("/listing")
+    tab.type("Your own phone", "555-0111")
+    tab.click("Save name and number")
+    expect tab.screen().contains("You can enter another address or number in 29 days.")
+    expect tab.value("Your own phone") == "555-0111"
+  })
+}
