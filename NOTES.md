@@ -38,7 +38,7 @@ What nobody can do to me:
 - The first adult to enter a home's details keeps them. Another adult there may ask to see and edit them, which tells the keepers their name, and a keeper lets them in. If no keeper is left, the next adult starts from a blank form.
 - An adult's own number counts as shared if it has been their household's home phone, or a housemate's own number at the same time. Numbers are compared by their last seven digits.
 - When a shared address or home phone is typed into another household, everyone who at that moment still lives in the household where it was shared gets a say in the new one, whether or not they have chosen. Starting the new household afresh and retyping doesn't shake them off. Addresses are compared by their first two words.
-- Others with a say over the old household get one too, the first time, provided that they are on the roll and have chosen.
+- Others with a say over the old household get one too, provided that they are on the roll and have chosen. That happens the first time, and again if the detail has since been shared elsewhere.
 - The same happens when someone is moved into a household that already has a detail that they shared elsewhere.
 - A say covers all that a household shares, even details that are entered later, until it's started afresh.
 - Saving a detail unchanged doesn't bring back a say that was given up. Typing it in anew does, for someone who still lives where it was shared.

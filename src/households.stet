@@ -14,6 +14,13 @@ pub fn existing_or_new(db: State, edit tx: Tx, household: Str?) -> Text {
   existing
 }
 
+// `email` is none for someone who isn't being invited.
+pub fn add(edit db: State, now: Moment, id: Str, adult: Adult, email: Str?) {
+  db.adults.insert(id, adult)
+  traces.record(edit db, now, adult.household, :arrived(id))
+  if email is some(address) { traces.restore(edit db, now, id, address) }
+}
+
 pub fn move(edit db: State, now: Moment, id: Str, household: Str) {
   adult = db.adults.get(id) else panic("only someone on the roll is moved")
   db.adults.put(id, Adult { ..adult, household, standing: :placed })

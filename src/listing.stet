@@ -62,6 +62,6 @@ export mutation save(edit db: State, edit tx: Tx, change: Edit<Personal>) -> Per
   if tries.is_new(before.phone, personal.phone) { tries.use_one(edit db, tx.now, tx.user_id) }
   db.adults.put(own.id, Adult { ..own.adult, name: personal.name })
   db.phones.put(own.id, Private(own.id, SavedPhone { number: personal.phone }))
-  traces.record(edit db, tx.now, own.adult.household, :own_number_saved)
+  traces.record(edit db, tx.now, own.adult.household, :other)
   personal
 }

@@ -1,10 +1,11 @@
-// Plays random histories in which the same few details are typed into different households, by
-// adults who needn't have chosen. After each step, it checks what members and the booklet are shown
-// from both sides: nothing gets past someone who lives where it was shared, and nothing is held
-// back without a reason. The story knows nothing of says or traces.
+// Plays random histories in which the same few details are typed into different households, or as
+// an adult's own number, by adults who needn't have chosen. After each step, it checks what members
+// and the booklet are shown from both sides: nothing gets past someone who shared it, and nothing
+// is held back without a reason. The story knows nothing of says or traces.
 //
 // It calls the mutations without a server, so that it can try thousands of histories.
 import calls { Edit }
+import random
 import server/backend { fake_user }
 import server/saved_state { fake_tx }
 import ../share/choices { Audience, Choices }
@@ -13,86 +14,163 @@ import ./access
 import ./entries
 import ./homes
 import ./households
-import ./listing
+import ./listing { Personal }
 import ./parish { name_from }
 import ./state { Adult, State }
 
-type Who = Int where 0 <= it <= 3
+type Actor = Int where 0 <= it <= 3
+type Kind = address | phone
 
-const everyone: List<Int> = [0, 1, 2, 3]
-
-// The two addresses and two numbers that are ever typed.
-table Detail | text: Str   | is_address: Bool {
-  elm        | "12 Elm St" | true
-  ash        | "9 Ash Way" | true
-  hundred    | "555-0100"  | false
-  nines      | "555-0999"  | false
+// All that is ever typed.
+table Detail | text: Str   | kind: Kind {
+  elm        | "12 Elm St" | :address
+  ash        | "9 Ash Way" | :address
+  hundred    | "555-0100"  | :phone
+  nines      | "555-0999"  | :phone
 }
 
 type Step =
   | give_up_says
   | choose(Audience, Audience)  // These are for the address and for the phone.
   | enter(Detail)
-  | move_in(Who)
+  | enter_as_own(Detail)  // Anything but a number clears their own.
+  | clear_home
+  | let_others_in
+  | move_in(Actor)
   | move_out
   | start_afresh
   | take_off_roll
+  | come_back(Actor)  // They join that actor's household, or get a new one if there's none.
 
-// `choices` is none until they've chosen, and `house` once they're off the roll.
-data Character { choices: Choices? = none, house: Int?, moved_out_of: Set<Int> = Set() }
+// One spell on the roll. `choices` is none until they've chosen, and `house` once it's over.
+// `has_shared` has each detail that they've shared, with the house.
+data Character {
+  choices: Choices? = none,
+  house: Int?,
+  own_number: Detail? = none,
+  moved_out_of: Set<Int> = Set(),
+  has_shared: Set<(Detail, Int)> = Set(),
+}
 
 // A household, which is still the same one after a fresh start. `may_limit` are those who have had
-// any reason to hold its details back since then.
-data House { home: Home = Home {}, has_had: Set<Detail> = Set(), may_limit: Set<Int> = Set() }
+// any reason to hold its details back since then, and `ever_limited` those who have at any time.
+data House {
+  home: Home = Home {},
+  has_had: Set<Detail> = Set(),
+  may_limit: Set<Int> = Set(),
+  ever_limited: Set<Int> = Set(),
+}
 
-// The holder got this detail from the household that the sharer still lives in.
+// The holder got this detail from a household that the sharer lived in.
 data Confidence { sharer: Int, holder: Int, detail: Detail }
 
+// `playing` has each actor's latest character.
 data Story {
   db: State = State {},
   cast: List<Character> = [],
+  playing: List<Int> = [0, 1, 2, 3],
   houses: List<House> = [],
   confidences: Set<Confidence> = Set(),
   ids_used: Int = 0,
   now: Moment = Moment.epoch(),
 }
 
-test "wherever a detail is retyped, it's held back for those who live with it, and no further" (
-  histories: [[(Who, Step); 30]; 8],
+test "wherever a detail is retyped, it's held back for those who shared it, and no further" (
+  histories: [(Opening, [(Actor, Step); 40]); 8],
 ) {
   set_time_limit(5m)
-  for history in histories {
-    var story = two_households()
-    for (who, step) in history {
-      story.take_step(who, step)
-      for reader in [Audience.members, Audience.booklet] { story.check(reader) }
-    }
+  for (opening, history) in histories { expect first_fault(opening, history) is none }
+}
+
+// Generated histories repeat themselves, and missed a leak that took four steps. These are drawn
+// evenly.
+test "the same holds for histories in which every kind of step is common" (seed: u32) {
+  set_time_limit(5m)
+  var rng = random.new(u64(seed))
+  for _ in 0..20 {
+    opening = Opening.all[rng.below(Opening.all.size)]
+    history = List.filled_by(40, _ => draw_step(edit rng))
+    expect shortest_fault(opening, history) is none
   }
 }
 
-// The first adult hasn't chosen, and lives with the second. The last two live together too.
-fn two_households() -> Story {
+fn draw_step(edit rng: random.Rng) -> (Actor, Step) {
+  actors: List<Actor> = [0, 1, 2, 3]
+  (actor, other) = (actors[rng.below(4)], actors[rng.below(4)])
+  detail = Detail.all[rng.below(Detail.all.size)]
+  audiences = List.filled_by(2, _ => Audience.all[rng.below(3)])
+  rare: List<Step> = [
+    :give_up_says, :choose(audiences[0], audiences[1]), :choose(:booklet, :booklet), :clear_home,
+    :let_others_in, :move_out, :start_afresh, :take_off_roll,
+  ]
+
+  common: List<Step> = [:enter(detail), :enter_as_own(detail), :move_in(other), :come_back(other)]
+  steps = if rng.below(2) == 0 { rare } else { common }
+  (actor, steps[rng.below(steps.size)])
+}
+
+// Returns a history's fault, if it has one, with just the steps that it needs.
+fn shortest_fault(
+  opening: Opening,
+  history: [(Actor, Step)],
+) -> (Text, Opening, List<(Actor, Step)>)? {
+  fault = try first_fault(opening, history)
+  for at in reverse 0..history.size {
+    if shortest_fault(opening, history[..at] + history[at + 1..]) is some(found) { return found }
+  }
+
+  (fault, opening, history)
+}
+
+// Little is shown unless most have allowed it, so some histories begin that way.
+table Opening | allowing: List<Actor> | objecting: List<Actor> {
+  two_silent  | [1, 2]                | []
+  one_silent  | [1, 2, 3]             | []
+  one_against | [0, 1, 3]             | [2]
+}
+
+// The first two actors live together, and so do the last two.
+fn first_fault(opening: Opening, history: [(Actor, Step)]) -> Text? {
   var story = Story { houses: [House {}, House {}] }
   story.db.adults.insert("reader", Adult { name: name_from("Vi"), household: "vi", account: "vi" })
-  for who in everyone {
-    story.db.adults.insert("{who}", Adult {
-      name: name_from("Al"),
-      household: "{who / 2}",
-      account: "{who}",
-    })
+  for actor in 0..4 { story.enroll(actor, actor / 2, household: "{actor / 2}") }
+  for actor in opening.allowing { story.take_step(actor, :choose(:booklet, :booklet)) }
+  for actor in opening.objecting { story.take_step(actor, :choose(:clergy, :clergy)) }
+  for detail in [Detail.elm, :hundred] { story.take_step(1, :enter(detail)) }
 
-    story.cast.push(Character { house: who / 2 })
+  for (actor, step) in history {
+    story.take_step(actor, step)
+    for reader in [Audience.members, Audience.booklet] {
+      if story.fault(reader) is some(fault) { return fault }
+    }
   }
 
-  for who in [1, 2] { story.take_step(who, :choose(:booklet, :booklet)) }
-  for detail in [Detail.elm, Detail.hundred] { story.take_step(1, :enter(detail)) }
-  story
+  none
 }
 
-fn Story.take_step(edit self, who: Int, step: Step) {
-  house = @cast[who].house else return
-  (id, household) = ("{who}", @household_of(who))
+// A character's number is also their id, their account and their first name.
+fn Story.enroll(edit self, actor: Int, house: Int, household: Str = "") {
+  id = "{@cast.size}"
+  adult = Adult { name: name_from(id), household, account: id }
+  households.add(edit @db, @now, id, adult, "{actor}@example.com")
+  @playing[actor] = @cast.size
+  @cast.push(Character { house })
+}
+
+fn Story.take_step(edit self, actor: Int, step: Step) {
   @now += 720h  // so that nobody runs out of tries
+  if @cast[@playing[actor]].house is some(house) {
+    @act(actor, house, step)
+  } else if step is :come_back(host) {
+    @come_back(actor, @playing[host])
+  }
+
+  for i in 0..@houses.size { @note_sharing(i) }
+}
+
+fn Story.act(edit self, actor: Int, house: Int, step: Step) {
+  who = @playing[actor]
+  (id, household) = ("{who}", @household_of(who))
   var tx = fake_tx(id, @now)
   match step {
     :choose(address, phone) => {
@@ -100,13 +178,27 @@ fn Story.take_step(edit self, who: Int, step: Step) {
       _ = listing.choose(edit @db, edit tx, Edit.of(@db.choices_of(id), choices))
       @cast[who].choices = choices
     }
-    :enter(detail) => {
+    :enter(_) | :clear_home => {
       before = access.editable_home(@db, id) else return
-      var home = copy before
-      if detail.is_address { home.address = detail.text } else { home.phone = detail.text }
+      home = if step is :enter(detail) { before.having(detail) } else { Home {} }
       @houses[house].home = homes.save(edit @db, edit tx, household, Edit.of(before, home))
     }
-    :move_in(host) => {
+    :enter_as_own(detail) => {
+      @cast[who].own_number = if detail.kind is :phone { some(detail) } else { none }
+      before = Personal { name: name_from(id), phone: access.own_phone(@db, id) }
+      personal = Personal { ..before, phone: @cast[who].own_number?.text else "" }
+      _ = listing.save(edit @db, edit tx, Edit.of(before, personal))
+    }
+    :let_others_in => {
+      for other in @residents(house) {
+        var asking = fake_tx("{other}", @now)
+        homes.ask(edit @db, edit asking, household)
+      }
+
+      for asker in access.askers(@db, id) { homes.answer(edit @db, edit tx, asker.id, true) }
+    }
+    :move_in(other) => {
+      host = @playing[other]
       if @cast[host].house is none or @cast[host].house == house { return }
       households.move(edit @db, tx.now, id, @household_of(host))
       @leave(who, house, to: @cast[host].house)
@@ -118,19 +210,35 @@ fn Story.take_step(edit self, who: Int, step: Step) {
     }
     :start_afresh => {
       households.start_afresh(edit @db, tx.now, household, @new_id())
-      @houses[house] = House { has_had: @houses[house].has_had }
+      @houses[house].home = Home {}
+      @houses[house].may_limit = Set()
     }
     :give_up_says => {
       for key in @db.says.all().keys() { homes.give_up_say(edit @db, edit tx, key.0) }
       @confidences.retain(it => it.sharer != who)
     }
     :take_off_roll => {
-      households.remove(edit @db, tx.now, id, email: none)
+      households.remove(edit @db, tx.now, id, "{actor}@example.com")
       @leave(who, house, to: none)
     }
+    :come_back(_) => {}
+  }
+}
+
+// They start with no choices, but still know all that they did.
+fn Story.come_back(edit self, actor: Int, host: Int) {
+  (earlier, who) = (@playing[actor], @cast.size)
+  if @cast[host].house is some(house) {
+    @enroll(actor, house, household: @household_of(host))
+  } else {
+    @houses.push(House {})
+    @enroll(actor, @houses.size - 1, household: @new_id())
   }
 
-  for i in 0..@houses.size { @note_sharing(i) }
+  @cast[who].has_shared = copy @cast[earlier].has_shared
+  for known in copy @confidences {
+    if known.holder == earlier { @confidences.add(Confidence { ..known, holder: who }) }
+  }
 }
 
 fn Story.new_id(edit self) -> Text {
@@ -142,30 +250,38 @@ fn Story.household_of(self, who: Int) -> Text {
   @db.adults.get("{who}")?.household else panic("not on the roll")
 }
 
+// Someone who is moved out is still owed their confidences, provided that they have chosen.
 fn Story.leave(edit self, who: Int, house: Int, to: Int? = none) {
   @cast[who].house = to
   @cast[who].moved_out_of.add(house)
-  @confidences.retain(it => it.sharer != who)
+  if to is none or @cast[who].choices is none { @confidences.retain(it => it.sharer != who) }
 }
 
 fn Story.residents(self, house: Int) -> List<Int> {
-  everyone.filter(who => @cast[who].house == house)
+  @playing.filter(who => @cast[who].house == house)
 }
 
-fn Home.details(self) -> List<Detail> {
-  Detail.all.filter(it => it.text == @address or it.text == @phone)
+fn Home.having(self, detail: Detail) -> Home {
+  match detail.kind {
+    :address => Home { ..self, address: detail.text }
+    :phone => Home { ..self, phone: detail.text }
+  }
 }
+
+fn Home.details(self) -> List<Detail> { Detail.all.filter(it => @having(it) == self) }
 
 fn Story.note_sharing(edit self, house: Int) {
   residents = @residents(house)
   if residents.is_empty() { return }
-  for who in residents { @houses[house].may_limit.add(who) }
-  for detail in @houses[house].home.details() {
+  for who in residents { @houses[house].let_limit(who) }
+  given_twice = Detail.all.filter(it => residents.count(who => @cast[who].own_number == it) > 1)
+  for detail in @houses[house].home.details() + given_twice {
     @houses[house].has_had.add(detail)
+    for who in residents { @cast[who].has_shared.add((detail, house)) }
     for sharer, character in copy @cast {
       own = character.house else continue
       if character.choices is not none or @houses[own].has_had.has(detail) {
-        @houses[house].may_limit.add(sharer)
+        @houses[house].let_limit(sharer)
       }
 
       // A confidence passes to the holder's new housemates, unless the sharer was moved out of
@@ -179,28 +295,54 @@ fn Story.note_sharing(edit self, house: Int) {
   }
 }
 
-fn Story.allows(self, who: Int, detail: Detail, reader: Audience) -> Bool {
-  choices = @cast[who].choices else return false
-  Int(if detail.is_address { choices.address } else { choices.phone }) >= Int(reader)
+fn House.let_limit(edit self, who: Int) {
+  @may_limit.add(who)
+  @ever_limited.add(who)
 }
 
-fn Story.check(self, reader: Audience) {
+fn Story.allows(self, who: Int, detail: Detail, reader: Audience) -> Bool {
+  choices = @cast[who].choices else return false
+  Int(match detail.kind {
+    :address => choices.address
+    :phone => choices.phone
+  }) >= Int(reader)
+}
+
+fn Story.is_betrayal(self, holder: Int, detail: Detail, reader: Audience) -> Bool {
+  @playing.any(sharer => {
+    @confidences.has(Confidence { sharer, holder, detail }) and not @allows(sharer, detail, reader)
+  })
+}
+
+// Says what's wrong with what this reader is shown, if anything is.
+fn Story.fault(self, reader: Audience) -> Text? {
   viewer = access.viewer(@db, fake_user("vi")).narrowed_to(reader)
   for holder, character in @cast {
     house = @houses[character.house else continue]
     entry = entries.of_household(@db, viewer, @household_of(holder)) else continue
     for detail in house.home.details() {
-      is_shown = entry.address?.text == detail.text or entry.phone?.text == detail.text
-      betrayed = everyone.filter(sharer => {
-        @confidences.has(Confidence { sharer, holder, detail })
-          and not @allows(sharer, detail, reader)
-      })
-
-      if is_shown {
-        expect betrayed == []
-      } else {
-        expect house.may_limit.any(who => not @allows(who, detail, reader))
+      if [entry.address, entry.phone].any(it => it?.text == detail.text) {
+        if @is_betrayal(holder, detail, reader) { return "{holder}'s home leaks {detail.text}" }
+      } else if house.may_limit.all(who => @allows(who, detail, reader)) {
+        return "{holder}'s home has no reason to hide {detail.text}"
       }
     }
+
+    listed = entry.adults.first_where(it => it.name.given == "{holder}") else continue
+    number = character.own_number else continue
+    is_objected_to = character.has_shared.any(((shared, place)) => {
+      shared == number and @houses[place].ever_limited.any(who => not @allows(who, number, reader))
+    })
+
+    is_offered = @allows(holder, number, reader)
+    if listed.phone is not none {
+      if not is_offered or @is_betrayal(holder, number, reader) {
+        return "{holder} leaks their number"
+      }
+    } else if is_offered and not is_objected_to {
+      return "{holder} has no reason to hide their number"
+    }
   }
+
+  none
 }

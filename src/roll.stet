@@ -9,7 +9,6 @@ import ./households
 import ./invitations
 import ./roles { Role }
 import ./state { Adult, database, State }
-import ./traces
 
 // A person as the volunteer saw them. The page passes this back with a decision, which is refused
 // if any of it has changed since.
@@ -82,9 +81,7 @@ Newcomer is backend.Change {
     }
 
     id = tx.new_id()
-    db.adults.insert(id, adult)
-    traces.record(edit db, tx.now, household, :arrived(id))
-    if @email is some(email) { traces.restore(edit db, tx.now, id, email) }
+    households.add(edit db, tx.now, id, adult, @email)
     id
   }
 }
@@ -95,9 +92,8 @@ export mutation add_self(_: Staff, edit db: State, edit tx: Tx, name: Name) {
     fail calls.invalid("You're already on the roll.")
   }
 
-  id = tx.new_id()
-  db.adults.insert(id, Adult { name, household: tx.new_id(), account: tx.user_id })
-  if tx.members.get(tx.user_id) is some(own) { traces.restore(edit db, tx.now, id, own.name) }
+  adult = Adult { name, household: tx.new_id(), account: tx.user_id }
+  households.add(edit db, tx.now, tx.new_id(), adult, tx.members.get(tx.user_id)?.name)
 }
 
 export mutation correct_name(

@@ -39,6 +39,8 @@ pub data SavedPhone { number: Phone }
 
 // A record that an adult has shared an address or a phone number in a household (traces.stet).
 pub data Trace { fingerprint: Text, household: Text }
+
+// Of the traces of one detail, the last is for the household where it was shared most recently.
 pub data Traces { all: List<Trace> }
 
 pub type ParishName = Text

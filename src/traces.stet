@@ -27,7 +27,7 @@ fn address_fingerprint(address: Str) -> Text? {
 }
 
 // What has just happened in a household. `before` is what the form had in it.
-pub type Event = arrived(adult: Text) | home_saved(before: Home) | own_number_saved
+pub type Event = arrived(adult: Text) | home_saved(before: Home) | other
 
 // Call this whenever a household gains an adult or a detail.
 pub fn record(edit db: State, now: Moment, household: Str, event: Event) {
@@ -43,16 +43,16 @@ pub fn record(edit db: State, now: Moment, household: Str, event: Event) {
     for fingerprint in shared {
       // Saving a detail that's unchanged mustn't bring back a say that was given up.
       trace = Trace { fingerprint, household }
-      is_first = not traces.has(trace)
-      if not (is_first or typed.has(fingerprint) or event == :arrived(id)) { continue }
+      is_brought_in = traces.last_where(it => it.fingerprint == fingerprint) != trace
+      if not (is_brought_in or typed.has(fingerprint) or event == :arrived(id)) { continue }
       for earlier in traces.filter(it => it.fingerprint == fingerprint and it != trace) {
         give_says(edit db, now, household, still_at_home(db, earlier))
-        if is_first {
+        if is_brought_in {
           give_says(edit db, now, household, able_to_give_up(db, earlier.household))
         }
       }
 
-      if is_first { traces.push(trace) }
+      if is_brought_in { traces = ending_with(traces, [trace]) }
     }
 
     db.traces.put(id, Private(id, Traces { all: traces }))
@@ -68,7 +68,7 @@ pub fn set_aside(edit db: State, id: Str, email: Str) {
 
   if shared.is_empty() { return }
   key = email_key(email)
-  kept = merged(traces_in(db.left_traces.get(key)), shared)
+  kept = ending_with(traces_in(db.left_traces.get(key)), shared)
   db.left_traces.put(key, Private(key, Traces { all: kept }))
 }
 
@@ -79,14 +79,8 @@ pub fn restore(edit db: State, now: Moment, id: Str, email: Str) {
     db.adults.get(id)?.household else panic("only someone on the roll is given an address")
   own = traces_of(db, id)
   restored = traces_in(db.left_traces.get(email_key(email))).filter(it => not own.has(it))
-  if restored.is_empty() { return }
   db.traces.put(id, Private(id, Traces { all: own + restored }))
-
-  shared = shared_fingerprints(db, household)
-  for earlier in restored.filter(it => shared.has(it.fingerprint) and it.household != household) {
-    owed = still_at_home(db, earlier) + able_to_give_up(db, earlier.household)
-    give_says(edit db, now, household, owed)
-  }
+  record(edit db, now, household, :other)
 }
 
 // Addresses that differ only in case are the same, as they are for signing in.
@@ -155,8 +149,8 @@ fn home_fingerprints(details: Home) -> List<Text> {
   [address_fingerprint(details.address), phone_fingerprint(details.phone)].filter_map(it => it)
 }
 
-fn merged(traces: [Trace], more: [Trace]) -> List<Trace> {
-  traces + more.filter(it => not traces.has(it))
+fn ending_with(traces: [Trace], latest: [Trace]) -> List<Trace> {
+  traces.filter(it => not latest.has(it)) + latest
 }
 
 fn traces_of(db: State, id: Str) -> List<Trace> { traces_in(db.traces.get(id)) }

@@ -276,6 +276,20 @@ test "she gets a say even in a household that had the details before he lived wi
   })
 }
 
+test "so does someone who has chosen, even if she's moved out just before he goes back there" {
+  play(() => {
+    (ann, di) = (joined("Ann Lee"), joined("Di Orr"))
+    ann.choose(Choices {})
+    di.choose(Choices { ..all_to(:booklet), name: :clergy })
+    bo = bo_beside(di.id)
+    move(bo.id, beside: ann.id)
+    bo.save_home(elm_street)
+    move(ann.id)
+    move(bo.id, beside: di.id)
+    expect printed() == ["Bo Lee"]
+  })
+}
+
 test "retyping gives a say to whoever lives there then, but not back to someone who has left" {
   play(() => {
     (ann, bo) = the_lees()
