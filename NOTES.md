@@ -3,6 +3,7 @@
 ## Open questions
 1. **Does someone still live in a household after it's started afresh?** Here they do, since the app can't tell whether they have moved house. So if Ann hasn't chosen, starting her own household afresh doesn't end her say over the address that Bo took from it. If she has really left that address, the volunteer has to move her out, and then start Bo's household afresh.
 2. **Is it enough that guesses are few?** A shared number or address has to be held back when it's retyped, and any other has to appear. So whoever has been placed in a household can tell whether a guess at its details is right, and the two rules can't both hold without that. Here they get ten guesses, and then one every 30 days. Allowing none would mean holding back every number and address that such a person ever enters.
+3. **Should a child's name bring a say with it, as an address does?** Here it does, since otherwise moving Ann out and starting afresh would print the names that she keeps for clergy. But a say covers the whole household. So if Bo moves house and lists a child who was in Ann's household, his new address waits for her too. If she can't choose, he has to leave the child out after a fresh start.
 
 ## Rules that must always hold
 Who may see and do what:
@@ -25,7 +26,7 @@ What nobody can do to me:
 - Once I have chosen, nobody but me can change my name, and my listing can't be handed to another account.
 - Moving me out of a household, or off the roll, doesn't widen what I shared there. I keep my say until I give it up, and my death or departure alone doesn't end it. The one limit is that a fresh start of that household ends my say if I'm off the roll, or if I was moved out and have never chosen.
 - While I live in the household where I shared an address or home phone, moving a housemate out doesn't let them show it more widely than I allow, even if I haven't chosen.
-- Putting someone in my household doesn't show them my hidden name or my home's hidden details. Nor can they find those by trying one after another: nobody enters more than ten new addresses or numbers at once, or more than one every 30 days after that.
+- Putting someone in my household doesn't show them my hidden name or my home's hidden details. Nor can they find those by trying one after another: nobody enters new details more than ten times at once, or more than once every 30 days after that.
 - Only someone who lives in my home can change its details.
 - Only a volunteer adds, moves or removes people, or marks clergy.
 - Nobody marks themself as clergy, or puts themself into someone else's household.
@@ -37,14 +38,14 @@ What nobody can do to me:
 - A heading is the surnames of the adults who are shown, in alphabetical order. The booklet refers from each later surname to that heading.
 - The first adult to enter a home's details keeps them. Another adult there may ask to see and edit them, which tells the keepers their name, and a keeper lets them in. If no keeper is left, the next adult starts from a blank form.
 - An adult's own number counts as shared if it has been their household's home phone, or a housemate's own number at the same time. Numbers are compared by their last seven digits.
-- When a shared address or home phone is typed into another household, everyone who at that moment still lives in the household where it was shared gets a say in the new one, whether or not they have chosen. Starting the new household afresh and retyping doesn't shake them off. Addresses are compared by their first two words.
+- When a shared address, home phone or child's name is typed into another household, everyone who at that moment still lives in the household where it was shared gets a say in the new one, whether or not they have chosen. Starting the new household afresh and retyping doesn't shake them off. Addresses are compared by their first two words, and children's names one by one.
 - Others with a say over the old household get one too, provided that they are on the roll and have chosen. That happens the first time, and again if the detail has since been shared elsewhere.
 - The same happens when someone is moved into a household that already has a detail that they shared elsewhere.
 - A say covers all that a household shares, even details that are entered later, until it's started afresh.
 - Saving a detail unchanged doesn't bring back a say that was given up. Typing it in anew does, for someone who still lives where it was shared.
 - Someone who has been placed in a household can confirm a guess at the details that it had then, by seeing that their own copy is held back. A housemate's own number can be confirmed in the same way.
-- Each save that enters a new address or number uses one of that account's tries, even if it only mends a typo. With none left, an adult can still clear a detail, and change their name and their choices.
-- A household's details are erased when its last adult leaves. Those who lived there keep the few digits and words that its numbers and addresses are compared by.
+- Each save that enters a new address, number or list of children uses one of that account's tries, even if it only mends a typo. With none left, an adult can still clear a detail, and change their name and their choices.
+- A household's details are erased when its last adult leaves. Those who lived there keep the few digits and words that they are compared by.
 - Taking someone off the roll erases their name, their own number and their account. A volunteer or an admin has to be made a member first.
 - If they had shared details with anyone, those few digits and words are kept, under a hash of their email address. Whoever is later given that address counts as having shared them. They start with no choices, and the says that they left behind stay as they were.
 - Each adult is told how far the others who share their home let each detail go, but not who holds it back.

@@ -8,7 +8,7 @@ import ./traces
 
 pub fn all(db: State, viewer: Viewer) -> List<Entry> {
   var entries = List<Entry>()
-  for household in Set.of(db.adults.all().map(row => row.value().household)) {
+  for household in db.households() {
     if of_household(db, viewer, household) is some(entry) { entries.push(entry) }
   }
 

@@ -43,7 +43,10 @@ fn main() {
     // After a deploy, a returning visitor then downloads only what has changed in the scripts.
     earlier_pages.remember(edit page, database.upload_folder().path)
     accounts.add_first_admin()
-    database.change(rules.no_caller(), (db, tx) => traces.give_missing_says(edit db, tx.now))
+    database.change(rules.no_caller(), (db, tx) => {
+      traces.give_missing_says(edit db, tx.now)
+      traces.record_all(edit db, tx.now)
+    })
 
     // Up to four cores serve requests. They share what's provided above, and each has its own
     // copy of anything that's created inside this call (stet doc SERVICE.cores).

@@ -19,7 +19,7 @@ import ./parish { name_from }
 import ./state { Adult, State }
 
 type Actor = Int where 0 <= it <= 3
-type Kind = address | phone
+type Kind = address | phone | children
 
 // All that is ever typed.
 table Detail | text: Str   | kind: Kind {
@@ -27,11 +27,13 @@ table Detail | text: Str   | kind: Kind {
   ash        | "9 Ash Way" | :address
   hundred    | "555-0100"  | :phone
   nines      | "555-0999"  | :phone
+  mia        | "Mia"       | :children
+  theo       | "Theo"      | :children
 }
 
 type Step =
   | give_up_says
-  | choose(Audience, Audience)  // These are for the address and for the phone.
+  | choose(address: Audience, phone: Audience, children: Audience)
   | enter(Detail)
   | enter_as_own(Detail)  // Anything but a number clears their own.
   | clear_home
@@ -98,10 +100,16 @@ fn draw_step(edit rng: random.Rng) -> (Actor, Step) {
   actors: List<Actor> = [0, 1, 2, 3]
   (actor, other) = (actors[rng.below(4)], actors[rng.below(4)])
   detail = Detail.all[rng.below(Detail.all.size)]
-  audiences = List.filled_by(2, _ => Audience.all[rng.below(3)])
+  audiences = List.filled_by(3, _ => Audience.all[rng.below(3)])
   rare: List<Step> = [
-    :give_up_says, :choose(audiences[0], audiences[1]), :choose(:booklet, :booklet), :clear_home,
-    :let_others_in, :move_out, :start_afresh, :take_off_roll,
+    :give_up_says,
+    :choose(audiences[0], audiences[1], audiences[2]),
+    :choose(:booklet, :booklet, :booklet),
+    :clear_home,
+    :let_others_in,
+    :move_out,
+    :start_afresh,
+    :take_off_roll,
   ]
 
   common: List<Step> = [:enter(detail), :enter_as_own(detail), :move_in(other), :come_back(other)]
@@ -134,9 +142,12 @@ fn first_fault(opening: Opening, history: [(Actor, Step)]) -> Text? {
   var story = Story { houses: [House {}, House {}] }
   story.db.adults.insert("reader", Adult { name: name_from("Vi"), household: "vi", account: "vi" })
   for actor in 0..4 { story.enroll(actor, actor / 2, household: "{actor / 2}") }
-  for actor in opening.allowing { story.take_step(actor, :choose(:booklet, :booklet)) }
-  for actor in opening.objecting { story.take_step(actor, :choose(:clergy, :clergy)) }
-  for detail in [Detail.elm, :hundred] { story.take_step(1, :enter(detail)) }
+  for actor in opening.allowing {
+    story.take_step(actor, :choose(:booklet, :booklet, :booklet))
+  }
+
+  for actor in opening.objecting { story.take_step(actor, :choose(:clergy, :clergy, :clergy)) }
+  for detail in [Detail.elm, :hundred, :mia] { story.take_step(1, :enter(detail)) }
 
   for (actor, step) in history {
     story.take_step(actor, step)
@@ -173,8 +184,8 @@ fn Story.act(edit self, actor: Int, house: Int, step: Step) {
   (id, household) = ("{who}", @household_of(who))
   var tx = fake_tx(id, @now)
   match step {
-    :choose(address, phone) => {
-      choices = Choices { name: :booklet, address, phone }
+    :choose(address, phone, children) => {
+      choices = Choices { name: :booklet, address, phone, children }
       _ = listing.choose(edit @db, edit tx, Edit.of(@db.choices_of(id), choices))
       @cast[who].choices = choices
     }
@@ -265,6 +276,7 @@ fn Home.having(self, detail: Detail) -> Home {
   match detail.kind {
     :address => Home { ..self, address: detail.text }
     :phone => Home { ..self, phone: detail.text }
+    :children => Home { ..self, children: detail.text }
   }
 }
 
@@ -305,6 +317,7 @@ fn Story.allows(self, who: Int, detail: Detail, reader: Audience) -> Bool {
   Int(match detail.kind {
     :address => choices.address
     :phone => choices.phone
+    :children => choices.children
   }) >= Int(reader)
 }
 
@@ -321,7 +334,7 @@ fn Story.fault(self, reader: Audience) -> Text? {
     house = @houses[character.house else continue]
     entry = entries.of_household(@db, viewer, @household_of(holder)) else continue
     for detail in house.home.details() {
-      if [entry.address, entry.phone].any(it => it?.text == detail.text) {
+      if [entry.address, entry.phone, entry.children].any(it => it?.text == detail.text) {
         if @is_betrayal(holder, detail, reader) { return "{holder}'s home leaks {detail.text}" }
       } else if house.may_limit.all(who => @allows(who, detail, reader)) {
         return "{holder}'s home has no reason to hide {detail.text}"

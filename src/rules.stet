@@ -163,11 +163,13 @@ pub State is saved_state.Stored {
 
     no_new_details = homes.all_changes(before.homes, (household, _, _) => {
       (was, now) = (before.home_of(household), after.home_of(household))
-      is_kept_or_cleared(was.address, now.address) and is_kept_or_cleared(was.phone, now.phone)
+      is_kept_or_cleared(was.address, now.address)
+        and is_kept_or_cleared(was.phone, now.phone)
+        and is_kept_or_cleared(was.children, now.children)
     })
 
     kept_guesses = tx.keeps_rule(
-      "entering a new address or number uses a try",
+      "entering a new detail uses a try",
       uses_try or (no_new_number and no_new_details),
     )
     proved require kept_guesses

@@ -37,7 +37,7 @@ pub data Consent { choices: Choices, given_at: Moment }
 pub data SavedHome { details: Home }
 pub data SavedPhone { number: Phone }
 
-// A record that an adult has shared an address or a phone number in a household (traces.stet).
+// A record that an adult has shared one of a household's details (traces.stet).
 pub data Trace { fingerprint: Text, household: Text }
 
 // Of the traces of one detail, the last is for the household where it was shared most recently.
@@ -121,6 +121,10 @@ pub fn State.choices_of(self, id: Str) -> Choices {
   }
 
   @consents.get(id)?.choices else Choices {}
+}
+
+pub fn State.households(self) -> Set<Text> {
+  Set.of(@adults.all().map(row => row.value().household))
 }
 
 pub fn State.residents(self, household: Str) -> List<Text> {

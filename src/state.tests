@@ -159,11 +159,11 @@ test "an account has ten tries, and earns one back in 30 days" {
   expect broken_by("vi", db => use_try(edit db, "ann")) == rule
 }
 
-test "entering a new address or number uses a try" {
-  rule = "entering a new address or number uses a try"
+test "entering a new detail uses a try" {
+  rule = "entering a new detail uses a try"
   number = Private("ann", SavedPhone { number: "555-0111" })
   expect broken_by("ann", db => db.phones.put("ann", number)) == rule
-  details = each(Home { address: "3 Oak Rd" }, Home { phone: "555-0111" })
+  details = each(Home { address: "3 Oak Rd" }, Home { phone: "555-0111" }, Home { children: "Mia" })
   expect broken_by("ann", db => db.homes.put("lees", Private("lees", SavedHome { details })))
     == rule
 }

@@ -21,9 +21,21 @@ fn phone_fingerprint(phone: Str) -> Text? {
 
 // The first two words are usually the number and the street, however the rest is spelled.
 fn address_fingerprint(address: Str) -> Text? {
-  folded = text_search.fold(address)
-  words = unicode.split_where(folded, c => not unicode.is_word_char(c)).filter(it => it != "")
+  words = words_of(address)
   if words.is_empty() { none } else { "address {words[..min(2, words.size)].join(" ")}" }
+}
+
+// Each name counts by itself, since a list can be reordered, cut short or added to.
+fn child_fingerprints(children: Str) -> List<Text> {
+  words_of(children).filter(it => it != "and" and home.digits(it) == "").map(it => "child {it}")
+}
+
+fn words_of(text: Str) -> List<Text> {
+  folded = text_search.fold(text)
+  unicode
+    .split_where(folded, c => not unicode.is_word_char(c))
+    .filter(it => it != "")
+    .map(it => Text(it))
 }
 
 // What has just happened in a household. `before` is what the form had in it.
@@ -55,7 +67,7 @@ pub fn record(edit db: State, now: Moment, household: Str, event: Event) {
       if is_brought_in { traces = ending_with(traces, [trace]) }
     }
 
-    db.traces.put(id, Private(id, Traces { all: traces }))
+    if traces != traces_of(db, id) { db.traces.put(id, Private(id, Traces { all: traces })) }
   }
 }
 
@@ -85,6 +97,11 @@ pub fn restore(edit db: State, now: Moment, id: Str, email: Str) {
 
 // Addresses that differ only in case are the same, as they are for signing in.
 fn email_key(email: Str) -> Text { codec.hex(sha256.sha256(unicode.fold_simple(email.trim()))) }
+
+// Call this at each start, since an earlier release may not have traced all that this one does.
+pub fn record_all(edit db: State, now: Moment) {
+  for household in db.households() { record(edit db, now, household, :other) }
+}
 
 // Data from an earlier release may lack the says of those who hadn't chosen when a detail was
 // retyped. This gives them, once. Whoever last chose before their housemate left was given a say at
@@ -147,6 +164,7 @@ fn shared_fingerprints(db: State, household: Str) -> List<Text> {
 
 fn home_fingerprints(details: Home) -> List<Text> {
   [address_fingerprint(details.address), phone_fingerprint(details.phone)].filter_map(it => it)
+    + child_fingerprints(details.children)
 }
 
 fn ending_with(traces: [Trace], latest: [Trace]) -> List<Trace> {

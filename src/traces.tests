@@ -20,6 +20,7 @@ expect phone_fingerprint("555-0100") != phone_fingerprint("555-0101")
 expect address_fingerprint(" 12, ÉLM Street\nSpringfield") == address_fingerprint("12 Elm St")
 expect address_fingerprint("12 Elm St") != address_fingerprint("14 Elm St")
 expect address_fingerprint(" ") is none
+expect child_fingerprints("Zoë, MIA (5) and Theo") == ["child zoe", "child mia", "child theo"]
 
 // Bo allows everything, and Ann only her name.
 fn the_lees() -> (Parishioner, Parishioner) {
@@ -115,6 +116,22 @@ test "a fresh start ends the say of someone who was placed by mistake and has ne
     admin().send(Server.roll.start_afresh(Seen.of(admin().send(Server.roll.list())[0].members)))
     bo.save_home(Home { address: "12 Elm St" })
     expect bo.reads() == ["Bo Lee, 12 Elm St"]
+  })
+}
+
+test "moving her out and starting afresh doesn't free the children's names" {
+  play(() => {
+    (ann, bo) = the_lees()
+    bo.save_home(Home { children: "Mia and Theo" })
+    move(ann.id)
+    start_afresh(bo.id)
+    bo.save_home(Home { children: "Ada and Nils" })
+    expect printed() == ["Bo Lee, Ada and Nils"]
+
+    bo.save_home(Home { children: "Ada, Theo" })
+    expect printed() == ["Bo Lee"]
+    ann.client.send(Server.homes.give_up_say(person(bo.id).household))
+    expect printed() == ["Bo Lee, Ada, Theo"]
   })
 }
 
@@ -456,6 +473,16 @@ test "an upgrade gives a say that was missed, but not one that was given up or n
   expect says_after_upgrade(elm_street, she_chose_at: 3h) == ["ann"]
   expect says_after_upgrade(elm_street, she_chose_at: 1h) == []
   expect says_after_upgrade(Home { address: "9 Ash Way" }, she_chose_at: none) == []
+}
+
+test "a start traces the children that an earlier release didn't, and a second changes nothing" {
+  var db = State {}
+  db.adults.insert("bo", state.Adult { name: parish.name_from("Bo"), household: "lees" })
+  db.homes.insert("lees", Private("lees", state.SavedHome { details: Home { children: "Mia" } }))
+  for _ in 0..2 {
+    record_all(edit db, Moment.epoch())
+    expect traces_of(db, "bo") == [Trace { fingerprint: "child mia", household: "lees" }]
+  }
 }
 
 test "a restart doesn't bring back a say that was given up" {

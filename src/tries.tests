@@ -50,7 +50,7 @@ test "someone who was placed in a household can't find its phone by trying every
   })
 }
 
-test "an own number, a home phone and an address all use the same tries, wherever one lives" {
+test "an own number and each of a home's details use the same tries, wherever one lives" {
   play(() => {
     cy = once_placed()
     for n in 0..4 { cy.save_home(Home { address: "{n} Elm St" }) }
@@ -63,6 +63,7 @@ test "an own number, a home phone and an address all use the same tries, whereve
     expect cy.try_number("555-0731").contains("no_tries_left")
     expect cy.try_home(Home { phone: "555-0731" }).contains("no_tries_left")
     expect cy.try_home(Home { address: "12 Elm St" }).contains("no_tries_left")
+    expect cy.try_home(Home { children: "Mia" }).contains("no_tries_left")
   })
 }
 
@@ -120,7 +121,7 @@ test "the form says how long to wait, and keeps what was typed" with test_tabs {
     tab = bo.client.open_tab("/listing")
     tab.type("Your own phone", "555-0111")
     tab.click("Save name and number")
-    expect tab.screen().contains("You can enter another address or number in 29 days.")
+    expect tab.screen().contains("You can enter more details in 29 days.")
     expect tab.value("Your own phone") == "555-0111"
   })
 }
