@@ -58,6 +58,14 @@ pub fn own_phone(db: State, account: Str) -> Phone { db.phone_of(own_place(db, a
 // Returns those who have asked to see this account's home, and so have told its keepers their
 // names.
 pub fn askers(db: State, account: Str) -> List<Enrolled> {
+  claim if succeeds {
+    every asker in result {
+      db.adults.row(asker.id) == asker.adult
+        and asker.adult.standing is :asking
+        and db.is_keeper(account, asker.adult.household)
+    }
+  }
+
   own = own_place(db, account)
   if own.adult.standing is not :keeper { return [] }
   db.adults

@@ -5,8 +5,15 @@ import server/backend { Tx }
 import ./state { Adult, State }
 import ./traces
 
+// Returns an id for a new household. The proofs don't know that the store's ids are unused.
+pub fn new_id(db: State, edit tx: Tx) -> Text {
+  id = tx.new_id()
+  if db.is_lived_in(id) { panic("a new id isn't in use") }
+  id
+}
+
 pub fn existing_or_new(db: State, edit tx: Tx, household: Str?) -> Text {
-  existing = household else return tx.new_id()
+  existing = household else return new_id(db, edit tx)
   if not db.is_lived_in(existing) {
     fail calls.invalid("Nobody lives in that household any more. Choose another.")
   }
@@ -23,17 +30,17 @@ pub fn add(edit db: State, now: Moment, id: Str, adult: Adult, email: Str?) {
 
 pub fn move(edit db: State, now: Moment, id: Str, household: Str) {
   adult = db.adults.get(id) else panic("only someone on the roll is moved")
-  db.adults.put(id, Adult { ..adult, household, standing: :placed })
-  leave(edit db, now, id, adult.household)
-  traces.record(edit db, now, household, :arrived(id))
+  rehouse(edit db, now, id, household)
+  erase_if_empty(edit db, adult.household)
 }
 
-// Moves everyone to a new household, which has no details, and over which nobody else has a say.
+// Moves everyone to a new household, which has no details.
 pub fn start_afresh(edit db: State, now: Moment, household: Str, fresh: Str) {
   // An empty household may have been started afresh already.
   if not db.is_lived_in(household) { return }
   db.successors.insert(household, fresh)
-  for id in db.residents(household) { move(edit db, now, id, fresh) }
+  for id in db.residents(household) { rehouse(edit db, now, id, fresh) }
+  erase_if_empty(edit db, household)
 }
 
 // `email` is none for someone who was never invited.
@@ -43,10 +50,17 @@ pub fn remove(edit db: State, now: Moment, id: Str, email: Str?) {
   db.adults.remove(id)
   db.phones.remove(id)
   db.traces.remove(id)
-  leave(edit db, now, id, adult.household)
+  db.says.put((adult.household, id), now)
+  erase_if_empty(edit db, adult.household)
 }
 
-fn leave(edit db: State, now: Moment, id: Str, household: Str) {
-  db.says.put((household, id), now)
+fn rehouse(edit db: State, now: Moment, id: Str, household: Str) {
+  adult = db.adults.get(id) else panic("only someone on the roll is moved")
+  db.adults.put(id, Adult { ..adult, household, standing: :placed })
+  db.says.put((adult.household, id), now)
+  traces.record(edit db, now, household, :arrived(id))
+}
+
+fn erase_if_empty(edit db: State, household: Str) {
   if not db.is_lived_in(household) { db.homes.remove(household) }
 }

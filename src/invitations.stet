@@ -23,7 +23,8 @@ Invitation is backend.Change {
     adult = access.on_roll(db, volunteer, @id)
     if db.consents.has(@id) { fail already_joined() }
     if adult.account is some(earlier) { withdraw(volunteer, edit tx, earlier) }
-    db.adults.put(@id, Adult { ..adult, account: new_account(volunteer, edit tx, @email) })
+    account = new_account(volunteer, edit tx, @email)
+    db.adults.put(@id, Adult { ..adult, account, standing: :placed })
     traces.restore(edit db, tx.now, @id, @email)
   }
 }

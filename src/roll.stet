@@ -80,6 +80,7 @@ Newcomer is backend.Change {
       adult.account = invitations.new_account(volunteer, edit tx, email)
     }
 
+    access.check_not_self(adult, tx.user_id, "add you")
     id = tx.new_id()
     households.add(edit db, tx.now, id, adult, @email)
     id
@@ -92,7 +93,7 @@ export mutation add_self(_: Staff, edit db: State, edit tx: Tx, name: Name) {
     fail calls.invalid("You're already on the roll.")
   }
 
-  adult = Adult { name, household: tx.new_id(), account: tx.user_id }
+  adult = Adult { name, household: households.new_id(db, edit tx), account: tx.user_id }
   households.add(edit db, tx.now, tx.new_id(), adult, tx.members.get(tx.user_id)?.name)
 }
 
@@ -152,7 +153,8 @@ export mutation move(
 export mutation start_afresh(_: Staff, edit db: State, edit tx: Tx, seen: Seen<Members>) {
   residents = db.residents(seen.value.household)
   seen.check_unchanged(Members { household: seen.value.household, ids: residents })
-  households.start_afresh(edit db, tx.now, seen.value.household, tx.new_id())
+  fresh = households.new_id(db, edit tx)
+  households.start_afresh(edit db, tx.now, seen.value.household, fresh)
 }
 
 export mutation remove(volunteer: Staff, edit db: State, edit tx: Tx, seen: Seen<Person>) {

@@ -57,7 +57,9 @@ pub State is saved_state.Stored {
         or not before.is_lived_in(adult.household)
     })
 
-    tx.guard_rule("nobody puts themself into someone else's household", not_self_placed)
+    kept_places =
+      tx.keeps_rule("nobody puts themself into someone else's household", not_self_placed)
+    proved require kept_places
 
     // ## An adult's own listing
 
@@ -128,10 +130,11 @@ pub State is saved_state.Stored {
       }
     })
 
-    tx.guard_rule(
+    kept_homes = tx.keeps_rule(
       "only a keeper changes a home's details, until nobody lives there",
       only_by_keepers,
     )
+    proved require kept_homes
 
     keepers_are_let_in = adults.all_changes(before.adults, (_, was, now) => {
       adult = now else return true
@@ -144,7 +147,9 @@ pub State is saved_state.Stored {
       is_first or before.is_keeper(tx.user_id, adult.household)
     })
 
-    tx.guard_rule("only a keeper lets another adult see a home's details", keepers_are_let_in)
+    kept_keepers =
+      tx.keeps_rule("only a keeper lets another adult see a home's details", keepers_are_let_in)
+    proved require kept_keepers
 
     // ## Nor can its details be found by trying them all
 

@@ -101,13 +101,21 @@ pub const store_options: saved_state.Options = saved_state.Options {
   },
 }
 
+// The rules and the code both call the functions below, so only their own claims would notice a
+// mistake in one.
+
+pub spec fn State.lives_in(self, id: Str, household: Str) -> Bool {
+  @adults.row(id) is some(adult) and adult.household == household
+}
+
 pub fn State.is_lived_in(self, household: Str) -> Bool {
+  claim result == any id: Text { @lives_in(id, household) }
+
   @adults.count_by(it => it.household, household) > 0
 }
 
 // Returns whether this adult signs in with that account.
 pub fn State.is_user(self, id: Str, account: Str) -> Bool {
-  // The rules and the code both call this, so only this claim would notice a mistake in it.
   claim result == (@adults.row(id) is some(adult) and adult.account == account)
 
   @adults.get(id)?.account == account
@@ -152,12 +160,22 @@ pub fn State.sharers(self, household: Str) -> List<Text> {
   @residents(household) + @absent(household)
 }
 
+spec fn State.keeps(self, id: Str, household: Str) -> Bool {
+  @adults.row(id) is some(adult) and adult.household == household and adult.standing is :keeper
+}
+
 pub fn State.is_keeper(self, account: Str, household: Str) -> Bool {
+  claim result == any id: Text {
+    @keeps(id, household) and @adults.row(id)?.account == account
+  }
+
   (_, adult) = @adults.find(it => it.account, account) else return false
   adult.household == household and adult.standing is :keeper
 }
 
 pub fn State.has_keeper(self, household: Str) -> Bool {
+  claim result == any id: Text { @keeps(id, household) }
+
   @adults.all_with_key(it => it.household, household).values().any(it => it.standing is :keeper)
 }
 
