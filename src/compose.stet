@@ -19,11 +19,11 @@ pub data Resident {
 pub data Household { residents: List<Resident>, absent: List<Choices> = [], home: Home = Home {} }
 
 // The claims use this in place of `Audience.allows`, so that a slip in that can't hide from them.
-spec fn permits(choice: Audience, reader: Audience) -> Bool {
+pub spec fn permits(choice: Audience, reader: Audience) -> Bool {
   reader is :clergy or choice is :booklet or (reader is :members and choice is :members)
 }
 
-spec fn shows(shown: Detail?, text: Str, is_allowed: Bool) -> Bool {
+pub spec fn shows(shown: Detail?, text: Str, is_allowed: Bool) -> Bool {
   if is_allowed and not text.is_blank() { shown?.text == text } else { shown is none }
 }
 
@@ -40,6 +40,22 @@ pub fn entry(household: Household, reader: Audience) -> Entry? {
         .filter(it => permits(it.choices.name, reader))
         .map(it => listed(it, reader)),
     )
+  }
+
+  claim if result is some(shown) {
+    every adult in shown.adults {
+      any it in household.residents {
+        permits(it.choices.name, reader) and lists(it, reader, adult)
+      }
+    }
+  }
+
+  claim if result is some(shown) {
+    every it in household.residents {
+      if permits(it.choices.name, reader) {
+        any adult in shown.adults { lists(it, reader, adult) }
+      }
+    }
   }
 
   // Each shared detail is shown exactly when everyone who shares it allows that.
@@ -72,14 +88,19 @@ pub fn entry(household: Household, reader: Audience) -> Entry? {
 
 pub fn Household.sharers(self) -> List<Choices> { @residents.map(it => it.choices) + @absent }
 
+pub spec fn lists(resident: Resident, reader: Audience, shown: Listed) -> Bool {
+  shown.name == resident.name
+    and shown.is_clergy == resident.is_clergy
+    and shows(
+      shown.phone,
+      resident.phone,
+      permits(resident.choices.phone, reader)
+        and resident.phone_sharers.all(it => permits(it.phone, reader)),
+    )
+}
+
 fn listed(resident: Resident, reader: Audience) -> Listed {
-  claim result.name == resident.name and result.is_clergy == resident.is_clergy
-  claim shows(
-    result.phone,
-    resident.phone,
-    permits(resident.choices.phone, reader)
-      and resident.phone_sharers.all(it => permits(it.phone, reader)),
-  )
+  claim lists(resident, reader, result)
 
   own = resident.choices
   limits = [own.phone] + resident.phone_sharers.map(it => it.phone)

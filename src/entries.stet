@@ -1,9 +1,12 @@
 // Gathers a household's saved rows, and has compose.stet make its entry from them.
-import ../share/entry { Entry }
+import ../share/choices { Audience, Choices }
+import ../share/entry { Entry, Listed }
+import ../share/home { Home }
 import ./access { Viewer }
 import ./compose
-import ./compose { Household, Resident }
-import ./state { Adult, State }
+import ./compose { Household, Resident, permits }
+import ./promise
+import ./state { State }
 import ./traces
 
 pub fn all(db: State, viewer: Viewer) -> List<Entry> {
@@ -17,20 +20,106 @@ pub fn all(db: State, viewer: Viewer) -> List<Entry> {
 }
 
 pub fn of_household(db: State, viewer: Viewer, id: Str) -> Entry? {
-  household = Household {
-    residents: db.adults
-      .all_with_key(it => it.household, id)
-      .map(row => resident(db, row.key(), row.value())),
+  claim if result is some(entry) {
+    promise.is_entry_of(db, id, viewer.audience, entry)
+  } else {
+    promise.names_nobody(db, id, viewer.audience)
+  }
+
+  (household, reader) = (gather(db, id), viewer.audience)
+  entry = try compose.entry(household, reader)
+  spec everyone = household.residents.map(it => it.choices) + household.absent
+  prove every adult: Text {
+    if db.has_say(adult, id) { everyone.has(db.choices_of(adult)) }
+  }
+
+  prove every choices in everyone {
+    any adult: Text { db.has_say(adult, id) and db.choices_of(adult) == choices }
+  }
+
+  prove everyone.all(it => permits(it.address, reader))
+    == promise.all_allow(db, id, it => it.address, reader)
+  prove everyone.all(it => permits(it.phone, reader))
+    == promise.all_allow(db, id, it => it.phone, reader)
+  prove everyone.all(it => permits(it.children, reader))
+    == promise.all_allow(db, id, it => it.children, reader)
+  prove promise.has_right_details(db, id, reader, entry)
+  prove every adult: Text, resident: Resident, listed: Listed {
+    if describes(db, adult, resident) and compose.lists(resident, reader, listed) {
+      promise.is_listing_of(db, adult, reader, listed)
+    }
+  }
+
+  prove promise.has_right_adults(db, id, reader, entry)
+  entry
+}
+
+fn gather(db: State, id: Str) -> Household {
+  claim result.home == (db.home_row(id) else Home {})
+  claim every resident in result.residents {
+    any adult: Text { db.lives_in(adult, id) and describes(db, adult, resident) }
+  }
+
+  claim every adult: Text {
+    if db.lives_in(adult, id) {
+      any resident in result.residents { describes(db, adult, resident) }
+    }
+  }
+
+  claim every choices: Choices {
+    result.absent.has(choices) == any adult: Text {
+      db.has_say(adult, id) and not db.lives_in(adult, id) and db.choices_of(adult) == choices
+    }
+  }
+
+  var residents = List<Resident>()
+  ids = db.residents(id)
+  for at, adult in ids {
+    invariant residents.size == at and every i in 0..at { describes(db, ids[i], residents[i]) }
+
+    residents.push(resident_from(db, adult))
+  }
+
+  Household {
+    residents,
     absent: db.absent(id).map(adult => db.choices_of(adult)),
     home: db.home_of(id),
   }
-
-  compose.entry(household, viewer.audience)
 }
 
-fn resident(db: State, id: Str, adult: Adult) -> Resident {
+spec fn describes(db: State, id: Str, resident: Resident) -> Bool {
+  db.adults.row(id) is some(adult)
+    and resident.name == adult.name
+    and resident.is_clergy == adult.is_clergy
+    and resident.choices == db.choices_of(id)
+    and resident.phone == db.phone_row(id)
+    and every reader: Audience {
+      resident.phone_sharers.all(it => permits(it.phone, reader)) == every household: Text {
+        if traces.has_shared_number(db, id, db.phone_row(id), household) {
+          promise.all_allow(db, household, it => it.phone, reader)
+        }
+      }
+    }
+}
+
+fn resident_from(db: State, id: Str) -> Resident {
+  claim describes(db, id, result)
+
+  adult = db.adults.get(id) else panic("a resident is on the roll")
   phone = db.phone_of(id)
   sharers = traces.households_sharing(db, id, phone).flat_map(it => db.sharers(it))
+  prove every other in sharers {
+    any household: Text {
+      traces.has_shared_number(db, id, phone, household) and db.has_say(other, household)
+    }
+  }
+
+  prove every household: Text, other: Text {
+    if traces.has_shared_number(db, id, phone, household) and db.has_say(other, household) {
+      sharers.has(other)
+    }
+  }
+
   Resident {
     name: adult.name,
     is_clergy: adult.is_clergy,

@@ -108,6 +108,10 @@ pub spec fn State.lives_in(self, id: Str, household: Str) -> Bool {
   @adults.row(id) is some(adult) and adult.household == household
 }
 
+pub spec fn State.has_say(self, id: Str, household: Str) -> Bool {
+  @lives_in(id, household) or @says.row((household, id)) is not none
+}
+
 pub fn State.is_lived_in(self, household: Str) -> Bool {
   claim result == any id: Text { @lives_in(id, household) }
 
@@ -132,10 +136,14 @@ pub fn State.choices_of(self, id: Str) -> Choices {
 }
 
 pub fn State.households(self) -> Set<Text> {
-  Set.of(@adults.all().map(row => row.value().household))
+  claim every household: Text { result.has(household) == @is_lived_in(household) }
+
+  Set.of(@adults.all().values().map(it => it.household))
 }
 
 pub fn State.residents(self, household: Str) -> List<Text> {
+  claim every id: Text { result.has(id) == @lives_in(id, household) }
+
   @adults.all_with_key(it => it.household, household).keys()
 }
 
@@ -148,6 +156,10 @@ pub fn State.current_id(self, household: Str) -> Text {
 
 // Returns those who have a say over a household, and don't live there.
 pub fn State.absent(self, household: Str) -> List<Text> {
+  claim every id: Text {
+    result.has(id) == (@has_say(id, household) and not @lives_in(id, household))
+  }
+
   @says.all()
     .under(household)
     .keys()
@@ -157,6 +169,8 @@ pub fn State.absent(self, household: Str) -> List<Text> {
 
 // Returns everyone whose choices limit what a household shares.
 pub fn State.sharers(self, household: Str) -> List<Text> {
+  claim every id: Text { result.has(id) == @has_say(id, household) }
+
   @residents(household) + @absent(household)
 }
 
@@ -183,11 +197,26 @@ pub fn State.has_keeper(self, household: Str) -> Bool {
 // main.stet limits who may call these.
 
 pub fn State.home_of(self, household: Str) -> Home {
+  claim result == (@home_row(household) else Home {})
+
   saved = @homes.get(household) else return Home {}
   copy (saved.read(private_rows.read_as(household)) else panic("a household owns its home")).details
 }
 
 pub fn State.phone_of(self, id: Str) -> Phone {
+  claim result == @phone_row(id)
+
   saved = @phones.get(id) else return ""
   copy (saved.read(private_rows.read_as(id)) else panic("an adult owns their number")).number
+}
+
+// Claims use these in place of the two above, which can panic.
+
+pub spec fn State.home_row(self, household: Str) -> Home? {
+  (try @homes.row(household)).read(private_rows.read_as(household))?.details
+}
+
+pub spec fn State.phone_row(self, id: Str) -> Str {
+  saved = @phones.row(id) else return ""
+  saved.read(private_rows.read_as(id))?.number else ""
 }

@@ -126,8 +126,18 @@ pub fn give_missing_says(edit db: State, now: Moment) {
   }
 }
 
+pub spec fn has_shared_number(db: State, id: Str, phone: Str, household: Str) -> Bool {
+  phone_fingerprint(phone) is some(fingerprint) and any trace in traces_of(db, id) {
+    trace.fingerprint == fingerprint and trace.household == household
+  }
+}
+
 // Returns the households in which this adult has shared this number.
 pub fn households_sharing(db: State, id: Str, phone: Str) -> List<Text> {
+  claim every household: Text {
+    result.has(household) == has_shared_number(db, id, phone, household)
+  }
+
   fingerprint = phone_fingerprint(phone) else return []
   traces_of(db, id).filter(it => it.fingerprint == fingerprint).map(it => it.household)
 }

@@ -1,0 +1,68 @@
+// What each audience is to be shown, in terms of the saved rows. Only claims use this.
+import ../share/choices { Audience, Choices }
+import ../share/entry { Entry, Listed }
+import ../share/home { Home }
+import ./compose { permits, shows }
+import ./state { State }
+import ./traces
+
+// Whether everyone who has a say over a household lets this part of it go to this reader.
+pub spec fn all_allow(
+  db: State,
+  household: Str,
+  part: fn(Choices) -> Audience,
+  reader: Audience,
+) -> Bool {
+  every id: Text {
+    if db.has_say(id, household) { permits(part(db.choices_of(id)), reader) }
+  }
+}
+
+spec fn is_named(db: State, id: Str, household: Str, reader: Audience) -> Bool {
+  db.lives_in(id, household) and permits(db.choices_of(id).name, reader)
+}
+
+pub spec fn names_nobody(db: State, household: Str, reader: Audience) -> Bool {
+  every id: Text { not is_named(db, id, household, reader) }
+}
+
+// An adult's own number needs their consent, and that of each household where they've shared it.
+pub spec fn may_show_number(db: State, id: Str, reader: Audience) -> Bool {
+  permits(db.choices_of(id).phone, reader) and every household: Text {
+    if traces.has_shared_number(db, id, db.phone_row(id), household) {
+      all_allow(db, household, it => it.phone, reader)
+    }
+  }
+}
+
+pub spec fn is_listing_of(db: State, id: Str, reader: Audience, listed: Listed) -> Bool {
+  db.adults.row(id) is some(adult)
+    and listed.name == adult.name
+    and listed.is_clergy == adult.is_clergy
+    and shows(listed.phone, db.phone_row(id), may_show_number(db, id, reader))
+}
+
+pub spec fn has_right_adults(db: State, household: Str, reader: Audience, entry: Entry) -> Bool {
+  not entry.adults.is_empty()
+    and (every listed in entry.adults {
+      any id: Text {
+        is_named(db, id, household, reader) and is_listing_of(db, id, reader, listed)
+      }
+    })
+    and (every id: Text {
+      if is_named(db, id, household, reader) {
+        any listed in entry.adults { is_listing_of(db, id, reader, listed) }
+      }
+    })
+}
+
+pub spec fn has_right_details(db: State, household: Str, reader: Audience, entry: Entry) -> Bool {
+  home = db.home_row(household) else Home {}
+  shows(entry.address, home.address, all_allow(db, household, it => it.address, reader))
+    and shows(entry.phone, home.phone, all_allow(db, household, it => it.phone, reader))
+    and shows(entry.children, home.children, all_allow(db, household, it => it.children, reader))
+}
+
+pub spec fn is_entry_of(db: State, household: Str, reader: Audience, entry: Entry) -> Bool {
+  has_right_adults(db, household, reader, entry) and has_right_details(db, household, reader, entry)
+}
