@@ -4,6 +4,7 @@ import calls
 import server/backend { Staff, User }
 import ../share/choices { Audience }
 import ../share/home { Home, Phone }
+import ./promise
 import ./roles { Role }
 import ./state { Adult, State }
 
@@ -80,12 +81,10 @@ pub fn askers(db: State, account: Str) -> List<Enrolled> {
 pub check Viewer { pub readonly audience: Audience }
 
 pub fn viewer(db: State, user: User) -> Viewer {
-  // No role, however high, reads as clergy.
-  claim if succeeds and result.audience is :clergy {
-    any id: Text {
-      db.adults.row(id) is some(adult) and adult.account == user.id and adult.is_clergy
-    }
-  }
+  claim if succeeds { result.audience == promise.audience_of(db, user.id) }
+  claim succeeds
+    == (user.role >= Role.volunteer.rank()
+      or any id: Text { db.adults.row(id)?.account == user.id })
 
   own = find_self(db, user.id)
   if own is none and user.role < Role.volunteer.rank() {
@@ -97,7 +96,7 @@ pub fn viewer(db: State, user: User) -> Viewer {
 
 // Returns a viewer who sees what both this one and that audience may.
 pub fn Viewer.narrowed_to(self, audience: Audience) -> Viewer {
-  claim result.audience is not :clergy or (@audience is :clergy and audience is :clergy)
+  claim Int(result.audience) == max(Int(@audience), Int(audience))
 
   Viewer { audience: if audience.allows(@audience) { audience } else { @audience } }
 }

@@ -6,6 +6,7 @@ import ../share/entry { Entry, Listed }
 import ../share/names
 import ./access
 import ./entries
+import ./promise
 import ./state { Foreword, ParishName, State }
 
 pub data Cover { parish: ParishName, foreword: Foreword }
@@ -24,6 +25,22 @@ pub data Booklet {
 }
 
 export query preview(volunteer: Staff, db: State) -> Booklet {
+  claim succeeds and every entry: Entry {
+    if is_printed(result.sections, entry) { promise.is_an_entry(db, :booklet, entry) }
+  }
+
+  claim succeeds and every household: Text {
+    promise.names_nobody(db, household, :booklet) or any entry: Entry {
+      is_printed(result.sections, entry) and promise.is_entry_of(db, household, :booklet, entry)
+    }
+  }
+
+  claim succeeds and every adult in result.clergy {
+    any entry: Entry {
+      is_printed(result.sections, entry) and entry.adults.has(adult)
+    }
+  }
+
   printed = entries.all(db, access.booklet_viewer(volunteer))
   adults = printed.flat_map(it => it.adults)
   Booklet {
@@ -44,10 +61,22 @@ export mutation set_cover(_: Staff, edit db: State, change: Edit<Cover>) -> Cove
 
 fn saved_cover(db: State) -> Cover { Cover { parish: db.parish, foreword: db.foreword } }
 
+spec fn is_printed(sections: [Section], entry: Entry) -> Bool {
+  any section in sections { section.lines.has(:listing(entry)) }
+}
+
 fn sections(printed: [Entry]) -> List<Section> {
+  claim every entry: Entry { is_printed(result, entry) == printed.has(entry) }
+
   lines = printed.map(it => Line.listing(it)) + printed.flat_map(cross_references)
+  prove every it: Entry { lines.has(:listing(it)) == printed.has(it) }
   var by_letter = Map<Text, List<Line>>()
-  for line in lines.sorted_by(it => text_search.fold(filed_under(it))) {
+  sorted = lines.sorted_by(it => text_search.fold(filed_under(it)))
+  for at, line in sorted {
+    invariant every done: Line {
+      sorted[..at].has(done) == any _, filed in by_letter { filed.has(done) }
+    }
+
     by_letter.get_or_insert(entry.initial(filed_under(line)), []).push(line)
   }
 
@@ -55,6 +84,8 @@ fn sections(printed: [Entry]) -> List<Section> {
 }
 
 fn cross_references(listed: Entry) -> List<Line> {
+  claim every line in result { line is :see(_, _) }
+
   surnames = names.surnames(listed.adults.map(it => it.name))
   surnames[1..].map(surname => Line.see(surname, listed.heading()))
 }

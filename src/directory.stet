@@ -3,10 +3,17 @@ import server/backend { User }
 import ../share/entry { Entry }
 import ./access
 import ./entries
+import ./promise
 import ./state { State }
 
 // The page searches this list itself, so a search has nothing hidden to match.
-export query list(user: User, db: State) -> List<Entry> { entries.all(db, access.viewer(db, user)) }
+export query list(user: User, db: State) -> List<Entry> {
+  claim if succeeds {
+    promise.is_directory(db, promise.audience_of(db, user.id), result)
+  }
+
+  entries.all(db, access.viewer(db, user))
+}
 
 pub data Clergy { names: List<Text>, unlisted_count: Int }
 

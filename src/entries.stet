@@ -10,8 +10,18 @@ import ./state { State }
 import ./traces
 
 pub fn all(db: State, viewer: Viewer) -> List<Entry> {
+  claim promise.is_directory(db, viewer.audience, result)
+
   var entries = List<Entry>()
-  for household in db.households() {
+  households = db.households()
+  for household in households {
+    invariant every entry in entries { promise.is_an_entry(db, viewer.audience, entry) }
+    invariant every done: Text {
+      _rest.has(done)
+        or promise.names_nobody(db, done, viewer.audience)
+        or any entry in entries { promise.is_entry_of(db, done, viewer.audience, entry) }
+    }
+
     if of_household(db, viewer, household) is some(entry) { entries.push(entry) }
   }
 
@@ -20,11 +30,7 @@ pub fn all(db: State, viewer: Viewer) -> List<Entry> {
 }
 
 pub fn of_household(db: State, viewer: Viewer, id: Str) -> Entry? {
-  claim if result is some(entry) {
-    promise.is_entry_of(db, id, viewer.audience, entry)
-  } else {
-    promise.names_nobody(db, id, viewer.audience)
-  }
+  claim promise.is_preview(db, id, viewer.audience, result)
 
   (household, reader) = (gather(db, id), viewer.audience)
   entry = try compose.entry(household, reader)
@@ -50,7 +56,14 @@ pub fn of_household(db: State, viewer: Viewer, id: Str) -> Entry? {
     }
   }
 
+  prove every listed in entry.adults {
+    any adult: Text {
+      promise.is_named(db, adult, id, reader) and promise.is_listing_of(db, adult, reader, listed)
+    }
+  }
+
   prove promise.has_right_adults(db, id, reader, entry)
+  prove promise.is_entry_of(db, id, reader, entry)
   entry
 }
 

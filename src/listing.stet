@@ -8,6 +8,7 @@ import ../share/home { Phone }
 import ../share/names { Name }
 import ./access
 import ./entries
+import ./promise
 import ./state { Adult, Consent, SavedPhone, State }
 import ./traces
 import ./tries
@@ -27,6 +28,19 @@ pub data OwnListing {
 }
 
 export query mine(user: User, db: State) -> OwnListing {
+  // The previews are for those audiences, even if the user is clergy.
+  claim if succeeds {
+    any id: Text {
+      db.adults.row(id) is some(adult)
+        and adult.account == user.id
+        and result.personal.name == adult.name
+        and result.personal.phone == db.phone_row(id)
+        and result.choices == db.choices_of(id)
+        and promise.is_preview(db, adult.household, :members, result.for_members)
+        and promise.is_preview(db, adult.household, :booklet, result.for_booklet)
+    }
+  }
+
   (own, viewer) = (access.own_place(db, user.id), access.viewer(db, user))
   household = own.adult.household
   others = db.sharers(household).filter(id => id != own.id).map(id => db.choices_of(id))

@@ -18,7 +18,7 @@ pub spec fn all_allow(
   }
 }
 
-spec fn is_named(db: State, id: Str, household: Str, reader: Audience) -> Bool {
+pub spec fn is_named(db: State, id: Str, household: Str, reader: Audience) -> Bool {
   db.lives_in(id, household) and permits(db.choices_of(id).name, reader)
 }
 
@@ -36,6 +36,8 @@ pub spec fn may_show_number(db: State, id: Str, reader: Audience) -> Bool {
 }
 
 pub spec fn is_listing_of(db: State, id: Str, reader: Audience, listed: Listed) -> Bool {
+  opaque
+
   db.adults.row(id) is some(adult)
     and listed.name == adult.name
     and listed.is_clergy == adult.is_clergy
@@ -64,5 +66,37 @@ pub spec fn has_right_details(db: State, household: Str, reader: Audience, entry
 }
 
 pub spec fn is_entry_of(db: State, household: Str, reader: Audience, entry: Entry) -> Bool {
+  opaque
+
   has_right_adults(db, household, reader, entry) and has_right_details(db, household, reader, entry)
+}
+
+pub spec fn is_preview(db: State, household: Str, reader: Audience, shown: Entry?) -> Bool {
+  if shown is some(entry) {
+    is_entry_of(db, household, reader, entry)
+  } else {
+    names_nobody(db, household, reader)
+  }
+}
+
+pub spec fn is_an_entry(db: State, reader: Audience, entry: Entry) -> Bool {
+  any household: Text { is_entry_of(db, household, reader, entry) }
+}
+
+// Whether these are the entries of all the households that have a name to show, and no others.
+pub spec fn is_directory(db: State, reader: Audience, entries: [Entry]) -> Bool {
+  (every entry in entries { is_an_entry(db, reader, entry) })
+    and (every household: Text {
+      names_nobody(db, household, reader)
+        or any entry in entries { is_entry_of(db, household, reader, entry) }
+    })
+}
+
+// No role, however high, reads as clergy.
+pub spec fn audience_of(db: State, account: Str) -> Audience {
+  is_clergy = any id: Text {
+    db.adults.row(id) is some(adult) and adult.account == account and adult.is_clergy
+  }
+
+  if is_clergy { :clergy } else { :members }
 }
