@@ -42,7 +42,9 @@ pub fn own_place_in(db: State, account: Str, household: Str) -> Enrolled {
 // keeper. With no keeper to ask, they start from a blank, and never see what was there.
 pub fn editable_home(db: State, account: Str) -> Home? {
   claim if succeeds and result is some(home) and home != (Home {}) {
-    find_self(db, account) is some(own) and own.adult.standing is :keeper
+    any household: Text {
+      db.is_keeper(account, household) and db.home_row(household) == home
+    }
   }
 
   own = own_place(db, account)

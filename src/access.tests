@@ -69,6 +69,21 @@ test "only volunteers can tell what someone's email address is" {
   })
 }
 
+test "a volunteer can tell that an adult has chosen, but not what" {
+  set_time_limit(5m)
+  two_worlds.run(play, worlds => {
+    ann = joined("Ann Lee")
+    ann.save_home(Home { address: "12 Elm St", phone: "555-0100", children: "Mia" })
+    all_but_name = Choices { ..all_to(:booklet), name: :clergy }
+    _ = worlds.secretly_either(
+      owner: ann.client,
+      outsiders: [admin()],
+      () => ann.client.post_call(Server.listing.choose(Edit.of(Choices {}, Choices {}))),
+      () => ann.client.post_call(Server.listing.choose(Edit.of(Choices {}, all_but_name))),
+    )
+  })
+}
+
 // One surname would sort before her husband's and the other after, and a neighbor lies between.
 test "no member, even her husband, can tell a hidden adult's name or number" {
   set_time_limit(5m)

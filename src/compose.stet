@@ -27,6 +27,10 @@ pub spec fn shows(shown: Detail?, text: Str, is_allowed: Bool) -> Bool {
   if is_allowed and not text.is_blank() { shown?.text == text } else { shown is none }
 }
 
+spec fn marks(shown: Detail?, is_for_members: Bool) -> Bool {
+  if shown is some(it) { it.is_confidential == not is_for_members }
+}
+
 // Returns none if the reader may see nobody's name, since even a bare address would show that
 // somebody there belongs to the parish.
 pub fn entry(household: Household, reader: Audience) -> Entry? {
@@ -70,6 +74,14 @@ pub fn entry(household: Household, reader: Audience) -> Entry? {
       )
   }
 
+  // It's marked as confidential exactly when members aren't shown it.
+  spec is_listed = household.residents.any(it => permits(it.choices.name, :members))
+  claim if result is some(shown) {
+    marks(shown.address, is_listed and everyone.all(it => permits(it.address, :members)))
+      and marks(shown.phone, is_listed and everyone.all(it => permits(it.phone, :members)))
+      and marks(shown.children, is_listed and everyone.all(it => permits(it.children, :members)))
+  }
+
   var adults =
     household.residents.filter(it => it.choices.name.allows(reader)).map(it => listed(it, reader))
   if adults.is_empty() { return none }
@@ -77,6 +89,7 @@ pub fn entry(household: Household, reader: Audience) -> Entry? {
 
   // The details reach members only if somebody's name does.
   is_unlisted = adults.all(it => it.is_confidential)
+  prove is_unlisted == not is_listed
   (home, sharers) = (household.home, household.sharers())
   Entry {
     adults,
@@ -101,6 +114,14 @@ pub spec fn lists(resident: Resident, reader: Audience, shown: Listed) -> Bool {
 
 fn listed(resident: Resident, reader: Audience) -> Listed {
   claim lists(resident, reader, result)
+  spec is_listed = permits(resident.choices.name, :members)
+  claim result.is_confidential == not is_listed
+  claim marks(
+    result.phone,
+    is_listed
+      and permits(resident.choices.phone, :members)
+      and resident.phone_sharers.all(it => permits(it.phone, :members)),
+  )
 
   own = resident.choices
   limits = [own.phone] + resident.phone_sharers.map(it => it.phone)

@@ -19,6 +19,16 @@ pub data Clergy { names: List<Text>, unlisted_count: Int }
 
 // Says whom "clergy only" means, so that anyone can notice a mark that shouldn't be there.
 export query clergy(user: User, db: State) -> Clergy {
+  spec reader = promise.audience_of(db, user.id)
+  claim if succeeds {
+    every name in result.names {
+      any entry: Entry {
+        promise.is_an_entry(db, reader, entry)
+          and any adult in entry.adults { adult.is_clergy and adult.name.full() == name }
+      }
+    }
+  }
+
   listed =
     entries.all(db, access.viewer(db, user)).flat_map(it => it.adults).filter(it => it.is_clergy)
   total = db.adults.all().values().count(it => it.is_clergy)

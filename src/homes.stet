@@ -24,6 +24,15 @@ pub data OwnHome {
 }
 
 export query mine(user: User, db: State) -> OwnHome {
+  // Being placed in a household shows neither its details nor who else is in it.
+  claim if succeeds and not db.is_keeper(user.id, result.household) {
+    (result.details else Home {}) == (Home {}) and result.askers.is_empty()
+  }
+
+  claim if succeeds and db.is_keeper(user.id, result.household) {
+    result.details == (db.home_row(result.household) else Home {})
+  }
+
   own = access.own_place(db, user.id)
   says = db.says.all_with_key(it => it.adult, own.id)
   OwnHome {
