@@ -147,10 +147,38 @@ pub fn State.residents(self, household: Str) -> List<Text> {
   @adults.all_with_key(it => it.household, household).keys()
 }
 
+// Whether `ids` are all that a household has had since this one, through any fresh starts.
+spec fn State.are_later_ids(self, household: Str, ids: [Text]) -> Bool {
+  ids.size > 0
+    and ids[0] == household
+    and (every i in 0..ids.size - 1 { @successors.row(ids[i]) == ids[i + 1] })
+    and @successors.row(ids[ids.size - 1]) is none
+}
+
+// Whether an adult lives in a household, whether or not it has since been started afresh.
+pub spec fn State.still_lives_in(self, id: Str, household: Str) -> Bool {
+  any ids: List<Text> {
+    @are_later_ids(household, ids) and @lives_in(id, ids[ids.size - 1])
+  }
+}
+
 // Returns the id that a household has now, since each fresh start gives it a new one.
 pub fn State.current_id(self, household: Str) -> Text {
+  claim every ids: List<Text> {
+    if @are_later_ids(household, ids) { result == ids[ids.size - 1] }
+  }
+
   var id = Text(household)
-  while @successors.get(id) is some(next) { id = next }
+  spec var starts = 0
+  while @successors.get(id) is some(next) {
+    invariant starts >= 0 and every ids: List<Text> {
+      if @are_later_ids(household, ids) { starts < ids.size and ids[starts] == id }
+    }
+
+    id = next
+    spec starts += 1
+  }
+
   id
 }
 

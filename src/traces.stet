@@ -43,6 +43,21 @@ pub type Event = arrived(adult: Text) | home_saved(before: Home) | other
 
 // Call this whenever a household gains an adult or a detail.
 pub fn record(edit db: State, now: Moment, household: Str, event: Event) {
+  claim keeps_says(old db, db) and keeps_traces(old db, db)
+  claim every id: Text {
+    if db.lives_in(id, household) { has_traces_of(db, id, household) }
+  }
+
+  claim every holder: Text, other: Text {
+    every fingerprint in saved_fingerprints(old db, household) {
+      if db.lives_in(holder, household)
+          and event.enters(holder, fingerprint)
+          and brings_say(old db, holder, other, Trace { fingerprint, household }) {
+        db.has_say(other, household)
+      }
+    }
+  }
+
   shared = shared_fingerprints(db, household)
   typed = if event is :home_saved(before) {
     home_fingerprints(db.home_of(household)).filter(it => not home_fingerprints(before).has(it))
@@ -50,25 +65,86 @@ pub fn record(edit db: State, now: Moment, household: Str, event: Event) {
     []
   }
 
-  for id in db.residents(household) {
-    var traces = traces_of(db, id)
-    for fingerprint in shared {
-      // Saving a detail that's unchanged mustn't bring back a say that was given up.
-      trace = Trace { fingerprint, household }
-      is_brought_in = traces.last_where(it => it.fingerprint == fingerprint) != trace
-      if not (is_brought_in or typed.has(fingerprint) or event == :arrived(id)) { continue }
-      for earlier in traces.filter(it => it.fingerprint == fingerprint and it != trace) {
-        give_says(edit db, now, household, still_at_home(db, earlier))
-        if is_brought_in {
-          give_says(edit db, now, household, able_to_give_up(db, earlier.household))
+  residents = db.residents(household)
+  var owed = List<Text>()
+  for at, holder in residents {
+    invariant every done in residents[..at] {
+      every fingerprint in saved_fingerprints(db, household) {
+        every other: Text {
+          if event.enters(done, fingerprint)
+              and brings_say(db, done, other, Trace { fingerprint, household }) {
+            owed.has(other)
+          }
         }
       }
-
-      if is_brought_in { traces = ending_with(traces, [trace]) }
     }
 
-    if traces != traces_of(db, id) { db.traces.put(id, Private(id, Traces { all: traces })) }
+    entered = if event == :arrived(holder) { shared } else { typed }
+    prove every fingerprint in saved_fingerprints(db, household) {
+      shared.has(fingerprint)
+        and (not event.enters(holder, fingerprint) or entered.has(fingerprint))
+    }
+
+    owed += owed_a_say(db, holder, household, shared, entered)
   }
+
+  give_says(edit db, now, household, owed)
+  add_traces(edit db, residents, shared.map(fingerprint => Trace { fingerprint, household }))
+}
+
+// Returns who gets a say in a household because of what one resident has shared elsewhere.
+fn owed_a_say(
+  db: State,
+  holder: Str,
+  household: Str,
+  shared: [Text],
+  entered: [Text],
+) -> List<Text> {
+  claim every other: Text {
+    every fingerprint in entered {
+      if shared.has(fingerprint)
+          and brings_say(db, holder, other, Trace { fingerprint, household }) {
+        result.has(other)
+      }
+    }
+  }
+
+  traces = traces_of(db, holder)
+  traces
+    .filter(it => it.household != household and shared.has(it.fingerprint))
+    .flat_map(earlier => {
+      // Saving a detail that's unchanged mustn't bring back a say that was given up.
+      if not is_latest(traces, Trace { ..earlier, household }) {
+        still_at_home(db, earlier) + able_to_give_up(db, earlier.household)
+      } else if entered.has(earlier.fingerprint) {
+        still_at_home(db, earlier)
+      } else {
+        []
+      }
+    })
+}
+
+fn add_traces(edit db: State, ids: [Text], shared: [Trace]) {
+  claim keeps_traces(old db, db)
+  claim every id in ids {
+    every trace in shared { traces_of(db, id).has(trace) }
+  }
+
+  for at, id in ids {
+    invariant every done in ids[..at] {
+      every trace in shared { traces_of(db, done).has(trace) }
+    }
+
+    traces = traces_of(db, id)
+    if shared.all(it => is_latest(traces, it)) { continue }
+    db.traces.put(id, Private(id, Traces { all: ending_with(traces, shared) }))
+  }
+}
+
+// Returns whether a detail was last shared in this trace's household, and not brought in since from
+// another.
+fn is_latest(traces: [Trace], trace: Trace) -> Bool {
+  traces.last_where(it => it.fingerprint == trace.fingerprint) == trace
 }
 
 // Call this before an adult is taken off the roll. Otherwise they could be added again as a
@@ -145,6 +221,10 @@ pub fn households_sharing(db: State, id: Str, phone: Str) -> List<Text> {
 // Returns those who still live where a detail was shared, whether or not they have chosen. That's
 // in the trace's own household, or in the one that the detail was brought there from.
 fn still_at_home(db: State, trace: Trace) -> List<Text> {
+  claim every id: Text {
+    if db.still_lives_in(id, trace.household) { result.has(id) }
+  }
+
   upstream = db.absent(trace.household).filter(id => {
     adult = db.adults.get(id) else return false
     own = traces_of(db, id).filter(it => it.fingerprint == trace.fingerprint)
@@ -158,10 +238,15 @@ fn still_at_home(db: State, trace: Trace) -> List<Text> {
 // Returns those with a say over a household who are on the roll and have chosen. The others might
 // never be able to give a say up, so theirs follows a detail only while they're still at home.
 fn able_to_give_up(db: State, household: Str) -> List<Text> {
+  claim every id: Text { result.has(id) == has_chosen_say(db, id, household) }
+
   db.sharers(household).filter(id => db.adults.has(id) and db.consents.has(id))
 }
 
 fn give_says(edit db: State, now: Moment, household: Str, ids: [Text]) {
+  claim keeps_says(old db, db)
+  claim every id in ids { db.has_say(id, household) }
+
   for id in ids {
     if db.adults.get(id)?.household != household { db.says.put((household, id), now) }
   }
@@ -172,7 +257,7 @@ fn shared_fingerprints(db: State, household: Str) -> List<Text> {
   own.filter(number => own.count(it => it == number) > 1) + home_fingerprints(db.home_of(household))
 }
 
-fn home_fingerprints(details: Home) -> List<Text> {
+pub fn home_fingerprints(details: Home) -> List<Text> {
   [address_fingerprint(details.address), phone_fingerprint(details.phone)].filter_map(it => it)
     + child_fingerprints(details.children)
 }
@@ -186,4 +271,52 @@ fn traces_of(db: State, id: Str) -> List<Trace> { traces_in(db.traces.get(id)) }
 fn traces_in(row: Private<Traces>?) -> List<Trace> {
   saved = row else return []
   copy (saved.read(private_rows.read_as(saved.owner)) else panic("its owner can read a row")).all
+}
+
+// ## For claims
+
+pub spec fn saved_fingerprints(db: State, household: Str) -> [Text] {
+  home_fingerprints(db.home_row(household) else Home {})
+}
+
+spec fn has_traces_of(db: State, id: Str, household: Str) -> Bool {
+  every fingerprint in saved_fingerprints(db, household) {
+    traces_of(db, id).has(Trace { fingerprint, household })
+  }
+}
+
+spec fn has_chosen_say(db: State, id: Str, household: Str) -> Bool {
+  db.has_say(id, household) and db.adults.row(id) is not none and db.consents.row(id) is not none
+}
+
+// Whether the holder, by entering this detail in this household, owes the other a say there.
+pub spec fn brings_say(db: State, holder: Str, other: Str, entered: Trace) -> Bool {
+  is_first = not traces_of(db, holder).has(entered)
+  any earlier in traces_of(db, holder) {
+    earlier.fingerprint == entered.fingerprint
+      and earlier.household != entered.household
+      and (db.still_lives_in(other, earlier.household)
+        or (is_first and has_chosen_say(db, other, earlier.household)))
+  }
+}
+
+spec fn Event.enters(self, holder: Str, fingerprint: Str) -> Bool {
+  match self {
+    :arrived(id) => id == holder
+    :home_saved(before) => not home_fingerprints(before).has(fingerprint)
+    :other => false
+  }
+}
+
+spec fn keeps_says(before: State, after: State) -> Bool {
+  every key: (Text, Text) {
+    before.says.row(key) is none or after.says.row(key) is not none
+  }
+}
+
+spec fn keeps_traces(before: State, after: State) -> Bool {
+  every id: Text {
+    (before.traces.row(id) is none or after.traces.row(id) is not none)
+      and every trace in traces_of(before, id) { traces_of(after, id).has(trace) }
+  }
 }
