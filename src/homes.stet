@@ -4,7 +4,7 @@ import server/backend { Tx, User }
 import server/private_rows { Private }
 import ../share/home { Home }
 import ./access
-import ./state { Adult, SavedHome, State }
+import ./state { Adult, SavedHome, State, Trace }
 import ./traces
 import ./tries
 
@@ -49,6 +49,25 @@ export query mine(user: User, db: State) -> OwnHome {
 
 // `household` is the one that the form was drawn for.
 export mutation save(edit db: State, edit tx: Tx, household: Text, change: Edit<Home>) -> Home {
+  claim if succeeds { db.home_row(household) == result }
+
+  // Each detail that wasn't in the form already brings the says that go with it.
+  spec shown = if (old db).is_keeper((old tx).user_id, household) {
+    (old db).home_row(household) else Home {}
+  } else {
+    Home {}
+  }
+
+  claim if succeeds {
+    every holder: Text {
+      every fingerprint in traces.saved_fingerprints(db, household) {
+        if db.lives_in(holder, household) and not traces.home_fingerprints(shown).has(fingerprint) {
+          traces.is_followed(old db, db, holder, household, fingerprint)
+        }
+      }
+    }
+  }
+
   own = access.own_place_in(db, tx.user_id, household)
   before = access.editable_home(db, tx.user_id) else fail calls.forbidden(
     "Someone else in your household keeps these details. Ask them to let you in."
@@ -57,6 +76,18 @@ export mutation save(edit db: State, edit tx: Tx, household: Text, change: Edit<
   if tries.has_anything_new(before, details) { tries.use_one(edit db, tx.now, tx.user_id) }
   db.adults.put(own.id, Adult { ..own.adult, standing: :keeper })
   db.homes.put(household, Private(household, SavedHome { details }))
+  prove every id: Text, place: Text { db.lives_in(id, place) == (old db).lives_in(id, place) }
+  prove every id: Text, place: Text {
+    if (old db).still_lives_in(id, place) { db.still_lives_in(id, place) }
+  }
+
+  prove every holder: Text, other: Text, trace: Trace {
+    if traces.brings_say(old db, holder, other, trace) {
+      traces.brings_say(db, holder, other, trace)
+    }
+  }
+
+  prove before == shown
   traces.record(edit db, tx.now, household, :home_saved(before))
   details
 }

@@ -8,7 +8,7 @@ import ./traces
 // Returns an id for a new household. The proofs don't know that the store's ids are unused.
 pub fn new_id(db: State, edit tx: Tx) -> Text {
   id = tx.new_id()
-  if db.is_lived_in(id) { panic("a new id isn't in use") }
+  if db.is_lived_in(id) or db.homes.has(id) { panic("a new id isn't in use") }
   id
 }
 
@@ -23,12 +23,23 @@ pub fn existing_or_new(db: State, edit tx: Tx, household: Str?) -> Text {
 
 // `email` is none for someone who isn't being invited.
 pub fn add(edit db: State, now: Moment, id: Str, adult: Adult, email: Str?) {
+  claim every fingerprint in traces.saved_fingerprints(old db, adult.household) {
+    traces.has_trace(db, id, adult.household, fingerprint)
+  }
+
+  claim if email is some(address) { traces.has_restored(old db, db, id, address) }
+
   db.adults.insert(id, adult)
   traces.record(edit db, now, adult.household, :arrived(id))
   if email is some(address) { traces.restore(edit db, now, id, address) }
 }
 
 pub fn move(edit db: State, now: Moment, id: Str, household: Str) {
+  claim db.lives_in(id, household)
+  claim every fingerprint in traces.saved_fingerprints(old db, household) {
+    traces.is_followed(old db, db, id, household, fingerprint)
+  }
+
   adult = db.adults.get(id) else panic("only someone on the roll is moved")
   rehouse(edit db, now, id, household)
   erase_if_empty(edit db, adult.household)
@@ -36,15 +47,39 @@ pub fn move(edit db: State, now: Moment, id: Str, household: Str) {
 
 // Moves everyone to a new household, which has no details.
 pub fn start_afresh(edit db: State, now: Moment, household: Str, fresh: Str) {
+  proved require not db.is_lived_in(fresh) and db.homes.row(fresh) is none
+  claim db.homes.row(fresh) is none
+  claim every id: Text {
+    if (old db).lives_in(id, household) {
+      db.lives_in(id, fresh) and db.successors.row(household) == fresh
+    } else {
+      db.adults.row(id) == (old db).adults.row(id)
+    }
+  }
+
   // An empty household may have been started afresh already.
   if not db.is_lived_in(household) { return }
   db.successors.insert(household, fresh)
-  for id in db.residents(household) { rehouse(edit db, now, id, fresh) }
+  residents = db.residents(household)
+  for at, id in residents {
+    invariant every other: Text {
+      if residents[..at].has(other) {
+        db.lives_in(other, fresh)
+      } else {
+        db.adults.row(other) == (old db).adults.row(other)
+      }
+    }
+
+    rehouse(edit db, now, id, fresh)
+  }
+
   erase_if_empty(edit db, household)
 }
 
 // `email` is none for someone who was never invited.
 pub fn remove(edit db: State, now: Moment, id: Str, email: Str?) {
+  claim if email is some(address) { traces.has_set_aside(old db, db, id, address) }
+
   adult = db.adults.get(id) else panic("only someone on the roll is removed")
   if email is some(address) { traces.set_aside(edit db, id, address) }
   db.adults.remove(id)

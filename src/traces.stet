@@ -150,19 +150,32 @@ fn is_latest(traces: [Trace], trace: Trace) -> Bool {
 // Call this before an adult is taken off the roll. Otherwise they could be added again as a
 // stranger, and retype what they had shared. What they shared with nobody is forgotten.
 pub fn set_aside(edit db: State, id: Str, email: Str) {
-  shared = traces_of(db, id).filter(it => {
-    (db.sharers(it.household) + db.residents(db.current_id(it.household))).any(other => other != id)
-  })
+  claim has_set_aside(old db, db, id, email)
 
+  shared = traces_of(db, id).filter(it => concerns_others(db, id, it.household))
   if shared.is_empty() { return }
   key = email_key(email)
   kept = ending_with(traces_in(db.left_traces.get(key)), shared)
   db.left_traces.put(key, Private(key, Traces { all: kept }))
+  prove every trace in shared { traces_in(db.left_traces.row(key)).has(trace) }
+}
+
+fn concerns_others(db: State, id: Str, household: Str) -> Bool {
+  claim every other: Text {
+    if other != id and (db.has_say(other, household) or db.still_lives_in(other, household)) {
+      result
+    }
+  }
+
+  (db.sharers(household) + db.residents(db.current_id(household))).any(other => other != id)
 }
 
 // Call this whenever an adult is given an email address. It copies what was set aside under that
 // address, and doesn't move it, since an invitation can still be sent elsewhere.
 pub fn restore(edit db: State, now: Moment, id: Str, email: Str) {
+  claim has_restored(old db, db, id, email)
+  claim keeps_says(old db, db) and keeps_traces(old db, db)
+
   household =
     db.adults.get(id)?.household else panic("only someone on the roll is given an address")
   own = traces_of(db, id)
@@ -279,6 +292,10 @@ pub spec fn saved_fingerprints(db: State, household: Str) -> [Text] {
   home_fingerprints(db.home_row(household) else Home {})
 }
 
+pub spec fn has_trace(db: State, id: Str, household: Str, fingerprint: Str) -> Bool {
+  traces_of(db, id).has(Trace { fingerprint, household })
+}
+
 spec fn has_traces_of(db: State, id: Str, household: Str) -> Bool {
   every fingerprint in saved_fingerprints(db, household) {
     traces_of(db, id).has(Trace { fingerprint, household })
@@ -297,6 +314,40 @@ pub spec fn brings_say(db: State, holder: Str, other: Str, entered: Trace) -> Bo
       and earlier.household != entered.household
       and (db.still_lives_in(other, earlier.household)
         or (is_first and has_chosen_say(db, other, earlier.household)))
+  }
+}
+
+// Whether this adult, in coming to share these details in a household, was left with a trace of
+// each, and brought along everyone who is owed a say.
+pub spec fn is_followed(
+  before: State,
+  after: State,
+  holder: Str,
+  household: Str,
+  fingerprint: Str,
+) -> Bool {
+  traces_of(after, holder).has(Trace { fingerprint, household }) and every other: Text {
+    if brings_say(before, holder, other, Trace { fingerprint, household }) {
+      after.has_say(other, household)
+    }
+  }
+}
+
+pub spec fn has_set_aside(before: State, after: State, id: Str, email: Str) -> Bool {
+  every other: Text {
+    every trace in traces_of(before, id) {
+      if other != id
+          and (before.has_say(other, trace.household)
+            or before.still_lives_in(other, trace.household)) {
+        traces_in(after.left_traces.row(email_key(email))).has(trace)
+      }
+    }
+  }
+}
+
+pub spec fn has_restored(before: State, after: State, id: Str, email: Str) -> Bool {
+  every trace in traces_in(before.left_traces.row(email_key(email))) {
+    traces_of(after, id).has(trace)
   }
 }
 
