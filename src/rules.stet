@@ -178,6 +178,21 @@ pub State is saved_state.Stored {
       uses_try or (no_new_number and no_new_details),
     )
     proved require kept_guesses
+
+    // ## Retyping is noticed
+
+    // This stops a mutation that forgets `traces.record`. It's checked, and not proved.
+    homes_are_traced =
+      homes.all_changes(before.homes, (household, _, _) => retyping.are_recorded(after, household))
+    arrivals_are_traced = adults.all_new_values(
+      before.adults,
+      it => it.household,
+      id => retyping.are_recorded(after, id),
+    )
+    tx.guard_rule(
+      "whoever comes to share a home's details has a trace of them",
+      homes_are_traced and arrivals_are_traced,
+    )
   }
 }
 

@@ -23,7 +23,10 @@ fn sample_state() -> State {
 
 // Returns the name of the rule that stops `user_id` from making this edit, if any does.
 fn broken_by(user_id: Str, make_edit: fn(edit State)) -> Text? {
-  before = sample_state()
+  broken_from(sample_state(), user_id, make_edit)
+}
+
+fn broken_from(before: State, user_id: Str, make_edit: fn(edit State)) -> Text? {
   role = if user_id == "vi" { Role.volunteer } else { Role.member }
   var after = copy before, tx = saved_state.fake_tx(user_id, Moment.epoch(), role.rank())
   make_edit(edit after)
@@ -99,6 +102,7 @@ test "only a keeper changes a home's details, until nobody lives there" {
   expect broken_by("ann", db => {
     db.homes.put("lees", moved)
     use_try(edit db, "ann")
+    retyping.record(edit db, Moment.epoch(), "lees", :other)
   }) is none
 
   expect broken_by(each("bo", "vi"), db => db.homes.put("lees", moved)) == rule
@@ -166,4 +170,25 @@ test "entering a new detail uses a try" {
   details = each(Home { address: "3 Oak Rd" }, Home { phone: "555-0111" }, Home { children: "Mia" })
   expect broken_by("ann", db => db.homes.put("lees", Private("lees", SavedHome { details })))
     == rule
+}
+
+test "whoever comes to share a home's details has a trace of them" {
+  rule = "whoever comes to share a home's details has a trace of them"
+  elm = Private("lees", SavedHome { details: Home { address: "12 Elm St" } })
+  expect broken_by("ann", db => {
+    db.homes.put("lees", elm)
+    use_try(edit db, "ann")
+  }) == rule
+
+  var before = sample_state()
+  before.homes.put("lees", elm)
+  is_recorded = each(false, true)
+  broken = broken_from(before, "vi", db => {
+    db.adults.insert("cy", Adult { name: Name { given: "Cy", family: "Fox" }, household: "lees" })
+    if is_recorded {
+      retyping.record(edit db, Moment.epoch(), "lees", :arrived("cy"))
+    }
+  })
+
+  expect if is_recorded { broken is none } else { broken == rule }
 }

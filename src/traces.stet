@@ -141,6 +141,13 @@ fn add_traces(edit db: State, ids: [Text], shared: [Trace]) {
   }
 }
 
+// Returns whether everyone in a household has a trace of each of its details.
+pub fn are_recorded(db: State, household: Str) -> Bool {
+  saved =
+    home_fingerprints(db.home_of(household)).map(fingerprint => Trace { fingerprint, household })
+  db.residents(household).all(id => saved.all(it => traces_of(db, id).has(it)))
+}
+
 // Returns whether a detail was last shared in this trace's household, and not brought in since from
 // another.
 fn is_latest(traces: [Trace], trace: Trace) -> Bool {
