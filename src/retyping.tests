@@ -89,7 +89,7 @@ test "wherever a detail is retyped, it's held back for those who shared it, and 
 test "the same holds for histories in which every kind of step is common" (seed: u32) {
   set_time_limit(5m)
   var rng = random.new(u64(seed))
-  for _ in 0..20 {
+  for _ in 0..50 {
     opening = Opening.all[rng.below(Opening.all.size)]
     history = List.filled_by(40, _ => draw_step(edit rng))
     expect shortest_fault(opening, history) is none
@@ -130,11 +130,13 @@ fn shortest_fault(
   (fault, opening, history)
 }
 
-// Little is shown unless most have allowed it, so some histories begin that way.
+// Little is shown unless most have allowed it, so some histories begin that way. In `passed_on`,
+// the details have already reached someone who never lived with the silent first actor.
 table Opening | allowing: List<Actor> | objecting: List<Actor> {
   two_silent  | [1, 2]                | []
   one_silent  | [1, 2, 3]             | []
   one_against | [0, 1, 3]             | [2]
+  passed_on   | [1, 2, 3]             | []
 }
 
 // The first two actors live together, and so do the last two.
@@ -148,6 +150,11 @@ fn first_fault(opening: Opening, history: [(Actor, Step)]) -> Text? {
 
   for actor in opening.objecting { story.take_step(actor, :choose(:clergy, :clergy, :clergy)) }
   for detail in [Detail.elm, :hundred, :mia] { story.take_step(1, :enter(detail)) }
+  if opening is :passed_on {
+    story.take_step(1, :move_in(2))
+    for detail in [Detail.elm, :hundred, :mia] { story.take_step(2, :enter(detail)) }
+    story.take_step(1, :move_out)
+  }
 
   for (actor, step) in history {
     story.take_step(actor, step)
