@@ -25,8 +25,8 @@ What nobody can do to me:
 - Nobody but me can change my choices or my own phone number. Nobody chooses for me if I have no email address.
 - Once I have chosen, nobody but me can change my name, and my listing can't be handed to another account.
 - Moving me out of a household, or off the roll, doesn't widen what I shared there. I keep my say until I give it up, and my death or departure alone doesn't end it. The one limit is that a fresh start of that household ends my say if I'm off the roll, or if I was moved out and have never chosen.
-- While I live in the household where I shared an address or home phone, moving a housemate out doesn't let them show it more widely than I allow, even if I haven't chosen.
-- Putting someone in my household doesn't show them my hidden name or my home's hidden details. Nor can they find those by trying one after another: nobody enters new details more than ten times at once, or more than once every 30 days after that.
+- While I live in the household where I shared an address or home phone, moving a housemate out doesn't let them show it more widely than I allow, even if I haven't chosen. Nor does taking them off the roll and adding them again with the same email address.
+- Putting someone in my household doesn't show them my hidden name or my home's hidden details. Nor can they find those by trying one after another: no account enters new details more than ten times at once, or more than once every 30 days after that.
 - Only someone who lives in my home can change its details.
 - Only a volunteer adds, moves or removes people, or marks clergy.
 - Nobody marks themself as clergy, or puts themself into someone else's household.
@@ -37,7 +37,7 @@ What nobody can do to me:
 - An adult may hide their name and still allow the address, so that the rest of the household can be listed with it.
 - A heading is the surnames of the adults who are shown, in alphabetical order. The booklet refers from each later surname to that heading.
 - The first adult to enter a home's details keeps them. Another adult there may ask to see and edit them, which tells the keepers their name, and a keeper lets them in. If no keeper is left, the next adult starts from a blank form.
-- An adult's own number counts as shared if it has been their household's home phone, or a housemate's own number at the same time. Numbers are compared by their last seven digits.
+- An adult's own number counts as shared if it has been their household's home phone, or a housemate's own number at the same time. Everyone with a say in that household then limits it, even after a fresh start. Numbers are compared by their last seven digits.
 - When a shared address, home phone or child's name is typed into another household, everyone who at that moment still lives in the household where it was shared gets a say in the new one, whether or not they have chosen. Starting the new household afresh and retyping doesn't shake them off. Addresses are compared by their first two words, and children's names one by one.
 - Others with a say over the old household get one too, provided that they are on the roll and have chosen. That happens the first time, and again if the detail has since been shared elsewhere.
 - The same happens when someone is moved into a household that already has a detail that they shared elsewhere.

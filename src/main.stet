@@ -21,7 +21,7 @@ import ./state { database }
 import ./traces
 
 // A saved address or phone number is only read for whoever keeps it, to compose an entry, or to
-// compare it with the others that its household has had.
+// compare it with those that were saved or shared before.
 claim never uses private_rows.read_as except [
   access.editable_home,
   access.own_phone,
