@@ -43,6 +43,25 @@ test "a volunteer can't mark themself as clergy, or move in with someone" {
   })
 }
 
+test "nor can they move someone in with themself, though another volunteer can" {
+  play(() => {
+    (ann, vi) = (joined("Ann Lee"), joined("Vi Orr", role: :volunteer))
+    moving = Server.roll.move(Seen.of(person(ann.id)), person(vi.id).household)
+    expect vi.client.send(moving) fails e
+      and e.message == "Another volunteer has to move someone in with you."
+    admin().send(moving)
+    expect headings() == ["Lee & Orr"]
+  })
+}
+
+test "a parish's only volunteer can still add their own family to the roll" {
+  play(() => {
+    admin().send(Server.roll.add_self(name_from("Ada Fry")))
+    _ = joined("Bo Kim", beside: admin().send(Server.roll.list())[0].members.ids[0])
+    expect headings() == ["Fry & Kim"]
+  })
+}
+
 test "a volunteer can correct a name only until that adult has chosen" {
   play(() => {
     ann = joined("Ann Lea")
