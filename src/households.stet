@@ -50,6 +50,10 @@ pub fn start_afresh(edit db: State, now: Moment, household: Str, fresh: Str) {
   proved require not db.is_lived_in(fresh) and db.homes.row(fresh) is none
   claim db.homes.row(fresh) is none
   claim every id: Text {
+    db.adults.row(id)?.account == (old db).adults.row(id)?.account
+  }
+
+  claim every id: Text {
     if (old db).lives_in(id, household) {
       db.lives_in(id, fresh) and db.successors.row(household) == fresh
     } else {

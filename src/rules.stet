@@ -61,6 +61,18 @@ pub State is saved_state.Stored {
       tx.keeps_rule("nobody puts themself into someone else's household", not_self_placed)
     proved require kept_places
 
+    // A housemate learns more than the roll shows, whichever of the two was moved.
+    no_new_housemates = adults.all_changes(before.adults, (_, was, now) => {
+      previous = was else return true
+      adult = now else return true
+      previous.household == adult.household
+        or before.is_home_of(tx.user_id, previous.household)
+        or not after.is_home_of(tx.user_id, adult.household)
+    })
+
+    kept_housemates = tx.keeps_rule("nobody moves someone else in with themself", no_new_housemates)
+    proved require kept_housemates
+
     // ## An adult's own listing
 
     only_own_choices =

@@ -126,6 +126,16 @@ pub fn State.is_user(self, id: Str, account: Str) -> Bool {
   @adults.get(id)?.account == account
 }
 
+// Returns whether the adult who signs in with this account lives in that household.
+pub fn State.is_home_of(self, account: Str, household: Str) -> Bool {
+  claim result == any id: Text {
+    @lives_in(id, household) and @adults.row(id)?.account == account
+  }
+
+  (_, adult) = @adults.find(it => it.account, account) else return false
+  adult.household == household
+}
+
 pub fn State.choices_of(self, id: Str) -> Choices {
   claim if @consents.row(id) is some(consent) {
     result == consent.choices

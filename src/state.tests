@@ -96,6 +96,19 @@ test "nobody puts themself into someone else's household" {
   }
 }
 
+test "nobody moves someone else in with themself" {
+  (his, hers) = each(("vis", "vis"), ("new", "new"), ("new", "vis"))
+  broken = broken_by("vi", db => {
+    change(edit db, "bo", it => it.household = his)
+    change(edit db, "vi", it => it.household = hers)
+    db.says.put(("lees", "bo"), Moment.epoch())
+    db.says.put(("vis", "vi"), Moment.epoch())
+  })
+
+  rule = "nobody moves someone else in with themself"
+  expect if his == hers { broken == rule } else { broken is none }
+}
+
 test "only a keeper changes a home's details, until nobody lives there" {
   rule = "only a keeper changes a home's details, until nobody lives there"
   moved = Private("lees", SavedHome { details: Home { address: "3 Oak Rd" } })
