@@ -29,7 +29,7 @@ What nobody can do to me:
 - Putting someone in my household doesn't show them my hidden name or my home's hidden details. Nor can they find those by trying one after another: no account enters new details more than ten times at once, or more than once every 30 days after that.
 - Only someone who lives in my home can change its details.
 - Only a volunteer adds, moves or removes people, or marks clergy.
-- Nobody marks themself as clergy, or puts themself into someone else's household.
+- Nobody marks themself as clergy, puts themself into someone else's household, or moves someone into their own.
 
 ## Other rules
 - A household shares its address, its home phone and its children's names. Each adult may also have a phone number of their own, which appears only beside their name.

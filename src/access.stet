@@ -121,6 +121,14 @@ pub fn check_not_self(adult: Adult, account: Str, deed: Str) {
   if adult.account == account { fail calls.forbidden("Another volunteer has to {deed}.") }
 }
 
+pub fn check_not_own_home(db: State, account: Str, household: Str) {
+  claim fails == db.is_home_of(account, household)
+
+  if db.is_home_of(account, household) {
+    fail calls.forbidden("Another volunteer has to move someone in with you.")
+  }
+}
+
 pub fn on_roll(db: State, _volunteer: Staff, id: Str) -> Adult {
   db.adults.get(id) else fail calls.not_found("That person is no longer on the roll.")
 }

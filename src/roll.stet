@@ -138,8 +138,9 @@ export mutation move(
 ) {
   adult = unchanged(db, volunteer, seen)
   if household == adult.household { return }
-  if household is not none {
+  if household is some(existing) {
     access.check_not_self(adult, tx.user_id, "move you in with others")
+    access.check_not_own_home(db, tx.user_id, existing)
   }
 
   households.move(
