@@ -179,6 +179,17 @@ test "starting the new household afresh and retyping doesn't shake her off" {
   })
 }
 
+test "her address is recognized when its parts are typed in another order" {
+  play(() => {
+    bo = joined("Bo Lee", beside: enrolled("Ann Lee"))
+    bo.choose(all_to(:booklet))
+    bo.save_home(Home { address: "Apt 2, 12 Elm St" })
+    move(bo.id)
+    bo.save_home(Home { address: "12 Elm St, Apt 2" })
+    expect printed() == ["Bo Lee"]
+  })
+}
+
 test "once she chooses, her say in the new household is like any other" {
   play(() => {
     ann = joined("Ann Lee")
