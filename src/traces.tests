@@ -22,6 +22,46 @@ expect address_fingerprint("12 Elm St") != address_fingerprint("14 Elm St")
 expect address_fingerprint(" ") is none
 expect child_fingerprints("Zoë, MIA (5) and Theo") == ["child zoe", "child mia", "child theo"]
 
+// The claims take it from here: details with a fingerprint in common bring their says.
+fn is_same_address(one: Str, other: Str) -> Bool {
+  known = home_fingerprints(Home { address: one })
+  home_fingerprints(Home { address: other }).any(it => known.has(it))
+}
+
+const before_street: List<Text> = [
+  "", "No. ", "Apt 2, ", "Apt. 2B ", "Apt #2, ", "#2, ", "Flat 2\n", "Unit B, ", "Garden Flat, ",
+  "2nd Floor, ", "Rose Cottage, ", "Flat 2, Rose Court, ", "c/o Lee, ",
+]
+
+const after_street: List<Text> = ["", " St", " Street, Apt 2", " St #2\nSpringfield, IL 62701"]
+
+// Returns ordinary ways to write a house's address.
+fn spellings(number: Int, street: Str) -> List<Text> {
+  houses: List<Text> = ["{number}", "{number}A", "{number} a", "{number} N.", "{number} North"]
+  before_street.flat_map(start => {
+    houses.flat_map(house => after_street.map(end => "{start}{house} {street}{end}"))
+  })
+}
+
+test "a house is recognized however it's written, and isn't taken for a neighbor's" (number: u16) {
+  for spelling in spellings(number, "Elm") {
+    expect is_same_address(spelling, "{number} Elm St")
+    expect is_same_address(spelling, "Room 9, {number} ELM Street")
+    expect not is_same_address(spelling, "{Int(number) + 2} Elm St, Springfield, IL 62701")
+    expect not is_same_address(spelling, "{number} Ash St, Springfield, IL 62701")
+  }
+}
+
+test "so is a post office box" {
+  spelling = each("Box 12", "P.O. Box 12", "PO Box #12", "Post Office Box 12 Springfield")
+  expect is_same_address(spelling, "PO Box 12") and not is_same_address(spelling, "Box 97")
+}
+
+test "a postal code isn't taken for a house number" {
+  expect not is_same_address("Hauptstrasse 5, 10115 Berlin", "Gartenweg 9, 10115 Berlin")
+  expect not is_same_address("Rose Cottage, Springfield, IL 62701", "Mill Farm, IL 62701")
+}
+
 // Bo allows everything, and Ann only her name.
 fn the_lees() -> (Parishioner, Parishioner) {
   bo = joined("Bo Lee")
