@@ -38,7 +38,7 @@ What nobody can do to me:
 - A heading is the surnames of the adults who are shown, in alphabetical order. The booklet refers from each later surname to that heading.
 - The first adult to enter a home's details keeps them. Another adult there may ask to see and edit them, which tells the keepers their name, and a keeper lets them in. If no keeper is left, the next adult starts from a blank form.
 - An adult's own number counts as shared if it has been their household's home phone, or a housemate's own number at the same time. Everyone with a say in that household then limits it, even after a fresh start. Numbers are compared by their last seven digits.
-- When a shared address, home phone or child's name is typed into another household, everyone who at that moment still lives in the household where it was shared gets a say in the new one, whether or not they have chosen. Starting the new household afresh and retyping doesn't shake them off. Addresses are compared by their first two words, and children's names one by one.
+- When a shared address, home phone or child's name is typed into another household, everyone who at that moment still lives in the household where it was shared gets a say in the new one, whether or not they have chosen. Starting the new household afresh and retyping doesn't shake them off. Two addresses are the same if they have the same first two words, the same house number and first word of the street, or the same post office box. Children's names are compared word by word.
 - Others with a say over the old household get one too, provided that they are on the roll and have chosen. That happens the first time, and again if the detail has since been shared elsewhere.
 - The same happens when someone is moved into a household that already has a detail that they shared elsewhere.
 - A say covers all that a household shares, even details that are entered later, until it's started afresh.

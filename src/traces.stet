@@ -19,10 +19,33 @@ fn phone_fingerprint(phone: Str) -> Text? {
   if digits.size < 7 { none } else { "phone {digits[digits.size - 7..]}" }
 }
 
-// The first two words are usually the number and the street, however the rest is spelled.
+// The first two words usually name the house, however the rest is spelled.
 fn address_fingerprint(address: Str) -> Text? {
   words = words_of(address)
   if words.is_empty() { none } else { "address {words[..min(2, words.size)].join(" ")}" }
+}
+
+const unit_words: List<Text> = ["apartment", "apt", "flat", "floor", "room", "suite", "unit"]
+const compass_words: List<Text> = ["north", "south", "east", "west", "ne", "nw", "se", "sw"]
+
+// Finds the number of the house and its street, even after a flat or the name of a building.
+fn street_fingerprint(address: Str) -> Text? {
+  spelled_out = address.replace("#", " unit ").replace("\n", ",")
+  for part in spelled_out.split(',') {
+    words = words_of(part)
+    for at, word in words {
+      if not word[0].is_digit() { continue }
+      (number, earlier, later) = (home.digits(word), words[..at], words[at + 1..])
+      if earlier.has("box") { return "address box {number}" }
+      if earlier.last() is some(label) and unit_words.has(label) { continue }
+
+      // If no street follows it, any later number is likely to be a postal code.
+      street = try later.first_where(it => it.size > 1 and not compass_words.has(it))
+      if street != "floor" { return "address {number} {street}" }
+    }
+  }
+
+  none
 }
 
 // Each name counts by itself, since a list can be reordered, cut short or added to.
@@ -278,8 +301,9 @@ fn shared_fingerprints(db: State, household: Str) -> List<Text> {
 }
 
 pub fn home_fingerprints(details: Home) -> List<Text> {
-  [address_fingerprint(details.address), phone_fingerprint(details.phone)].filter_map(it => it)
-    + child_fingerprints(details.children)
+  (opening, street) = (address_fingerprint(details.address), street_fingerprint(details.address))
+  found = [opening, if street == opening { none } else { street }, phone_fingerprint(details.phone)]
+  found.filter_map(it => it) + child_fingerprints(details.children)
 }
 
 fn ending_with(traces: [Trace], latest: [Trace]) -> List<Trace> {

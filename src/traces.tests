@@ -62,6 +62,11 @@ test "a postal code isn't taken for a house number" {
   expect not is_same_address("Rose Cottage, Springfield, IL 62701", "Mill Farm, IL 62701")
 }
 
+// Each start compares every saved address, so an odd one mustn't stop it.
+test "any address with a word in it is recognized as itself" (address: home.Address) {
+  expect is_same_address(address, address) == not words_of(address).is_empty()
+}
+
 // Bo allows everything, and Ann only her name.
 fn the_lees() -> (Parishioner, Parishioner) {
   bo = joined("Bo Lee")
