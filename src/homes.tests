@@ -4,7 +4,7 @@ import test_tabs { css }
 import server/scenarios { becomes_true }
 import ../share/choices { Choices }
 import ./main { play }
-import ./parish { Parishioner, admin, all_to, enrolled, joined, move, ordain, person }
+import ./parish { Parishioner, admin, all_to, enrolled, joined, move, ordain, person, start_afresh }
 import ./roll
 
 with scenarios
@@ -52,6 +52,67 @@ test "moving a cautious adult out shows nothing more, until they give up their s
     former = ann.client.send(Server.homes.mine()).former
     ann.client.send(Server.homes.give_up_say(former[0].household))
     expect bo.reads() == ["Ann Lee", "Bo Lee, 12 Elm St, 555-0100, Mia"]
+  })
+}
+
+// Gives up the one say that their listing offers.
+fn Parishioner.give_up_offered_say(self) {
+  former = @client.send(Server.homes.mine()).former
+  expect former.size == 1
+  @client.send(Server.homes.give_up_say(former[0].household))
+  expect @client.send(Server.homes.mine()).former.is_empty()
+}
+
+test "a say that holds back a number can be given up, even once its household is gone" {
+  play(() => {
+    (ann, bo) = the_lees()
+    ann.choose(Choices {})
+    move(ann.id)
+    if each(false, true) { start_afresh(bo.id) } else { move(bo.id) }
+    bo.save_phone(elm_street.phone)
+    expect bo.reads() == ["Bo Lee"]
+    ann.give_up_offered_say()
+    expect bo.reads() == ["Bo Lee 555-0100"]
+  })
+}
+
+test "a say that's given up after one fresh start doesn't come back after the next" {
+  play(() => {
+    (ann, bo) = the_lees()
+    move(ann.id)
+    start_afresh(bo.id)
+    bo.save_home(elm_street)
+    ann.give_up_offered_say()
+    start_afresh(bo.id)
+    bo.save_home(elm_street)
+    expect bo.reads() == ["Ann Lee", "Bo Lee, 12 Elm St, 555-0100, Mia"]
+  })
+}
+
+test "nobody is asked about a home that they had to themself, or that they still live in" {
+  play(() => {
+    (ann, bo) = the_lees()
+    cy = joined("Cy Moss")
+    cy.save_home(Home { address: "3 Oak Rd" })
+    move(cy.id, beside: bo.id)
+    start_afresh(bo.id)
+    for adult in [ann, cy] {
+      expect adult.client.send(Server.homes.mine()).former.is_empty()
+    }
+  })
+}
+
+test "an old screen can't give up a say over the household that she has moved back into" {
+  play(() => {
+    (ann, bo) = the_lees()
+    ann.choose(Choices {})
+    bo.save_phone(elm_street.phone)
+    move(ann.id)
+    late = Server.homes.give_up_say(person(bo.id).household)
+    move(ann.id, beside: bo.id)
+    start_afresh(bo.id)
+    ann.client.send(late)
+    expect bo.reads() == ["Bo Lee"]
   })
 }
 
