@@ -33,6 +33,17 @@ export query mine(user: User, db: State) -> OwnHome {
     result.details == (db.home_row(result.household) else Home {})
   }
 
+  // Any say that limits someone else can be given up, unless it's over one's own home.
+  claim if succeeds {
+    any id: Text {
+      db.is_user(id, user.id) and every household: Text, other: Text {
+        if limits_other(db, id, household, other) and db.current_id(household) != result.household {
+          result.former.any(it => it.household == db.current_id(household))
+        }
+      }
+    }
+  }
+
   own = access.own_place(db, user.id)
   says = db.says.all_with_key(it => it.adult, own.id)
   OwnHome {
@@ -45,6 +56,14 @@ export query mine(user: User, db: State) -> OwnHome {
       .map(row => FormerHome { household: row.key().0, since: row.value() })
       .filter(it => it.household != own.adult.household and db.is_lived_in(it.household)),
   }
+}
+
+// Whether this adult's say over a household limits the other's home, or the other's own number.
+spec fn limits_other(db: State, id: Str, household: Str, other: Str) -> Bool {
+  other != id
+    and db.says.row((household, id)) is not none
+    and (db.lives_in(other, household)
+      or traces.has_shared_number(db, other, db.phone_row(other), household))
 }
 
 // `household` is the one that the form was drawn for.
@@ -109,6 +128,20 @@ export mutation answer(edit db: State, edit tx: Tx, id: Text, is_let_in: Bool) {
 
 // From then on, that household's details go as far as those who are left allow.
 export mutation give_up_say(edit db: State, edit tx: Tx, household: Text) {
+  // It ends under every id that the household has had, unless they live there, and no other does.
+  claim if succeeds {
+    any id: Text {
+      db.is_user(id, (old tx).user_id) and every earlier: Text {
+        if (old db).current_id(earlier) == (old db).current_id(household)
+            and not db.lives_in(id, (old db).current_id(household)) {
+          db.says.row((earlier, id)) is none
+        } else {
+          db.says.row((earlier, id)) == (old db).says.row((earlier, id))
+        }
+      }
+    }
+  }
+
   own = access.own_place(db, tx.user_id)
   db.says.remove((household, own.id))
 }

@@ -36,7 +36,10 @@ pub fn add(edit db: State, now: Moment, id: Str, adult: Adult, email: Str?) {
 
 pub fn move(edit db: State, now: Moment, id: Str, household: Str) {
   claim db.lives_in(id, household)
-  claim every other: Text { other == id or db.adults.row(other) == (old db).adults.row(other) }
+  claim every other: Text {
+    other == id or db.adults.row(other) == (old db).adults.row(other)
+  }
+
   claim every fingerprint in traces.saved_fingerprints(old db, household) {
     traces.is_followed(old db, db, id, household, fingerprint)
   }
