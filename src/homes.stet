@@ -45,17 +45,39 @@ export query mine(user: User, db: State) -> OwnHome {
   }
 
   own = access.own_place(db, user.id)
-  says = db.says.all_with_key(it => it.adult, own.id)
   OwnHome {
     household: own.adult.household,
     details: access.editable_home(db, user.id),
     is_keeper: own.adult.standing is :keeper,
     has_asked: own.adult.standing is :asking,
     askers: access.askers(db, user.id).map(it => Asker { id: it.id, name: it.adult.name.full() }),
-    former: says
-      .map(row => FormerHome { household: row.key().0, since: row.value() })
-      .filter(it => it.household != own.adult.household and db.is_lived_in(it.household)),
+    former: former_homes(db, own.id, own.adult.household),
   }
+}
+
+// A household is listed once, by the id that it has now, however often it was started afresh.
+fn former_homes(db: State, id: Str, own_household: Str) -> List<FormerHome> {
+  claim every household: Text, other: Text {
+    if limits_other(db, id, household, other) and db.current_id(household) != own_household {
+      result.any(it => it.household == db.current_id(household))
+    }
+  }
+
+  in_force =
+    db.says_of(id).filter(it => db.is_lived_in(it) or traces.is_traced_by_others(db, id, it))
+  var former = List<FormerHome>()
+  for at, earlier in in_force {
+    invariant every done in in_force[..at] {
+      db.current_id(done) == own_household or former.any(it => it.household == db.current_id(done))
+    }
+
+    household = db.current_id(earlier)
+    if household == own_household or former.any(it => it.household == household) { continue }
+    since = db.says.get((earlier, id)) else panic("the index has only saved says")
+    former.push(FormerHome { household, since })
+  }
+
+  former
 }
 
 // Whether this adult's say over a household limits the other's home, or the other's own number.
@@ -143,5 +165,18 @@ export mutation give_up_say(edit db: State, edit tx: Tx, household: Text) {
   }
 
   own = access.own_place(db, tx.user_id)
-  db.says.remove((household, own.id))
+  current = db.current_id(household)
+  if current == own.adult.household { return }
+  ended = db.says_of(own.id).filter(it => db.current_id(it) == current)
+  for at, earlier in ended {
+    invariant every place: Text {
+      if ended[..at].has(place) {
+        db.says.row((place, own.id)) is none
+      } else {
+        db.says.row((place, own.id)) == (old db).says.row((place, own.id))
+      }
+    }
+
+    db.says.remove((earlier, own.id))
+  }
 }

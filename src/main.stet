@@ -28,6 +28,7 @@ claim never uses private_rows.read_as except [
   entries.of_household,
   state.State.rules,
   traces.give_missing_says,
+  traces.is_traced_by_others,
   traces.record,
   traces.restore,
   traces.set_aside,

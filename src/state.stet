@@ -206,6 +206,13 @@ pub fn State.absent(self, household: Str) -> List<Text> {
     .filter(id => @adults.get(id)?.household != household)
 }
 
+// Returns the households in which an adult was left a say, or given one.
+pub fn State.says_of(self, id: Str) -> List<Text> {
+  claim every household: Text { result.has(household) == (@says.row((household, id)) is not none) }
+
+  @says.all_with_key(it => it.adult, id).keys().map(key => key.0)
+}
+
 // Returns everyone whose choices limit what a household shares.
 pub fn State.sharers(self, household: Str) -> List<Text> {
   claim every id: Text { result.has(id) == @has_say(id, household) }

@@ -261,6 +261,16 @@ pub fn households_sharing(db: State, id: Str, phone: Str) -> List<Text> {
   traces_of(db, id).filter(it => it.fingerprint == fingerprint).map(it => it.household)
 }
 
+// Returns whether another adult has shared a detail in this household. If so, a say there still
+// counts once nobody lives there.
+pub fn is_traced_by_others(db: State, id: Str, household: Str) -> Bool {
+  claim every other: Text, phone: Text {
+    if other != id and has_shared_number(db, other, phone, household) { result }
+  }
+
+  db.traces.all().keys().any(other => other != id and traces_of(db, other).any(it => it.household == household))
+}
+
 // Returns those who still live where a detail was shared, whether or not they have chosen. That's
 // in the trace's own household, or in the one that the detail was brought there from.
 fn still_at_home(db: State, trace: Trace) -> List<Text> {
