@@ -268,7 +268,9 @@ pub fn is_traced_by_others(db: State, id: Str, household: Str) -> Bool {
     if other != id and has_shared_number(db, other, phone, household) { result }
   }
 
-  db.traces.all().keys().any(other => other != id and traces_of(db, other).any(it => it.household == household))
+  db.traces.all()
+    .keys()
+    .any(other => other != id and traces_of(db, other).any(it => it.household == household))
 }
 
 // Returns those who still live where a detail was shared, whether or not they have chosen. That's

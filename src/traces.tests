@@ -402,6 +402,16 @@ test "his listing tells him that the details are held back" with test_tabs {
   })
 }
 
+test "her listing warns her that the other household may have her own address" with test_tabs {
+  play(() => {
+    ann = joined("Ann Lee")
+    _ = bo_apart_from(ann.id)
+    tab = ann.client.open_tab("/listing")
+    tab.click("Give up my say")
+    expect tab.screen().contains("even any that are still yours")
+  })
+}
+
 // ## Leaving the roll and coming back
 
 // Sends this adult an invitation, which they accept.
