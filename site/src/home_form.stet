@@ -83,14 +83,14 @@ pub view AskerNotice(asker: Asker) {
 pub view FormerHomeNotice(former: FormerHome) {
   <div class="alert warning notice">
     <p>
-      "Since {locale.date_time(former.since)}, your choices have also limited a household that you're no longer listed in. If you don't share its address or phone any more, you can leave that to those who do."
+      "Since {locale.date_time(former.since)}, your choices have also limited another household. Either you were listed in it, or it was given an address, a phone number or a child's name that you've shared, which may still be yours."
     </p>
     <button
       class="small"
       on.click={
         is_sure = await dialog.confirm(
           "Give up your say over that household?",
-          detail: "Its address, phone and children's names will go as far as the others allow. You can't take this back.",
+          detail: "Its address, phone and children's names will go as far as the others allow, even any that are still yours. You can't take this back.",
           accept: "Give it up",
         )
         if is_sure { await Server.homes.give_up_say(former.household) }
