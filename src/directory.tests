@@ -38,6 +38,20 @@ test "a search finds who is listed, and not who is hidden" {
   })
 }
 
+// A phone's keyboard types a curly apostrophe, and a computer's a straight one.
+test "a surname is in a heading once however its apostrophe was typed, and that heading is found" {
+  play(() => {
+    ann = joined("Ann O’Brien")
+    ann.choose(all_to(:members))
+    for name in ["Bo O'Brien", "Cy Kim"] { joined(name, beside: ann.id).choose(all_to(:members)) }
+    joined("Di O'Connor").choose(all_to(:members))
+    tab = ann.client.open_tab("/")
+    expect tab.texts(css("h3")) == ["Kim & O’Brien", "O'Connor"]
+    tab.type("Search the directory", "Kim & O'Brien")
+    expect tab.texts(css("h3")) == ["Kim & O’Brien"]
+  })
+}
+
 test "a name that's withdrawn leaves a screen that's already open" {
   play(() => {
     (bo, cy) = two_households()
