@@ -18,5 +18,27 @@ test "every word has to match, and a word with letters isn't a phone number" {
   expect not nunez().matches(each("jose oak", "555-0143", "x555"))
 }
 
+fn entry_of(people: [Name]) -> Entry {
+  adults =
+    people.map(name => Listed { name, is_clergy: false, is_confidential: false, phone: none })
+  Entry { adults, address: none, phone: none, children: none }
+}
+
+test "an entry is found by its heading, and by a name either way round" (one: Name, other: Name) {
+  shown = entry_of([one, other])
+  expect shown.matches(shown.heading())
+  expect shown.matches(one.full()) and shown.matches("{other.family}, {other.given}")
+}
+
+test "the kind of apostrophe changes no search, heading or order" (name: Name) {
+  (saved, typed) = (each("'", "’", "‘", "ʼ"), each("'", "’"))
+  ending = name.family.first_bytes(50)
+  one = Name { ..name, family: "O{saved}{ending}" }
+  other = Name { ..name, family: "O{typed}{ending}" }
+  expect entry_of([one]).matches(other.family)
+  expect names.surnames([one, other]).size == 1
+  expect entry_of([one]).sort_key()[0] == entry_of([other]).sort_key()[0]
+}
+
 expect initial("Émond & Lee") == "E"
 expect initial("de Vries") == "D"
