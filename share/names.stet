@@ -9,9 +9,19 @@ pub data Name { given: NamePart, family: NamePart }
 
 pub fn Name.full(self) -> Text { "{@given.trim()} {@family.trim()}" }
 
+// Keyboards differ in which apostrophe they type.
+fn straighten(text: Str) -> Text { text.replace("’", "'").replace("‘", "'").replace("ʼ", "'") }
+
+// Returns a text as it's sorted.
+pub fn fold(text: Str) -> Text { text_search.fold(straighten(text)) }
+
+pub fn contains(text: Str, search: Str) -> Bool {
+  text_search.contains(straighten(text), straighten(search))
+}
+
 // Orders names by surname, ignoring case and accents unless they're all that differs.
 pub fn Name.sort_key(self) -> List<Text> {
-  [text_search.fold(@family.trim()), text_search.fold(@given.trim()), @full()]
+  [fold(@family.trim()), fold(@given.trim()), @full()]
 }
 
 // Returns each surname once, in alphabetical order.
@@ -19,7 +29,7 @@ pub fn surnames(names: [Name]) -> List<Text> {
   var found = List<Text>()
   for name in names.sorted_by(it => it.sort_key()) {
     surname = name.family.trim()
-    if not found.any(it => text_search.equals_no_case(it, surname)) { found.push(surname) }
+    if not found.any(it => text_search.equals_no_case(straighten(it), straighten(surname))) { found.push(surname) }
   }
 
   found

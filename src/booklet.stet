@@ -1,6 +1,5 @@
 // The printed booklet. It's made from the same entries whoever asks, clergy or not.
 import calls { Edit }
-import text_search
 import server/backend { Staff }
 import ../share/entry { Entry, Listed }
 import ../share/names
@@ -71,7 +70,7 @@ fn sections(printed: [Entry]) -> List<Section> {
   lines = printed.map(it => Line.listing(it)) + printed.flat_map(cross_references)
   prove every it: Entry { lines.has(:listing(it)) == printed.has(it) }
   var by_letter = Map<Text, List<Line>>()
-  sorted = lines.sorted_by(it => text_search.fold(filed_under(it)))
+  sorted = lines.sorted_by(it => names.fold(filed_under(it)))
   for at, line in sorted {
     invariant every done: Line {
       sorted[..at].has(done) == any _, filed in by_letter { filed.has(done) }

@@ -176,6 +176,15 @@ test "the roll counts its people, and finds who is still to choose" with test_ta
   })
 }
 
+test "the roll finds a name whichever apostrophe is typed" with test_tabs {
+  play(() => {
+    _ = (enrolled("Ann O’Brien"), enrolled("Bo Kim"))
+    tab = admin().open_tab("/roll")
+    tab.type("Search the roll", "o'brien")
+    expect tab.texts(css("article h2")) == ["O’Brien"]
+  })
+}
+
 test "a volunteer moves, marks and removes an adult" with test_tabs {
   play(() => {
     (ann, _) = (enrolled("Ann Lee"), enrolled("Bo Kim"))

@@ -1,7 +1,6 @@
 // The forms that a volunteer opens from the roll.
 import calls
 import editing { Draft }
-import text_search
 import widgets/combobox
 import widgets/toasts
 import ../../share/names { Name }
@@ -108,7 +107,7 @@ pub view MoveDialog(person: Person, is_alone: Bool, households: [Household], on.
   live options = households
     .filter(it => it.id != person.household)
     .map(it => combobox.Option { value: it.id, label: describe(it) })
-    .filter(it => text_search.contains(it.label, @search))
+    .filter(it => names.contains(it.label, @search))
 
   <FormDialog title="Move {person.name.full()}" on.close={on.close()}>
     <form

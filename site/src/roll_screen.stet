@@ -1,6 +1,6 @@
 // The volunteer's roll, household by household.
 import icons { Icon }
-import text_search
+import ../../share/names
 import ../../src/account
 import ../../src/roll { Household }
 import ./layout { SearchField, Shell }
@@ -66,6 +66,6 @@ view RollScreen(edit search: Text = "", edit only_waiting: Bool = false) at "/ro
 
 fn matches(household: Household, search: Str) -> Bool {
   household.residents.any(resident => {
-    text_search.contains("{resident.person.name.full()} {resident.email else ""}", search.trim())
+    names.contains("{resident.person.name.full()} {resident.email else ""}", search.trim())
   })
 }
