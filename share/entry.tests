@@ -42,3 +42,4 @@ test "the kind of apostrophe changes no search, heading or order" (name: Name) {
 
 expect initial("Émond & Lee") == "E"
 expect initial("de Vries") == "D"
+expect initial("Шевченко") == "Ш" and initial("Þórsson") == "Þ"
