@@ -1,5 +1,6 @@
 // A household's entry, as one audience sees it. It has no ids, counts or gaps, so whatever is
 // worked out from it, such as a heading, an order or a search, can't depend on anything hidden.
+import unicode
 import ./home
 import ./names { Name }
 
@@ -34,6 +35,6 @@ fn is_numeric(word: Str) -> Bool { word.bytes.all(home.is_phone_character) }
 
 // Returns the letter that a heading is filed under.
 pub fn initial(heading: Str) -> Text {
-  for letter in names.fold(heading).chars { return "{letter}".upper_ascii() }
+  for letter in names.fold(heading).chars { return unicode.upper("{letter}") }
   ""
 }
