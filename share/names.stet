@@ -20,16 +20,16 @@ pub fn contains(text: Str, search: Str) -> Bool {
 }
 
 // Orders names by surname, ignoring case and accents unless they're all that differs.
-pub fn Name.sort_key(self) -> List<Text> {
-  [fold(@family.trim()), fold(@given.trim()), @full()]
-}
+pub fn Name.sort_key(self) -> List<Text> { [fold(@family.trim()), fold(@given.trim()), @full()] }
 
 // Returns each surname once, in alphabetical order.
 pub fn surnames(names: [Name]) -> List<Text> {
   var found = List<Text>()
   for name in names.sorted_by(it => it.sort_key()) {
     surname = name.family.trim()
-    if not found.any(it => text_search.equals_no_case(straighten(it), straighten(surname))) { found.push(surname) }
+    if not found.any(it => text_search.equals_no_case(straighten(it), straighten(surname))) {
+      found.push(surname)
+    }
   }
 
   found

@@ -208,7 +208,9 @@ pub fn State.absent(self, household: Str) -> List<Text> {
 
 // Returns the households in which an adult was left a say, or given one.
 pub fn State.says_of(self, id: Str) -> List<Text> {
-  claim every household: Text { result.has(household) == (@says.row((household, id)) is not none) }
+  claim every household: Text {
+    result.has(household) == (@says.row((household, id)) is not none)
+  }
 
   @says.all_with_key(it => it.adult, id).keys().map(key => key.0)
 }
