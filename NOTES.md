@@ -2,8 +2,14 @@
 
 ## Open questions
 1. **Does someone still live in a household after it's started afresh?** Here they do, since the app can't tell whether they have moved house. So if Ann hasn't chosen, starting her own household afresh doesn't end her say over the address that Bo took from it. If she has really left that address, the volunteer has to move her out, and then start Bo's household afresh.
-2. **Is it enough that guesses are few?** A shared number or address has to be held back when it's retyped, and any other has to appear. So whoever has been placed in a household can tell whether a guess at its details is right, and the two rules can't both hold without that. Here they get ten guesses, and then one every 30 days. Allowing none would mean holding back every number and address that such a person ever enters.
+2. **Is it enough that guesses are few?** A shared number or address has to be held back when it's retyped, and any other has to appear. So whoever has been placed in a household can tell whether a guess at its details is right, and the two rules can't both hold without that. Here they get ten tries, and then one every 30 days, though one try can hold dozens of children's names. Allowing none would mean holding back every number and address that such a person ever enters.
 3. **Should a child's name bring a say with it, as an address does?** Here it does, since otherwise moving Ann out and starting afresh would print the names that she keeps for clergy. But a say covers the whole household. So if Bo moves house and lists a child who was in Ann's household, his new address waits for her too. If she can't choose, he has to leave the child out after a fresh start.
+4. **Should a keeper be able to tell who is asking, and the asker who keeps?** Here a keeper is given just a name, which the asker can change. So Cy, who was placed with Bo by mistake, can call himself Ann Lee, be let in, and read the address. And Ann isn't told who else reads what she types, which may be a volunteer who added her to their own household. Showing each the other's email address would close both, but only volunteers see those today. Settle this before a release.
+5. **Should one field be searched for another's secret?** Here it isn't. If Ann allows the address and not the phone, Bo can still get "12 Elm St, tel 555-0100" printed, or give "555-0100 (2)" as his own. Holding those back would stop a slip, though not someone who means it. Settle this before a release.
+6. **Should moving back give a say over what was retyped meanwhile?** Here it doesn't. If Ann hasn't chosen, and is moved out while Bo retypes her address in a new household, it stays in his entry after she's moved back. Settle this before a release.
+7. **Is a volunteer trusted not to regroup people just to learn something?** Here they are. If they move Ann in with a family, the roll's count of former residents shows whether the two share a detail, such as a child's name, and the family's entry shows her choices. That uses no try. Leaving the count out would close only part of it, and the rest would need Ann to confirm each move.
+8. **Should a fresh start free an own number that was once the home phone?** Here it doesn't, even after a death, though a widower can list it as the home phone again. If it did, a volunteer alone could get it shown, with nobody retyping it.
+9. **Is it acceptable that unlike details sometimes match?** "PO Box 12" matches "PO Box 97", two addresses that begin "Flat 2" match, and so do "Mia (age 5)" and "Theo (age 2)". A former housemate then gets a say, until she gives it up, or the detail is reworded after a fresh start. A stricter comparison would miss some true matches.
 
 ## Rules that must always hold
 Who may see and do what:
