@@ -124,6 +124,20 @@ test "an address that's typed into a new household brings its sharers' says with
   })
 }
 
+test "another post office box isn't held back as if it were hers" {
+  play(() => {
+    (_, bo) = the_lees()
+    bo.save_home(Home { address: "12 Elm St", phone: "555-0100" })
+    bo.save_home(Home { address: "PO Box 12", phone: "555-0100" })
+    move(bo.id)
+    bo.save_home(Home { address: "PO Box 97" })
+    expect printed() == ["Bo Lee, PO Box 97"]
+
+    bo.save_home(Home { address: "P.O. Box 12" })
+    expect bo.reads() == ["Ann Lee", "Bo Lee"] and printed() == ["Bo Lee"]
+  })
+}
+
 test "someone who has left has no say over a new address, and can't test a guess at it" {
   play(() => {
     (ann, bo) = the_lees()
