@@ -52,9 +52,30 @@ test "a house is recognized however it's written, and isn't taken for a neighbor
   }
 }
 
-test "so is a post office box" {
-  spelling = each("Box 12", "P.O. Box 12", "PO Box #12", "Post Office Box 12 Springfield")
-  expect is_same_address(spelling, "PO Box 12") and not is_same_address(spelling, "Box 97")
+const before_box: List<Text> = [
+  "Box ", "Box No. ", "PO Box ", "PO Box #", "PO Box, ", "P.O. Box ", "p. o. box\n", "P.O.Box",
+  "POBox ", "P.O.B. ", "Post Box ", "Post Office Box ", "Post Office Box Number ",
+]
+
+fn box_spellings(number: Str) -> List<Text> {
+  ends: List<Text> = ["", " Springfield", ", Springfield, IL 62701"]
+  before_box.flat_map(start => ends.map(end => "{start}{number}{end}"))
+}
+
+test "post office boxes are the same just when their numbers are, however they're written" (
+  one: u16,
+  other: u16,
+) {
+  for his in box_spellings("{one}") {
+    expect box_spellings("{one}").all(hers => is_same_address(his, hers))
+    expect box_spellings("{other}").all(hers => is_same_address(his, hers) == (one == other))
+  }
+}
+
+test "a box may have a letter, and a street isn't taken for a box" {
+  expect is_same_address("PO Box A", "P.O. Box A") and not is_same_address("PO Box A", "PO Box B")
+  expect is_same_address("PO Box 12A", "P.O. Box 12 a")
+  expect not is_same_address("Boxwood Lane", "Boxwood Court")
 }
 
 test "a postal code isn't taken for a house number" {
