@@ -9,7 +9,6 @@
 6. **Should moving back give a say over what was retyped meanwhile?** Here it doesn't. If Ann hasn't chosen, and is moved out while Bo retypes her address in a new household, it stays in his entry after she's moved back. Settle this before a release.
 7. **Is a volunteer trusted not to regroup people just to learn something?** Here they are. If they move Ann in with a family, the roll's count of former residents shows whether the two share a detail, such as a child's name, and the family's entry shows her choices. That uses no try. Leaving the count out would close only part of it, and the rest would need Ann to confirm each move.
 8. **Should a fresh start free an own number that was once the home phone?** Here it doesn't, even after a death, though a widower can list it as the home phone again. If it did, a volunteer alone could get it shown, with nobody retyping it.
-9. **Is it acceptable that unlike details sometimes match?** "PO Box 12" matches "PO Box 97", two addresses that begin "Flat 2" match, and so do "Mia (age 5)" and "Theo (age 2)". A former housemate then gets a say, until she gives it up, or the detail is reworded after a fresh start. A stricter comparison would miss some true matches.
 
 ## Rules that must always hold
 Who may see and do what:
@@ -44,7 +43,7 @@ What nobody can do to me:
 - A heading is the surnames of the adults who are shown, in alphabetical order. The booklet refers from each later surname to that heading.
 - The first adult to enter a home's details keeps them. Another adult there may ask to see and edit them, which tells the keepers their name, and a keeper lets them in. If no keeper is left, the next adult starts from a blank form.
 - An adult's own number counts as shared if it has been their household's home phone, or a housemate's own number at the same time. Everyone with a say in that household then limits it, even after a fresh start. Numbers are compared by their last seven digits.
-- When a shared address, home phone or child's name is typed into another household, everyone who at that moment still lives in the household where it was shared gets a say in the new one, whether or not they have chosen. Starting the new household afresh and retyping doesn't shake them off. Two addresses are the same if they have the same first two words, the same house number and first word of the street, or the same post office box. Children's names are compared word by word.
+- When a shared address, home phone or child's name is typed into another household, everyone who at that moment still lives in the household where it was shared gets a say in the new one, whether or not they have chosen. Starting the new household afresh and retyping doesn't shake them off. Two addresses are the same if they have the same first two words, the same house number and first word of the street, or the same post office box. An address that begins with a box is compared by the box's number, and not by its first two words. Children's names are compared word by word.
 - Others with a say over the old household get one too, provided that they are on the roll and have chosen. That happens the first time, and again if the detail has since been shared elsewhere.
 - The same happens when someone is moved into a household that already has a detail that they shared elsewhere.
 - A say covers all that a household shares, even details that are entered later, until it's started afresh.

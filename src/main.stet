@@ -27,6 +27,7 @@ claim never uses private_rows.read_as except [
   access.own_phone,
   entries.of_household,
   state.State.rules,
+  traces.add_box_numbers,
   traces.give_missing_says,
   traces.is_traced_by_others,
   traces.record,
@@ -45,6 +46,7 @@ fn main() {
     earlier_pages.remember(edit page, database.upload_folder().path)
     accounts.add_first_admin()
     database.change(rules.no_caller(), (db, tx) => {
+      traces.add_box_numbers(edit db)
       traces.give_missing_says(edit db, tx.now)
       traces.record_all(edit db, tx.now)
     })

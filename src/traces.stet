@@ -19,10 +19,29 @@ fn phone_fingerprint(phone: Str) -> Text? {
   if digits.size < 7 { none } else { "phone {digits[digits.size - 7..]}" }
 }
 
-// The first two words usually name the house, however the rest is spelled.
+// The first two words usually name the house, however the rest is spelled. All boxes begin alike,
+// so a box goes by its number.
 fn address_fingerprint(address: Str) -> Text? {
   words = words_of(address)
-  if words.is_empty() { none } else { "address {words[..min(2, words.size)].join(" ")}" }
+  if words.is_empty() { return none }
+  box_fingerprint(address) else "address {words[..min(2, words.size)].join(" ")}"
+}
+
+const box_labels: List<Text> = [
+  "box", "po box", "p o box", "pobox", "pob", "p o b", "post box", "post office box",
+]
+
+// Returns none unless the address begins with a post office box.
+fn box_fingerprint(address: Str) -> Text? {
+  spelled = words_of(address).join(" ")
+  for label in box_labels {
+    rest = spelled.strip_prefix(label) else continue
+    if rest.bytes.first() is not some(' ' | '0'..='9') { continue }
+    number = try words_of(rest).first_where(it => it != "no" and it != "number")
+    return "address box {if number[0].is_digit() { home.digits(number) } else { number }}"
+  }
+
+  none
 }
 
 const unit_words: List<Text> = ["apartment", "apt", "flat", "floor", "room", "suite", "unit"]
@@ -220,6 +239,44 @@ fn email_key(email: Str) -> Text { codec.hex(sha256.sha256(unicode.fold_simple(e
 // Call this at each start, since an earlier release may not have traced all that this one does.
 pub fn record_all(edit db: State, now: Moment) {
   for household in db.households() { record(edit db, now, household, :other) }
+}
+
+const bare_boxes: List<Text> = [
+  "address po box",
+  "address p o",
+  "address post box",
+  "address post office",
+]
+
+// An earlier release may have traced a box by its first two words alone, which no longer match it.
+// This takes such a trace to be of the box that its household has now. Call it at each start.
+pub fn add_box_numbers(edit db: State) {
+  for id in db.traces.all().keys() {
+    numbered = with_box_numbers(db, traces_of(db, id)) else continue
+    db.traces.put(id, Private(id, numbered))
+  }
+
+  for key in db.left_traces.all().keys() {
+    numbered = with_box_numbers(db, traces_in(db.left_traces.get(key))) else continue
+    db.left_traces.put(key, Private(key, numbered))
+  }
+}
+
+// Returns none if there's nothing to add.
+fn with_box_numbers(db: State, traces: [Trace]) -> Traces? {
+  boxes = traces.filter(it => it.fingerprint.starts_with("address box "))
+  all = traces.map(trace => {
+    if bare_boxes.has(trace.fingerprint)
+        and not boxes.any(it => it.household == trace.household)
+        and box_fingerprint(db.home_of(db.current_id(trace.household)).address)
+          is some(fingerprint) {
+      Trace { ..trace, fingerprint }
+    } else {
+      trace
+    }
+  })
+
+  if all == traces { none } else { Traces { all } }
 }
 
 // Data from an earlier release may lack the says of those who hadn't chosen when a detail was

@@ -586,6 +586,21 @@ test "a start traces the children that an earlier release didn't, and a second c
   }
 }
 
+test "a start gives a number to a box that was traced without one, and to no other" {
+  var db = State {}
+  details = Home { address: "PO Box 12" }
+  db.homes.insert("hers", Private("hers", state.SavedHome { details }))
+  bare = Trace { fingerprint: "address po box", household: "hers" }
+  older_box = [bare, Trace { ..bare, fingerprint: "address box 5" }]
+  db.traces.insert("bo", Private("bo", Traces { all: [bare] }))
+  db.traces.insert("cy", Private("cy", Traces { all: older_box }))
+  db.left_traces.insert("hash", Private("hash", Traces { all: [bare] }))
+  add_box_numbers(edit db)
+  expect traces_of(db, "bo") == [Trace { ..bare, fingerprint: "address box 12" }]
+  expect traces_in(db.left_traces.get("hash")) == traces_of(db, "bo")
+  expect traces_of(db, "cy") == older_box
+}
+
 test "a restart doesn't bring back a say that was given up" {
   play(() => {
     ann = joined("Ann Lee")
