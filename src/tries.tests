@@ -125,3 +125,38 @@ test "the form says how long to wait, and keeps what was typed" with test_tabs {
     expect tab.value("Your own phone") == "555-0111"
   })
 }
+
+// ## A number in the wrong place
+
+test "a number can't be put in another field or be given an extra digit, whoever has it" {
+  play(() => {
+    bo = joined("Bo Lee")
+    joined("Ann Lee", beside: bo.id).choose(Choices { ..all_to(:booklet), phone: :clergy })
+    bo.choose(all_to(:booklet))
+    elm = Home { address: "12 Elm St", phone: "555-0100" }
+    bo.save_home(elm)
+    refusals = ["0100", "0999"].map(ending => {
+      replies = [
+        bo.try_number("555-{ending} 2"),
+        bo.try_number("555-{ending} (2)"),
+        bo.try_home(Home { ..elm, phone: "555-{ending} (3)" }),
+        bo.try_home(Home { ..elm, children: "Mia (217) 555 {ending}" }),
+        bo.try_home(Home { ..elm, address: "12 Elm St, tel 555-{ending}" }),
+      ]
+
+      expect printed() == ["Ann Lee, Bo Lee, 12 Elm St"]
+      expect replies.all(it => it.status() == 422)
+      replies.map(it => it.body)
+    })
+
+    expect refusals[0] == refusals[1]
+
+    // These take the nine tries that he had left.
+    bo.save_home(Home { ..elm, address: "12 Elm St, Millbrook, IL 62704-1234" })
+    bo.save_home(Home { ..elm, address: "Apt 1204, 1500 Main St" })
+    bo.save_phone("+44 (0)20 7946 0958")
+    bo.use_tries(6)
+    expect bo.try_number("555-0111").contains("no_tries_left")
+    expect bo.try_number("555-0100 2").body == refusals[0][0]
+  })
+}
