@@ -193,6 +193,24 @@ pub State is saved_state.Stored {
 
     // ## Retyping is noticed
 
+    numbers_end_plainly = phones.all_changes(before.phones, (id, _, _) => {
+      is_kept_or_cleared(before.phone_of(id), after.phone_of(id))
+        or not has_extension(after.phone_of(id))
+    })
+
+    numbers_are_in_place = homes.all_changes(before.homes, (household, _, _) => {
+      (was, now) = (before.home_of(household), after.home_of(household))
+      (is_kept_or_cleared(was.address, now.address) or not holds_number(now.address))
+        and (is_kept_or_cleared(was.phone, now.phone) or not has_extension(now.phone))
+        and (is_kept_or_cleared(was.children, now.children) or not holds_number(now.children))
+    })
+
+    kept_numbers = tx.keeps_rule(
+      "a phone number is only entered where it will be recognized",
+      numbers_end_plainly and numbers_are_in_place,
+    )
+    proved require kept_numbers
+
     // This stops a mutation that forgets `traces.record`. It's checked, and not proved.
     homes_are_traced =
       homes.all_changes(before.homes, (household, _, _) => retyping.are_recorded(after, household))

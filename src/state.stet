@@ -9,6 +9,7 @@ import ../share/choices { Choices }
 import ../share/home { Home, Phone }
 import ../share/names { Name }
 import ./roles { Role }
+import ./stray_numbers { has_extension, holds_number }
 import ./traces as retyping
 
 // A volunteer only places an adult in a household. To see and edit its details, they have to be a

@@ -185,6 +185,21 @@ test "entering a new detail uses a try" {
     == rule
 }
 
+test "a phone number is only entered where it will be recognized" {
+  rule = "a phone number is only entered where it will be recognized"
+  expect broken_by("ann", db => {
+    db.phones.put("ann", Private("ann", SavedPhone { number: "555-0111 2" }))
+    use_try(edit db, "ann")
+  }) == rule
+
+  details =
+    each(Home { address: "555-0111" }, Home { phone: "555-0111 2" }, Home { children: "555-0111" })
+  expect broken_by("ann", db => {
+    db.homes.put("lees", Private("lees", SavedHome { details }))
+    use_try(edit db, "ann")
+  }) == rule
+}
+
 test "whoever comes to share a home's details has a trace of them" {
   rule = "whoever comes to share a home's details has a trace of them"
   elm = Private("lees", SavedHome { details: Home { address: "12 Elm St" } })
