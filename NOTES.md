@@ -5,7 +5,6 @@
 2. **Is it enough that guesses are few?** A shared number or address has to be held back when it's retyped, and any other has to appear. So whoever has been placed in a household can tell whether a guess at its details is right, and the two rules can't both hold without that. Here they get ten tries, and then one every 30 days, though one try can hold dozens of children's names. Allowing none would mean holding back every number and address that such a person ever enters.
 3. **Should a child's name bring a say with it, as an address does?** Here it does, since otherwise moving Ann out and starting afresh would print the names that she keeps for clergy. But a say covers the whole household. So if Bo moves house and lists a child who was in Ann's household, his new address waits for her too. If she can't choose, he has to leave the child out after a fresh start.
 4. **Should a keeper be able to tell who is asking, and the asker who keeps?** Here a keeper is given just a name, which the asker can change. So Cy, who was placed with Bo by mistake, can call himself Ann Lee, be let in, and read the address. And Ann isn't told who else reads what she types, which may be a volunteer who added her to their own household. Showing each the other's email address would close both, but only volunteers see those today. Settle this before a release.
-5. **Should one field be searched for another's secret?** Here it isn't. If Ann allows the address and not the phone, Bo can still get "12 Elm St, tel 555-0100" printed, or give "555-0100 (2)" as his own. Holding those back would stop a slip, though not someone who means it. Settle this before a release.
 6. **Should moving back give a say over what was retyped meanwhile?** Here it doesn't. If Ann hasn't chosen, and is moved out while Bo retypes her address in a new household, it stays in his entry after she's moved back. Settle this before a release.
 7. **Is a volunteer trusted not to regroup people just to learn something?** Here they are. If they move Ann in with a family, the roll's count of former residents shows whether the two share a detail, such as a child's name, and the family's entry shows her choices. That uses no try. Leaving the count out would close only part of it, and the rest would need Ann to confirm each move.
 8. **Should a fresh start free an own number that was once the home phone?** Here it doesn't, even after a death, though a widower can list it as the home phone again. If it did, a volunteer alone could get it shown, with nobody retyping it.
@@ -51,6 +50,8 @@ What nobody can do to me:
 - Saving a detail unchanged doesn't bring back a say that was given up. Typing it in anew does, for someone who still lives where it was shared.
 - Someone who has been placed in a household can confirm a guess at the details that it had then, by seeing that their own copy is held back. A housemate's own number can be confirmed in the same way.
 - Each save that enters a new address, number or list of children uses one of that account's tries, even if it only mends a typo. With none left, an adult can still clear a detail, and change their name and their choices.
+- An address or a children's line is refused if it has seven or more digits that only spaces, dots, dashes or brackets separate, unless they're exactly a postal code shaped like 62704-1234. A comma or a line break ends the run. A home phone or an own number is refused if it ends in a bracket, or in one digit set apart.
+- That refusal depends on the text alone, uses no try, and says what to do. It applies only to a field that's being changed, so a detail that was saved earlier stays, and doesn't stop the rest of its form.
 - A household's details are erased when its last adult leaves. Those who lived there keep the few digits and words that they are compared by.
 - Taking someone off the roll erases their name, their own number and their account. A volunteer or an admin has to be made a member first.
 - If they had shared details with anyone, those few digits and words are kept, under a hash of their email address. Whoever is later given that address counts as having shared them. They start with no choices, and the says that they left behind stay as they were.

@@ -5,6 +5,7 @@ import server/private_rows { Private }
 import ../share/home { Home }
 import ./access
 import ./state { Adult, SavedHome, State, Trace }
+import ./stray_numbers
 import ./traces
 import ./tries
 
@@ -114,6 +115,7 @@ export mutation save(edit db: State, edit tx: Tx, household: Text, change: Edit<
     "Someone else in your household keeps these details. Ask them to let you in."
   )
   details = change.over(before)
+  stray_numbers.check_home(before, details)
   if tries.has_anything_new(before, details) { tries.use_one(edit db, tx.now, tx.user_id) }
   db.adults.put(own.id, Adult { ..own.adult, standing: :keeper })
   db.homes.put(household, Private(household, SavedHome { details }))

@@ -10,6 +10,7 @@ import ./access
 import ./entries
 import ./promise
 import ./state { Adult, Consent, SavedPhone, State }
+import ./stray_numbers
 import ./traces
 import ./tries
 
@@ -73,6 +74,7 @@ export mutation save(edit db: State, edit tx: Tx, change: Edit<Personal>) -> Per
   own = access.own_place(db, tx.user_id)
   before = Personal { name: own.adult.name, phone: access.own_phone(db, tx.user_id) }
   personal = change.over(before)
+  stray_numbers.check_phone(before.phone, personal.phone)
   if tries.is_new(before.phone, personal.phone) { tries.use_one(edit db, tx.now, tx.user_id) }
   db.adults.put(own.id, Adult { ..own.adult, name: personal.name })
   db.phones.put(own.id, Private(own.id, SavedPhone { number: personal.phone }))

@@ -1,41 +1,66 @@
-// Notices a phone number that's typed where traces.stet wouldn't recognize it, and so would be
+// Refuses a phone number that's typed where traces.stet wouldn't recognize it, and so would be
 // printed against the choice of someone who shares it. This goes by the text alone, so it tells
 // nobody whose number it is.
+import calls
 import unicode
-import ../share/home
+import ../share/home { Home }
+import ./tries { is_new }
+
+// Only what's new is checked, so a detail that was saved earlier doesn't stop the rest of its form.
+pub fn check_home(before: Home, after: Home) {
+  claim fails
+    == ((is_new(before.address, after.address) and holds_number(after.address))
+      or (is_new(before.phone, after.phone) and has_extension(after.phone))
+      or (is_new(before.children, after.children) and holds_number(after.children)))
+
+  check_text(before.address, after.address, field: "address")
+  check_phone(before.phone, after.phone)
+  check_text(before.children, after.children, field: "children")
+}
+
+fn check_text(before: Str, after: Str, field: Str) {
+  if is_new(before, after) and holds_number(after) {
+    fail calls.invalid(
+      "That looks like a phone number. Put it in a phone field instead. If it isn't one, put a comma between the numbers.",
+      field: field,
+    )
+  }
+}
+
+pub fn check_phone(before: Str, after: Str) {
+  claim fails == (is_new(before, after) and has_extension(after))
+
+  if is_new(before, after) and has_extension(after) {
+    fail calls.invalid(
+      "Leave out any extension, and don't end the number with a bracket or a digit by itself.",
+      field: "phone",
+    )
+  }
+}
 
 // Returns whether an address or a list of children has what could be a phone number in it.
 pub fn holds_number(text: Str) -> Bool {
-  unicode.split_where(text, c => not unicode.is_digit(c) and not is_separator(c)).any(stretch => {
-    shape = shape_of(unicode.trim_where(stretch, is_separator))
-    home.digits(shape).size >= 7 and shape != postal_code
+  text.char_list().map(mark_for).split(',').list().any(run => {
+    digit_count = run.count(it => it == '9')
+    is_postal_code = digit_count == 9 and run.contains("99999-9999")
+    digit_count >= 7 and not is_postal_code
   })
 }
 
-const postal_code = "99999-9999"
-
-fn shape_of(run: Str) -> Text {
-  var shape = ""
-  for c in run.chars {
-    shape.push(if unicode.is_digit(c) { '9' } else if is_dash(c) { '-' } else { ' ' })
+// Returns 9 for a digit, a dash or a space for what can come between two, and otherwise a comma. A
+// number that's pasted may have any kind of space or dash in it, and invisible marks too.
+fn mark_for(c: Char) -> u8 {
+  match unicode.category(c) {
+    :decimal_number => '9'
+    :dash_punctuation => '-'
+    :space_separator | :open_punctuation | :close_punctuation | :format => ' '
+    else => if c is '.' | '\t' | '−' { ' ' } else { ',' }
   }
-
-  shape
 }
-
-// A number that's pasted may have any kind of space or dash in it, and invisible marks too.
-fn is_separator(c: Char) -> Bool {
-  c is '.' | '\t'
-    or is_dash(c)
-    or unicode.category(c) is :space_separator | :open_punctuation | :close_punctuation | :format
-}
-
-fn is_dash(c: Char) -> Bool { c == '−' or unicode.category(c) is :dash_punctuation }
 
 // Returns whether a phone number ends in a bracket, or in one digit that's set apart. Its last
 // seven digits then aren't likely to be the number's own.
 pub fn has_extension(phone: Str) -> Bool {
-  (number, ending) = unicode.split_suffix_where(phone, c => not c.is_digit())
-  (_, last_digits) = unicode.split_suffix_where(number, c => c.is_digit())
-  ending.has('(') or ending.has(')') or last_digits.size == 1
+  last = phone.bytes.find_last_where(c => c.is_digit()) else return false
+  phone.bytes[last..].any(c => c is '(' | ')') or last == 0 or not phone[last - 1].is_digit()
 }

@@ -1,3 +1,11 @@
+import calls { Edit }
+import server/private_rows { Private }
+import server/saved_state { fake_tx }
+import ./homes
+import ./listing { Personal }
+import ./parish { name_from }
+import ./state { Adult, SavedHome, SavedPhone, State }
+
 table Gap   | text: Str {
   touching  | ""
   space     | " "
@@ -40,3 +48,26 @@ test "a number may be grouped in any way, but not end in a bracket or a lone dig
 }
 
 expect not has_extension(each("", " "))
+
+test "what was saved earlier stays, and doesn't stop the rest of its form from being saved" {
+  var db = State {}, tx = fake_tx("bo", Moment.epoch())
+  bo = Personal { name: name_from("Bo Lee"), phone: "555-0100 (2)" }
+  earlier = Home { address: "12 Elm St, tel 555-0100", phone: "555-0100 2" }
+  db.adults.insert("bo", Adult {
+    name: bo.name,
+    household: "his",
+    account: "bo",
+    standing: :keeper,
+  })
+
+  db.phones.insert("bo", Private("bo", SavedPhone { number: bo.phone }))
+  db.homes.insert("his", Private("his", SavedHome { details: earlier }))
+
+  renamed = Personal { ..bo, name: name_from("Bo Kim") }
+  expect listing.save(edit db, edit tx, Edit.of(bo, renamed)) == renamed
+  with_mia = Home { ..earlier, children: "Mia" }
+  expect homes.save(edit db, edit tx, "his", Edit.of(earlier, with_mia)) == with_mia
+  reworded = Home { ..with_mia, address: "14 Elm St, tel 555-0100" }
+  expect homes.save(edit db, edit tx, "his", Edit.of(with_mia, reworded)) fails calls.CallError(e)
+    and e.kind is :invalid
+}

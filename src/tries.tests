@@ -145,7 +145,7 @@ test "a number can't be put in another field or be given an extra digit, whoever
       ]
 
       expect printed() == ["Ann Lee, Bo Lee, 12 Elm St"]
-      expect replies.all(it => it.status() == 422)
+      expect replies.all(it => it.status() == 400)
       replies.map(it => it.body)
     })
 
@@ -158,5 +158,21 @@ test "a number can't be put in another field or be given an extra digit, whoever
     bo.use_tries(6)
     expect bo.try_number("555-0111").contains("no_tries_left")
     expect bo.try_number("555-0100 2").body == refusals[0][0]
+  })
+}
+
+test "the form says what to do, at the field that has the number" with test_tabs {
+  play(() => {
+    tab = joined("Bo Lee").client.open_tab("/listing")
+    (field, typed, button, advice) = each(
+      ("Address", "12 Elm St, tel 555-0100", "Save household details", "Put it in a phone field"),
+      ("Children's first names", "Mia 555 0100", "Save household details", "put a comma"),
+      ("Home phone", "555-0100 (2)", "Save household details", "Leave out any extension"),
+      ("Your own phone", "555-0100 2", "Save name and number", "Leave out any extension"),
+    )
+    tab.type(field, typed)
+    tab.click(button)
+    expect tab.screen().contains(advice) and tab.value(field) == typed
+    expect tab.attribute(field, "aria-invalid") == "true"
   })
 }
