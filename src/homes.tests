@@ -218,6 +218,52 @@ test "one adult enters the details, and lets the other in" with test_tabs {
   })
 }
 
+test "a stranger who takes a wife's name is known by his email address, and learns nothing"
+    with test_tabs {
+  play(() => {
+    (_, bo) = the_lees()
+    cy = joined("Cy Fox", beside: bo.id).client.open_tab("/listing")
+    cy.type("First name", "Ann")
+    cy.type("Surname", "Lee")
+    cy.click("Save name and number")
+    unasked = cy.screen()
+    cy.click("Ask to see and edit them")
+
+    his = bo.client.open_tab("/listing")
+    expect his.has_text(css(".notice"), "Ann Lee, who signs in as cy@example.com, asks")
+    waiting = cy.screen()
+    his.click("Refuse Ann Lee")
+    expect becomes_true(15s, () => cy.is_visible("Ask to see and edit them"))
+
+    // The previews have Bo's name, as the booklet does, but don't say what he keeps.
+    for screen in [unasked, waiting, cy.screen()] {
+      expect not screen.contains("@example.com")
+        and not screen.cut_text("What members see").0.contains("Bo")
+    }
+  })
+}
+
+test "keepers are named to each other, until one is moved out" with test_tabs {
+  play(() => {
+    (ann, bo) = the_lees()
+    ann.choose(Choices {})
+    (hers, his) = (ann.client.open_tab("/listing"), bo.client.open_tab("/listing"))
+    expect hers.screen().contains("told your name and your email address")
+    hers.click("Ask to see and edit them")
+    expect becomes_true(15s, () => his.is_visible("Let Ann Lee in"))
+    expect his.has_text(css(".notice"), "the name and email address of everyone who keeps them")
+    his.click("Let Ann Lee in")
+    expect becomes_true(15s, () => hers.is_visible("Save household details"))
+    expect hers.texts(css(".keepers li")) == ["Bo Lee, who signs in as bo@example.com"]
+    expect his.texts(css(".keepers li")) == ["Ann Lee, who signs in as ann@example.com"]
+
+    move(ann.id)
+    expect becomes_true(15s, () => not his.screen().contains("Ann"))
+    expect becomes_true(15s, () => not hers.screen().contains("Bo Lee"))
+    expect not (his.screen() + hers.screen()).contains("@example.com")
+  })
+}
+
 test "someone who was moved out is asked about their say" with test_tabs {
   play(() => {
     (ann, bo) = the_lees()
