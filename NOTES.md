@@ -4,7 +4,6 @@
 1. **Does someone still live in a household after it's started afresh?** Here they do, since the app can't tell whether they have moved house. So if Ann hasn't chosen, starting her own household afresh doesn't end her say over the address that Bo took from it. If she has really left that address, the volunteer has to move her out, and then start Bo's household afresh.
 2. **Is it enough that guesses are few?** A shared number or address has to be held back when it's retyped, and any other has to appear. So whoever has been placed in a household can tell whether a guess at its details is right, and the two rules can't both hold without that. Here they get ten tries, and then one every 30 days, though one try can hold dozens of children's names. Allowing none would mean holding back every number and address that such a person ever enters.
 3. **Should a child's name bring a say with it, as an address does?** Here it does, since otherwise moving Ann out and starting afresh would print the names that she keeps for clergy. But a say covers the whole household. So if Bo moves house and lists a child who was in Ann's household, his new address waits for her too. If she can't choose, he has to leave the child out after a fresh start.
-4. **Should a keeper be able to tell who is asking, and the asker who keeps?** Here a keeper is given just a name, which the asker can change. So Cy, who was placed with Bo by mistake, can call himself Ann Lee, be let in, and read the address. And Ann isn't told who else reads what she types, which may be a volunteer who added her to their own household. Showing each the other's email address would close both, but only volunteers see those today. Settle this before a release.
 6. **Should moving back give a say over what was retyped meanwhile?** Here it doesn't. If Ann hasn't chosen, and is moved out while Bo retypes her address in a new household, it stays in his entry after she's moved back. Settle this before a release.
 7. **Is a volunteer trusted not to regroup people just to learn something?** Here they are. If they move Ann in with a family, the roll's count of former residents shows whether the two share a detail, such as a child's name, and the family's entry shows her choices. That uses no try. Leaving the count out would close only part of it, and the rest would need Ann to confirm each move.
 8. **Should a fresh start free an own number that was once the home phone?** Here it doesn't, even after a death, though a widower can list it as the home phone again. If it did, a volunteer alone could get it shown, with nobody retyping it.
@@ -31,6 +30,7 @@ What nobody can do to me:
 - Moving me out of a household, or off the roll, doesn't widen what I shared there. I keep my say until I give it up, and my death or departure alone doesn't end it. The one limit is that a fresh start of that household ends my say if I'm off the roll, or if I was moved out and have never chosen.
 - While I live in the household where I shared an address or home phone, moving a housemate out doesn't let them show it more widely than I allow, even if I haven't chosen. Nor does taking them off the roll and adding them again with the same email address.
 - Putting someone in my household doesn't show them my hidden name or my home's hidden details. Nor can they find those by trying one after another: no account enters new details more than ten times at once, or more than once every 30 days after that.
+- As a keeper, I see the sign-in email address of everyone who keeps my home's details or asks to. Being placed in my household shows nobody my hidden name or my email address.
 - Only someone who lives in my home can change its details.
 - Only a volunteer adds, moves or removes people, or marks clergy.
 - Nobody marks themself as clergy, puts themself into someone else's household, or moves someone into their own.
@@ -40,7 +40,8 @@ What nobody can do to me:
 - Children have no accounts, and the form asks for their first names only, so that they don't give away a surname. They are never in a heading.
 - An adult may hide their name and still allow the address, so that the rest of the household can be listed with it.
 - A heading is the surnames of the adults who are shown, in alphabetical order. The booklet refers from each later surname to that heading.
-- The first adult to enter a home's details keeps them. Another adult there may ask to see and edit them, which tells the keepers their name, and a keeper lets them in. If no keeper is left, the next adult starts from a blank form.
+- The first adult to enter a home's details keeps them. Another adult there may ask to see and edit them, and a keeper lets them in. If no keeper is left, the next adult starts from a blank form.
+- A request shows the keepers the asker's name and sign-in email address. Each keeper sees the other keepers' names and email addresses, above the form. Someone who is only placed or still asking is told of nobody, though their previews have the names that any member sees. The page says who will be told what, before someone asks or lets another in.
 - An adult's own number counts as shared if it has been their household's home phone, or a housemate's own number at the same time. Everyone with a say in that household then limits it, even after a fresh start. Numbers are compared by their last seven digits.
 - When a shared address, home phone or child's name is typed into another household, everyone who at that moment still lives in the household where it was shared gets a say in the new one, whether or not they have chosen. Starting the new household afresh and retyping doesn't shake them off. Two addresses are the same if they have the same first two words, the same house number and first word of the street, or the same post office box. An address that begins with a box is compared by the box's number, and not by its first two words. Children's names are compared word by word.
 - Others with a say over the old household get one too, provided that they are on the roll and have chosen. That happens the first time, and again if the detail has since been shared elsewhere.

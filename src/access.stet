@@ -6,7 +6,7 @@ import ../share/choices { Audience }
 import ../share/home { Home, Phone }
 import ./promise
 import ./roles { Role }
-import ./state { Adult, State }
+import ./state { Adult, Standing, State }
 
 // An adult on the roll, with their id.
 pub data Enrolled { id: Text, adult: Adult }
@@ -16,7 +16,8 @@ pub data Enrolled { id: Text, adult: Adult }
 // Returns the place on the roll of whoever has this account. An admin needn't have one.
 pub fn find_self(db: State, account: Str) -> Enrolled? {
   claim if result is some(own) {
-    db.adults.row(own.id) == own.adult and own.adult.account == account
+    db.adults.row(own.id) == own.adult
+      and every id: Text { (db.adults.row(id)?.account == account) == (id == own.id) }
   }
 
   (id, adult) = try db.adults.find(it => it.account, account)
@@ -58,24 +59,40 @@ pub fn editable_home(db: State, account: Str) -> Home? {
 
 pub fn own_phone(db: State, account: Str) -> Phone { db.phone_of(own_place(db, account).id) }
 
-// Returns those who have asked to see this account's home, and so have told its keepers their
-// names.
-pub fn askers(db: State, account: Str) -> List<Enrolled> {
+// Whether this adult has made themself known to that account, by keeping its home's details too or
+// by asking to.
+pub spec fn is_known_to(db: State, account: Str, id: Str, standing: Standing) -> Bool {
+  db.adults.row(id) is some(adult)
+    and adult.standing == standing
+    and standing is not :placed
+    and adult.account != account
+    and db.is_keeper(account, adult.household)
+}
+
+// Returns the others in this account's home who have that standing, if the account is a keeper's.
+fn housemates(db: State, account: Str, standing: Standing) -> List<Enrolled> {
+  proved require standing is not :placed
   claim if succeeds {
-    every asker in result {
-      db.adults.row(asker.id) == asker.adult
-        and asker.adult.standing is :asking
-        and db.is_keeper(account, asker.adult.household)
+    every it in result {
+      db.adults.row(it.id) == it.adult and is_known_to(db, account, it.id, standing)
+    }
+  }
+
+  claim if succeeds {
+    every id: Text {
+      if is_known_to(db, account, id, standing) { result.any(it => it.id == id) }
     }
   }
 
   own = own_place(db, account)
   if own.adult.standing is not :keeper { return [] }
-  db.adults
-    .all_with_key(it => it.household, own.adult.household)
-    .map(row => Enrolled { id: row.key(), adult: row.value() })
-    .filter(it => it.adult.standing is :asking)
+  db.residents(own.adult.household)
+    .map(id => Enrolled { id, adult: db.adults.get(id) else panic("a resident is on the roll") })
+    .filter(it => it.adult.standing == standing and it.adult.account != account)
 }
+
+pub fn askers(db: State, account: Str) -> List<Enrolled> { housemates(db, account, :asking) }
+pub fn other_keepers(db: State, account: Str) -> List<Enrolled> { housemates(db, account, :keeper) }
 
 // ## Reading the directory
 

@@ -56,7 +56,7 @@ fn set_up_household(name: Str) -> Customer {
 // Each test below plays a scene twice, changing only a secret, and fails if any route then sends an
 // outsider something different.
 
-test "only volunteers can tell what someone's email address is" {
+test "no other member can tell what someone's email address is" {
   set_time_limit(5m)
   two_worlds.run(play, worlds => {
     (office, ann, bo) = (admin(), enrolled("Ann Lee"), joined("Bo Kim").client)
@@ -65,6 +65,29 @@ test "only volunteers can tell what someone's email address is" {
       outsiders: [bo, anonymous()],
       () => office.post_call(Server.invitations.send(ann, "ann@example.com")),
       () => office.post_call(Server.invitations.send(ann, "amy@example.com")),
+    )
+  })
+}
+
+test "a housemate who is placed, asking or refused can't tell a keeper's hidden name" {
+  set_time_limit(5m)
+  two_worlds.run(play, worlds => {
+    ann = joined("Ann Doe")
+    (bo, cy) = (joined("Bo Lee", beside: ann.id), joined("Cy Fox", beside: ann.id))
+    ann.save_home(Home { address: "12 Elm St" })
+    for adult in [bo, cy] {
+      adult.client.send(Server.homes.ask(person(ann.id).household))
+    }
+
+    ann.client.send(Server.homes.answer(cy.id, false))
+    before = Personal { name: name_from("Ann Doe"), phone: "" }
+    abbot = Personal { ..before, name: name_from("Ann Abbot") }
+    zane = Personal { ..before, name: name_from("Ann Zane") }
+    _ = worlds.secretly_either(
+      owner: ann.client,
+      outsiders: [bo.client, cy.client],
+      () => ann.client.post_call(Server.listing.save(Edit.of(before, abbot))),
+      () => ann.client.post_call(Server.listing.save(Edit.of(before, zane))),
     )
   })
 }

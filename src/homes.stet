@@ -1,15 +1,19 @@
 // The details that an adult shares with their household, and their say over any that they've left.
 import calls { Edit }
 import server/backend { Tx, User }
+import server/http
+import server/members { Members }
 import server/private_rows { Private }
 import ../share/home { Home }
 import ./access
-import ./state { Adult, SavedHome, State, Trace }
+import ./access { Enrolled }
+import ./state { Adult, database, SavedHome, Standing, State, Trace }
 import ./stray_numbers
 import ./traces
 import ./tries
 
-pub data Asker { key id: Text, name: Text }
+// Anyone can take any name, so it comes with the address that they sign in with.
+pub data Housemate { key id: Text, name: Text, email: Text }
 
 // Nothing here says who lives there now, or where it is.
 pub data FormerHome { key household: Text, since: Moment }
@@ -20,24 +24,38 @@ pub data OwnHome {
   details: Home?,
   is_keeper: Bool,
   has_asked: Bool,
-  askers: List<Asker>,
+  askers: List<Housemate>,
+  other_keepers: List<Housemate>,
   former: List<FormerHome>,
 }
 
-export query mine(user: User, db: State) -> OwnHome {
+export query mine(user: User, request: http.Request) -> OwnHome {
+  // These are read first, so that they have anyone who is being taken off the roll meanwhile.
+  accounts = database.members()
+  database.read(request, db => own_home(db, accounts, user.id))
+}
+
+fn own_home(db: State, accounts: Members, account: Str) -> OwnHome {
   // Being placed in a household shows neither its details nor who else is in it.
-  claim if succeeds and not db.is_keeper(user.id, result.household) {
-    (result.details else Home {}) == (Home {}) and result.askers.is_empty()
+  claim if succeeds and not db.is_keeper(account, result.household) {
+    (result.details else Home {}) == (Home {})
+      and result.askers.is_empty()
+      and result.other_keepers.is_empty()
   }
 
-  claim if succeeds and db.is_keeper(user.id, result.household) {
+  claim if succeeds {
+    are_all_known(db, account, :asking, result.askers)
+      and are_all_known(db, account, :keeper, result.other_keepers)
+  }
+
+  claim if succeeds and db.is_keeper(account, result.household) {
     result.details == (db.home_row(result.household) else Home {})
   }
 
   // Any say that limits someone else can be given up, unless it's over one's own home.
   claim if succeeds {
     any id: Text {
-      db.is_user(id, user.id) and every household: Text, other: Text {
+      db.is_user(id, account) and every household: Text, other: Text {
         if limits_other(db, id, household, other) and db.current_id(household) != result.household {
           result.former.any(it => it.household == db.current_id(household))
         }
@@ -45,14 +63,28 @@ export query mine(user: User, db: State) -> OwnHome {
     }
   }
 
-  own = access.own_place(db, user.id)
+  own = access.own_place(db, account)
   OwnHome {
     household: own.adult.household,
-    details: access.editable_home(db, user.id),
+    details: access.editable_home(db, account),
     is_keeper: own.adult.standing is :keeper,
     has_asked: own.adult.standing is :asking,
-    askers: access.askers(db, user.id).map(it => Asker { id: it.id, name: it.adult.name.full() }),
+    askers: access.askers(db, account).map(it => introduce(it, accounts)),
+    other_keepers: access.other_keepers(db, account).map(it => introduce(it, accounts)),
     former: former_homes(db, own.id, own.adult.household),
+  }
+}
+
+fn introduce(housemate: Enrolled, accounts: Members) -> Housemate {
+  account = accounts.get(housemate.adult.account else "")
+    else panic("only someone with an account keeps or asks")
+  Housemate { id: housemate.id, name: housemate.adult.name.full(), email: account.name }
+}
+
+// Whether these are all who are known to this account with that standing, and no others.
+spec fn are_all_known(db: State, account: Str, standing: Standing, shown: [Housemate]) -> Bool {
+  every id: Text {
+    shown.any(it => it.id == id) == access.is_known_to(db, account, id, standing)
   }
 }
 
@@ -135,7 +167,7 @@ export mutation save(edit db: State, edit tx: Tx, household: Text, change: Edit<
   details
 }
 
-// Tells the keepers this adult's name, so that they can let them in.
+// Tells the keepers this adult's name and email address, so that they can let them in.
 export mutation ask(edit db: State, edit tx: Tx, household: Text) {
   own = access.own_place_in(db, tx.user_id, household)
   if own.adult.standing is :placed {

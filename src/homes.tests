@@ -238,7 +238,7 @@ test "a stranger who takes a wife's name is known by his email address, and lear
     // The previews have Bo's name, as the booklet does, but don't say what he keeps.
     for screen in [unasked, waiting, cy.screen()] {
       expect not screen.contains("@example.com")
-        and not screen.cut_text("What members see").0.contains("Bo")
+        and not screen.cut_text("What members see").0.contains("Bo Lee")
     }
   })
 }

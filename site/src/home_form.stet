@@ -4,7 +4,7 @@ import locale
 import widgets/dialog
 import widgets/toasts
 import ../../share/home { Home }
-import ../../src/homes { Asker, FormerHome, OwnHome }
+import ../../src/homes { FormerHome, Housemate, OwnHome }
 import ./layout { Field }
 
 pub view HomeCard(own: OwnHome) {
@@ -14,6 +14,7 @@ pub view HomeCard(own: OwnHome) {
       <p>"Each of these goes only as far as every adult in your household allows."</p>
     </hgroup>
     if own.details is some(details) {
+      if own.is_keeper { <Keepers others={own.other_keepers}/> }
       <HomeForm household={own.household} details={details} is_keeper={own.is_keeper}/>
     } else if own.has_asked {
       <p role="status">
@@ -21,13 +22,34 @@ pub view HomeCard(own: OwnHome) {
       </p>
     } else {
       <p>
-        "Someone else in your household keeps these details. Your choices above already apply to them. If you ask to edit them too, that person is told your name."
+        "Someone else in your household keeps these details. Your choices above already apply to them."
+      </p>
+      <p>
+        "If you ask to edit them too, whoever keeps them, now or later, is told your name and your email address, even if you hide your name. You're told theirs only if they let you in."
       </p>
       <div>
         <button on.click={await Server.homes.ask(own.household)}>"Ask to see and edit them"</button>
       </div>
     }
   </div>
+}
+
+view Keepers(others: List<Housemate>) {
+  <div class="keepers">
+    if others.is_empty() {
+      <p>"Nobody else keeps these details."</p>
+    } else {
+      <p>"These details are also seen and edited by:"</p>
+      <ul>
+        for keeper in others { <li><Identity housemate={keeper}/></li> }
+      </ul>
+    }
+  </div>
+}
+
+// The address stands out, so that one that's typed into a name can't pass for it.
+view Identity(housemate: Housemate) {
+  <bdi>{housemate.name}</bdi>", who signs in as "<strong class="email">{housemate.email}</strong>
 }
 
 view HomeForm(household: Text, details: Home, is_keeper: Bool) {
@@ -60,9 +82,15 @@ view HomeForm(household: Text, details: Home, is_keeper: Bool) {
   </form>
 }
 
-pub view AskerNotice(asker: Asker) {
-  <div class="alert primary notice">
-    <p>"{asker.name} asks to see and edit your household's details. Do they live with you?"</p>
+pub view AskerNotice(asker: Housemate) {
+  <div class="alert primary notice" role="group" aria-label="Request from {asker.email}">
+    <p>
+      <Identity housemate={asker}/>
+      ", asks to see and edit your household's details. Do they live with you?"
+      <small>
+        "Anyone can take any name, so check the email address. If you let them in, they're shown the details, and the name and email address of everyone who keeps them, including yours, even if those names are hidden."
+      </small>
+    </p>
     <button
       class="small"
       aria-label="Let {asker.name} in"
