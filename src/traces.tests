@@ -5,6 +5,7 @@ import ../share/choices { Choices }
 import ../share/home { Home }
 import ./directory
 import ./homes
+import ./listing
 import ./main { play }
 import ./parish {
   Parishioner, admin, all_to, enrolled, joined, move, ordain, person, printed, start_afresh,
@@ -444,6 +445,58 @@ test "her listing warns her that the other household may have her own address" w
     tab = ann.client.open_tab("/listing")
     tab.click("Give up my say")
     expect tab.screen().contains("even any that are still yours")
+  })
+}
+
+// ## A say that comes only from a child's name
+
+const ash_way = Home { address: "9 Ash Way", phone: "555-0999", children: "Mia" }
+const without_mia = "Bo Lee, 9 Ash Way, 555-0999"
+
+// Ann keeps everything for clergy. Bo has moved house, and lists their daughter there too.
+fn mia_in_two_homes() -> (Parishioner, Parishioner) {
+  ann = joined("Ann Lee")
+  ann.choose(Choices {})
+  bo = bo_beside(ann.id)
+  bo.save_home(Home { ..elm_street, children: "Mia" })
+  move(bo.id)
+  bo.save_home(ash_way)
+  (ann, bo)
+}
+
+test "listing his daughter doesn't hide a father's new address or phone" {
+  play(() => {
+    (ann, bo) = mia_in_two_homes()
+    expect printed() == [without_mia]
+    limits = bo.client.send(Server.listing.mine()).limits
+    expect limits == listing.Limits { address: :booklet, phone: :booklet, children: :clergy }
+
+    ann.choose(Choices { children: :booklet })
+    expect printed() == ["{without_mia}, Mia"]
+  })
+}
+
+test "nor does it hide his new number when he gives that as his own" {
+  play(() => {
+    (_, bo) = mia_in_two_homes()
+    bo.save_phone(ash_way.phone)
+    expect printed() == ["Bo Lee 555-0999, 9 Ash Way, 555-0999"]
+  })
+}
+
+test "such a say follows just the children, and covers everything once her number is typed too" {
+  play(() => {
+    (_, bo) = mia_in_two_homes()
+    start_afresh(bo.id)
+    bo.save_home(ash_way)
+    expect printed() == [without_mia]
+
+    bo.save_home(Home { ..ash_way, phone: "555-0100" })
+    expect bo.reads() == ["Bo Lee"] and printed() == ["Bo Lee"]
+
+    // Typing the child's name anew doesn't narrow it again.
+    for children in ["", "Mia"] { bo.save_home(Home { ..ash_way, children }) }
+    expect printed() == ["Bo Lee"]
   })
 }
 
