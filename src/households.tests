@@ -89,7 +89,9 @@ fn Story.take_step(edit self, step: Step) {
       @cast[who].tries -= 1
       @addresses_used += 1
       @houses[home].address = "{@addresses_used} Elm St"
-      user.save_home(Home { address: @houses[home].address })
+
+      // Every home lists the same child, which must make no difference to its address.
+      user.save_home(Home { address: @houses[home].address, children: "Mia" })
     }
     :move_in(_, host) => {
       if @cast[host].house is none { return }

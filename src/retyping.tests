@@ -55,12 +55,13 @@ data Character {
 }
 
 // A household, which is still the same one after a fresh start. `may_limit` are those who have had
-// any reason to hold its details back since then, and `ever_limited` those who have at any time.
+// any reason to hold a kind of detail back since then, and `ever_limited` those who have at any
+// time.
 data House {
   home: Home = Home {},
   has_had: Set<Detail> = Set(),
-  may_limit: Set<Int> = Set(),
-  ever_limited: Set<Int> = Set(),
+  may_limit: Set<(Int, Kind)> = Set(),
+  ever_limited: Set<(Int, Kind)> = Set(),
 }
 
 // The holder got this detail from a household that the sharer lived in.
@@ -292,15 +293,19 @@ fn Home.details(self) -> List<Detail> { Detail.all.filter(it => @having(it) == s
 fn Story.note_sharing(edit self, house: Int) {
   residents = @residents(house)
   if residents.is_empty() { return }
-  for who in residents { @houses[house].let_limit(who) }
+  for who in residents { @houses[house].let_limit(who, Kind.all) }
   given_twice = Detail.all.filter(it => residents.count(who => @cast[who].own_number == it) > 1)
   for detail in @houses[house].home.details() + given_twice {
     @houses[house].has_had.add(detail)
     for who in residents { @cast[who].has_shared.add((detail, house)) }
     for sharer, character in copy @cast {
       own = character.house else continue
-      if character.choices is not none or @houses[own].has_had.has(detail) {
-        @houses[house].let_limit(sharer)
+      has_limited =
+        @houses.any(it => it.has_had.has(detail) and it.ever_limited.has((sharer, detail.kind)))
+      if (character.choices is not none and has_limited) or @houses[own].has_had.has(detail) {
+        // A child's name is no reason to hide anything else.
+        kinds: List<Kind> = if detail.kind is :children { [:children] } else { Kind.all }
+        @houses[house].let_limit(sharer, kinds)
       }
 
       // A confidence passes to the holder's new housemates, unless the sharer was moved out of
@@ -314,9 +319,15 @@ fn Story.note_sharing(edit self, house: Int) {
   }
 }
 
-fn House.let_limit(edit self, who: Int) {
-  @may_limit.add(who)
-  @ever_limited.add(who)
+fn House.let_limit(edit self, who: Int, kinds: [Kind]) {
+  for kind in kinds {
+    @may_limit.add((who, kind))
+    @ever_limited.add((who, kind))
+  }
+}
+
+fn Story.all_allow(self, limits: Set<(Int, Kind)>, detail: Detail, reader: Audience) -> Bool {
+  limits.all(((who, kind)) => kind != detail.kind or @allows(who, detail, reader))
 }
 
 fn Story.allows(self, who: Int, detail: Detail, reader: Audience) -> Bool {
@@ -343,7 +354,7 @@ fn Story.fault(self, reader: Audience) -> Text? {
     for detail in house.home.details() {
       if [entry.address, entry.phone, entry.children].any(it => it?.text == detail.text) {
         if @is_betrayal(holder, detail, reader) { return "{holder}'s home leaks {detail.text}" }
-      } else if house.may_limit.all(who => @allows(who, detail, reader)) {
+      } else if @all_allow(house.may_limit, detail, reader) {
         return "{holder}'s home has no reason to hide {detail.text}"
       }
     }
@@ -351,7 +362,7 @@ fn Story.fault(self, reader: Audience) -> Text? {
     listed = entry.adults.first_where(it => it.name.given == "{holder}") else continue
     number = character.own_number else continue
     is_objected_to = character.has_shared.any(((shared, place)) => {
-      shared == number and @houses[place].ever_limited.any(who => not @allows(who, number, reader))
+      shared == number and not @all_allow(@houses[place].ever_limited, number, reader)
     })
 
     is_offered = @allows(holder, number, reader)
