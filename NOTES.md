@@ -3,7 +3,6 @@
 ## Open questions
 1. **Does someone still live in a household after it's started afresh?** Here they do, since the app can't tell whether they have moved house. So if Ann hasn't chosen, starting her own household afresh doesn't end her say over the address that Bo took from it. If she has really left that address, the volunteer has to move her out, and then start Bo's household afresh.
 2. **Is it enough that guesses are few?** A shared number or address has to be held back when it's retyped, and any other has to appear. So whoever has been placed in a household can tell whether a guess at its details is right, and the two rules can't both hold without that. Here they get ten tries, and then one every 30 days, though one try can hold dozens of children's names. Allowing none would mean holding back every number and address that such a person ever enters.
-3. **Should a child's name bring a say with it, as an address does?** Here it does, since otherwise moving Ann out and starting afresh would print the names that she keeps for clergy. But a say covers the whole household. So if Bo moves house and lists a child who was in Ann's household, his new address waits for her too. If she can't choose, he has to leave the child out after a fresh start.
 6. **Should moving back give a say over what was retyped meanwhile?** Here it doesn't. If Ann hasn't chosen, and is moved out while Bo retypes her address in a new household, it stays in his entry after she's moved back. Settle this before a release.
 7. **Is a volunteer trusted not to regroup people just to learn something?** Here they are. If they move Ann in with a family, the roll's count of former residents shows whether the two share a detail, such as a child's name, and the family's entry shows her choices. That uses no try. Leaving the count out would close only part of it, and the rest would need Ann to confirm each move.
 8. **Should a fresh start free an own number that was once the home phone?** Here it doesn't, even after a death, though a widower can list it as the home phone again. If it did, a volunteer alone could get it shown, with nobody retyping it.
@@ -21,6 +20,7 @@ What is shown:
 - My name goes only as far as I allow. Until I choose, everything of mine is for clergy only.
 - A shared address or phone number appears only to audiences that everyone sharing it allows. The same goes for children's names.
 - What everyone with a say allows does appear.
+- A say that came only from a child's name never hides an address or a phone number.
 - Searching, sorting and headings never reveal a hidden name or detail. A household with no name to show has no entry.
 - The booklet has only what was allowed into it, whoever previews it.
 
@@ -42,11 +42,12 @@ What nobody can do to me:
 - A heading is the surnames of the adults who are shown, in alphabetical order. The booklet refers from each later surname to that heading.
 - The first adult to enter a home's details keeps them. Another adult there may ask to see and edit them, and a keeper lets them in. If no keeper is left, the next adult starts from a blank form.
 - A request shows the keepers the asker's name and sign-in email address. Each keeper sees the other keepers' names and email addresses, above the form. Someone who is only placed or still asking is told of nobody, though their previews have the names that any member sees. The page says who will be told what, before someone asks or lets another in.
-- An adult's own number counts as shared if it has been their household's home phone, or a housemate's own number at the same time. Everyone with a say in that household then limits it, even after a fresh start. Numbers are compared by their last seven digits.
+- An adult's own number counts as shared if it has been their household's home phone, or a housemate's own number at the same time. Everyone with a say over all of that household then limits it, even after a fresh start. Numbers are compared by their last seven digits.
 - When a shared address, home phone or child's name is typed into another household, everyone who at that moment still lives in the household where it was shared gets a say in the new one, whether or not they have chosen. Starting the new household afresh and retyping doesn't shake them off. Two addresses are the same if they have the same first two words, the same house number and first word of the street, or the same post office box. An address that begins with a box is compared by the box's number, and not by its first two words. Children's names are compared word by word.
 - Others with a say over the old household get one too, provided that they are on the roll and have chosen. That happens the first time, and again if the detail has since been shared elsewhere.
 - The same happens when someone is moved into a household that already has a detail that they shared elsewhere.
 - A say covers all that a household shares, even details that are entered later, until it's started afresh.
+- But a say that comes only from a child's name covers that household's children's names alone, and follows only those into further households. Its notice says so. If an address or a number brings the same person a say too, it covers everything. So does every say that was saved before says could be narrow.
 - My listing offers each say that still limits someone else, once for a household however often it was started afresh, and even if nobody lives there now. Nobody can give up their say over the household that they live in.
 - Saving a detail unchanged doesn't bring back a say that was given up. Typing it in anew does, for someone who still lives where it was shared.
 - Someone who has been placed in a household can confirm a guess at the details that it had then, by seeing that their own copy is held back. A housemate's own number can be confirmed in the same way.

@@ -15,8 +15,14 @@ pub data Resident {
   phone_sharers: List<Choices> = [],
 }
 
-// `absent` has the choices of those who have moved out, and still have a say over the home.
-pub data Household { residents: List<Resident>, absent: List<Choices> = [], home: Home = Home {} }
+// `absent` has the choices of those who live elsewhere, and have a say over the whole home.
+// `children_limits` has how far each say, of either reach, lets the children's names go.
+pub data Household {
+  residents: List<Resident>,
+  absent: List<Choices> = [],
+  children_limits: List<Audience> = [],
+  home: Home = Home {},
+}
 
 // The claims use this in place of `Audience.allows`, so that a slip in that can't hide from them.
 pub spec fn permits(choice: Audience, reader: Audience) -> Bool {
@@ -64,13 +70,14 @@ pub fn entry(household: Household, reader: Audience) -> Entry? {
 
   // Each shared detail is shown exactly when everyone who shares it allows that.
   spec everyone = household.residents.map(it => it.choices) + household.absent
+  spec for_children = everyone.map(it => it.children) + household.children_limits
   claim if result is some(shown) {
     shows(shown.address, household.home.address, everyone.all(it => permits(it.address, reader)))
       and shows(shown.phone, household.home.phone, everyone.all(it => permits(it.phone, reader)))
       and shows(
         shown.children,
         household.home.children,
-        everyone.all(it => permits(it.children, reader)),
+        for_children.all(it => permits(it, reader)),
       )
   }
 
@@ -79,7 +86,7 @@ pub fn entry(household: Household, reader: Audience) -> Entry? {
   claim if result is some(shown) {
     marks(shown.address, is_listed and everyone.all(it => permits(it.address, :members)))
       and marks(shown.phone, is_listed and everyone.all(it => permits(it.phone, :members)))
-      and marks(shown.children, is_listed and everyone.all(it => permits(it.children, :members)))
+      and marks(shown.children, is_listed and for_children.all(it => permits(it, :members)))
   }
 
   var adults =
@@ -91,11 +98,13 @@ pub fn entry(household: Household, reader: Audience) -> Entry? {
   is_unlisted = adults.all(it => it.is_confidential)
   prove is_unlisted == not is_listed
   (home, sharers) = (household.home, household.sharers())
+  children_limits = sharers.map(it => it.children) + household.children_limits
+  prove children_limits.has(:clergy) == not for_children.all(it => permits(it, :members))
   Entry {
     adults,
     address: detail(home.address, sharers.map(it => it.address), reader, is_unlisted),
     phone: detail(home.phone, sharers.map(it => it.phone), reader, is_unlisted),
-    children: detail(home.children, sharers.map(it => it.children), reader, is_unlisted),
+    children: detail(home.children, children_limits, reader, is_unlisted),
   }
 }
 
@@ -142,6 +151,7 @@ fn detail(text: Str, limits: [Audience], reader: Audience, is_unlisted: Bool) ->
 // households that differ only in the hidden adults' names and numbers get the same entry.
 pub proof fn hidden_adults_leave_no_trace(one: Household, other: Household, reader: Audience) {
   require one.home == other.home and one.sharers() == other.sharers()
+  require one.children_limits == other.children_limits
   require identical(
     one.residents.filter(it => permits(it.choices.name, reader)),
     other.residents.filter(it => permits(it.choices.name, reader)),

@@ -36,19 +36,22 @@ pub fn of_household(db: State, viewer: Viewer, id: Str) -> Entry? {
   entry = try compose.entry(household, reader)
   spec everyone = household.residents.map(it => it.choices) + household.absent
   prove every adult: Text {
-    if db.has_say(adult, id) { everyone.has(db.choices_of(adult)) }
+    if db.has_say(adult, id, :everything) { everyone.has(db.choices_of(adult)) }
   }
 
   prove every choices in everyone {
-    any adult: Text { db.has_say(adult, id) and db.choices_of(adult) == choices }
+    any adult: Text {
+      db.has_say(adult, id, :everything) and db.choices_of(adult) == choices
+    }
   }
 
   prove everyone.all(it => permits(it.address, reader))
-    == promise.all_allow(db, id, it => it.address, reader)
+    == promise.all_allow(db, id, :everything, it => it.address, reader)
   prove everyone.all(it => permits(it.phone, reader))
-    == promise.all_allow(db, id, it => it.phone, reader)
-  prove everyone.all(it => permits(it.children, reader))
-    == promise.all_allow(db, id, it => it.children, reader)
+    == promise.all_allow(db, id, :everything, it => it.phone, reader)
+  prove (everyone.all(it => permits(it.children, reader))
+      and household.children_limits.all(it => permits(it, reader)))
+    == promise.all_allow(db, id, :children, it => it.children, reader)
   prove promise.has_right_details(db, id, reader, entry)
   prove every adult: Text, resident: Resident, listed: Listed {
     if describes(db, adult, resident) and compose.lists(resident, reader, listed) {
@@ -81,7 +84,15 @@ fn gather(db: State, id: Str) -> Household {
 
   claim every choices: Choices {
     result.absent.has(choices) == any adult: Text {
-      db.has_say(adult, id) and not db.lives_in(adult, id) and db.choices_of(adult) == choices
+      db.has_say(adult, id, :everything)
+        and not db.lives_in(adult, id)
+        and db.choices_of(adult) == choices
+    }
+  }
+
+  claim every limit: Audience {
+    result.children_limits.has(limit) == any adult: Text {
+      db.has_say(adult, id, :children) and db.choices_of(adult).children == limit
     }
   }
 
@@ -95,7 +106,8 @@ fn gather(db: State, id: Str) -> Household {
 
   Household {
     residents,
-    absent: db.absent(id).map(adult => db.choices_of(adult)),
+    absent: db.absent(id, :everything).map(adult => db.choices_of(adult)),
+    children_limits: db.sharers(id, :children).map(adult => db.choices_of(adult).children),
     home: db.home_of(id),
   }
 }
@@ -109,7 +121,7 @@ spec fn describes(db: State, id: Str, resident: Resident) -> Bool {
     and every reader: Audience {
       resident.phone_sharers.all(it => permits(it.phone, reader)) == every household: Text {
         if traces.has_shared_number(db, id, db.phone_row(id), household) {
-          promise.all_allow(db, household, it => it.phone, reader)
+          promise.all_allow(db, household, :everything, it => it.phone, reader)
         }
       }
     }
@@ -120,15 +132,17 @@ fn resident_from(db: State, id: Str) -> Resident {
 
   adult = db.adults.get(id) else panic("a resident is on the roll")
   phone = db.phone_of(id)
-  sharers = traces.households_sharing(db, id, phone).flat_map(it => db.sharers(it))
+  sharers = traces.households_sharing(db, id, phone).flat_map(it => db.sharers(it, :everything))
   prove every other in sharers {
     any household: Text {
-      traces.has_shared_number(db, id, phone, household) and db.has_say(other, household)
+      traces.has_shared_number(db, id, phone, household)
+        and db.has_say(other, household, :everything)
     }
   }
 
   prove every household: Text, other: Text {
-    if traces.has_shared_number(db, id, phone, household) and db.has_say(other, household) {
+    if traces.has_shared_number(db, id, phone, household)
+        and db.has_say(other, household, :everything) {
       sharers.has(other)
     }
   }

@@ -7,7 +7,7 @@ import server/private_rows { Private }
 import ../share/home { Home }
 import ./access
 import ./access { Enrolled }
-import ./state { Adult, database, SavedHome, Standing, State, Trace }
+import ./state { Adult, database, Reach, SavedHome, Standing, State, Trace }
 import ./stray_numbers
 import ./traces
 import ./tries
@@ -15,8 +15,12 @@ import ./tries
 // Anyone can take any name, so it comes with the address that they sign in with.
 pub data Housemate { key id: Text, name: Text, email: Text }
 
+// What an adult's says over one household cover. In the last case, one of them covers everything
+// that it had before a fresh start.
+pub type Extent = everything | children | children_and_earlier
+
 // Nothing here says who lives there now, or where it is.
-pub data FormerHome { key household: Text, since: Moment }
+pub data FormerHome { key household: Text, since: Moment, extent: Extent }
 
 // `details` is none for someone who has to ask a keeper first.
 pub data OwnHome {
@@ -106,11 +110,22 @@ fn former_homes(db: State, id: Str, own_household: Str) -> List<FormerHome> {
 
     household = db.current_id(earlier)
     if household == own_household or former.any(it => it.household == household) { continue }
-    since = db.says.get((earlier, id)) else panic("the index has only saved says")
-    former.push(FormerHome { household, since })
+    since = db.says.get((earlier, id))?.since else panic("the index has only saved says")
+    covers_all = in_force.any(it => {
+      db.current_id(it) == household and db.says.get((it, id))?.reach is some(:everything)
+    })
+
+    extent = extent_of(covers_all, latest: db.says.get((household, id))?.reach)
+    former.push(FormerHome { household, since, extent })
   }
 
   former
+}
+
+table extent_of(any_covers_all: Bool, latest: Reach?) -> Extent {
+  false | _               => :children
+  true  | some(:children) => :children_and_earlier
+  true  | _               => :everything
 }
 
 // Whether this adult's say over a household limits the other's home, or the other's own number.

@@ -2,7 +2,7 @@
 // it shares, so that regrouping can never widen them.
 import calls
 import server/backend { Tx }
-import ./state { Adult, State }
+import ./state { Adult, Say, State }
 import ./traces
 
 // Returns an id for a new household. The proofs don't know that the store's ids are unused.
@@ -93,14 +93,14 @@ pub fn remove(edit db: State, now: Moment, id: Str, email: Str?) {
   db.adults.remove(id)
   db.phones.remove(id)
   db.traces.remove(id)
-  db.says.put((adult.household, id), now)
+  db.says.put((adult.household, id), Say { since: now, reach: :everything })
   erase_if_empty(edit db, adult.household)
 }
 
 fn rehouse(edit db: State, now: Moment, id: Str, household: Str) {
   adult = db.adults.get(id) else panic("only someone on the roll is moved")
   db.adults.put(id, Adult { ..adult, household, standing: :placed })
-  db.says.put((adult.household, id), now)
+  db.says.put((adult.household, id), Say { since: now, reach: :everything })
   traces.record(edit db, now, household, :arrived(id))
 }
 

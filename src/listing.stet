@@ -9,7 +9,7 @@ import ../share/names { Name }
 import ./access
 import ./entries
 import ./promise
-import ./state { Adult, Consent, SavedPhone, State }
+import ./state { Adult, Consent, Reach, SavedPhone, State }
 import ./stray_numbers
 import ./traces
 import ./tries
@@ -44,7 +44,7 @@ export query mine(user: User, db: State) -> OwnListing {
 
   (own, viewer) = (access.own_place(db, user.id), access.viewer(db, user))
   household = own.adult.household
-  others = db.sharers(household).filter(id => id != own.id).map(id => db.choices_of(id))
+  others = others_choices(db, own, :everything)
   OwnListing {
     personal: Personal { name: own.adult.name, phone: access.own_phone(db, user.id) },
     choices: db.choices_of(own.id),
@@ -52,11 +52,15 @@ export query mine(user: User, db: State) -> OwnListing {
     limits: Limits {
       address: narrowest(others.map(it => it.address)),
       phone: narrowest(others.map(it => it.phone)),
-      children: narrowest(others.map(it => it.children)),
+      children: narrowest(others_choices(db, own, :children).map(it => it.children)),
     },
     for_members: entries.of_household(db, viewer.narrowed_to(:members), household),
     for_booklet: entries.of_household(db, viewer.narrowed_to(:booklet), household),
   }
+}
+
+fn others_choices(db: State, own: access.Enrolled, reach: Reach) -> List<Choices> {
+  db.sharers(own.adult.household, reach).filter(id => id != own.id).map(id => db.choices_of(id))
 }
 
 fn narrowest(audiences: [Audience]) -> Audience { audiences.min_by(it => Int(it)) else :booklet }

@@ -3,18 +3,19 @@ import ../share/choices { Audience, Choices }
 import ../share/entry { Entry, Listed }
 import ../share/home { Home }
 import ./compose { permits, shows }
-import ./state { State }
+import ./state { Reach, State }
 import ./traces
 
-// Whether everyone who has a say over a household lets this part of it go to this reader.
+// Whether everyone who has a say of that reach over a household lets this part go to this reader.
 pub spec fn all_allow(
   db: State,
   household: Str,
+  reach: Reach,
   part: fn(Choices) -> Audience,
   reader: Audience,
 ) -> Bool {
   every id: Text {
-    if db.has_say(id, household) { permits(part(db.choices_of(id)), reader) }
+    if db.has_say(id, household, reach) { permits(part(db.choices_of(id)), reader) }
   }
 }
 
@@ -30,7 +31,7 @@ pub spec fn names_nobody(db: State, household: Str, reader: Audience) -> Bool {
 pub spec fn may_show_number(db: State, id: Str, reader: Audience) -> Bool {
   permits(db.choices_of(id).phone, reader) and every household: Text {
     if traces.has_shared_number(db, id, db.phone_row(id), household) {
-      all_allow(db, household, it => it.phone, reader)
+      all_allow(db, household, :everything, it => it.phone, reader)
     }
   }
 }
@@ -60,9 +61,21 @@ pub spec fn has_right_adults(db: State, household: Str, reader: Audience, entry:
 
 pub spec fn has_right_details(db: State, household: Str, reader: Audience, entry: Entry) -> Bool {
   home = db.home_row(household) else Home {}
-  shows(entry.address, home.address, all_allow(db, household, it => it.address, reader))
-    and shows(entry.phone, home.phone, all_allow(db, household, it => it.phone, reader))
-    and shows(entry.children, home.children, all_allow(db, household, it => it.children, reader))
+  shows(
+    entry.address,
+    home.address,
+    all_allow(db, household, :everything, it => it.address, reader),
+  )
+    and shows(
+      entry.phone,
+      home.phone,
+      all_allow(db, household, :everything, it => it.phone, reader),
+    )
+    and shows(
+      entry.children,
+      home.children,
+      all_allow(db, household, :children, it => it.children, reader),
+    )
 }
 
 pub spec fn is_entry_of(db: State, household: Str, reader: Audience, entry: Entry) -> Bool {

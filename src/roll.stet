@@ -52,7 +52,7 @@ export query list(volunteer: Staff) -> List<Household> {
     heading: names.heading(residents.map(it => it.person.name)),
     residents,
     members: Members { household: id, ids: db.residents(id) },
-    absent_count: db.absent(id).size,
+    absent_count: db.absent(id, :children).size,
   })
 }
 

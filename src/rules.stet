@@ -104,14 +104,17 @@ pub State is saved_state.Stored {
 
     leavers_have_says = adults.all_changes(before.adults, (id, was, now) => {
       previous = was else return true
-      now?.household == previous.household or says.has((previous.household, id))
+      now?.household == previous.household
+        or says.get((previous.household, id))?.reach is some(:everything)
     })
 
     kept_leavers = tx.keeps_rule("whoever leaves a household keeps a say there", leavers_have_says)
     proved require kept_leavers
 
-    only_own_says = says.all_changes(before.says, (key, _, now) => {
-      now is not none or before.is_user(key.1, tx.user_id)
+    only_own_says = says.all_changes(before.says, (key, was, now) => {
+      is_kept =
+        now is some(say) and (say.reach is :everything or was?.reach is not some(:everything))
+      is_kept or before.is_user(key.1, tx.user_id)
     })
 
     kept_says = tx.keeps_rule("only an adult can give up their say", only_own_says)

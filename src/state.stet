@@ -50,10 +50,22 @@ pub type ParishName = Text
 
 pub type Foreword = Text where it.char_count() <= 1_000, "Keep the foreword to 1,000 characters."
 
+// How much of what a household shares a say covers. Every say covers the children's names.
+pub type Reach = children | everything
+
+pub fn Reach.covers(self, needed: Reach) -> Bool { self is :everything or needed is :children }
+
+pub data Say { since: Moment, reach: Reach }
+
+pub Say is store.Row {
+  version = 2
+  fn upgrade(take since: Moment) -> Say { Say { since, reach: :everything } }
+}
+
 pub data SayIndexes { adult: store.Index<Text> }
 
-pub SayIndexes is store.Indexes<(Text, Text), Moment> {
-  fn add_keys(edit self, key: (Text, Text), _since: Moment) { @adult.add(key.1) }
+pub SayIndexes is store.Indexes<(Text, Text), Say> {
+  fn add_keys(edit self, key: (Text, Text), _say: Say) { @adult.add(key.1) }
 }
 
 pub type State {
@@ -67,7 +79,7 @@ pub type State {
 
   // By household and adult: someone who has left a household, or whose details were typed into it,
   // and whose choices limit what it shares.
-  pub says: store.Table<(Text, Text), Moment, store.InMemory, SayIndexes> = store.Table(),
+  pub says: store.Table<(Text, Text), Say, store.InMemory, SayIndexes> = store.Table(),
 
   // By household: the one that took its place when it was started afresh.
   pub successors: store.Table<Text, Text> = store.Table(),
@@ -110,8 +122,11 @@ pub spec fn State.lives_in(self, id: Str, household: Str) -> Bool {
   @adults.row(id) is some(adult) and adult.household == household
 }
 
-pub spec fn State.has_say(self, id: Str, household: Str) -> Bool {
-  @lives_in(id, household) or @says.row((household, id)) is not none
+// Whether an adult's choices limit at least that much of what a household shares.
+pub spec fn State.has_say(self, id: Str, household: Str, reach: Reach) -> Bool {
+  @lives_in(id, household)
+    or (@says.row((household, id)) is some(say)
+      and (say.reach is :everything or reach is :children))
 }
 
 pub fn State.is_lived_in(self, household: Str) -> Bool {
@@ -194,17 +209,19 @@ pub fn State.current_id(self, household: Str) -> Text {
   id
 }
 
-// Returns those who have a say over a household, and don't live there.
-pub fn State.absent(self, household: Str) -> List<Text> {
+// Returns those who have a say over that much of a household, and don't live there.
+pub fn State.absent(self, household: Str, reach: Reach) -> List<Text> {
   claim every id: Text {
-    result.has(id) == (@has_say(id, household) and not @lives_in(id, household))
+    result.has(id) == (@has_say(id, household, reach) and not @lives_in(id, household))
   }
 
-  @says.all()
-    .under(household)
-    .keys()
-    .map(key => key.1)
-    .filter(id => @adults.get(id)?.household != household)
+  ids = @says.all().under(household).keys().map(key => key.1)
+  prove every id: Text { ids.has(id) == (@says.row((household, id)) is not none) }
+  ids.filter(id => {
+    @adults.get(id)?.household != household
+      and @says.get((household, id)) is some(say)
+      and say.reach.covers(reach)
+  })
 }
 
 // Returns the households in which an adult was left a say, or given one.
@@ -216,11 +233,11 @@ pub fn State.says_of(self, id: Str) -> List<Text> {
   @says.all_with_key(it => it.adult, id).keys().map(key => key.0)
 }
 
-// Returns everyone whose choices limit what a household shares.
-pub fn State.sharers(self, household: Str) -> List<Text> {
-  claim every id: Text { result.has(id) == @has_say(id, household) }
+// Returns everyone whose choices limit that much of what a household shares.
+pub fn State.sharers(self, household: Str, reach: Reach) -> List<Text> {
+  claim every id: Text { result.has(id) == @has_say(id, household, reach) }
 
-  @residents(household) + @absent(household)
+  @residents(household) + @absent(household, reach)
 }
 
 spec fn State.keeps(self, id: Str, household: Str) -> Bool {

@@ -11,7 +11,7 @@ fn sample_state() -> State {
   }
 
   sample.consents.insert("ann", Consent { choices: Choices {}, given_at: Moment.epoch() })
-  sample.says.insert(("vis", "ann"), Moment.epoch())
+  sample.says.insert(("vis", "ann"), say_over(:everything))
   sample.successors.insert("old-lees", "lees")
   change(edit sample, "ann", it => it.standing = :keeper)
   sample.homes.insert("lees", Private("lees", SavedHome { details: Home {} }))
@@ -37,6 +37,8 @@ fn broken_from(before: State, user_id: Str, make_edit: fn(edit State)) -> Text? 
 fn change(edit db: State, id: Str, make_edit: fn(edit Adult)) {
   expect db.adults.update(id, make_edit)
 }
+
+fn say_over(reach: Reach) -> Say { Say { since: Moment.epoch(), reach } }
 
 fn use_try(edit db: State, account: Str) { db.tries_back_at.put(account, Moment.epoch() + 720h) }
 
@@ -68,15 +70,20 @@ test "whoever leaves a household keeps a say there" {
   rule = "whoever leaves a household keeps a say there"
   expect broken_by("vi", db => change(edit db, "ann", it => it.household = "new")) == rule
   expect broken_by("vi", db => db.adults.remove("ann")) == rule
-  expect broken_by("vi", db => {
+  reach = each(Reach.everything, Reach.children)
+  broken = broken_by("vi", db => {
     db.adults.remove("ann")
-    db.says.put(("lees", "ann"), Moment.epoch())
-  }) is none
+    db.says.put(("lees", "ann"), say_over(reach))
+  })
+
+  expect if reach is :everything { broken is none } else { broken == rule }
 }
 
 test "only an adult can give up their say" {
   expect broken_by("ann", db => db.says.remove(("vis", "ann"))) is none
   expect broken_by(each("bo", "vi"), db => db.says.remove(("vis", "ann")))
+    == "only an adult can give up their say"
+  expect broken_by("vi", db => db.says.put(("vis", "ann"), say_over(:children)))
     == "only an adult can give up their say"
 }
 
@@ -89,7 +96,7 @@ test "nobody puts themself into someone else's household" {
   for household in ["lees", "new"] {
     broken = broken_by("vi", db => {
       change(edit db, "vi", it => it.household = household)
-      db.says.put(("vis", "vi"), Moment.epoch())
+      db.says.put(("vis", "vi"), say_over(:everything))
     })
 
     expect (broken is none) == (household == "new")
@@ -101,8 +108,8 @@ test "nobody moves someone else in with themself" {
   broken = broken_by("vi", db => {
     change(edit db, "bo", it => it.household = his)
     change(edit db, "vi", it => it.household = hers)
-    db.says.put(("lees", "bo"), Moment.epoch())
-    db.says.put(("vis", "vi"), Moment.epoch())
+    db.says.put(("lees", "bo"), say_over(:everything))
+    db.says.put(("vis", "vi"), say_over(:everything))
   })
 
   rule = "nobody moves someone else in with themself"
@@ -130,7 +137,7 @@ test "only a keeper lets another adult see a home's details" {
     == rule
   expect broken_by("vi", db => {
     change(edit db, "ann", it => it.household = "new")
-    db.says.put(("lees", "ann"), Moment.epoch())
+    db.says.put(("lees", "ann"), say_over(:everything))
   }) == rule
 }
 

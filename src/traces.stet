@@ -11,7 +11,7 @@ import unicode
 import server/private_rows { Private }
 import ../share/home
 import ../share/home { Home }
-import ./state { State, Trace, Traces }
+import ./state { Reach, Say, State, Trace, Traces }
 
 // This ignores punctuation, and a country or area code.
 fn phone_fingerprint(phone: Str) -> Text? {
@@ -72,6 +72,11 @@ fn child_fingerprints(children: Str) -> List<Text> {
   words_of(children).filter(it => it != "and" and home.digits(it) == "").map(it => "child {it}")
 }
 
+// A child may be listed in two homes, so a child's name says nothing about either's other details.
+fn reach_of(fingerprint: Str) -> Reach {
+  if fingerprint.starts_with("child ") { :children } else { :everything }
+}
+
 fn words_of(text: Str) -> List<Text> {
   folded = text_search.fold(text)
   unicode
@@ -95,8 +100,16 @@ pub fn record(edit db: State, now: Moment, household: Str, event: Event) {
       if db.lives_in(holder, household)
           and event.enters(holder, fingerprint)
           and brings_say(old db, holder, other, Trace { fingerprint, household }) {
-        db.has_say(other, household)
+        db.has_say(other, household, reach_of(fingerprint))
       }
+    }
+  }
+
+  // Nobody comes to limit an address or a number because of a child's name.
+  claim every other: Text {
+    if db.has_say(other, household, :everything)
+        and not (old db).has_say(other, household, :everything) {
+      has_address_or_number_in(old db, other, household, shared_fingerprints(old db, household))
     }
   }
 
@@ -108,17 +121,21 @@ pub fn record(edit db: State, now: Moment, household: Str, event: Event) {
   }
 
   residents = db.residents(household)
-  var owed = List<Text>()
+  var owed = List<(Text, Reach)>()
   for at, holder in residents {
     invariant every done in residents[..at] {
       every fingerprint in saved_fingerprints(db, household) {
         every other: Text {
           if event.enters(done, fingerprint)
               and brings_say(db, done, other, Trace { fingerprint, household }) {
-            owed.has(other)
+            owed.has((other, reach_of(fingerprint)))
           }
         }
       }
+    }
+
+    invariant every other: Text {
+      if owed.has((other, :everything)) { has_address_or_number_in(db, other, household, shared) }
     }
 
     entered = if event == :arrived(holder) { shared } else { typed }
@@ -141,13 +158,19 @@ fn owed_a_say(
   household: Str,
   shared: [Text],
   entered: [Text],
-) -> List<Text> {
+) -> List<(Text, Reach)> {
   claim every other: Text {
     every fingerprint in entered {
       if shared.has(fingerprint)
           and brings_say(db, holder, other, Trace { fingerprint, household }) {
-        result.has(other)
+        result.has((other, reach_of(fingerprint)))
       }
+    }
+  }
+
+  claim every other: Text {
+    if result.has((other, :everything)) and db.lives_in(holder, household) {
+      has_address_or_number_in(db, other, household, shared)
     }
   }
 
@@ -156,14 +179,29 @@ fn owed_a_say(
     .filter(it => it.household != household and shared.has(it.fingerprint))
     .flat_map(earlier => {
       // Saving a detail that's unchanged mustn't bring back a say that was given up.
-      if not is_latest(traces, Trace { ..earlier, household }) {
-        still_at_home(db, earlier) + able_to_give_up(db, earlier.household)
-      } else if entered.has(earlier.fingerprint) {
-        still_at_home(db, earlier)
+      is_first = not is_latest(traces, Trace { ..earlier, household })
+      if is_first or entered.has(earlier.fingerprint) {
+        owed_for(db, earlier, is_first)
       } else {
         []
       }
     })
+}
+
+// Returns the says that a detail brings along from where it was shared.
+fn owed_for(db: State, earlier: Trace, is_first: Bool) -> List<(Text, Reach)> {
+  claim every id: Text {
+    if db.still_lives_in(id, earlier.household) or (is_first and has_chosen_say(db, id, earlier)) {
+      result.has((id, reach_of(earlier.fingerprint)))
+    }
+  }
+
+  claim every it in result {
+    it.1 == reach_of(earlier.fingerprint) and has_stake_in(db, it.0, earlier)
+  }
+
+  owed = still_at_home(db, earlier) + if is_first { able_to_give_up(db, earlier) } else { [] }
+  owed.map(id => (id, reach_of(earlier.fingerprint)))
 }
 
 fn add_traces(edit db: State, ids: [Text], shared: [Trace]) {
@@ -211,12 +249,15 @@ pub fn set_aside(edit db: State, id: Str, email: Str) {
 
 fn concerns_others(db: State, id: Str, household: Str) -> Bool {
   claim every other: Text {
-    if other != id and (db.has_say(other, household) or db.still_lives_in(other, household)) {
+    if other != id
+        and (db.has_say(other, household, :children) or db.still_lives_in(other, household)) {
       result
     }
   }
 
-  (db.sharers(household) + db.residents(db.current_id(household))).any(other => other != id)
+  (db.sharers(household, :children) + db.residents(db.current_id(household))).any(
+    other => other != id
+  )
 }
 
 // Call this whenever an adult is given an email address. It copies what was set aside under that
@@ -289,7 +330,7 @@ pub fn give_missing_says(edit db: State, now: Moment) {
     shared = shared_fingerprints(db, household)
     for earlier in traces_of(db, id) {
       if earlier.household == household or not shared.has(earlier.fingerprint) { continue }
-      left_at = db.says.get((earlier.household, id))
+      left_at = db.says.get((earlier.household, id))?.since
       missed = still_at_home(db, earlier).filter(other => {
         had_chosen = db.consents.get(other) is some(consent)
           and left_at is some(moment)
@@ -297,7 +338,7 @@ pub fn give_missing_says(edit db: State, now: Moment) {
         not had_chosen and not db.says.has((household, other))
       })
 
-      give_says(edit db, now, household, missed)
+      give_says(edit db, now, household, missed.map(it => (it, reach_of(earlier.fingerprint))))
     }
   }
 }
@@ -337,7 +378,9 @@ fn still_at_home(db: State, trace: Trace) -> List<Text> {
     if db.still_lives_in(id, trace.household) { result.has(id) }
   }
 
-  upstream = db.absent(trace.household).filter(id => {
+  claim every id in result { has_stake_in(db, id, trace) }
+
+  upstream = db.absent(trace.household, reach_of(trace.fingerprint)).filter(id => {
     adult = db.adults.get(id) else return false
     own = traces_of(db, id).filter(it => it.fingerprint == trace.fingerprint)
     was_moved_out = own.has(trace)
@@ -347,20 +390,32 @@ fn still_at_home(db: State, trace: Trace) -> List<Text> {
   db.residents(db.current_id(trace.household)) + upstream
 }
 
-// Returns those with a say over a household who are on the roll and have chosen. The others might
+// Returns those with a say over a detail who are on the roll and have chosen. The others might
 // never be able to give a say up, so theirs follows a detail only while they're still at home.
-fn able_to_give_up(db: State, household: Str) -> List<Text> {
-  claim every id: Text { result.has(id) == has_chosen_say(db, id, household) }
+fn able_to_give_up(db: State, trace: Trace) -> List<Text> {
+  claim every id: Text { result.has(id) == has_chosen_say(db, id, trace) }
 
-  db.sharers(household).filter(id => db.adults.has(id) and db.consents.has(id))
+  db.sharers(trace.household, reach_of(trace.fingerprint))
+    .filter(id => db.adults.has(id) and db.consents.has(id))
 }
 
-fn give_says(edit db: State, now: Moment, household: Str, ids: [Text]) {
+// A say that someone has already is never narrowed.
+fn give_says(edit db: State, now: Moment, household: Str, owed: [(Text, Reach)]) {
   claim keeps_says(old db, db)
-  claim every id in ids { db.has_say(id, household) }
+  claim every it in owed { db.has_say(it.0, household, it.1) }
+  claim every id: Text {
+    if db.has_say(id, household, :everything) {
+      (old db).has_say(id, household, :everything) or owed.has((id, :everything))
+    }
+  }
 
-  for id in ids {
-    if db.adults.get(id)?.household != household { db.says.put((household, id), now) }
+  for (id, reach) in owed {
+    if db.adults.get(id)?.household == household { continue }
+    has_all = db.says.get((household, id))?.reach is some(:everything)
+    db.says.put((household, id), Say {
+      since: now,
+      reach: if has_all { :everything } else { reach },
+    })
   }
 }
 
@@ -402,8 +457,27 @@ spec fn has_traces_of(db: State, id: Str, household: Str) -> Bool {
   }
 }
 
-spec fn has_chosen_say(db: State, id: Str, household: Str) -> Bool {
-  db.has_say(id, household) and db.adults.row(id) is not none and db.consents.row(id) is not none
+spec fn has_chosen_say(db: State, id: Str, trace: Trace) -> Bool {
+  db.has_say(id, trace.household, reach_of(trace.fingerprint))
+    and db.adults.row(id) is not none
+    and db.consents.row(id) is not none
+}
+
+spec fn has_stake_in(db: State, id: Str, trace: Trace) -> Bool {
+  db.lives_in(id, db.current_id(trace.household))
+    or db.has_say(id, trace.household, reach_of(trace.fingerprint))
+}
+
+// Whether a resident has brought one of these details from where this adult limits it, and it
+// isn't a child's name.
+spec fn has_address_or_number_in(db: State, id: Str, household: Str, details: [Text]) -> Bool {
+  any holder: Text {
+    db.lives_in(holder, household) and any earlier in traces_of(db, holder) {
+      details.has(earlier.fingerprint)
+        and not earlier.fingerprint.starts_with("child ")
+        and has_stake_in(db, id, earlier)
+    }
+  }
 }
 
 // Whether the holder, by entering this detail in this household, owes the other a say there.
@@ -413,7 +487,7 @@ pub spec fn brings_say(db: State, holder: Str, other: Str, entered: Trace) -> Bo
     earlier.fingerprint == entered.fingerprint
       and earlier.household != entered.household
       and (db.still_lives_in(other, earlier.household)
-        or (is_first and has_chosen_say(db, other, earlier.household)))
+        or (is_first and has_chosen_say(db, other, earlier)))
   }
 }
 
@@ -428,7 +502,7 @@ pub spec fn is_followed(
 ) -> Bool {
   traces_of(after, holder).has(Trace { fingerprint, household }) and every other: Text {
     if brings_say(before, holder, other, Trace { fingerprint, household }) {
-      after.has_say(other, household)
+      after.has_say(other, household, reach_of(fingerprint))
     }
   }
 }
@@ -437,7 +511,7 @@ pub spec fn has_set_aside(before: State, after: State, id: Str, email: Str) -> B
   every other: Text {
     every trace in traces_of(before, id) {
       if other != id
-          and (before.has_say(other, trace.household)
+          and (before.has_say(other, trace.household, :children)
             or before.still_lives_in(other, trace.household)) {
         traces_in(after.left_traces.row(email_key(email))).has(trace)
       }
@@ -461,7 +535,9 @@ spec fn Event.enters(self, holder: Str, fingerprint: Str) -> Bool {
 
 spec fn keeps_says(before: State, after: State) -> Bool {
   every key: (Text, Text) {
-    before.says.row(key) is none or after.says.row(key) is not none
+    if before.says.row(key) is some(was) {
+      after.says.row(key) is some(now) and now.reach.covers(was.reach)
+    }
   }
 }
 

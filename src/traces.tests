@@ -23,6 +23,11 @@ expect address_fingerprint("12 Elm St") != address_fingerprint("14 Elm St")
 expect address_fingerprint(" ") is none
 expect child_fingerprints("Zoë, MIA (5) and Theo") == ["child zoe", "child mia", "child theo"]
 
+test "only a child's name brings a narrow say" (details: Home) {
+  expect child_fingerprints(details.children).all(it => reach_of(it) is :children)
+  expect home_fingerprints(Home { ..details, children: "" }).all(it => reach_of(it) is :everything)
+}
+
 // The claims take it from here: details with a fingerprint in common bring their says.
 fn is_same_address(one: Str, other: Str) -> Bool {
   known = home_fingerprints(Home { address: one })
@@ -500,6 +505,30 @@ test "such a say follows just the children, and covers everything once her numbe
   })
 }
 
+test "her notice says what the say covers" with test_tabs {
+  play(() => {
+    (ann, bo) = mia_in_two_homes()
+    tab = ann.client.open_tab("/listing")
+    expect tab.has_text(css(".notice"), "covers only its children's names")
+    tab.click("Give up my say")
+    expect tab.screen().contains("Its children's names will go as far")
+
+    bo.save_home(Home { ..ash_way, phone: "555-0100" })
+    tab.reload()
+    expect tab.has_text(css(".notice"), "it was given an address, a phone number or")
+
+    // She then has one say from before the fresh start and one from after it.
+    start_afresh(bo.id)
+    bo.save_home(Home { address: "3 Oak Rd", children: "Mia" })
+    tab.reload()
+    expect tab.has_text(css(".notice"), "covers only its children's names")
+    expect tab.has_text(css(".notice"), "all that it shared before it was started afresh")
+    tab.click("Give up my say")
+    tab.click("Give it up")
+    expect printed() == ["Bo Lee, 3 Oak Rd, Mia"]
+  })
+}
+
 // ## Leaving the roll and coming back
 
 // Sends this adult an invitation, which they accept.
@@ -610,7 +639,7 @@ fn says_after_upgrade(his: Home, she_chose_at: Duration?) -> List<Text> {
 
   db.traces.insert("ann", Private("ann", Traces { all: [shared] }))
   db.traces.insert("bo", Private("bo", Traces { all: [shared, typed] }))
-  db.says.insert(("hers", "bo"), Moment.epoch() + 2h)
+  db.says.insert(("hers", "bo"), Say { since: Moment.epoch() + 2h, reach: :everything })
   if she_chose_at is some(time) {
     db.consents.insert("ann", state.Consent {
       choices: Choices {},
@@ -619,7 +648,7 @@ fn says_after_upgrade(his: Home, she_chose_at: Duration?) -> List<Text> {
   }
 
   give_missing_says(edit db, Moment.epoch() + 4h)
-  db.absent("his")
+  db.absent("his", :everything)
 }
 
 test "an upgrade gives a say that was missed, but not one that was given up or never due" {

@@ -4,7 +4,7 @@ import locale
 import widgets/dialog
 import widgets/toasts
 import ../../share/home { Home }
-import ../../src/homes { FormerHome, Housemate, OwnHome }
+import ../../src/homes { Extent, FormerHome, Housemate, OwnHome }
 import ./layout { Field }
 
 pub view HomeCard(own: OwnHome) {
@@ -111,14 +111,22 @@ pub view AskerNotice(asker: Housemate) {
 pub view FormerHomeNotice(former: FormerHome) {
   <div class="alert warning notice">
     <p>
-      "Since {locale.date_time(former.since)}, your choices have also limited another household. Either you were listed in it, or it was given an address, a phone number or a child's name that you've shared, which may still be yours."
+      "Since {locale.date_time(former.since)}, your choices have also limited another household. "
+      if former.extent is :everything {
+        "Either you were listed in it, or it was given an address, a phone number or a child's name that you've shared, which may still be yours."
+      } else {
+        "It was given a child's name that you've shared, so your say covers only its children's names, and not its address or phone."
+      }
+      if former.extent is :children_and_earlier {
+        " You also have a say over all that it shared before it was started afresh."
+      }
     </p>
     <button
       class="small"
       on.click={
         is_sure = await dialog.confirm(
           "Give up your say over that household?",
-          detail: "Its address, phone and children's names will go as far as the others allow, even any that are still yours. You can't take this back.",
+          detail: "{at_stake(former.extent)} will go as far as the others allow, even any that are still yours. You can't take this back.",
           accept: "Give it up",
         )
         if is_sure { await Server.homes.give_up_say(former.household) }
@@ -127,4 +135,10 @@ pub view FormerHomeNotice(former: FormerHome) {
       "Give up my say"
     </button>
   </div>
+}
+
+table at_stake(extent: Extent) -> Str {
+  :everything           => "Its address, phone and children's names"
+  :children             => "Its children's names"
+  :children_and_earlier => "Its children's names, and the details that it had before,"
 }
