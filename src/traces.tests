@@ -453,6 +453,57 @@ test "her listing warns her that the other household may have her own address" w
   })
 }
 
+// ## Moving out and back
+
+// Ann hasn't chosen, and Cy lives there too. She's moved out, and then Bo takes the details away.
+fn taken_while_out() -> (Parishioner, Parishioner, Parishioner) {
+  ann = joined("Ann Lee")
+  (bo, cy) = (bo_beside(ann.id), joined("Cy Fox", beside: ann.id))
+  cy.choose(all_to(:booklet))
+  for adult in [ann, bo] { move(adult.id) }
+  bo.save_home(elm_street)
+  expect printed() == ["Cy Fox", in_full]
+  (ann, bo, cy)
+}
+
+test "moving her back gives her a say over what was retyped while she was out" {
+  play(() => {
+    (ann, bo, cy) = taken_while_out()
+    move(ann.id, beside: cy.id)
+    expect bo.reads() == ["Cy Fox", "Bo Lee"] and printed() == ["Cy Fox", "Bo Lee"]
+
+    ann.choose(Choices { address: :booklet })
+    expect printed() == ["Cy Fox, 12 Elm St", "Bo Lee, 12 Elm St"]
+  })
+}
+
+test "so it does after both households were started afresh, but moving her elsewhere doesn't" {
+  play(() => {
+    (ann, bo, cy) = taken_while_out()
+    for adult in [cy, bo] { start_afresh(adult.id) }
+    bo.save_home(elm_street)
+    move(ann.id, beside: enrolled("Di Orr"))
+    expect printed() == ["Cy Fox", in_full]
+
+    move(ann.id, beside: cy.id)
+    expect bo.reads() == ["Cy Fox", "Bo Lee"] and printed() == ["Cy Fox", "Bo Lee"]
+  })
+}
+
+test "moving her back renews a say that she gave up, though a fresh start doesn't" {
+  play(() => {
+    (ann, bo, cy) = taken_while_out()
+    move(ann.id, beside: cy.id)
+    ann.client.send(Server.homes.give_up_say(person(bo.id).household))
+    start_afresh(ann.id)
+    expect printed() == ["Cy Fox", in_full]
+
+    move(ann.id)
+    move(ann.id, beside: cy.id)
+    expect printed() == ["Cy Fox", "Bo Lee"]
+  })
+}
+
 // ## A say that comes only from a child's name
 
 const ash_way = Home { address: "9 Ash Way", phone: "555-0999", children: "Mia" }
