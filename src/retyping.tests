@@ -45,13 +45,15 @@ type Step =
   | come_back(Actor)  // They join that actor's household, or get a new one if there's none.
 
 // One spell on the roll. `choices` is none until they've chosen, and `house` once it's over.
-// `has_shared` has each detail that they've shared, with the house.
+// `has_shared` has each detail that they've shared, with the house. `is_back` means that they have
+// returned to their house, and have given nothing up since.
 data Character {
   choices: Choices? = none,
   house: Int?,
   own_number: Detail? = none,
   moved_out_of: Set<Int> = Set(),
   has_shared: Set<(Detail, Int)> = Set(),
+  is_back: Bool = false,
 }
 
 // A household, which is still the same one after a fresh start. `may_limit` are those who have had
@@ -67,13 +69,15 @@ data House {
 // The holder got this detail from a household that the sharer lived in.
 data Confidence { sharer: Int, holder: Int, detail: Detail }
 
-// `playing` has each actor's latest character.
+// `playing` has each actor's latest character. `if_never_left` has the confidences that each would
+// be owed if they had stayed in the house that it's paired with.
 data Story {
   db: State = State {},
   cast: List<Character> = [],
   playing: List<Int> = [0, 1, 2, 3],
   houses: List<House> = [],
   confidences: Set<Confidence> = Set(),
+  if_never_left: Set<(Confidence, Int)> = Set(),
   ids_used: Int = 0,
   now: Moment = Moment.epoch(),
 }
@@ -132,12 +136,14 @@ fn shortest_fault(
 }
 
 // Little is shown unless most have allowed it, so some histories begin that way. In `passed_on`,
-// the details have already reached someone who never lived with the silent first actor.
+// the details have already reached someone who never lived with the silent first actor. In
+// `left_out`, that actor was moved out before they did.
 table Opening | allowing: List<Actor> | objecting: List<Actor> {
   two_silent  | [1, 2]                | []
   one_silent  | [1, 2, 3]             | []
   one_against | [0, 1, 3]             | [2]
   passed_on   | [1, 2, 3]             | []
+  left_out    | [1, 2, 3]             | []
 }
 
 // The first two actors live together, and so do the last two.
@@ -155,6 +161,13 @@ fn first_fault(opening: Opening, history: [(Actor, Step)]) -> Text? {
     story.take_step(1, :move_in(2))
     for detail in [Detail.elm, :hundred, :mia] { story.take_step(2, :enter(detail)) }
     story.take_step(1, :move_out)
+  }
+
+  if opening is :left_out {
+    story.take_step(3, :move_in(1))
+    story.take_step(0, :move_out)
+    story.take_step(1, :move_in(2))
+    for detail in [Detail.elm, :hundred, :mia] { story.take_step(2, :enter(detail)) }
   }
 
   for (actor, step) in history {
@@ -221,6 +234,7 @@ fn Story.act(edit self, actor: Int, house: Int, step: Step) {
       if @cast[host].house is none or @cast[host].house == house { return }
       households.move(edit @db, tx.now, id, @household_of(host))
       @leave(who, house, to: @cast[host].house)
+      @note_return(who)
     }
     :move_out => {
       households.move(edit @db, tx.now, id, @new_id())
@@ -235,6 +249,7 @@ fn Story.act(edit self, actor: Int, house: Int, step: Step) {
     :give_up_says => {
       for key in @db.says.all().keys() { homes.give_up_say(edit @db, edit tx, key.0) }
       @confidences.retain(it => it.sharer != who)
+      @cast[who].is_back = false
     }
     :take_off_roll => {
       households.remove(edit @db, tx.now, id, "{actor}@example.com")
@@ -258,6 +273,29 @@ fn Story.come_back(edit self, actor: Int, host: Int) {
   for known in copy @confidences {
     if known.holder == earlier { @confidences.add(Confidence { ..known, holder: who }) }
   }
+
+  for (known, house) in copy @if_never_left {
+    if known.holder == earlier {
+      @if_never_left.add((Confidence { ..known, holder: who }, house))
+    }
+
+    if known.sharer == earlier {
+      @if_never_left.add((Confidence { ..known, sharer: who }, house))
+    }
+  }
+
+  @note_return(who)
+}
+
+// Someone who comes back has a reason to limit any house that has had what they shared there.
+fn Story.note_return(edit self, who: Int) {
+  for (detail, house) in copy @cast[who].has_shared {
+    if @cast[who].house != house { continue }
+    @cast[who].is_back = true
+    for edit other in @houses {
+      if other.has_had.has(detail) { other.let_limit(who, detail.may_hide()) }
+    }
+  }
 }
 
 fn Story.new_id(edit self) -> Text {
@@ -272,6 +310,7 @@ fn Story.household_of(self, who: Int) -> Text {
 // Someone who is moved out is still owed their confidences, provided that they have chosen.
 fn Story.leave(edit self, who: Int, house: Int, to: Int? = none) {
   @cast[who].house = to
+  @cast[who].is_back = false
   @cast[who].moved_out_of.add(house)
   if to is none or @cast[who].choices is none { @confidences.retain(it => it.sharer != who) }
 }
@@ -290,6 +329,11 @@ fn Home.having(self, detail: Detail) -> Home {
 
 fn Home.details(self) -> List<Detail> { Detail.all.filter(it => @having(it) == self) }
 
+// A child's name is no reason to hide anything else.
+fn Detail.may_hide(self) -> List<Kind> {
+  if @kind is :children { [:children] } else { Kind.all }
+}
+
 fn Story.note_sharing(edit self, house: Int) {
   residents = @residents(house)
   if residents.is_empty() { return }
@@ -298,14 +342,13 @@ fn Story.note_sharing(edit self, house: Int) {
   for detail in @houses[house].home.details() + given_twice {
     @houses[house].has_had.add(detail)
     for who in residents { @cast[who].has_shared.add((detail, house)) }
+    @note_if_never_left(house, residents, detail)
     for sharer, character in copy @cast {
       own = character.house else continue
       has_limited =
         @houses.any(it => it.has_had.has(detail) and it.ever_limited.has((sharer, detail.kind)))
       if (character.choices is not none and has_limited) or @houses[own].has_had.has(detail) {
-        // A child's name is no reason to hide anything else.
-        kinds: List<Kind> = if detail.kind is :children { [:children] } else { Kind.all }
-        @houses[house].let_limit(sharer, kinds)
+        @houses[house].let_limit(sharer, detail.may_hide())
       }
 
       // A confidence passes to the holder's new housemates, unless the sharer was moved out of
@@ -314,6 +357,21 @@ fn Story.note_sharing(edit self, house: Int) {
         and residents.any(holder => @confidences.has(Confidence { sharer, holder, detail }))
       if own == house or is_passed_on {
         for holder in residents { @confidences.add(Confidence { sharer, holder, detail }) }
+      }
+    }
+  }
+}
+
+fn Story.note_if_never_left(edit self, house: Int, residents: [Int], detail: Detail) {
+  for sharer in copy @playing {
+    for home in 0..@houses.size {
+      is_owed = (home == house and @cast[sharer].has_shared.has((detail, house)))
+        or residents.any(
+          holder => @if_never_left.has((Confidence { sharer, holder, detail }, home))
+        )
+      if not is_owed { continue }
+      for holder in residents {
+        @if_never_left.add((Confidence { sharer, holder, detail }, home))
       }
     }
   }
@@ -341,7 +399,11 @@ fn Story.allows(self, who: Int, detail: Detail, reader: Audience) -> Bool {
 
 fn Story.is_betrayal(self, holder: Int, detail: Detail, reader: Audience) -> Bool {
   @playing.any(sharer => {
-    @confidences.has(Confidence { sharer, holder, detail }) and not @allows(sharer, detail, reader)
+    known = Confidence { sharer, holder, detail }
+    is_owed_again = @cast[sharer].is_back
+      and @cast[sharer].house is some(home)
+      and @if_never_left.has((known, home))
+    (@confidences.has(known) or is_owed_again) and not @allows(sharer, detail, reader)
   })
 }
 
