@@ -3,7 +3,6 @@
 ## Open questions
 1. **Does someone still live in a household after it's started afresh?** Here they do, since the app can't tell whether they have moved house. So if Ann hasn't chosen, starting her own household afresh doesn't end her say over the address that Bo took from it. If she has really left that address, the volunteer has to move her out, and then start Bo's household afresh.
 2. **Is it enough that guesses are few?** A shared number or address has to be held back when it's retyped, and any other has to appear. So whoever has been placed in a household can tell whether a guess at its details is right, and the two rules can't both hold without that. Here they get ten tries, and then one every 30 days, though one try can hold dozens of children's names. Allowing none would mean holding back every number and address that such a person ever enters.
-6. **Should moving back give a say over what was retyped meanwhile?** Here it doesn't. If Ann hasn't chosen, and is moved out while Bo retypes her address in a new household, it stays in his entry after she's moved back. Settle this before a release.
 7. **Is a volunteer trusted not to regroup people just to learn something?** Here they are. If they move Ann in with a family, the roll's count of former residents shows whether the two share a detail, such as a child's name, and the family's entry shows her choices. That uses no try. Leaving the count out would close only part of it, and the rest would need Ann to confirm each move.
 8. **Should a fresh start free an own number that was once the home phone?** Here it doesn't, even after a death, though a widower can list it as the home phone again. If it did, a volunteer alone could get it shown, with nobody retyping it.
 
@@ -29,6 +28,7 @@ What nobody can do to me:
 - Once I have chosen, nobody but me can change my name, and my listing can't be handed to another account.
 - Moving me out of a household, or off the roll, doesn't widen what I shared there. I keep my say until I give it up, and my death or departure alone doesn't end it. The one limit is that a fresh start of that household ends my say if I'm off the roll, or if I was moved out and have never chosen.
 - While I live in the household where I shared an address or home phone, moving a housemate out doesn't let them show it more widely than I allow, even if I haven't chosen. Nor does taking them off the roll and adding them again with the same email address.
+- Once I'm moved back into my household, what I shared there goes no further than if I had never left.
 - Putting someone in my household doesn't show them my hidden name or my home's hidden details. Nor can they find those by trying one after another: no account enters new details more than ten times at once, or more than once every 30 days after that.
 - As a keeper, I see the sign-in email address of everyone who keeps my home's details or asks to. Being placed in my household shows nobody my hidden name or my email address.
 - Only someone who lives in my home can change its details.
@@ -46,6 +46,8 @@ What nobody can do to me:
 - When a shared address, home phone or child's name is typed into another household, everyone who at that moment still lives in the household where it was shared gets a say in the new one, whether or not they have chosen. Starting the new household afresh and retyping doesn't shake them off. Two addresses are the same if they have the same first two words, the same house number and first word of the street, or the same post office box. An address that begins with a box is compared by the box's number, and not by its first two words. Children's names are compared word by word.
 - Others with a say over the old household get one too, provided that they are on the roll and have chosen. That happens the first time, and again if the detail has since been shared elsewhere.
 - The same happens when someone is moved into a household that already has a detail that they shared elsewhere.
+- Whoever is moved back into a household, even one since started afresh, gets a say wherever a detail that they shared there has been taken, at any remove, whether or not they have chosen. That also renews a say that they gave up. They get none where a detail came from, or for one that the household had only while they were away.
+- Being added to one's old household again, with the same email address, counts as being moved back. A fresh start doesn't.
 - A say covers all that a household shares, even details that are entered later, until it's started afresh.
 - But a say that comes only from a child's name covers that household's children's names alone, and follows only those into further households. Its notice says so. If an address or a number brings the same person a say too, it covers everything. So does every say that was saved before says could be narrow.
 - My listing offers each say that still limits someone else, once for a household however often it was started afresh, and even if nobody lives there now. Nobody can give up their say over the household that they live in.
@@ -54,7 +56,7 @@ What nobody can do to me:
 - Each save that enters a new address, number or list of children uses one of that account's tries, even if it only mends a typo. With none left, an adult can still clear a detail, and change their name and their choices.
 - An address or a children's line is refused if it has seven or more digits that only spaces, dots, dashes or brackets separate, unless they're exactly a postal code shaped like 62704-1234. A comma or a line break ends the run. A home phone or an own number is refused if it ends in a bracket, or in one digit set apart.
 - That refusal depends on the text alone, uses no try, and says what to do. It applies only to a field that's being changed, so a detail that was saved earlier stays, and doesn't stop the rest of its form.
-- A household's details are erased when its last adult leaves. Those who lived there keep the few digits and words that they are compared by.
+- A household's details are erased when its last adult leaves. Those who lived there keep the few digits and words that they are compared by. So does a household that a detail was taken to, with where it came from.
 - Taking someone off the roll erases their name, their own number and their account. A volunteer or an admin has to be made a member first.
 - If they had shared details with anyone, those few digits and words are kept, under a hash of their email address. Whoever is later given that address counts as having shared them. They start with no choices, and the says that they left behind stay as they were.
 - Each adult is told how far the others who share their home let each detail go, but not who holds it back.

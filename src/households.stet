@@ -44,7 +44,10 @@ pub fn move(edit db: State, now: Moment, id: Str, household: Str) {
     traces.is_followed(old db, db, id, household, fingerprint)
   }
 
+  claim traces.has_says_back(old db, db, id, household)
+
   adult = db.adults.get(id) else panic("only someone on the roll is moved")
+  traces.give_back_says(edit db, now, id, household)
   rehouse(edit db, now, id, household)
   erase_if_empty(edit db, adult.household)
 }

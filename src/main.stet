@@ -28,8 +28,10 @@ claim never uses private_rows.read_as except [
   entries.of_household,
   state.State.rules,
   traces.add_box_numbers,
+  traces.give_back_says,
   traces.give_missing_says,
   traces.is_traced_by_others,
+  traces.note_earlier_origins,
   traces.record,
   traces.restore,
   traces.set_aside,
@@ -47,6 +49,7 @@ fn main() {
     accounts.add_first_admin()
     database.change(rules.no_caller(), (db, tx) => {
       traces.add_box_numbers(edit db)
+      traces.note_earlier_origins(edit db)
       traces.give_missing_says(edit db, tx.now)
       traces.record_all(edit db, tx.now)
     })

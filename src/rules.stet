@@ -21,8 +21,10 @@ pub State is saved_state.Stored {
       phones,
       traces,
       left_traces,
+      origins,
       tries_back_at,
       are_says_complete: _,
+      are_origins_complete: _,
     } = after
 
     // ## The roll
@@ -130,6 +132,10 @@ pub State is saved_state.Stored {
     kept_left_traces =
       tx.keeps_rule("the traces of someone who has left the roll are kept", left_traces_last)
     proved require kept_left_traces
+
+    origins_last = origins.all_changes(before.origins, (_, _, now) => now is not none)
+    kept_origins = tx.keeps_rule("a household's origins are kept", origins_last)
+    proved require kept_origins
 
     successors_are_fixed = successors.all_old_rows(before.successors, _ => false)
     kept_successors = tx.keeps_rule("a fresh start is never forgotten", successors_are_fixed)

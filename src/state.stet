@@ -95,11 +95,18 @@ pub type State {
   // off the roll, in case they're added again.
   pub left_traces: store.Table<Text, Private<Traces>> = store.Table(),
 
+  // By household, which owns the row: for each detail that was brought there, the others that it
+  // came through, in case someone is moved back into one of them.
+  pub origins: store.Table<Text, Private<Traces>> = store.Table(),
+
   // By account: when it will have all of its tries again (tries.stet).
   pub tries_back_at: store.Table<Text, Moment> = store.Table(),
 
   // Whether `traces.give_missing_says` has been run on this data.
   pub are_says_complete: Bool = false,
+
+  // The same for `traces.note_earlier_origins`.
+  pub are_origins_complete: Bool = false,
 }
 
 pub State is store.Tables

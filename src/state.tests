@@ -17,6 +17,7 @@ fn sample_state() -> State {
   sample.homes.insert("lees", Private("lees", SavedHome { details: Home {} }))
   sample.traces.insert("ann", Private("ann", Traces { all: [] }))
   sample.left_traces.insert("hash", Private("hash", Traces { all: [] }))
+  sample.origins.insert("lees", Private("lees", Traces { all: [] }))
   sample.tries_back_at.insert("bo", Moment.epoch() + 6_480h)
   sample
 }
@@ -160,6 +161,10 @@ test "an adult has traces for as long as they're on the roll" {
 test "the traces of someone who has left the roll are kept" {
   expect broken_by("vi", db => db.left_traces.remove("hash"))
     == "the traces of someone who has left the roll are kept"
+}
+
+test "a household's origins are kept" {
+  expect broken_by("vi", db => db.origins.remove("lees")) == "a household's origins are kept"
 }
 
 test "a fresh start is never forgotten" {

@@ -90,7 +90,7 @@ pub type Event = arrived(adult: Text) | home_saved(before: Home) | other
 
 // Call this whenever a household gains an adult or a detail.
 pub fn record(edit db: State, now: Moment, household: Str, event: Event) {
-  claim keeps_says(old db, db) and keeps_traces(old db, db)
+  claim keeps_says(old db, db) and keeps_traces(old db, db) and keeps_origins(old db, db)
   claim every id: Text {
     if db.lives_in(id, household) { has_traces_of(db, id, household) }
   }
@@ -101,6 +101,17 @@ pub fn record(edit db: State, now: Moment, household: Str, event: Event) {
           and event.enters(holder, fingerprint)
           and brings_say(old db, holder, other, Trace { fingerprint, household }) {
         db.has_say(other, household, reach_of(fingerprint))
+      }
+    }
+  }
+
+  claim every holder: Text {
+    every earlier in traces_of(old db, holder) {
+      if db.lives_in(holder, household)
+          and earlier.household != household
+          and saved_fingerprints(old db, household).has(earlier.fingerprint)
+          and event.enters(holder, earlier.fingerprint) {
+        has_noted(old db, db, household, earlier)
       }
     }
   }
@@ -121,7 +132,7 @@ pub fn record(edit db: State, now: Moment, household: Str, event: Event) {
   }
 
   residents = db.residents(household)
-  var owed = List<(Text, Reach)>()
+  var owed = List<(Text, Reach)>(), brought = List<Trace>()
   for at, holder in residents {
     invariant every done in residents[..at] {
       every fingerprint in saved_fingerprints(db, household) {
@@ -130,6 +141,16 @@ pub fn record(edit db: State, now: Moment, household: Str, event: Event) {
               and brings_say(db, done, other, Trace { fingerprint, household }) {
             owed.has((other, reach_of(fingerprint)))
           }
+        }
+      }
+    }
+
+    invariant every done in residents[..at] {
+      every earlier in traces_of(db, done) {
+        if earlier.household != household
+            and saved_fingerprints(db, household).has(earlier.fingerprint)
+            and event.enters(done, earlier.fingerprint) {
+          brought.has(earlier)
         }
       }
     }
@@ -145,10 +166,24 @@ pub fn record(edit db: State, now: Moment, household: Str, event: Event) {
     }
 
     owed += owed_a_say(db, holder, household, shared, entered)
+    brought += brought_by(db, holder, household, shared, entered)
   }
 
+  prove every holder: Text {
+    every earlier in traces_of(db, holder) {
+      if db.lives_in(holder, household)
+          and earlier.household != household
+          and saved_fingerprints(db, household).has(earlier.fingerprint)
+          and event.enters(holder, earlier.fingerprint) {
+        brought.has(earlier)
+      }
+    }
+  }
+
+  _ = note_origins(edit db, household, brought)
   give_says(edit db, now, household, owed)
   add_traces(edit db, residents, shared.map(fingerprint => Trace { fingerprint, household }))
+  prove every earlier in brought { has_noted(old db, db, household, earlier) }
 }
 
 // Returns who gets a say in a household because of what one resident has shared elsewhere.
@@ -175,17 +210,26 @@ fn owed_a_say(
   }
 
   traces = traces_of(db, holder)
-  traces
-    .filter(it => it.household != household and shared.has(it.fingerprint))
-    .flat_map(earlier => {
-      // Saving a detail that's unchanged mustn't bring back a say that was given up.
-      is_first = not is_latest(traces, Trace { ..earlier, household })
-      if is_first or entered.has(earlier.fingerprint) {
-        owed_for(db, earlier, is_first)
-      } else {
-        []
-      }
-    })
+  brought_by(db, holder, household, shared, entered).flat_map(earlier => {
+    owed_for(db, earlier, is_first: not is_latest(traces, Trace { ..earlier, household }))
+  })
+}
+
+// Returns a resident's traces, from other households, of the details that have just come to this
+// one. Saving a detail that's unchanged mustn't bring back a say that was given up.
+fn brought_by(
+  db: State,
+  holder: Str,
+  household: Str,
+  shared: [Text],
+  entered: [Text],
+) -> List<Trace> {
+  traces = traces_of(db, holder)
+  traces.filter(it => {
+    it.household != household
+      and shared.has(it.fingerprint)
+      and (entered.has(it.fingerprint) or not is_latest(traces, Trace { ..it, household }))
+  })
 }
 
 // Returns the says that a detail brings along from where it was shared.
@@ -202,6 +246,112 @@ fn owed_for(db: State, earlier: Trace, is_first: Bool) -> List<(Text, Reach)> {
 
   owed = still_at_home(db, earlier) + if is_first { able_to_give_up(db, earlier) } else { [] }
   owed.map(id => (id, reach_of(earlier.fingerprint)))
+}
+
+// Notes where these details came to a household from, at any remove, and returns whether any of
+// that is new.
+fn note_origins(edit db: State, household: Str, brought: [Trace]) -> Bool {
+  claim every earlier in brought { has_noted(old db, db, household, earlier) }
+  claim keeps_origins(old db, db)
+
+  known = origins_of(db, household)
+  passed = brought + brought.flat_map(earlier => origins_of_detail(db, earlier))
+  prove every earlier in brought {
+    every origin in origins_of(db, earlier.household) {
+      if origin.fingerprint == earlier.fingerprint { passed.has(origin) }
+    }
+  }
+
+  found = passed.filter(it => not known.has(it) and is_another_home(db, it.household, household))
+  prove every origin in passed {
+    if is_another_home(db, origin.household, household) { known.has(origin) or found.has(origin) }
+  }
+
+  if found.is_empty() { return false }
+  all = known + Set.of(found).keys()
+  prove every origin in found { all.has(origin) }
+  db.origins.put(household, Private(household, Traces { all }))
+  prove every origin: Trace {
+    if origins_of(old db, household).has(origin) or found.has(origin) {
+      origins_of(db, household).has(origin)
+    }
+  }
+
+  prove every origin in passed {
+    if is_another_home(old db, origin.household, household) {
+      origins_of(db, household).has(origin)
+    }
+  }
+
+  true
+}
+
+// Nobody can be moved back into a household once it's empty.
+fn is_another_home(db: State, origin: Str, household: Str) -> Bool {
+  db.is_lived_in(db.current_id(origin)) and db.current_id(origin) != db.current_id(household)
+}
+
+// Call this just before an adult is moved into a household. If they've lived there before, they
+// get a say wherever the details that they shared there have gone.
+pub fn give_back_says(edit db: State, now: Moment, id: Str, household: Str) {
+  claim keeps_says(old db, db) and has_says_back(old db, db, id, household)
+
+  give_says_for(edit db, now, id, household, traces_of(db, id))
+}
+
+fn give_says_for(edit db: State, now: Moment, id: Str, household: Str, own: [Trace]) {
+  claim keeps_says(old db, db)
+  claim every place: Text {
+    every origin in origins_of(old db, place) {
+      if is_from_home(old db, own, household, origin) {
+        db.has_say(id, place, reach_of(origin.fingerprint))
+      }
+    }
+  }
+
+  if not own.any(it => db.current_id(it.household) == household) { return }
+
+  // The household's earlier ids count too, since a say there limits a housemate's own number.
+  at_home = histories(db).flat_map(all => all.filter(it => is_from_home(db, own, household, it)))
+  places = db.origins.all().keys()
+  prove every place: Text { origins_of(db, place).is_empty() or places.has(place) }
+  taken = places.flat_map(place => taken_to(db, own, household, place))
+  prove every place: Text {
+    every origin in origins_of(db, place) {
+      if is_from_home(db, own, household, origin) {
+        taken.has(Trace { ..origin, household: place })
+      }
+    }
+  }
+
+  owed = at_home + taken
+  for at, trace in owed {
+    invariant keeps_says(old db, db)
+    invariant every done in owed[..at] {
+      db.has_say(id, done.household, reach_of(done.fingerprint))
+    }
+
+    give_says(edit db, now, trace.household, [(Text(id), reach_of(trace.fingerprint))])
+  }
+}
+
+fn taken_to(db: State, own: [Trace], household: Str, place: Str) -> List<Trace> {
+  claim every origin in origins_of(db, place) {
+    if is_from_home(db, own, household, origin) { result.has(Trace { ..origin, household: place }) }
+  }
+
+  origins_of(db, place)
+    .filter(it => is_from_home(db, own, household, it))
+    .map(it => Trace { ..it, household: place })
+}
+
+// Returns whether a trace is from this household, under any of its ids, and is of a detail that
+// the owner of `own` has shared there.
+fn is_from_home(db: State, own: [Trace], household: Str, trace: Trace) -> Bool {
+  db.current_id(trace.household) == household
+    and own.any(
+      it => it.fingerprint == trace.fingerprint and db.current_id(it.household) == household
+    )
 }
 
 fn add_traces(edit db: State, ids: [Text], shared: [Trace]) {
@@ -239,7 +389,10 @@ fn is_latest(traces: [Trace], trace: Trace) -> Bool {
 pub fn set_aside(edit db: State, id: Str, email: Str) {
   claim has_set_aside(old db, db, id, email)
 
-  shared = traces_of(db, id).filter(it => concerns_others(db, id, it.household))
+  shared = traces_of(db, id).filter(it => {
+    concerns_others(db, id, it.household) or not origins_of_detail(db, it).is_empty()
+  })
+
   if shared.is_empty() { return }
   key = email_key(email)
   kept = ending_with(traces_in(db.left_traces.get(key)), shared)
@@ -264,13 +417,14 @@ fn concerns_others(db: State, id: Str, household: Str) -> Bool {
 // address, and doesn't move it, since an invitation can still be sent elsewhere.
 pub fn restore(edit db: State, now: Moment, id: Str, email: Str) {
   claim has_restored(old db, db, id, email)
-  claim keeps_says(old db, db) and keeps_traces(old db, db)
+  claim keeps_says(old db, db) and keeps_traces(old db, db) and keeps_origins(old db, db)
 
   household =
     db.adults.get(id)?.household else panic("only someone on the roll is given an address")
   own = traces_of(db, id)
-  restored = traces_in(db.left_traces.get(email_key(email))).filter(it => not own.has(it))
-  db.traces.put(id, Private(id, Traces { all: own + restored }))
+  restored = traces_in(db.left_traces.get(email_key(email)))
+  db.traces.put(id, Private(id, Traces { all: own + restored.filter(it => not own.has(it)) }))
+  give_says_for(edit db, now, id, household, restored)
   record(edit db, now, household, :other)
 }
 
@@ -318,6 +472,31 @@ fn with_box_numbers(db: State, traces: [Trace]) -> Traces? {
   })
 
   if all == traces { none } else { Traces { all } }
+}
+
+// An earlier release didn't note origins. This works them out, once, from the order in which each
+// adult last shared each detail. Whoever has come back home may have shared it there first.
+pub fn note_earlier_origins(edit db: State) {
+  if db.are_origins_complete { return }
+  db.are_origins_complete = true
+  var journeys = histories(db)
+  for (id, home) in db.adults.all().map(row => (row.key(), row.value().household)) {
+    if not db.says.has((home, id)) { continue }
+    own = traces_of(db, id)
+    journeys.push(own.filter(it => it.household == home) + own.filter(it => it.household != home))
+  }
+
+  // Each round follows the details through at least one more pair of hands.
+  var is_growing = true
+  while is_growing {
+    is_growing = false
+    for journey in journeys {
+      for at, trace in journey {
+        earlier = journey[..at].filter(it => it.fingerprint == trace.fingerprint)
+        if note_origins(edit db, trace.household, earlier) { is_growing = true }
+      }
+    }
+  }
 }
 
 // Data from an earlier release may lack the says of those who hadn't chosen when a detail was
@@ -384,7 +563,9 @@ fn still_at_home(db: State, trace: Trace) -> List<Text> {
     adult = db.adults.get(id) else return false
     own = traces_of(db, id).filter(it => it.fingerprint == trace.fingerprint)
     was_moved_out = own.has(trace)
-    not was_moved_out and own.any(it => db.current_id(it.household) == adult.household)
+    is_from_their_home = not was_moved_out
+      or origins_of_detail(db, trace).any(it => db.current_id(it.household) == adult.household)
+    is_from_their_home and own.any(it => db.current_id(it.household) == adult.household)
   })
 
   db.residents(db.current_id(trace.household)) + upstream
@@ -435,6 +616,17 @@ fn ending_with(traces: [Trace], latest: [Trace]) -> List<Trace> {
 }
 
 fn traces_of(db: State, id: Str) -> List<Trace> { traces_in(db.traces.get(id)) }
+
+// Returns the traces of each adult, on the roll or off it.
+fn histories(db: State) -> List<List<Trace>> {
+  (db.traces.all().values() + db.left_traces.all().values()).map(row => traces_in(row))
+}
+
+fn origins_of(db: State, household: Str) -> List<Trace> { traces_in(db.origins.get(household)) }
+
+fn origins_of_detail(db: State, trace: Trace) -> List<Trace> {
+  origins_of(db, trace.household).filter(it => it.fingerprint == trace.fingerprint)
+}
 
 fn traces_in(row: Private<Traces>?) -> List<Trace> {
   saved = row else return []
@@ -507,6 +699,33 @@ pub spec fn is_followed(
   }
 }
 
+// Whether a household's origins have where a detail was brought from, and where it was before that.
+spec fn has_noted(before: State, after: State, household: Str, earlier: Trace) -> Bool {
+  every origin: Trace {
+    if (origin == earlier
+          or (origins_of(before, earlier.household).has(origin)
+            and origin.fingerprint == earlier.fingerprint))
+        and is_another_home(before, origin.household, household) {
+      origins_of(after, household).has(origin)
+    }
+  }
+}
+
+// Whether an adult has a say wherever a detail that they shared in this household has been taken.
+pub spec fn has_says_back(before: State, after: State, id: Str, household: Str) -> Bool {
+  every place: Text {
+    every origin in origins_of(before, place) {
+      every own in traces_of(before, id) {
+        if own.fingerprint == origin.fingerprint
+            and before.current_id(own.household) == household
+            and before.current_id(origin.household) == household {
+          after.has_say(id, place, reach_of(origin.fingerprint))
+        }
+      }
+    }
+  }
+}
+
 pub spec fn has_set_aside(before: State, after: State, id: Str, email: Str) -> Bool {
   every other: Text {
     every trace in traces_of(before, id) {
@@ -545,5 +764,12 @@ spec fn keeps_traces(before: State, after: State) -> Bool {
   every id: Text {
     (before.traces.row(id) is none or after.traces.row(id) is not none)
       and every trace in traces_of(before, id) { traces_of(after, id).has(trace) }
+  }
+}
+
+spec fn keeps_origins(before: State, after: State) -> Bool {
+  every place: Text {
+    (before.origins.row(place) is none or after.origins.row(place) is not none)
+      and every origin in origins_of(before, place) { origins_of(after, place).has(origin) }
   }
 }

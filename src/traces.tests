@@ -504,6 +504,60 @@ test "moving her back renews a say that she gave up, though a fresh start doesn'
   })
 }
 
+test "being taken off the roll and added there again counts as moving back" {
+  play(() => {
+    (ann, _, cy) = taken_while_out()
+    take_off_roll(ann.id)
+    _ = joined("Gran Fox", beside: cy.id)
+    expect printed() == ["Cy Fox", in_full]
+
+    _ = joined("Ann Lee", beside: cy.id)
+    expect printed() == ["Cy Fox", "Bo Lee"]
+  })
+}
+
+test "her say follows the details at second hand, even if whoever took them has left the roll" {
+  play(() => {
+    (ann, bo, cy) = taken_while_out()
+    di = joined("Di Orr", beside: bo.id)
+    di.choose(all_to(:booklet))
+    move(di.id)
+    di.save_home(elm_street)
+    take_off_roll(bo.id)
+    move(ann.id, beside: cy.id)
+    expect printed() == ["Cy Fox", "Di Orr"]
+  })
+}
+
+test "moving back gives no say where a detail came from, or over a stranger who has it too" {
+  play(() => {
+    (di, ed) = (joined("Di Orr"), joined("Ed Ray"))
+    for adult in [di, ed] { adult.choose(all_to(:booklet)) }
+    ed.save_home(elm_street)
+    (bo, ann) = (bo_beside(di.id), enrolled("Ann Lee"))
+    move(bo.id, beside: ann)
+    bo.save_home(elm_street)
+    move(ann)
+    move(ann, beside: bo.id)
+    expect printed() == ["Bo Lee", "Di Orr, 12 Elm St, 555-0100", "Ed Ray, 12 Elm St, 555-0100"]
+  })
+}
+
+test "where only a child's name was taken, moving back hides only that" {
+  play(() => {
+    (ann, bo, cy) = taken_while_out()
+    move(ann.id, beside: cy.id)
+    cy.save_home(Home { children: "Mia" })
+    move(bo.id, beside: cy.id)
+    for adult in [ann, bo] { move(adult.id) }
+    bo.save_home(ash_way)
+    expect printed() == ["Cy Fox", "{without_mia}, Mia"]
+
+    move(ann.id, beside: cy.id)
+    expect printed() == ["Cy Fox", without_mia]
+  })
+}
+
 // ## A say that comes only from a child's name
 
 const ash_way = Home { address: "9 Ash Way", phone: "555-0999", children: "Mia" }
@@ -732,6 +786,28 @@ test "a start gives a number to a box that was traced without one, and to no oth
   expect traces_of(db, "bo") == [Trace { ..bare, fingerprint: "address box 12" }]
   expect traces_in(db.left_traces.get("hash")) == traces_of(db, "bo")
   expect traces_of(db, "cy") == older_box
+}
+
+test "an upgrade works out where details were taken, and not where they came from" {
+  var db = State {}
+
+  // Each adult's households, with the one that they live in last. Ed has come back home.
+  journeys: List<(Text, List<Text>)> = [
+    ("ann", ["hers", "away"]), ("al", ["first"]), ("bo", ["second", "third"]),
+    ("cy", ["first", "hers"]), ("di", ["hers", "second"]), ("ed", ["visited", "hers"]),
+  ]
+
+  for (id, households) in journeys {
+    household = households.last() else panic("they live somewhere")
+    db.adults.insert(id, state.Adult { name: parish.name_from(id), household })
+    all = households.map(it => Trace { fingerprint: "address 12 elm", household: it })
+    db.traces.insert(id, Private(id, Traces { all }))
+  }
+
+  db.says.insert(("hers", "ed"), Say { since: Moment.epoch(), reach: :everything })
+  note_earlier_origins(edit db)
+  give_back_says(edit db, Moment.epoch(), "ann", "hers")
+  expect db.says_of("ann").sorted() == ["hers", "second", "third", "visited"]
 }
 
 test "a restart doesn't bring back a say that was given up" {
