@@ -1,10 +1,7 @@
 # Notes
 
 ## Open questions
-1. **Does someone still live in a household after it's started afresh?** Here they do, since the app can't tell whether they have moved house. So if Ann hasn't chosen, starting her own household afresh doesn't end her say over the address that Bo took from it. If she has really left that address, the volunteer has to move her out, and then start Bo's household afresh.
-2. **Is it enough that guesses are few?** A shared number or address has to be held back when it's retyped, and any other has to appear. So whoever has been placed in a household can tell whether a guess at its details is right, and the two rules can't both hold without that. Here they get ten tries, and then one every 30 days, though one try can hold dozens of children's names. Allowing none would mean holding back every number and address that such a person ever enters.
-7. **Is a volunteer trusted not to regroup people just to learn something?** Here they are. If they move Ann in with a family, the roll's count of former residents shows whether the two share a detail, such as a child's name, and the family's entry shows her choices. That uses no try. Leaving the count out would close only part of it, and the rest would need Ann to confirm each move.
-8. **Should a fresh start free an own number that was once the home phone?** Here it doesn't, even after a death, though a widower can list it as the home phone again. If it did, a volunteer alone could get it shown, with nobody retyping it.
+1. **Should a request lapse when the last keeper leaves?** Here it doesn't. If Ann asks, and Bo is moved out before he answers, whoever next enters the details sees her name and email address, even a stranger who was placed there since. She's told so before she asks, and she never knows who will read a request. If it lapsed, she would have to ask again.
 
 ## Rules that must always hold
 Who may see and do what:
@@ -42,17 +39,18 @@ What nobody can do to me:
 - A heading is the surnames of the adults who are shown, in alphabetical order. The booklet refers from each later surname to that heading.
 - The first adult to enter a home's details keeps them. Another adult there may ask to see and edit them, and a keeper lets them in. If no keeper is left, the next adult starts from a blank form.
 - A request shows the keepers the asker's name and sign-in email address. Each keeper sees the other keepers' names and email addresses, above the form. Someone who is only placed or still asking is told of nobody, though their previews have the names that any member sees. The page says who will be told what, before someone asks or lets another in.
-- An adult's own number counts as shared if it has been their household's home phone, or a housemate's own number at the same time. Everyone with a say over all of that household then limits it, even after a fresh start. Numbers are compared by their last seven digits.
+- An adult's own number counts as shared if it has been their household's home phone, or a housemate's own number at the same time. Everyone with a say over all of that household then limits it. A fresh start doesn't free it, even after a death, though it can be listed as the home phone again. Numbers are compared by their last seven digits.
 - When a shared address, home phone or child's name is typed into another household, everyone who at that moment still lives in the household where it was shared gets a say in the new one, whether or not they have chosen. Starting the new household afresh and retyping doesn't shake them off. Two addresses are the same if they have the same first two words, the same house number and first word of the street, or the same post office box. An address that begins with a box is compared by the box's number, and not by its first two words. Children's names are compared word by word.
 - Others with a say over the old household get one too, provided that they are on the roll and have chosen. That happens the first time, and again if the detail has since been shared elsewhere.
 - The same happens when someone is moved into a household that already has a detail that they shared elsewhere.
 - Whoever is moved back into a household, even one since started afresh, gets a say wherever a detail that they shared there has been taken, at any remove, whether or not they have chosen. That also renews a say that they gave up. They get none where a detail came from, or for one that the household had only while they were away.
 - Being added to one's old household again, with the same email address, counts as being moved back. A fresh start doesn't.
+- Someone still lives in a household after it's started afresh, since the app can't tell whether they have moved house. So that doesn't end their say over a detail that was taken from it. If they have really left, a volunteer moves them out, and then starts the other household afresh.
 - A say covers all that a household shares, even details that are entered later, until it's started afresh.
 - But a say that comes only from a child's name covers that household's children's names alone, and follows only those into further households. Its notice says so. If an address or a number brings the same person a say too, it covers everything. So does every say that was saved before says could be narrow.
 - My listing offers each say that still limits someone else, once for a household however often it was started afresh, and even if nobody lives there now. Nobody can give up their say over the household that they live in.
 - Saving a detail unchanged doesn't bring back a say that was given up. Typing it in anew does, for someone who still lives where it was shared.
-- Someone who has been placed in a household can confirm a guess at the details that it had then, by seeing that their own copy is held back. A housemate's own number can be confirmed in the same way.
+- Someone who has been placed in a household can confirm a guess at the details that it had then, by seeing that their own copy is held back. A housemate's own number can be confirmed in the same way. Ten tries are taken to be few enough, though one can hold dozens of children's names.
 - Each save that enters a new address, number or list of children uses one of that account's tries, even if it only mends a typo. With none left, an adult can still clear a detail, and change their name and their choices.
 - An address or a children's line is refused if it has seven or more digits that only spaces, dots, dashes or brackets separate, unless they're exactly a postal code shaped like 62704-1234. A comma or a line break ends the run. A home phone or an own number is refused if it ends in a bracket, or in one digit set apart.
 - That refusal depends on the text alone, uses no try, and says what to do. It applies only to a field that's being changed, so a detail that was saved earlier stays, and doesn't stop the rest of its form.
@@ -62,5 +60,6 @@ What nobody can do to me:
 - Each adult is told how far the others who share their home let each detail go, but not who holds it back.
 - Members are told the names of the clergy who are listed, and how many aren't.
 - A volunteer is told whether someone has chosen, but not what.
+- Volunteers are trusted not to regroup people to learn something, and with inviting a disabled member again.
 - A role can be given only to someone who has joined. Disabling an account leaves its listing as it is.
 - A volunteer can correct a name until that adult has chosen, and an email address until its invitation is accepted.
