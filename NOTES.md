@@ -44,6 +44,7 @@ What nobody can do to me:
 - Others with a say over the old household get one too, provided that they are on the roll and have chosen. That happens the first time, and again if the detail has since been shared elsewhere.
 - The same happens when someone is moved into a household that already has a detail that they shared elsewhere.
 - Whoever is moved back into a household, even one since started afresh, gets a say wherever a detail that they shared there has been taken, at any remove, whether or not they have chosen. That also renews a say that they gave up. They get none where a detail came from, or for one that the household had only while they were away.
+- If a household's detail came from the home that someone lives in and shared it in, its fresh start doesn't end their say over that detail, even if they were once listed there too and have never chosen.
 - Being added to one's old household again, with the same email address, counts as being moved back. A fresh start doesn't.
 - Someone still lives in a household after it's started afresh, since the app can't tell whether they have moved house. So that doesn't end their say over a detail that was taken from it. If they have really left, a volunteer moves them out, and then starts the other household afresh.
 - A say covers all that a household shares, even details that are entered later, until it's started afresh.

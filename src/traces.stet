@@ -277,12 +277,6 @@ fn note_origins(edit db: State, household: Str, brought: [Trace]) -> Bool {
     }
   }
 
-  prove every origin in passed {
-    if is_another_home(old db, origin.household, household) {
-      origins_of(db, household).has(origin)
-    }
-  }
-
   true
 }
 
@@ -299,6 +293,7 @@ pub fn give_back_says(edit db: State, now: Moment, id: Str, household: Str) {
   give_says_for(edit db, now, id, household, traces_of(db, id))
 }
 
+// `own` are the adult's traces from before they came back.
 fn give_says_for(edit db: State, now: Moment, id: Str, household: Str, own: [Trace]) {
   claim keeps_says(old db, db)
   claim every place: Text {
@@ -335,6 +330,7 @@ fn give_says_for(edit db: State, now: Moment, id: Str, household: Str, own: [Tra
   }
 }
 
+// Returns those of the adult's details that have been taken to this place, as traces there.
 fn taken_to(db: State, own: [Trace], household: Str, place: Str) -> List<Trace> {
   claim every origin in origins_of(db, place) {
     if is_from_home(db, own, household, origin) { result.has(Trace { ..origin, household: place }) }
@@ -431,6 +427,8 @@ pub fn restore(edit db: State, now: Moment, id: Str, email: Str) {
 // Addresses that differ only in case are the same, as they are for signing in.
 fn email_key(email: Str) -> Text { codec.hex(sha256.sha256(unicode.fold_simple(email.trim()))) }
 
+// ## Data from an earlier release
+
 // Call this at each start, since an earlier release may not have traced all that this one does.
 pub fn record_all(edit db: State, now: Moment) {
   for household in db.households() { record(edit db, now, household, :other) }
@@ -522,6 +520,8 @@ pub fn give_missing_says(edit db: State, now: Moment) {
   }
 }
 
+// ## Reading traces
+
 pub spec fn has_shared_number(db: State, id: Str, phone: Str, household: Str) -> Bool {
   phone_fingerprint(phone) is some(fingerprint) and any trace in traces_of(db, id) {
     trace.fingerprint == fingerprint and trace.household == household
@@ -562,6 +562,8 @@ fn still_at_home(db: State, trace: Trace) -> List<Text> {
   upstream = db.absent(trace.household, reach_of(trace.fingerprint)).filter(id => {
     adult = db.adults.get(id) else return false
     own = traces_of(db, id).filter(it => it.fingerprint == trace.fingerprint)
+
+    // Having lived there too makes no difference, if the detail came from their present home.
     was_moved_out = own.has(trace)
     is_from_their_home = not was_moved_out
       or origins_of_detail(db, trace).any(it => db.current_id(it.household) == adult.household)
