@@ -1,15 +1,17 @@
 # Notes
 
 ## Open questions
-1. **Should a request lapse when the last keeper leaves?** Here it doesn't. If Ann asks, and Bo is moved out before he answers, whoever next enters the details sees her name and email address, even a stranger who was placed there since. She's told so before she asks, and she never knows who will read a request. If it lapsed, she would have to ask again.
+1. **Should a slip recognize someone who left with an email address, or with neither?** Here it doesn't. Only someone who had a slip is remembered by name, since joining by email was to stay as it is. So if Bo (bo@example.com) is taken off the roll, and comes back by slip, what he retypes isn't held back, just as if he came back with another address. Remembering everyone by name would stop that, but would also take more namesakes for each other.
+2. **May a housemate vouch once they've been moved out?** Here they may, unless they made that move themself while the slip was out. Otherwise a volunteer who found a slip at home could move out on the roll, and vouch for their own use of it.
 
 ## Rules that must always hold
 Who may see and do what:
-- A visitor sees only the sign-in form. Nobody joins without an invitation.
+- A visitor sees only the sign-in form. Nobody joins without an invitation or a slip.
+- Someone who is waiting for a witness sees only their check number, even if they're marked as clergy. Nobody else is shown it.
 - A member sees what was allowed to members, and changes only their own listing and their own home's details.
 - Clergy see every name and detail, with those that are for clergy only marked.
 - A volunteer keeps the roll and previews the booklet. They read the directory as a member does, unless they are clergy too.
-- A volunteer sees every name and email address on the roll, but no address, phone number, child or choice there.
+- A volunteer sees every name, email address and sign-in name on the roll, but no address, phone number, child or choice there.
 - An admin is a volunteer who also gives out roles and disables accounts.
 
 What is shown:
@@ -21,10 +23,13 @@ What is shown:
 - The booklet has only what was allowed into it, whoever previews it.
 
 What nobody can do to me:
-- Nobody but me can change my choices or my own phone number. Nobody chooses for me if I have no email address.
+- Nobody but me can change my choices or my own phone number. Nobody chooses for me if I haven't joined.
+- My slip lets nobody see or choose anything until someone vouches who neither printed it nor lives with me.
+- Once I've joined, no slip, volunteer or witness can get anyone into my account.
+- Joining by slip gives me every protection that joining by email does. Wherever these notes speak of my email address, my sign-in name stands in for it.
 - Once I have chosen, nobody but me can change my name, and my listing can't be handed to another account.
 - Moving me out of a household, or off the roll, doesn't widen what I shared there. I keep my say until I give it up, and my death or departure alone doesn't end it. The one limit is that a fresh start of that household ends my say if I'm off the roll, or if I was moved out and have never chosen.
-- While I live in the household where I shared an address or home phone, moving a housemate out doesn't let them show it more widely than I allow, even if I haven't chosen. Nor does taking them off the roll and adding them again with the same email address.
+- While I live in the household where I shared an address or home phone, moving a housemate out doesn't let them show it more widely than I allow, even if I haven't chosen. Nor does taking them off the roll and adding them again with the same email address, or with a slip in the same name if they had one before.
 - Once I'm moved back into my household, what I shared there goes no further than if I had never left.
 - Putting someone in my household doesn't show them my hidden name or my home's hidden details. Nor can they find those by trying one after another: no account enters new details more than ten times at once, or more than once every 30 days after that.
 - As a keeper, I see the sign-in email address of everyone who keeps my home's details or asks to. Being placed in my household shows nobody my hidden name or my email address.
@@ -37,7 +42,7 @@ What nobody can do to me:
 - Children have no accounts, and the form asks for their first names only, so that they don't give away a surname. They are never in a heading.
 - An adult may hide their name and still allow the address, so that the rest of the household can be listed with it.
 - A heading is the surnames of the adults who are shown, in alphabetical order. The booklet refers from each later surname to that heading.
-- The first adult to enter a home's details keeps them. Another adult there may ask to see and edit them, and a keeper lets them in. If no keeper is left, the next adult starts from a blank form.
+- The first adult to enter a home's details keeps them. Another adult there may ask to see and edit them, and a keeper lets them in. If no keeper is left, every request lapses, none can be made, and the next adult starts from a blank form.
 - A request shows the keepers the asker's name and sign-in email address. Each keeper sees the other keepers' names and email addresses, above the form. Someone who is only placed or still asking is told of nobody, though their previews have the names that any member sees. The page says who will be told what, before someone asks or lets another in.
 - An adult's own number counts as shared if it has been their household's home phone, or a housemate's own number at the same time. Everyone with a say over all of that household then limits it. A fresh start doesn't free it, even after a death, though it can be listed as the home phone again. Numbers are compared by their last seven digits.
 - When a shared address, home phone or child's name is typed into another household, everyone who at that moment still lives in the household where it was shared gets a say in the new one, whether or not they have chosen. Starting the new household afresh and retyping doesn't shake them off. Two addresses are the same if they have the same first two words, the same house number and first word of the street, or the same post office box. An address that begins with a box is compared by the box's number, and not by its first two words. Children's names are compared word by word.
@@ -45,7 +50,7 @@ What nobody can do to me:
 - The same happens when someone is moved into a household that already has a detail that they shared elsewhere.
 - Whoever is moved back into a household, even one since started afresh, gets a say wherever a detail that they shared there has been taken, at any remove, whether or not they have chosen. That also renews a say that they gave up. They get none where a detail came from, or for one that the household had only while they were away.
 - If a household's detail came from the home that someone lives in and shared it in, its fresh start doesn't end their say over that detail, even if they were once listed there too and have never chosen.
-- Being added to one's old household again, with the same email address, counts as being moved back. A fresh start doesn't.
+- Being added to one's old household again, with the same email address or a slip in the same name, counts as being moved back. A fresh start doesn't.
 - Someone still lives in a household after it's started afresh, since the app can't tell whether they have moved house. So that doesn't end their say over a detail that was taken from it. If they have really left, a volunteer moves them out, and then starts the other household afresh.
 - A say covers all that a household shares, even details that are entered later, until it's started afresh.
 - But a say that comes only from a child's name covers that household's children's names alone, and follows only those into further households. Its notice says so. If an address or a number brings the same person a say too, it covers everything. So does every say that was saved before says could be narrow.
@@ -57,10 +62,24 @@ What nobody can do to me:
 - That refusal depends on the text alone, uses no try, and says what to do. It applies only to a field that's being changed, so a detail that was saved earlier stays, and doesn't stop the rest of its form.
 - A household's details are erased when its last adult leaves. Those who lived there keep the few digits and words that they are compared by. So does a household that a detail was taken to, with where it came from.
 - Taking someone off the roll erases their name, their own number and their account. A volunteer or an admin has to be made a member first.
-- If they had shared details with anyone, those few digits and words are kept, under a hash of their email address. Whoever is later given that address counts as having shared them. They start with no choices, and the says that they left behind stay as they were.
+- If they had shared details with anyone, those few digits and words are kept, under a hash of their email address. For someone who had a slip, it's a hash of their name, both as it was on the slip and as it last was on the roll, ignoring case, accents and spacing. Whoever is later given that address, or a slip in that name, counts as having shared them. They start with no choices, and the says that they left behind stay as they were.
 - Each adult is told how far the others who share their home let each detail go, but not who holds it back.
 - Members are told the names of the clergy who are listed, and how many aren't.
 - A volunteer is told whether someone has chosen, but not what.
 - Volunteers are trusted not to regroup people to learn something, and with inviting a disabled member again.
 - A role can be given only to someone who has joined. Disabling an account leaves its listing as it is.
 - A volunteer can correct a name until that adult has chosen, and an email address until its invitation is accepted.
+
+Joining by slip:
+- A volunteer can print a slip for any adult who hasn't joined. Printing all at once covers, by surname, those who have neither an email address nor a slip in force. An unused slip is in force for 30 days, and a used one for as long as its adult is waiting. Neither needs mail.
+- A slip is one page, with the parish, the adult's name, the site's address, a sign-in name, a code, when it expires, and the steps. It has nothing about their household.
+- A slip's code is shown only as it's printed, and works once. Case, spaces and hyphens don't matter in it, or in a recovery code.
+- A sign-in name is the adult's name, in lower case and without accents or punctuation, and four random digits. Each slip has a new one, and it never changes, even if their name does.
+- Using the code sets a password, and shows a recovery code once. Signing in then shows a six-digit check number. Until a volunteer or one of the clergy types that, the adult hasn't joined: they can't change their password, be given a role or be found under Accounts.
+- Volunteers and clergy see the name of everyone who is waiting, and whom they live with.
+- Nobody vouches for a slip that they printed, or for an adult who lives with them. Nor does a volunteer who lived with the adult, and moved anyone out of that household while the slip was out. Their attempts don't count, and nor does anything but six digits.
+- Five wrong numbers, from any witnesses, end the slip.
+- A new slip, an email invitation or removal from the roll ends an earlier slip or invitation, with every password, sign-in and code that came from it.
+- The roll shows whose slip is unused, who is waiting for a witness, and who needs a new slip, since theirs has expired or ended.
+- The sign-in name and the recovery code set a new password, sign that account out everywhere, and give a new code in place of the old. That doesn't skip the witness. A wrong code, an unknown name and a disabled account get the same answer.
+- Asking for a mailed link for a sign-in name gets the usual reply, and sends nothing. Someone who has lost both their password and their recovery code is taken off the roll and added again.
