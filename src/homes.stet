@@ -34,12 +34,19 @@ pub data OwnHome {
 }
 
 export query mine(user: User, request: http.Request) -> OwnHome {
+  // The reply is what own_home made for the caller's own account, so its claims are about them.
+  claim if succeeds {
+    any own_home(_, _, account) returned home { account == user.id and identical(home, result) }
+  }
+
   // These are read first, so that they have anyone who is being taken off the roll meanwhile.
   accounts = database.members()
   database.read(request, db => own_home(db, accounts, user.id))
 }
 
 fn own_home(db: State, accounts: Members, account: Str) -> OwnHome {
+  claim if succeeds { db.is_home_of(account, result.household) }
+
   // Being placed in a household shows neither its details nor who else is in it.
   claim if succeeds and not db.is_keeper(account, result.household) {
     (result.details else Home {}) == (Home {})
