@@ -189,10 +189,11 @@ export mutation save(edit db: State, edit tx: Tx, household: Text, change: Edit<
   details
 }
 
-// Tells the keepers this adult's name and email address, so that they can let them in.
+// Tells the keepers this adult's name and email address, so that they can let them in. If the last
+// keeper has left since the page was drawn, the request lapses at once.
 export mutation ask(edit db: State, edit tx: Tx, household: Text) {
   own = access.own_place_in(db, tx.user_id, household)
-  if own.adult.standing is :placed {
+  if own.adult.standing is :placed and db.has_keeper(household) {
     db.adults.put(own.id, Adult { ..own.adult, standing: :asking })
   }
 }

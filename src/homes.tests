@@ -160,6 +160,37 @@ test "moving the keeper out doesn't show the details to whoever is left, or to t
   })
 }
 
+test "a request lapses when the last keeper leaves, even one that arrives late" {
+  (is_moved, is_late) = (each(true, false), each(true, false))
+  play(() => {
+    (ann, bo) = the_lees()
+    asking = Server.homes.ask(person(ann.id).household)
+    if not is_late { ann.client.send(asking) }
+    if is_moved { move(bo.id) } else { parish.take_off_roll(bo.id) }
+    if is_late { ann.client.send(asking) }
+    cy = joined("Cy Fox", beside: ann.id)
+    cy.save_home(Home { address: "3 Oak Rd" })
+    expect cy.client.send(Server.homes.mine()).askers.is_empty()
+
+    ann.client.send(asking)
+    expect cy.client.send(Server.homes.mine()).askers.map(it => it.email) == ["ann@example.com"]
+  })
+}
+
+test "a request stands while any keeper is left" {
+  play(() => {
+    (ann, bo) = the_lees()
+    cy = joined("Cy Fox", beside: ann.id)
+    for adult in [ann, cy] {
+      adult.client.send(Server.homes.ask(person(ann.id).household))
+    }
+
+    bo.client.send(Server.homes.answer(cy.id, true))
+    move(bo.id)
+    expect cy.client.send(Server.homes.mine()).askers.map(it => it.name) == ["Ann Lee"]
+  })
+}
+
 test "a form that was opened before a move isn't saved to either household" {
   play(() => {
     (ann, bo) = (joined("Ann Lee"), joined("Bo Kim"))

@@ -36,9 +36,7 @@ pub fn add(edit db: State, now: Moment, id: Str, adult: Adult, email: Str?) {
 
 pub fn move(edit db: State, now: Moment, id: Str, household: Str) {
   claim db.lives_in(id, household)
-  claim every other: Text {
-    other == id or db.adults.row(other) == (old db).adults.row(other)
-  }
+  claim every other: Text { other == id or is_same_or_lapsed(old db, db, other) }
 
   claim every fingerprint in traces.saved_fingerprints(old db, household) {
     traces.is_followed(old db, db, id, household, fingerprint)
@@ -50,6 +48,7 @@ pub fn move(edit db: State, now: Moment, id: Str, household: Str) {
   traces.give_back_says(edit db, now, id, household)
   rehouse(edit db, now, id, household)
   erase_if_empty(edit db, adult.household)
+  lapse_requests(edit db, adult.household)
 }
 
 // Moves everyone to a new household, which has no details.
@@ -98,6 +97,7 @@ pub fn remove(edit db: State, now: Moment, id: Str, email: Str?) {
   db.traces.remove(id)
   db.says.put((adult.household, id), Say { since: now, reach: :everything })
   erase_if_empty(edit db, adult.household)
+  lapse_requests(edit db, adult.household)
 }
 
 fn rehouse(edit db: State, now: Moment, id: Str, household: Str) {
@@ -109,4 +109,28 @@ fn rehouse(edit db: State, now: Moment, id: Str, household: Str) {
 
 fn erase_if_empty(edit db: State, household: Str) {
   if not db.is_lived_in(household) { db.homes.remove(household) }
+}
+
+// A request is made to a household's keepers. With none left, it would be read by whoever next
+// entered the details, who may be a stranger.
+fn lapse_requests(edit db: State, household: Str) {
+  if db.has_keeper(household) { return }
+  for id in db.residents(household) {
+    adult = db.adults.get(id) else panic("a resident is on the roll")
+    if adult.standing is :asking { db.adults.put(id, Adult { ..adult, standing: :placed }) }
+  }
+}
+
+// Call this at each start, since an earlier release let a request outlive the last keeper.
+pub fn lapse_earlier_requests(edit db: State) {
+  for household in db.households() { lapse_requests(edit db, household) }
+}
+
+// Whether nothing about an adult has changed, unless it's that a request with no keeper has lapsed.
+spec fn is_same_or_lapsed(before: State, after: State, id: Str) -> Bool {
+  after.adults.row(id) == before.adults.row(id)
+    or (before.adults.row(id) is some(adult)
+      and adult.standing is :asking
+      and not after.has_keeper(adult.household)
+      and after.adults.row(id) == Adult { ..adult, standing: :placed })
 }

@@ -73,6 +73,12 @@ fn take_step(edit cast: List<Character>, who: Who, step: Step, new_house: Int) {
       }
     }
   }
+
+  // A request lapses if there's nobody to answer it.
+  kept = cast.filter(it => it.part is :keeper).map(it => it.house)
+  for edit adult in cast {
+    if not kept.has(adult.house) { adult.part = :outsider }
+  }
 }
 
 fn Character.settle(edit self, house: Int) { (@house, @part) = (house, :outsider) }

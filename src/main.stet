@@ -16,6 +16,7 @@ import server/saved_state
 import ./access
 import ./accounts
 import ./entries
+import ./households
 import ./routes
 import ./state { database }
 import ./traces
@@ -52,6 +53,7 @@ fn main() {
       traces.note_earlier_origins(edit db)
       traces.give_missing_says(edit db, tx.now)
       traces.record_all(edit db, tx.now)
+      households.lapse_earlier_requests(edit db)
     })
 
     // Up to four cores serve requests. They share what's provided above, and each has its own

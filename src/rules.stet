@@ -172,6 +172,21 @@ pub State is saved_state.Stored {
       tx.keeps_rule("only a keeper lets another adult see a home's details", keepers_are_let_in)
     proved require kept_keepers
 
+    requests_have_keepers = adults.all_changes(before.adults, (_, was, now) => {
+      is_heard = now?.standing is not some(:asking)
+        or (was?.standing, was?.household) == (now?.standing, now?.household)
+        or after.has_keeper(now?.household else "")
+      previous = was else return is_heard
+      is_heard
+        and (previous.standing is not :keeper
+          or after.has_keeper(previous.household)
+          or not after.has_asker(previous.household))
+    })
+
+    kept_requests =
+      tx.keeps_rule("a request lapses when the last keeper leaves", requests_have_keepers)
+    proved require kept_requests
+
     // ## Nor can its details be found by trying them all
 
     // These spell the limits out, so that a slip in tries.stet can't change them too.

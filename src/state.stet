@@ -266,6 +266,14 @@ pub fn State.has_keeper(self, household: Str) -> Bool {
   @adults.all_with_key(it => it.household, household).values().any(it => it.standing is :keeper)
 }
 
+pub fn State.has_asker(self, household: Str) -> Bool {
+  claim result == any id: Text {
+    @lives_in(id, household) and @adults.row(id)?.standing is some(:asking)
+  }
+
+  @adults.all_with_key(it => it.household, household).values().any(it => it.standing is :asking)
+}
+
 // ## Private rows
 // main.stet limits who may call these.
 

@@ -142,6 +142,23 @@ test "only a keeper lets another adult see a home's details" {
   }) == rule
 }
 
+test "a request lapses when the last keeper leaves" {
+  rule = "a request lapses when the last keeper leaves"
+  expect broken_by("bo", db => change(edit db, "bo", it => it.standing = :asking)) is none
+  expect broken_by("vi", db => change(edit db, "vi", it => it.standing = :asking)) == rule
+
+  var before = sample_state()
+  change(edit before, "bo", it => it.standing = :asking)
+  is_lapsed = each(false, true)
+  broken = broken_from(before, "vi", db => {
+    db.adults.remove("ann")
+    db.says.put(("lees", "ann"), say_over(:everything))
+    if is_lapsed { change(edit db, "bo", it => it.standing = :placed) }
+  })
+
+  expect if is_lapsed { broken is none } else { broken == rule }
+}
+
 test "only an adult can change their own number" {
   number = Private("ann", SavedPhone { number: "555-0111" })
   expect broken_by("ann", db => {

@@ -25,7 +25,7 @@ pub view HomeCard(own: OwnHome) {
         "Someone else in your household keeps these details. Your choices above already apply to them."
       </p>
       <p>
-        "If you ask to edit them too, whoever keeps them, now or later, is told your name and your email address, even if you hide your name. You're told theirs only if they let you in."
+        "If you ask to edit them too, whoever keeps them is told your name and your email address, even if you hide your name. You're told theirs only if they let you in. Your request lapses if they all leave."
       </p>
       <div>
         <button on.click={await Server.homes.ask(own.household)}>"Ask to see and edit them"</button>
