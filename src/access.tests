@@ -47,6 +47,7 @@ fn set_up_household(name: Str) -> Customer {
     staff: [copy office, copy volunteer],
     staff_only: [
       "/_calls/accounts/*", "/_calls/booklet/*", "/_calls/invitations/*", "/_calls/roll/*",
+      "/_calls/slips/*",
     ],
     refused: [(signed_out, "/_calls/account/me"), (volunteer, "/_calls/accounts/*")],
     leavers: [(leaver, office.new_call(disabling))],

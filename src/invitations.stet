@@ -6,6 +6,7 @@ import server/members
 import server/password_reset
 import ./access
 import ./account_mail
+import ./slips
 import ./state { Adult, database, State }
 import ./traces
 
@@ -21,8 +22,7 @@ data Invitation { id: Text, email: Text }
 Invitation is backend.Change {
   fn save(self, volunteer: Staff, edit db: State, edit tx: Tx) {
     adult = access.on_roll(db, volunteer, @id)
-    if db.consents.has(@id) { fail already_joined() }
-    if adult.account is some(earlier) { withdraw(volunteer, edit tx, earlier) }
+    withdraw(volunteer, edit db, edit tx, @id)
     account = new_account(volunteer, edit tx, @email)
     db.adults.put(@id, Adult { ..adult, account, standing: :placed })
     traces.restore(edit db, tx.now, @id, @email)
@@ -38,11 +38,19 @@ pub fn new_account(volunteer: Staff, edit tx: Tx, email: Str) -> Text {
   password_reset.invite(edit tx, email.trim(), members.as_staff(volunteer), database).id
 }
 
-fn withdraw(volunteer: Staff, edit tx: Tx, account: Str) {
-  if tx.members.get(account)?.invited != true { fail already_joined() }
-  members.withdraw_invitation(edit tx, account, members.as_staff(volunteer), database)
+// Ends this adult's invitation or slip, to make way for another. It fails if they have joined.
+pub fn withdraw(volunteer: Staff, edit db: State, edit tx: Tx, id: Str) {
+  adult = access.on_roll(db, volunteer, id)
+  if db.consents.has(id) { fail already_joined() }
+  if adult.account is some(account) {
+    if tx.members.get(account)?.invited != true { fail already_joined() }
+    members.withdraw_invitation(edit tx, account, members.as_staff(volunteer), database)
+    db.adults.put(id, Adult { ..adult, account: none, standing: :placed })
+  }
+
+  slips.end(edit db, id)
 }
 
 fn already_joined() -> calls.CallError {
-  calls.forbidden("They have already joined, so their address can't be changed.")
+  calls.forbidden("They have already joined, so they can't be given an invitation or a slip.")
 }

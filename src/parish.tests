@@ -17,7 +17,8 @@ import ./homes
 import ./listing { Personal }
 import ./reset
 import ./roles { Role }
-import ./roll { Person }
+import ./roll { Person, Resident }
+import ./slips { Sheet }
 
 pub data Parishioner { id: Text, client: TestClient }
 
@@ -65,17 +66,22 @@ pub fn accept_invitation(login: Str, since: Checkpoint) {
 }
 
 fn add(office: TestClient, full_name: Str, email: Text?, beside: Str?) -> Text {
-  household = beside.map(id => find_person(office, id).household)
+  household = beside.map(id => find_resident(office, id).person.household)
   office.send(Server.roll.add(name_from(full_name), email, household))
 }
 
 // Returns an adult as the roll shows them now.
-pub fn person(id: Str) -> Person { find_person(admin(), id) }
+pub fn person(id: Str) -> Person { on_roll(id).person }
 
-fn find_person(office: TestClient, id: Str) -> Person {
+pub fn on_roll(id: Str) -> Resident { find_resident(admin(), id) }
+
+fn find_resident(office: TestClient, id: Str) -> Resident {
   everyone = office.send(Server.roll.list()).flat_map(it => it.residents)
-  copy (everyone.first_where(it => it.person.id == id) else panic("not on the roll")).person
+  copy (everyone.first_where(it => it.person.id == id) else panic("not on the roll"))
 }
+
+// Has the admin print a slip for an adult.
+pub fn slip_for(id: Str) -> Sheet { copy admin().send(Server.slips.print(id)).sheets[0] }
 
 // Has the admin move an adult in with another, or into a household of their own.
 pub fn move(id: Str, beside: Str? = none) {

@@ -1,6 +1,6 @@
 // The roll that volunteers keep: who is in the parish, and who lives with whom.
 import calls { Edit, Seen }
-import server/backend { After, Staff, Tx }
+import server/backend { After, Now, Staff, Tx }
 import server/members
 import ../share/names { Name }
 import ./access
@@ -8,7 +8,8 @@ import ./account_mail
 import ./households
 import ./invitations
 import ./roles { Role }
-import ./state { Adult, database, State }
+import ./slips
+import ./state { Adult, database, Progress, State }
 
 // A person as the volunteer saw them. The page passes this back with a decision, which is refused
 // if any of it has changed since.
@@ -18,8 +19,10 @@ pub data Person { key id: Text, name: Name, household: Text, is_clergy: Bool }
 pub data Members { household: Text, ids: List<Text> }
 
 // A volunteer is told whether someone has chosen, but not what.
-pub type Stage = not_invited | invited | joined | chosen
-pub data Resident { person: Person, email: Text?, stage: Stage, is_self: Bool }
+pub type Stage = not_invited | invited | slip_unused | needs_slip | joined | chosen
+
+// Someone with a slip in force has its sign-in name, in place of an email address.
+pub data Resident { person: Person, email: Text?, sign_in_name: Text?, stage: Stage, is_self: Bool }
 
 // `absent_count` is how many have moved out and still have a say.
 pub data Household {
@@ -34,15 +37,18 @@ fn Person.new(id: Str, adult: Adult) -> Person {
   Person { id, name: adult.name, household: adult.household, is_clergy: adult.is_clergy }
 }
 
-export query list(volunteer: Staff) -> List<Household> {
+export query list(volunteer: Staff, now: Now) -> List<Household> {
   db = database.state()
   var by_household = Map<Text, List<Resident>>()
   for enrolled in access.roll(db, volunteer).sorted_by(it => it.adult.name.sort_key()) {
     account = database.members().get(enrolled.adult.account else "")
+    slip = db.slips.get(enrolled.id)
+    progress = slip.map(it => if it.is_in_force(now) { it.progress } else { Progress.ended })
     by_household.get_or_insert(enrolled.adult.household, []).push(Resident {
       person: Person(enrolled.id, enrolled.adult),
-      email: account?.name,
-      stage: stage(account?.invited, has_chosen: db.consents.has(enrolled.id)),
+      email: if slip is none { account?.name } else { none },
+      sign_in_name: if progress is some(:ended) { none } else { slip?.sign_in_name },
+      stage: stage(account?.invited, progress, has_chosen: db.consents.has(enrolled.id)),
       is_self: enrolled.adult.account == volunteer.id,
     })
   }
@@ -56,11 +62,13 @@ export query list(volunteer: Staff) -> List<Household> {
   })
 }
 
-table stage(is_invitation_open: Bool?, has_chosen: Bool) -> Stage {
-  _           | true  => :chosen
-  some(false) | false => :joined
-  some(true)  | false => :invited
-  none        | false => :not_invited
+table stage(is_invitation_open: Bool?, slip: Progress?, has_chosen: Bool) -> Stage {
+  _           | _                | true  => :chosen
+  some(false) | _                | false => :joined
+  some(true)  | _                | false => :invited
+  none        | none             | false => :not_invited
+  none        | some(:unused(_)) | false => :slip_unused
+  none        | _                | false => :needs_slip
 }
 
 // Adds an adult to a household, or to a new one of their own, and returns their id. If there's an
@@ -169,6 +177,7 @@ export mutation remove(volunteer: Staff, edit db: State, edit tx: Tx, seen: Seen
     members.remove_account(edit tx, account, members.as_staff(volunteer), database)
   }
 
+  slips.end(edit db, seen.value.id)
   households.remove(edit db, tx.now, seen.value.id, email)
 }
 

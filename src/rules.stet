@@ -23,6 +23,7 @@ pub State is saved_state.Stored {
       left_traces,
       origins,
       tries_back_at,
+      slips,
       are_says_complete: _,
       are_origins_complete: _,
     } = after
@@ -101,6 +102,27 @@ pub State is saved_state.Stored {
     kept_listings =
       tx.keeps_rule("an adult who has chosen keeps their account and their name", listings_stay_own)
     proved require kept_listings
+
+    // ## Joining by slip
+
+    printers_are_noted = slips.all_changes(before.slips, (id, was, now) => {
+      slip = now else return true
+      if slip.progress is not :unused(_) {
+        return was?.printed_by == slip.printed_by and was?.sign_in_name == slip.sign_in_name
+      }
+
+      was?.progress == slip.progress and was?.printed_by == slip.printed_by
+        or (is_volunteer
+          and slip.printed_by == tx.user_id
+          and adults.get(id)?.account is none
+          and not consents.has(id))
+    })
+
+    kept_printers = tx.keeps_rule(
+      "a slip is printed in a volunteer's own name, for an adult with no account",
+      printers_are_noted,
+    )
+    proved require kept_printers
 
     // ## Regrouping never takes a limit off what was shared
 

@@ -20,7 +20,7 @@ pub type Standing = placed | asking | keeper
 pub data Adult {
   name: Name,
   household: Text,
-  account: Text? = none,  // This is none until they're invited.
+  account: Text? = none,  // This is none until they're invited, or their slip is vouched for.
   is_clergy: Bool = false,
   standing: Standing = :placed,
 }
@@ -32,6 +32,31 @@ pub AdultIndexes is store.Indexes<Text, Adult> {
     @household.add(adult.household)
     if adult.account is some(account) { @account.add_unique(account) }
   }
+}
+
+// How far an adult has got with their slip. `code` is a hash.
+pub type Progress = unused(code: Text) | ended
+
+// `name` is as it was printed, and `printed_by` is an account.
+pub data Slip {
+  name: Name,
+  sign_in_name: Text,
+  printed_by: Text,
+  expires_at: Moment,
+  progress: Progress,
+}
+
+pub fn Slip.is_in_force(self, now: Moment) -> Bool {
+  match @progress {
+    :unused(_) => now < @expires_at
+    :ended => false
+  }
+}
+
+pub data SlipIndexes { sign_in_name: store.Index<Text> }
+
+pub SlipIndexes is store.Indexes<Text, Slip> {
+  fn add_keys(edit self, _id: Text, slip: Slip) { @sign_in_name.add_unique(slip.sign_in_name) }
 }
 
 pub data Consent { choices: Choices, given_at: Moment }
@@ -101,6 +126,9 @@ pub type State {
 
   // By account: when it will have all of its tries again (tries.stet).
   pub tries_back_at: store.Table<Text, Moment> = store.Table(),
+
+  // By adult: their latest slip, unless they've since been invited by email.
+  pub slips: store.Table<Text, Slip, store.InMemory, SlipIndexes> = store.Table(),
 
   // Whether `traces.give_missing_says` has been run on this data.
   pub are_says_complete: Bool = false,

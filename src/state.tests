@@ -67,6 +67,30 @@ test "an adult who has chosen keeps their account and their name" {
   expect broken_by("vi", db => change(edit db, "ann", it => it.account = "mal")) == rule
 }
 
+fn slip_from(printer: Str) -> Slip {
+  Slip {
+    name: Name { given: "Cy", family: "Lee" },
+    sign_in_name: "cy.lee.0001",
+    printed_by: printer,
+    expires_at: Moment.epoch(),
+    progress: :unused("hash"),
+  }
+}
+
+// The same, with Cy, who lives with the Lees and has no account.
+fn state_with_cy() -> State {
+  var sample = sample_state()
+  sample.adults.insert("cy", Adult { name: slip_from("vi").name, household: "lees" })
+  sample
+}
+
+test "a slip is printed in a volunteer's own name, for an adult with no account" {
+  rule = "a slip is printed in a volunteer's own name, for an adult with no account"
+  expect broken_from(state_with_cy(), "vi", db => db.slips.put("cy", slip_from("vi"))) is none
+  (user, id, printer) = each(("ann", "cy", "ann"), ("vi", "cy", "ann"), ("vi", "bo", "vi"))
+  expect broken_from(state_with_cy(), user, db => db.slips.put(id, slip_from(printer))) == rule
+}
+
 test "whoever leaves a household keeps a say there" {
   rule = "whoever leaves a household keeps a say there"
   expect broken_by("vi", db => change(edit db, "ann", it => it.household = "new")) == rule

@@ -76,12 +76,12 @@ view ResidentRow(resident: Resident, is_alone: Bool, households: [Household]) {
     <div class="who">
       <span class="name">{@name}</span>
       if @person.is_clergy { <span class="badge primary">"Clergy"</span> }
-      <small>{resident.email else "No email address"}</small>
+      <small>{resident.email else resident.sign_in_name else "No email address"}</small>
     </div>
     <StageLabel stage={resident.stage}/>
     <menus.Menu class="ghost icon small" aria-label="Change {@name}">
       view label() { <Icon name={icons.ellipsis}/> }
-      if resident.stage is :not_invited | :invited {
+      if resident.stage is not :joined | :chosen {
         <MenuItem on.click={@open = :invite}>"Send an invitation"</MenuItem>
       }
       if resident.stage is not :chosen {
@@ -139,6 +139,8 @@ view StageLabel(stage: Stage) {
   match stage {
     :not_invited => <span class="status">"Not invited"</span>
     :invited => <span class="status warning">"Invited"</span>
+    :slip_unused => <span class="status warning">"Slip unused"</span>
+    :needs_slip => <span class="status danger">"Needs a new slip"</span>
     :joined => <span class="status warning">"Joined"</span>
     :chosen => <span class="status success">"Has chosen"</span>
   }

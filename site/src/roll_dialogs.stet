@@ -73,7 +73,7 @@ pub view InviteDialog(resident: Resident, on.close) {
         autofocus
       />
       <p class="muted">
-        "Whoever opens the link chooses for them, so use an address that's theirs alone. Any earlier link stops working."
+        "Whoever opens the link chooses for them, so use an address that's theirs alone. Any earlier link or slip stops working."
       </p>
       <Buttons accept="Send" on.cancel={on.close()}/>
     </form>
@@ -140,9 +140,10 @@ pub view MoveDialog(person: Person, is_alone: Bool, households: [Household], on.
   </FormDialog>
 }
 
-// The email address tells apart two households whose adults have the same names.
+// An email address or a sign-in name tells apart two households whose adults have the same names.
 fn describe(household: Household) -> Text {
   everyone = household.residents.map(it => it.person.name.full()).join(", ")
-  email = household.residents.filter_map(it => it.email).first() else return everyone
-  "{everyone} ({email})"
+  logins = household.residents.filter_map(it => it.email else it.sign_in_name)
+  login = logins.first() else return everyone
+  "{everyone} ({login})"
 }

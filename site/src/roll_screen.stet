@@ -66,6 +66,7 @@ view RollScreen(edit search: Text = "", edit only_waiting: Bool = false) at "/ro
 
 fn matches(household: Household, search: Str) -> Bool {
   household.residents.any(resident => {
-    names.contains("{resident.person.name.full()} {resident.email else ""}", search.trim())
+    login = resident.email else resident.sign_in_name else ""
+    names.contains("{resident.person.name.full()} {login}", search.trim())
   })
 }

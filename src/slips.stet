@@ -1,0 +1,57 @@
+// Printing a slip, by which an adult with no email address can join.
+import calls
+import settings
+import server/backend { After, Staff, Tx }
+import ./access
+import ./codes
+import ./invitations
+import ./state { Slip, State }
+
+const lifetime = 720h
+
+// What one slip says of its adult. Nothing here is about their household.
+pub data Sheet { name: Text, key sign_in_name: Text, code: Text, expires_at: Moment }
+
+// `site` is none if SITE_URL isn't set, and the page then gives its own address.
+pub data Printout { parish: Text, site: Text?, sheets: List<Sheet> }
+
+// Reading a setting needs a port, so the transaction is Printing's `save`.
+export mutation print(_: Staff, id: Text) -> After<Printing, Printout> {
+  After(Printing { id, site: site_url() })
+}
+
+fn site_url() -> Text? {
+  (settings.url("SITE_URL") catch _ { none }).map(url => Text(Str(url)))
+}
+
+data Printing { id: Text, site: Text? }
+
+Printing is backend.Change {
+  fn save(self, volunteer: Staff, edit db: State, edit tx: Tx) -> Printout {
+    tx.mark_response_secret()  // or the codes would be saved with the reply
+    sheet = issue(volunteer, edit db, edit tx, @id)
+    Printout { parish: db.parish, site: @site, sheets: [sheet] }
+  }
+}
+
+fn issue(volunteer: Staff, edit db: State, edit tx: Tx, id: Str) -> Sheet {
+  name = access.on_roll(db, volunteer, id).name
+  sign_in_name = codes.new_sign_in_name(
+    name,
+    it => db.slips.find(index => index.sign_in_name, it) is not none,
+  ) else fail calls.invalid("Too many people are called {name.full()}.")
+  invitations.withdraw(volunteer, edit db, edit tx, id)
+  (code, expires_at) = (codes.new_code(), tx.now + lifetime)
+  db.slips.put(id, Slip {
+    name,
+    sign_in_name,
+    printed_by: tx.user_id,
+    expires_at,
+    progress: :unused(codes.hash(code)),
+  })
+
+  Sheet { name: name.full(), sign_in_name, code, expires_at }
+}
+
+// Ends any slip that this adult has.
+pub fn end(edit db: State, id: Str) { db.slips.remove(id) }
