@@ -20,18 +20,32 @@ export mutation print(_: Staff, id: Text) -> After<Printing, Printout> {
   After(Printing { id, site: site_url() })
 }
 
+// Prints one for each adult who has neither an email address nor a slip in force, by surname.
+export mutation print_all(_: Staff) -> After<Printing, Printout> {
+  After(Printing { id: none, site: site_url() })
+}
+
 fn site_url() -> Text? {
   (settings.url("SITE_URL") catch _ { none }).map(url => Text(Str(url)))
 }
 
-data Printing { id: Text, site: Text? }
+data Printing { id: Text?, site: Text? }
 
 Printing is backend.Change {
   fn save(self, volunteer: Staff, edit db: State, edit tx: Tx) -> Printout {
     tx.mark_response_secret()  // or the codes would be saved with the reply
-    sheet = issue(volunteer, edit db, edit tx, @id)
-    Printout { parish: db.parish, site: @site, sheets: [sheet] }
+    ids: List<Text> = if @id is some(id) { [id] } else { lacking_slips(volunteer, db, tx.now) }
+    var sheets = List<Sheet>()
+    for id in ids { sheets.push(issue(volunteer, edit db, edit tx, id)) }
+    Printout { parish: db.parish, site: @site, sheets }
   }
+}
+
+fn lacking_slips(volunteer: Staff, db: State, now: Moment) -> List<Text> {
+  access.roll(db, volunteer)
+    .filter(it => it.adult.account is none and db.slips.get(it.id)?.is_in_force(now) != true)
+    .sorted_by(it => it.adult.name.sort_key())
+    .map(it => it.id)
 }
 
 fn issue(volunteer: Staff, edit db: State, edit tx: Tx, id: Str) -> Sheet {

@@ -4,9 +4,10 @@ import icons { Icon }
 import widgets/dialog
 import widgets/menus { MenuItem }
 import ../../src/roll { Household, Resident, Stage }
+import ../../src/slips { Printout }
 import ./roll_dialogs { AddDialog, InviteDialog, MoveDialog, NameDialog }
 
-pub view HouseholdCard(household: Household, households: [Household]) {
+pub view HouseholdCard(household: Household, households: [Household], on.print: Printout) {
   var is_adding = false
 
   <article class="card stack">
@@ -27,6 +28,7 @@ pub view HouseholdCard(household: Household, households: [Household]) {
           resident={resident}
           is_alone={household.residents.size == 1}
           households={households}
+          on.print={await on.print(value)}
         />
       }
     </ul>
@@ -66,7 +68,7 @@ view AbsentNote(household: Household) {
 
 type OpenDialog = invite | rename | move
 
-view ResidentRow(resident: Resident, is_alone: Bool, households: [Household]) {
+view ResidentRow(resident: Resident, is_alone: Bool, households: [Household], on.print: Printout) {
   live person = resident.person
   live name = @person.name.full()
   live decision = calls.deciding_on(@person)
@@ -83,6 +85,13 @@ view ResidentRow(resident: Resident, is_alone: Bool, households: [Household]) {
       view label() { <Icon name={icons.ellipsis}/> }
       if resident.stage is not :joined | :chosen {
         <MenuItem on.click={@open = :invite}>"Send an invitation"</MenuItem>
+        <MenuItem
+          on.click={
+            if await confirm_slip(@name) { await on.print(await Server.slips.print(@person.id)) }
+          }
+        >
+          "Print a slip"
+        </MenuItem>
       }
       if resident.stage is not :chosen {
         <MenuItem on.click={@open = :rename}>"Correct the name"</MenuItem>
@@ -144,6 +153,14 @@ view StageLabel(stage: Stage) {
     :joined => <span class="status warning">"Joined"</span>
     :chosen => <span class="status success">"Has chosen"</span>
   }
+}
+
+fn confirm_slip(name: Str) -> Bool {
+  await dialog.confirm(
+    "Print a slip for {name}?",
+    detail: "Any earlier slip or invitation of theirs stops working, with its password. Someone other than you will have to vouch for them.",
+    accept: "Make the slip",
+  )
 }
 
 fn confirm_parting(name: Str) -> Bool {

@@ -33,7 +33,7 @@ pub view AddDialog(household: Text?, title: Str, on.close) {
       <NewNameFields/>
       <Field label="Email" name="email" type="email" autocomplete="off"/>
       <p class="muted">
-        "They'll be mailed a link to make their own choices. Until they do, their name and what their household shares are for clergy only. You can leave the email blank, and invite them later."
+        "They'll be mailed a link to make their own choices. Until they do, their name and what their household shares are for clergy only. You can leave the email blank, and invite them or print them a slip later."
       </p>
       <Buttons accept="Add" on.cancel={on.close()}/>
     </form>

@@ -1,11 +1,15 @@
 // The volunteer's roll, household by household.
 import icons { Icon }
+import widgets/dialog
+import widgets/toasts
 import ../../share/names
 import ../../src/account
 import ../../src/roll { Household }
+import ../../src/slips { Printout }
 import ./layout { SearchField, Shell }
 import ./roll_card { HouseholdCard }
 import ./roll_dialogs { AddDialog, AddSelfDialog }
+import ./slip_sheets { SlipSheets }
 
 view RollScreen(edit search: Text = "", edit only_waiting: Bool = false) at "/roll" in Shell {
   live households = await Server.roll.list()
@@ -18,6 +22,12 @@ view RollScreen(edit search: Text = "", edit only_waiting: Bool = false) at "/ro
 
   var is_adding = false
   var is_adding_self = false
+  var printout: Printout? = none
+
+  if @printout is some(slips) {
+    <SlipSheets printout={slips} on.done={@printout = none}/>
+    return
+  }
 
   <title>"Roll"</title>
   <header>
@@ -28,6 +38,10 @@ view RollScreen(edit search: Text = "", edit only_waiting: Bool = false) at "/ro
     if @me.name is none {
       <button on.click={@is_adding_self = true}>"Add myself"</button>
     }
+    <button on.click={@printout = await print_all()}>
+      <Icon name={icons.printer}/>
+      "Print slips"
+    </button>
     <button class="primary" on.click={@is_adding = true}>
       <Icon name={icons.plus}/>
       "New household"
@@ -55,13 +69,27 @@ view RollScreen(edit search: Text = "", edit only_waiting: Bool = false) at "/ro
   }
   <div class="cards roomy">
     for household in @found {
-      <HouseholdCard household={household} households={@households}/>
+      <HouseholdCard household={household} households={@households} on.print={@printout = value}/>
     }
   </div>
   if @is_adding {
     <AddDialog household={none} title="New household" on.close={@is_adding = false}/>
   }
   if @is_adding_self { <AddSelfDialog on.close={@is_adding_self = false}/> }
+}
+
+// Returns none if there's nothing to print.
+fn print_all() -> Printout? {
+  is_sure = await dialog.confirm(
+    "Print slips for everyone who needs one?",
+    detail: "That's each adult who has neither an email address nor a slip in force. Their codes are shown only once, so have a printer ready.",
+    accept: "Make the slips",
+  )
+  if not is_sure { return none }
+  printout = await Server.slips.print_all()
+  if not printout.sheets.is_empty() { return printout }
+  toasts.show("Nobody needs a slip, so there are none to print.")
+  none
 }
 
 fn matches(household: Household, search: Str) -> Bool {

@@ -1,0 +1,26 @@
+.slips { display: grid; gap: 1.5rem; justify-items: center; background: none }
+.slip { width: 100%; max-width: 46rem; color: #1f1a17; font-size: 16pt; line-height: 1.3; overflow-wrap: anywhere }
+.slip > * { margin: 0 0 .7em; max-width: none }
+.parish { font-family: var(--font-heading) }
+h2 { font-size: 1.6em; line-height: 1.15 }
+dl { display: grid; grid-template-columns: max-content 1fr; align-items: baseline; gap: .4em 1em; padding: .6em 0; border-block: 2px solid }
+dt, dd { margin: 0; color: inherit; font-size: inherit }
+dd { font-weight: 700 }
+.code { font-family: ui-monospace, monospace; font-size: 1.15em }
+ol { padding-inline-start: 1.4em }
+li { margin-bottom: .3em }
+
+@media screen {
+  .slip { padding: clamp(1.25rem, 5vw, 3.5rem); border: 1px solid #e4dad0; background: #fffdf8; box-shadow: 0 2px 12px #0000001a }
+}
+
+@media screen and (max-width: 34rem) {
+  dl { grid-template-columns: 1fr; gap: .1em }
+}
+
+@media print {
+  .screen-only { display: none }
+  .slips { display: block }
+  .slip { max-width: none }
+  .slip + .slip { break-before: page }
+}
