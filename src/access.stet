@@ -24,7 +24,17 @@ pub fn find_self(db: State, account: Str) -> Enrolled? {
   Enrolled { id, adult }
 }
 
+// Whoever is waiting for a witness may read their check number, and nothing else.
+pub fn check_not_waiting(db: State, account: Str) {
+  if db.is_waiting(account) {
+    fail calls.forbidden("A witness has to vouch for you first.").with_code("waiting")
+  }
+}
+
 pub fn own_place(db: State, account: Str) -> Enrolled {
+  claim if db.is_waiting(account) { fails }
+
+  check_not_waiting(db, account)
   find_self(db, account)
     else fail calls.forbidden("You aren't on the roll, so you have no listing.")
 }
@@ -102,9 +112,11 @@ pub check Viewer { pub readonly audience: Audience }
 pub fn viewer(db: State, user: User) -> Viewer {
   claim if succeeds { result.audience == promise.audience_of(db, user.id) }
   claim succeeds
-    == (user.role >= Role.volunteer.rank()
-      or any id: Text { db.adults.row(id)?.account == user.id })
+    == (not db.is_waiting(user.id)
+      and (user.role >= Role.volunteer.rank()
+        or any id: Text { db.adults.row(id)?.account == user.id }))
 
+  check_not_waiting(db, user.id)
   own = find_self(db, user.id)
   if own is none and user.role < Role.volunteer.rank() {
     fail calls.forbidden("You aren't on the parish roll. Ask the volunteer to add you.")

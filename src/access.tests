@@ -19,7 +19,7 @@ with scenarios
 test "each route keeps households apart" {
   set_time_limit(5m)
   access_test.run(play, set_up_household, [
-    :shared("/_calls/reset/*"), :shared("/_calls/directory/*"),
+    :shared("/_calls/reset/*"), :shared("/_calls/directory/*"), :shared("/_calls/slip_passwords/*"),
   ])
 }
 

@@ -1,6 +1,7 @@
 // Signing in, and a user's own account.
 import server/backend { Password, Session, User }
 import ./access
+import ./logins
 import ./roles
 import ./roles { Role }
 import ./state { database, State }
@@ -17,6 +18,7 @@ pub data Me {
 }
 
 export query me(user: User, db: State) -> Me {
+  access.check_not_waiting(db, user.id)
   own = access.find_self(db, user.id)
   Me {
     name: own?.adult.name.full(),
@@ -31,7 +33,7 @@ export query me(user: User, db: State) -> Me {
 export mutation sign_in(edit session: Session, email: Text, password: Password) by anyone {
   safe to repeat
 
-  backend.sign_in(edit session, email, password, database)
+  backend.sign_in(edit session, logins.from_typed(email), password, database)
 }
 
 export mutation change_password(
@@ -40,5 +42,6 @@ export mutation change_password(
   old_password: Password,
   new_password: Password,
 ) {
+  access.check_not_waiting(database.state(), user.id)
   backend.change_password(edit session, user, old_password, new_password, database, (_, _) => {})
 }

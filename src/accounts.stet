@@ -3,7 +3,9 @@
 //
 // Nothing here sets a password or an address, since whoever can do that can sign in as anyone.
 import calls
+import error
 import fields
+import server/account as account_names
 import server/backend { Staff, Tx }
 import server/members
 import ./access
@@ -19,11 +21,15 @@ pub fn add_first_admin() {
     "ADMIN_PASSWORD",
     database,
     Role.admin.rank(),
-    (_, _) => {},
+    (_, admin) => {
+      if not account_names.is_email(admin.name) {
+        fail error.bad_request("ADMIN_EMAIL has to be an email address")
+      }
+    },
   )
 }
 
-export mutation set_role(admin: Staff, edit _db: State, edit tx: Tx, id: Text, role: Role) {
+export mutation set_role(admin: Staff, edit db: State, edit tx: Tx, id: Text, role: Role) {
   access.check_admin(admin)
 
   // Any volunteer can send an invitation to another address, so a role mustn't go with one.
@@ -31,6 +37,7 @@ export mutation set_role(admin: Staff, edit _db: State, edit tx: Tx, id: Text, r
     fail calls.invalid("They have to accept their invitation first.")
   }
 
+  if db.is_waiting(id) { fail calls.invalid("A witness has to vouch for them first.") }
   members.set_role(edit tx, id, role.rank(), members.as_staff(admin), database)
 }
 
@@ -61,17 +68,20 @@ pub data Account {
 
 pub Account is fields.Fields
 
-// Leaves out those who haven't accepted their invitations, who are on the roll.
+// Leaves out those who haven't joined yet, who are on the roll.
 export query list(admin: Staff) -> List<Account> {
   access.check_admin(admin)
-  roll = access.roll(database.state(), admin)
+  (everyone, db) = (database.members().list().items, database.state())
+  roll = access.roll(db, admin)
   names = Map.of(roll, it => (it.adult.account, it.adult.name.full()))
-  database.members().list().items.filter(member => not member.invited).map(member => Account {
-    id: member.id,
-    name: names.get(some(member.id)) else "Not on the roll",
-    email: member.name,
-    role: roles.with_rank(member.role),
-    is_disabled: member.disabled,
-    is_own: member.id == admin.id,
-  })
+  everyone
+    .filter(member => not member.invited and not db.is_waiting(member.id))
+    .map(member => Account {
+      id: member.id,
+      name: names.get(some(member.id)) else "Not on the roll",
+      email: member.name,
+      role: roles.with_rank(member.role),
+      is_disabled: member.disabled,
+      is_own: member.id == admin.id,
+    })
 }

@@ -6,6 +6,7 @@ import server/members
 import server/password_reset
 import ./access
 import ./account_mail
+import ./logins
 import ./slips
 import ./state { Adult, database, State }
 import ./traces
@@ -31,6 +32,7 @@ Invitation is backend.Change {
 
 // Makes an account that has no password yet, queues its mail, and returns its id.
 pub fn new_account(volunteer: Staff, edit tx: Tx, email: Str) -> Text {
+  logins.check_email(email.trim())
   if tx.members.by_name(email.trim()) is not none {
     fail calls.invalid("Someone else has that address. Each adult needs their own.", field: "email")
   }
@@ -48,7 +50,7 @@ pub fn withdraw(volunteer: Staff, edit db: State, edit tx: Tx, id: Str) {
     db.adults.put(id, Adult { ..adult, account: none, standing: :placed })
   }
 
-  slips.end(edit db, id)
+  slips.end(volunteer, edit db, edit tx, id)
 }
 
 fn already_joined() -> calls.CallError {

@@ -18,6 +18,7 @@ import ./listing { Personal }
 import ./reset
 import ./roles { Role }
 import ./roll { Person, Resident }
+import ./slip_passwords
 import ./slips { Sheet }
 
 pub data Parishioner { id: Text, client: TestClient }
@@ -82,6 +83,16 @@ fn find_resident(office: TestClient, id: Str) -> Resident {
 
 // Has the admin print a slip for an adult.
 pub fn slip_for(id: Str) -> Sheet { copy admin().send(Server.slips.print(id)).sheets[0] }
+
+// Whoever has used a slip, and signed in.
+pub data Holder { client: TestClient, sign_in_name: Text }
+
+pub fn use_slip(slip: Sheet) -> Holder {
+  keys = anonymous().send(Server.slip_passwords.set_first(slip.code, "a-password"))
+  signing_in = Server.account.sign_in(keys.sign_in_name, "a-password")
+  client = as_user(keys.sign_in_name).with_login(anonymous().post_call(signing_in))
+  Holder { client, sign_in_name: keys.sign_in_name }
+}
 
 // Has the admin move an adult in with another, or into a household of their own.
 pub fn move(id: Str, beside: Str? = none) {

@@ -19,7 +19,7 @@ pub data Person { key id: Text, name: Name, household: Text, is_clergy: Bool }
 pub data Members { household: Text, ids: List<Text> }
 
 // A volunteer is told whether someone has chosen, but not what.
-pub type Stage = not_invited | invited | slip_unused | needs_slip | joined | chosen
+pub type Stage = not_invited | invited | slip_unused | waiting | needs_slip | joined | chosen
 
 // Someone with a slip in force has its sign-in name, in place of an email address.
 pub data Resident { person: Person, email: Text?, sign_in_name: Text?, stage: Stage, is_self: Bool }
@@ -63,12 +63,13 @@ export query list(volunteer: Staff, now: Now) -> List<Household> {
 }
 
 table stage(is_invitation_open: Bool?, slip: Progress?, has_chosen: Bool) -> Stage {
-  _           | _                | true  => :chosen
-  some(false) | _                | false => :joined
-  some(true)  | _                | false => :invited
-  none        | none             | false => :not_invited
-  none        | some(:unused(_)) | false => :slip_unused
-  none        | _                | false => :needs_slip
+  _           | _                    | true  => :chosen
+  some(false) | _                    | false => :joined
+  some(true)  | _                    | false => :invited
+  none        | none                 | false => :not_invited
+  none        | some(:unused(_))     | false => :slip_unused
+  none        | some(:waiting(_, _)) | false => :waiting
+  none        | _                    | false => :needs_slip
 }
 
 // Adds an adult to a household, or to a new one of their own, and returns their id. If there's an
@@ -177,7 +178,7 @@ export mutation remove(volunteer: Staff, edit db: State, edit tx: Tx, seen: Seen
     members.remove_account(edit tx, account, members.as_staff(volunteer), database)
   }
 
-  slips.end(edit db, seen.value.id)
+  slips.end(volunteer, edit db, edit tx, seen.value.id)
   households.remove(edit db, tx.now, seen.value.id, email)
 }
 

@@ -11,6 +11,7 @@ import ./invitations
 import ./listing
 import ./reset
 import ./roll
+import ./slip_passwords
 import ./slips
 import ./state { database }
 
@@ -31,6 +32,7 @@ pub fn add(edit router: backend.Router) {
   listing.add_routes(edit router)
   reset.add_routes(edit router)
   roll.add_routes(edit router)
+  slip_passwords.add_routes(edit router)
   slips.add_routes(edit router)
   backend.add_sign_out(edit router, database)
   router.background(() => account_mail.send_links(database))

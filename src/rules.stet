@@ -24,6 +24,7 @@ pub State is saved_state.Stored {
       origins,
       tries_back_at,
       slips,
+      check_numbers,
       are_says_complete: _,
       are_origins_complete: _,
     } = after
@@ -123,6 +124,10 @@ pub State is saved_state.Stored {
       printers_are_noted,
     )
     proved require kept_printers
+
+    no_early_roles = tx.members.new_roles().all(it => not check_numbers.has(it.id))
+    kept_roles = tx.keeps_rule("nobody who is waiting is given a role", no_early_roles)
+    proved require kept_roles
 
     // ## Regrouping never takes a limit off what was shared
 

@@ -2,10 +2,11 @@
 import calls
 import settings
 import server/backend { After, Staff, Tx }
+import server/members
 import ./access
 import ./codes
 import ./invitations
-import ./state { Slip, State }
+import ./state { database, Slip, State }
 
 const lifetime = 720h
 
@@ -67,5 +68,12 @@ fn issue(volunteer: Staff, edit db: State, edit tx: Tx, id: Str) -> Sheet {
   Sheet { name: name.full(), sign_in_name, code, expires_at }
 }
 
-// Ends any slip that this adult has.
-pub fn end(edit db: State, id: Str) { db.slips.remove(id) }
+// Removes any slip that this adult has, and the account that's waiting on it.
+pub fn end(volunteer: Staff, edit db: State, edit tx: Tx, id: Str) {
+  if db.slips.get(id)?.progress is some(:waiting(account, _)) {
+    members.remove_account(edit tx, account, members.as_staff(volunteer), database)
+    db.check_numbers.remove(account)
+  }
+
+  db.slips.remove(id)
+}

@@ -34,8 +34,11 @@ pub AdultIndexes is store.Indexes<Text, Adult> {
   }
 }
 
-// How far an adult has got with their slip. `code` is a hash.
-pub type Progress = unused(code: Text) | ended
+// How far an adult has got with their slip. `code` is a hash. A waiting `account` isn't the adult's
+// yet, so nothing that goes by their account is open to it.
+pub type Progress = unused(code: Text) | waiting(account: Text, wrong_count: Int) | ended
+
+pub data CheckNumber { digits: Text }
 
 // `name` is as it was printed, and `printed_by` is an account.
 pub data Slip {
@@ -49,14 +52,18 @@ pub data Slip {
 pub fn Slip.is_in_force(self, now: Moment) -> Bool {
   match @progress {
     :unused(_) => now < @expires_at
+    :waiting(_, _) => true
     :ended => false
   }
 }
 
-pub data SlipIndexes { sign_in_name: store.Index<Text> }
+pub data SlipIndexes { sign_in_name: store.Index<Text>, code: store.Index<Text> }
 
 pub SlipIndexes is store.Indexes<Text, Slip> {
-  fn add_keys(edit self, _id: Text, slip: Slip) { @sign_in_name.add_unique(slip.sign_in_name) }
+  fn add_keys(edit self, _id: Text, slip: Slip) {
+    @sign_in_name.add_unique(slip.sign_in_name)
+    if slip.progress is :unused(code) { @code.add_unique(code) }
+  }
 }
 
 pub data Consent { choices: Choices, given_at: Moment }
@@ -130,6 +137,9 @@ pub type State {
   // By adult: their latest slip, unless they've since been invited by email.
   pub slips: store.Table<Text, Slip, store.InMemory, SlipIndexes> = store.Table(),
 
+  // By account, which owns the row. There's one for as long as it's waiting for a witness.
+  pub check_numbers: store.Table<Text, Private<CheckNumber>> = store.Table(),
+
   // Whether `traces.give_missing_says` has been run on this data.
   pub are_says_complete: Bool = false,
 
@@ -141,11 +151,12 @@ pub State is store.Tables
 
 pub const database = saved_state.Database<State>.new()
 
-// Users sign in with an email address that they've shown is theirs. Their session is in a cookie.
+// Users sign in with an email address that they've shown is theirs, or with a slip's sign-in name
+// (logins.stet). Their session is in a cookie.
 pub const store_options: saved_state.Options = saved_state.Options {
   members: members.Options {
     token_transport: :cookie,
-    names: :confirmed_emails,
+    names: :custom,
     top_role: Role.admin.rank(),  // so that an admin who leaves can be disabled by another
   },
 }
@@ -186,6 +197,8 @@ pub fn State.is_home_of(self, account: Str, household: Str) -> Bool {
   (_, adult) = @adults.find(it => it.account, account) else return false
   adult.household == household
 }
+
+pub fn State.is_waiting(self, account: Str) -> Bool { @check_numbers.has(account) }
 
 pub fn State.choices_of(self, id: Str) -> Choices {
   claim if @consents.row(id) is some(consent) {

@@ -149,6 +149,7 @@ view StageLabel(stage: Stage) {
     :not_invited => <span class="status">"Not invited"</span>
     :invited => <span class="status warning">"Invited"</span>
     :slip_unused => <span class="status warning">"Slip unused"</span>
+    :waiting => <span class="status warning">"Waiting for a witness"</span>
     :needs_slip => <span class="status danger">"Needs a new slip"</span>
     :joined => <span class="status warning">"Joined"</span>
     :chosen => <span class="status success">"Has chosen"</span>
