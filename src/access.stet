@@ -2,11 +2,12 @@
 // test the user themselves.
 import calls
 import server/backend { Staff, User }
+import server/private_rows { Private }
 import ../share/choices { Audience }
 import ../share/home { Home, Phone }
 import ./promise
 import ./roles { Role }
-import ./state { Adult, Standing, State }
+import ./state { Adult, CheckNumber, Slip, Standing, State }
 
 // An adult on the roll, with their id.
 pub data Enrolled { id: Text, adult: Adult }
@@ -130,6 +131,42 @@ pub fn Viewer.narrowed_to(self, audience: Audience) -> Viewer {
   claim Int(result.audience) == max(Int(@audience), Int(audience))
 
   Viewer { audience: if audience.allows(@audience) { audience } else { @audience } }
+}
+
+// ## Witnesses
+
+pub fn is_witness(db: State, account: Str, role: Int) -> Bool {
+  not db.is_waiting(account) and (role >= Role.volunteer.rank() or db.is_clergy(account))
+}
+
+pub fn check_witness(db: State, account: Str, role: Int) {
+  check_not_waiting(db, account)
+  if not is_witness(db, account, role) {
+    fail calls.forbidden("Only volunteers and clergy can vouch for someone.")
+  }
+}
+
+pub table Objection | reason: Str {
+  printer           | "You printed this slip, so someone else has to vouch."
+  housemate         | "You live with them, so someone else has to vouch."
+  parted            | "You lived with them while this slip was out, so someone else has to vouch."
+}
+
+// Returns why a witness can't vouch for this adult's slip, if they can't.
+pub fn objection(db: State, account: Str, adult: Adult, slip: Slip) -> Objection? {
+  if slip.printed_by == account { return :printer }
+  if db.is_home_of(account, adult.household) { return :housemate }
+  if slip.parted_by.has(account) { :parted } else { none }
+}
+
+pub fn own_check_number(db: State, account: Str) -> Text? {
+  claim if result is not none { db.check_numbers.row(account)?.owner == account }
+
+  (try db.check_numbers.get(account)).read(private_rows.read_as(account))?.digits
+}
+
+pub fn is_check_number(db: State, account: Str, digits: Str) -> Bool {
+  db.check_numbers.get(account) == Private(account, CheckNumber { digits })
 }
 
 // ## Volunteers and admins

@@ -10,7 +10,12 @@ import ./homes
 import ./invitations
 import ./listing { Personal }
 import ./main { play }
-import ./parish { account_id, admin, all_to, enrolled, joined, move, name_from, person, signed_in }
+import ./parish {
+  account_id, admin, all_to, enrolled, joined, move, name_from, person, signed_in, slip_for,
+  use_slip,
+}
+import ./roll
+import ./witnesses
 
 with scenarios
 
@@ -29,6 +34,12 @@ test "no request breaks a rule" (seed: request_search.Seed) {
   request_search.run(play, seed, set_up_household)
 }
 
+// Stet's `live` runs each query with its own checks, and its `session` says only that there is one.
+const open_while_waiting: List<Text> = [
+  "witnesses/own_number", "account/sign_in", "sign_out", "reset/*", "slip_passwords/*", "session",
+  "live",
+]
+
 // This is called for each of two households, on one server.
 fn set_up_household(name: Str) -> Customer {
   member = joined(name)
@@ -41,15 +52,21 @@ fn set_up_household(name: Str) -> Customer {
   leaver = joined("left-{name}", role: :volunteer).client
   office = admin()
   office.send(Server.invitations.send(enrolled("new-{name}"), "new-{name}@example.com"))
+  waiter = use_slip(slip_for(enrolled("slip-{name}", beside: member.id)))
+  _ = volunteer.send(Server.witnesses.vouch(waiter.account, "000000"))
   disabling = Server.accounts.set_disabled(account_id(office, "left-{name}"), true)
   Customer {
     people: [member.client, spouse.client],
     staff: [copy office, copy volunteer],
     staff_only: [
       "/_calls/accounts/*", "/_calls/booklet/*", "/_calls/invitations/*", "/_calls/roll/*",
-      "/_calls/slips/*",
+      "/_calls/slips/*", "/_calls/witnesses/vouch", "/_calls/witnesses/waiting",
     ],
-    refused: [(signed_out, "/_calls/account/me"), (volunteer, "/_calls/accounts/*")],
+    refused: [
+      (signed_out, "/_calls/account/me"),
+      (volunteer, "/_calls/accounts/*"),
+      (waiter.client, "/_calls/* except {open_while_waiting.map(it => "/_calls/{it}").join(" ")}"),
+    ],
     leavers: [(leaver, office.new_call(disabling))],
   }
 }
@@ -174,5 +191,23 @@ test "a placed housemate who has used his tries learns nothing from a guess that
     right = Personal { ..before, phone: elm.phone }
     _ = cy.client.post_call(Server.listing.save(Edit.of(before, right)))
     _ = cy.client.post_call(Server.homes.save(person(cy.id).household, Edit.of(Home {}, elm)))
+  })
+}
+
+test "a check number is sent to nobody but the account that's waiting" {
+  play(() => {
+    the = witnesses.cast()
+    holder = use_slip(slip_for(the.ann))
+    other = use_slip(slip_for(enrolled("Cy Fox")))
+    for reader in [admin(), the.ruth.client, the.thomas.client, the.bo.client, other.client] {
+      replies = [
+        reader.post_call(Server.roll.list()),
+        reader.post_call(Server.witnesses.waiting()),
+        reader.post_call(Server.witnesses.own_number()),
+        reader.post_call(Server.witnesses.vouch(holder.account, other.number)),
+      ]
+
+      for reply in replies { expect not reply.contains(holder.number) }
+    }
   })
 }

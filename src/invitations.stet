@@ -43,7 +43,7 @@ pub fn new_account(volunteer: Staff, edit tx: Tx, email: Str) -> Text {
 // Ends this adult's invitation or slip, to make way for another. It fails if they have joined.
 pub fn withdraw(volunteer: Staff, edit db: State, edit tx: Tx, id: Str) {
   adult = access.on_roll(db, volunteer, id)
-  if db.consents.has(id) { fail already_joined() }
+  if db.consents.has(id) or db.slips.get(id)?.progress is some(:vouched) { fail already_joined() }
   if adult.account is some(account) {
     if tx.members.get(account)?.invited != true { fail already_joined() }
     members.withdraw_invitation(edit tx, account, members.as_staff(volunteer), database)

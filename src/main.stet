@@ -22,9 +22,11 @@ import ./state { database }
 import ./traces
 
 // A saved address or phone number is only read for whoever keeps it, to compose an entry, or to
-// compare it with those that were saved or shared before.
+// compare it with those that were saved or shared before. A check number is only read for the
+// account that it belongs to.
 claim never uses private_rows.read_as except [
   access.editable_home,
+  access.own_check_number,
   access.own_phone,
   entries.of_household,
   state.State.rules,

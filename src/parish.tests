@@ -5,6 +5,7 @@ import text_search
 import server/scenarios {
   Checkpoint, TestClient, anonymous, as_user, becomes_true, checkpoint, last_as_reply,
 }
+import ../share/check_number { TypedNumber }
 import ../share/choices { Audience, Choices }
 import ../share/entry { Entry }
 import ../share/home { Home, Phone }
@@ -20,6 +21,7 @@ import ./roles { Role }
 import ./roll { Person, Resident }
 import ./slip_passwords
 import ./slips { Sheet }
+import ./witnesses
 
 pub data Parishioner { id: Text, client: TestClient }
 
@@ -85,13 +87,19 @@ fn find_resident(office: TestClient, id: Str) -> Resident {
 pub fn slip_for(id: Str) -> Sheet { copy admin().send(Server.slips.print(id)).sheets[0] }
 
 // Whoever has used a slip, and signed in.
-pub data Holder { client: TestClient, sign_in_name: Text }
+pub data Holder { client: TestClient, account: Text, sign_in_name: Text, number: TypedNumber }
 
 pub fn use_slip(slip: Sheet) -> Holder {
   keys = anonymous().send(Server.slip_passwords.set_first(slip.code, "a-password"))
-  signing_in = Server.account.sign_in(keys.sign_in_name, "a-password")
-  client = as_user(keys.sign_in_name).with_login(anonymous().post_call(signing_in))
-  Holder { client, sign_in_name: keys.sign_in_name }
+  reply = anonymous().post_call(Server.account.sign_in(keys.sign_in_name, "a-password"))
+  client = as_user(keys.sign_in_name).with_login(reply)
+  digits = client.send(Server.witnesses.own_number()) else panic("they're waiting")
+  number = TypedNumber.of(digits) else panic("it has six digits")
+
+  // Ids sort by age, so theirs is the greatest.
+  account = admin().send(Server.witnesses.waiting()).map(it => it.account).max()
+    else panic("they're waiting")
+  Holder { client, account, sign_in_name: keys.sign_in_name, number }
 }
 
 // Has the admin move an adult in with another, or into a household of their own.

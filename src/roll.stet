@@ -10,6 +10,7 @@ import ./invitations
 import ./roles { Role }
 import ./slips
 import ./state { Adult, database, Progress, State }
+import ./witnesses
 
 // A person as the volunteer saw them. The page passes this back with a decision, which is refused
 // if any of it has changed since.
@@ -152,6 +153,7 @@ export mutation move(
     access.check_not_own_home(db, tx.user_id, existing)
   }
 
+  witnesses.note_parting(edit db, tx.user_id, adult.household)
   households.move(
     edit db,
     tx.now,

@@ -14,6 +14,7 @@ import ./roll
 import ./slip_passwords
 import ./slips
 import ./state { database }
+import ./witnesses
 
 pub fn config() -> http.Config {
   http.Config {
@@ -34,6 +35,7 @@ pub fn add(edit router: backend.Router) {
   roll.add_routes(edit router)
   slip_passwords.add_routes(edit router)
   slips.add_routes(edit router)
+  witnesses.add_routes(edit router)
   backend.add_sign_out(edit router, database)
   router.background(() => account_mail.send_links(database))
 }

@@ -36,9 +36,10 @@ pub State is saved_state.Stored {
     kept_cover = tx.keeps_rule("only a volunteer changes the cover", is_same_cover or is_volunteer)
     proved require kept_cover
 
-    roll_is_unchanged = adults.all_changes(before.adults, (_, was, now) => {
-      (was?.household, was?.account, was?.is_clergy)
-        == (now?.household, now?.account, now?.is_clergy)
+    // Clergy who vouch for a slip give its adult an account, which has its own rules below.
+    roll_is_unchanged = adults.all_changes(before.adults, (id, was, now) => {
+      (was?.household, was?.is_clergy) == (now?.household, now?.is_clergy)
+        and (was?.account == now?.account or is_vouched_for(before, after, id))
     })
 
     kept_roll = tx.keeps_rule(
@@ -124,6 +125,65 @@ pub State is saved_state.Stored {
       printers_are_noted,
     )
     proved require kept_printers
+
+    witnesses_are_fair = slips.all_changes(before.slips, (id, was, now) => {
+      if now?.progress is not some(:vouched) or was?.progress is some(:vouched) { return true }
+      slip = was else return false
+      adult = before.adults.get(id) else return false
+      slip.progress is :waiting(_, _)
+        and (is_volunteer or before.is_clergy(tx.user_id))
+        and not before.is_waiting(tx.user_id)
+        and slip.printed_by != tx.user_id
+        and not slip.parted_by.has(tx.user_id)
+        and not before.is_home_of(tx.user_id, adult.household)
+    })
+
+    kept_witnesses = tx.keeps_rule(
+      "a witness is a volunteer or clergy, who neither printed the slip nor lives with its adult",
+      witnesses_are_fair,
+    )
+    proved require kept_witnesses
+
+    accounts_need_witnesses = adults.all_changes(before.adults, (id, was, now) => {
+      was is none
+        or was?.account == now?.account
+        or now?.account is none
+        or not slips.has(id)
+        or is_vouched_for(before, after, id)
+    })
+
+    kept_accounts = tx.keeps_rule(
+      "an adult with a slip gets an account only from a witness",
+      accounts_need_witnesses,
+    )
+    proved require kept_accounts
+
+    vouched_slips_last = slips.all_changes(before.slips, (id, was, now) => {
+      was?.progress is not some(:vouched) or was == now or not adults.has(id)
+    })
+
+    joiners_keep_accounts = adults.all_changes(before.adults, (id, was, now) => {
+      was is none
+        or now is none
+        or was?.account == now?.account
+        or before.slips.get(id)?.progress is not some(:vouched)
+    })
+
+    kept_joiners = tx.keeps_rule(
+      "an adult who has joined by slip keeps their account",
+      vouched_slips_last and joiners_keep_accounts,
+    )
+    proved require kept_joiners
+
+    // This is checked, and not proved.
+    waits_end_properly = check_numbers.all_changes(before.check_numbers, (account, _, now) => {
+      now is not none
+        or tx.members.get(account) is none
+        or (adults.find(it => it.account, account) is some((id, _))
+          and is_vouched_for(before, after, id))
+    })
+
+    tx.guard_rule("an account waits until it's vouched for or removed", waits_end_properly)
 
     no_early_roles = tx.members.new_roles().all(it => not check_numbers.has(it.id))
     kept_roles = tx.keeps_rule("nobody who is waiting is given a role", no_early_roles)
@@ -275,6 +335,14 @@ pub State is saved_state.Stored {
       homes_are_traced and arrivals_are_traced,
     )
   }
+}
+
+// Whether this change gives an adult who had no account the one that was waiting on their slip.
+fn is_vouched_for(before: State, after: State, id: Str) -> Bool {
+  before.slips.get(id)?.progress is some(:waiting(account, _))
+    and after.slips.get(id)?.progress is some(:vouched)
+    and before.adults.get(id)?.account is none
+    and after.adults.get(id)?.account == account
 }
 
 fn is_kept_or_cleared(was: Str, now: Str) -> Bool { now == was or now.is_blank() }

@@ -36,33 +36,40 @@ pub AdultIndexes is store.Indexes<Text, Adult> {
 
 // How far an adult has got with their slip. `code` is a hash. A waiting `account` isn't the adult's
 // yet, so nothing that goes by their account is open to it.
-pub type Progress = unused(code: Text) | waiting(account: Text, wrong_count: Int) | ended
+pub type Progress = unused(code: Text) | waiting(account: Text, wrong_count: Int) | vouched | ended
 
 pub data CheckNumber { digits: Text }
 
-// `name` is as it was printed, and `printed_by` is an account.
+// `name` is as it was printed, and `printed_by` is an account. `parted_by` are the accounts of
+// housemates who have since moved someone out of the adult's household.
 pub data Slip {
   name: Name,
   sign_in_name: Text,
   printed_by: Text,
   expires_at: Moment,
   progress: Progress,
+  parted_by: List<Text> = [],
 }
 
 pub fn Slip.is_in_force(self, now: Moment) -> Bool {
   match @progress {
     :unused(_) => now < @expires_at
-    :waiting(_, _) => true
+    :waiting(_, _) | :vouched => true
     :ended => false
   }
 }
 
-pub data SlipIndexes { sign_in_name: store.Index<Text>, code: store.Index<Text> }
+pub data SlipIndexes {
+  sign_in_name: store.Index<Text>,
+  code: store.Index<Text>,
+  waiting: store.Index<Text>,
+}
 
 pub SlipIndexes is store.Indexes<Text, Slip> {
   fn add_keys(edit self, _id: Text, slip: Slip) {
     @sign_in_name.add_unique(slip.sign_in_name)
     if slip.progress is :unused(code) { @code.add_unique(code) }
+    if slip.progress is :waiting(account, _) { @waiting.add_unique(account) }
   }
 }
 
@@ -199,6 +206,14 @@ pub fn State.is_home_of(self, account: Str, household: Str) -> Bool {
 }
 
 pub fn State.is_waiting(self, account: Str) -> Bool { @check_numbers.has(account) }
+
+pub fn State.is_clergy(self, account: Str) -> Bool {
+  claim result == any id: Text {
+    @adults.row(id) is some(adult) and adult.account == account and adult.is_clergy
+  }
+
+  @adults.find(it => it.account, account) is some((_, adult)) and adult.is_clergy
+}
 
 pub fn State.choices_of(self, id: Str) -> Choices {
   claim if @consents.row(id) is some(consent) {

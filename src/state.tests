@@ -91,6 +91,61 @@ test "a slip is printed in a volunteer's own name, for an adult with no account"
   expect broken_from(state_with_cy(), user, db => db.slips.put(id, slip_from(printer))) == rule
 }
 
+// The same, where Di printed Cy's slip and it has been used. Di and Tom are clergy and live alone,
+// and so is Bo, who lives with Cy.
+fn state_with_cy_waiting() -> State {
+  var sample = state_with_cy()
+  for id in ["di", "tom"] {
+    sample.adults.insert(id, Adult {
+      name: slip_from("di").name,
+      household: id,
+      account: id,
+      is_clergy: true,
+    })
+  }
+
+  change(edit sample, "bo", it => it.is_clergy = true)
+  sample.slips.insert("cy", Slip { ..slip_from("di"), progress: :waiting("cy", wrong_count: 0) })
+  sample.check_numbers.insert("cy", Private("cy", CheckNumber { digits: "123456" }))
+  sample
+}
+
+fn vouch_for_cy(edit db: State) {
+  expect db.slips.update("cy", it => it.progress = :vouched)
+  change(edit db, "cy", it => it.account = "cy")
+  db.check_numbers.remove("cy")
+}
+
+test "a witness is a volunteer or clergy, who neither printed the slip nor lives with its adult" {
+  rule = "a witness is a volunteer or clergy, who neither printed the slip nor lives with its adult"
+  var before = state_with_cy_waiting()
+  for witness in ["vi", "tom"] { expect broken_from(before, witness, vouch_for_cy) is none }
+  for witness in ["di", "bo", "cy", "stranger"] {
+    expect broken_from(before, witness, vouch_for_cy) == rule
+  }
+
+  expect before.slips.update("cy", it => it.parted_by = ["vi"])
+  expect broken_from(before, "vi", vouch_for_cy) == rule
+}
+
+test "an adult with a slip gets an account only from a witness, and only the one that's waiting" {
+  is_vouched = each(false, true)
+  broken = broken_from(state_with_cy_waiting(), "vi", db => {
+    if is_vouched { vouch_for_cy(edit db) }
+    change(edit db, "cy", it => it.account = if is_vouched { "mal" } else { "cy" })
+  })
+
+  expect broken == "an adult with a slip gets an account only from a witness"
+}
+
+test "an adult who has joined by slip keeps their account" {
+  rule = "an adult who has joined by slip keeps their account"
+  var before = state_with_cy_waiting()
+  vouch_for_cy(edit before)
+  expect broken_from(before, "vi", db => db.slips.remove("cy")) == rule
+  expect broken_from(before, "vi", db => change(edit db, "cy", it => it.account = none)) == rule
+}
+
 test "whoever leaves a household keeps a say there" {
   rule = "whoever leaves a household keeps a say there"
   expect broken_by("vi", db => change(edit db, "ann", it => it.household = "new")) == rule

@@ -1,0 +1,85 @@
+// Vouching for a slip. Anyone who holds one can use it, so a second person has to hear its check
+// number from the adult whose slip it is.
+import calls
+import server/backend { Tx, User }
+import server/members
+import ../share/check_number { TypedNumber }
+import ../share/home
+import ./access
+import ./access { Objection }
+import ./state { Adult, database, Slip, State }
+
+const most_wrong_numbers = 5
+
+// Returns none if the caller isn't waiting.
+export query own_number(user: User, db: State) -> Text? { access.own_check_number(db, user.id) }
+
+// Each slip has its own `account`, so a number that's meant for one can't count against the next.
+// `housemates` tell namesakes apart, and `objection` is why the reader can't vouch.
+pub data Waiting { key account: Text, name: Text, housemates: List<Text>, objection: Objection? }
+
+export query waiting(user: User, db: State) -> List<Waiting> {
+  claim succeeds == access.is_witness(db, user.id, user.role)
+
+  access.check_witness(db, user.id, user.role)
+  found = db.slips.all_by(it => it.waiting).map(row => (row.key(), row.value()))
+  found.sorted_by(((id, _)) => adult_with_slip(db, id).name.sort_key()).filter_map(((id, slip)) => {
+    :waiting(account, _) = slip.progress else return none
+    adult = adult_with_slip(db, id)
+    others = db.residents(adult.household).filter(it => it != id)
+    Waiting {
+      account,
+      name: adult.name.full(),
+      housemates: others.filter_map(it => db.adults.get(it)?.name.full()),
+      objection: access.objection(db, user.id, adult, slip),
+    }
+  })
+}
+
+fn adult_with_slip(db: State, id: Str) -> Adult {
+  db.adults.get(id) else panic("a slip goes with its adult")
+}
+
+// A wrong number has to be saved, so it isn't a failure.
+pub type Outcome = joined | wrong(tries_left: Int) | ended
+
+export mutation vouch(edit db: State, edit tx: Tx, account: Text, number: TypedNumber) -> Outcome {
+  access.check_witness(db, tx.user_id, tx.role)
+  (id, slip) = db.slips.find(it => it.waiting, account)
+    else fail calls.not_found("They're no longer waiting on that slip.")
+  :waiting(_, wrong_count) = slip.progress else panic("the index has only waiting slips")
+  adult = adult_with_slip(db, id)
+  if adult.account is not none or db.consents.has(id) { panic("nobody waits once they've joined") }
+  if access.objection(db, tx.user_id, adult, slip) is some(objection) {
+    fail calls.forbidden(objection.reason)
+  }
+
+  if access.is_check_number(db, account, home.digits(number)) {
+    db.check_numbers.remove(account)
+    db.slips.put(id, Slip { ..slip, progress: :vouched })
+    db.adults.put(id, Adult { ..adult, account, standing: :placed })
+    return :joined
+  }
+
+  if wrong_count + 1 < most_wrong_numbers {
+    db.slips.put(id, Slip { ..slip, progress: :waiting(account, wrong_count: wrong_count + 1) })
+    return :wrong(most_wrong_numbers - wrong_count - 1)
+  }
+
+  // Clergy aren't staff, so they have no right of their own to remove an account.
+  members.remove_account(edit tx, account, members.allowed_by_app(), database)
+  db.check_numbers.remove(account)
+  db.slips.put(id, Slip { ..slip, progress: :ended })
+  :ended
+}
+
+// Call this just before a volunteer moves someone out of a household. Otherwise one who lives there
+// could part from a housemate on the roll, and then vouch for their slip.
+pub fn note_parting(edit db: State, mover: Str, household: Str) {
+  if not db.is_home_of(mover, household) { return }
+  for id in db.residents(household) {
+    slip = db.slips.get(id) else continue
+    if slip.progress is :vouched | :ended or slip.parted_by.has(mover) { continue }
+    db.slips.put(id, Slip { ..slip, parted_by: slip.parted_by + [Text(mover)] })
+  }
+}
