@@ -282,7 +282,10 @@ test "keepers are named to each other, until one is moved out" with test_tabs {
     expect hers.screen().contains("told your name and your email address")
     hers.click("Ask to see and edit them")
     expect becomes_true(15s, () => his.is_visible("Let Ann Lee in"))
-    expect his.has_text(css(".notice"), "the name and email address of everyone who keeps them")
+    expect his.has_text(
+      css(".notice"),
+      "the name and email address or sign-in name of everyone who keeps them",
+    )
     his.click("Let Ann Lee in")
     expect becomes_true(15s, () => hers.is_visible("Save household details"))
     expect hers.texts(css(".keepers li")) == ["Bo Lee, who signs in as bo@example.com"]

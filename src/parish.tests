@@ -35,7 +35,7 @@ pub fn signed_in(login: Str) -> TestClient {
 }
 
 pub fn sign_in_by_form(tab: BrowserTab, login: Str, password: Str) {
-  tab.type("Email", "{login}@example.com")
+  tab.type("Email or sign-in name", "{login}@example.com")
   tab.type("Password", password)
   tab.click("Sign in")
 }

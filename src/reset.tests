@@ -8,7 +8,7 @@ test "a mailed link replaces a forgotten password, and works once" with scenario
   play(() => {
     (old_session, tab, since) = (joined("Ann Lee").client, open_tab("/"), checkpoint())
     tab.click("Forgot your password?")
-    tab.type("Email", "ann@example.com")
+    tab.type("Email or sign-in name", "ann@example.com")
     tab.click("Send a link")
     code = mailed_code("ann", since)
 

@@ -1,6 +1,7 @@
 import calls { Edit, Seen }
 import tasks
-import server/scenarios { anonymous, TestClient }
+import test_tabs { css, open_tab }
+import server/scenarios { anonymous, becomes_true }
 import ../share/choices { Choices }
 import ../share/home { Home }
 import ./account
@@ -199,5 +200,70 @@ test "a number that's typed as another slip is printed never lets both in" {
       expect replies == [200, 404] or replies == [403, 200]
       expect (holder.client.post_call(Server.account.me()).status() == 200) == (replies[1] == 200)
     })
+  })
+}
+
+// ## Through the page
+
+test "Ann follows her slip's steps, and Thomas vouches for her" with test_tabs {
+  play(() => {
+    the = cast()
+    slip = the.ruth.client.send(Server.slips.print(the.ann)).sheets[0]
+    hers = open_tab("/", browser: "library")
+    hers.click("join with a slip")
+    hers.type("Code on your slip", slip.code)
+    hers.type("Choose a password", "a-password")
+    hers.click("Set password")
+    expect hers.is_visible(slip.sign_in_name)
+    hers.click("Go on to sign in")
+    hers.type("Email or sign-in name", slip.sign_in_name)
+    hers.type("Password", "a-password")
+    hers.click("Sign in")
+    number = copy hers.texts(css(".number"))[0]
+    for address in ["/listing", "/account", "/roll", "/waiting", "/"] {
+      hers.visit(address)
+      expect hers.texts(css(".number")) == [number] and hers.count(css("a")) == 0
+    }
+
+    ruths = the.ruth.client.open_tab("/waiting", browser: "office")
+    expect ruths.is_visible("You printed this slip, so someone else has to vouch.")
+    his = the.thomas.client.open_tab("/", browser: "rectory")
+    his.click("Waiting")
+    expect his.screen().contains("Take a number only from that adult, face to face or by phone.")
+    expect his.texts(css("article hgroup *")) == ["Ann Lee", "Lives with Bo Lee"]
+    his.type("Check number", "12345")
+    his.click("Vouch for Ann Lee")
+    expect his.is_visible("Enter the six digits.")
+    his.type("Check number", if number == "000000" { "000001" } else { "000000" })
+    his.click("Vouch for Ann Lee")
+    expect his.is_visible("That isn't their number. 4 tries left.")
+    his.type("Check number", "{number[..3]} {number[3..]}")
+    his.click("Vouch for Ann Lee")
+    expect his.is_visible("Ann Lee has joined.") and his.is_visible("Nobody is waiting.")
+    expect becomes_true(15s, () => hers.is_visible("Choose how you're listed"))
+
+    hers.click("My listing")
+    hers.click("Ask to see and edit them")
+    notice = "Ann Lee, who signs in as {slip.sign_in_name}, asks"
+    expect the.bo.client.open_tab("/listing").has_text(css(".notice"), notice)
+  })
+}
+
+test "a wrong number whose reply is lost counts once, and the fifth is explained" with test_tabs {
+  play(() => {
+    the = cast()
+    holder = the.start_waiting()
+    (his, ruths) = (the.thomas.client.open_tab("/waiting"), the.ruth.client.open_tab("/roll"))
+    expect ruths.is_visible("Waiting for a witness")
+    for n in 1..=5 {
+      his.set_network(:lost_reply(1))
+      his.type("Check number", wrong_for(holder))
+      his.click("Vouch for Ann Lee")
+      answer = if n < 5 { "number. {5 - n} tr" } else { "so Ann Lee needs a new slip." }
+      expect becomes_true(15s, () => his.screen().contains(answer))
+      scenarios.wait(1s)
+    }
+
+    expect becomes_true(15s, () => ruths.is_visible("Needs a new slip"))
   })
 }

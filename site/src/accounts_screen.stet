@@ -10,7 +10,7 @@ view AccountsScreen() at "/accounts" in Shell {
   live accounts = await Server.accounts.list()
   live columns = [
     data_table.column("name", "Name"),
-    data_table.column("email", "Email"),
+    data_table.column("email", "Email or sign-in name"),
     data_table.column("role", "Role", filter: true),
     data_table.actions_column("Change"),
   ]

@@ -10,6 +10,8 @@ import ./listing_screen
 import ./reset_screens
 import ./roll_screen
 import ./sign_in { SignInForm }
+import ./slip_screens { WaitingCard }
+import ./witness_screen
 
 const config = site.Config {}
 
@@ -20,6 +22,8 @@ view ErrorPage(error: CallError) at else in Layout {
     // If a session has just ended, the layout is already offering a sign-in.
     if error.kind is :signed_out and not Server.session_ended {
       <SignInForm/>
+    } else if error.code == "waiting" {
+      <WaitingCard/>
     } else {
       <h1>{error.message}</h1>
       <a href="/">"Go to the directory"</a>

@@ -25,7 +25,7 @@ pub view HomeCard(own: OwnHome) {
         "Someone else in your household keeps these details. Your choices above already apply to them."
       </p>
       <p>
-        "If you ask to edit them too, whoever keeps them is told your name and your email address, even if you hide your name. You're told theirs only if they let you in. Your request lapses if they all leave."
+        "If you ask to edit them too, whoever keeps them is told your name and your email address or sign-in name, even if you hide your name. You're told theirs only if they let you in. Your request lapses if they all leave."
       </p>
       <div>
         <button on.click={await Server.homes.ask(own.household)}>"Ask to see and edit them"</button>
@@ -88,7 +88,7 @@ pub view AskerNotice(asker: Housemate) {
       <Identity housemate={asker}/>
       ", asks to see and edit your household's details. Do they live with you?"
       <small>
-        "Anyone can take any name, so check the email address. If you let them in, they're shown the details, and the name and email address of everyone who keeps them, including yours, even if those names are hidden."
+        "Anyone can take any name, so check what they sign in as. If you let them in, they're shown the details, and the name and email address or sign-in name of everyone who keeps them, including yours, even if those names are hidden."
       </small>
     </p>
     <button

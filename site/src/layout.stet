@@ -50,6 +50,11 @@ pub view Shell(children: view()) in Layout {
             <Icon name={icons.book_open}/>"Booklet"
           </a>
         }
+        if @me.role is not :member or @me.is_clergy {
+          <a href="/waiting" aria-current={current("waiting")}>
+            <Icon name={icons.user_check}/>"Waiting"
+          </a>
+        }
         if @me.role is :admin {
           <a href="/accounts" aria-current={current("accounts")}>
             <Icon name={icons.key_round}/>
@@ -73,6 +78,20 @@ fn current(segment: Str) -> Text? {
 // An input and its label. If what's typed is refused, Stet puts the reason after the label, inside
 // the div.
 pub view Field(label: Str, ...input) {<div><label>{label} <input .../></label></div>}
+
+// This isn't an email field, which would refuse a sign-in name.
+pub view LoginField(is_first: Bool = false) {
+  <Field
+    label="Email or sign-in name"
+    name="email"
+    inputmode="email"
+    required
+    autocomplete="username"
+    autocapitalize="none"
+    spellcheck="false"
+    autofocus={is_first}
+  />
+}
 
 pub view SearchField(label: Str, placeholder: Str, edit text: Text) {
   <input type="search" aria-label={label} placeholder={placeholder} value={edit @text}/>

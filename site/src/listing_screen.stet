@@ -43,7 +43,7 @@ view ListingScreen() at "/listing" in Shell {
         <Preview entry={@own.for_booklet} otherwise="Your household isn't in the booklet."/>
       </div>
       <p class="muted">
-        "Clergy see everything here. The volunteers who keep the roll also see your name, your email address and whom you live with. If you keep your household's details or ask to, its other keepers see your name and email address too."
+        "Clergy see everything here. The volunteers who keep the roll also see your name, your email address or sign-in name, and whom you live with. If you keep your household's details or ask to, its other keepers see your name and what you sign in as too."
       </p>
     </aside>
   </div>

@@ -1,7 +1,7 @@
 // A form that asks for a link by email, and the form that a reset link or an invitation opens.
 import router
 import ../../src/reset
-import ./layout { Field, Doorway }
+import ./layout { Doorway, Field, LoginField }
 
 view ForgotPassword() at "/forgot-password" in Doorway {
   var is_sent = false
@@ -16,7 +16,7 @@ view ForgotPassword() at "/forgot-password" in Doorway {
       @is_sent = true
     }
   >
-    <Field label="Email" name="email" type="email" required autocomplete="email" autofocus/>
+    <LoginField is_first={true}/>
     <button class="primary">"Send a link"</button>
     <p role="status">
       if @is_sent {

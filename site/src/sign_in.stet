@@ -1,7 +1,7 @@
 // Signing in loads the page afresh, at the same address.
 import icons { Icon }
 import ../../src/account
-import ./layout { Field }
+import ./layout { Field, LoginField }
 
 pub view SignInForm() {
   <div class="card stack sign-in">
@@ -11,7 +11,7 @@ pub view SignInForm() {
       <p>"Find each other, and share only what you choose."</p>
     </hgroup>
     <form on.submit={await Server.account.sign_in(form)}>
-      <Field label="Email" name="email" type="email" required autocomplete="username"/>
+      <LoginField/>
       <Field
         label="Password"
         name="password"
@@ -23,7 +23,11 @@ pub view SignInForm() {
       // This loads a new page, so that SignInAgain doesn't stay over it.
       <a href="/forgot-password" rel="external">"Forgot your password?"</a>
     </form>
-    <p class="muted">"New here? Ask the directory's volunteer to invite you."</p>
+    <p class="muted">
+      "New here? Ask the directory's volunteer to invite you, or "
+      <a href="/slip" rel="external">"join with a slip"</a>
+      "."
+    </p>
   </div>
 }
 

@@ -1,0 +1,67 @@
+// What someone sees as they join by slip.
+import ../../src/slip_passwords { Keys }
+import ../../src/witnesses
+import ./layout { Doorway, Field }
+
+view UseSlip() at "/slip" in Doorway {
+  var keys: Keys? = none
+
+  <title>"Join with a slip"</title>
+  if @keys is some(shown) {
+    <KeysCard keys={shown}/>
+    return
+  }
+
+  <h1>"Join with a slip"</h1>
+  <form class="card" on.submit={@keys = await Server.slip_passwords.set_first(form)}>
+    <CodeField label="Code on your slip"/>
+    <Field
+      label="Choose a password"
+      name="password"
+      type="password"
+      required
+      autocomplete="new-password"
+    />
+    <button class="primary">"Set password"</button>
+    <a href="/">"I've done this already"</a>
+  </form>
+}
+
+view CodeField(label: Str) {
+  <Field
+    label={label}
+    name="code"
+    required
+    autocomplete="off"
+    autocapitalize="none"
+    spellcheck="false"
+    data-never-store=""
+  />
+}
+
+view KeysCard(keys: Keys) {
+  <h1>"Your password has been set"</h1>
+  <div class="card stack">
+    <p>"Your sign-in name" <strong class="key">{keys.sign_in_name}</strong></p>
+    // Someone else may be signed in on this browser.
+    <button class="primary" on.click={Server.sign_out("/")}>"Go on to sign in"</button>
+  </div>
+}
+
+// This takes the place of every screen until a witness has vouched.
+pub view WaitingCard() {
+  live number = Server.witnesses.own_number()
+
+  task live { await Server.follow_changes() }
+
+  <title>"Your check number"</title>
+  <h1>"Your check number"</h1>
+  <div class="card stack">
+    if @number is some(some(digits)) { <p><strong class="key number">{digits}</strong></p> }
+    <p>
+      "Tell this number to a volunteer or one of the clergy, face to face or by phone. It can't be whoever printed your slip, or anyone who lives with you."
+    </p>
+    <p>"Once they've typed it in, you can choose how you're listed."</p>
+    <div><button on.click={Server.sign_out("/")}>"Sign out"</button></div>
+  </div>
+}
