@@ -44,6 +44,7 @@ const open_while_waiting: List<Text> = [
 fn set_up_household(name: Str) -> Customer {
   member = joined(name)
   spouse = joined("spouse-{name}", beside: member.id)
+  waiter = use_slip(slip_for(enrolled("slip-{name}", beside: member.id)))
   member.save_home(Home { address: "1 {name} Road" })
   spouse.client.send(Server.homes.ask(person(spouse.id).household))
   signed_out = signed_in(name)
@@ -52,7 +53,6 @@ fn set_up_household(name: Str) -> Customer {
   leaver = joined("left-{name}", role: :volunteer).client
   office = admin()
   office.send(Server.invitations.send(enrolled("new-{name}"), "new-{name}@example.com"))
-  waiter = use_slip(slip_for(enrolled("slip-{name}", beside: member.id)))
   _ = volunteer.send(Server.witnesses.vouch(waiter.account, "000000"))
   disabling = Server.accounts.set_disabled(account_id(office, "left-{name}"), true)
   Customer {

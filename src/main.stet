@@ -10,6 +10,7 @@ import server/compression
 import server/config
 import server/earlier_pages
 import server/http
+import server/members
 import server/private_rows
 import server/rules
 import server/saved_state
@@ -18,6 +19,7 @@ import ./accounts
 import ./entries
 import ./households
 import ./routes
+import ./slip_passwords
 import ./state { database }
 import ./traces
 
@@ -39,6 +41,9 @@ claim never uses private_rows.read_as except [
   traces.restore,
   traces.set_aside,
 ]
+
+// Only a recovery code lets the app set the password of an account that exists.
+claim never uses members.set_password except [slip_passwords.Recovery.save]
 
 fn main() {
   system.private_file_modes()  // so that this machine's other users can't read what it saves

@@ -87,7 +87,13 @@ fn find_resident(office: TestClient, id: Str) -> Resident {
 pub fn slip_for(id: Str) -> Sheet { copy admin().send(Server.slips.print(id)).sheets[0] }
 
 // Whoever has used a slip, and signed in.
-pub data Holder { client: TestClient, account: Text, sign_in_name: Text, number: TypedNumber }
+pub data Holder {
+  client: TestClient,
+  account: Text,
+  sign_in_name: Text,
+  recovery_code: Text,
+  number: TypedNumber,
+}
 
 pub fn use_slip(slip: Sheet) -> Holder {
   keys = anonymous().send(Server.slip_passwords.set_first(slip.code, "a-password"))
@@ -99,7 +105,20 @@ pub fn use_slip(slip: Sheet) -> Holder {
   // Ids sort by age, so theirs is the greatest.
   account = admin().send(Server.witnesses.waiting()).map(it => it.account).max()
     else panic("they're waiting")
-  Holder { client, account, sign_in_name: keys.sign_in_name, number }
+  Holder {
+    client,
+    account,
+    sign_in_name: keys.sign_in_name,
+    recovery_code: keys.recovery_code,
+    number,
+  }
+}
+
+// Has the admin print an adult's slip, which they use, and the witness vouch for it.
+pub fn joined_by_slip(id: Str, witness: Parishioner) -> Holder {
+  holder = use_slip(slip_for(id))
+  expect witness.client.send(Server.witnesses.vouch(holder.account, holder.number)) is :joined
+  holder
 }
 
 // Has the admin move an adult in with another, or into a household of their own.

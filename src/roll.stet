@@ -178,6 +178,7 @@ export mutation remove(volunteer: Staff, edit db: State, edit tx: Tx, seen: Seen
     }
 
     members.remove_account(edit tx, account, members.as_staff(volunteer), database)
+    db.recovery_codes.remove(account)
   }
 
   slips.end(volunteer, edit db, edit tx, seen.value.id)

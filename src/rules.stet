@@ -25,6 +25,7 @@ pub State is saved_state.Stored {
       tries_back_at,
       slips,
       check_numbers,
+      recovery_codes,
       are_says_complete: _,
       are_origins_complete: _,
     } = after
@@ -184,6 +185,16 @@ pub State is saved_state.Stored {
     })
 
     tx.guard_rule("an account waits until it's vouched for or removed", waits_end_properly)
+
+    codes_come_with_slips = recovery_codes.all_changes(before.recovery_codes, (account, was, _) => {
+      was is not none or check_numbers.has(account)
+    })
+
+    kept_codes = tx.keeps_rule(
+      "an account gets its first recovery code before it's vouched for",
+      codes_come_with_slips,
+    )
+    proved require kept_codes
 
     no_early_roles = tx.members.new_roles().all(it => not check_numbers.has(it.id))
     kept_roles = tx.keeps_rule("nobody who is waiting is given a role", no_early_roles)

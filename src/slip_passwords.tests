@@ -1,12 +1,24 @@
 import tasks
-import server/scenarios { anonymous, day, wait }
+import test_tabs { css, open_tab }
+import server/scenarios { anonymous, checkpoint, count_files_containing, day, wait }
 import ./account
+import ./accounts
 import ./invitations
 import ./main { play }
-import ./parish { admin, enrolled, on_roll, slip_for, take_off_roll, use_slip }
+import ./parish {
+  Holder, Parishioner, admin, all_to, enrolled, joined, joined_by_slip, on_roll, slip_for,
+  take_off_roll, use_slip,
+}
 import ./slips
+import ./witnesses
 
 with scenarios
+
+const no_match = "That sign-in name and recovery code don't match an account."
+
+fn recovery_by(holder: Holder) -> calls.ExportCall<Keys> {
+  Server.slip_passwords.recover(holder.sign_in_name, holder.recovery_code, "another-password")
+}
 
 test "a slip's code works once, within 30 days" {
   (age, is_in_time) =
@@ -48,6 +60,7 @@ test "a new slip, an invitation or a removal ends all that came from an earlier 
     expect anonymous().send(Server.account.sign_in(slip.sign_in_name, "a-password")) fails _
     if holder is some(it) {
       expect it.client.send(Server.account.me()) fails e and e.kind is :signed_out
+      expect anonymous().send(recovery_by(it)) fails e and e.message == no_match
     }
   })
 }
@@ -78,5 +91,95 @@ test "of two people who use one code at once, only one gets in" {
         expect (signing_in.status() == 200) == (replies[i] == 200)
       }
     })
+  })
+}
+
+// ## A lost password
+
+test "a recovery code doesn't skip the witness, and isn't kept" {
+  play(() => {
+    (ann, since) = (enrolled("Ann Lee"), checkpoint())
+    holder = use_slip(slip_for(ann))
+    keys = anonymous().send(recovery_by(holder))
+    signing_in = Server.account.sign_in(keys.sign_in_name, "another-password")
+    again = scenarios.as_user("ann").with_login(anonymous().post_call(signing_in))
+    expect again.send(Server.account.me()) fails e and e.code == "waiting"
+    expect again.send(Server.witnesses.own_number()) == holder.number
+    for code in [holder.recovery_code, keys.recovery_code] {
+      expect count_files_containing(code) == 0 and not since.was_logged(code)
+    }
+  })
+}
+
+test "only an account's own latest code resets it, and every other try gets the same answer" {
+  password = each("another-password", "short")
+  play(() => {
+    ruth = joined("Ruth Orr", role: :volunteer)
+    (ann, cy) =
+      (joined_by_slip(enrolled("Ann Lee"), ruth), joined_by_slip(enrolled("Cy Fox"), ruth))
+    (di, slip) = (joined_by_slip(enrolled("Di Fox"), ruth), slip_for(enrolled("Ed Orr")))
+    _ = anonymous().send(recovery_by(cy))
+    admin().send(Server.accounts.set_disabled(di.account, true))
+    tries: List<(Text, Text)> = [
+      ("nobody.0000", ann.recovery_code),
+      (ann.sign_in_name, ""),
+      (ann.sign_in_name, di.recovery_code),
+      (cy.sign_in_name, cy.recovery_code),
+      (di.sign_in_name, di.recovery_code),
+      (slip.sign_in_name, slip.code),
+      ("ruth@example.com", ""),
+    ]
+
+    for (name, code) in tries {
+      expect anonymous().send(Server.slip_passwords.recover(name, code, password)) fails e
+        and (e.kind, e.message, e.field, e.code) == (:invalid, no_match, none, none)
+    }
+  })
+}
+
+test "of two people who use one recovery code at once, only one sets the password" {
+  play(() => {
+    simulate(only: [], () => {
+      holder = use_slip(slip_for(enrolled("Ann Lee")))
+      replies = tasks.map_index(2, _ => anonymous().post_call(recovery_by(holder)).status())
+      expect replies.sorted() == [200, 400]
+    })
+  })
+}
+
+test "Ann forgets her password, and sets another by her recovery code" with test_tabs {
+  is_signed_in_there = each(false, true)
+  play(() => {
+    id = enrolled("Ann Lee")
+    ann = joined_by_slip(id, joined("Ruth Orr", role: :volunteer))
+    Parishioner { id, client: ann.client }.choose(all_to(:members))
+    tab = if is_signed_in_there {
+      ann.client.open_tab("/forgot-password")
+    } else {
+      open_tab("/forgot-password")
+    }
+
+    tab.type("Email or sign-in name", ann.sign_in_name)
+    tab.click("Send a link")
+    expect tab.screen().contains("If that address has an account, a link is on its way.")
+
+    tab.click("Joined by slip? Use your recovery code")
+    tab.type("Sign-in name", ann.sign_in_name.upper_ascii())
+    tab.type("Recovery code", ann.recovery_code)
+    tab.type("New password", "a-newer-password")
+    tab.click("Set password")
+    wait(1m)
+    recovery_code = copy tab.texts(css(".recovery"))[0]
+    expect tab.is_visible(recovery_code) and recovery_code != ann.recovery_code
+    expect ann.client.send(Server.account.me()) fails e and e.kind is :signed_out
+    expect anonymous().send(recovery_by(ann)) fails e and e.message == no_match
+    expect anonymous().send(Server.account.sign_in(ann.sign_in_name, "a-password")) fails _
+
+    tab.click("I've written them down")
+    tab.type("Email or sign-in name", ann.sign_in_name)
+    tab.type("Password", "a-newer-password")
+    tab.click("Sign in")
+    expect tab.texts(css("h3")) == ["Lee"]
+    _ = anonymous().send(recovery_by(Holder { ..ann, recovery_code }))
   })
 }

@@ -73,6 +73,7 @@ pub fn end(volunteer: Staff, edit db: State, edit tx: Tx, id: Str) {
   if db.slips.get(id)?.progress is some(:waiting(account, _)) {
     members.remove_account(edit tx, account, members.as_staff(volunteer), database)
     db.check_numbers.remove(account)
+    db.recovery_codes.remove(account)
   }
 
   db.slips.remove(id)

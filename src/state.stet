@@ -147,6 +147,9 @@ pub type State {
   // By account, which owns the row. There's one for as long as it's waiting for a witness.
   pub check_numbers: store.Table<Text, Private<CheckNumber>> = store.Table(),
 
+  // By account, for those that came from a slip: the hash of the code that resets its password.
+  pub recovery_codes: store.Table<Text, Text> = store.Table(),
+
   // Whether `traces.give_missing_says` has been run on this data.
   pub are_says_complete: Bool = false,
 

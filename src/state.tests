@@ -146,6 +146,13 @@ test "an adult who has joined by slip keeps their account" {
   expect broken_from(before, "vi", db => change(edit db, "cy", it => it.account = none)) == rule
 }
 
+test "an account gets its first recovery code before it's vouched for" {
+  before = state_with_cy_waiting()
+  expect broken_from(before, "", db => db.recovery_codes.put("cy", "hash")) is none
+  expect broken_from(before, "vi", db => db.recovery_codes.put("ann", "hash"))
+    == "an account gets its first recovery code before it's vouched for"
+}
+
 test "whoever leaves a household keeps a say there" {
   rule = "whoever leaves a household keeps a say there"
   expect broken_by("vi", db => change(edit db, "ann", it => it.household = "new")) == rule

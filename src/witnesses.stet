@@ -69,6 +69,7 @@ export mutation vouch(edit db: State, edit tx: Tx, account: Text, number: TypedN
   // Clergy aren't staff, so they have no right of their own to remove an account.
   members.remove_account(edit tx, account, members.allowed_by_app(), database)
   db.check_numbers.remove(account)
+  db.recovery_codes.remove(account)
   db.slips.put(id, Slip { ..slip, progress: :ended })
   :ended
 }

@@ -16,6 +16,7 @@ import ./parish {
   printed, slip_for, use_slip,
 }
 import ./roll
+import ./slip_passwords
 import ./slips
 
 with scenarios
@@ -147,6 +148,9 @@ test "four wrong numbers leave a slip working, and five end it" {
     signing_in = anonymous().post_call(Server.account.sign_in(holder.sign_in_name, "a-password"))
     expect (vouching.status() == 200, signing_in.status() == 200)
       == (wrong_count == 4, wrong_count == 4)
+    recovering =
+      Server.slip_passwords.recover(holder.sign_in_name, holder.recovery_code, "another-password")
+    expect (anonymous().post_call(recovering).status() == 200) == (wrong_count == 4)
     expect on_roll(the.ann).stage == if wrong_count == 4 { :joined } else { :needs_slip }
     expect admin().send(Server.slips.print_all()).sheets.size == wrong_count - 4
   })
@@ -215,7 +219,7 @@ test "Ann follows her slip's steps, and Thomas vouches for her" with test_tabs {
     hers.type("Choose a password", "a-password")
     hers.click("Set password")
     expect hers.is_visible(slip.sign_in_name)
-    hers.click("Go on to sign in")
+    hers.click("I've written them down")
     hers.type("Email or sign-in name", slip.sign_in_name)
     hers.type("Password", "a-password")
     hers.click("Sign in")

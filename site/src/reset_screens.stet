@@ -23,6 +23,7 @@ view ForgotPassword() at "/forgot-password" in Doorway {
         "If that address has an account, a link is on its way. We send at most one every ten minutes. If your invitation has expired, ask to be invited again."
       }
     </p>
+    <a href="/recover">"Joined by slip? Use your recovery code"</a>
     <a href="/">"Back"</a>
   </form>
 }

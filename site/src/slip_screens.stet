@@ -27,6 +27,41 @@ view UseSlip() at "/slip" in Doorway {
   </form>
 }
 
+view Recover() at "/recover" in Doorway {
+  var keys: Keys? = none
+
+  <title>"Use your recovery code"</title>
+  if @keys is some(shown) {
+    <KeysCard keys={shown}/>
+    return
+  }
+
+  <h1>"Use your recovery code"</h1>
+  <form class="card" on.submit={@keys = await Server.slip_passwords.recover(form)}>
+    <Field
+      label="Sign-in name"
+      name="sign_in_name"
+      required
+      autocomplete="username"
+      autocapitalize="none"
+      spellcheck="false"
+    />
+    <CodeField label="Recovery code"/>
+    <Field
+      label="New password"
+      name="password"
+      type="password"
+      required
+      autocomplete="new-password"
+    />
+    <button class="primary">"Set password"</button>
+    <p class="muted">
+      "If you've lost the code too, ask a volunteer to take you off the roll, add you again and print a new slip."
+    </p>
+    <a href="/">"Back"</a>
+  </form>
+}
+
 view CodeField(label: Str) {
   <Field
     label={label}
@@ -43,8 +78,12 @@ view KeysCard(keys: Keys) {
   <h1>"Your password has been set"</h1>
   <div class="card stack">
     <p>"Your sign-in name" <strong class="key">{keys.sign_in_name}</strong></p>
+    <p>"Your recovery code" <strong class="key recovery">{keys.recovery_code}</strong></p>
+    <p>
+      "Write both down, and keep them to yourself. This code isn't shown again, and it replaces any earlier one. If you forget your password, it's the only way to set another."
+    </p>
     // Someone else may be signed in on this browser.
-    <button class="primary" on.click={Server.sign_out("/")}>"Go on to sign in"</button>
+    <button class="primary" on.click={Server.sign_out("/")}>"I've written them down"</button>
   </div>
 }
 
