@@ -86,12 +86,12 @@ pub fn start_afresh(edit db: State, now: Moment, household: Str, fresh: Str) {
   erase_if_empty(edit db, household)
 }
 
-// `email` is none for someone who was never invited.
-pub fn remove(edit db: State, now: Moment, id: Str, email: Str?) {
-  claim if email is some(address) { traces.has_set_aside(old db, db, id, address) }
+// `known_as` has whatever they would be recognized by if they came back.
+pub fn remove(edit db: State, now: Moment, id: Str, known_as: [Text]) {
+  claim every it in known_as { traces.has_set_aside(old db, db, id, it) }
 
   adult = db.adults.get(id) else panic("only someone on the roll is removed")
-  if email is some(address) { traces.set_aside(edit db, id, address) }
+  for it in known_as { traces.set_aside(edit db, id, it) }
   db.adults.remove(id)
   db.phones.remove(id)
   db.traces.remove(id)

@@ -155,7 +155,7 @@ test "an adult's number is erased when they leave the roll, and a home when it e
     details: Home { address: "12 Elm St" },
   }))
 
-  remove(edit db, Moment.epoch(), "ann", email: none)
+  remove(edit db, Moment.epoch(), "ann", known_as: [])
   expect db.phones.all().keys() == ["bo"] and db.homes.has("lees")
   move(edit db, Moment.epoch(), "bo", "new")
   expect not db.homes.has("lees")

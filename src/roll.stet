@@ -10,6 +10,7 @@ import ./invitations
 import ./roles { Role }
 import ./slips
 import ./state { Adult, database, Progress, State }
+import ./traces
 import ./witnesses
 
 // A person as the volunteer saw them. The page passes this back with a decision, which is refused
@@ -171,7 +172,16 @@ export mutation start_afresh(_: Staff, edit db: State, edit tx: Tx, seen: Seen<M
 
 export mutation remove(volunteer: Staff, edit db: State, edit tx: Tx, seen: Seen<Person>) {
   adult = unchanged(db, volunteer, seen)
-  email = tx.members.get(adult.account else "")?.name
+
+  // They may have changed their name since their slip was printed, and may come back under either.
+  known_as: List<Text> = if db.slips.get(seen.value.id) is some(slip) {
+    [traces.by_slip(slip.name), traces.by_slip(adult.name)]
+  } else if tx.members.get(adult.account else "") is some(member) {
+    [member.name]
+  } else {
+    []
+  }
+
   if adult.account is some(account) {
     if tx.members.get(account)?.role != Role.member.rank() {
       fail calls.forbidden("They help to keep the roll. An admin has to make them a member first.")
@@ -182,7 +192,7 @@ export mutation remove(volunteer: Staff, edit db: State, edit tx: Tx, seen: Seen
   }
 
   slips.end(volunteer, edit db, edit tx, seen.value.id)
-  households.remove(edit db, tx.now, seen.value.id, email)
+  households.remove(edit db, tx.now, seen.value.id, known_as)
 }
 
 // `seen` comes from the browser, so it's only compared with the saved row.

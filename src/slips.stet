@@ -7,6 +7,7 @@ import ./access
 import ./codes
 import ./invitations
 import ./state { database, Slip, State }
+import ./traces
 
 const lifetime = 720h
 
@@ -65,6 +66,7 @@ fn issue(volunteer: Staff, edit db: State, edit tx: Tx, id: Str) -> Sheet {
     progress: :unused(codes.hash(code)),
   })
 
+  traces.restore(edit db, tx.now, id, traces.by_slip(name))
   Sheet { name: name.full(), sign_in_name, code, expires_at }
 }
 

@@ -1,10 +1,18 @@
+import calls { Edit }
 import tasks
 import test_tabs { css }
 import server/scenarios { anonymous, checkpoint, count_files_containing, day, wait }
 import ../share/home { Home }
+import ./account
+import ./homes
+import ./listing { Personal }
 import ./main { play }
-import ./parish { admin, enrolled, joined, mailed_code, on_roll, slip_for, take_off_roll }
+import ./parish {
+  Parishioner, admin, all_to, enrolled, joined, joined_by_slip, mailed_code, name_from, on_roll,
+  printed, slip_for, take_off_roll,
+}
 import ./reset
+import ./witnesses
 
 with scenarios
 
@@ -80,6 +88,69 @@ test "of two volunteers who print all at the same time, only one gets each slip"
       printouts = tasks.map_index(2, i => volunteers[i].send(Server.slips.print_all()))
       expect printouts.map(it => it.sheets.size).sorted() == [0, 2]
     })
+  })
+}
+
+// ## Coming back
+
+fn as_member(id: Str, witness: Parishioner) -> Parishioner {
+  Parishioner { id, client: joined_by_slip(id, witness).client }
+}
+
+test "someone who comes back by slip is known by their name, and a stranger isn't" {
+  (new_name, is_known) =
+    each(("ann lee", true), ("ÁNN  Le\u{301}e ", true), ("Ann Kim", true), ("Anne Lee", false))
+  play(() => {
+    the = witnesses.cast()
+    ann = as_member(the.ann, the.thomas)
+    before = Personal { name: name_from("Ann Lee"), phone: "" }
+    renamed = Personal { ..before, name: name_from("Ann Kim") }
+    _ = ann.client.send(Server.listing.save(Edit.of(before, renamed)))
+    the.bo.choose(all_to(:clergy))
+    take_off_roll(ann.id)
+
+    back = as_member(enrolled(new_name), the.thomas)
+    back.choose(all_to(:booklet))
+    back.save_home(Home { address: "12 Elm St", phone: "555-0100" })
+    name = name_from(new_name).full()
+    entry = if is_known { name } else { "{name}, 12 Elm St, 555-0100" }
+    expect printed() == [entry] and the.ruth.reads() == [entry]
+  })
+}
+
+test "a slip for her old household gives her back her say, as an invitation would" {
+  play(() => {
+    the = witnesses.cast()
+    cy = joined("Cy Fox", beside: the.bo.id)
+    cy.choose(all_to(:booklet))
+    _ = slip_for(the.ann)
+    take_off_roll(the.ann)
+    parish.move(cy.id)
+    cy.save_home(Home { address: "12 Elm St" })
+    expect printed() == ["Cy Fox, 12 Elm St", "Bo Lee"]
+
+    _ = slip_for(enrolled("Ann Lee", beside: the.bo.id))
+    expect printed() == ["Cy Fox", "Bo Lee"]
+  })
+}
+
+test "a request by someone who joined by slip lapses with the last keeper" {
+  play(() => {
+    the = witnesses.cast()
+    ann = joined_by_slip(the.ann, the.thomas)
+    asking = Server.homes.ask(parish.person(the.ann).household)
+    ann.client.send(asking)
+    parish.move(the.bo.id)
+    cy = joined("Cy Fox", beside: the.ann)
+    cy.save_home(Home { address: "3 Oak Rd" })
+    sent = cy.client.post_call(Server.homes.mine()).body
+      + cy.client.post_call(Server.listing.mine()).body
+    expect not sent.contains("Ann") and not sent.contains(ann.sign_in_name)
+    expect not cy.client.send(Server.account.me()).is_asked
+
+    ann.client.send(asking)
+    expect cy.client.send(Server.homes.mine()).askers.map(it => (it.name, it.email))
+      == [("Ann Lee", ann.sign_in_name)]
   })
 }
 

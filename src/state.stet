@@ -130,8 +130,8 @@ pub type State {
   pub phones: store.Table<Text, Private<SavedPhone>> = store.Table(),
   pub traces: store.Table<Text, Private<Traces>> = store.Table(),
 
-  // By a hash of their email address, which owns the row: the traces of those who have been taken
-  // off the roll, in case they're added again.
+  // By a hash of their email address or, if they had a slip, of their name, which owns the row: the
+  // traces of those who have been taken off the roll, in case they're added again.
   pub left_traces: store.Table<Text, Private<Traces>> = store.Table(),
 
   // By household, which owns the row: for each detail that was brought there, the others that it
