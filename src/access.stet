@@ -27,6 +27,8 @@ pub fn find_self(db: State, account: Str) -> Enrolled? {
 
 // Whoever is waiting for a witness may read their check number, and nothing else.
 pub fn check_not_waiting(db: State, account: Str) {
+  claim fails == (db.check_numbers.row(account) is not none)
+
   if db.is_waiting(account) {
     fail calls.forbidden("A witness has to vouch for you first.").with_code("waiting")
   }

@@ -30,6 +30,8 @@ pub fn add_first_admin() {
 }
 
 export mutation set_role(admin: Staff, edit db: State, edit tx: Tx, id: Text, role: Role) {
+  claim if (old db).is_waiting(id) { fails }
+
   access.check_admin(admin)
 
   // Any volunteer can send an invitation to another address, so a role mustn't go with one.

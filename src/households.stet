@@ -2,7 +2,7 @@
 // it shares, so that regrouping can never widen them.
 import calls
 import server/backend { Tx }
-import ./state { Adult, Say, State }
+import ./state { Adult, Say, State, Trace }
 import ./traces
 
 // Returns an id for a new household. The proofs don't know that the store's ids are unused.
@@ -37,6 +37,9 @@ pub fn add(edit db: State, now: Moment, id: Str, adult: Adult, email: Str?) {
 pub fn move(edit db: State, now: Moment, id: Str, household: Str) {
   claim db.lives_in(id, household)
   claim every other: Text { other == id or is_same_or_lapsed(old db, db, other) }
+  claim (old db).adults.row(id) is some(adult)
+    and db.adults.row(id) == Adult { ..adult, household, standing: :placed }
+    and (db.has_keeper(adult.household) or not db.has_asker(adult.household))
 
   claim every fingerprint in traces.saved_fingerprints(old db, household) {
     traces.is_followed(old db, db, id, household, fingerprint)
@@ -46,6 +49,10 @@ pub fn move(edit db: State, now: Moment, id: Str, household: Str) {
 
   adult = db.adults.get(id) else panic("only someone on the roll is moved")
   traces.give_back_says(edit db, now, id, household)
+  prove every other: Text, trace: Trace {
+    if traces.brings_say(old db, id, other, trace) { traces.brings_say(db, id, other, trace) }
+  }
+
   rehouse(edit db, now, id, household)
   erase_if_empty(edit db, adult.household)
   lapse_requests(edit db, adult.household)
@@ -74,7 +81,7 @@ pub fn start_afresh(edit db: State, now: Moment, household: Str, fresh: Str) {
   for at, id in residents {
     invariant every other: Text {
       if residents[..at].has(other) {
-        db.lives_in(other, fresh)
+        db.lives_in(other, fresh) and db.adults.row(other)?.standing is some(:placed)
       } else {
         db.adults.row(other) == (old db).adults.row(other)
       }
@@ -101,9 +108,23 @@ pub fn remove(edit db: State, now: Moment, id: Str, known_as: [Text]) {
 }
 
 fn rehouse(edit db: State, now: Moment, id: Str, household: Str) {
+  claim every fingerprint in traces.saved_fingerprints(old db, household) {
+    traces.is_followed(old db, db, id, household, fingerprint)
+  }
+
   adult = db.adults.get(id) else panic("only someone on the roll is moved")
   db.adults.put(id, Adult { ..adult, household, standing: :placed })
   db.says.put((adult.household, id), Say { since: now, reach: :everything })
+  prove every other: Text, place: Text {
+    if other != id and (old db).still_lives_in(other, place) { db.still_lives_in(other, place) }
+  }
+
+  prove every other: Text, trace: Trace {
+    if other != id and traces.brings_say(old db, id, other, trace) {
+      traces.brings_say(db, id, other, trace)
+    }
+  }
+
   traces.record(edit db, now, household, :arrived(id))
 }
 
@@ -114,8 +135,23 @@ fn erase_if_empty(edit db: State, household: Str) {
 // A request is made to a household's keepers. With none left, it would be read by whoever next
 // entered the details, who may be a stranger.
 fn lapse_requests(edit db: State, household: Str) {
+  claim every id: Text { is_same_or_lapsed(old db, db, id) }
+  claim every id: Text, place: Text { db.lives_in(id, place) == (old db).lives_in(id, place) }
+  claim db.has_keeper(household) or not db.has_asker(household)
+
   if db.has_keeper(household) { return }
-  for id in db.residents(household) {
+  residents = db.residents(household)
+  for at, id in residents {
+    invariant every other: Text {
+      if residents[..at].has(other)
+          and (old db).adults.row(other) is some(adult)
+          and adult.standing is :asking {
+        db.adults.row(other) == Adult { ..adult, standing: :placed }
+      } else {
+        db.adults.row(other) == (old db).adults.row(other)
+      }
+    }
+
     adult = db.adults.get(id) else panic("a resident is on the roll")
     if adult.standing is :asking { db.adults.put(id, Adult { ..adult, standing: :placed }) }
   }

@@ -25,7 +25,7 @@ Invitation is backend.Change {
     adult = access.on_roll(db, volunteer, @id)
     withdraw(volunteer, edit db, edit tx, @id)
     account = new_account(volunteer, edit tx, @email)
-    db.adults.put(@id, Adult { ..adult, account, standing: :placed })
+    db.adults.put(@id, Adult { ..adult, account })
     traces.restore(edit db, tx.now, @id, @email)
   }
 }
@@ -47,9 +47,10 @@ pub fn withdraw(volunteer: Staff, edit db: State, edit tx: Tx, id: Str) {
   if adult.account is some(account) {
     if tx.members.get(account)?.invited != true { fail already_joined() }
     members.withdraw_invitation(edit tx, account, members.as_staff(volunteer), database)
-    db.adults.put(id, Adult { ..adult, account: none, standing: :placed })
+    db.adults.put(id, Adult { ..adult, account: none })
   }
 
+  if adult.standing is not :placed { panic("only someone who has joined keeps or asks") }
   slips.end(volunteer, edit db, edit tx, id)
 }
 

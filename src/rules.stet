@@ -176,16 +176,6 @@ pub State is saved_state.Stored {
     )
     proved require kept_joiners
 
-    // This is checked, and not proved.
-    waits_end_properly = check_numbers.all_changes(before.check_numbers, (account, _, now) => {
-      now is not none
-        or tx.members.get(account) is none
-        or (adults.find(it => it.account, account) is some((id, _))
-          and is_vouched_for(before, after, id))
-    })
-
-    tx.guard_rule("an account waits until it's vouched for or removed", waits_end_properly)
-
     codes_come_with_slips = recovery_codes.all_changes(before.recovery_codes, (account, was, _) => {
       was is not none or check_numbers.has(account)
     })
@@ -196,9 +186,18 @@ pub State is saved_state.Stored {
     )
     proved require kept_codes
 
+    // These two are checked, and not proved.
+    waits_end_properly = check_numbers.all_changes(before.check_numbers, (account, _, now) => {
+      now is not none
+        or tx.members.get(account) is none
+        or (adults.find(it => it.account, account) is some((id, _))
+          and is_vouched_for(before, after, id))
+    })
+
+    tx.guard_rule("an account waits until it's vouched for or removed", waits_end_properly)
+
     no_early_roles = tx.members.new_roles().all(it => not check_numbers.has(it.id))
-    kept_roles = tx.keeps_rule("nobody who is waiting is given a role", no_early_roles)
-    proved require kept_roles
+    tx.guard_rule("nobody who is waiting is given a role", no_early_roles)
 
     // ## Regrouping never takes a limit off what was shared
 

@@ -25,6 +25,17 @@ data FirstPassword { code_hash: Text, password: PasswordHash }
 
 FirstPassword is backend.Change {
   fn save(self, _caller: User?, edit db: State, edit tx: Tx) -> Keys {
+    // It takes a code that's unused and in date, which then can't be used again.
+    claim if succeeds {
+      any id: Text {
+        (old db).slips.row(id) is some(slip)
+          and slip.progress == :unused(@code_hash)
+          and (old tx).now < slip.expires_at
+          and db.slips.row(id)?.progress is some(:waiting(account, 0))
+          and db.is_waiting(account)
+      }
+    }
+
     (id, slip) = unused_slip(db, tx.now, @code_hash)
     account = members.add_account(edit tx, slip.sign_in_name, @password, database).id
     digits = Random.below(1_000_000).zero_pad(6)
@@ -36,12 +47,6 @@ FirstPassword is backend.Change {
 
 // Returns the slip that this code is for, with its adult's id.
 fn unused_slip(db: State, now: Moment, code_hash: Str) -> (Text, Slip) {
-  claim if succeeds {
-    db.slips.row(result.0) == result.1
-      and result.1.progress == :unused(code_hash)
-      and now < result.1.expires_at
-  }
-
   if db.slips.find(it => it.code, code_hash) is some((id, slip)) and slip.is_in_force(now) {
     return (id, slip)
   }

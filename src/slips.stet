@@ -6,7 +6,7 @@ import server/members
 import ./access
 import ./codes
 import ./invitations
-import ./state { database, Slip, State }
+import ./state { Adult, database, Slip, State }
 import ./traces
 
 const lifetime = 720h
@@ -38,7 +38,14 @@ Printing is backend.Change {
     tx.mark_response_secret()  // or the codes would be saved with the reply
     ids: List<Text> = if @id is some(id) { [id] } else { lacking_slips(volunteer, db, tx.now) }
     var sheets = List<Sheet>()
-    for id in ids { sheets.push(issue(volunteer, edit db, edit tx, id)) }
+    for id in ids {
+      invariant every adult: Text { is_same_or_issued(old db, db, adult, tx.user_id) }
+
+      invariant traces.keeps_all(old db, db) and gives_no_recovery_code(old db, db)
+
+      sheets.push(issue(volunteer, edit db, edit tx, id))
+    }
+
     Printout { parish: db.parish, site: @site, sheets }
   }
 }
@@ -51,6 +58,14 @@ fn lacking_slips(volunteer: Staff, db: State, now: Moment) -> List<Text> {
 }
 
 fn issue(volunteer: Staff, edit db: State, edit tx: Tx, id: Str) -> Sheet {
+  claim if succeeds {
+    traces.keeps_all(old db, db) and gives_no_recovery_code(old db, db)
+  }
+
+  claim if succeeds {
+    every adult: Text { is_same_or_issued(old db, db, adult, tx.user_id) }
+  }
+
   name = access.on_roll(db, volunteer, id).name
   sign_in_name = codes.new_sign_in_name(
     name,
@@ -79,4 +94,23 @@ pub fn end(volunteer: Staff, edit db: State, edit tx: Tx, id: Str) {
   }
 
   db.slips.remove(id)
+}
+
+// Whether an adult is as they were, or else hadn't joined, and now has a new slip and no account.
+spec fn is_same_or_issued(before: State, after: State, id: Str, printer: Str) -> Bool {
+  (after.adults.row(id) == before.adults.row(id) and after.slips.row(id) == before.slips.row(id))
+    or (before.adults.row(id) is some(adult)
+      and adult.standing is :placed
+      and before.consents.row(id) is none
+      and before.slips.row(id)?.progress is not some(:vouched)
+      and after.adults.row(id) == Adult { ..adult, account: none }
+      and after.slips.row(id) is some(slip)
+      and slip.progress is :unused(_)
+      and slip.printed_by == printer)
+}
+
+spec fn gives_no_recovery_code(before: State, after: State) -> Bool {
+  every account: Text {
+    after.recovery_codes.row(account) is none or before.recovery_codes.row(account) is not none
+  }
 }

@@ -762,6 +762,10 @@ spec fn Event.enters(self, holder: Str, fingerprint: Str) -> Bool {
   }
 }
 
+pub spec fn keeps_all(before: State, after: State) -> Bool {
+  keeps_says(before, after) and keeps_traces(before, after) and keeps_origins(before, after)
+}
+
 spec fn keeps_says(before: State, after: State) -> Bool {
   every key: (Text, Text) {
     if before.says.row(key) is some(was) {

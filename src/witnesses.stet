@@ -7,7 +7,7 @@ import ../share/check_number { TypedNumber }
 import ../share/home
 import ./access
 import ./access { Objection }
-import ./state { Adult, database, Slip, State }
+import ./state { Adult, database, Progress, Slip, State }
 
 const most_wrong_numbers = 5
 
@@ -44,12 +44,33 @@ fn adult_with_slip(db: State, id: Str) -> Adult {
 pub type Outcome = joined | wrong(tries_left: Int) | ended
 
 export mutation vouch(edit db: State, edit tx: Tx, account: Text, number: TypedNumber) -> Outcome {
+  // Only the right number lets anyone in, and then only the account that it was shown to.
+  spec is_right = access.is_check_number(old db, account, home.digits(number))
+  claim if succeeds { (result is :joined) == is_right }
+  claim if succeeds {
+    every id: Text {
+      db.adults.row(id) == (old db).adults.row(id) or (is_right and db.is_user(id, account))
+    }
+  }
+
+  // Each wrong one is counted, and the fifth ends the slip.
+  claim if succeeds and not is_right {
+    any id: Text {
+      (old db).slips.row(id)?.progress is some(:waiting(_, count))
+        and db.slips.row(id)?.progress
+          == if count >= 4 { Progress.ended } else { Progress.waiting(account, count + 1) }
+    }
+  }
+
   access.check_witness(db, tx.user_id, tx.role)
   (id, slip) = db.slips.find(it => it.waiting, account)
     else fail calls.not_found("They're no longer waiting on that slip.")
   :waiting(_, wrong_count) = slip.progress else panic("the index has only waiting slips")
   adult = adult_with_slip(db, id)
-  if adult.account is not none or db.consents.has(id) { panic("nobody waits once they've joined") }
+  if adult.account is not none or adult.standing is not :placed or db.consents.has(id) {
+    panic("nobody waits once they've joined")
+  }
+
   if access.objection(db, tx.user_id, adult, slip) is some(objection) {
     fail calls.forbidden(objection.reason)
   }
@@ -57,7 +78,7 @@ export mutation vouch(edit db: State, edit tx: Tx, account: Text, number: TypedN
   if access.is_check_number(db, account, home.digits(number)) {
     db.check_numbers.remove(account)
     db.slips.put(id, Slip { ..slip, progress: :vouched })
-    db.adults.put(id, Adult { ..adult, account, standing: :placed })
+    db.adults.put(id, Adult { ..adult, account })
     return :joined
   }
 
@@ -77,10 +98,22 @@ export mutation vouch(edit db: State, edit tx: Tx, account: Text, number: TypedN
 // Call this just before a volunteer moves someone out of a household. Otherwise one who lives there
 // could part from a housemate on the roll, and then vouch for their slip.
 pub fn note_parting(edit db: State, mover: Str, household: Str) {
+  claim every id: Text { is_same_but_parted(old db, db, id) }
+
   if not db.is_home_of(mover, household) { return }
   for id in db.residents(household) {
+    invariant every any_id: Text { is_same_but_parted(old db, db, any_id) }
+
     slip = db.slips.get(id) else continue
     if slip.progress is :vouched | :ended or slip.parted_by.has(mover) { continue }
     db.slips.put(id, Slip { ..slip, parted_by: slip.parted_by + [Text(mover)] })
   }
+}
+
+spec fn is_same_but_parted(before: State, after: State, id: Str) -> Bool {
+  after.slips.row(id) == before.slips.row(id)
+    or (before.slips.row(id) is some(was)
+      and was.progress is not :vouched
+      and after.slips.row(id) is some(now)
+      and now == Slip { ..was, parted_by: now.parted_by })
 }
