@@ -3,6 +3,7 @@
 .slip > * { margin: 0 0 .7em; max-width: none }
 .parish { font-family: var(--font-heading) }
 h2 { font-size: 1.6em; line-height: 1.15 }
+h2.long { font-size: 1em }
 dl { display: grid; grid-template-columns: max-content 1fr; align-items: baseline; gap: .4em 1em; padding: .6em 0; border-block: 2px solid }
 dt, dd { margin: 0; color: inherit; font-size: inherit }
 dd { font-weight: 700 }
@@ -18,9 +19,12 @@ li { margin-bottom: .3em }
   dl { grid-template-columns: 1fr; gap: .1em }
 }
 
+/* With no margin, a browser doesn't print this screen's address, which may have a search in it. */
+@page slip { margin: 0 }
+
 @media print {
   .screen-only { display: none }
-  .slips { display: block }
-  .slip { max-width: none }
+  .slips { display: block; margin: 0 }
+  .slip { page: slip; max-width: none; padding: 1.5cm 1.5cm 0 }
   .slip + .slip { break-before: page }
 }

@@ -55,7 +55,7 @@ pub view SlipSheets(printout: Printout, on.done) {
 view SlipSheet(parish: Str, site: Str, sheet: Sheet) {
   <article class="slip">
     <p class="parish">{parish}</p>
-    <h2>{sheet.name}</h2>
+    <h2 class.long={sheet.name.char_count() > 40}>{sheet.name}</h2>
     <p>"You can choose how you're listed in the parish directory."</p>
     <dl>
       <dt>"Website"</dt>
