@@ -183,3 +183,17 @@ test "Ann forgets her password, and sets another by her recovery code" with test
     _ = anonymous().send(recovery_by(Holder { ..ann, recovery_code }))
   })
 }
+
+test "if the reply with the recovery code is lost, she's told, and her password works"
+    with test_tabs {
+  play(() => {
+    (slip, tab) = (slip_for(enrolled("Ann Lee")), open_tab("/slip"))
+    tab.type("Code on your slip", slip.code)
+    tab.type("Choose a password", "a-password")
+    tab.set_network(:lost_reply(1))
+    tab.click("Set password")
+    wait(1m)
+    expect tab.screen().contains("That was saved, but the server's reply was lost.")
+    anonymous().send(Server.account.sign_in(slip.sign_in_name, "a-password"))
+  })
+}

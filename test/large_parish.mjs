@@ -1,5 +1,6 @@
 #!/usr/bin/env node
 // Fills the built server with a large parish, and checks that its lists are whole and in order.
+// Then it prints slips for everyone, and has one adult join.
 // It prints how long each one takes.
 import assert from "node:assert/strict";
 import { spawn } from "node:child_process";
@@ -75,6 +76,24 @@ async function inBatches(items, send) {
   for (let at = 0; at < items.length; at += 20) await Promise.all(items.slice(at, at + 20).map(send));
 }
 
+// Nobody but the priest has an email address, so everyone else gets a slip.
+async function checkSlips(admin, priest, surnames) {
+  const { sheets } = await timed(admin, "slips/print_all");
+  assert.deepEqual(sheets.map(sheet => sheet.name), surnames.flatMap(family => [`Ann ${family}`, `Bo ${family}`]));
+  assert.equal(new Set(sheets.map(sheet => sheet.code)).size, sheets.length);
+  assert.deepEqual((await admin("slips/print_all")).sheets, []);
+
+  const { code, sign_in_name } = sheets.at(-1);
+  const { recovery_code } = await newClient()("slip_passwords/set_first", { code, password: "soon-forgotten" });
+  await newClient()("slip_passwords/recover", { sign_in_name, code: recovery_code, password });
+  const bo = newClient();
+  await bo("account/sign_in", { email: sign_in_name, password });
+  const [{ account }] = await timed(priest, "witnesses/waiting");
+  assert.equal(await priest("witnesses/vouch", { account, number: await bo("witnesses/own_number") }), "joined");
+  assert.equal((await bo("account/me")).name, sheets.at(-1).name);
+  assert.equal((await timed(admin, "roll/list")).length, householdCount + 1);
+}
+
 try {
   await waitForLog(/listening on/);
   const admin = newClient();
@@ -87,6 +106,7 @@ try {
   assert.equal(entries.flatMap(entry => entry.adults).length, 2 * householdCount + 1);
   assert.equal((await timed(admin, "roll/list")).length, householdCount + 1);
   assert.deepEqual(await timed(admin, "directory/list"), []);
+  await checkSlips(admin, priest, surnames);
 } finally {
   server.kill();
 }
