@@ -153,6 +153,23 @@ test "an account gets its first recovery code before it's vouched for" {
     == "an account gets its first recovery code before it's vouched for"
 }
 
+test "an account waits until it's vouched for or removed, and is given no role meanwhile" {
+  var before = sample_state(), tx = saved_state.fake_tx("vi", Moment.epoch(), Role.admin.rank())
+  account = members.add_account(edit tx, "cy.lee.0001", members.no_password(), database).id
+  before.check_numbers.insert(account, Private(account, CheckNumber { digits: "123456" }))
+  var after = copy before
+  rule = if each(true, false) {
+    after.check_numbers.remove(account)
+    "an account waits until it's vouched for or removed"
+  } else {
+    members.set_role(edit tx, account, Role.volunteer.rank(), members.allowed_by_app(), database)
+    "nobody who is waiting is given a role"
+  }
+
+  saved_state.run_rules(before, after, edit tx)
+  expect tx.broken_rule.map(it => "{it.text()}") == rule
+}
+
 test "whoever leaves a household keeps a say there" {
   rule = "whoever leaves a household keeps a say there"
   expect broken_by("vi", db => change(edit db, "ann", it => it.household = "new")) == rule
