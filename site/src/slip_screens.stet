@@ -100,6 +100,9 @@ pub view WaitingCard() {
     <p>
       "Tell this number to a volunteer or one of the clergy, face to face or by phone. It can't be whoever printed your slip, or anyone who lives with you."
     </p>
+    <p>
+      "If someone else chose your password or saw your recovery code, ask for a new slip instead. They could sign in as you."
+    </p>
     <p>"Once they've typed it in, you can choose how you're listed."</p>
     <div><button on.click={Server.sign_out("/")}>"Sign out"</button></div>
   </div>

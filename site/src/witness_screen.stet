@@ -15,7 +15,7 @@ view WitnessScreen() at "/waiting" in Shell {
     </hgroup>
   </header>
   <p class="alert warning">
-    "Take a number only from that adult, face to face or by phone. Never take one from a message, or from someone who passes it on. Five wrong numbers end the slip."
+    "Take a number only from that adult, face to face or by phone. Never take one from a message, or from someone who passes it on. Ask whether they chose their own password. Five wrong numbers end the slip."
   </p>
   if @everyone.is_empty() { <p class="empty">"Nobody is waiting."</p> }
   <div class="cards">
