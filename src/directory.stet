@@ -8,6 +8,7 @@ import ./state { State }
 
 // The page searches this list itself, so a search has nothing hidden to match.
 export query list(user: User, db: State) -> List<Entry> {
+  claim if db.is_waiting(user.id) { fails }
   claim if succeeds {
     promise.is_directory(db, promise.audience_of(db, user.id), result)
   }

@@ -45,7 +45,9 @@ export query mine(user: User, request: http.Request) -> OwnHome {
 }
 
 fn own_home(db: State, accounts: Members, account: Str) -> OwnHome {
-  claim if succeeds { db.is_home_of(account, result.household) }
+  claim if succeeds {
+    db.is_home_of(account, result.household) and not db.is_waiting(account)
+  }
 
   // Being placed in a household shows neither its details nor who else is in it.
   claim if succeeds and not db.is_keeper(account, result.household) {

@@ -29,6 +29,8 @@ pub data OwnListing {
 }
 
 export query mine(user: User, db: State) -> OwnListing {
+  claim if db.is_waiting(user.id) { fails }
+
   // The previews are for those audiences, even if the user is clergy.
   claim if succeeds {
     any id: Text {
@@ -68,6 +70,8 @@ fn narrowest(audiences: [Audience]) -> Audience { audiences.min_by(it => Int(it)
 // An Edit is refused if the choices have changed since the form was drawn, so a tab that was left
 // open can't widen what has since been narrowed.
 export mutation choose(edit db: State, edit tx: Tx, change: Edit<Choices>) -> Choices {
+  claim if (old db).is_waiting((old tx).user_id) { fails }
+
   own = access.own_place(db, tx.user_id)
   chosen = change.over(db.choices_of(own.id))
   db.consents.put(own.id, Consent { choices: chosen, given_at: tx.now })
