@@ -3,6 +3,7 @@
 ## Open questions
 1. **Should a slip recognize someone who left with an email address, or with neither?** Here it doesn't. Only someone who had a slip is remembered by name, since joining by email was to stay as it is. So if Bo (bo@example.com) is taken off the roll, and comes back by slip, what he retypes isn't held back, just as if he came back with another address. Remembering everyone by name would stop that, but would also take more namesakes for each other.
 2. **May a housemate vouch once they've been moved out?** Here they may, unless they made that move themself while the slip was out. Otherwise a volunteer who found a slip at home could move out on the roll, and vouch for their own use of it.
+3. **Should changing a password replace the recovery code?** Here only using the code does, as the ticket says. If a helper set Ann's password and she joined anyway, the code that they saw outlasts her changing it. The pages warn her and the witness.
 
 ## Rules that must always hold
 Who may see and do what:
