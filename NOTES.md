@@ -1,9 +1,7 @@
 # Notes
 
 ## Open questions
-1. **Should a slip recognize someone who left with an email address, or with neither?** Here it doesn't. Only someone who had a slip is remembered by name, since joining by email was to stay as it is. So if Bo (bo@example.com) is taken off the roll, and comes back by slip, what he retypes isn't held back, just as if he came back with another address. Remembering everyone by name would stop that, but would also take more namesakes for each other.
-2. **May a housemate vouch once they've been moved out?** Here they may, unless they made that move themself while the slip was out. Otherwise a volunteer who found a slip at home could move out on the roll, and vouch for their own use of it.
-3. **Should changing a password replace the recovery code?** Here only using the code does, as the ticket says. If a helper set Ann's password and she joined anyway, the code that they saw outlasts her changing it. The pages warn her and the witness.
+1. **Should "Whom to call" name someone who has kept their name or number out of the booklet?** Here it doesn't. The ticket makes no exception, but a slip is paper, read by a volunteer and by someone who hasn't joined, and nobody's name or number may go further than they allow. So a slip has only what the booklet would. A parish whose clergy and volunteers all stop at "All members", or haven't chosen, gets "Ask at the parish office". Naming them would take a choice of its own.
 
 ## Rules that must always hold
 Who may see and do what:
@@ -21,12 +19,14 @@ What is shown:
 - What everyone with a say allows does appear.
 - A say that came only from a child's name never hides an address or a phone number.
 - Searching, sorting and headings never reveal a hidden name or detail. A household with no name to show has no entry.
-- The booklet has only what was allowed into it, whoever previews it.
+- The booklet has only what was allowed into it, whoever previews it. A slip tells of other people only names and numbers that the booklet would show, whoever prints it.
+- Everyone whom my slip tells me to call could vouch for me when it was printed.
 
 What nobody can do to me:
 - Nobody but me can change my choices or my own phone number. Nobody chooses for me if I haven't joined.
-- My slip lets nobody see or choose anything until someone vouches who neither printed it nor lives with me.
+- Beyond what's printed on it, my slip lets nobody see or choose anything until someone vouches who neither printed it nor lives with me.
 - Once I've joined, no slip, volunteer or witness can get anyone into my account.
+- Once I've changed my password, no earlier recovery code works.
 - Joining by slip gives me every protection that joining by email does. Wherever these notes speak of my email address, my sign-in name stands in for it.
 - Once I have chosen, nobody but me can change my name, and my listing can't be handed to another account.
 - Moving me out of a household, or off the roll, doesn't widen what I shared there. I keep my say until I give it up, and my death or departure alone doesn't end it. The one limit is that a fresh start of that household ends my say if I'm off the roll, or if I was moved out and have never chosen.
@@ -63,7 +63,7 @@ What nobody can do to me:
 - That refusal depends on the text alone, uses no try, and says what to do. It applies only to a field that's being changed, so a detail that was saved earlier stays, and doesn't stop the rest of its form.
 - A household's details are erased when its last adult leaves. Those who lived there keep the few digits and words that they are compared by. So does a household that a detail was taken to, with where it came from.
 - Taking someone off the roll erases their name, their own number and their account. A volunteer or an admin has to be made a member first.
-- If they had shared details with anyone, those few digits and words are kept, under a hash of their email address. For someone who had a slip, it's a hash of their name, both as it was on the slip and as it last was on the roll, ignoring case, accents and spacing. Whoever is later given that address, or a slip in that name, counts as having shared them. They start with no choices, and the says that they left behind stay as they were.
+- If they had shared details with anyone, those few digits and words are kept, under a hash of their email address. For someone who had a slip, it's a hash of their name, both as it was on the slip and as it last was on the roll, ignoring case, accents and spacing. Whoever is later given that address, or a slip in that name, counts as having shared them. They start with no choices, and the says that they left behind stay as they were. Someone who left without ever having a slip isn't recognized by a later one.
 - Each adult is told how far the others who share their home let each detail go, but not who holds it back.
 - Members are told the names of the clergy who are listed, and how many aren't.
 - A volunteer is told whether someone has chosen, but not what.
@@ -73,14 +73,18 @@ What nobody can do to me:
 
 Joining by slip:
 - A volunteer can print a slip for any adult who hasn't joined. Printing all at once covers, by surname, those who have neither an email address nor a slip in force. An unused slip is in force for 30 days, and a used one for as long as its adult is waiting. Neither needs mail.
-- A slip is one page, with the parish, the adult's name, the site's address, a sign-in name, a code, when it expires, and the steps. It has nothing about their household.
+- A slip is one page in large type, on A4 and US Letter, though very long names may be set smaller. It has the parish, the adult's name, the site's address, a sign-in name, a code, when it expires, the steps, and whom to call. It has nothing about their household.
+- "Whom to call" names up to three people who could vouch for that slip as it's printed. Clergy come first and then volunteers, each by surname and then given name. An admin counts as a volunteer, and someone who is both comes once, as clergy. With nobody to name, it says "Ask at the parish office who can vouch for you."
+- It leaves out anyone who isn't on the roll, whose account is disabled, or whose name isn't in the booklet, and the next person takes their place. A witness who isn't named may still vouch.
+- Each has their full name and one number: their own, or else their home phone, or else none. A number that the booklet wouldn't show is passed over, as if there were none.
 - A slip's code is shown only as it's printed, and works once. Case, spaces and hyphens don't matter in it, or in a recovery code.
 - A sign-in name is the adult's name, in lower case and without accents or punctuation, and four random digits. Each slip has a new one, and it never changes, even if their name does.
 - Using the code sets a password, and shows a recovery code once. Signing in then shows a six-digit check number. Until a volunteer or one of the clergy types that, the adult hasn't joined: they can't change their password, be given a role or be found under Accounts.
 - Volunteers and clergy see the name of everyone who is waiting, and whom they live with.
-- Nobody vouches for a slip that they printed, or for an adult who lives with them. Nor does a volunteer who lived with the adult, and moved anyone out of that household while the slip was out. Their attempts don't count, and nor does anything but six digits.
+- Nobody vouches for a slip that they printed, or for an adult who lives with them. Nor does a volunteer who lived with the adult, and moved anyone out of that household while the slip was out. A housemate whom another volunteer moved out may vouch. Refused attempts don't count, and nor does anything but six digits.
 - Five wrong numbers, from any witnesses, end the slip.
 - A new slip, an email invitation or removal from the roll ends an earlier slip or invitation, with every password, sign-in and code that came from it.
 - The roll shows whose slip is unused, who is waiting for a witness, and who needs a new slip, since theirs has expired or ended.
 - The sign-in name and the recovery code set a new password, sign that account out everywhere, and give a new code in place of the old. That doesn't skip the witness. A wrong code, an unknown name and a disabled account get the same answer.
+- Changing a password replaces that account's recovery code, if it has one, and shows the new code once. A change that's refused leaves the code as it was.
 - Asking for a mailed link for a sign-in name gets the usual reply, and sends nothing. Someone who has lost both their password and their recovery code is taken off the roll and added again.
