@@ -1,6 +1,8 @@
 // Signing in, and a user's own account.
 import server/backend { Password, Session, User }
+import server/saved_state { Draft }
 import ./access
+import ./codes
 import ./logins
 import ./roles
 import ./roles { Role }
@@ -14,6 +16,7 @@ pub data Me {
   is_clergy: Bool,
   has_chosen: Bool,
   is_asked: Bool,
+  has_recovery_code: Bool,
   parish: Text,
 }
 
@@ -25,6 +28,7 @@ export query me(user: User, db: State) -> Me {
     is_clergy: own?.adult.is_clergy == true,
     has_chosen: own is some(enrolled) and db.consents.has(enrolled.id),
     is_asked: own is not none and not access.askers(db, user.id).is_empty(),
+    has_recovery_code: db.recovery_codes.has(user.id),
     parish: db.parish,
     role: roles.with_rank(user.role),
   }
@@ -36,12 +40,27 @@ export mutation sign_in(edit session: Session, email: Text, password: Password) 
   backend.sign_in(edit session, logins.from_typed(email), password, database)
 }
 
+// If the account has a recovery code, the same change replaces that, and this returns the new one.
 export mutation change_password(
   edit session: Session,
   user: User,
   old_password: Password,
   new_password: Password,
-) {
+) -> Text? {
   access.check_not_waiting(database.state(), user.id)
-  backend.change_password(edit session, user, old_password, new_password, database, (_, _) => {})
+  code = codes.new_code()
+  backend.change_password(
+    edit session,
+    user,
+    old_password,
+    new_password,
+    database,
+    (Draft { state, .. }, member) => replace_recovery_code(edit state, member.id, codes.hash(code)),
+  )
+
+  if database.state().recovery_codes.has(user.id) { code } else { none }
+}
+
+fn replace_recovery_code(edit db: State, account: Str, code_hash: Str) {
+  if db.recovery_codes.has(account) { db.recovery_codes.put(account, code_hash) }
 }

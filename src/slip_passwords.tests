@@ -1,5 +1,5 @@
 import tasks
-import test_tabs { css, open_tab }
+import test_tabs { BrowserTab, css, open_tab }
 import server/scenarios { anonymous, checkpoint, count_files_containing, day, wait }
 import ./account
 import ./accounts
@@ -195,5 +195,101 @@ test "if the reply with the recovery code is lost, she's told, and her password 
     wait(1m)
     expect tab.screen().contains("That was saved, but the server's reply was lost.")
     anonymous().send(Server.account.sign_in(slip.sign_in_name, "a-password"))
+  })
+}
+
+// ## A changed password
+
+fn change_from(old_password: Str) -> calls.ExportCall<Text?> {
+  Server.account.change_password(old_password, "a-newer-password")
+}
+
+fn ann_by_slip() -> Holder {
+  joined_by_slip(enrolled("Ann Lee"), joined("Ruth Ray", role: :volunteer))
+}
+
+fn change_by_form(tab: BrowserTab, old_password: Str, new_password: Str) {
+  tab.type("Current password", old_password)
+  tab.type("New password", new_password)
+  tab.click("Change password")
+}
+
+test "changing her password shows Ann a new recovery code once, and ends the old" with test_tabs {
+  play(() => {
+    (ann, since) = (ann_by_slip(), checkpoint())
+    tab = ann.client.open_tab("/account")
+    change_by_form(tab, "a-password", "a-newer-password")
+    wait(1m)
+    [recovery_code] = tab.texts(css(".recovery")) else panic("she's shown one code")
+    expect tab.is_visible("Your password has been changed.") and tab.is_visible(recovery_code)
+    expect count_files_containing(recovery_code) == 0 and not since.was_logged(recovery_code)
+    tab.reload()
+    expect tab.is_visible("Change password") and tab.count(css(".recovery")) == 0
+
+    expect anonymous().send(recovery_by(ann)) fails e
+      and (e.kind, e.message, e.field, e.code) == (:invalid, no_match, none, none)
+    _ = anonymous().send(recovery_by(Holder { ..ann, recovery_code }))
+    anonymous().send(Server.account.sign_in(ann.sign_in_name, "another-password"))
+  })
+}
+
+test "a change of password that's refused leaves the recovery code as it was" {
+  (old_password, new_password) = each(("a-wrong-one", "a-newer-password"), ("a-password", "short"))
+  play(() => {
+    ann = ann_by_slip()
+    expect ann.client.send(Server.account.change_password(old_password, new_password)) fails _
+    _ = anonymous().send(recovery_by(ann))
+  })
+}
+
+test "someone who joined by email is shown no code, and nobody else's changes" with test_tabs {
+  play(() => {
+    ann = ann_by_slip()
+    tab = parish.signed_in("ruth").open_tab("/account")
+    change_by_form(tab, "a-password", "a-newer-password")
+    expect tab.is_visible("Your password has been changed.")
+    expect not tab.screen().contains("recovery")
+    _ = anonymous().send(recovery_by(ann))
+  })
+}
+
+test "of a change and a recovery at once, one sets the password, and only its code works" {
+  play(() => {
+    simulate(only: [], () => {
+      ann = ann_by_slip()
+      new_codes = tasks.map_index(2, i => {
+        if i == 0 {
+          return ann.client.send(change_from("a-password")) catch _ { none }
+        }
+
+        some(anonymous().send(recovery_by(ann)).recovery_code) catch _ { none }
+      })
+
+      [recovery_code] = new_codes.filter_map(it => it) else panic("only one gets through")
+      password = if new_codes[0] is none { "another-password" } else { "a-newer-password" }
+      anonymous().send(Server.account.sign_in(ann.sign_in_name, password))
+      expect anonymous().send(recovery_by(ann)) fails e and e.message == no_match
+      _ = anonymous().send(recovery_by(Holder { ..ann, recovery_code }))
+    })
+  })
+}
+
+test "if the reply to a change is lost, the old code has ended, and another change gives one"
+    with test_tabs {
+  play(() => {
+    ann = ann_by_slip()
+    tab = ann.client.open_tab("/account")
+    tab.set_network(:lost_reply(1))
+    change_by_form(tab, "a-password", "a-newer-password")
+    wait(1m)
+    expect anonymous().send(recovery_by(ann)) fails e and e.message == no_match
+
+    tab.type("Email or sign-in name", ann.sign_in_name)
+    tab.type("Password", "a-newer-password")
+    tab.click("Sign in")
+    expect tab.screen().contains("If you aren't shown a new one, change your password again.")
+    change_by_form(tab, "a-newer-password", "the-newest-password")
+    _ = anonymous()
+      .send(recovery_by(Holder { ..ann, recovery_code: tab.texts(css(".recovery"))[0] }))
   })
 }

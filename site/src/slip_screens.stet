@@ -87,6 +87,13 @@ view KeysCard(keys: Keys) {
   </div>
 }
 
+pub view NewRecoveryCode(code: Str) {
+  <p>"Your new recovery code" <strong class="key recovery">{code}</strong></p>
+  <p>
+    "Write it down, and keep it to yourself. It isn't shown again, and your old code no longer works."
+  </p>
+}
+
 // This takes the place of every screen until a witness has vouched.
 pub view WaitingCard() {
   live number = Server.witnesses.own_number()
