@@ -11,10 +11,11 @@ import ./invitations
 import ./listing { Personal }
 import ./main { play }
 import ./parish {
-  account_id, admin, all_to, enrolled, joined, move, name_from, person, signed_in, slip_for,
+  account_id, admin, all_to, enrolled, joined, move, name_from, ordain, person, signed_in, slip_for,
   use_slip,
 }
 import ./roll
+import ./slips
 import ./witnesses
 
 with scenarios
@@ -164,6 +165,30 @@ test "no volunteer, member or newly placed housemate can tell a hidden address o
     // Then the volunteer puts a stranger in with them.
     move(cy.id, beside: bo.id)
     for housemate in [bo, cy] { housemate.save_phone("555-0133") }
+  })
+}
+
+test "a volunteer who prints a slip can't tell a witness's hidden number" {
+  set_time_limit(5m)
+  two_worlds.run(play, worlds => {
+    (office, ann, cy) = (admin(), joined("Ann Lee"), enrolled("Cy Fox"))
+    ordain(ann.id)
+    ann.choose(Choices { name: :booklet })
+    before = Personal { name: name_from("Ann Lee"), phone: "" }
+    _ = worlds.secretly_either(
+      owner: ann.client,
+      outsiders: [copy office],
+      () => ann.client.post_call(Server.listing.save(Edit.of(before, Personal {
+        ..before,
+        phone: "555-0111",
+      }))),
+      () => ann.client.post_call(Server.listing.save(Edit.of(before, Personal {
+        ..before,
+        phone: "555-0122",
+      }))),
+    )
+
+    expect office.send(Server.slips.print(cy)).sheets[0].contacts.map(it => it.name) == ["Ann Lee"]
   })
 }
 

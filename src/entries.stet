@@ -70,6 +70,13 @@ pub fn of_household(db: State, viewer: Viewer, id: Str) -> Entry? {
   entry
 }
 
+// Returns an adult as their household's entry lists them. An entry has no ids, and housemates may
+// have the same name, so this composes one for them alone.
+pub fn of_adult(db: State, viewer: Viewer, id: Str) -> Listed? {
+  alone = Household { residents: [resident_from(db, id)] }
+  copy (try compose.entry(alone, viewer.audience)).adults[0]
+}
+
 fn gather(db: State, id: Str) -> Household {
   claim result.home == (db.home_row(id) else Home {})
   claim every resident in result.residents {

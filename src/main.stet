@@ -30,6 +30,7 @@ claim never uses private_rows.read_as except [
   access.editable_home,
   access.own_check_number,
   access.own_phone,
+  entries.of_adult,
   entries.of_household,
   state.State.rules,
   traces.add_box_numbers,

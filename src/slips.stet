@@ -5,14 +5,22 @@ import server/backend { After, Staff, Tx }
 import server/members
 import ./access
 import ./codes
+import ./contacts
+import ./contacts { Contact }
 import ./invitations
 import ./state { Adult, database, Slip, State }
 import ./traces
 
 const lifetime = 720h
 
-// What one slip says of its adult. Nothing here is about their household.
-pub data Sheet { name: Text, key sign_in_name: Text, code: Text, expires_at: Moment }
+// What one slip says. Nothing here is about its adult's household.
+pub data Sheet {
+  name: Text,
+  key sign_in_name: Text,
+  code: Text,
+  expires_at: Moment,
+  contacts: List<Contact> = [],
+}
 
 // `site` is none if SITE_URL isn't set, and the page then gives its own address.
 pub data Printout { parish: Text, site: Text?, sheets: List<Sheet> }
@@ -45,6 +53,10 @@ Printing is backend.Change {
 
       sheets.push(issue(volunteer, edit db, edit tx, id))
     }
+
+    // These come last, since a slip can give its adult back a say that hides someone's number.
+    candidates = contacts.candidates(db, tx.members, volunteer)
+    for i, id in ids { sheets[i].contacts = contacts.for_slip(db, candidates, id) }
 
     Printout { parish: db.parish, site: @site, sheets }
   }
