@@ -46,4 +46,5 @@ form p.muted { font-size: .875rem }
 @media print {
   :root { color-scheme: light; background: white }
   .shell > header, .toasts { display: none }
+  main:has(> .slips) { padding: 0 }
 }

@@ -1,4 +1,5 @@
 import calls { Edit, Seen }
+import test_tabs { BrowserTab, css }
 import server/scenarios
 import ../share/choices { Audience, Choices }
 import ../share/home { Home }
@@ -196,5 +197,50 @@ test "a number that a later slip in the batch takes out of the booklet is on non
     _ = enrolled("Hal Zane", beside: bo.id)
     expect print_all(the.ruth)
       == [("Cy Fox", [thomas, "Vera Abbot"]), ("Hal Zane", [thomas, "Vera Abbot"])]
+  })
+}
+
+// ## Through the page
+
+fn print_by_page(printer: Parishioner, name: Str) -> BrowserTab {
+  tab = printer.client.open_tab("/roll")
+  tab.click("Change {name}")
+  tab.click("Print a slip")
+  tab.click("Make the slip")
+  tab
+}
+
+test "a slip says whom to call under its steps, and the check number's page doesn't"
+    with test_tabs {
+  play(() => {
+    tab = print_by_page(cast().vera, "Ann Lee")
+    expect tab.texts(css(".slip ol + .contacts h3")) == ["Whom to call"]
+    expect tab.texts(css(".contacts li > *")) == ["Thomas Tay", "555-0102", "Ruth Ray"]
+    expect not tab.screen().contains("parish office")
+
+    [_, code, sign_in_name, _] = tab.texts(css(".slip dd")) else panic("it has four facts")
+    holder = use_slip(Sheet { name: "Ann Lee", sign_in_name, code, expires_at: Moment.epoch() })
+    hers = holder.client.open_tab("/", browser: "library")
+    expect hers.is_visible(holder.number)
+    for text in ["Thomas", "Ruth", "Vera", "555-"] { expect not hers.screen().contains(text) }
+  })
+}
+
+test "with nobody to name, a slip says to ask at the parish office" with test_tabs {
+  play(() => {
+    _ = enrolled("Ann Lee")
+    expect print_by_page(listed("Ruth Ray", :volunteer), "Ann Lee").texts(css(".contacts > *"))
+      == ["Whom to call", "Ask at the parish office who can vouch for you."]
+  })
+}
+
+// test/slip_pages.mjs counts the pages.
+test "the longest names are given in full" with test_tabs {
+  play(() => {
+    (the, bo) = (cast(), listed("Bo Kim", :volunteer))
+    names = ["T", "V", "W", "A"].map(it => "{it.repeat(60)} {it.repeat(60)}")
+    for i, witness in [the.thomas, the.vera, bo] { rename(witness, names[i]) }
+    _ = enrolled(names[3])
+    expect print_by_page(the.ruth, names[3]).texts(css(".contacts span")) == names[..3]
   })
 }

@@ -4,6 +4,7 @@ import icons { Icon }
 import locale
 import router
 import widgets/dialog
+import ../../src/contacts { Contact }
 import ../../src/slips { Printout, Sheet }
 
 const unprinted_warning = "Leave without printing? These slips can't be shown again."
@@ -23,6 +24,7 @@ pub view SlipSheets(printout: Printout, on.done) {
     <hgroup>
       <h1>{printout.sheets.size.with_noun("slip", "slips")}</h1>
       <p>"Print now, since a code is never shown again. Hand each slip to its own adult."</p>
+      <p>"“Whom to call” has only names and numbers that are allowed into the booklet."</p>
     </hgroup>
     <button
       on.click={
@@ -52,10 +54,21 @@ pub view SlipSheets(printout: Printout, on.done) {
   </div>
 }
 
+// A name that's very long is set smaller, to keep its slip to one page.
+type Length = usual | long | longest
+
+fn length_of(name: Str) -> Length {
+  match name.char_count() {
+    0..=40 => :usual
+    41..=70 => :long
+    else => :longest
+  }
+}
+
 view SlipSheet(parish: Str, site: Str, sheet: Sheet) {
   <article class="slip">
-    <p class="parish">{parish}</p>
-    <h2 class.long={sheet.name.char_count() > 40}>{sheet.name}</h2>
+    <p class="parish {length_of(parish).name}">{parish}</p>
+    <h2 class={length_of(sheet.name).name}>{sheet.name}</h2>
     <p>"You can choose how you're listed in the parish directory."</p>
     <dl>
       <dt>"Website"</dt>
@@ -63,7 +76,7 @@ view SlipSheet(parish: Str, site: Str, sheet: Sheet) {
       <dt>"Code"</dt>
       <dd class="code">{sheet.code}</dd>
       <dt>"Sign-in name"</dt>
-      <dd class="code">{sheet.sign_in_name}</dd>
+      <dd class="code {length_of(sheet.sign_in_name).name}">{sheet.sign_in_name}</dd>
       <dt>"Expires"</dt>
       <dd>{locale.date_time(sheet.expires_at, :long)}</dd>
     </dl>
@@ -76,6 +89,25 @@ view SlipSheet(parish: Str, site: Str, sheet: Sheet) {
       </li>
       <li>"Once they've typed it in, open My listing and choose."</li>
     </ol>
+    <WhomToCall contacts={sheet.contacts}/>
     <p>"The code works once, so keep it to yourself. If it doesn't work, ask for a new slip."</p>
   </article>
+}
+
+view WhomToCall(contacts: List<Contact>) {
+  <section class="contacts">
+    <h3>"Whom to call"</h3>
+    if contacts.is_empty() {
+      <p>"Ask at the parish office who can vouch for you."</p>
+    } else {
+      <ul>
+        for i, contact in contacts key i {
+          <li>
+            <span class={length_of(contact.name).name}>{contact.name}</span>
+            if contact.phone is some(phone) { " " <strong>{phone}</strong> }
+          </li>
+        }
+      </ul>
+    }
+  </section>
 }
