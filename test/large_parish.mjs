@@ -7,9 +7,9 @@ import { newClient, password, server, waitForLog } from "./server.mjs";
 
 const householdCount = 1500;
 
-async function timed(client, name) {
+async function timed(client, name, args) {
   const start = performance.now();
-  const result = await client(name);
+  const result = await client(name, args);
   console.log(`${name}: ${Math.round(performance.now() - start)} ms`);
   return result;
 }
@@ -42,10 +42,14 @@ async function inBatches(items, send) {
 
 // Nobody but the priest has an email address, so everyone else gets a slip.
 async function checkSlips(admin, priest, surnames) {
+  const { choices, personal } = await priest("listing/mine");
+  await priest("listing/choose", { change: { was: choices, now: { ...choices, name: "booklet", phone: "booklet" } } });
+  await priest("listing/save", { change: { was: personal, now: { ...personal, phone: "555-0102" } } });
   const { sheets } = await timed(admin, "slips/print_all");
   assert.deepEqual(sheets.map(sheet => sheet.name), surnames.flatMap(family => [`Ann ${family}`, `Bo ${family}`]));
   assert.equal(new Set(sheets.map(sheet => sheet.code)).size, sheets.length);
   assert.deepEqual((await admin("slips/print_all")).sheets, []);
+  for (const sheet of sheets) assert.deepEqual(sheet.contacts, [{ name: "Tom Adeyemi", phone: "555-0102" }]);
 
   const { code, sign_in_name } = sheets.at(-1);
   const { recovery_code } = await newClient()("slip_passwords/set_first", { code, password: "soon-forgotten" });
@@ -55,7 +59,10 @@ async function checkSlips(admin, priest, surnames) {
   const [{ account }] = await timed(priest, "witnesses/waiting");
   assert.equal(await priest("witnesses/vouch", { account, number: await bo("witnesses/own_number") }), "joined");
   assert.equal((await bo("account/me")).name, sheets.at(-1).name);
-  assert.equal((await timed(admin, "roll/list")).length, householdCount + 1);
+  const roll = await timed(admin, "roll/list");
+  assert.equal(roll.length, householdCount + 1);
+  const reprinted = await timed(admin, "slips/print", { id: roll[1].residents[0].person.id });
+  assert.deepEqual(reprinted.sheets[0].contacts, sheets[0].contacts);
 }
 
 try {
