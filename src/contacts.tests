@@ -219,7 +219,14 @@ test "a slip says whom to call under its steps, and the check number's page does
     expect not tab.screen().contains("parish office")
 
     [_, code, sign_in_name, _] = tab.texts(css(".slip dd")) else panic("it has four facts")
-    holder = use_slip(Sheet { name: "Ann Lee", sign_in_name, code, expires_at: Moment.epoch() })
+    holder = use_slip(Sheet {
+      name: "Ann Lee",
+      sign_in_name,
+      code,
+      expires_at: Moment.epoch(),
+      contacts: [],
+    })
+
     hers = holder.client.open_tab("/", browser: "library")
     expect hers.is_visible(holder.number)
     for text in ["Thomas", "Ruth", "Vera", "555-"] { expect not hers.screen().contains(text) }

@@ -73,6 +73,9 @@ pub fn of_household(db: State, viewer: Viewer, id: Str) -> Entry? {
 // Returns an adult as their household's entry lists them. An entry has no ids, and housemates may
 // have the same name, so this composes one for them alone.
 pub fn of_adult(db: State, viewer: Viewer, id: Str) -> Listed? {
+  claim (result is none) == not permits(db.choices_of(id).name, viewer.audience)
+  claim if result is some(listed) { promise.is_listing_of(db, id, viewer.audience, listed) }
+
   alone = Household { residents: [resident_from(db, id)] }
   copy (try compose.entry(alone, viewer.audience)).adults[0]
 }

@@ -3,10 +3,11 @@ import calls
 import settings
 import server/backend { After, Staff, Tx }
 import server/members
+import server/members { Members }
 import ./access
 import ./codes
 import ./contacts
-import ./contacts { Contact }
+import ./contacts { Candidate, Contact }
 import ./invitations
 import ./state { Adult, database, Slip, State }
 import ./traces
@@ -19,7 +20,7 @@ pub data Sheet {
   key sign_in_name: Text,
   code: Text,
   expires_at: Moment,
-  contacts: List<Contact> = [],
+  contacts: List<Contact>,
 }
 
 // `site` is none if SITE_URL isn't set, and the page then gives its own address.
@@ -43,22 +44,43 @@ data Printing { id: Text?, site: Text? }
 
 Printing is backend.Change {
   fn save(self, volunteer: Staff, edit db: State, edit tx: Tx) -> Printout {
+    claim if succeeds {
+      every sheet in result.sheets { has_right_contacts(db, tx.members, sheet) }
+    }
+
     tx.mark_response_secret()  // or the codes would be saved with the reply
     ids: List<Text> = if @id is some(id) { [id] } else { lacking_slips(volunteer, db, tx.now) }
-    var sheets = List<Sheet>()
+    var issued = List<(Text, Text)>()
     for id in ids {
       invariant every adult: Text { is_same_or_issued(old db, db, adult, tx.user_id) }
 
       invariant traces.keeps_all(old db, db) and gives_no_recovery_code(old db, db)
 
-      sheets.push(issue(volunteer, edit db, edit tx, id))
+      issued.push((id, issue(volunteer, edit db, edit tx, id)))
     }
 
     // These come last, since a slip can give its adult back a say that hides someone's number.
     candidates = contacts.candidates(db, tx.members, volunteer)
-    for i, id in ids { sheets[i].contacts = contacts.for_slip(db, candidates, id) }
-
+    sheets = issued.map(((id, code)) => sheet_for(db, candidates, id, code))
     Printout { parish: db.parish, site: @site, sheets }
+  }
+}
+
+fn sheet_for(db: State, candidates: [Candidate], id: Str, code: Str) -> Sheet {
+  slip = db.slips.get(id) else panic("they have just been given a slip")
+  Sheet {
+    name: slip.name.full(),
+    sign_in_name: slip.sign_in_name,
+    code,
+    expires_at: slip.expires_at,
+    contacts: contacts.for_slip(db, candidates, id),
+  }
+}
+
+spec fn has_right_contacts(db: State, accounts: Members, sheet: Sheet) -> Bool {
+  any id: Text {
+    db.slips.row(id)?.sign_in_name == sheet.sign_in_name
+      and contacts.is_list_for(db, accounts, id, sheet.contacts)
   }
 }
 
@@ -69,7 +91,8 @@ fn lacking_slips(volunteer: Staff, db: State, now: Moment) -> List<Text> {
     .map(it => it.id)
 }
 
-fn issue(volunteer: Staff, edit db: State, edit tx: Tx, id: Str) -> Sheet {
+// Returns the new slip's code.
+fn issue(volunteer: Staff, edit db: State, edit tx: Tx, id: Str) -> Text {
   claim if succeeds {
     traces.keeps_all(old db, db) and gives_no_recovery_code(old db, db)
   }
@@ -94,7 +117,7 @@ fn issue(volunteer: Staff, edit db: State, edit tx: Tx, id: Str) -> Sheet {
   })
 
   traces.restore(edit db, tx.now, id, traces.by_slip(name))
-  Sheet { name: name.full(), sign_in_name, code, expires_at }
+  code
 }
 
 // Removes any slip that this adult has, and the account that's waiting on it.
