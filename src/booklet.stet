@@ -42,6 +42,10 @@ export query preview(volunteer: Staff, db: State) -> Booklet {
 
   printed = entries.all(db, access.booklet_viewer(volunteer))
   adults = printed.flat_map(it => it.adults)
+  prove every adult in adults {
+    any entry in printed { entry.adults.has(adult) }
+  }
+
   Booklet {
     cover: saved_cover(db),
     clergy: adults.filter(it => it.is_clergy),
