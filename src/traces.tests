@@ -276,6 +276,43 @@ test "her address is recognized when its parts are typed in another order" {
   })
 }
 
+// They share one address, and he types another after he's moved. Returns what the booklet has, and
+// how many says she's told of.
+fn after_retyping(shared: home.Address, retyped: home.Address) -> (List<Text>, Int) {
+  (ann, bo) = the_lees()
+  bo.save_home(Home { address: shared })
+  move(bo.id)
+  bo.save_home(Home { address: retyped })
+  (printed(), ann.client.send(Server.homes.mine()).former.size)
+}
+
+test "her address is recognized wherever its flat or its box is put" {
+  (shared, retyped) = each(
+    ("12 Elm Street, Apt B-4", "Apt B-4, 12 Elm Street"),
+    ("PO Box 44\n12 Elm Street", "12 Elm Street"),
+    ("12 Elm Street\nPO Box 44", "PO Box 44"),
+    ("12 Elm Street", "Apt No. 4, 12 Elm Street"),
+    ("12 Elm Street", "4/12 Elm Street"),
+    ("12 Elm Street", "Flat 2, 3 Rose Court, 12 Elm Street"),
+  )
+
+  play(() => { expect after_retyping(shared, retyped) == (["Bo Lee"], 1) })
+}
+
+test "a town, a flat or a postal code in common gives her no say, and nor does a fourth house" {
+  (shared, retyped) = each(
+    ("12 Elm Street\nMillbrook, IL 62704", "14 Elm Street\nMillbrook, IL 62704"),
+    ("12 Elm Street, Apt 4\nMillbrook", "9 Ash Way, Apt 4\nMillbrook"),
+    ("PO Box 44\n12 Elm Street", "PO Box 45\n9 Ash Way"),
+    ("Lindenweg 3, 10115 Berlin", "Parkallee 8, 10115 Berlin"),
+    ("12 Elm Street", "9 Elm, 10 Elm, 11 Elm, 12 Elm"),
+  )
+
+  play(() => {
+    expect after_retyping(shared, retyped) == (["Bo Lee, {retyped}"], 0)
+  })
+}
+
 test "once she chooses, her say in the new household is like any other" {
   play(() => {
     ann = joined("Ann Lee")
@@ -771,6 +808,25 @@ test "a start traces the children that an earlier release didn't, and a second c
     record_all(edit db, Moment.epoch())
     expect traces_of(db, "bo") == [Trace { fingerprint: "child mia", household: "lees" }]
   }
+}
+
+test "a start recognizes a saved address that an earlier release knew only by its flat" {
+  var db = State {}
+  homes: List<(Text, Text, home.Address)> = [
+    ("ann", "hers", "12 Elm Street, Apt B-4"),
+    ("bo", "his", "Apt B-4, 12 Elm Street"),
+  ]
+  for (id, household, address) in homes {
+    db.adults.insert(id, state.Adult { name: parish.name_from(id), household })
+    db.homes.insert(household, Private(household, state.SavedHome { details: Home { address } }))
+  }
+
+  shared = Trace { fingerprint: "address 12 elm", household: "hers" }
+  typed = Trace { fingerprint: "address apt b", household: "his" }
+  db.traces.insert("ann", Private("ann", Traces { all: [shared] }))
+  db.traces.insert("bo", Private("bo", Traces { all: [shared, typed] }))
+  record_all(edit db, Moment.epoch())
+  expect db.absent("his", :everything) == ["ann"]
 }
 
 test "a start gives a number to a box that was traced without one, and to no other" {
