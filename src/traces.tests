@@ -1,4 +1,5 @@
 import calls { Seen }
+import random
 import test_tabs { css }
 import server/scenarios
 import ../share/choices { Choices }
@@ -87,6 +88,52 @@ test "a box may have a letter, and a street isn't taken for a box" {
 test "a postal code isn't taken for a house number" {
   expect not is_same_address("Hauptstrasse 5, 10115 Berlin", "Gartenweg 9, 10115 Berlin")
   expect not is_same_address("Rose Cottage, Springfield, IL 62701", "Mill Farm, IL 62701")
+}
+
+// What an address may have beside its houses and boxes.
+const other_parts: List<Text> = [
+  "Apt B-4", "Apt No. 4", "Flat 2/1", "4B", "#7", "Building 3", "2nd Floor", "Block 3 Apt 4",
+  "Rose Cottage", "c/o Lee", "Box Hill", "Millbrook", "IL 62704", "10115 Berlin", "N1 1AA UK",
+]
+
+const before_house: List<Text> = ["", "No. ", "#", "4/", "Apt B-4 ", "Garden Flat ", "Flat 2 "]
+const streets: List<Text> = ["Elm Street", "N. Main St", "5th Avenue", "Box Lane", "Flat Rock Rd"]
+
+fn pick(edit rng: random.Rng, choices: [Text]) -> Text { copy choices[rng.below(choices.size)] }
+
+// Returns a house or a box with this number, written plainly and in some other way.
+fn draw_place(edit rng: random.Rng, number: Int) -> (Text, Text) {
+  if rng.below(3) == 0 {
+    return ("PO Box {number}", "{pick(edit rng, before_box)}{number}")
+  }
+
+  (start, street) = (pick(edit rng, before_house), pick(edit rng, streets))
+  ("{number} {street}", "{start}{number}{pick(edit rng, ["", "A", " a"])} {street}")
+}
+
+test "the first three houses or boxes count wherever they stand, and nothing else does" (
+  seed: u32,
+) {
+  var rng = random.new(u64(seed))
+  for _ in 0..20 {
+    lowest = 10 + rng.below(9_985)
+    places = List.filled_by(1 + rng.below(5), i => draw_place(edit rng, lowest + i))
+    others = List.filled_by(rng.below(4), _ => pick(edit rng, other_parts))
+    var parts = places.map(it => it.1)
+    for other in others { parts.insert(rng.below(parts.size + 1), other) }
+    separator = pick(edit rng, [", ", ",", "\n"])
+    address = parts.join(separator)
+    for (plain, _) in places[..min(3, places.size)] { expect is_same_address(address, plain) }
+
+    // Its first two words and its first number may count too, so one try tests at most five.
+    expect home_fingerprints(Home { address }).size <= 5
+    if places.size > 3 and others.is_empty() and places[0].0 == places[0].1 {
+      expect not places[3..].any(it => is_same_address(address, it.0))
+    }
+
+    neighbors = [lowest, lowest + 1].map(it => (["{it} 5th Avenue"] + others).join(separator))
+    expect not is_same_address(neighbors[0], neighbors[1])
+  }
 }
 
 // Each start compares every saved address, so an odd one mustn't stop it.
