@@ -30,7 +30,7 @@ What nobody can do to me:
 - Joining by slip gives me every protection that joining by email does. Wherever these notes speak of my email address, my sign-in name stands in for it.
 - Once I have chosen, nobody but me can change my name, and my listing can't be handed to another account.
 - Moving me out of a household, or off the roll, doesn't widen what I shared there. I keep my say until I give it up, and my death or departure alone doesn't end it. The one limit is that a fresh start of that household ends my say if I'm off the roll, or if I was moved out and have never chosen.
-- While I live in the household where I shared an address or home phone, moving a housemate out doesn't let them show it more widely than I allow, even if I haven't chosen. Nor does taking them off the roll and adding them again with the same email address, or with a slip in the same name if they had one before.
+- While I live in the household where I shared an address or home phone, moving a housemate out doesn't let them show it more widely than I allow, even if I haven't chosen, within the limits that README.md gives. Nor does taking them off the roll and adding them again with the same email address, or with a slip in the same name if they had one before.
 - Once I'm moved back into my household, what I shared there goes no further than if I had never left.
 - Putting someone in my household doesn't show them my hidden name or my home's hidden details. Nor can they find those by trying one after another: no account enters new details more than ten times at once, or more than once every 30 days after that.
 - As a keeper, I see the sign-in email address of everyone who keeps my home's details or asks to. Being placed in my household shows nobody my hidden name or my email address.
@@ -46,7 +46,9 @@ What nobody can do to me:
 - The first adult to enter a home's details keeps them. Another adult there may ask to see and edit them, and a keeper lets them in. If no keeper is left, every request lapses, none can be made, and the next adult starts from a blank form.
 - A request shows the keepers the asker's name and sign-in email address. Each keeper sees the other keepers' names and email addresses, above the form. Someone who is only placed or still asking is told of nobody, though their previews have the names that any member sees. The page says who will be told what, before someone asks or lets another in.
 - An adult's own number counts as shared if it has been their household's home phone, or a housemate's own number at the same time. Everyone with a say over all of that household then limits it. A fresh start doesn't free it, even after a death, though it can be listed as the home phone again. Numbers are compared by their last seven digits.
-- When a shared address, home phone or child's name is typed into another household, everyone who at that moment still lives in the household where it was shared gets a say in the new one, whether or not they have chosen. Starting the new household afresh and retyping doesn't shake them off. Two addresses are the same if they have the same first two words, the same house number and first word of the street, or the same post office box. An address that begins with a box is compared by the box's number, and not by its first two words. Children's names are compared word by word.
+- When a shared address, home phone or child's name is typed into another household, everyone who at that moment still lives in the household where it was shared gets a say in the new one, whether or not they have chosen. Starting the new household afresh and retyping doesn't shake them off. Children's names are compared word by word.
+- Two addresses are the same if they have the same first two words, the same house number and first word of the street, or the same post office box. An address that begins with a box is compared by the box's number, and not by its first two words.
+- A box, or a number of up to four digits with a street's first word after it, counts wherever it stands in an address. A comma or a line break parts a number from what follows. Only the first three count. An ordinal such as "5th" isn't a house number, and nor is a box's number. "Box" with no "PO" is a box only if a number or a single letter follows it, unless it begins the address.
 - Others with a say over the old household get one too, provided that they are on the roll and have chosen. That happens the first time, and again if the detail has since been shared elsewhere.
 - The same happens when someone is moved into a household that already has a detail that they shared elsewhere.
 - Whoever is moved back into a household, even one since started afresh, gets a say wherever a detail that they shared there has been taken, at any remove, whether or not they have chosen. That also renews a say that they gave up. They get none where a detail came from, or for one that the household had only while they were away.

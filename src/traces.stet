@@ -61,12 +61,60 @@ fn street_fingerprint(address: Str) -> Text? {
       if earlier.last() is some(label) and unit_words.has(label) { continue }
 
       // If no street follows it, any later number is likely to be a postal code.
-      street = try later.first_where(it => it.size > 1 and not compass_words.has(it))
+      street = try later.first_where(may_name_street)
       if street != "floor" { return "address {number} {street}" }
     }
   }
 
   none
+}
+
+fn may_name_street(word: Str) -> Bool { word.size > 1 and not compass_words.has(word) }
+
+// Each is a guess at a hidden address, so without a limit, one try could test a whole street.
+const most_places = 3
+
+// Finds houses and boxes wherever they stand in an address.
+fn place_fingerprints(address: Str) -> List<Text> {
+  var found = List<Text>(), earlier = ""
+  for part in address.replace("\n", ",").split(',') {
+    words = words_of(part).filter(it => it != "no" and it != "number")
+    for at, word in words {
+      place = if is_box_number(earlier, words[..at], word) {
+        box_fingerprint("box {word}")
+      } else {
+        box_fingerprint(word) else house_fingerprint(word, words[at + 1..])
+      }
+
+      if place is some(fingerprint) { found.push(fingerprint) }
+      earlier += " {word}"
+    }
+  }
+
+  found[..min(most_places, found.size)]
+}
+
+// "Box" by itself may begin a name, as in Box Lane, or end one. `earlier` has a space before each
+// of the address's earlier words, and `in_part` has those since the last comma or line break.
+fn is_box_number(earlier: Str, in_part: [Text], word: Str) -> Bool {
+  box_labels.any(it => it != "box" and it != "post box" and earlier.ends_with(" {it}"))
+    or (in_part.last() == "box" and (word.size == 1 or home.digits(word) != ""))
+}
+
+// Returns none unless this word is a number of up to four digits, and a street follows it.
+fn house_fingerprint(word: Str, later: [Text]) -> Text? {
+  number = home.digits(word)
+
+  // Two letters make an ordinal such as 5th, or the end of a postcode.
+  letters = try word.strip_prefix(number)
+  if not (1 <= number.size <= 4) or letters.size == 2 { return none }
+
+  // In "4/12 Elm" and "Block 4 Apt 12", 4 has no street. It has in "4 W 12 St" and "4 Flat Rock".
+  street = try later.first_where(it => it[0].is_digit() or may_name_street(it))
+  is_number = street[0].is_digit() and street.size - home.digits(street).size < 2
+  is_unit = unit_words.has(street) and street != "flat"
+  if is_unit or (is_number and street == later[0]) { return none }
+  "address {number} {street}"
 }
 
 // Each name counts by itself, since a list can be reordered, cut short or added to.
@@ -617,8 +665,8 @@ fn shared_fingerprints(db: State, household: Str) -> List<Text> {
 
 pub fn home_fingerprints(details: Home) -> List<Text> {
   (opening, street) = (address_fingerprint(details.address), street_fingerprint(details.address))
-  found = [opening, if street == opening { none } else { street }, phone_fingerprint(details.phone)]
-  found.filter_map(it => it) + child_fingerprints(details.children)
+  found = [opening, street, phone_fingerprint(details.phone)].filter_map(it => it)
+  Set.of(found + place_fingerprints(details.address)).keys() + child_fingerprints(details.children)
 }
 
 fn ending_with(traces: [Trace], latest: [Trace]) -> List<Trace> {

@@ -136,6 +136,20 @@ test "the first three houses or boxes count wherever they stand, and nothing els
   }
 }
 
+expect is_same_address("12 N 300 W", "Apt B-4, 12 N 300 W")
+expect is_same_address("12 Elm Street, P.O. Box AB", "PO Box AB")
+expect not is_same_address("PO Box 44 Millbrook", "44 Millbrook Road")
+
+test "the comparison has the limits that README.md gives" {
+  missed = ["12 Northwest Main Street", "Rose Cottage, 12, Main Street"]
+  for retyped in missed { expect not is_same_address("12 NW Main Street", retyped) }
+  expect not is_same_address("Elm Street 12, Town", "Flat 2, Elm Street 12, Town")
+  expect not is_same_address("12345 Elm Street", "Apt B-4, 12345 Elm Street")
+  for end in [", 8001 Zürich", " Apt 4 Millbrook"] {
+    expect is_same_address("12 Elm Street{end}", "9 Ash Way{end}")
+  }
+}
+
 // Each start compares every saved address, so an odd one mustn't stop it.
 test "any address with a word in it is recognized as itself" (address: home.Address) {
   expect is_same_address(address, address) == not words_of(address).is_empty()
