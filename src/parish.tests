@@ -15,6 +15,7 @@ import ./accounts
 import ./booklet
 import ./directory
 import ./homes
+import ./invitations
 import ./listing { Personal }
 import ./reset
 import ./roles { Role }
@@ -61,6 +62,14 @@ pub fn joined(full_name: Str, beside: Str? = none, role: Role = :member) -> Pari
     office.send(Server.accounts.set_role(account_id(office, login), role))
   }
 
+  Parishioner { id, client: signed_in(login) }
+}
+
+// Sends this adult an invitation, which they accept.
+pub fn invited(id: Str, login: Str) -> Parishioner {
+  since = checkpoint()
+  admin().send(Server.invitations.send(id, "{login}@example.com"))
+  accept_invitation(login, since)
   Parishioner { id, client: signed_in(login) }
 }
 
@@ -119,6 +128,10 @@ pub fn joined_by_slip(id: Str, witness: Parishioner) -> Holder {
   holder = use_slip(slip_for(id))
   expect witness.client.send(Server.witnesses.vouch(holder.account, holder.number)) is :joined
   holder
+}
+
+pub fn as_member(id: Str, witness: Parishioner) -> Parishioner {
+  Parishioner { id, client: joined_by_slip(id, witness).client }
 }
 
 // Has the admin move an adult in with another, or into a household of their own.

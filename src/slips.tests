@@ -8,8 +8,8 @@ import ./homes
 import ./listing { Personal }
 import ./main { play }
 import ./parish {
-  Parishioner, admin, all_to, enrolled, joined, joined_by_slip, mailed_code, name_from, on_roll,
-  printed, slip_for, take_off_roll,
+  Parishioner, admin, all_to, as_member, enrolled, joined, joined_by_slip, mailed_code, name_from,
+  on_roll, printed, slip_for, take_off_roll,
 }
 import ./reset
 import ./witnesses
@@ -92,10 +92,6 @@ test "of two volunteers who print all at the same time, only one gets each slip"
 }
 
 // ## Coming back
-
-fn as_member(id: Str, witness: Parishioner) -> Parishioner {
-  Parishioner { id, client: joined_by_slip(id, witness).client }
-}
 
 test "someone who comes back by slip is known by their name, and a stranger isn't" {
   (new_name, is_known) =

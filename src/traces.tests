@@ -9,8 +9,8 @@ import ./homes
 import ./listing
 import ./main { play }
 import ./parish {
-  Parishioner, admin, all_to, enrolled, joined, move, ordain, person, printed, start_afresh,
-  take_off_roll,
+  Parishioner, admin, all_to, enrolled, invited, joined, move, ordain, person, printed,
+  start_afresh, take_off_roll,
 }
 import ./roll
 import ./invitations
@@ -733,14 +733,6 @@ test "her notice says what the say covers" with test_tabs {
 }
 
 // ## Leaving the roll and coming back
-
-// Sends this adult an invitation, which they accept.
-fn invited(id: Str, login: Str) -> Parishioner {
-  since = scenarios.checkpoint()
-  admin().send(Server.invitations.send(id, "{login}@example.com"))
-  parish.accept_invitation(login, since)
-  Parishioner { id, client: parish.signed_in(login) }
-}
 
 test "being taken off the roll and added again doesn't shake her off" {
   play(() => {
