@@ -1,13 +1,15 @@
 // Who is recognized when they come back to the roll, after any mix of invitations and slips.
+import calls { Edit }
 import server/scenarios
 import ../share/choices { Choices }
 import ../share/home { Home }
 import ./invitations
 import ./main { play }
 import ./parish {
-  Parishioner, admin, all_to, as_member, enrolled, invited, joined, ordain, printed, slip_for,
-  take_off_roll,
+  Parishioner, admin, all_to, as_member, enrolled, invited, joined, name_from, ordain, person,
+  printed, slip_for, take_off_roll,
 }
+import ./roll
 
 with scenarios
 
@@ -54,5 +56,48 @@ test "someone who was invited and then joined by slip is recognized by his last 
     take_off_roll(as_member(bo, thomas).id)
     expect joined("Bo Lee").retypes() == "Bo Lee"
     expect joined("Cy Fox").retypes() == "Cy Fox, 12 Elm Street, 555-0100, Mia"
+  })
+}
+
+type Login = bo | cy
+type Surname = lee | kim
+type Step = invite(Login) | print_slip | correct_name(Surname)
+type Steps = List<Step> where it.size <= 5
+
+test "whoever leaves is known by his last address, and by name if he ever had a slip" (
+  steps: Steps,
+) {
+  set_time_limit(5m)
+  play(() => {
+    (thomas, bo) = the_lees()
+    var last_login: Login? = none, on_slip: Surname? = none, on_roll = Surname.lee
+    for step in steps {
+      match step {
+        :invite(login) => {
+          invite(bo, login.name)
+          last_login = login
+        }
+        :print_slip => {
+          _ = slip_for(bo)
+          on_slip = on_roll
+        }
+        :correct_name(surname) => {
+          change = Edit.of(person(bo).name, name_from("Bo {surname.name}"))
+          _ = admin().send(Server.roll.correct_name(bo, change))
+          on_roll = surname
+        }
+      }
+    }
+
+    take_off_roll(bo)
+    for login in Login.all {
+      is_held_back = not invited(enrolled("Bo Lee"), login.name).retypes().contains("Elm")
+      expect is_held_back == (last_login == login)
+    }
+
+    for surname in Surname.all {
+      is_held_back = not as_member(enrolled("Bo {surname.name}"), thomas).retypes().contains("Elm")
+      expect is_held_back == (on_slip is some(printed_as) and [printed_as, on_roll].has(surname))
+    }
   })
 }
