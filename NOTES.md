@@ -30,7 +30,7 @@ What nobody can do to me:
 - Joining by slip gives me every protection that joining by email does. Wherever these notes speak of my email address, my sign-in name stands in for it.
 - Once I have chosen, nobody but me can change my name, and my listing can't be handed to another account.
 - Moving me out of a household, or off the roll, doesn't widen what I shared there. I keep my say until I give it up, and my death or departure alone doesn't end it. The one limit is that a fresh start of that household ends my say if I'm off the roll, or if I was moved out and have never chosen.
-- While I live in the household where I shared an address or home phone, moving a housemate out doesn't let them show it more widely than I allow, even if I haven't chosen, within the limits that README.md gives. Nor does taking them off the roll and adding them again with the same email address, or with a slip in the same name if they had one before.
+- While I live in the household where I shared an address or home phone, moving a housemate out doesn't let them show it more widely than I allow, even if I haven't chosen, within the limits that README.md gives. Nor does taking them off the roll and adding them again with the last email address that they had, or with a slip in the same name if they ever had one.
 - Once I'm moved back into my household, what I shared there goes no further than if I had never left.
 - Putting someone in my household doesn't show them my hidden name or my home's hidden details. Nor can they find those by trying one after another: no account enters new details more than ten times at once, or more than once every 30 days after that.
 - As a keeper, I see the sign-in email address of everyone who keeps my home's details or asks to. Being placed in my household shows nobody my hidden name or my email address.
@@ -65,7 +65,7 @@ What nobody can do to me:
 - That refusal depends on the text alone, uses no try, and says what to do. It applies only to a field that's being changed, so a detail that was saved earlier stays, and doesn't stop the rest of its form.
 - A household's details are erased when its last adult leaves. Those who lived there keep the few digits and words that they are compared by. So does a household that a detail was taken to, with where it came from.
 - Taking someone off the roll erases their name, their own number and their account. A volunteer or an admin has to be made a member first.
-- If they had shared details with anyone, those few digits and words are kept, under a hash of their email address. For someone who had a slip, it's a hash of their name, both as it was on the slip and as it last was on the roll, ignoring case, accents and spacing. Whoever is later given that address, or a slip in that name, counts as having shared them. They start with no choices, and the says that they left behind stay as they were. Someone who left without ever having a slip isn't recognized by a later one.
+- If they had shared details with anyone, those few digits and words are kept, under a hash of their last email address, if they ever had one, even an invitation that they never used. If they ever had a slip, they're also kept under a hash of their name, both as it was on their last slip and as it last was on the roll, ignoring case, accents and spacing. Whoever is later given that address, or a slip in that name, counts as having shared them. They start with no choices, and the says that they left behind stay as they were. Someone who had only an email address or only a slip isn't recognized by the other.
 - Each adult is told how far the others who share their home let each detail go, but not who holds it back.
 - Members are told the names of the clergy who are listed, and how many aren't.
 - A volunteer is told whether someone has chosen, but not what.

@@ -102,6 +102,7 @@ pub fn remove(edit db: State, now: Moment, id: Str, known_as: [Text]) {
   db.adults.remove(id)
   db.phones.remove(id)
   db.traces.remove(id)
+  db.earlier_logins.remove(id)
   db.says.put((adult.household, id), Say { since: now, reach: :everything })
   erase_if_empty(edit db, adult.household)
   lapse_requests(edit db, adult.household)

@@ -8,7 +8,7 @@ import ./access
 import ./account_mail
 import ./logins
 import ./slips
-import ./state { Adult, database, State }
+import ./state { Adult, database, Logins, State }
 import ./traces
 
 // Mails an adult a link. Until they've used it, this can send a new one, or correct the address.
@@ -44,6 +44,8 @@ pub fn new_account(volunteer: Staff, edit tx: Tx, email: Str) -> Text {
 pub fn withdraw(volunteer: Staff, edit db: State, edit tx: Tx, id: Str) {
   adult = access.on_roll(db, volunteer, id)
   if db.consents.has(id) or db.slips.get(id)?.progress is some(:vouched) { fail already_joined() }
+  replaced = logins.last_of(db, tx.members, id)
+  if replaced != (Logins {}) { db.earlier_logins.put(id, replaced) }
   if adult.account is some(account) {
     if tx.members.get(account)?.invited != true { fail already_joined() }
     members.withdraw_invitation(edit tx, account, members.as_staff(volunteer), database)

@@ -3,7 +3,8 @@ import calls
 import smtp
 import unicode
 import server/account as account_names
-import ./state { database }
+import server/members { Members }
+import ./state { database, Logins, State }
 
 // The store takes any name for an account, so this is what keeps the two kinds apart.
 pub fn check_email(email: Str) {
@@ -19,4 +20,12 @@ pub fn from_typed(typed: Str) -> Text {
   if database.members().by_name(name) is not none { return name }
   address = smtp.Address.parse_international(name) else return name
   address.with_ascii_domain().as_str()
+}
+
+// An adult has one invitation or slip at a time, so the other kind may be one that it replaced.
+pub fn last_of(db: State, accounts: Members, id: Str) -> Logins {
+  earlier = db.earlier_logins.get(id) else Logins {}
+  if db.slips.get(id) is some(slip) { return Logins { ..earlier, slip_name: slip.name } }
+  member = accounts.get(db.adults.get(id)?.account else "") else return earlier
+  Logins { ..earlier, email: member.name }
 }

@@ -7,6 +7,7 @@ import ./access
 import ./account_mail
 import ./households
 import ./invitations
+import ./logins
 import ./roles { Role }
 import ./slips
 import ./state { Adult, database, Progress, State }
@@ -174,13 +175,13 @@ export mutation remove(volunteer: Staff, edit db: State, edit tx: Tx, seen: Seen
   adult = unchanged(db, volunteer, seen)
 
   // They may have changed their name since their slip was printed, and may come back under either.
-  known_as: List<Text> = if db.slips.get(seen.value.id) is some(slip) {
-    [traces.by_slip(slip.name), traces.by_slip(adult.name)]
-  } else if tx.members.get(adult.account else "") is some(member) {
-    [member.name]
-  } else {
-    []
+  last = logins.last_of(db, tx.members, seen.value.id)
+  var known_as = List<Text>()
+  if last.slip_name is some(name) {
+    known_as = [traces.by_slip(name), traces.by_slip(adult.name)]
   }
+
+  if last.email is some(email) { known_as.push(email) }
 
   if adult.account is some(account) {
     if tx.members.get(account)?.role != Role.member.rank() {

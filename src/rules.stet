@@ -24,6 +24,7 @@ pub State is saved_state.Stored {
       origins,
       tries_back_at,
       slips,
+      earlier_logins: _,
       check_numbers,
       recovery_codes,
       are_says_complete: _,

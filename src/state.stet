@@ -73,6 +73,9 @@ pub SlipIndexes is store.Indexes<Text, Slip> {
   }
 }
 
+// The last email address that an adult has had, and the name on their last slip.
+pub data Logins { email: Text? = none, slip_name: Name? = none }
+
 pub data Consent { choices: Choices, given_at: Moment }
 
 pub data SavedHome { details: Home }
@@ -130,8 +133,8 @@ pub type State {
   pub phones: store.Table<Text, Private<SavedPhone>> = store.Table(),
   pub traces: store.Table<Text, Private<Traces>> = store.Table(),
 
-  // By a hash of their email address or, if they had a slip, of their name, which owns the row: the
-  // traces of those who have been taken off the roll, in case they're added again.
+  // By a hash of their email address and, if they had a slip, of their name, which owns the row:
+  // the traces of those who have been taken off the roll, in case they're added again.
   pub left_traces: store.Table<Text, Private<Traces>> = store.Table(),
 
   // By household, which owns the row: for each detail that was brought there, the others that it
@@ -143,6 +146,10 @@ pub type State {
 
   // By adult: their latest slip, unless they've since been invited by email.
   pub slips: store.Table<Text, Slip, store.InMemory, SlipIndexes> = store.Table(),
+
+  // By adult, while they're on the roll: what they had when an invitation or a slip of theirs was
+  // last replaced.
+  pub earlier_logins: store.Table<Text, Logins> = store.Table(),
 
   // By account, which owns the row. There's one for as long as it's waiting for a witness.
   pub check_numbers: store.Table<Text, Private<CheckNumber>> = store.Table(),
