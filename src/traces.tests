@@ -1,7 +1,7 @@
 import calls { Seen }
 import random
-import test_tabs { css }
-import server/scenarios
+import test_tabs { BrowserTab, css }
+import server/scenarios { becomes_true, wait }
 import ../share/choices { Choices }
 import ../share/home { Home }
 import ./directory
@@ -729,6 +729,58 @@ test "her notice says what the say covers" with test_tabs {
     tab.click("Give up my say")
     tab.click("Give it up")
     expect printed() == ["Bo Lee, 3 Oak Rd, Mia"]
+  })
+}
+
+// Bo has been moved out and lists only Mia, and Ann is being asked to give up her say over that.
+fn asked_about_mia() -> (BrowserTab, Parishioner) {
+  ann = joined("Ann Lee")
+  ann.choose(Choices {})
+  bo = bo_beside(ann.id)
+  bo.save_home(Home { ..elm_street, children: "Mia" })
+  move(bo.id)
+  bo.save_home(Home { children: "Mia" })
+  tab = ann.client.open_tab("/listing")
+  tab.click("Give up my say")
+  expect tab.screen().contains("Its children's names will go as far")
+  (tab, bo)
+}
+
+test "if her say grows while she's being asked, her answer gives up nothing" with test_tabs {
+  timing = each("at once", "after her page has heard", "while she's offline")
+  play(() => {
+    (tab, bo) = asked_about_mia()
+    if timing == "while she's offline" {
+      tab.set_network(:offline)
+      tab.click("Give it up")
+    }
+
+    bo.save_home(Home { ..elm_street, children: "Mia" })
+    if timing != "at once" { wait(10s) }
+    if timing == "while she's offline" { tab.set_network(:ok) } else { tab.click("Give it up") }
+    is_told = becomes_true(20s, () => tab.screen().contains("nothing was given up"))
+    expect printed() == ["Bo Lee"] and is_told
+    expect becomes_true(15s, () => tab.has_text(css(".notice"), "it was given an address"))
+
+    tab.click("Give up my say")
+    expect tab.screen().contains("Its address, phone and children's names will go as far")
+    tab.click("Give it up")
+    expect printed() == ["{in_full}, Mia"]
+  })
+}
+
+test "if he only adds a child meanwhile, her answer is taken, for the children alone"
+    with test_tabs {
+  play(() => {
+    (tab, bo) = asked_about_mia()
+    if each(false, true) { bo.save_home(Home {}) }
+    bo.save_home(Home { children: "Mia, Leo" })
+    wait(10s)
+    tab.click("Give it up")
+    expect printed() == ["Bo Lee, Mia, Leo"]
+
+    bo.save_home(Home { address: elm_street.address, children: "Mia, Leo" })
+    expect printed() == ["Bo Lee"]
   })
 }
 
