@@ -207,8 +207,23 @@ export mutation answer(edit db: State, edit tx: Tx, id: Text, is_let_in: Bool) {
   db.adults.put(id, Adult { ..adult, standing: if is_let_in { :keeper } else { :placed } })
 }
 
-// From then on, that household's details go as far as those who are left allow.
-export mutation give_up_say(edit db: State, edit tx: Tx, household: Text) {
+// From then on, that household's details go as far as those who are left allow. `household` and
+// `asked` are from the notice that the adult was answering.
+export mutation give_up_say(edit db: State, edit tx: Tx, household: Text, asked: Extent) {
+  // Nobody loses a say over an address or a number unless they were asked about it.
+  claim if succeeds {
+    every id: Text, place: Text {
+      if (old db).says.row((place, id))?.reach is some(:everything)
+          and db.says.row((place, id))?.reach is not some(:everything) {
+        match asked {
+          :everything => true
+          :children => false
+          :children_and_earlier => place != household and (old db).current_id(place) == household
+        }
+      }
+    }
+  }
+
   // It ends under every id that the household has had, unless they live there, and no other does.
   claim if succeeds {
     any id: Text {

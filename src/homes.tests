@@ -46,11 +46,11 @@ test "moving a cautious adult out shows nothing more, until they give up their s
     expect bo.reads() == ["Ann Lee", "Bo Lee, 555-0100"]
 
     // This only ever ends the caller's own say.
-    bo.client.send(Server.homes.give_up_say(person(bo.id).household))
+    bo.client.send(Server.homes.give_up_say(person(bo.id).household, :everything))
     expect bo.reads() == ["Ann Lee", "Bo Lee, 555-0100"]
 
     former = ann.client.send(Server.homes.mine()).former
-    ann.client.send(Server.homes.give_up_say(former[0].household))
+    ann.client.send(Server.homes.give_up_say(former[0].household, former[0].extent))
     expect bo.reads() == ["Ann Lee", "Bo Lee, 12 Elm St, 555-0100, Mia"]
   })
 }
@@ -59,7 +59,7 @@ test "moving a cautious adult out shows nothing more, until they give up their s
 fn Parishioner.give_up_offered_say(self) {
   former = @client.send(Server.homes.mine()).former
   expect former.size == 1
-  @client.send(Server.homes.give_up_say(former[0].household))
+  @client.send(Server.homes.give_up_say(former[0].household, former[0].extent))
   expect @client.send(Server.homes.mine()).former.is_empty()
 }
 
@@ -108,7 +108,7 @@ test "an old screen can't give up a say over the household that she has moved ba
     ann.choose(Choices {})
     bo.save_phone(elm_street.phone)
     move(ann.id)
-    late = Server.homes.give_up_say(person(bo.id).household)
+    late = Server.homes.give_up_say(person(bo.id).household, :everything)
     move(ann.id, beside: bo.id)
     start_afresh(bo.id)
     ann.client.send(late)

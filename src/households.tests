@@ -104,7 +104,7 @@ fn Story.take_step(edit self, step: Step) {
     }
     :give_up_says(_) => {
       for i in 0..@houses.size {
-        user.client.send(Server.homes.give_up_say(@houses[i].id))
+        user.client.send(Server.homes.give_up_say(@houses[i].id, :everything))
         if i != home { _ = @houses[i].sharers.swap_remove(who) }
       }
     }

@@ -247,7 +247,7 @@ fn Story.act(edit self, actor: Int, house: Int, step: Step) {
       @houses[house].may_limit = Set()
     }
     :give_up_says => {
-      for key in @db.says.all().keys() { homes.give_up_say(edit @db, edit tx, key.0) }
+      for key in @db.says.all().keys() { homes.give_up_say(edit @db, edit tx, key.0, :everything) }
       @confidences.retain(it => it.sharer != who)
       @cast[who].is_back = false
     }

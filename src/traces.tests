@@ -206,7 +206,7 @@ test "an address that's typed into a new household brings its sharers' says with
     expect bo.reads() == ["Ann Lee", "Bo Lee"]
 
     // Once she gives that up, saving the form again doesn't bring it back.
-    ann.client.send(Server.homes.give_up_say(person(bo.id).household))
+    ann.client.send(Server.homes.give_up_say(person(bo.id).household, :everything))
     bo.save_home(Home { address: "12 Elm Street", children: "Mia" })
     expect bo.reads() == ["Ann Lee", "Bo Lee, 12 Elm Street, Mia"]
   })
@@ -277,7 +277,7 @@ test "moving her out and starting afresh doesn't free the children's names" {
 
     bo.save_home(Home { children: "Ada, Theo" })
     expect printed() == ["Bo Lee"]
-    ann.client.send(Server.homes.give_up_say(person(bo.id).household))
+    ann.client.send(Server.homes.give_up_say(person(bo.id).household, :everything))
     expect printed() == ["Bo Lee, Ada, Theo"]
   })
 }
@@ -381,7 +381,7 @@ test "once she chooses, her say in the new household is like any other" {
     ann.choose(Choices { address: :booklet, phone: :members })
     expect bo.reads() == [in_full] and printed() == ["Bo Lee, 12 Elm St"]
 
-    ann.client.send(Server.homes.give_up_say(person(bo.id).household))
+    ann.client.send(Server.homes.give_up_say(person(bo.id).household, :everything))
     expect printed() == [in_full]
   })
 }
@@ -510,7 +510,7 @@ test "retyping gives a say to whoever lives there then, but not back to someone 
     cy.choose(Choices { ..all_to(:booklet), name: :clergy })
     for adult in [ann, bo] { move(adult.id) }
     bo.save_home(elm_street)
-    ann.client.send(Server.homes.give_up_say(person(bo.id).household))
+    ann.client.send(Server.homes.give_up_say(person(bo.id).household, :everything))
     for details in [Home {}, elm_street] { bo.save_home(details) }
     expect printed() == [in_full]
 
@@ -592,7 +592,7 @@ test "moving her back renews a say that she gave up, though a fresh start doesn'
   play(() => {
     (ann, bo, cy) = taken_while_out()
     move(ann.id, beside: cy.id)
-    ann.client.send(Server.homes.give_up_say(person(bo.id).household))
+    ann.client.send(Server.homes.give_up_say(person(bo.id).household, :everything))
     start_afresh(ann.id)
     expect printed() == ["Cy Fox", in_full]
 
@@ -975,7 +975,7 @@ test "a restart doesn't bring back a say that was given up" {
   play(() => {
     ann = joined("Ann Lee")
     bo = bo_apart_from(ann.id)
-    ann.client.send(Server.homes.give_up_say(person(bo.id).household))
+    ann.client.send(Server.homes.give_up_say(person(bo.id).household, :everything))
     scenarios.kill()
     scenarios.start([])
     expect printed() == [in_full]

@@ -124,12 +124,16 @@ pub view FormerHomeNotice(former: FormerHome) {
     <button
       class="small"
       on.click={
+        // The notice may change while the question is open.
+        asked = copy former
         is_sure = await dialog.confirm(
           "Give up your say over that household?",
-          detail: "{at_stake(former.extent)} will go as far as the others allow, even any that are still yours. You can't take this back.",
+          detail: "{at_stake(asked.extent)} will go as far as the others allow, even any that are still yours. You can't take this back.",
           accept: "Give it up",
         )
-        if is_sure { await Server.homes.give_up_say(former.household) }
+        if is_sure {
+          await Server.homes.give_up_say(asked.household, asked.extent)
+        }
       }
     >
       "Give up my say"
