@@ -30,6 +30,7 @@ What nobody can do to me:
 - Joining by slip gives me every protection that joining by email does. Wherever these notes speak of my email address, my sign-in name stands in for it.
 - Once I have chosen, nobody but me can change my name, and my listing can't be handed to another account.
 - Moving me out of a household, or off the roll, doesn't widen what I shared there. I keep my say until I give it up, and my death or departure alone doesn't end it. The one limit is that a fresh start of that household ends my say if I'm off the roll, or if I was moved out and have never chosen.
+- Giving up a say never gives up more than I was asked about.
 - While I live in the household where I shared an address or home phone, moving a housemate out doesn't let them show it more widely than I allow, even if I haven't chosen, within the limits that README.md gives. Nor does taking them off the roll and adding them again with the last email address that they had, or with a slip in the same name if they ever had one.
 - Once I'm moved back into my household, what I shared there goes no further than if I had never left.
 - Putting someone in my household doesn't show them my hidden name or my home's hidden details. Nor can they find those by trying one after another: no account enters new details more than ten times at once, or more than once every 30 days after that.
@@ -58,6 +59,7 @@ What nobody can do to me:
 - A say covers all that a household shares, even details that are entered later, until it's started afresh.
 - But a say that comes only from a child's name covers that household's children's names alone, and follows only those into further households. Its notice says so. If an address or a number brings the same person a say too, it covers everything. So does every say that was saved before says could be narrow.
 - My listing offers each say that still limits someone else, once for a household however often it was started afresh, and even if nobody lives there now. Nobody can give up their say over the household that they live in.
+- If a say has come to cover more than I was asked about, my answer gives up nothing. I'm told so, and see the new notice. More children's names aren't more. After a question about "the details that it had before", another fresh start is.
 - Saving a detail unchanged doesn't bring back a say that was given up. Typing it in anew does, for someone who still lives where it was shared.
 - Someone who has been placed in a household can confirm a guess at the details that it had then, by seeing that their own copy is held back. A housemate's own number can be confirmed in the same way. Ten tries are taken to be few enough, though one can hold dozens of children's names.
 - Each save that enters a new address, number or list of children uses one of that account's tries, even if it only mends a typo. With none left, an adult can still clear a detail, and change their name and their choices.

@@ -109,8 +109,7 @@ fn former_homes(db: State, id: Str, own_household: Str) -> List<FormerHome> {
     }
   }
 
-  in_force =
-    db.says_of(id).filter(it => db.is_lived_in(it) or traces.is_traced_by_others(db, id, it))
+  in_force = db.says_of(id).filter(it => is_in_force(db, id, it))
   var former = List<FormerHome>()
   for at, earlier in in_force {
     invariant every done in in_force[..at] {
@@ -129,6 +128,10 @@ fn former_homes(db: State, id: Str, own_household: Str) -> List<FormerHome> {
   }
 
   former
+}
+
+fn is_in_force(db: State, id: Str, household: Str) -> Bool {
+  db.is_lived_in(household) or traces.is_traced_by_others(db, id, household)
 }
 
 table extent_of(any_covers_all: Bool, latest: Reach?) -> Extent {
@@ -225,12 +228,15 @@ export mutation give_up_say(edit db: State, edit tx: Tx, household: Text, asked:
   }
 
   // It ends under every id that the household has had, unless they live there, and no other does.
+  // A part that they weren't asked about may be left, but only if it limits nobody.
   claim if succeeds {
     any id: Text {
       db.is_user(id, (old tx).user_id) and every earlier: Text {
         if (old db).current_id(earlier) == (old db).current_id(household)
             and not db.lives_in(id, (old db).current_id(household)) {
           db.says.row((earlier, id)) is none
+            or (is_unasked(old db, id, earlier, household, asked)
+              and every other: Text { not limits_other(old db, id, earlier, other) })
         } else {
           db.says.row((earlier, id)) == (old db).says.row((earlier, id))
         }
@@ -241,7 +247,14 @@ export mutation give_up_say(edit db: State, edit tx: Tx, household: Text, asked:
   own = access.own_place(db, tx.user_id)
   current = db.current_id(household)
   if current == own.adult.household { return }
-  ended = db.says_of(own.id).filter(it => db.current_id(it) == current)
+  held = db.says_of(own.id).filter(it => db.current_id(it) == current)
+  if held.any(it => is_unasked(db, own.id, it, household, asked) and is_in_force(db, own.id, it)) {
+    fail calls.invalid(
+      "Your say has changed, and now covers more than you were asked about, so nothing was given up."
+    ).with_code("say_has_grown")
+  }
+
+  ended = held.filter(it => not is_unasked(db, own.id, it, household, asked))
   for at, earlier in ended {
     invariant every place: Text {
       if ended[..at].has(place) {
@@ -253,4 +266,11 @@ export mutation give_up_say(edit db: State, edit tx: Tx, household: Text, asked:
 
     db.says.remove((earlier, own.id))
   }
+}
+
+// Returns whether an adult's say over a place covers more than a notice about `household` said.
+fn is_unasked(db: State, id: Str, place: Str, household: Str, asked: Extent) -> Bool {
+  is_earlier = place != household and db.current_id(place) == household
+  db.says.get((place, id))?.reach is some(:everything)
+    and (asked is :children or (asked is :children_and_earlier and not is_earlier))
 }

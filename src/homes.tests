@@ -102,6 +102,56 @@ test "nobody is asked about a home that they had to themself, or that they still
   })
 }
 
+// Ann was moved out, and their household was started afresh. Bo has listed only Mia since.
+test "an answer about the children and the earlier details gives up no later address" {
+  later = each("nothing", "an address", "an address, and then another fresh start")
+  play(() => {
+    (ann, bo) = the_lees()
+    move(ann.id)
+    start_afresh(bo.id)
+    bo.save_home(Home { children: "Mia" })
+    asked = copy ann.client.send(Server.homes.mine()).former[0]
+    expect asked.extent is :children_and_earlier
+    answer = Server.homes.give_up_say(asked.household, asked.extent)
+    if later == "nothing" {
+      ann.client.send(answer)
+      expect bo.reads() == ["Ann Lee", "Bo Lee, Mia"]
+      return
+    }
+
+    bo.save_home(elm_street)
+    if later != "an address" {
+      start_afresh(bo.id)
+      bo.save_home(Home { children: "Mia" })
+    }
+
+    expect ann.client.send(answer) fails e and e.message.contains("nothing was given up")
+    expect not bo.reads().join("; ").contains("Mia")
+  })
+}
+
+test "if an answer about the children and a save of her address cross, the address stays hidden" {
+  play(() => {
+    (ann, bo) = the_lees()
+    move(bo.id)
+    mia = Home { children: "Mia" }
+    bo.save_home(mia)
+    household = person(bo.id).household
+    simulate(only: [], () => {
+      replies = tasks.map_index(2, i => {
+        if i == 0 {
+          ann.client.post_call(Server.homes.give_up_say(household, :children))
+        } else {
+          bo.client.post_call(Server.homes.save(household, Edit.of(mia, elm_street)))
+        }
+      })
+
+      expect replies[1].status() == 200
+      expect bo.reads() == ["Ann Lee, 555-0100", "Bo Lee, 555-0100"]
+    })
+  })
+}
+
 test "an old screen can't give up a say over the household that she has moved back into" {
   play(() => {
     (ann, bo) = the_lees()

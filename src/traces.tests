@@ -753,6 +753,7 @@ test "if her say grows while she's being asked, her answer gives up nothing" wit
     if timing == "while she's offline" {
       tab.set_network(:offline)
       tab.click("Give it up")
+      if each(false, true) { start_afresh(bo.id) }
     }
 
     bo.save_home(Home { ..elm_street, children: "Mia" })
