@@ -982,3 +982,21 @@ test "a restart doesn't bring back a say that was given up" {
     expect printed() == [in_full]
   })
 }
+
+test "a restart doesn't take an address that she shared for the box that she has now" {
+  shared = each("Post Office Cottage, Mill Lane", "P.O. Drawer 5")
+  retyped = each(shared, "PO Box 43", "PO Box 44")
+  play(() => {
+    (ann, bo) = the_lees()
+    bo.save_home(Home { address: shared })
+    move(bo.id)
+    ann.save_home(Home { address: "PO Box 44" })
+    for _ in 0..2 {
+      scenarios.kill()
+      scenarios.start([])
+    }
+
+    bo.save_home(Home { address: retyped })
+    expect printed() == [if retyped == shared { "Bo Lee" } else { "Bo Lee, {retyped}" }]
+  })
+}
