@@ -33,11 +33,9 @@ claim never uses private_rows.read_as except [
   entries.of_adult,
   entries.of_household,
   state.State.rules,
-  traces.add_box_numbers,
+  traces.catch_up,
   traces.give_back_says,
-  traces.give_missing_says,
   traces.is_traced_by_others,
-  traces.note_earlier_origins,
   traces.record,
   traces.restore,
   traces.set_aside,
@@ -57,10 +55,7 @@ fn main() {
     earlier_pages.remember(edit page, database.upload_folder().path)
     accounts.add_first_admin()
     database.change(rules.no_caller(), (db, tx) => {
-      traces.add_box_numbers(edit db)
-      traces.note_earlier_origins(edit db)
-      traces.give_missing_says(edit db, tx.now)
-      traces.record_all(edit db, tx.now)
+      traces.catch_up(edit db, tx.now)
       households.lapse_earlier_requests(edit db)
     })
 

@@ -1,7 +1,8 @@
 // Plays random histories in which the same few details are typed into different households, or as
 // an adult's own number, by adults who needn't have chosen. After each step, it checks what members
 // and the booklet are shown from both sides: nothing gets past someone who shared it, and nothing
-// is held back without a reason. The story knows nothing of says or traces.
+// is held back without a reason. The story knows nothing of says or traces. At the end, a restart
+// has to change nothing.
 //
 // It calls the mutations without a server, so that it can try thousands of histories.
 import calls { Edit }
@@ -17,18 +18,19 @@ import ./households
 import ./listing { Personal }
 import ./parish { name_from }
 import ./state { Adult, State }
+import ./traces
 
 type Actor = Int where 0 <= it <= 3
 type Kind = address | phone | children
 
-// All that is ever typed.
-table Detail | text: Str   | kind: Kind {
-  elm        | "12 Elm St" | :address
-  ash        | "9 Ash Way" | :address
-  hundred    | "555-0100"  | :phone
-  nines      | "555-0999"  | :phone
-  mia        | "Mia"       | :children
-  theo       | "Theo"      | :children
+// All that is ever typed. The addresses begin as an early release's boxes did.
+table Detail | text: Str                        | kind: Kind {
+  elm        | "Post Office Cottage, 12 Elm St" | :address
+  ash        | "PO Box 44, 9 Ash Way"           | :address
+  hundred    | "555-0100"                       | :phone
+  nines      | "555-0999"                       | :phone
+  mia        | "Mia"                            | :children
+  theo       | "Theo"                           | :children
 }
 
 type Step =
@@ -149,6 +151,7 @@ table Opening | allowing: List<Actor> | objecting: List<Actor> {
 // The first two actors live together, and so do the last two.
 fn first_fault(opening: Opening, history: [(Actor, Step)]) -> Text? {
   var story = Story { houses: [House {}, House {}] }
+  traces.catch_up(edit story.db, story.now)
   story.db.adults.insert("reader", Adult { name: name_from("Vi"), household: "vi", account: "vi" })
   for actor in 0..4 { story.enroll(actor, actor / 2, household: "{actor / 2}") }
   for actor in opening.allowing {
@@ -177,7 +180,18 @@ fn first_fault(opening: Opening, history: [(Actor, Step)]) -> Text? {
     }
   }
 
-  none
+  var restarted = copy story.db
+  traces.catch_up(edit restarted, story.now + 1h)
+  households.lapse_earlier_requests(edit restarted)
+  if is_same_record(restarted, story.db) { none } else { "a restart changes what's saved" }
+}
+
+// Compares all that a start works on.
+fn is_same_record(one: State, other: State) -> Bool {
+  one.adults.all().values() == other.adults.all().values()
+    and one.says.all().keys() == other.says.all().keys()
+    and one.says.all().values() == other.says.all().values()
+    and traces.all_saved(one) == traces.all_saved(other)
 }
 
 // A character's number is also their id, their account and their first name.

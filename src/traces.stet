@@ -485,8 +485,19 @@ pub fn by_slip(name: Name) -> Text { "slip {unicode.words(names.fold(name.full()
 
 // ## Data from an earlier release
 
-// Call this at each start, since an earlier release may not have traced all that this one does.
-pub fn record_all(edit db: State, now: Moment) {
+// Call this at each start.
+pub fn catch_up(edit db: State, now: Moment) {
+  // A start forgets nothing that anyone has shared, and ends no say.
+  claim keeps_all(old db, db)
+
+  add_box_numbers(edit db)
+  note_earlier_origins(edit db)
+  give_missing_says(edit db, now)
+  record_all(edit db, now)
+}
+
+// An earlier release may not have traced all that this one does.
+fn record_all(edit db: State, now: Moment) {
   for household in db.households() { record(edit db, now, household, :other) }
 }
 
@@ -498,8 +509,8 @@ const bare_boxes: List<Text> = [
 ]
 
 // An earlier release may have traced a box by its first two words alone, which no longer match it.
-// This takes such a trace to be of the box that its household has now. Call it at each start.
-pub fn add_box_numbers(edit db: State) {
+// This takes such a trace to be of the box that its household has now.
+fn add_box_numbers(edit db: State) {
   for id in db.traces.all().keys() {
     numbered = with_box_numbers(db, traces_of(db, id)) else continue
     db.traces.put(id, Private(id, numbered))
@@ -530,7 +541,7 @@ fn with_box_numbers(db: State, traces: [Trace]) -> Traces? {
 
 // An earlier release didn't note origins. This works them out, once, from the order in which each
 // adult last shared each detail. Whoever has come back home may have shared it there first.
-pub fn note_earlier_origins(edit db: State) {
+fn note_earlier_origins(edit db: State) {
   if db.are_origins_complete { return }
   db.are_origins_complete = true
   var journeys = histories(db)
@@ -556,7 +567,7 @@ pub fn note_earlier_origins(edit db: State) {
 // Data from an earlier release may lack the says of those who hadn't chosen when a detail was
 // retyped. This gives them, once. Whoever last chose before their housemate left was given a say at
 // the time, so if they have none now, they gave it up.
-pub fn give_missing_says(edit db: State, now: Moment) {
+fn give_missing_says(edit db: State, now: Moment) {
   if db.are_says_complete { return }
   db.are_says_complete = true
   for (id, household) in db.adults.all().map(row => (row.key(), row.value().household)) {

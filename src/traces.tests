@@ -870,6 +870,10 @@ test "someone who lived alone isn't held back by their own earlier choices" {
 
 // ## Data from an earlier release
 
+pub fn all_saved(db: State) -> List<List<Trace>> {
+  histories(db) + db.origins.all().keys().map(household => origins_of(db, household))
+}
+
 // Bo left Ann's household at hour 2 and typed these details into his own, where she has no say.
 // Returns who has one there after the upgrade.
 fn says_after_upgrade(his: Home, she_chose_at: Duration?) -> List<Text> {
