@@ -17,6 +17,7 @@ What is shown:
 - My name goes only as far as I allow. Until I choose, everything of mine is for clergy only.
 - A shared address or phone number appears only to audiences that everyone sharing it allows. The same goes for children's names.
 - What everyone with a say allows does appear.
+- Restarting the same release never changes what is shown, or what will be held back.
 - A say that came only from a child's name never hides an address or a phone number.
 - Searching, sorting and headings never reveal a hidden name or detail. A household with no name to show has no entry.
 - The booklet has only what was allowed into it, whoever previews it. A slip tells of other people only names and numbers that the booklet would show, whoever prints it.

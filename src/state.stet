@@ -160,7 +160,7 @@ pub type State {
   // Whether `traces.give_missing_says` has been run on this data.
   pub are_says_complete: Bool = false,
 
-  // The same for `traces.note_earlier_origins`.
+  // The same for `traces.add_box_numbers` and `traces.note_earlier_origins`.
   pub are_origins_complete: Bool = false,
 }
 

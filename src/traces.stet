@@ -490,8 +490,13 @@ pub fn catch_up(edit db: State, now: Moment) {
   // A start forgets nothing that anyone has shared, and ends no say.
   claim keeps_all(old db, db)
 
-  add_box_numbers(edit db)
-  note_earlier_origins(edit db)
+  // Any release that noted origins had numbered the boxes too.
+  if not db.are_origins_complete {
+    add_box_numbers(edit db)
+    note_earlier_origins(edit db)
+    db.are_origins_complete = true
+  }
+
   give_missing_says(edit db, now)
   record_all(edit db, now)
 }
@@ -508,42 +513,46 @@ const bare_boxes: List<Text> = [
   "address post office",
 ]
 
-// An earlier release may have traced a box by its first two words alone, which no longer match it.
-// This takes such a trace to be of the box that its household has now.
+// An early release may have traced a box by its first two words alone, which no longer match it.
+// This takes such a trace to be also of the box that its household has now.
 fn add_box_numbers(edit db: State) {
+  claim keeps_traces(old db, db)
+
   for id in db.traces.all().keys() {
-    numbered = with_box_numbers(db, traces_of(db, id)) else continue
-    db.traces.put(id, Private(id, numbered))
+    db.traces.put(id, Private(id, with_box_numbers(db, traces_of(db, id))))
   }
 
   for key in db.left_traces.all().keys() {
-    numbered = with_box_numbers(db, traces_in(db.left_traces.get(key))) else continue
-    db.left_traces.put(key, Private(key, numbered))
+    db.left_traces.put(key, Private(key, with_box_numbers(db, traces_in(db.left_traces.get(key)))))
   }
 }
 
-// Returns none if there's nothing to add.
-fn with_box_numbers(db: State, traces: [Trace]) -> Traces? {
-  boxes = traces.filter(it => it.fingerprint.starts_with("address box "))
-  all = traces.map(trace => {
+// The first two words are kept, since they may have been of Post Office Cottage.
+fn with_box_numbers(db: State, traces: [Trace]) -> Traces {
+  claim every trace in traces { result.all.has(trace) }
+
+  all = traces.flat_map(trace => {
+    var kept: List<Trace> = [trace]
     if bare_boxes.has(trace.fingerprint)
-        and not boxes.any(it => it.household == trace.household)
+        and not has_box_in(traces, trace.household)
         and box_fingerprint(db.home_of(db.current_id(trace.household)).address)
           is some(fingerprint) {
-      Trace { ..trace, fingerprint }
-    } else {
-      trace
+      kept.push(Trace { ..trace, fingerprint })
     }
+
+    kept
   })
 
-  if all == traces { none } else { Traces { all } }
+  Traces { all }
 }
 
-// An earlier release didn't note origins. This works them out, once, from the order in which each
+fn has_box_in(traces: [Trace], household: Str) -> Bool {
+  traces.any(it => it.household == household and it.fingerprint.starts_with("address box "))
+}
+
+// An earlier release didn't note origins. This works them out from the order in which each
 // adult last shared each detail. Whoever has come back home may have shared it there first.
 fn note_earlier_origins(edit db: State) {
-  if db.are_origins_complete { return }
-  db.are_origins_complete = true
   var journeys = histories(db)
   for (id, home) in db.adults.all().map(row => (row.key(), row.value().household)) {
     if not db.says.has((home, id)) { continue }
@@ -557,6 +566,8 @@ fn note_earlier_origins(edit db: State) {
     is_growing = false
     for journey in journeys {
       for at, trace in journey {
+        // Boxes with different numbers begin alike.
+        if bare_boxes.has(trace.fingerprint) and has_box_in(journey, trace.household) { continue }
         earlier = journey[..at].filter(it => it.fingerprint == trace.fingerprint)
         if note_origins(edit db, trace.household, earlier) { is_growing = true }
       }

@@ -939,7 +939,7 @@ test "a start recognizes a saved address that an earlier release knew only by it
   expect db.absent("his", :everything) == ["ann"]
 }
 
-test "a start gives a number to a box that was traced without one, and to no other" {
+test "an upgrade adds a number to a box that was traced without one, and to no other" {
   var db = State {}
   details = Home { address: "PO Box 12" }
   db.homes.insert("hers", Private("hers", state.SavedHome { details }))
@@ -948,10 +948,25 @@ test "a start gives a number to a box that was traced without one, and to no oth
   db.traces.insert("bo", Private("bo", Traces { all: [bare] }))
   db.traces.insert("cy", Private("cy", Traces { all: older_box }))
   db.left_traces.insert("hash", Private("hash", Traces { all: [bare] }))
-  add_box_numbers(edit db)
-  expect traces_of(db, "bo") == [Trace { ..bare, fingerprint: "address box 12" }]
+  catch_up(edit db, Moment.epoch())
+  expect traces_of(db, "bo") == [bare, Trace { ..bare, fingerprint: "address box 12" }]
   expect traces_in(db.left_traces.get("hash")) == traces_of(db, "bo")
   expect traces_of(db, "cy") == older_box
+}
+
+test "an upgrade doesn't take one early box to have come from another" {
+  var db = State {}
+  boxes: List<(Text, Text, home.Address)> = [("ann", "hers", "Box 12"), ("bo", "his", "Box 97")]
+  var all = List<Trace>()
+  for (id, household, address) in boxes {
+    db.adults.insert(id, state.Adult { name: parish.name_from(id), household })
+    db.homes.insert(household, Private(household, state.SavedHome { details: Home { address } }))
+    all.push(Trace { fingerprint: "address po box", household })
+    db.traces.insert(id, Private(id, Traces { all }))
+  }
+
+  catch_up(edit db, Moment.epoch())
+  expect origins_of(db, "his").is_empty() and db.absent("his", :children).is_empty()
 }
 
 test "an upgrade works out where details were taken, and not where they came from" {
