@@ -870,6 +870,8 @@ test "someone who lived alone isn't held back by their own earlier choices" {
 
 // ## Data from an earlier release
 
+pub fn saved_for(db: State, id: Str) -> List<Trace> { traces_of(db, id) }
+
 pub fn all_saved(db: State) -> List<List<Trace>> {
   histories(db) + db.origins.all().keys().map(household => origins_of(db, household))
 }

@@ -1,0 +1,155 @@
+// Saves data as the first release did, and checks what the booklet has once this one has started.
+import text_search
+import server/backend { fake_user }
+import server/private_rows { Private }
+import server/saved_state { fake_tx }
+import ../share/choices { Choices }
+import ../share/home { Home }
+import ./access
+import ./entries
+import ./parish { all_to, name_from }
+import ./state { Adult, Consent, SavedHome, Say, State, Trace, Traces }
+import ./traces
+
+// ## The first release
+// An adult's id is their first name. It knew an address by its first two words, and no children.
+
+data FirstRelease { db: State = State {}, now: Moment = Moment.epoch() + 24h }
+
+fn FirstRelease.household_of(self, id: Str) -> Text {
+  @db.adults.get(id)?.household else panic("not on the roll")
+}
+
+// Adds or moves an adult, to the home of `beside` or to a new one.
+fn FirstRelease.place(edit self, id: Str, beside: Str? = none) {
+  @now += 1h
+  var tx = fake_tx("vi", @now)
+  household = if beside is some(other) { @household_of(other) } else { tx.new_id() }
+  previous = @db.adults.get(id)?.household
+  @db.adults.put(id, Adult { name: name_from(id), household })
+  if previous is some(left) {
+    @db.says.put((left, id), Say { since: @now, reach: :everything })
+    if not @db.is_lived_in(left) { @db.homes.remove(left) }
+  }
+
+  @record(household)
+}
+
+fn FirstRelease.choose(edit self, id: Str, choices: Choices) {
+  @now += 1h
+  @db.consents.put(id, Consent { choices, given_at: @now })
+}
+
+fn FirstRelease.save(edit self, id: Str, details: Home) {
+  @now += 1h
+  household = @household_of(id)
+  @db.homes.put(household, Private(household, SavedHome { details }))
+  @record(household)
+}
+
+fn FirstRelease.give_up(edit self, id: Str, household: Str) { @db.says.remove((household, id)) }
+
+fn early_fingerprints(details: Home) -> List<Text> {
+  words = text_search.fold(details.address).replace(",", "").words().list()
+  var found = List<Text>()
+  if not words.is_empty() { found.push("address {words[..2].join(" ")}") }
+  if details.phone != "" { found.push("phone {details.phone.replace("-", "")}") }
+  found
+}
+
+fn FirstRelease.record(edit self, household: Str) {
+  for id in @db.residents(household) {
+    var all = traces.saved_for(@db, id)
+    for fingerprint in early_fingerprints(@db.home_of(household)) {
+      if all.has(Trace { fingerprint, household }) { continue }
+      sources = all.filter(it => it.fingerprint == fingerprint)
+      for other in sources.flat_map(it => @db.sharers(it.household, :everything)) {
+        if @db.consents.has(other) and @household_of(other) != household {
+          @db.says.put((household, other), Say { since: @now, reach: :everything })
+        }
+      }
+
+      all.push(Trace { fingerprint, household })
+    }
+
+    @db.traces.put(id, Private(id, Traces { all }))
+  }
+}
+
+fn FirstRelease.upgraded(self) -> State {
+  var db = copy @db
+  traces.catch_up(edit db, @now + 1h)
+  db
+}
+
+// Returns the details in the booklet after the upgrade.
+fn FirstRelease.printed(self) -> List<Text> {
+  var db = @upgraded()
+  db.adults.insert("vi", Adult { name: name_from("Vi"), household: "vi", account: "vi" })
+  booklet = entries.all(db, access.viewer(db, fake_user("vi")).narrowed_to(:booklet))
+  booklet.flat_map(it => [it.address, it.phone, it.children].filter_map(detail => detail?.text))
+}
+
+// ## Set histories
+
+const elm_street = Home { address: "12 Elm Street", phone: "555-0100", children: "Mia" }
+
+// Bo has been moved out of Ann's home and retyped its details, and Cy has joined him.
+fn retyped(has_ann_chosen: Bool = false) -> FirstRelease {
+  var first = FirstRelease {}
+  first.place("ann")
+  if has_ann_chosen { first.choose("ann", Choices {}) }
+  first.place("bo", beside: "ann")
+  first.choose("bo", all_to(:booklet))
+  first.save("bo", elm_street)
+  first.place("bo")
+  first.save("bo", elm_street)
+  first.place("cy", beside: "bo")
+  first.choose("cy", all_to(:booklet))
+  first
+}
+
+type Sequel = bo_stays | bo_moves_on | bo_moves_back | cy_takes_them
+
+fn FirstRelease.play(edit self, sequel: Sequel) {
+  match sequel {
+    :bo_stays => {}
+    :bo_moves_on => @place("bo")
+    :bo_moves_back => @place("bo", beside: "ann")
+    :cy_takes_them => {
+      @place("cy")
+      @save("cy", elm_street)
+      @save("bo", Home {})
+    }
+  }
+}
+
+test "an upgrade holds back retyped details, wherever whoever took them has gone" {
+  var first = retyped()
+  first.play(each(Sequel.all))
+  if each(false, true) { first.choose("ann", Choices {}) }
+  expect first.printed() == []
+}
+
+test "so it does if she chose after they were retyped, and he then came back and left again" {
+  var first = retyped()
+  first.choose("ann", Choices {})
+  first.play(:bo_moves_back)
+  first.play(each(:bo_moves_on, :cy_takes_them))
+  expect first.printed() == []
+}
+
+test "a say that was given up stays given up, even if he has given up his own too" {
+  var first = retyped(has_ann_chosen: true)
+  first.play(each(Sequel.all))
+  first.give_up("ann", first.household_of("cy"))
+  if each(false, true) { first.give_up("bo", first.household_of("ann")) }
+  expect first.printed() == ["12 Elm Street", "555-0100", "Mia"]
+}
+
+test "an upgrade doesn't hide a new address that was typed over hers" {
+  var first = retyped()
+  first.save("bo", Home { address: "9 Ash Way" })
+  first.play(each(:bo_stays, :bo_moves_on))
+  expect first.printed() == ["9 Ash Way"]
+}
