@@ -1,4 +1,5 @@
 // Saves data as the first release did, and checks what the booklet has once this one has started.
+import random
 import text_search
 import server/backend { fake_user }
 import server/private_rows { Private }
@@ -152,4 +153,58 @@ test "an upgrade doesn't hide a new address that was typed over hers" {
   first.save("bo", Home { address: "9 Ash Way" })
   first.play(each(:bo_stays, :bo_moves_on))
   expect first.printed() == ["9 Ash Way"]
+}
+
+// ## Drawn histories
+
+const movers: List<Text> = ["bo", "cy", "di"]
+
+// Ann stays at home, and allows only clergy. Her details are only ever typed by those who have
+// lived with them, so wherever they are, they came from her.
+test "after any history, her details are held back unless she gave up a say, and that stays so" (
+  seed: u32,
+) {
+  set_time_limit(2m)
+  var rng = random.new(u64(seed))
+  for _ in 0..50 {
+    var first = FirstRelease {}, knowing = Set<Text>(), reached = Set<Text>()
+    var given_up = Set<Text>()
+    first.place("ann")
+    first.save("ann", elm_street)
+    for id in movers {
+      first.place(id, beside: if id == "bo" { some("ann"[..]) } else { none })
+      first.choose(id, all_to(:booklet))
+    }
+
+    // She chooses before this step, if the history gets that far.
+    chooses_at = rng.below(3) * rng.below(16)
+    for step in 0..24 {
+      for id in movers {
+        if first.db.home_of(first.household_of(id)) == elm_street { knowing.add(id) }
+      }
+
+      if step == chooses_at { first.choose("ann", Choices {}) }
+      (id, other) = (movers[rng.below(3)], (movers + ["ann"])[rng.below(4)])
+      household = first.household_of(id)
+      is_with_ann = household == first.household_of("ann")
+      match rng.below(8) {
+        0 => first.place(id)
+        1 | 2 => if first.household_of(other) != household { first.place(id, beside: other) }
+        3 => if not is_with_ann { first.save(id, Home {}) }
+        4 => if chooses_at == 0 and first.db.says.has((household, "ann")) {
+          first.give_up("ann", household)
+          given_up.add(household)
+        }
+        else => if knowing.has(id) {
+          first.save(id, elm_street)
+          reached.add(household)
+        }
+      }
+    }
+
+    if given_up.is_empty() { expect first.printed() == [] }
+    says = first.upgraded().says_of("ann")
+    expect says.all(it => reached.has(it))
+    expect says.all(it => not given_up.has(it) or first.db.says.has((it, "ann")))
+  }
 }
