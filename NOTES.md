@@ -61,7 +61,7 @@ What nobody can do to me:
 - But a say that comes only from a child's name covers that household's children's names alone, and follows only those into further households. Its notice says so. If an address or a number brings the same person a say too, it covers everything. So does every say that was saved before says could be narrow.
 - My listing offers each say that still limits someone else, once for a household however often it was started afresh, and even if nobody lives there now. Nobody can give up their say over the household that they live in.
 - If a say has come to cover more than I was asked about, my answer gives up nothing. I'm told so, and see the new notice. More children's names aren't more. After a question about "the details that it had before", another fresh start is.
-- Saving a detail unchanged doesn't bring back a say that was given up. Typing it in anew does, for someone who still lives where it was shared.
+- Saving a detail unchanged doesn't bring back a say that was given up. Typing it in anew does, for someone who still lives where it was shared. An upgrade doesn't, where the saved data shows that it was given up, even if it now recognizes another detail there.
 - Someone who has been placed in a household can confirm a guess at the details that it had then, by seeing that their own copy is held back. A housemate's own number can be confirmed in the same way. Ten tries are taken to be few enough, though one can hold dozens of children's names.
 - Each save that enters a new address, number or list of children uses one of that account's tries, even if it only mends a typo. With none left, an adult can still clear a detail, and change their name and their choices.
 - An address or a children's line is refused if it has seven or more digits that only spaces, dots, dashes or brackets separate, unless they're exactly a postal code shaped like 62704-1234. A comma or a line break ends the run. A home phone or an own number is refused if it ends in a bracket, or in one digit set apart.

@@ -135,8 +135,13 @@ fn words_of(text: Str) -> List<Text> {
     .map(it => Text(it))
 }
 
-// What has just happened in a household. `before` is what the form had in it.
-pub type Event = arrived(adult: Text) | home_saved(before: Home) | other
+// What has just happened in a household. `before` is what the form had in it, and `given_up` are
+// those who have given up a say there.
+pub type Event =
+  | arrived(adult: Text)
+  | home_saved(before: Home)
+  | started(given_up: List<Text>)
+  | other
 
 // Call this whenever a household gains an adult or a detail.
 pub fn record(edit db: State, now: Moment, household: Str, event: Event) {
@@ -231,6 +236,7 @@ pub fn record(edit db: State, now: Moment, household: Str, event: Event) {
   }
 
   _ = note_origins(edit db, household, brought)
+  if event is :started(given_up) { owed.retain(it => not given_up.has(it.0)) }
   give_says(edit db, now, household, owed)
   add_traces(edit db, residents, shared.map(fingerprint => Trace { fingerprint, household }))
   prove every earlier in brought { has_noted(old db, db, household, earlier) }
@@ -497,13 +503,26 @@ pub fn catch_up(edit db: State, now: Moment) {
     db.are_origins_complete = true
   }
 
-  give_missing_says(edit db, now)
-  record_all(edit db, now)
+  // These come first, since recording changes the order of an adult's traces.
+  passages = all_passages(db)
+  given_up = says_given_up(db, passages)
+  record_all(edit db, now, given_up)
+  if not db.are_says_complete {
+    give_missing_says(edit db, now, passages, given_up)
+    db.are_says_complete = true
+  }
 }
 
+// By household, those who have given up a say there.
+type GivenUp = Map<Text, List<Text>>
+
 // An earlier release may not have traced all that this one does.
-fn record_all(edit db: State, now: Moment) {
-  for household in db.households() { record(edit db, now, household, :other) }
+fn record_all(edit db: State, now: Moment, given_up: GivenUp) {
+  claim keeps_all(old db, db)
+
+  for household in db.households() {
+    record(edit db, now, household, :started(given_up.get(household) else []))
+  }
 }
 
 const bare_boxes: List<Text> = [
@@ -565,37 +584,127 @@ fn note_earlier_origins(edit db: State) {
   while is_growing {
     is_growing = false
     for journey in journeys {
-      for at, trace in journey {
-        // Boxes with different numbers begin alike.
-        if bare_boxes.has(trace.fingerprint) and has_box_in(journey, trace.household) { continue }
-        earlier = journey[..at].filter(it => it.fingerprint == trace.fingerprint)
-        if note_origins(edit db, trace.household, earlier) { is_growing = true }
+      for (from, to) in steps_in(journey) {
+        if note_origins(edit db, to.household, [from]) { is_growing = true }
       }
     }
   }
 }
 
-// Data from an earlier release may lack the says of those who hadn't chosen when a detail was
-// retyped. This gives them, once. Whoever last chose before their housemate left was given a say at
-// the time, so if they have none now, they gave it up.
-fn give_missing_says(edit db: State, now: Moment) {
-  if db.are_says_complete { return }
-  db.are_says_complete = true
-  for (id, household) in db.adults.all().map(row => (row.key(), row.value().household)) {
-    shared = shared_fingerprints(db, household)
-    for earlier in traces_of(db, id) {
-      if earlier.household == household or not shared.has(earlier.fingerprint) { continue }
-      left_at = db.says.get((earlier.household, id))?.since
-      missed = still_at_home(db, earlier).filter(other => {
-        had_chosen = db.consents.get(other) is some(consent)
-          and left_at is some(moment)
-          and consent.given_at < moment
-        not had_chosen and not db.says.has((household, other))
-      })
+// Pairs each trace with each later one of the same detail.
+fn steps_in(journey: [Trace]) -> List<(Trace, Trace)> {
+  var steps = List<(Trace, Trace)>()
+  for at, to in journey {
+    // Boxes with different numbers begin alike.
+    if bare_boxes.has(to.fingerprint) and has_box_in(journey, to.household) { continue }
+    steps += journey[..at].filter(it => it.fingerprint == to.fingerprint).map(from => (from, to))
+  }
 
-      give_says(edit db, now, household, missed.map(it => (it, reach_of(earlier.fingerprint))))
+  steps
+}
+
+// The holder shared an address or a number in one household, and later in another.
+data Passage { holder: Text, from: Trace, to: Trace }
+
+fn all_passages(db: State) -> List<Passage> {
+  db.traces.all().keys().flat_map(holder => {
+    journey = traces_of(db, holder).filter(it => reach_of(it.fingerprint) is :everything)
+    steps_in(journey).map(((from, to)) => Passage { holder, from, to })
+  })
+}
+
+// No release has noted that a say was given up, so this finds those that were given and are gone.
+fn says_given_up(db: State, passages: [Passage]) -> GivenUp {
+  var given = passages.flat_map(passage => {
+    still_at_home(db, passage.from)
+      .filter(id => db.are_says_complete or was_given_say(db, id, passage, passages))
+      .map(id => (id, passage.to.household))
+  })
+
+  // Since the first release, someone who comes back to the roll has had traces without says.
+  if not db.are_says_complete {
+    given += db.traces.all().keys().flat_map(id => traces_of(db, id).map(it => (id, it.household)))
+  }
+
+  var given_up = GivenUp()
+  for (id, household) in given {
+    if not db.sharers(household, :everything).has(id) {
+      given_up.get_or_insert(household, []).push(id)
     }
   }
+
+  given_up
+}
+
+// The first release passed a say on only if its owner had chosen, and had one where the detail was.
+fn was_given_say(db: State, id: Str, passage: Passage, all: [Passage]) -> Bool {
+  chosen_at = db.consents.get(id)?.given_at else return false
+  if not is_before(db, chosen_at, passage, all) { return false }
+  since = say_since(db, id, passage.from) else return true
+
+  // A say's time is renewed whenever a detail arrives, so they may have had it all along.
+  home = db.adults.get(id)?.household
+  away = all.filter(it => it.to.fingerprint == passage.to.fingerprint and it.to.household != home)
+  is_before(db, since, passage, all) or away.all(it => is_before(db, chosen_at, it, all))
+}
+
+// A passage's time wasn't noted. But it came after its second household was made, and after its
+// holder had left the first.
+fn is_before(db: State, moment: Moment, passage: Passage, all: [Passage]) -> Bool {
+  if made_at(passage.to.household) is some(made) and moment < made { return true }
+
+  // Their say has the time that they left, unless they came back, or a detail of theirs did.
+  (holder, home) = (passage.holder, passage.from.household)
+  left_at = say_since(db, holder, passage.from) else return false
+  moment < left_at <= (say_since(db, holder, passage.to) else left_at) and not all.any(it => {
+    it.to.household == home
+      and it.holder != holder
+      and db.sharers(it.from.household, :everything).has(holder)
+  })
+}
+
+fn say_since(db: State, id: Str, trace: Trace) -> Moment? {
+  db.says.get((trace.household, id))?.since
+}
+
+// The store's ids begin with 14 hex digits, which count microseconds.
+fn made_at(household: Str) -> Moment? {
+  Moment.checked_from_ms(try household.first_bytes(14).parse_digits(16) / 1_000)
+}
+
+// The first release gave no say to those who hadn't chosen when a detail was retyped. This follows
+// each detail from their home through every pair of hands, but not past a say that they gave up.
+fn give_missing_says(edit db: State, now: Moment, passages: [Passage], given_up: GivenUp) {
+  claim keeps_says(old db, db)
+
+  var owed = Map<Trace, List<Text>>(), is_growing = true
+  while is_growing {
+    is_growing = false
+    for Passage { from, to, .. } in passages {
+      for id in still_at_home(db, from) + (owed.get(from) else []) {
+        if (owed.get(to) else []).has(id) or (given_up.get(to.household) else []).has(id) {
+          continue
+        }
+
+        owed.get_or_insert(to, []).push(id)
+        is_growing = true
+      }
+    }
+  }
+
+  for trace, ids in owed {
+    if is_typed_over(db, trace) { continue }
+    missed = ids.filter(id => not db.says.has((trace.household, id)))
+    give_says(edit db, now, trace.household, missed.map(id => (id, Reach.everything)))
+  }
+}
+
+// Returns whether a household now has only other details, which a say would hide for no reason.
+fn is_typed_over(db: State, trace: Trace) -> Bool {
+  listed = home_fingerprints(db.home_of(trace.household))
+  own = db.sharers(trace.household, :everything)
+    .filter_map(id => phone_fingerprint(db.phone_of(id)))
+  not listed.is_empty() and not (listed + own).has(trace.fingerprint)
 }
 
 // ## Reading traces
@@ -828,7 +937,7 @@ spec fn Event.enters(self, holder: Str, fingerprint: Str) -> Bool {
   match self {
     :arrived(id) => id == holder
     :home_saved(before) => not home_fingerprints(before).has(fingerprint)
-    :other => false
+    :started(_) | :other => false
   }
 }
 

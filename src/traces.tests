@@ -901,7 +901,7 @@ fn says_after_upgrade(his: Home, she_chose_at: Duration?) -> List<Text> {
     })
   }
 
-  give_missing_says(edit db, Moment.epoch() + 4h)
+  catch_up(edit db, Moment.epoch() + 4h)
   db.absent("his", :everything)
 }
 
@@ -917,7 +917,7 @@ test "a start traces the children that an earlier release didn't, and a second c
   db.adults.insert("bo", state.Adult { name: parish.name_from("Bo"), household: "lees" })
   db.homes.insert("lees", Private("lees", state.SavedHome { details: Home { children: "Mia" } }))
   for _ in 0..2 {
-    record_all(edit db, Moment.epoch())
+    catch_up(edit db, Moment.epoch())
     expect traces_of(db, "bo") == [Trace { fingerprint: "child mia", household: "lees" }]
   }
 }
@@ -937,7 +937,7 @@ test "a start recognizes a saved address that an earlier release knew only by it
   typed = Trace { fingerprint: "address apt b", household: "his" }
   db.traces.insert("ann", Private("ann", Traces { all: [shared] }))
   db.traces.insert("bo", Private("bo", Traces { all: [shared, typed] }))
-  record_all(edit db, Moment.epoch())
+  catch_up(edit db, Moment.epoch())
   expect db.absent("his", :everything) == ["ann"]
 }
 

@@ -9,7 +9,7 @@ import ../share/home { Home }
 import ./access
 import ./entries
 import ./parish { all_to, name_from }
-import ./state { Adult, Consent, SavedHome, Say, State, Trace, Traces }
+import ./state { Adult, Consent, SavedHome, SavedPhone, Say, State, Trace, Traces }
 import ./traces
 
 // ## The first release
@@ -148,6 +148,34 @@ test "a say that was given up stays given up, even if he has given up his own to
   expect first.printed() == ["12 Elm Street", "555-0100", "Mia"]
 }
 
+test "so it does in a household that's older than her choices, or if he respelled the address" {
+  var first = FirstRelease {}
+  for id in ["ann", "cy"] { first.place(id) }
+  first.place("bo", beside: "ann")
+  first.choose("ann", Choices {})
+  first.choose("cy", all_to(:booklet))
+  first.choose("bo", all_to(:booklet))
+  first.save("bo", elm_street)
+  first.place("bo", beside: "cy")
+  address = each(elm_street.address, "Apt B-4, 12 Elm Street")
+  first.save("bo", Home { ..elm_street, address })
+  first.give_up("ann", first.household_of("cy"))
+  first.play(each(:bo_stays, :bo_moves_on, :bo_moves_back))
+  first.db.are_says_complete = each(false, true)  // as it is under each later release
+  expect first.printed() == [address, "555-0100", "Mia"]
+}
+
+test "she gets a say where the details were cleared, or where her number is now someone's own" {
+  var first = retyped()
+  is_cleared = each(true, false)
+  first.save("bo", if is_cleared { Home {} } else { Home { address: "9 Ash Way" } })
+  if not is_cleared {
+    first.db.phones.put("cy", Private("cy", SavedPhone { number: "555-0100" }))
+  }
+
+  expect first.upgraded().says_of("ann") == [first.household_of("cy")]
+}
+
 test "an upgrade doesn't hide a new address that was typed over hers" {
   var first = retyped()
   first.save("bo", Home { address: "9 Ash Way" })
@@ -168,30 +196,40 @@ test "after any history, her details are held back unless she gave up a say, and
   var rng = random.new(u64(seed))
   for _ in 0..50 {
     var first = FirstRelease {}, knowing = Set<Text>(), reached = Set<Text>()
-    var given_up = Set<Text>()
+    var given_up = Set<Text>(), returned = Set<Text>()
     first.place("ann")
     first.save("ann", elm_street)
+
+    // She gives says up only if she chose at the start. Otherwise that can't always be told.
+    chooses_at = if rng.below(2) == 0 { none } else { some(rng.below(32)) }
+    if chooses_at is none { first.choose("ann", Choices {}) }
     for id in movers {
       first.place(id, beside: if id == "bo" { some("ann"[..]) } else { none })
       first.choose(id, all_to(:booklet))
     }
 
-    // She chooses before this step, if the history gets that far.
-    chooses_at = rng.below(3) * rng.below(16)
     for step in 0..24 {
       for id in movers {
         if first.db.home_of(first.household_of(id)) == elm_street { knowing.add(id) }
       }
 
-      if step == chooses_at { first.choose("ann", Choices {}) }
+      if chooses_at == step { first.choose("ann", Choices {}) }
       (id, other) = (movers[rng.below(3)], (movers + ["ann"])[rng.below(4)])
       household = first.household_of(id)
       is_with_ann = household == first.household_of("ann")
       match rng.below(8) {
         0 => first.place(id)
-        1 | 2 => if first.household_of(other) != household { first.place(id, beside: other) }
+        1 | 2 => if first.household_of(other) != household {
+          // Moving there and back again can erase the only sign of when she chose (README.md).
+          if chooses_at is not none and first.db.says.has((first.household_of(other), id)) {
+            if returned.has(id) { continue }
+            returned.add(id)
+          }
+
+          first.place(id, beside: other)
+        }
         3 => if not is_with_ann { first.save(id, Home {}) }
-        4 => if chooses_at == 0 and first.db.says.has((household, "ann")) {
+        4 => if chooses_at is none and first.db.says.has((household, "ann")) {
           first.give_up("ann", household)
           given_up.add(household)
         }
