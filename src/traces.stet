@@ -494,7 +494,7 @@ pub fn by_slip(name: Name) -> Text { "slip {unicode.words(names.fold(name.full()
 // Call this at each start.
 pub fn catch_up(edit db: State, now: Moment) {
   // A start forgets nothing that anyone has shared, and ends no say.
-  claim keeps_all(old db, db)
+  claim keeps_all(old db, db) and keeps_left_traces(old db, db)
 
   // Any release that noted origins had numbered the boxes too.
   if not db.are_origins_complete {
@@ -535,7 +535,7 @@ const bare_boxes: List<Text> = [
 // An early release may have traced a box by its first two words alone, which no longer match it.
 // This takes such a trace to be also of the box that its household has now.
 fn add_box_numbers(edit db: State) {
-  claim keeps_traces(old db, db)
+  claim keeps_traces(old db, db) and keeps_left_traces(old db, db)
 
   for id in db.traces.all().keys() {
     db.traces.put(id, Private(id, with_box_numbers(db, traces_of(db, id))))
@@ -572,6 +572,8 @@ fn has_box_in(traces: [Trace], household: Str) -> Bool {
 // An earlier release didn't note origins. This works them out from the order in which each
 // adult last shared each detail. Whoever has come back home may have shared it there first.
 fn note_earlier_origins(edit db: State) {
+  claim keeps_origins(old db, db)
+
   var journeys = histories(db)
   for (id, home) in db.adults.all().map(row => (row.key(), row.value().household)) {
     if not db.says.has((home, id)) { continue }
@@ -957,6 +959,15 @@ spec fn keeps_traces(before: State, after: State) -> Bool {
   every id: Text {
     (before.traces.row(id) is none or after.traces.row(id) is not none)
       and every trace in traces_of(before, id) { traces_of(after, id).has(trace) }
+  }
+}
+
+spec fn keeps_left_traces(before: State, after: State) -> Bool {
+  every key: Text {
+    (before.left_traces.row(key) is none or after.left_traces.row(key) is not none)
+      and every trace in traces_in(before.left_traces.row(key)) {
+        traces_in(after.left_traces.row(key)).has(trace)
+      }
   }
 }
 
