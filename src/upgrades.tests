@@ -51,7 +51,7 @@ fn FirstRelease.save(edit self, id: Str, details: Home) {
 fn FirstRelease.give_up(edit self, id: Str, household: Str) { @db.says.remove((household, id)) }
 
 fn early_fingerprints(details: Home) -> List<Text> {
-  words = text_search.fold(details.address).replace(",", "").words().list()
+  words = text_search.fold(details.address).replace(",", "").replace("-", " ").words().list()
   var found = List<Text>()
   if not words.is_empty() { found.push("address {words[..2].join(" ")}") }
   if details.phone != "" { found.push("phone {details.phone.replace("-", "")}") }
@@ -181,6 +181,42 @@ test "an upgrade doesn't hide a new address that was typed over hers" {
   first.save("bo", Home { address: "9 Ash Way" })
   first.play(each(:bo_stays, :bo_moves_on))
   expect first.printed() == ["9 Ash Way"]
+}
+
+test "an upgrade holds back an address that was retyped in another order, whoever has it now" {
+  (shared, typed) = each(
+    ("12 Elm Street, Apt B-4", "Apt B-4, 12 Elm Street"),
+    ("Apt B-4, 12 Elm Street", "12 Elm Street"),
+    ("Rose Cottage, Box 44, 12 Elm Street", "12 Elm Street"),
+    ("12 Elm Street, Box 44", "Rose Cottage, Box 44"),
+  )
+
+  var first = FirstRelease {}
+  first.place("ann")
+  first.place("bo", beside: "ann")
+  first.save("bo", Home { address: shared })
+  first.place("bo")
+  first.save("bo", Home { address: typed })
+  first.place("cy", beside: "bo")
+  for id in ["bo", "cy"] { first.choose(id, all_to(:booklet)) }
+  first.play(each(:bo_stays, :bo_moves_on))
+  first.db.are_says_complete = each(false, true)
+  expect first.printed() == []
+}
+
+test "an upgrade doesn't let someone who has left test a guess at what she has added since" {
+  var first = FirstRelease {}
+  first.place("ann")
+  first.place("bo", beside: "ann")
+  first.save("bo", Home { address: "Rose Cottage" })
+  first.place("bo")
+  first.save("ann", Home { address: "Rose Cottage, 9 Quiet Lane" })
+  var db = first.upgraded()
+  his = first.household_of("bo")
+  db.homes.put(his, Private(his, SavedHome { details: Home { address: "9 Quiet Lane" } }))
+  traces.record(edit db, first.now, his, :home_saved(Home {}))
+  traces.catch_up(edit db, first.now)
+  expect db.says_of("ann") == []
 }
 
 // ## Drawn histories
