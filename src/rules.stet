@@ -29,6 +29,7 @@ pub State is saved_state.Stored {
       recovery_codes,
       are_says_complete: _,
       are_origins_complete: _,
+      are_places_complete: _,
     } = after
 
     // ## The roll

@@ -157,11 +157,14 @@ pub type State {
   // By account, for those that came from a slip: the hash of the code that resets its password.
   pub recovery_codes: store.Table<Text, Text> = store.Table(),
 
-  // Whether `traces.give_missing_says` has been run on this data.
+  // Whether those who hadn't chosen have been given their says, which the first release didn't do.
   pub are_says_complete: Bool = false,
 
-  // The same for `traces.add_box_numbers` and `traces.note_earlier_origins`.
+  // Whether `traces.add_box_numbers` and `traces.note_earlier_origins` have been run on this data.
   pub are_origins_complete: Bool = false,
+
+  // Whether the saved addresses have been compared by their houses and boxes, wherever those stand.
+  pub are_places_complete: Bool = false,
 }
 
 pub State is store.Tables

@@ -504,13 +504,13 @@ pub fn catch_up(edit db: State, now: Moment) {
   }
 
   // These come first, since recording changes the order of an adult's traces.
-  passages = all_passages(db)
-  given_up = says_given_up(db, passages)
+  given_up = says_given_up(db, all_passages(db, id => traces_of(db, id)))
+  if db.are_places_complete { return record_all(edit db, now, given_up) }
+  passages = all_passages(db, id => with_whole_addresses(db, traces_of(db, id)))
   record_all(edit db, now, given_up)
-  if not db.are_says_complete {
-    give_missing_says(edit db, now, passages, given_up)
-    db.are_says_complete = true
-  }
+  give_missing_says(edit db, now, passages, given_up)
+  db.are_says_complete = true
+  db.are_places_complete = true
 }
 
 // By household, those who have given up a say there.
@@ -608,11 +608,30 @@ fn steps_in(journey: [Trace]) -> List<(Trace, Trace)> {
 // The holder shared an address or a number in one household, and later in another.
 data Passage { holder: Text, from: Trace, to: Trace }
 
-fn all_passages(db: State) -> List<Passage> {
+fn all_passages(db: State, journey_of: fn(Str) -> List<Trace>) -> List<Passage> {
   db.traces.all().keys().flat_map(holder => {
-    journey = traces_of(db, holder).filter(it => reach_of(it.fingerprint) is :everything)
+    journey = journey_of(holder).filter(it => reach_of(it.fingerprint) is :everything)
     steps_in(journey).map(((from, to)) => Passage { holder, from, to })
   })
+}
+
+// An earlier release traced only the start of an address. If a household's still begins that way,
+// this adds the rest of it. That isn't saved, since the rest may be new, and whoever has left could
+// then test guesses at it.
+fn with_whole_addresses(db: State, traces: [Trace]) -> List<Trace> {
+  var journey = Set<Trace>()
+  for trace in traces {
+    journey.add(trace)
+    whole = home_fingerprints(Home { address: db.home_of(db.current_id(trace.household)).address })
+    if not whole.has(trace.fingerprint) { continue }
+    for fingerprint in whole {
+      if not traces.has(Trace { ..trace, fingerprint }) {
+        journey.add(Trace { ..trace, fingerprint })
+      }
+    }
+  }
+
+  journey.keys()
 }
 
 // No release has noted that a say was given up, so this finds those that were given and are gone.
@@ -674,8 +693,9 @@ fn made_at(household: Str) -> Moment? {
   Moment.checked_from_ms(try household.first_bytes(14).parse_digits(16) / 1_000)
 }
 
-// The first release gave no say to those who hadn't chosen when a detail was retyped. This follows
-// each detail from their home through every pair of hands, but not past a say that they gave up.
+// The first release gave no say to those who hadn't chosen when a detail was retyped, and later
+// ones missed some addresses. This follows each detail from its sharers' home through every pair of
+// hands, but not past a say that they gave up.
 fn give_missing_says(edit db: State, now: Moment, passages: [Passage], given_up: GivenUp) {
   claim keeps_says(old db, db)
 
