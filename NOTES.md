@@ -1,7 +1,7 @@
 # Notes
 
 ## Open questions
-1. **Should "Whom to call" name someone who has kept their name or number out of the booklet?** Here it doesn't. The ticket makes no exception, but a slip is paper, read by a volunteer and by someone who hasn't joined, and nobody's name or number may go further than they allow. So a slip has only what the booklet would. A parish whose clergy and volunteers all stop at "All members", or haven't chosen, gets "Ask at the parish office". Naming them would take a choice of its own.
+None.
 
 ## Rules that must always hold
 Who may see and do what:
@@ -60,7 +60,7 @@ What nobody can do to me:
 - A say covers all that a household shares, even details that are entered later, until it's started afresh.
 - But a say that comes only from a child's name covers that household's children's names alone, and follows only those into further households. Its notice says so. If an address or a number brings the same person a say too, it covers everything. So does every say that was saved before says could be narrow.
 - My listing offers each say that still limits someone else, once for a household however often it was started afresh, and even if nobody lives there now. Nobody can give up their say over the household that they live in.
-- If a say has come to cover more than I was asked about, my answer gives up nothing. I'm told so, and see the new notice. More children's names aren't more. After a question about "the details that it had before", another fresh start is.
+- If a say has come to cover more than I was asked about, my answer gives up nothing. I'm told so, and see the new notice. Another child's name doesn't count as more. If I was asked about the children's names and "the details that it had before", another fresh start does.
 - Saving a detail unchanged doesn't bring back a say that was given up. Typing it in anew does, for someone who still lives where it was shared. An upgrade doesn't, where the saved data shows that it was given up, even if it now recognizes another detail there.
 - Someone who has been placed in a household can confirm a guess at the details that it had then, by seeing that their own copy is held back. A housemate's own number can be confirmed in the same way. Ten tries are taken to be few enough, though one can hold dozens of children's names.
 - Each save that enters a new address, number or list of children uses one of that account's tries, even if it only mends a typo. With none left, an adult can still clear a detail, and change their name and their choices.
