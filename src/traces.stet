@@ -346,7 +346,18 @@ fn is_another_home(db: State, origin: Str, household: Str) -> Bool {
 pub fn give_back_says(edit db: State, now: Moment, id: Str, household: Str) {
   claim keeps_says(old db, db) and has_says_back(old db, db, id, household)
 
-  give_says_for(edit db, now, id, household, traces_of(db, id))
+  own = traces_of(db, id)
+  prove every origin: Trace {
+    every trace in own {
+      if trace.fingerprint == origin.fingerprint
+          and db.current_id(trace.household) == household
+          and db.current_id(origin.household) == household {
+        is_from_home(db, own, household, origin)
+      }
+    }
+  }
+
+  give_says_for(edit db, now, id, household, own)
 }
 
 // `own` are the adult's traces from before they came back.
