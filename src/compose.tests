@@ -1,5 +1,6 @@
+import ./lees { elm_street }
+
 const open = Choices { name: :booklet, address: :booklet, phone: :booklet, children: :booklet }
-const elm_street = Home { address: "12 Elm St", phone: "555-0100", children: "Mia" }
 
 fn resident(given: Str, family: Str, choices: Choices, phone: Str = "") -> Resident {
   Resident { name: Name { given, family }, choices, phone }
@@ -10,7 +11,7 @@ test "a hidden spouse's surname isn't in the heading" {
   household = Household { residents: [resident("Bo", "Zane", open), ann], home: elm_street }
   expect entry(household, :clergy)?.heading() == "Abbot & Zane"
   expect entry(household, each(:members, :booklet))?.heading() == "Zane"
-  expect entry(household, :booklet)?.address?.text == "12 Elm St"
+  expect entry(household, :booklet)?.address?.text == "12 Elm Street"
 }
 
 test "each shared detail stops at its most cautious sharer" {

@@ -3,37 +3,27 @@ import tasks
 import test_tabs { css }
 import server/scenarios { becomes_true }
 import ../share/choices { Choices }
+import ./lees { elm_street, her_name_and_phone, in_full, the_lees }
 import ./main { play }
-import ./parish { Parishioner, admin, all_to, enrolled, joined, move, ordain, person, start_afresh }
+import ./parish {
+  Parishioner, admin, all_to, enrolled, joined, move, ordain, person, start_afresh, take_off_roll,
+}
 import ./roll
 
 with scenarios
 
-const elm_street = Home { address: "12 Elm St", phone: "555-0100", children: "Mia" }
-
-// Bo allows everything, and keeps the details. Ann allows her name, but not the address or the
-// children's names.
-fn the_lees() -> (Parishioner, Parishioner) {
-  bo = joined("Bo Lee")
-  ann = joined("Ann Lee", beside: bo.id)
-  bo.choose(all_to(:booklet))
-  ann.choose(Choices { name: :members, phone: :members })
-  bo.save_home(elm_street)
-  (ann, bo)
-}
-
 test "members see what both allow, and clergy see the rest" {
   play(() => {
-    (_, cy) = (the_lees(), joined("Cy Moss"))
+    (_, cy) = (the_lees(her_name_and_phone), joined("Cy Moss"))
     expect cy.reads() == ["Ann Lee, Bo Lee, 555-0100"]
     ordain(cy.id)
-    expect cy.reads() == ["Ann Lee, Bo Lee, 12 Elm St, 555-0100, Mia", "Cy Moss"]
+    expect cy.reads() == ["Ann Lee, Bo Lee, 12 Elm Street, 555-0100, Mia", "Cy Moss"]
   })
 }
 
 test "an adult who hasn't answered holds back all that their household shares" {
   play(() => {
-    (_, bo) = the_lees()
+    (_, bo) = the_lees(her_name_and_phone)
     _ = enrolled("Gran Lee", beside: bo.id)
     expect bo.reads() == ["Ann Lee, Bo Lee"]
   })
@@ -41,7 +31,7 @@ test "an adult who hasn't answered holds back all that their household shares" {
 
 test "moving a cautious adult out shows nothing more, until they give up their say" {
   play(() => {
-    (ann, bo) = the_lees()
+    (ann, bo) = the_lees(her_name_and_phone)
     move(ann.id)
     expect bo.reads() == ["Ann Lee", "Bo Lee, 555-0100"]
 
@@ -51,7 +41,7 @@ test "moving a cautious adult out shows nothing more, until they give up their s
 
     former = ann.client.send(Server.homes.mine()).former
     ann.client.send(Server.homes.give_up_say(former[0].household, former[0].extent))
-    expect bo.reads() == ["Ann Lee", "Bo Lee, 12 Elm St, 555-0100, Mia"]
+    expect bo.reads() == ["Ann Lee", in_full]
   })
 }
 
@@ -65,7 +55,7 @@ fn Parishioner.give_up_offered_say(self) {
 
 test "a say that holds back a number can be given up, even once its household is gone" {
   play(() => {
-    (ann, bo) = the_lees()
+    (ann, bo) = the_lees(her_name_and_phone)
     ann.choose(Choices {})
     move(ann.id)
     if each(false, true) { start_afresh(bo.id) } else { move(bo.id) }
@@ -78,20 +68,20 @@ test "a say that holds back a number can be given up, even once its household is
 
 test "a say that's given up after one fresh start doesn't come back after the next" {
   play(() => {
-    (ann, bo) = the_lees()
+    (ann, bo) = the_lees(her_name_and_phone)
     move(ann.id)
     start_afresh(bo.id)
     bo.save_home(elm_street)
     ann.give_up_offered_say()
     start_afresh(bo.id)
     bo.save_home(elm_street)
-    expect bo.reads() == ["Ann Lee", "Bo Lee, 12 Elm St, 555-0100, Mia"]
+    expect bo.reads() == ["Ann Lee", in_full]
   })
 }
 
 test "nobody is asked about a home that they had to themself, or that they still live in" {
   play(() => {
-    (ann, bo) = the_lees()
+    (ann, bo) = the_lees(her_name_and_phone)
     cy = joined("Cy Moss")
     cy.save_home(Home { address: "3 Oak Rd" })
     move(cy.id, beside: bo.id)
@@ -106,7 +96,7 @@ test "nobody is asked about a home that they had to themself, or that they still
 test "an answer about the children and the earlier details gives up no later address" {
   later = each("nothing", "an address", "an address, and then another fresh start")
   play(() => {
-    (ann, bo) = the_lees()
+    (ann, bo) = the_lees(her_name_and_phone)
     move(ann.id)
     start_afresh(bo.id)
     bo.save_home(Home { children: "Mia" })
@@ -132,7 +122,7 @@ test "an answer about the children and the earlier details gives up no later add
 
 test "if an answer about the children and a save of her address cross, the address stays hidden" {
   play(() => {
-    (ann, bo) = the_lees()
+    (ann, bo) = the_lees(her_name_and_phone)
     move(bo.id)
     mia = Home { children: "Mia" }
     bo.save_home(mia)
@@ -154,7 +144,7 @@ test "if an answer about the children and a save of her address cross, the addre
 
 test "an old screen can't give up a say over the household that she has moved back into" {
   play(() => {
-    (ann, bo) = the_lees()
+    (ann, bo) = the_lees(her_name_and_phone)
     ann.choose(Choices {})
     bo.save_phone(elm_street.phone)
     move(ann.id)
@@ -168,20 +158,20 @@ test "an old screen can't give up a say over the household that she has moved ba
 
 test "taking them off the roll shows nothing more, and a fresh start needs the details again" {
   play(() => {
-    (ann, bo) = the_lees()
-    admin().send(Server.roll.remove(Seen.of(person(ann.id))))
+    (ann, bo) = the_lees(her_name_and_phone)
+    take_off_roll(ann.id)
     expect bo.reads() == ["Bo Lee, 555-0100"]
 
-    admin().send(Server.roll.start_afresh(Seen.of(admin().send(Server.roll.list())[0].members)))
+    start_afresh(bo.id)
     expect bo.reads() == ["Bo Lee"]
     bo.save_home(elm_street)
-    expect bo.reads() == ["Bo Lee, 12 Elm St, 555-0100, Mia"]
+    expect bo.reads() == [in_full]
   })
 }
 
 test "someone who is placed in a household can't see or edit its details until they're let in" {
   play(() => {
-    (ann, bo) = the_lees()
+    (ann, bo) = the_lees(her_name_and_phone)
     household = person(ann.id).household
     expect ann.client.send(Server.homes.mine()).details is none
     expect ann.client.send(Server.homes.save(household, Edit.of(Home {}, elm_street))) fails e
@@ -201,7 +191,7 @@ test "someone who is placed in a household can't see or edit its details until t
 
 test "moving the keeper out doesn't show the details to whoever is left, or to the keeper later" {
   play(() => {
-    (ann, bo) = the_lees()
+    (ann, bo) = the_lees(her_name_and_phone)
     move(bo.id)
     expect ann.client.send(Server.homes.mine()).details == Home {}
     ann.save_home(Home { address: "3 Oak Rd" })
@@ -213,10 +203,10 @@ test "moving the keeper out doesn't show the details to whoever is left, or to t
 test "a request lapses when the last keeper leaves, even one that arrives late" {
   (is_moved, is_late) = (each(true, false), each(true, false))
   play(() => {
-    (ann, bo) = the_lees()
+    (ann, bo) = the_lees(her_name_and_phone)
     asking = Server.homes.ask(person(ann.id).household)
     if not is_late { ann.client.send(asking) }
-    if is_moved { move(bo.id) } else { parish.take_off_roll(bo.id) }
+    if is_moved { move(bo.id) } else { take_off_roll(bo.id) }
     if is_late { ann.client.send(asking) }
     cy = joined("Cy Fox", beside: ann.id)
     cy.save_home(Home { address: "3 Oak Rd" })
@@ -229,7 +219,7 @@ test "a request lapses when the last keeper leaves, even one that arrives late" 
 
 test "a request stands while any keeper is left" {
   play(() => {
-    (ann, bo) = the_lees()
+    (ann, bo) = the_lees(her_name_and_phone)
     cy = joined("Cy Fox", beside: ann.id)
     for adult in [ann, cy] {
       adult.client.send(Server.homes.ask(person(ann.id).household))
@@ -264,7 +254,7 @@ test "of two adults who enter the first details at once, one becomes the keeper"
 
 test "a move never shows the address, even if the server crashes or its disk fails partway" {
   play(() => {
-    (ann, bo) = the_lees()
+    (ann, bo) = the_lees(her_name_and_phone)
     same_call = admin().with_header("idempotency-key", "one-move")
     moving = Server.roll.move(Seen.of(person(ann.id)), none)
     _ = simulate(() => same_call.post_call(moving))
@@ -302,7 +292,7 @@ test "one adult enters the details, and lets the other in" with test_tabs {
 test "a stranger who takes a wife's name is known by his email address, and learns nothing"
     with test_tabs {
   play(() => {
-    (_, bo) = the_lees()
+    (_, bo) = the_lees(her_name_and_phone)
     cy = joined("Cy Fox", beside: bo.id).client.open_tab("/listing")
     cy.type("First name", "Ann")
     cy.type("Surname", "Lee")
@@ -326,7 +316,7 @@ test "a stranger who takes a wife's name is known by his email address, and lear
 
 test "keepers are named to each other, until one is moved out" with test_tabs {
   play(() => {
-    (ann, bo) = the_lees()
+    (ann, bo) = the_lees(her_name_and_phone)
     ann.choose(Choices {})
     (hers, his) = (ann.client.open_tab("/listing"), bo.client.open_tab("/listing"))
     expect hers.screen().contains("told your name and your email address")
@@ -350,24 +340,24 @@ test "keepers are named to each other, until one is moved out" with test_tabs {
 
 test "someone who was moved out is asked about their say" with test_tabs {
   play(() => {
-    (ann, bo) = the_lees()
+    (ann, bo) = the_lees(her_name_and_phone)
     move(ann.id)
     tab = ann.client.open_tab("/listing")
     tab.click("Give up my say")
     tab.click("Give it up")
     expect not tab.is_visible("Give up my say")
-    expect bo.reads()[1] == "Bo Lee, 12 Elm St, 555-0100, Mia"
+    expect bo.reads()[1] == in_full
   })
 }
 
 test "clergy are shown which details to keep to themselves, and can find each other"
     with test_tabs {
   play(() => {
-    (_, tom) = (the_lees(), joined("Tom Ray"))
+    (_, tom) = (the_lees(her_name_and_phone), joined("Tom Ray"))
     ordain(tom.id)
     tab = tom.client.open_tab("/")
     expect tab.texts(css(".entry :has(> .confidential) > :is(.name, .address, .phone)"))
-      == ["12 Elm St", "Tom Ray"]
+      == ["12 Elm Street", "Tom Ray"]
     expect tab.count(css(".children .confidential")) == 1
     tab.click(css("button", text: "Clergy"))
     expect tab.texts(css("h3")) == ["Ray"]

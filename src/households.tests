@@ -12,7 +12,6 @@ import ./directory
 import ./homes
 import ./main { play }
 import ./parish { Parishioner, admin, all_to, joined, person }
-import ./roll
 
 type Who = Int where 0 <= it <= 3
 
@@ -109,7 +108,7 @@ fn Story.take_step(edit self, step: Step) {
       }
     }
     :take_off_roll(_) => {
-      admin().send(Server.roll.remove(Seen.of(person(user.id))))
+      parish.take_off_roll(user.id)
       @cast[who].house = none
     }
   }

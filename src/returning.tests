@@ -2,8 +2,8 @@
 import calls { Edit }
 import server/scenarios
 import ../share/choices { Choices }
-import ../share/home { Home }
 import ./invitations
+import ./lees { elm_street }
 import ./main { play }
 import ./parish {
   Parishioner, admin, all_to, as_member, enrolled, invited, joined, name_from, ordain, person,
@@ -13,10 +13,8 @@ import ./roll
 
 with scenarios
 
-const elm_street = Home { address: "12 Elm Street", phone: "555-0100", children: "Mia" }
-
 // Ann allows only clergy, and lives with Bo, who hasn't joined. Returns a witness, and Bo's id.
-fn the_lees() -> (Parishioner, Text) {
+fn bo_yet_to_join() -> (Parishioner, Text) {
   (thomas, ann) = (joined("Thomas Ray"), joined("Ann Lee"))
   ordain(thomas.id)
   ann.choose(Choices {})
@@ -40,7 +38,7 @@ fn Parishioner.retypes(self) -> Text {
 test "someone who had a slip and then joined by email is recognized by either" {
   is_back_by_slip = each(true, false)
   play(() => {
-    (thomas, bo) = the_lees()
+    (thomas, bo) = bo_yet_to_join()
     _ = slip_for(bo)
     take_off_roll(invited(bo, "bo").id)
     back = if is_back_by_slip { as_member(enrolled("Bo Lee"), thomas) } else { joined("Bo Lee") }
@@ -50,7 +48,7 @@ test "someone who had a slip and then joined by email is recognized by either" {
 
 test "someone who was invited and then joined by slip is recognized by his last address alone" {
   play(() => {
-    (thomas, bo) = the_lees()
+    (thomas, bo) = bo_yet_to_join()
     if each(false, true) { invite(bo, "cy") }
     invite(bo, "bo")
     take_off_roll(as_member(bo, thomas).id)
@@ -69,7 +67,7 @@ test "whoever leaves is known by his last address, and by name if he ever had a 
 ) {
   set_time_limit(5m)
   play(() => {
-    (thomas, bo) = the_lees()
+    (thomas, bo) = bo_yet_to_join()
     var last_login: Login? = none, on_slip: Surname? = none, on_roll = Surname.lee
     for step in steps {
       match step {

@@ -3,7 +3,7 @@ import test_tabs { BrowserTab, css }
 import server/scenarios
 import ./account
 import ./main { play }
-import ./parish { admin, all_to, enrolled, joined, move, name_from, ordain, person }
+import ./parish { admin, all_to, enrolled, joined, move, name_from, ordain, person, take_off_roll }
 
 with scenarios
 
@@ -81,8 +81,7 @@ test "someone who is taken off the roll is signed out and unlisted, unless they'
     vi.client.send(Server.roll.remove(Seen.of(person(ann.id))))
     expect ann.client.send(Server.account.me()) fails e and e.kind is :signed_out
     expect vi.reads().is_empty()
-    expect admin().send(Server.roll.remove(Seen.of(person(vi.id)))) fails e
-      and e.message.contains("make them a member first")
+    expect take_off_roll(vi.id) fails e and e.message.contains("make them a member first")
   })
 }
 

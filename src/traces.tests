@@ -6,6 +6,9 @@ import ../share/choices { Choices }
 import ../share/home { Home }
 import ./directory
 import ./homes
+import ./lees {
+  bo_apart_from, bo_beside, elm_street, her_name, in_full, the_lees, the_lees_without_details,
+}
 import ./listing
 import ./main { play }
 import ./parish {
@@ -155,18 +158,9 @@ test "any address with a word in it is recognized as itself" (address: home.Addr
   expect is_same_address(address, address) == not words_of(address).is_empty()
 }
 
-// Bo allows everything, and Ann only her name.
-fn the_lees() -> (Parishioner, Parishioner) {
-  bo = joined("Bo Lee")
-  ann = joined("Ann Lee", beside: bo.id)
-  bo.choose(all_to(:booklet))
-  ann.choose(Choices { name: :members })
-  (ann, bo)
-}
-
 test "an adult's own number follows their own choice" {
   play(() => {
-    (ann, bo) = the_lees()
+    (ann, bo) = the_lees_without_details(her_name)
     ann.save_phone("555-0111")
     bo.save_phone("555-0122")
     expect bo.reads() == ["Ann Lee, Bo Lee 555-0122"]
@@ -175,7 +169,7 @@ test "an adult's own number follows their own choice" {
 
 test "the home phone can't be passed off as one's own, even once it's been cleared" {
   play(() => {
-    (_, bo) = the_lees()
+    (_, bo) = the_lees_without_details(her_name)
     bo.save_home(Home { phone: "555-0100" })
     if each(false, true) { bo.save_home(Home {}) }
     bo.save_phone("(217) 555 0100")
@@ -185,12 +179,12 @@ test "the home phone can't be passed off as one's own, even once it's been clear
 
 test "a number that two adults both gave stays shared, whatever the volunteer does" {
   play(() => {
-    (ann, bo) = the_lees()
+    (ann, bo) = the_lees_without_details(her_name)
     for adult in [ann, bo] { adult.save_phone("555-0100") }
     match each(0..3) {
       0 => move(ann.id)
       1 => move(bo.id)
-      else => admin().send(Server.roll.remove(Seen.of(person(ann.id))))
+      else => take_off_roll(ann.id)
     }
 
     expect not bo.reads().join("; ").contains("555")
@@ -199,7 +193,7 @@ test "a number that two adults both gave stays shared, whatever the volunteer do
 
 test "an address that's typed into a new household brings its sharers' says with it" {
   play(() => {
-    (ann, bo) = the_lees()
+    (ann, bo) = the_lees_without_details(her_name)
     bo.save_home(Home { address: "12 Elm St" })
     move(bo.id)
     bo.save_home(Home { address: "12 Elm Street" })
@@ -214,7 +208,7 @@ test "an address that's typed into a new household brings its sharers' says with
 
 test "another post office box isn't held back as if it were hers" {
   play(() => {
-    (_, bo) = the_lees()
+    (_, bo) = the_lees_without_details(her_name)
     bo.save_home(Home { address: "12 Elm St", phone: "555-0100" })
     bo.save_home(Home { address: "PO Box 12", phone: "555-0100" })
     move(bo.id)
@@ -228,7 +222,7 @@ test "another post office box isn't held back as if it were hers" {
 
 test "someone who has left has no say over a new address, and can't test a guess at it" {
   play(() => {
-    (ann, bo) = the_lees()
+    (ann, bo) = the_lees_without_details(her_name)
     bo.save_home(Home { address: "12 Elm St" })
     move(bo.id)
     ann.save_home(Home { address: "9 Quiet Lane" })
@@ -239,7 +233,7 @@ test "someone who has left has no say over a new address, and can't test a guess
 
 test "someone who comes to a household later shares its phone too" {
   play(() => {
-    (ann, _) = the_lees()
+    (ann, _) = the_lees_without_details(her_name)
     ann.save_home(Home { phone: "555-0100" })
     is_new_to_roll = each(false, true)
     cy = joined("Cy Lee", beside: if is_new_to_roll { some(ann.id[..]) } else { none })
@@ -260,7 +254,7 @@ test "a fresh start ends the say of someone who was placed by mistake and has ne
     move(enrolled("Cy Moss", beside: bo.id))
     expect bo.reads() == ["Bo Lee"]
 
-    admin().send(Server.roll.start_afresh(Seen.of(admin().send(Server.roll.list())[0].members)))
+    start_afresh(bo.id)
     bo.save_home(Home { address: "12 Elm St" })
     expect bo.reads() == ["Bo Lee, 12 Elm St"]
   })
@@ -268,7 +262,7 @@ test "a fresh start ends the say of someone who was placed by mistake and has ne
 
 test "moving her out and starting afresh doesn't free the children's names" {
   play(() => {
-    (ann, bo) = the_lees()
+    (ann, bo) = the_lees_without_details(her_name)
     bo.save_home(Home { children: "Mia and Theo" })
     move(ann.id)
     start_afresh(bo.id)
@@ -284,25 +278,6 @@ test "moving her out and starting afresh doesn't free the children's names" {
 
 // ## A housemate who hasn't chosen
 
-const elm_street = Home { address: "12 Elm St", phone: "555-0100" }
-const in_full = "Bo Lee, 12 Elm St, 555-0100"
-
-// Bo allows everything, and enters the details of the home that he shares with this adult.
-fn bo_beside(id: Str) -> Parishioner {
-  bo = joined("Bo Lee", beside: id)
-  bo.choose(all_to(:booklet))
-  bo.save_home(elm_street)
-  bo
-}
-
-// Bo is moved out of this adult's household, and types its details into his new one.
-fn bo_apart_from(id: Str) -> Parishioner {
-  bo = bo_beside(id)
-  move(bo.id)
-  bo.save_home(elm_street)
-  bo
-}
-
 test "details that are typed into a new household stay with clergy, if she still lives there" {
   play(() => {
     bo = bo_apart_from(enrolled("Ann Lee"))
@@ -310,7 +285,7 @@ test "details that are typed into a new household stay with clergy, if she still
 
     tom = joined("Tom Ray")
     ordain(tom.id)
-    expect tom.reads() == ["Ann Lee, 12 Elm St, 555-0100", in_full, "Tom Ray"]
+    expect tom.reads() == ["Ann Lee, 12 Elm Street, 555-0100, Mia", in_full, "Tom Ray"]
     for lee in tom.client.send(Server.directory.list())[..2] {
       expect lee.address?.is_confidential == true and lee.phone?.is_confidential == true
     }
@@ -321,7 +296,7 @@ test "starting the new household afresh and retyping doesn't shake her off" {
   play(() => {
     bo = bo_apart_from(enrolled("Ann Lee"))
     start_afresh(bo.id)
-    bo.save_home(Home { address: "12 elm street", phone: "(217) 555-0100" })
+    bo.save_home(Home { address: "12 elm st", phone: "(217) 555-0100" })
     expect bo.reads() == ["Bo Lee"] and printed() == ["Bo Lee"]
   })
 }
@@ -340,7 +315,7 @@ test "her address is recognized when its parts are typed in another order" {
 // They share one address, and he types another after he's moved. Returns what the booklet has, and
 // how many says she's told of.
 fn after_retyping(shared: home.Address, retyped: home.Address) -> (List<Text>, Int) {
-  (ann, bo) = the_lees()
+  (ann, bo) = the_lees_without_details(her_name)
   bo.save_home(Home { address: shared })
   move(bo.id)
   bo.save_home(Home { address: retyped })
@@ -378,8 +353,8 @@ test "once she chooses, her say in the new household is like any other" {
   play(() => {
     ann = joined("Ann Lee")
     bo = bo_apart_from(ann.id)
-    ann.choose(Choices { address: :booklet, phone: :members })
-    expect bo.reads() == [in_full] and printed() == ["Bo Lee, 12 Elm St"]
+    ann.choose(Choices { address: :booklet, phone: :members, children: :members })
+    expect bo.reads() == [in_full] and printed() == ["Bo Lee, 12 Elm Street"]
 
     ann.client.send(Server.homes.give_up_say(person(bo.id).household, :everything))
     expect printed() == [in_full]
@@ -399,7 +374,7 @@ test "once she's off the roll, a fresh start ends her say in the new household" 
   play(() => {
     ann = enrolled("Ann Lee")
     bo = bo_apart_from(ann)
-    admin().send(Server.roll.remove(Seen.of(person(ann))))
+    take_off_roll(ann)
     expect bo.reads() == ["Bo Lee"] and printed() == ["Bo Lee"]
 
     start_afresh(bo.id)
@@ -504,7 +479,7 @@ test "so does someone who has chosen, even if she's moved out just before he goe
 
 test "retyping gives a say to whoever lives there then, but not back to someone who has left" {
   play(() => {
-    (ann, bo) = the_lees()
+    (ann, bo) = the_lees_without_details(her_name)
     bo.save_home(elm_street)
     cy = joined("Cy Lee", beside: ann.id)
     cy.choose(Choices { ..all_to(:booklet), name: :clergy })
@@ -571,7 +546,7 @@ test "moving her back gives her a say over what was retyped while she was out" {
     expect bo.reads() == ["Cy Fox", "Bo Lee"] and printed() == ["Cy Fox", "Bo Lee"]
 
     ann.choose(Choices { address: :booklet })
-    expect printed() == ["Cy Fox, 12 Elm St", "Bo Lee, 12 Elm St"]
+    expect printed() == ["Cy Fox, 12 Elm Street", "Bo Lee, 12 Elm Street"]
   })
 }
 
@@ -637,7 +612,8 @@ test "moving back gives no say where a detail came from, or over a stranger who 
     bo.save_home(elm_street)
     move(ann)
     move(ann, beside: bo.id)
-    expect printed() == ["Bo Lee", "Di Orr, 12 Elm St, 555-0100", "Ed Ray, 12 Elm St, 555-0100"]
+    expect printed()
+      == ["Bo Lee", "Di Orr, 12 Elm Street, 555-0100, Mia", "Ed Ray, 12 Elm Street, 555-0100, Mia"]
   })
 }
 
@@ -663,10 +639,7 @@ const without_mia = "Bo Lee, 9 Ash Way, 555-0999"
 
 // Ann keeps everything for clergy. Bo has moved house, and lists their daughter there too.
 fn mia_in_two_homes() -> (Parishioner, Parishioner) {
-  ann = joined("Ann Lee")
-  ann.choose(Choices {})
-  bo = bo_beside(ann.id)
-  bo.save_home(Home { ..elm_street, children: "Mia" })
+  (ann, bo) = the_lees()
   move(bo.id)
   bo.save_home(ash_way)
   (ann, bo)
@@ -734,10 +707,7 @@ test "her notice says what the say covers" with test_tabs {
 
 // Bo has been moved out and lists only Mia, and Ann is being asked to give up her say over that.
 fn asked_about_mia() -> (BrowserTab, Parishioner) {
-  ann = joined("Ann Lee")
-  ann.choose(Choices {})
-  bo = bo_beside(ann.id)
-  bo.save_home(Home { ..elm_street, children: "Mia" })
+  (ann, bo) = the_lees()
   move(bo.id)
   bo.save_home(Home { children: "Mia" })
   tab = ann.client.open_tab("/listing")
@@ -756,7 +726,7 @@ test "if her say grows while she's being asked, her answer gives up nothing" wit
       if each(false, true) { start_afresh(bo.id) }
     }
 
-    bo.save_home(Home { ..elm_street, children: "Mia" })
+    bo.save_home(elm_street)
     if timing != "at once" { wait(10s) }
     if timing == "while she's offline" { tab.set_network(:ok) } else { tab.click("Give it up") }
     is_told = becomes_true(20s, () => tab.screen().contains("nothing was given up"))
@@ -766,7 +736,7 @@ test "if her say grows while she's being asked, her answer gives up nothing" wit
     tab.click("Give up my say")
     expect tab.screen().contains("Its address, phone and children's names will go as far")
     tab.click("Give it up")
-    expect printed() == ["{in_full}, Mia"]
+    expect printed() == [in_full]
   })
 }
 
@@ -852,7 +822,7 @@ test "someone who comes back with another email address is a stranger" {
     rob = joined("Rob Lee")
     rob.choose(all_to(:booklet))
     rob.save_home(elm_street)
-    expect printed() == ["Rob Lee, 12 Elm St, 555-0100"]
+    expect printed() == ["Rob Lee, 12 Elm Street, 555-0100, Mia"]
   })
 }
 
@@ -1008,7 +978,7 @@ test "a restart doesn't take an address that she shared for the box that she has
   shared = each("Post Office Cottage, Mill Lane", "P.O. Drawer 5")
   retyped = each(shared, "PO Box 43", "PO Box 44")
   play(() => {
-    (ann, bo) = the_lees()
+    (ann, bo) = the_lees_without_details(her_name)
     bo.save_home(Home { address: shared })
     move(bo.id)
     ann.save_home(Home { address: "PO Box 44" })

@@ -8,6 +8,7 @@ import ../share/choices { Choices }
 import ../share/home { Home }
 import ./access
 import ./entries
+import ./lees { elm_street }
 import ./parish { all_to, name_from }
 import ./state { Adult, Consent, SavedHome, SavedPhone, Say, State, Trace, Traces }
 import ./traces
@@ -92,8 +93,6 @@ fn FirstRelease.printed(self) -> List<Text> {
 }
 
 // ## Set histories
-
-const elm_street = Home { address: "12 Elm Street", phone: "555-0100", children: "Mia" }
 
 // Bo has been moved out of Ann's home and retyped its details, and Cy has joined him.
 fn retyped(has_ann_chosen: Bool = false) -> FirstRelease {
