@@ -6,7 +6,8 @@ import ../share/choices { Choices }
 import ./lees { elm_street, her_name_and_phone, in_full, the_lees }
 import ./main { play }
 import ./parish {
-  Parishioner, admin, all_to, enrolled, joined, move, ordain, person, start_afresh, take_off_roll,
+  Parishioner, admin, all_to, enrolled, joined, move, ordain, person, printed, start_afresh,
+  take_off_roll,
 }
 import ./roll
 
@@ -117,6 +118,22 @@ test "an answer about the children and the earlier details gives up no later add
 
     expect ann.client.send(answer) fails e and e.message.contains("nothing was given up")
     expect not bo.reads().join("; ").contains("Mia")
+  })
+}
+
+test "an answer that arrives again does nothing, and is refused once a wider say has come" {
+  play(() => {
+    (ann, bo) = the_lees()
+    move(bo.id)
+    bo.save_home(Home { children: "Mia" })
+    answer = Server.homes.give_up_say(person(bo.id).household, :children)
+    for _ in 0..2 { ann.client.send(answer) }
+    expect printed() == ["Bo Lee, Mia"]
+
+    bo.save_home(Home { ..elm_street, phone: "" })
+    expect ann.client.send(answer) fails e and e.message.contains("nothing was given up")
+    expect bo.reads() == ["Bo Lee"] and printed() == ["Bo Lee"]
+    expect ann.client.send(Server.homes.mine()).former.map(it => it.extent) == [:everything]
   })
 }
 

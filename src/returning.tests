@@ -10,6 +10,7 @@ import ./parish {
   printed, slip_for, take_off_roll,
 }
 import ./roll
+import ./witnesses
 
 with scenarios
 
@@ -54,6 +55,33 @@ test "someone who was invited and then joined by slip is recognized by his last 
     take_off_roll(as_member(bo, thomas).id)
     expect joined("Bo Lee").retypes() == "Bo Lee"
     expect joined("Cy Fox").retypes() == "Cy Fox, 12 Elm Street, 555-0100, Mia"
+  })
+}
+
+test "an invitation that was never used is enough to recognize someone, under any name" {
+  play(() => {
+    (_, bo) = bo_yet_to_join()
+    invite(bo, "bo")
+    take_off_roll(bo)
+    since = scenarios.checkpoint()
+    robert = admin().send(Server.roll.add(name_from("Robert Fox"), "BO@example.com", none))
+    parish.accept_invitation("BO", since)
+    expect Parishioner { id: robert, client: parish.signed_in("BO") }.retypes() == "Robert Fox"
+  })
+}
+
+test "someone who was invited, and was waiting on a slip over a restart, is recognized by either" {
+  is_back_by_slip = each(true, false)
+  play(() => {
+    (thomas, bo) = bo_yet_to_join()
+    invite(bo, "bo")
+    holder = parish.use_slip(slip_for(bo))
+    scenarios.kill()
+    scenarios.start([])
+    expect thomas.client.send(Server.witnesses.vouch(holder.account, holder.number)) is :joined
+    take_off_roll(bo)
+    back = if is_back_by_slip { as_member(enrolled("Bo Lee"), thomas) } else { joined("Bo Lee") }
+    expect back.retypes() == "Bo Lee"
   })
 }
 

@@ -330,18 +330,24 @@ test "her address is recognized wherever its flat or its box is put" {
     ("12 Elm Street", "Apt No. 4, 12 Elm Street"),
     ("12 Elm Street", "4/12 Elm Street"),
     ("12 Elm Street", "Flat 2, 3 Rose Court, 12 Elm Street"),
+    ("Rose Cottage, Mill Lane", "ROSE COTTAGE, Millbrook"),
+    ("12345 Elm Street", "Flat 2, 12345 Elm Street"),
+    ("12 Elm Street, P.O. Box 7", "Rose Cottage, POB 7"),
+    ("12 Elm Street", "9 Elm, 10 Elm, 12 Elm"),
   )
 
   play(() => { expect after_retyping(shared, retyped) == (["Bo Lee"], 1) })
 }
 
-test "a town, a flat or a postal code in common gives her no say, and nor does a fourth house" {
+test "an address that is only like hers, or that has hers as its fourth house, gives her no say" {
   (shared, retyped) = each(
     ("12 Elm Street\nMillbrook, IL 62704", "14 Elm Street\nMillbrook, IL 62704"),
     ("12 Elm Street, Apt 4\nMillbrook", "9 Ash Way, Apt 4\nMillbrook"),
     ("PO Box 44\n12 Elm Street", "PO Box 45\n9 Ash Way"),
     ("Lindenweg 3, 10115 Berlin", "Parkallee 8, 10115 Berlin"),
     ("12 Elm Street", "9 Elm, 10 Elm, 11 Elm, 12 Elm"),
+    ("12 Box Lane", "PO Box 12"),
+    ("12 Elm Street", "120 Elm Street"),
   )
 
   play(() => {
@@ -678,6 +684,25 @@ test "such a say follows just the children, and covers everything once her numbe
     // Typing the child's name anew doesn't narrow it again.
     for children in ["", "Mia"] { bo.save_home(Home { ..ash_way, children }) }
     expect printed() == ["Bo Lee"]
+  })
+}
+
+test "two says of different reach each limit only what they cover" {
+  play(() => {
+    (_, bo) = the_lees_without_details(Choices { ..all_to(:booklet), children: :members })
+    bo.save_home(Home { address: elm_street.address })
+    cy = joined("Cy Fox")
+    cy.choose(Choices {})
+    cy.save_home(Home { children: "Mia" })
+    move(bo.id, beside: cy.id)
+    move(bo.id)
+    bo.save_home(Home { ..elm_street, phone: "" })
+    only_addresses: List<Text> = ["Ann Lee, 12 Elm Street", "Bo Lee, 12 Elm Street"]
+    expect bo.reads() == only_addresses and printed() == only_addresses
+
+    cy.client.send(Server.homes.give_up_say(person(bo.id).household, :children))
+    expect bo.reads() == ["Ann Lee, 12 Elm Street", "Bo Lee, 12 Elm Street, Mia"]
+    expect printed() == only_addresses
   })
 }
 

@@ -8,6 +8,7 @@ import ../share/choices { Choices }
 import ../share/home { Home }
 import ./access
 import ./entries
+import ./homes
 import ./lees { elm_street }
 import ./parish { all_to, name_from }
 import ./state { Adult, Consent, SavedHome, SavedPhone, Say, State, Trace, Traces }
@@ -85,8 +86,10 @@ fn FirstRelease.upgraded(self) -> State {
 }
 
 // Returns the details in the booklet after the upgrade.
-fn FirstRelease.printed(self) -> List<Text> {
-  var db = @upgraded()
+fn FirstRelease.printed(self) -> List<Text> { printed_from(@upgraded()) }
+
+fn printed_from(saved: State) -> List<Text> {
+  var db = copy saved
   db.adults.insert("vi", Adult { name: name_from("Vi"), household: "vi", account: "vi" })
   booklet = entries.all(db, access.viewer(db, fake_user("vi")).narrowed_to(:booklet))
   booklet.flat_map(it => [it.address, it.phone, it.children].filter_map(detail => detail?.text))
@@ -145,6 +148,25 @@ test "a say that was given up stays given up, even if he has given up his own to
   first.give_up("ann", first.household_of("cy"))
   if each(false, true) { first.give_up("bo", first.household_of("ann")) }
   expect first.printed() == ["12 Elm Street", "555-0100", "Mia"]
+}
+
+test "a say that an upgrade gave can be given up, and no restart brings it back" {
+  var first = FirstRelease {}
+  first.place("ann")
+  first.place("bo", beside: "ann")
+  first.choose("bo", all_to(:booklet))
+  first.save("bo", elm_street)
+  first.place("bo")
+  first.save("bo", elm_street)
+  expect printed_from(first.db) == ["12 Elm Street", "555-0100", "Mia"]
+  expect first.printed() == []
+
+  var db = first.upgraded(), tx = fake_tx("ann", first.now + 2h)
+  _ = db.adults.update("ann", adult => { adult.account = "ann" })
+  homes.give_up_say(edit db, edit tx, first.household_of("bo"), :everything)
+  for _ in 0..2 { traces.catch_up(edit db, first.now + 3h) }
+  expect printed_from(db) == ["12 Elm Street", "555-0100", "Mia"]
+  expect db.says_of("ann") == []
 }
 
 test "so it does in a household that's older than her choices, or if he respelled the address" {
