@@ -7,6 +7,7 @@ import server/private_rows { Private }
 import ../share/home { Home }
 import ./access
 import ./access { Enrolled }
+import ./fingerprints { home_fingerprints }
 import ./state { Adult, database, Reach, SavedHome, Standing, State, Trace }
 import ./stray_numbers
 import ./traces
@@ -162,7 +163,7 @@ export mutation save(edit db: State, edit tx: Tx, household: Text, change: Edit<
   claim if succeeds {
     every holder: Text {
       every fingerprint in traces.saved_fingerprints(db, household) {
-        if db.lives_in(holder, household) and not traces.home_fingerprints(shown).has(fingerprint) {
+        if db.lives_in(holder, household) and not home_fingerprints(shown).has(fingerprint) {
           traces.is_followed(old db, db, holder, household, fingerprint)
         }
       }
