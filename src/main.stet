@@ -22,6 +22,7 @@ import ./routes
 import ./slip_passwords
 import ./state { database }
 import ./traces
+import ./upgrades
 
 // A saved address or phone number is only read for whoever keeps it, to compose an entry, or to
 // compare it with those that were saved or shared before. A check number is only read for the
@@ -33,12 +34,12 @@ claim never uses private_rows.read_as except [
   entries.of_adult,
   entries.of_household,
   state.State.rules,
-  traces.catch_up,
   traces.give_back_says,
   traces.is_traced_by_others,
   traces.record,
   traces.restore,
   traces.set_aside,
+  upgrades.catch_up,
 ]
 
 // Only a recovery code lets the app set the password of an account that exists.
@@ -55,7 +56,7 @@ fn main() {
     earlier_pages.remember(edit page, database.upload_folder().path)
     accounts.add_first_admin()
     database.change(rules.no_caller(), (db, tx) => {
-      traces.catch_up(edit db, tx.now)
+      upgrades.catch_up(edit db, tx.now)
       households.lapse_earlier_requests(edit db)
     })
 

@@ -17,8 +17,9 @@ import ./homes
 import ./households
 import ./listing { Personal }
 import ./parish { name_from }
-import ./state { Adult, State }
+import ./state { Adult, State, Trace }
 import ./traces
+import ./upgrades
 
 type Actor = Int where 0 <= it <= 3
 type Kind = address | phone | children
@@ -151,7 +152,7 @@ table Opening | allowing: List<Actor> | objecting: List<Actor> {
 // The first two actors live together, and so do the last two.
 fn first_fault(opening: Opening, history: [(Actor, Step)]) -> Text? {
   var story = Story { houses: [House {}, House {}] }
-  traces.catch_up(edit story.db, story.now)
+  upgrades.catch_up(edit story.db, story.now)
   story.db.adults.insert("reader", Adult { name: name_from("Vi"), household: "vi", account: "vi" })
   for actor in 0..4 { story.enroll(actor, actor / 2, household: "{actor / 2}") }
   for actor in opening.allowing {
@@ -181,7 +182,7 @@ fn first_fault(opening: Opening, history: [(Actor, Step)]) -> Text? {
   }
 
   var restarted = copy story.db
-  traces.catch_up(edit restarted, story.now + 1h)
+  upgrades.catch_up(edit restarted, story.now + 1h)
   households.lapse_earlier_requests(edit restarted)
   if is_same_record(restarted, story.db) { none } else { "a restart changes what's saved" }
 }
@@ -191,7 +192,11 @@ fn is_same_record(one: State, other: State) -> Bool {
   one.adults.all().values() == other.adults.all().values()
     and one.says.all().keys() == other.says.all().keys()
     and one.says.all().values() == other.says.all().values()
-    and traces.all_saved(one) == traces.all_saved(other)
+    and all_traces(one) == all_traces(other)
+}
+
+fn all_traces(db: State) -> List<List<Trace>> {
+  traces.histories(db) + db.origins.all().keys().map(household => traces.origins_of(db, household))
 }
 
 // A character's number is also their id, their account and their first name.

@@ -4,13 +4,16 @@ import text_search
 import server/backend { fake_user }
 import server/private_rows { Private }
 import server/saved_state { fake_tx }
+import server/scenarios
 import ../share/choices { Choices }
+import ../share/home
 import ../share/home { Home }
 import ./access
 import ./entries
 import ./homes
-import ./lees { elm_street }
-import ./parish { all_to, name_from }
+import ./lees { bo_apart_from, elm_street, her_name, in_full, the_lees_without_details }
+import ./main { play }
+import ./parish { all_to, joined, move, name_from, person, printed }
 import ./state { Adult, Consent, SavedHome, SavedPhone, Say, State, Trace, Traces }
 import ./traces
 
@@ -62,7 +65,7 @@ fn early_fingerprints(details: Home) -> List<Text> {
 
 fn FirstRelease.record(edit self, household: Str) {
   for id in @db.residents(household) {
-    var all = traces.saved_for(@db, id)
+    var all = traces_of(@db, id)
     for fingerprint in early_fingerprints(@db.home_of(household)) {
       if all.has(Trace { fingerprint, household }) { continue }
       sources = all.filter(it => it.fingerprint == fingerprint)
@@ -81,7 +84,7 @@ fn FirstRelease.record(edit self, household: Str) {
 
 fn FirstRelease.upgraded(self) -> State {
   var db = copy @db
-  traces.catch_up(edit db, @now + 1h)
+  catch_up(edit db, @now + 1h)
   db
 }
 
@@ -164,7 +167,7 @@ test "a say that an upgrade gave can be given up, and no restart brings it back"
   var db = first.upgraded(), tx = fake_tx("ann", first.now + 2h)
   _ = db.adults.update("ann", adult => { adult.account = "ann" })
   homes.give_up_say(edit db, edit tx, first.household_of("bo"), :everything)
-  for _ in 0..2 { traces.catch_up(edit db, first.now + 3h) }
+  for _ in 0..2 { catch_up(edit db, first.now + 3h) }
   expect printed_from(db) == ["12 Elm Street", "555-0100", "Mia"]
   expect db.says_of("ann") == []
 }
@@ -236,7 +239,7 @@ test "an upgrade doesn't let someone who has left test a guess at what she has a
   his = first.household_of("bo")
   db.homes.put(his, Private(his, SavedHome { details: Home { address: "9 Quiet Lane" } }))
   traces.record(edit db, first.now, his, :home_saved(Home {}))
-  traces.catch_up(edit db, first.now)
+  catch_up(edit db, first.now)
   expect db.says_of("ann") == []
 }
 
@@ -302,4 +305,152 @@ test "after any history, her details are held back unless she gave up a say, and
     expect says.all(it => reached.has(it))
     expect says.all(it => not given_up.has(it) or first.db.says.has((it, "ann")))
   }
+}
+
+// ## Rows that are saved by hand
+
+// Bo left Ann's household at hour 2 and typed these details into his own, where she has no say.
+// Returns who has one there after the upgrade.
+fn says_after_upgrade(his: Home, she_chose_at: Duration?) -> List<Text> {
+  var db = State {}
+  for (id, household, details) in [("ann", "hers", elm_street), ("bo", "his", his)] {
+    db.adults.insert(id, Adult { name: name_from(id), household })
+    db.homes.insert(household, Private(household, SavedHome { details }))
+  }
+
+  shared = Trace { fingerprint: "address 12 elm", household: "hers" }
+  typed = Trace {
+    fingerprint: fingerprints.address_fingerprint(his.address) else panic("blank"),
+    household: "his",
+  }
+
+  db.traces.insert("ann", Private("ann", Traces { all: [shared] }))
+  db.traces.insert("bo", Private("bo", Traces { all: [shared, typed] }))
+  db.says.insert(("hers", "bo"), Say { since: Moment.epoch() + 2h, reach: :everything })
+  if she_chose_at is some(time) {
+    db.consents.insert("ann", Consent { choices: Choices {}, given_at: Moment.epoch() + time })
+  }
+
+  catch_up(edit db, Moment.epoch() + 4h)
+  db.absent("his", :everything)
+}
+
+test "an upgrade gives a say that was missed, but not one that was given up or never due" {
+  expect says_after_upgrade(elm_street, she_chose_at: none) == ["ann"]
+  expect says_after_upgrade(elm_street, she_chose_at: 3h) == ["ann"]
+  expect says_after_upgrade(elm_street, she_chose_at: 1h) == []
+  expect says_after_upgrade(Home { address: "9 Ash Way" }, she_chose_at: none) == []
+}
+
+test "a start traces the children that an earlier release didn't, and a second changes nothing" {
+  var db = State {}
+  db.adults.insert("bo", Adult { name: name_from("Bo"), household: "lees" })
+  db.homes.insert("lees", Private("lees", SavedHome { details: Home { children: "Mia" } }))
+  for _ in 0..2 {
+    catch_up(edit db, Moment.epoch())
+    expect traces_of(db, "bo") == [Trace { fingerprint: "child mia", household: "lees" }]
+  }
+}
+
+test "a start recognizes a saved address that an earlier release knew only by its flat" {
+  var db = State {}
+  homes: List<(Text, Text, home.Address)> = [
+    ("ann", "hers", "12 Elm Street, Apt B-4"),
+    ("bo", "his", "Apt B-4, 12 Elm Street"),
+  ]
+  for (id, household, address) in homes {
+    db.adults.insert(id, Adult { name: name_from(id), household })
+    db.homes.insert(household, Private(household, SavedHome { details: Home { address } }))
+  }
+
+  shared = Trace { fingerprint: "address 12 elm", household: "hers" }
+  typed = Trace { fingerprint: "address apt b", household: "his" }
+  db.traces.insert("ann", Private("ann", Traces { all: [shared] }))
+  db.traces.insert("bo", Private("bo", Traces { all: [shared, typed] }))
+  catch_up(edit db, Moment.epoch())
+  expect db.absent("his", :everything) == ["ann"]
+}
+
+test "an upgrade adds a number to a box that was traced without one, and to no other" {
+  var db = State {}
+  details = Home { address: "PO Box 12" }
+  db.homes.insert("hers", Private("hers", SavedHome { details }))
+  bare = Trace { fingerprint: "address po box", household: "hers" }
+  older_box = [bare, Trace { ..bare, fingerprint: "address box 5" }]
+  db.traces.insert("bo", Private("bo", Traces { all: [bare] }))
+  db.traces.insert("cy", Private("cy", Traces { all: older_box }))
+  db.left_traces.insert("hash", Private("hash", Traces { all: [bare] }))
+  catch_up(edit db, Moment.epoch())
+  expect traces_of(db, "bo") == [bare, Trace { ..bare, fingerprint: "address box 12" }]
+  expect traces_in(db.left_traces.get("hash")) == traces_of(db, "bo")
+  expect traces_of(db, "cy") == older_box
+}
+
+test "an upgrade doesn't take one early box to have come from another" {
+  var db = State {}
+  boxes: List<(Text, Text, home.Address)> = [("ann", "hers", "Box 12"), ("bo", "his", "Box 97")]
+  var all = List<Trace>()
+  for (id, household, address) in boxes {
+    db.adults.insert(id, Adult { name: name_from(id), household })
+    db.homes.insert(household, Private(household, SavedHome { details: Home { address } }))
+    all.push(Trace { fingerprint: "address po box", household })
+    db.traces.insert(id, Private(id, Traces { all }))
+  }
+
+  catch_up(edit db, Moment.epoch())
+  expect traces.origins_of(db, "his").is_empty() and db.absent("his", :children).is_empty()
+}
+
+test "an upgrade works out where details were taken, and not where they came from" {
+  var db = State {}
+
+  // Each adult's households, with the one that they live in last. Ed has come back home.
+  journeys: List<(Text, List<Text>)> = [
+    ("ann", ["hers", "away"]), ("al", ["first"]), ("bo", ["second", "third"]),
+    ("cy", ["first", "hers"]), ("di", ["hers", "second"]), ("ed", ["visited", "hers"]),
+  ]
+
+  for (id, households) in journeys {
+    household = households.last() else panic("they live somewhere")
+    db.adults.insert(id, Adult { name: name_from(id), household })
+    all = households.map(it => Trace { fingerprint: "address 12 elm", household: it })
+    db.traces.insert(id, Private(id, Traces { all }))
+  }
+
+  db.says.insert(("hers", "ed"), Say { since: Moment.epoch(), reach: :everything })
+  note_earlier_origins(edit db)
+  traces.give_back_says(edit db, Moment.epoch(), "ann", "hers")
+  expect db.says_of("ann").sorted() == ["hers", "second", "third", "visited"]
+}
+
+// ## Restarts
+
+test "a restart doesn't bring back a say that was given up" with scenarios {
+  play(() => {
+    ann = joined("Ann Lee")
+    bo = bo_apart_from(ann.id)
+    ann.client.send(Server.homes.give_up_say(person(bo.id).household, :everything))
+    scenarios.kill()
+    scenarios.start([])
+    expect printed() == [in_full]
+  })
+}
+
+test "a restart doesn't take an address that she shared for the box that she has now"
+    with scenarios {
+  shared = each("Post Office Cottage, Mill Lane", "P.O. Drawer 5")
+  retyped = each(shared, "PO Box 43", "PO Box 44")
+  play(() => {
+    (ann, bo) = the_lees_without_details(her_name)
+    bo.save_home(Home { address: shared })
+    move(bo.id)
+    ann.save_home(Home { address: "PO Box 44" })
+    for _ in 0..2 {
+      scenarios.kill()
+      scenarios.start([])
+    }
+
+    bo.save_home(Home { address: retyped })
+    expect printed() == [if retyped == shared { "Bo Lee" } else { "Bo Lee, {retyped}" }]
+  })
 }
