@@ -2,6 +2,8 @@
 // it shares, so that regrouping can never widen them.
 import calls
 import server/backend { Tx }
+import ./moving_back
+import ./returning
 import ./state { Adult, Say, State, Trace }
 import ./traces
 
@@ -27,11 +29,11 @@ pub fn add(edit db: State, now: Moment, id: Str, adult: Adult, email: Str?) {
     traces.has_trace(db, id, adult.household, fingerprint)
   }
 
-  claim if email is some(address) { traces.has_restored(old db, db, id, address) }
+  claim if email is some(address) { returning.has_restored(old db, db, id, address) }
 
   db.adults.insert(id, adult)
   traces.record(edit db, now, adult.household, :arrived(id))
-  if email is some(address) { traces.restore(edit db, now, id, address) }
+  if email is some(address) { returning.restore(edit db, now, id, address) }
 }
 
 pub fn move(edit db: State, now: Moment, id: Str, household: Str) {
@@ -45,10 +47,10 @@ pub fn move(edit db: State, now: Moment, id: Str, household: Str) {
     traces.is_followed(old db, db, id, household, fingerprint)
   }
 
-  claim traces.has_says_back(old db, db, id, household)
+  claim moving_back.has_says_back(old db, db, id, household)
 
   adult = db.adults.get(id) else panic("only someone on the roll is moved")
-  traces.give_back_says(edit db, now, id, household)
+  moving_back.give_back_says(edit db, now, id, household)
   prove every other: Text, trace: Trace {
     if traces.brings_say(old db, id, other, trace) { traces.brings_say(db, id, other, trace) }
   }
@@ -95,10 +97,10 @@ pub fn start_afresh(edit db: State, now: Moment, household: Str, fresh: Str) {
 
 // `known_as` has whatever they would be recognized by if they came back.
 pub fn remove(edit db: State, now: Moment, id: Str, known_as: [Text]) {
-  claim every it in known_as { traces.has_set_aside(old db, db, id, it) }
+  claim every it in known_as { returning.has_set_aside(old db, db, id, it) }
 
   adult = db.adults.get(id) else panic("only someone on the roll is removed")
-  for it in known_as { traces.set_aside(edit db, id, it) }
+  for it in known_as { returning.set_aside(edit db, id, it) }
   db.adults.remove(id)
   db.phones.remove(id)
   db.traces.remove(id)

@@ -7,9 +7,9 @@ import server/password_reset
 import ./access
 import ./account_mail
 import ./logins
+import ./returning
 import ./slips
 import ./state { Adult, database, Logins, State }
-import ./traces
 
 // Mails an adult a link. Until they've used it, this can send a new one, or correct the address.
 // Checking the mail settings needs a port, so the transaction is Invitation's `save`.
@@ -26,7 +26,7 @@ Invitation is backend.Change {
     withdraw(volunteer, edit db, edit tx, @id)
     account = new_account(volunteer, edit tx, @email)
     db.adults.put(@id, Adult { ..adult, account })
-    traces.restore(edit db, tx.now, @id, @email)
+    returning.restore(edit db, tx.now, @id, @email)
   }
 }
 

@@ -8,6 +8,10 @@ pub const elm_street = Home { address: "12 Elm Street", phone: "555-0100", child
 // Bo's line when nothing is held back.
 pub const in_full = "Bo Lee, 12 Elm Street, 555-0100, Mia"
 
+// Where Bo lives if he really moves house, and his line when only Mia is held back there.
+pub const ash_way = Home { address: "9 Ash Way", phone: "555-0999", children: "Mia" }
+pub const without_mia = "Bo Lee, 9 Ash Way, 555-0999"
+
 // Unless a scene says otherwise, Ann allows only clergy.
 pub const her_name = Choices { name: :members }
 pub const her_name_and_phone = Choices { name: :members, phone: :members }

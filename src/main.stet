@@ -18,6 +18,8 @@ import ./access
 import ./accounts
 import ./entries
 import ./households
+import ./moving_back
+import ./returning
 import ./routes
 import ./slip_passwords
 import ./state { database }
@@ -33,12 +35,12 @@ claim never uses private_rows.read_as except [
   access.own_phone,
   entries.of_adult,
   entries.of_household,
+  moving_back.give_back_says,
+  returning.restore,
+  returning.set_aside,
   state.State.rules,
-  traces.give_back_says,
   traces.is_traced_by_others,
   traces.record,
-  traces.restore,
-  traces.set_aside,
   upgrades.catch_up,
 ]
 

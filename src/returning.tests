@@ -1,9 +1,11 @@
-// Who is recognized when they come back to the roll, after any mix of invitations and slips.
+// Who is recognized when they come back to the roll.
 import calls { Edit }
 import server/scenarios
 import ../share/choices { Choices }
+import ../share/home { Home }
 import ./invitations
-import ./lees { elm_street }
+import ./lees { bo_beside, elm_street }
+import ./listing { Personal }
 import ./main { play }
 import ./parish {
   Parishioner, admin, all_to, as_member, enrolled, invited, joined, name_from, ordain, person,
@@ -13,6 +15,130 @@ import ./roll
 import ./witnesses
 
 with scenarios
+
+// ## By email address
+
+test "being taken off the roll and added again doesn't shake her off" {
+  play(() => {
+    take_off_roll(bo_beside(enrolled("Ann Lee")).id)
+    bo = if each(false, true) { joined("Bo Lee") } else { invited(enrolled("Bo Lee"), "BO") }
+    bo.choose(all_to(:booklet))
+    bo.save_phone("555-0100")
+    bo.save_home(Home { address: "9 Ash Way" })
+    expect printed() == ["Bo Lee, 9 Ash Way"]
+
+    bo.save_home(elm_street)
+    expect bo.reads() == ["Bo Lee"] and printed() == ["Bo Lee"]
+  })
+}
+
+test "nor does coming back into a household that already has her address" {
+  play(() => {
+    take_off_roll(bo_beside(enrolled("Ann Lee")).id)
+    di = joined("Di Orr")
+    di.choose(all_to(:booklet))
+    di.save_home(elm_street)
+    bo = if each(false, true) {
+      joined("Bo Lee", beside: di.id)
+    } else {
+      invited(enrolled("Bo Lee", beside: di.id), "bo")
+    }
+
+    bo.choose(all_to(:booklet))
+    expect printed() == ["Bo Lee, Di Orr"]
+  })
+}
+
+test "nor does lending his email address to someone else first" {
+  play(() => {
+    take_off_roll(bo_beside(enrolled("Ann Lee")).id)
+    decoy = enrolled("Cy Moss")
+    for login in ["bo", "cy"] {
+      admin().send(Server.invitations.send(decoy, "{login}@example.com"))
+    }
+
+    bo = joined("Bo Lee")
+    bo.choose(all_to(:booklet))
+    bo.save_home(elm_street)
+    expect printed() == ["Bo Lee"]
+  })
+}
+
+test "nor does coming back as an admin" {
+  play(() => {
+    take_off_roll(bo_beside(enrolled("Ann Lee")).id)
+    scenarios.kill()
+    scenarios.start(["ADMIN_EMAIL=bo@example.com"])
+    bo = Parishioner { id: "", client: parish.signed_in("bo") }
+    bo.client.send(Server.roll.add_self(parish.name_from("Bo Lee")))
+    bo.choose(all_to(:booklet))
+    bo.save_home(elm_street)
+    expect printed() == ["Bo Lee"]
+  })
+}
+
+test "someone who comes back with another email address is a stranger" {
+  play(() => {
+    take_off_roll(bo_beside(enrolled("Ann Lee")).id)
+    rob = joined("Rob Lee")
+    rob.choose(all_to(:booklet))
+    rob.save_home(elm_street)
+    expect printed() == ["Rob Lee, 12 Elm Street, 555-0100, Mia"]
+  })
+}
+
+test "someone who lived alone isn't held back by their own earlier choices" {
+  play(() => {
+    earlier = joined("Bo Lee")
+    earlier.save_home(elm_street)
+    take_off_roll(earlier.id)
+    bo = joined("Bo Lee")
+    bo.choose(all_to(:booklet))
+    bo.save_phone("555-0100")
+    expect printed() == ["Bo Lee 555-0100"]
+  })
+}
+
+// ## By slip
+
+test "someone who comes back by slip is known by their name, and a stranger isn't" {
+  (new_name, is_known) =
+    each(("ann lee", true), ("ÁNN  Le\u{301}e ", true), ("Ann Kim", true), ("Anne Lee", false))
+  play(() => {
+    the = witnesses.cast()
+    ann = as_member(the.ann, the.thomas)
+    before = Personal { name: name_from("Ann Lee"), phone: "" }
+    renamed = Personal { ..before, name: name_from("Ann Kim") }
+    _ = ann.client.send(Server.listing.save(Edit.of(before, renamed)))
+    the.bo.choose(all_to(:clergy))
+    take_off_roll(ann.id)
+
+    back = as_member(enrolled(new_name), the.thomas)
+    back.choose(all_to(:booklet))
+    back.save_home(Home { address: "12 Elm St", phone: "555-0100" })
+    name = name_from(new_name).full()
+    entry = if is_known { name } else { "{name}, 12 Elm St, 555-0100" }
+    expect printed() == [entry] and the.ruth.reads() == [entry]
+  })
+}
+
+test "a slip for her old household gives her back her say, as an invitation would" {
+  play(() => {
+    the = witnesses.cast()
+    cy = joined("Cy Fox", beside: the.bo.id)
+    cy.choose(all_to(:booklet))
+    _ = slip_for(the.ann)
+    take_off_roll(the.ann)
+    parish.move(cy.id)
+    cy.save_home(Home { address: "12 Elm St" })
+    expect printed() == ["Cy Fox, 12 Elm St", "Bo Lee"]
+
+    _ = slip_for(enrolled("Ann Lee", beside: the.bo.id))
+    expect printed() == ["Cy Fox", "Bo Lee"]
+  })
+}
+
+// ## After a mix of invitations and slips
 
 // Ann allows only clergy, and lives with Bo, who hasn't joined. Returns a witness, and Bo's id.
 fn bo_yet_to_join() -> (Parishioner, Text) {

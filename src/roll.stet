@@ -8,10 +8,10 @@ import ./account_mail
 import ./households
 import ./invitations
 import ./logins
+import ./returning
 import ./roles { Role }
 import ./slips
 import ./state { Adult, database, Progress, State }
-import ./traces
 import ./witnesses
 
 // A person as the volunteer saw them. The page passes this back with a decision, which is refused
@@ -178,7 +178,7 @@ export mutation remove(volunteer: Staff, edit db: State, edit tx: Tx, seen: Seen
   last = logins.last_of(db, tx.members, seen.value.id)
   var known_as = List<Text>()
   if last.slip_name is some(name) {
-    known_as = [traces.by_slip(name), traces.by_slip(adult.name)]
+    known_as = [returning.by_slip(name), returning.by_slip(adult.name)]
   }
 
   if last.email is some(email) { known_as.push(email) }

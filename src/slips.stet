@@ -9,6 +9,7 @@ import ./codes
 import ./contacts
 import ./contacts { Candidate, Contact }
 import ./invitations
+import ./returning
 import ./state { Adult, database, Slip, State }
 import ./traces
 
@@ -116,7 +117,7 @@ fn issue(volunteer: Staff, edit db: State, edit tx: Tx, id: Str) -> Text {
     progress: :unused(codes.hash(code)),
   })
 
-  traces.restore(edit db, tx.now, id, traces.by_slip(name))
+  returning.restore(edit db, tx.now, id, returning.by_slip(name))
   code
 }
 

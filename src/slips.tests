@@ -91,45 +91,6 @@ test "of two volunteers who print all at the same time, only one gets each slip"
   })
 }
 
-// ## Coming back
-
-test "someone who comes back by slip is known by their name, and a stranger isn't" {
-  (new_name, is_known) =
-    each(("ann lee", true), ("ÁNN  Le\u{301}e ", true), ("Ann Kim", true), ("Anne Lee", false))
-  play(() => {
-    the = witnesses.cast()
-    ann = as_member(the.ann, the.thomas)
-    before = Personal { name: name_from("Ann Lee"), phone: "" }
-    renamed = Personal { ..before, name: name_from("Ann Kim") }
-    _ = ann.client.send(Server.listing.save(Edit.of(before, renamed)))
-    the.bo.choose(all_to(:clergy))
-    take_off_roll(ann.id)
-
-    back = as_member(enrolled(new_name), the.thomas)
-    back.choose(all_to(:booklet))
-    back.save_home(Home { address: "12 Elm St", phone: "555-0100" })
-    name = name_from(new_name).full()
-    entry = if is_known { name } else { "{name}, 12 Elm St, 555-0100" }
-    expect printed() == [entry] and the.ruth.reads() == [entry]
-  })
-}
-
-test "a slip for her old household gives her back her say, as an invitation would" {
-  play(() => {
-    the = witnesses.cast()
-    cy = joined("Cy Fox", beside: the.bo.id)
-    cy.choose(all_to(:booklet))
-    _ = slip_for(the.ann)
-    take_off_roll(the.ann)
-    parish.move(cy.id)
-    cy.save_home(Home { address: "12 Elm St" })
-    expect printed() == ["Cy Fox, 12 Elm St", "Bo Lee"]
-
-    _ = slip_for(enrolled("Ann Lee", beside: the.bo.id))
-    expect printed() == ["Cy Fox", "Bo Lee"]
-  })
-}
-
 test "a request by someone who joined by slip lapses with the last keeper" {
   play(() => {
     the = witnesses.cast()

@@ -4,13 +4,8 @@
 //
 // An adult's traces cover only the time that they lived in a household. So someone who has left
 // can't test guesses at its new address.
-import codec
-import sha256
-import unicode
 import server/private_rows { Private }
 import ../share/home { Home }
-import ../share/names
-import ../share/names { Name }
 import ./fingerprints { home_fingerprints, phone_fingerprint, reach_of }
 import ./state { Reach, Say, State, Trace, Traces }
 
@@ -220,82 +215,6 @@ fn is_another_home(db: State, origin: Str, household: Str) -> Bool {
   db.is_lived_in(db.current_id(origin)) and db.current_id(origin) != db.current_id(household)
 }
 
-// Call this just before an adult is moved into a household. If they've lived there before, they
-// get a say wherever the details that they shared there have gone.
-pub fn give_back_says(edit db: State, now: Moment, id: Str, household: Str) {
-  claim keeps_says(old db, db) and has_says_back(old db, db, id, household)
-
-  own = traces_of(db, id)
-  prove every origin: Trace {
-    every trace in own {
-      if trace.fingerprint == origin.fingerprint
-          and db.current_id(trace.household) == household
-          and db.current_id(origin.household) == household {
-        is_from_home(db, own, household, origin)
-      }
-    }
-  }
-
-  give_says_for(edit db, now, id, household, own)
-}
-
-// `own` are the adult's traces from before they came back.
-fn give_says_for(edit db: State, now: Moment, id: Str, household: Str, own: [Trace]) {
-  claim keeps_says(old db, db)
-  claim every place: Text {
-    every origin in origins_of(old db, place) {
-      if is_from_home(old db, own, household, origin) {
-        db.has_say(id, place, reach_of(origin.fingerprint))
-      }
-    }
-  }
-
-  if not own.any(it => db.current_id(it.household) == household) { return }
-
-  // The household's earlier ids count too, since a say there limits a housemate's own number.
-  at_home = histories(db).flat_map(all => all.filter(it => is_from_home(db, own, household, it)))
-  places = db.origins.all().keys()
-  prove every place: Text { origins_of(db, place).is_empty() or places.has(place) }
-  taken = places.flat_map(place => taken_to(db, own, household, place))
-  prove every place: Text {
-    every origin in origins_of(db, place) {
-      if is_from_home(db, own, household, origin) {
-        taken.has(Trace { ..origin, household: place })
-      }
-    }
-  }
-
-  owed = at_home + taken
-  for at, trace in owed {
-    invariant keeps_says(old db, db)
-    invariant every done in owed[..at] {
-      db.has_say(id, done.household, reach_of(done.fingerprint))
-    }
-
-    give_says(edit db, now, trace.household, [(Text(id), reach_of(trace.fingerprint))])
-  }
-}
-
-// Returns those of the adult's details that have been taken to this place, as traces there.
-fn taken_to(db: State, own: [Trace], household: Str, place: Str) -> List<Trace> {
-  claim every origin in origins_of(db, place) {
-    if is_from_home(db, own, household, origin) { result.has(Trace { ..origin, household: place }) }
-  }
-
-  origins_of(db, place)
-    .filter(it => is_from_home(db, own, household, it))
-    .map(it => Trace { ..it, household: place })
-}
-
-// Returns whether a trace is from this household, under any of its ids, and is of a detail that
-// the owner of `own` has shared there.
-fn is_from_home(db: State, own: [Trace], household: Str, trace: Trace) -> Bool {
-  db.current_id(trace.household) == household
-    and own.any(
-      it => it.fingerprint == trace.fingerprint and db.current_id(it.household) == household
-    )
-}
-
 fn add_traces(edit db: State, ids: [Text], shared: [Trace]) {
   claim keeps_traces(old db, db)
   claim every id in ids {
@@ -325,59 +244,6 @@ pub fn are_recorded(db: State, household: Str) -> Bool {
 fn is_latest(traces: [Trace], trace: Trace) -> Bool {
   traces.last_where(it => it.fingerprint == trace.fingerprint) == trace
 }
-
-// Call this before an adult is taken off the roll. Otherwise they could be added again as a
-// stranger, and retype what they had shared. What they shared with nobody is forgotten.
-// `known_as` is their email address, or comes from `by_slip`.
-pub fn set_aside(edit db: State, id: Str, known_as: Str) {
-  claim has_set_aside(old db, db, id, known_as)
-
-  shared = traces_of(db, id).filter(it => {
-    concerns_others(db, id, it.household) or not origins_of_detail(db, it).is_empty()
-  })
-
-  if shared.is_empty() { return }
-  key = key_for(known_as)
-  kept = ending_with(traces_in(db.left_traces.get(key)), shared)
-  db.left_traces.put(key, Private(key, Traces { all: kept }))
-  prove every trace in shared { traces_in(db.left_traces.row(key)).has(trace) }
-}
-
-fn concerns_others(db: State, id: Str, household: Str) -> Bool {
-  claim every other: Text {
-    if other != id
-        and (db.has_say(other, household, :children) or db.still_lives_in(other, household)) {
-      result
-    }
-  }
-
-  (db.sharers(household, :children) + db.residents(db.current_id(household))).any(
-    other => other != id
-  )
-}
-
-// Call this whenever an adult is given an email address or a slip. It copies what was set aside
-// under that, and doesn't move it, since an invitation can still be sent elsewhere.
-pub fn restore(edit db: State, now: Moment, id: Str, known_as: Str) {
-  claim has_restored(old db, db, id, known_as)
-  claim keeps_says(old db, db) and keeps_traces(old db, db) and keeps_origins(old db, db)
-
-  household = db.adults.get(id)?.household
-    else panic("only someone on the roll is given an address or a slip")
-  own = traces_of(db, id)
-  restored = traces_in(db.left_traces.get(key_for(known_as)))
-  db.traces.put(id, Private(id, Traces { all: own + restored.filter(it => not own.has(it)) }))
-  give_says_for(edit db, now, id, household, restored)
-  record(edit db, now, household, :other)
-}
-
-// Addresses that differ only in case are the same, as they are for signing in.
-fn key_for(known_as: Str) -> Text {
-  codec.hex(sha256.sha256(unicode.fold_simple(known_as.trim())))
-}
-
-// What someone with a slip is known as, in place of an email address. No address has a space.
-pub fn by_slip(name: Name) -> Text { "slip {unicode.words(names.fold(name.full())).join(" ")}" }
 
 // ## Reading traces
 
@@ -466,7 +332,7 @@ fn shared_fingerprints(db: State, household: Str) -> List<Text> {
   own.filter(number => own.count(it => it == number) > 1) + home_fingerprints(db.home_of(household))
 }
 
-fn ending_with(traces: [Trace], latest: [Trace]) -> List<Trace> {
+pub fn ending_with(traces: [Trace], latest: [Trace]) -> List<Trace> {
   traces.filter(it => not latest.has(it)) + latest
 }
 
@@ -479,7 +345,7 @@ pub fn histories(db: State) -> List<List<Trace>> {
 
 pub fn origins_of(db: State, household: Str) -> List<Trace> { traces_in(db.origins.get(household)) }
 
-fn origins_of_detail(db: State, trace: Trace) -> List<Trace> {
+pub fn origins_of_detail(db: State, trace: Trace) -> List<Trace> {
   origins_of(db, trace.household).filter(it => it.fingerprint == trace.fingerprint)
 }
 
@@ -563,39 +429,6 @@ spec fn has_noted(before: State, after: State, household: Str, earlier: Trace) -
         and is_another_home(before, origin.household, household) {
       origins_of(after, household).has(origin)
     }
-  }
-}
-
-// Whether an adult has a say wherever a detail that they shared in this household has been taken.
-pub spec fn has_says_back(before: State, after: State, id: Str, household: Str) -> Bool {
-  every place: Text {
-    every origin in origins_of(before, place) {
-      every own in traces_of(before, id) {
-        if own.fingerprint == origin.fingerprint
-            and before.current_id(own.household) == household
-            and before.current_id(origin.household) == household {
-          after.has_say(id, place, reach_of(origin.fingerprint))
-        }
-      }
-    }
-  }
-}
-
-pub spec fn has_set_aside(before: State, after: State, id: Str, known_as: Str) -> Bool {
-  every other: Text {
-    every trace in traces_of(before, id) {
-      if other != id
-          and (before.has_say(other, trace.household, :children)
-            or before.still_lives_in(other, trace.household)) {
-        traces_in(after.left_traces.row(key_for(known_as))).has(trace)
-      }
-    }
-  }
-}
-
-pub spec fn has_restored(before: State, after: State, id: Str, known_as: Str) -> Bool {
-  every trace in traces_in(before.left_traces.row(key_for(known_as))) {
-    traces_of(after, id).has(trace)
   }
 }
 

@@ -7,7 +7,8 @@ import ../share/home { Home }
 import ./directory
 import ./homes
 import ./lees {
-  bo_apart_from, bo_beside, elm_street, her_name, in_full, the_lees, the_lees_without_details,
+  ash_way, bo_apart_from, bo_beside, elm_street, her_name, in_full, the_lees,
+  the_lees_without_details, without_mia,
 }
 import ./listing
 import ./main { play }
@@ -16,7 +17,6 @@ import ./parish {
   start_afresh, take_off_roll,
 }
 import ./roll
-import ./invitations
 
 with scenarios
 
@@ -394,116 +394,7 @@ test "her listing warns her that the other household may have her own address" w
   })
 }
 
-// ## Moving out and back
-
-// Ann hasn't chosen, and Cy lives there too. She's moved out, and then Bo takes the details away.
-fn taken_while_out() -> (Parishioner, Parishioner, Parishioner) {
-  ann = joined("Ann Lee")
-  (bo, cy) = (bo_beside(ann.id), joined("Cy Fox", beside: ann.id))
-  cy.choose(all_to(:booklet))
-  for adult in [ann, bo] { move(adult.id) }
-  bo.save_home(elm_street)
-  expect printed() == ["Cy Fox", in_full]
-  (ann, bo, cy)
-}
-
-test "moving her back gives her a say over what was retyped while she was out" {
-  play(() => {
-    (ann, bo, cy) = taken_while_out()
-    move(ann.id, beside: cy.id)
-    expect bo.reads() == ["Cy Fox", "Bo Lee"] and printed() == ["Cy Fox", "Bo Lee"]
-
-    ann.choose(Choices { address: :booklet })
-    expect printed() == ["Cy Fox, 12 Elm Street", "Bo Lee, 12 Elm Street"]
-  })
-}
-
-test "so it does after both households were started afresh, but moving her elsewhere doesn't" {
-  play(() => {
-    (ann, bo, cy) = taken_while_out()
-    for adult in [cy, bo] { start_afresh(adult.id) }
-    bo.save_home(elm_street)
-    move(ann.id, beside: enrolled("Di Orr"))
-    expect printed() == ["Cy Fox", in_full]
-
-    move(ann.id, beside: cy.id)
-    expect bo.reads() == ["Cy Fox", "Bo Lee"] and printed() == ["Cy Fox", "Bo Lee"]
-  })
-}
-
-test "moving her back renews a say that she gave up, though a fresh start doesn't" {
-  play(() => {
-    (ann, bo, cy) = taken_while_out()
-    move(ann.id, beside: cy.id)
-    ann.client.send(Server.homes.give_up_say(person(bo.id).household, :everything))
-    start_afresh(ann.id)
-    expect printed() == ["Cy Fox", in_full]
-
-    move(ann.id)
-    move(ann.id, beside: cy.id)
-    expect printed() == ["Cy Fox", "Bo Lee"]
-  })
-}
-
-test "being taken off the roll and added there again counts as moving back" {
-  play(() => {
-    (ann, _, cy) = taken_while_out()
-    take_off_roll(ann.id)
-    _ = joined("Gran Fox", beside: cy.id)
-    expect printed() == ["Cy Fox", in_full]
-
-    _ = joined("Ann Lee", beside: cy.id)
-    expect printed() == ["Cy Fox", "Bo Lee"]
-  })
-}
-
-test "her say follows the details at second hand, even if whoever took them has left the roll" {
-  play(() => {
-    (ann, bo, cy) = taken_while_out()
-    di = joined("Di Orr", beside: bo.id)
-    di.choose(all_to(:booklet))
-    move(di.id)
-    di.save_home(elm_street)
-    take_off_roll(bo.id)
-    move(ann.id, beside: cy.id)
-    expect printed() == ["Cy Fox", "Di Orr"]
-  })
-}
-
-test "moving back gives no say where a detail came from, or over a stranger who has it too" {
-  play(() => {
-    (di, ed) = (joined("Di Orr"), joined("Ed Ray"))
-    for adult in [di, ed] { adult.choose(all_to(:booklet)) }
-    ed.save_home(elm_street)
-    (bo, ann) = (bo_beside(di.id), enrolled("Ann Lee"))
-    move(bo.id, beside: ann)
-    bo.save_home(elm_street)
-    move(ann)
-    move(ann, beside: bo.id)
-    expect printed()
-      == ["Bo Lee", "Di Orr, 12 Elm Street, 555-0100, Mia", "Ed Ray, 12 Elm Street, 555-0100, Mia"]
-  })
-}
-
-test "where only a child's name was taken, moving back hides only that" {
-  play(() => {
-    (ann, bo, cy) = taken_while_out()
-    move(ann.id, beside: cy.id)
-    cy.save_home(Home { children: "Mia" })
-    move(bo.id, beside: cy.id)
-    for adult in [ann, bo] { move(adult.id) }
-    bo.save_home(ash_way)
-    expect printed() == ["Cy Fox", "{without_mia}, Mia"]
-
-    move(ann.id, beside: cy.id)
-    expect printed() == ["Cy Fox", without_mia]
-  })
-}
-
 // ## A say that comes only from a child's name
-
-const ash_way = Home { address: "9 Ash Way", phone: "555-0999", children: "Mia" }
-const without_mia = "Bo Lee, 9 Ash Way, 555-0999"
 
 // Ann keeps everything for clergy. Bo has moved house, and lists their daughter there too.
 fn mia_in_two_homes() -> (Parishioner, Parishioner) {
@@ -639,88 +530,5 @@ test "if he only adds a child meanwhile, her answer is taken, for the children a
 
     bo.save_home(Home { address: elm_street.address, children: "Mia, Leo" })
     expect printed() == ["Bo Lee"]
-  })
-}
-
-// ## Leaving the roll and coming back
-
-test "being taken off the roll and added again doesn't shake her off" {
-  play(() => {
-    take_off_roll(bo_beside(enrolled("Ann Lee")).id)
-    bo = if each(false, true) { joined("Bo Lee") } else { invited(enrolled("Bo Lee"), "BO") }
-    bo.choose(all_to(:booklet))
-    bo.save_phone("555-0100")
-    bo.save_home(Home { address: "9 Ash Way" })
-    expect printed() == ["Bo Lee, 9 Ash Way"]
-
-    bo.save_home(elm_street)
-    expect bo.reads() == ["Bo Lee"] and printed() == ["Bo Lee"]
-  })
-}
-
-test "nor does coming back into a household that already has her address" {
-  play(() => {
-    take_off_roll(bo_beside(enrolled("Ann Lee")).id)
-    di = joined("Di Orr")
-    di.choose(all_to(:booklet))
-    di.save_home(elm_street)
-    bo = if each(false, true) {
-      joined("Bo Lee", beside: di.id)
-    } else {
-      invited(enrolled("Bo Lee", beside: di.id), "bo")
-    }
-
-    bo.choose(all_to(:booklet))
-    expect printed() == ["Bo Lee, Di Orr"]
-  })
-}
-
-test "nor does lending his email address to someone else first" {
-  play(() => {
-    take_off_roll(bo_beside(enrolled("Ann Lee")).id)
-    decoy = enrolled("Cy Moss")
-    for login in ["bo", "cy"] {
-      admin().send(Server.invitations.send(decoy, "{login}@example.com"))
-    }
-
-    bo = joined("Bo Lee")
-    bo.choose(all_to(:booklet))
-    bo.save_home(elm_street)
-    expect printed() == ["Bo Lee"]
-  })
-}
-
-test "nor does coming back as an admin" {
-  play(() => {
-    take_off_roll(bo_beside(enrolled("Ann Lee")).id)
-    scenarios.kill()
-    scenarios.start(["ADMIN_EMAIL=bo@example.com"])
-    bo = Parishioner { id: "", client: parish.signed_in("bo") }
-    bo.client.send(Server.roll.add_self(parish.name_from("Bo Lee")))
-    bo.choose(all_to(:booklet))
-    bo.save_home(elm_street)
-    expect printed() == ["Bo Lee"]
-  })
-}
-
-test "someone who comes back with another email address is a stranger" {
-  play(() => {
-    take_off_roll(bo_beside(enrolled("Ann Lee")).id)
-    rob = joined("Rob Lee")
-    rob.choose(all_to(:booklet))
-    rob.save_home(elm_street)
-    expect printed() == ["Rob Lee, 12 Elm Street, 555-0100, Mia"]
-  })
-}
-
-test "someone who lived alone isn't held back by their own earlier choices" {
-  play(() => {
-    earlier = joined("Bo Lee")
-    earlier.save_home(elm_street)
-    take_off_roll(earlier.id)
-    bo = joined("Bo Lee")
-    bo.choose(all_to(:booklet))
-    bo.save_phone("555-0100")
-    expect printed() == ["Bo Lee 555-0100"]
   })
 }

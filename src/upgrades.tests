@@ -13,6 +13,7 @@ import ./entries
 import ./homes
 import ./lees { bo_apart_from, elm_street, her_name, in_full, the_lees_without_details }
 import ./main { play }
+import ./moving_back
 import ./parish { all_to, joined, move, name_from, person, printed }
 import ./state { Adult, Consent, SavedHome, SavedPhone, Say, State, Trace, Traces }
 import ./traces
@@ -419,7 +420,7 @@ test "an upgrade works out where details were taken, and not where they came fro
 
   db.says.insert(("hers", "ed"), Say { since: Moment.epoch(), reach: :everything })
   note_earlier_origins(edit db)
-  traces.give_back_says(edit db, Moment.epoch(), "ann", "hers")
+  moving_back.give_back_says(edit db, Moment.epoch(), "ann", "hers")
   expect db.says_of("ann").sorted() == ["hers", "second", "third", "visited"]
 }
 
