@@ -8,6 +8,7 @@ import ../share/home { Home }
 import ./access
 import ./access { Enrolled }
 import ./fingerprints { home_fingerprints }
+import ./says
 import ./state { Adult, database, Reach, SavedHome, Standing, State, Trace }
 import ./stray_numbers
 import ./traces
@@ -164,7 +165,7 @@ export mutation save(edit db: State, edit tx: Tx, household: Text, change: Edit<
     every holder: Text {
       every fingerprint in traces.saved_fingerprints(db, household) {
         if db.lives_in(holder, household) and not home_fingerprints(shown).has(fingerprint) {
-          traces.is_followed(old db, db, holder, household, fingerprint)
+          says.is_followed(old db, db, holder, household, fingerprint)
         }
       }
     }
@@ -185,13 +186,11 @@ export mutation save(edit db: State, edit tx: Tx, household: Text, change: Edit<
   }
 
   prove every holder: Text, other: Text, trace: Trace {
-    if traces.brings_say(old db, holder, other, trace) {
-      traces.brings_say(db, holder, other, trace)
-    }
+    if says.brings_say(old db, holder, other, trace) { says.brings_say(db, holder, other, trace) }
   }
 
   prove before == shown
-  traces.record(edit db, tx.now, household, :home_saved(before))
+  says.record(edit db, tx.now, household, :home_saved(before))
   details
 }
 

@@ -4,6 +4,7 @@ import calls
 import server/backend { Tx }
 import ./moving_back
 import ./returning
+import ./says
 import ./state { Adult, Say, State, Trace }
 import ./traces
 
@@ -32,7 +33,7 @@ pub fn add(edit db: State, now: Moment, id: Str, adult: Adult, email: Str?) {
   claim if email is some(address) { returning.has_restored(old db, db, id, address) }
 
   db.adults.insert(id, adult)
-  traces.record(edit db, now, adult.household, :arrived(id))
+  says.record(edit db, now, adult.household, :arrived(id))
   if email is some(address) { returning.restore(edit db, now, id, address) }
 }
 
@@ -44,7 +45,7 @@ pub fn move(edit db: State, now: Moment, id: Str, household: Str) {
     and (db.has_keeper(adult.household) or not db.has_asker(adult.household))
 
   claim every fingerprint in traces.saved_fingerprints(old db, household) {
-    traces.is_followed(old db, db, id, household, fingerprint)
+    says.is_followed(old db, db, id, household, fingerprint)
   }
 
   claim moving_back.has_says_back(old db, db, id, household)
@@ -52,7 +53,7 @@ pub fn move(edit db: State, now: Moment, id: Str, household: Str) {
   adult = db.adults.get(id) else panic("only someone on the roll is moved")
   moving_back.give_back_says(edit db, now, id, household)
   prove every other: Text, trace: Trace {
-    if traces.brings_say(old db, id, other, trace) { traces.brings_say(db, id, other, trace) }
+    if says.brings_say(old db, id, other, trace) { says.brings_say(db, id, other, trace) }
   }
 
   rehouse(edit db, now, id, household)
@@ -112,7 +113,7 @@ pub fn remove(edit db: State, now: Moment, id: Str, known_as: [Text]) {
 
 fn rehouse(edit db: State, now: Moment, id: Str, household: Str) {
   claim every fingerprint in traces.saved_fingerprints(old db, household) {
-    traces.is_followed(old db, db, id, household, fingerprint)
+    says.is_followed(old db, db, id, household, fingerprint)
   }
 
   adult = db.adults.get(id) else panic("only someone on the roll is moved")
@@ -123,12 +124,12 @@ fn rehouse(edit db: State, now: Moment, id: Str, household: Str) {
   }
 
   prove every other: Text, trace: Trace {
-    if other != id and traces.brings_say(old db, id, other, trace) {
-      traces.brings_say(db, id, other, trace)
+    if other != id and says.brings_say(old db, id, other, trace) {
+      says.brings_say(db, id, other, trace)
     }
   }
 
-  traces.record(edit db, now, household, :arrived(id))
+  says.record(edit db, now, household, :arrived(id))
 }
 
 fn erase_if_empty(edit db: State, household: Str) {

@@ -9,9 +9,9 @@ import ../share/names { Name }
 import ./access
 import ./entries
 import ./promise
+import ./says
 import ./state { Adult, Consent, Reach, SavedPhone, State }
 import ./stray_numbers
-import ./traces
 import ./tries
 
 pub data Personal { name: Name, phone: Phone }
@@ -86,6 +86,6 @@ export mutation save(edit db: State, edit tx: Tx, change: Edit<Personal>) -> Per
   if tries.is_new(before.phone, personal.phone) { tries.use_one(edit db, tx.now, tx.user_id) }
   db.adults.put(own.id, Adult { ..own.adult, name: personal.name })
   db.phones.put(own.id, Private(own.id, SavedPhone { number: personal.phone }))
-  traces.record(edit db, tx.now, own.adult.household, :other)
+  says.record(edit db, tx.now, own.adult.household, :other)
   personal
 }

@@ -21,6 +21,7 @@ import ./households
 import ./moving_back
 import ./returning
 import ./routes
+import ./says
 import ./slip_passwords
 import ./state { database }
 import ./traces
@@ -38,9 +39,9 @@ claim never uses private_rows.read_as except [
   moving_back.give_back_says,
   returning.restore,
   returning.set_aside,
+  says.record,
   state.State.rules,
   traces.is_traced_by_others,
-  traces.record,
   upgrades.catch_up,
 ]
 

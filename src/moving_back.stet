@@ -1,8 +1,9 @@
 // Someone who is moved back into a household gets a say wherever the details that they shared there
 // have gone meanwhile.
 import ./fingerprints { reach_of }
+import ./says { give_says, keeps_says }
 import ./state { State, Trace }
-import ./traces { give_says, histories, keeps_says, origins_of, traces_of }
+import ./traces { histories, origins_of, traces_of }
 
 // Whether an adult has a say wherever a detail that they shared in this household has been taken.
 pub spec fn has_says_back(before: State, after: State, id: Str, household: Str) -> Bool {

@@ -7,10 +7,10 @@ import server/private_rows { Private }
 import ../share/names
 import ../share/names { Name }
 import ./moving_back { give_says_for }
+import ./says { keeps_says, record }
 import ./state { State, Traces }
 import ./traces {
-  ending_with, keeps_origins, keeps_says, keeps_traces, origins_of_detail, record, traces_in,
-  traces_of,
+  ending_with, keeps_origins, keeps_traces, origins_of_detail, traces_in, traces_of,
 }
 
 pub spec fn has_set_aside(before: State, after: State, id: Str, known_as: Str) -> Bool {

@@ -334,7 +334,7 @@ pub State is saved_state.Stored {
     )
     proved require kept_numbers
 
-    // This stops a mutation that forgets `traces.record`. It's checked, and not proved.
+    // This stops a mutation that forgets `says.record`. It's checked, and not proved.
     homes_are_traced =
       homes.all_changes(before.homes, (household, _, _) => retyping.are_recorded(after, household))
     arrivals_are_traced = adults.all_new_values(

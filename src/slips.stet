@@ -10,8 +10,8 @@ import ./contacts
 import ./contacts { Candidate, Contact }
 import ./invitations
 import ./returning
+import ./says
 import ./state { Adult, database, Slip, State }
-import ./traces
 
 const lifetime = 720h
 
@@ -55,7 +55,7 @@ Printing is backend.Change {
     for id in ids {
       invariant every adult: Text { is_same_or_issued(old db, db, adult, tx.user_id) }
 
-      invariant traces.keeps_all(old db, db) and gives_no_recovery_code(old db, db)
+      invariant says.keeps_all(old db, db) and gives_no_recovery_code(old db, db)
 
       issued.push((id, issue(volunteer, edit db, edit tx, id)))
     }
@@ -95,7 +95,7 @@ fn lacking_slips(volunteer: Staff, db: State, now: Moment) -> List<Text> {
 // Returns the new slip's code.
 fn issue(volunteer: Staff, edit db: State, edit tx: Tx, id: Str) -> Text {
   claim if succeeds {
-    traces.keeps_all(old db, db) and gives_no_recovery_code(old db, db)
+    says.keeps_all(old db, db) and gives_no_recovery_code(old db, db)
   }
 
   claim if succeeds {

@@ -1,6 +1,8 @@
 // These tests break each rule in rules.stet on purpose. The mutations never do, so nothing else
 // would notice if a rule were weakened or removed.
 
+import ./says
+
 // Ann and Bo live together. Vi is a volunteer who lives alone. Each one's account has their id,
 // and only Ann has chosen. She keeps her home's details, and used to live with Vi.
 fn sample_state() -> State {
@@ -226,7 +228,7 @@ test "only a keeper changes a home's details, until nobody lives there" {
   expect broken_by("ann", db => {
     db.homes.put("lees", moved)
     use_try(edit db, "ann")
-    retyping.record(edit db, Moment.epoch(), "lees", :other)
+    says.record(edit db, Moment.epoch(), "lees", :other)
   }) is none
 
   expect broken_by(each("bo", "vi"), db => db.homes.put("lees", moved)) == rule
@@ -345,9 +347,7 @@ test "whoever comes to share a home's details has a trace of them" {
   is_recorded = each(false, true)
   broken = broken_from(before, "vi", db => {
     db.adults.insert("cy", Adult { name: Name { given: "Cy", family: "Fox" }, household: "lees" })
-    if is_recorded {
-      retyping.record(edit db, Moment.epoch(), "lees", :arrived("cy"))
-    }
+    if is_recorded { says.record(edit db, Moment.epoch(), "lees", :arrived("cy")) }
   })
 
   expect if is_recorded { broken is none } else { broken == rule }

@@ -2,11 +2,9 @@
 import server/private_rows { Private }
 import ../share/home { Home }
 import ./fingerprints { box_fingerprint, home_fingerprints, phone_fingerprint, reach_of }
+import ./says { give_says, keeps_all, keeps_says, record, still_at_home }
 import ./state { Reach, State, Trace, Traces }
-import ./traces {
-  give_says, histories, keeps_all, keeps_origins, keeps_says, keeps_traces, note_origins, record,
-  still_at_home, traces_in, traces_of,
-}
+import ./traces { histories, keeps_origins, keeps_traces, note_origins, traces_in, traces_of }
 
 // Call this at each start.
 pub fn catch_up(edit db: State, now: Moment) {

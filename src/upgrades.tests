@@ -15,6 +15,7 @@ import ./lees { bo_apart_from, elm_street, her_name, in_full, the_lees_without_d
 import ./main { play }
 import ./moving_back
 import ./parish { all_to, joined, move, name_from, person, printed }
+import ./says
 import ./state { Adult, Consent, SavedHome, SavedPhone, Say, State, Trace, Traces }
 import ./traces
 
@@ -239,7 +240,7 @@ test "an upgrade doesn't let someone who has left test a guess at what she has a
   var db = first.upgraded()
   his = first.household_of("bo")
   db.homes.put(his, Private(his, SavedHome { details: Home { address: "9 Quiet Lane" } }))
-  traces.record(edit db, first.now, his, :home_saved(Home {}))
+  says.record(edit db, first.now, his, :home_saved(Home {}))
   catch_up(edit db, first.now)
   expect db.says_of("ann") == []
 }
