@@ -14,7 +14,9 @@ import ./traces {
 
 // ## The rule, as the claims state it
 
-// Whether the holder, by entering this detail in this household, owes the other a say there.
+// Whether the holder, by entering this detail in this household, owes the other a say there. They
+// do if they shared it somewhere that the other still lives. The first time, they also do if the
+// other has a say over it there, is on the roll, and has chosen.
 pub spec fn brings_say(db: State, holder: Str, other: Str, entered: Trace) -> Bool {
   is_first = not traces_of(db, holder).has(entered)
   any earlier in traces_of(db, holder) {
@@ -43,6 +45,16 @@ pub spec fn is_followed(
   traces_of(after, holder).has(Trace { fingerprint, household }) and every other: Text {
     if brings_say(before, holder, other, Trace { fingerprint, household }) {
       after.has_say(other, household, reach_of(fingerprint))
+    }
+  }
+}
+
+// Whether nobody has come to limit a household's address or number because of a child's name.
+pub spec fn widens_no_say_for_a_child(before: State, after: State, household: Str) -> Bool {
+  every other: Text {
+    if after.has_say(other, household, :everything)
+        and not before.has_say(other, household, :everything) {
+      has_address_or_number_in(before, other, household, shared_fingerprints(before, household))
     }
   }
 }
@@ -174,19 +186,14 @@ fn brought_by(
 
 // ## Giving it
 
-// What has just happened in a household. `before` is what the form had in it, and `given_up` are
-// those who have given up a say there.
-pub type Event =
-  | arrived(adult: Text)
-  | home_saved(before: Home)
-  | started(given_up: List<Text>)
-  | other
+// What has just happened in a household. `before` is what the form had in it.
+pub type Event = arrived(adult: Text) | home_saved(before: Home) | other
 
 spec fn Event.enters(self, holder: Str, fingerprint: Str) -> Bool {
   match self {
     :arrived(id) => id == holder
     :home_saved(before) => not home_fingerprints(before).has(fingerprint)
-    :started(_) | :other => false
+    :other => false
   }
 }
 
@@ -218,11 +225,44 @@ pub fn record(edit db: State, now: Moment, household: Str, event: Event) {
     }
   }
 
-  // Nobody comes to limit an address or a number because of a child's name.
+  claim widens_no_say_for_a_child(old db, db, household)
+
+  findings = compare(db, household, event)
+  act_on(edit db, now, household, findings)
+  prove every earlier in findings.brought { has_noted(old db, db, household, earlier) }
+}
+
+// `shared` is all that a household's adults share, and `brought` has their traces of whichever of
+// that has just come from elsewhere.
+pub data Findings { shared: List<Text>, brought: List<Trace>, owed: List<(Text, Reach)> }
+
+// Compares a household's details with what each of its adults has shared before.
+pub fn compare(db: State, household: Str, event: Event) -> Findings {
+  claim result.shared == shared_fingerprints(db, household)
+  claim every holder: Text, other: Text {
+    every fingerprint in saved_fingerprints(db, household) {
+      if db.lives_in(holder, household)
+          and event.enters(holder, fingerprint)
+          and brings_say(db, holder, other, Trace { fingerprint, household }) {
+        result.owed.has((other, reach_of(fingerprint)))
+      }
+    }
+  }
+
+  claim every holder: Text {
+    every earlier in traces_of(db, holder) {
+      if db.lives_in(holder, household)
+          and earlier.household != household
+          and saved_fingerprints(db, household).has(earlier.fingerprint)
+          and event.enters(holder, earlier.fingerprint) {
+        result.brought.has(earlier)
+      }
+    }
+  }
+
   claim every other: Text {
-    if db.has_say(other, household, :everything)
-        and not (old db).has_say(other, household, :everything) {
-      has_address_or_number_in(old db, other, household, shared_fingerprints(old db, household))
+    if result.owed.has((other, :everything)) {
+      has_address_or_number_in(db, other, household, shared_fingerprints(db, household))
     }
   }
 
@@ -271,22 +311,15 @@ pub fn record(edit db: State, now: Moment, household: Str, event: Event) {
     brought += brought_by(db, holder, household, shared, entered)
   }
 
-  prove every holder: Text {
-    every earlier in traces_of(db, holder) {
-      if db.lives_in(holder, household)
-          and earlier.household != household
-          and saved_fingerprints(db, household).has(earlier.fingerprint)
-          and event.enters(holder, earlier.fingerprint) {
-        brought.has(earlier)
-      }
-    }
-  }
+  Findings { shared, brought, owed }
+}
 
+pub fn act_on(edit db: State, now: Moment, household: Str, findings: Findings) {
+  Findings { shared, brought, owed } = findings
+  residents = db.residents(household)
   _ = note_origins(edit db, household, brought)
-  if event is :started(given_up) { owed.retain(it => not given_up.has(it.0)) }
   give_says(edit db, now, household, owed)
   add_traces(edit db, residents, shared.map(fingerprint => Trace { fingerprint, household }))
-  prove every earlier in brought { has_noted(old db, db, household, earlier) }
 }
 
 // A say that someone has already is never narrowed.

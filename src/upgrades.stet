@@ -2,9 +2,12 @@
 import server/private_rows { Private }
 import ../share/home { Home }
 import ./fingerprints { box_fingerprint, home_fingerprints, phone_fingerprint, reach_of }
-import ./says { give_says, keeps_all, keeps_says, record, still_at_home }
+import ./says
+import ./says { give_says, keeps_all, keeps_says, still_at_home }
 import ./state { Reach, State, Trace, Traces }
-import ./traces { histories, keeps_origins, keeps_traces, note_origins, traces_in, traces_of }
+import ./traces {
+  has_traces_of, histories, keeps_origins, keeps_traces, note_origins, traces_in, traces_of,
+}
 
 // Call this at each start.
 pub fn catch_up(edit db: State, now: Moment) {
@@ -45,8 +48,20 @@ fn record_all(edit db: State, now: Moment, given_up: GivenUp) {
   claim keeps_all(old db, db)
 
   for household in db.households() {
-    record(edit db, now, household, :started(given_up.get(household) else []))
+    record_again(edit db, now, household, given_up.get(household) else [])
   }
+}
+
+// This is `says.record`, except that it brings back no say that was given up.
+fn record_again(edit db: State, now: Moment, household: Str, given_up: [Text]) {
+  claim keeps_all(old db, db) and says.widens_no_say_for_a_child(old db, db, household)
+  claim every id: Text {
+    if db.lives_in(id, household) { has_traces_of(db, id, household) }
+  }
+
+  var findings = says.compare(db, household, :other)
+  findings.owed.retain(it => not given_up.has(it.0))
+  says.act_on(edit db, now, household, findings)
 }
 
 const bare_boxes: List<Text> = [
