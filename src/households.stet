@@ -138,7 +138,7 @@ fn erase_if_empty(edit db: State, household: Str) {
 
 // A request is made to a household's keepers. With none left, it would be read by whoever next
 // entered the details, who may be a stranger.
-fn lapse_requests(edit db: State, household: Str) {
+pub fn lapse_requests(edit db: State, household: Str) {
   claim every id: Text { is_same_or_lapsed(old db, db, id) }
   claim every id: Text, place: Text { db.lives_in(id, place) == (old db).lives_in(id, place) }
   claim db.has_keeper(household) or not db.has_asker(household)
@@ -159,11 +159,6 @@ fn lapse_requests(edit db: State, household: Str) {
     adult = db.adults.get(id) else panic("a resident is on the roll")
     if adult.standing is :asking { db.adults.put(id, Adult { ..adult, standing: :placed }) }
   }
-}
-
-// Call this at each start, since an earlier release let a request outlive the last keeper.
-pub fn lapse_earlier_requests(edit db: State) {
-  for household in db.households() { lapse_requests(edit db, household) }
 }
 
 // Whether nothing about an adult has changed, unless it's that a request with no keeper has lapsed.

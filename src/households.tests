@@ -161,16 +161,3 @@ test "an adult's number and logins are erased when they leave the roll, and a ho
   move(edit db, Moment.epoch(), "bo", "new")
   expect not db.homes.has("lees")
 }
-
-test "a start ends the requests that an earlier release left with no keeper, and no others" {
-  var db = State {}
-  adults: List<(Text, Text, state.Standing)> = [
-    ("ann", "lees", :asking), ("cy", "foxes", :asking), ("di", "foxes", :keeper),
-  ]
-  for (id, household, standing) in adults {
-    db.adults.insert(id, Adult { name: parish.name_from(id), household, standing })
-  }
-
-  lapse_earlier_requests(edit db)
-  expect db.adults.all().values().map(it => it.standing) == [:placed, :asking, :keeper]
-}

@@ -17,7 +17,6 @@ import server/saved_state
 import ./access
 import ./accounts
 import ./entries
-import ./households
 import ./moving_back
 import ./returning
 import ./routes
@@ -58,10 +57,7 @@ fn main() {
     // After a deploy, a returning visitor then downloads only what has changed in the scripts.
     earlier_pages.remember(edit page, database.upload_folder().path)
     accounts.add_first_admin()
-    database.change(rules.no_caller(), (db, tx) => {
-      upgrades.catch_up(edit db, tx.now)
-      households.lapse_earlier_requests(edit db)
-    })
+    database.change(rules.no_caller(), (db, tx) => upgrades.catch_up(edit db, tx.now))
 
     // Up to four cores serve requests. They share what's provided above, and each has its own
     // copy of anything that's created inside this call (stet doc SERVICE.cores).

@@ -183,7 +183,6 @@ fn first_fault(opening: Opening, history: [(Actor, Step)]) -> Text? {
 
   var restarted = copy story.db
   upgrades.catch_up(edit restarted, story.now + 1h)
-  households.lapse_earlier_requests(edit restarted)
   if is_same_record(restarted, story.db) { none } else { "a restart changes what's saved" }
 }
 

@@ -157,13 +157,10 @@ pub type State {
   // By account, for those that came from a slip: the hash of the code that resets its password.
   pub recovery_codes: store.Table<Text, Text> = store.Table(),
 
-  // Whether those who hadn't chosen have been given their says, which the first release didn't do.
+  // These tell upgrades.stet which release saved the data last. Every release has set the first
+  // since release 2, the second since release 5, and the third since release 8.
   pub are_says_complete: Bool = false,
-
-  // Whether `traces.add_box_numbers` and `traces.note_earlier_origins` have been run on this data.
   pub are_origins_complete: Bool = false,
-
-  // Whether the saved addresses have been compared by their houses and boxes, wherever those stand.
   pub are_places_complete: Bool = false,
 }
 

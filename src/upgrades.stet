@@ -1,7 +1,9 @@
-// Mends the data that an earlier release saved.
+// What the server does to its saved data as it starts. A new parish needs none of it. README.md
+// lists the releases, under Upgrading.
 import server/private_rows { Private }
 import ../share/home { Home }
 import ./fingerprints { box_fingerprint, home_fingerprints, phone_fingerprint, reach_of }
+import ./households
 import ./says
 import ./says { give_says, keeps_all, keeps_says, still_at_home }
 import ./state { Reach, State, Trace, Traces }
@@ -9,25 +11,43 @@ import ./traces {
   has_traces_of, histories, keeps_origins, keeps_traces, note_origins, traces_in, traces_of,
 }
 
+// The releases that may have saved some data last, as far as its flags tell them apart. A new
+// parish's data is taken for the first release's, and has nothing in it to mend.
+type SavedBy = release_1 | releases_2_to_4 | releases_5_to_7 | release_8_or_later
+
+fn who_saved(db: State) -> SavedBy {
+  if not db.are_says_complete { return :release_1 }
+  if not db.are_origins_complete { return :releases_2_to_4 }
+  if not db.are_places_complete { return :releases_5_to_7 }
+  :release_8_or_later
+}
+
 // Call this at each start.
 pub fn catch_up(edit db: State, now: Moment) {
   // A start forgets nothing that anyone has shared, and ends no say.
   claim keeps_all(old db, db) and keeps_left_traces(old db, db)
 
-  // Any release that noted origins had numbered the boxes too.
-  if not db.are_origins_complete {
+  saved_by = who_saved(db)
+
+  // Once, for releases 1 to 4.
+  if saved_by is :release_1 | :releases_2_to_4 {
     add_box_numbers(edit db)
     note_earlier_origins(edit db)
-    db.are_origins_complete = true
   }
 
-  // These come first, since recording changes the order of an adult's traces.
-  given_up = says_given_up(db, all_passages(db, id => traces_of(db, id)))
-  if db.are_places_complete { return record_all(edit db, now, given_up) }
-  passages = all_passages(db, id => with_whole_addresses(db, traces_of(db, id)))
+  // These read the order of each adult's traces, which `record_all` changes.
+  given_up = says_given_up(db, saved_by)
+  to_follow = if saved_by is :release_8_or_later { none } else { some(whole_passages(db)) }
+
+  // At every start. They change nothing that release 8 or a later one saved.
   record_all(edit db, now, given_up)
-  give_missing_says(edit db, now, passages, given_up)
+  lapse_unheard_requests(edit db)
+
+  // Once, for releases 1 to 7.
+  if to_follow is some(passages) { give_missing_says(edit db, now, passages, given_up) }
+
   db.are_says_complete = true
+  db.are_origins_complete = true
   db.are_places_complete = true
 }
 
@@ -40,8 +60,7 @@ spec fn keeps_left_traces(before: State, after: State) -> Bool {
   }
 }
 
-// By household, those who have given up a say there.
-type GivenUp = Map<Text, List<Text>>
+// ## At every start
 
 // An earlier release may not have traced all that this one does.
 fn record_all(edit db: State, now: Moment, given_up: GivenUp) {
@@ -64,6 +83,13 @@ fn record_again(edit db: State, now: Moment, household: Str, given_up: [Text]) {
   says.act_on(edit db, now, household, findings)
 }
 
+// Releases 1 to 5 let a request outlive the last keeper.
+fn lapse_unheard_requests(edit db: State) {
+  for household in db.households() { households.lapse_requests(edit db, household) }
+}
+
+// ## Boxes and origins, for releases 1 to 4
+
 const bare_boxes: List<Text> = [
   "address po box",
   "address p o",
@@ -71,7 +97,7 @@ const bare_boxes: List<Text> = [
   "address post office",
 ]
 
-// An early release may have traced a box by its first two words alone, which no longer match it.
+// These releases may have traced a box by its first two words alone, which no longer match it.
 // This takes such a trace to be also of the box that its household has now.
 fn add_box_numbers(edit db: State) {
   claim keeps_traces(old db, db) and keeps_left_traces(old db, db)
@@ -108,7 +134,7 @@ fn has_box_in(traces: [Trace], household: Str) -> Bool {
   traces.any(it => it.household == household and it.fingerprint.starts_with("address box "))
 }
 
-// An earlier release didn't note origins. This works them out from the order in which each
+// These releases didn't note origins. This works them out from the order in which each
 // adult last shared each detail. Whoever has come back home may have shared it there first.
 fn note_earlier_origins(edit db: State) {
   claim keeps_origins(old db, db)
@@ -132,108 +158,10 @@ fn note_earlier_origins(edit db: State) {
   }
 }
 
-// Pairs each trace with each later one of the same detail.
-fn steps_in(journey: [Trace]) -> List<(Trace, Trace)> {
-  var steps = List<(Trace, Trace)>()
-  for at, to in journey {
-    // Boxes with different numbers begin alike.
-    if bare_boxes.has(to.fingerprint) and has_box_in(journey, to.household) { continue }
-    steps += journey[..at].filter(it => it.fingerprint == to.fingerprint).map(from => (from, to))
-  }
+// ## Says that were missed, for releases 1 to 7
 
-  steps
-}
-
-// The holder shared an address or a number in one household, and later in another.
-data Passage { holder: Text, from: Trace, to: Trace }
-
-fn all_passages(db: State, journey_of: fn(Str) -> List<Trace>) -> List<Passage> {
-  db.traces.all().keys().flat_map(holder => {
-    journey = journey_of(holder).filter(it => reach_of(it.fingerprint) is :everything)
-    steps_in(journey).map(((from, to)) => Passage { holder, from, to })
-  })
-}
-
-// An earlier release traced only the start of an address. If a household's still begins that way,
-// this adds the rest of it. That isn't saved, since the rest may be new, and whoever has left could
-// then test guesses at it.
-fn with_whole_addresses(db: State, traces: [Trace]) -> List<Trace> {
-  var journey = Set<Trace>()
-  for trace in traces {
-    journey.add(trace)
-    whole = home_fingerprints(Home { address: db.home_of(db.current_id(trace.household)).address })
-    if not whole.has(trace.fingerprint) { continue }
-    for fingerprint in whole {
-      if not traces.has(Trace { ..trace, fingerprint }) {
-        journey.add(Trace { ..trace, fingerprint })
-      }
-    }
-  }
-
-  journey.keys()
-}
-
-// No release has noted that a say was given up, so this finds those that were given and are gone.
-fn says_given_up(db: State, passages: [Passage]) -> GivenUp {
-  var given = passages.flat_map(passage => {
-    still_at_home(db, passage.from)
-      .filter(id => db.are_says_complete or was_given_say(db, id, passage, passages))
-      .map(id => (id, passage.to.household))
-  })
-
-  // Since the first release, someone who comes back to the roll has had traces without says.
-  if not db.are_says_complete {
-    given += db.traces.all().keys().flat_map(id => traces_of(db, id).map(it => (id, it.household)))
-  }
-
-  var given_up = GivenUp()
-  for (id, household) in given {
-    if not db.sharers(household, :everything).has(id) {
-      given_up.get_or_insert(household, []).push(id)
-    }
-  }
-
-  given_up
-}
-
-// The first release passed a say on only if its owner had chosen, and had one where the detail was.
-fn was_given_say(db: State, id: Str, passage: Passage, all: [Passage]) -> Bool {
-  chosen_at = db.consents.get(id)?.given_at else return false
-  if not is_before(db, chosen_at, passage, all) { return false }
-  since = say_since(db, id, passage.from) else return true
-
-  // A say's time is renewed whenever a detail arrives, so they may have had it all along.
-  home = db.adults.get(id)?.household
-  away = all.filter(it => it.to.fingerprint == passage.to.fingerprint and it.to.household != home)
-  is_before(db, since, passage, all) or away.all(it => is_before(db, chosen_at, it, all))
-}
-
-// A passage's time wasn't noted. But it came after its second household was made, and after its
-// holder had left the first.
-fn is_before(db: State, moment: Moment, passage: Passage, all: [Passage]) -> Bool {
-  if made_at(passage.to.household) is some(made) and moment < made { return true }
-
-  // Their say has the time that they left, unless they came back, or a detail of theirs did.
-  (holder, home) = (passage.holder, passage.from.household)
-  left_at = say_since(db, holder, passage.from) else return false
-  moment < left_at <= (say_since(db, holder, passage.to) else left_at) and not all.any(it => {
-    it.to.household == home
-      and it.holder != holder
-      and db.sharers(it.from.household, :everything).has(holder)
-  })
-}
-
-fn say_since(db: State, id: Str, trace: Trace) -> Moment? {
-  db.says.get((trace.household, id))?.since
-}
-
-// The store's ids begin with 14 hex digits, which count microseconds.
-fn made_at(household: Str) -> Moment? {
-  Moment.checked_from_ms(try household.first_bytes(14).parse_digits(16) / 1_000)
-}
-
-// The first release gave no say to those who hadn't chosen when a detail was retyped, and later
-// ones missed some addresses. This follows each detail from its sharers' home through every pair of
+// Release 1 gave no say to those who hadn't chosen when a detail was retyped, and all of these
+// missed some addresses. This follows each detail from its sharers' home through every pair of
 // hands, but not past a say that they gave up.
 fn give_missing_says(edit db: State, now: Moment, passages: [Passage], given_up: GivenUp) {
   claim keeps_says(old db, db)
@@ -266,4 +194,158 @@ fn is_typed_over(db: State, trace: Trace) -> Bool {
   own = db.sharers(trace.household, :everything)
     .filter_map(id => phone_fingerprint(db.phone_of(id)))
   not listed.is_empty() and not (listed + own).has(trace.fingerprint)
+}
+
+// ## Where details were taken
+// No release has noted when a detail was retyped, so all that shows it is the order of the traces.
+
+// The holder shared an address or a number in one household, and later in another.
+data Passage { holder: Text, from: Trace, to: Trace }
+
+fn traced_passages(db: State) -> List<Passage> { passages_in(db, id => traces_of(db, id)) }
+
+fn whole_passages(db: State) -> List<Passage> {
+  passages_in(db, id => with_whole_addresses(db, traces_of(db, id)))
+}
+
+fn passages_in(db: State, journey_of: fn(Str) -> List<Trace>) -> List<Passage> {
+  db.traces.all().keys().flat_map(holder => {
+    journey = journey_of(holder).filter(it => reach_of(it.fingerprint) is :everything)
+    steps_in(journey).map(((from, to)) => Passage { holder, from, to })
+  })
+}
+
+// Pairs each trace with each later one of the same detail.
+fn steps_in(journey: [Trace]) -> List<(Trace, Trace)> {
+  var steps = List<(Trace, Trace)>()
+  for at, to in journey {
+    // Boxes with different numbers begin alike.
+    if bare_boxes.has(to.fingerprint) and has_box_in(journey, to.household) { continue }
+    steps += journey[..at].filter(it => it.fingerprint == to.fingerprint).map(from => (from, to))
+  }
+
+  steps
+}
+
+// Releases 1 to 7 traced only the start of an address. If a household's still begins that way,
+// this adds the rest of it. That isn't saved, since the rest may be new, and whoever has left could
+// then test guesses at it.
+fn with_whole_addresses(db: State, traces: [Trace]) -> List<Trace> {
+  var journey = Set<Trace>()
+  for trace in traces {
+    journey.add(trace)
+    whole = home_fingerprints(Home { address: db.home_of(db.current_id(trace.household)).address })
+    if not whole.has(trace.fingerprint) { continue }
+    for fingerprint in whole {
+      if not traces.has(Trace { ..trace, fingerprint }) {
+        journey.add(Trace { ..trace, fingerprint })
+      }
+    }
+  }
+
+  journey.keys()
+}
+
+// ## Says that were given up
+// No release has noted that a say was given up, so these find those that were given and are gone.
+
+// By household, those who have given up a say there.
+type GivenUp = Map<Text, List<Text>>
+
+fn says_given_up(db: State, saved_by: SavedBy) -> GivenUp {
+  given = if saved_by is :release_1 { given_by_release_1(db) } else { given_since_release_2(db) }
+  var given_up = GivenUp()
+  for (id, household) in given {
+    if not db.sharers(household, :everything).has(id) {
+      given_up.get_or_insert(household, []).push(id)
+    }
+  }
+
+  given_up
+}
+
+// Returns each adult with a household where they were given a say. A retyped detail has brought
+// one for everyone who still lived where it was shared.
+fn given_since_release_2(db: State) -> List<(Text, Text)> {
+  traced_passages(db).flat_map(passage => {
+    still_at_home(db, passage.from).map(id => (id, passage.to.household))
+  })
+}
+
+// The same for release 1, where a retyped detail brought one for only some of them.
+fn given_by_release_1(db: State) -> List<(Text, Text)> {
+  passages = traced_passages(db)
+  by_retyping = passages.flat_map(passage => {
+    still_at_home(db, passage.from)
+      .filter(id => was_given_say(db, id, passage, passages))
+      .map(id => (id, passage.to.household))
+  })
+
+  // A trace then meant having lived there. Later releases also copy them to someone who comes back
+  // to the roll, who gets no say with them.
+  by_living_there =
+    db.traces.all().keys().flat_map(id => traces_of(db, id).map(it => (id, it.household)))
+  by_retyping + by_living_there
+}
+
+// Release 1 passed a say on only if its owner had already chosen, and already had a say where the
+// detail came from. If the data doesn't show both, the say counts as missed, which hides more.
+fn was_given_say(db: State, id: Str, passage: Passage, all: [Passage]) -> Bool {
+  chosen_at = db.consents.get(id)?.given_at else return false
+  is_surely_before(db, chosen_at, passage, all) and had_say_already(db, id, chosen_at, passage, all)
+}
+
+fn had_say_already(
+  db: State,
+  id: Str,
+  chosen_at: Moment,
+  passage: Passage,
+  all: [Passage],
+) -> Bool {
+  // With no saved say over the first household, they live in it.
+  since = say_since(db, id, passage.from) else return true
+  if is_surely_before(db, since, passage, all) { return true }
+
+  // A say's time is renewed whenever a detail arrives, so a late one may be old. It is if they had
+  // chosen before the detail went anywhere, since it then followed each passage as that happened.
+  home = db.adults.get(id)?.household
+  away = all.filter(it => it.to.fingerprint == passage.to.fingerprint and it.to.household != home)
+  away.all(it => is_surely_before(db, chosen_at, it, all))
+}
+
+// A passage came after its second household was made, and after its holder had left the first.
+fn is_surely_before(db: State, moment: Moment, passage: Passage, all: [Passage]) -> Bool {
+  if made_at(passage.to.household) is some(made) and moment < made { return true }
+
+  // The holder's say over the first household has the time that they left, unless it was renewed.
+  left_at = say_since(db, passage.holder, passage.from) else return false
+  moment < left_at
+    and not has_left_again(db, passage, left_at)
+    and not has_detail_come_back(db, passage, all)
+}
+
+// Returns whether the holder left the first household after the second, and so had gone back to it.
+fn has_left_again(db: State, passage: Passage, left_first_at: Moment) -> Bool {
+  say_since(db, passage.holder, passage.to) is some(left_second_at)
+    and left_second_at < left_first_at
+}
+
+// Returns whether someone else has brought the first household a detail that the holder limits.
+fn has_detail_come_back(db: State, passage: Passage, all: [Passage]) -> Bool {
+  all.any(other => {
+    other.to.household == passage.from.household
+      and other.holder != passage.holder
+      and db.sharers(other.from.household, :everything).has(passage.holder)
+  })
+}
+
+fn say_since(db: State, id: Str, trace: Trace) -> Moment? {
+  db.says.get((trace.household, id))?.since
+}
+
+// Stet documents that an id's first 14 hex digits show when it was made, but not their unit. That
+// they count microseconds since 1970 was only observed, in data that release 1 saved.
+fn made_at(household: Str) -> Moment? {
+  microseconds = try household.first_bytes(14).parse_digits(16)
+  Moment.checked_from_ms(microseconds / 1_000)
 }

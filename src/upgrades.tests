@@ -354,6 +354,19 @@ test "a start traces the children that an earlier release didn't, and a second c
   }
 }
 
+test "a start ends the requests that an earlier release left with no keeper, and no others" {
+  var db = State {}
+  adults: List<(Text, Text, state.Standing)> = [
+    ("ann", "lees", :asking), ("cy", "foxes", :asking), ("di", "foxes", :keeper),
+  ]
+  for (id, household, standing) in adults {
+    db.adults.insert(id, Adult { name: name_from(id), household, standing })
+  }
+
+  catch_up(edit db, Moment.epoch())
+  expect db.adults.all().values().map(it => it.standing) == [:placed, :asking, :keeper]
+}
+
 test "a start recognizes a saved address that an earlier release knew only by its flat" {
   var db = State {}
   homes: List<(Text, Text, home.Address)> = [
