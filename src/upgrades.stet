@@ -2,7 +2,8 @@
 // lists the releases, under Upgrading.
 import server/private_rows { Private }
 import ../share/home { Home }
-import ./fingerprints { box_fingerprint, home_fingerprints, phone_fingerprint, reach_of }
+import ./addresses
+import ./fingerprints { home_fingerprints, phone_fingerprint, reach_of }
 import ./households
 import ./says
 import ./says { give_says, keeps_all, keeps_says, still_at_home }
@@ -119,7 +120,7 @@ fn with_box_numbers(db: State, traces: [Trace]) -> Traces {
     var kept: List<Trace> = [trace]
     if bare_boxes.has(trace.fingerprint)
         and not has_box_in(traces, trace.household)
-        and box_fingerprint(db.home_of(db.current_id(trace.household)).address)
+        and addresses.opening_box(db.home_of(db.current_id(trace.household)).address)
           is some(fingerprint) {
       kept.push(Trace { ..trace, fingerprint })
     }
@@ -234,7 +235,7 @@ fn with_whole_addresses(db: State, traces: [Trace]) -> List<Trace> {
   var journey = Set<Trace>()
   for trace in traces {
     journey.add(trace)
-    whole = home_fingerprints(Home { address: db.home_of(db.current_id(trace.household)).address })
+    whole = addresses.fingerprints(db.home_of(db.current_id(trace.household)).address)
     if not whole.has(trace.fingerprint) { continue }
     for fingerprint in whole {
       if not traces.has(Trace { ..trace, fingerprint }) {

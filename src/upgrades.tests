@@ -321,10 +321,7 @@ fn says_after_upgrade(his: Home, she_chose_at: Duration?) -> List<Text> {
   }
 
   shared = Trace { fingerprint: "address 12 elm", household: "hers" }
-  typed = Trace {
-    fingerprint: fingerprints.address_fingerprint(his.address) else panic("blank"),
-    household: "his",
-  }
+  typed = Trace { fingerprint: addresses.fingerprints(his.address)[0], household: "his" }
 
   db.traces.insert("ann", Private("ann", Traces { all: [shared] }))
   db.traces.insert("bo", Private("bo", Traces { all: [shared, typed] }))
