@@ -7,7 +7,7 @@
 //   on to the end, so it tells a postal code by its length, and a flat by the lack of a street.
 import ../share/home
 import ./boxes
-import ./fingerprints { words_of }
+import ./fingerprints { Fingerprint, words_of }
 
 // Each is a guess at a hidden address, so without a limit, one try could test a whole street.
 const most_places = 3
@@ -15,48 +15,54 @@ const most_places = 3
 const unit_words: List<Text> = ["apartment", "apt", "flat", "floor", "room", "suite", "unit"]
 const compass_words: List<Text> = ["north", "south", "east", "west", "ne", "nw", "se", "sw"]
 
-pub fn fingerprints(address: Str) -> List<Text> {
+pub fn read(address: Str) -> List<Fingerprint> {
   found = [opening_words(address), first_house(address)].filter_map(it => it) + places(address)
   Set.of(found).keys()
 }
 
 // The first two words usually name the house, however the rest is spelled.
-fn opening_words(address: Str) -> Text? {
+fn opening_words(address: Str) -> Fingerprint? {
   words = words_of(address)
   if words.is_empty() { return none }
-  opening_box(address) else "address {words[..min(2, words.size)].join(" ")}"
+  if boxes.at_start(words) is some(number) { return :box(number) }
+
+  // "Box No." lacks its number, but would be read back as a box once it was saved.
+  if words is ["box", filler, ..] { return :box(filler) }
+  Fingerprint.house(words[..min(2, words.size)].join(" "))
 }
 
 // Returns none unless the address begins with a post office box.
-pub fn opening_box(address: Str) -> Text? { "address box {try boxes.at_start(words_of(address))}" }
+pub fn opening_box(address: Str) -> Fingerprint? {
+  Fingerprint.box(try boxes.at_start(words_of(address)))
+}
 
-fn first_house(address: Str) -> Text? {
+fn first_house(address: Str) -> Fingerprint? {
   words = Words.of(address.replace("#", " unit "), skipped: [])
   for Spot { word, before, after, .. } in words.spots() {
     if not word[0].is_digit() { continue }
-    if boxes.at_first_number(word, before) is some(number) { return "address box {number}" }
+    if boxes.at_first_number(word, before) is some(number) { return :box(number) }
     if before.last() is some(label) and unit_words.has(label) { continue }
 
     // If no street follows it, any later number is likely to be a postal code.
     street = try after.first_where(may_name_street)
-    if street != "floor" { return "address {home.digits(word)} {street}" }
+    if street != "floor" { return :house("{home.digits(word)} {street}") }
   }
 
   none
 }
 
-fn places(address: Str) -> List<Text> {
+fn places(address: Str) -> List<Fingerprint> {
   words = Words.of(address, skipped: boxes.fillers)
   found = words.spots().filter_map(spot => {
     number = boxes.at_word(spot.word, spot.earlier, spot.before) else return house_at(spot)
-    "address box {number}"
+    Fingerprint.box(number)
   })
 
   found[..min(most_places, found.size)]
 }
 
 // Returns none unless this word is a number of up to four digits, and a street follows it.
-fn house_at(spot: Spot) -> Text? {
+fn house_at(spot: Spot) -> Fingerprint? {
   number = home.digits(spot.word)
 
   // Two letters make an ordinal such as 5th, or the end of a postcode.
@@ -68,7 +74,7 @@ fn house_at(spot: Spot) -> Text? {
   is_number = street[0].is_digit() and street.size - home.digits(street).size < 2
   is_unit = unit_words.has(street) and street != "flat"
   if is_unit or (is_number and street == spot.after[0]) { return none }
-  "address {number} {street}"
+  Fingerprint.house("{number} {street}")
 }
 
 fn may_name_street(word: Str) -> Bool { word.size > 1 and not compass_words.has(word) }

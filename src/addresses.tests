@@ -1,6 +1,7 @@
 import random
 import ../share/home { Home }
-import ./fingerprints { home_fingerprints }
+import ./fingerprints
+import ./fingerprints { Fingerprint }
 
 expect opening_words(" 12, ÉLM Street\nSpringfield") == opening_words("12 Elm St")
 expect opening_words("12 Elm St") != opening_words("14 Elm St")
@@ -8,8 +9,8 @@ expect opening_words(" ") is none
 
 // The claims take it from here: details with a fingerprint in common bring their says.
 fn is_same_address(one: Str, other: Str) -> Bool {
-  known = home_fingerprints(Home { address: one })
-  home_fingerprints(Home { address: other }).any(it => known.has(it))
+  known = fingerprints.of_home(Home { address: one })
+  fingerprints.of_home(Home { address: other }).any(it => known.has(it))
 }
 
 test "each reading finds an address that the other two miss" {
@@ -121,7 +122,7 @@ test "the first three houses or boxes count wherever they stand, and nothing els
     for (plain, _) in places[..min(3, places.size)] { expect is_same_address(address, plain) }
 
     // Its first two words and its first number may count too, so one try tests at most five.
-    expect home_fingerprints(Home { address }).size <= 5
+    expect fingerprints.of_home(Home { address }).size <= 5
     if places.size > 3 and others.is_empty() and places[0].0 == places[0].1 {
       expect not places[3..].any(it => is_same_address(address, it.0))
     }

@@ -7,7 +7,8 @@ import server/private_rows { Private }
 import ../share/home { Home }
 import ./access
 import ./access { Enrolled }
-import ./fingerprints { home_fingerprints }
+import ./fingerprints
+import ./fingerprints { Fingerprint }
 import ./says
 import ./state { Adult, database, Reach, SavedHome, Standing, State, Trace }
 import ./stray_numbers
@@ -164,7 +165,7 @@ export mutation save(edit db: State, edit tx: Tx, household: Text, change: Edit<
   claim if succeeds {
     every holder: Text {
       every fingerprint in traces.saved_fingerprints(db, household) {
-        if db.lives_in(holder, household) and not home_fingerprints(shown).has(fingerprint) {
+        if db.lives_in(holder, household) and not fingerprints.of_home(shown).has(fingerprint) {
           says.is_followed(old db, db, holder, household, fingerprint)
         }
       }

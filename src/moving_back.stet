@@ -1,6 +1,5 @@
 // Someone who is moved back into a household gets a say wherever the details that they shared there
 // have gone meanwhile.
-import ./fingerprints { reach_of }
 import ./says { give_says, keeps_says }
 import ./state { State, Trace }
 import ./traces { histories, origins_of, traces_of }
@@ -13,7 +12,7 @@ pub spec fn has_says_back(before: State, after: State, id: Str, household: Str) 
         if own.fingerprint == origin.fingerprint
             and before.current_id(own.household) == household
             and before.current_id(origin.household) == household {
-          after.has_say(id, place, reach_of(origin.fingerprint))
+          after.has_say(id, place, origin.fingerprint.reach())
         }
       }
     }
@@ -44,7 +43,7 @@ pub fn give_says_for(edit db: State, now: Moment, id: Str, household: Str, own: 
   claim every place: Text {
     every origin in origins_of(old db, place) {
       if is_from_home(old db, own, household, origin) {
-        db.has_say(id, place, reach_of(origin.fingerprint))
+        db.has_say(id, place, origin.fingerprint.reach())
       }
     }
   }
@@ -67,11 +66,9 @@ pub fn give_says_for(edit db: State, now: Moment, id: Str, household: Str, own: 
   owed = at_home + taken
   for at, trace in owed {
     invariant keeps_says(old db, db)
-    invariant every done in owed[..at] {
-      db.has_say(id, done.household, reach_of(done.fingerprint))
-    }
+    invariant every done in owed[..at] { db.has_say(id, done.household, done.fingerprint.reach()) }
 
-    give_says(edit db, now, trace.household, [(Text(id), reach_of(trace.fingerprint))])
+    give_says(edit db, now, trace.household, [(Text(id), trace.fingerprint.reach())])
   }
 }
 

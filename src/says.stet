@@ -5,7 +5,8 @@
 // A say also comes from leaving a household (households.stet), and from being moved back into one
 // (moving_back.stet).
 import ../share/home { Home }
-import ./fingerprints { home_fingerprints, reach_of }
+import ./fingerprints
+import ./fingerprints { Fingerprint }
 import ./state { Reach, Say, State, Trace }
 import ./traces {
   add_traces, has_noted, has_traces_of, is_latest, keeps_origins, keeps_traces, note_origins,
@@ -28,7 +29,7 @@ pub spec fn brings_say(db: State, holder: Str, other: Str, entered: Trace) -> Bo
 }
 
 spec fn has_chosen_say(db: State, id: Str, trace: Trace) -> Bool {
-  db.has_say(id, trace.household, reach_of(trace.fingerprint))
+  db.has_say(id, trace.household, trace.fingerprint.reach())
     and db.adults.row(id) is not none
     and db.consents.row(id) is not none
 }
@@ -40,11 +41,11 @@ pub spec fn is_followed(
   after: State,
   holder: Str,
   household: Str,
-  fingerprint: Str,
+  fingerprint: Fingerprint,
 ) -> Bool {
   traces_of(after, holder).has(Trace { fingerprint, household }) and every other: Text {
     if brings_say(before, holder, other, Trace { fingerprint, household }) {
-      after.has_say(other, household, reach_of(fingerprint))
+      after.has_say(other, household, fingerprint.reach())
     }
   }
 }
@@ -61,11 +62,16 @@ pub spec fn widens_no_say_for_a_child(before: State, after: State, household: St
 
 // Whether a resident has brought one of these details from where this adult limits it, and it
 // isn't a child's name.
-spec fn has_address_or_number_in(db: State, id: Str, household: Str, details: [Text]) -> Bool {
+spec fn has_address_or_number_in(
+  db: State,
+  id: Str,
+  household: Str,
+  details: [Fingerprint],
+) -> Bool {
   any holder: Text {
     db.lives_in(holder, household) and any earlier in traces_of(db, holder) {
       details.has(earlier.fingerprint)
-        and not earlier.fingerprint.starts_with("child ")
+        and earlier.fingerprint is not :child(_)
         and has_stake_in(db, id, earlier)
     }
   }
@@ -73,7 +79,7 @@ spec fn has_address_or_number_in(db: State, id: Str, household: Str, details: [T
 
 spec fn has_stake_in(db: State, id: Str, trace: Trace) -> Bool {
   db.lives_in(id, db.current_id(trace.household))
-    or db.has_say(id, trace.household, reach_of(trace.fingerprint))
+    or db.has_say(id, trace.household, trace.fingerprint.reach())
 }
 
 pub spec fn keeps_all(before: State, after: State) -> Bool {
@@ -94,16 +100,16 @@ pub spec fn keeps_says(before: State, after: State) -> Bool {
 fn owed_for(db: State, earlier: Trace, is_first: Bool) -> List<(Text, Reach)> {
   claim every id: Text {
     if db.still_lives_in(id, earlier.household) or (is_first and has_chosen_say(db, id, earlier)) {
-      result.has((id, reach_of(earlier.fingerprint)))
+      result.has((id, earlier.fingerprint.reach()))
     }
   }
 
   claim every it in result {
-    it.1 == reach_of(earlier.fingerprint) and has_stake_in(db, it.0, earlier)
+    it.1 == earlier.fingerprint.reach() and has_stake_in(db, it.0, earlier)
   }
 
   owed = still_at_home(db, earlier) + if is_first { able_to_give_up(db, earlier) } else { [] }
-  owed.map(id => (id, reach_of(earlier.fingerprint)))
+  owed.map(id => (id, earlier.fingerprint.reach()))
 }
 
 // Returns those who still live where a detail was shared, whether or not they have chosen. That's
@@ -115,7 +121,7 @@ pub fn still_at_home(db: State, trace: Trace) -> List<Text> {
 
   claim every id in result { has_stake_in(db, id, trace) }
 
-  upstream = db.absent(trace.household, reach_of(trace.fingerprint)).filter(id => {
+  upstream = db.absent(trace.household, trace.fingerprint.reach()).filter(id => {
     adult = db.adults.get(id) else return false
     own = traces_of(db, id).filter(it => it.fingerprint == trace.fingerprint)
 
@@ -134,7 +140,7 @@ pub fn still_at_home(db: State, trace: Trace) -> List<Text> {
 fn able_to_give_up(db: State, trace: Trace) -> List<Text> {
   claim every id: Text { result.has(id) == has_chosen_say(db, id, trace) }
 
-  db.sharers(trace.household, reach_of(trace.fingerprint))
+  db.sharers(trace.household, trace.fingerprint.reach())
     .filter(id => db.adults.has(id) and db.consents.has(id))
 }
 
@@ -143,14 +149,14 @@ fn owed_a_say(
   db: State,
   holder: Str,
   household: Str,
-  shared: [Text],
-  entered: [Text],
+  shared: [Fingerprint],
+  entered: [Fingerprint],
 ) -> List<(Text, Reach)> {
   claim every other: Text {
     every fingerprint in entered {
       if shared.has(fingerprint)
           and brings_say(db, holder, other, Trace { fingerprint, household }) {
-        result.has((other, reach_of(fingerprint)))
+        result.has((other, fingerprint.reach()))
       }
     }
   }
@@ -173,8 +179,8 @@ fn brought_by(
   db: State,
   holder: Str,
   household: Str,
-  shared: [Text],
-  entered: [Text],
+  shared: [Fingerprint],
+  entered: [Fingerprint],
 ) -> List<Trace> {
   traces = traces_of(db, holder)
   traces.filter(it => {
@@ -189,10 +195,10 @@ fn brought_by(
 // What has just happened in a household. `before` is what the form had in it.
 pub type Event = arrived(adult: Text) | home_saved(before: Home) | other
 
-spec fn Event.enters(self, holder: Str, fingerprint: Str) -> Bool {
+spec fn Event.enters(self, holder: Str, fingerprint: Fingerprint) -> Bool {
   match self {
     :arrived(id) => id == holder
-    :home_saved(before) => not home_fingerprints(before).has(fingerprint)
+    :home_saved(before) => not fingerprints.of_home(before).has(fingerprint)
     :other => false
   }
 }
@@ -209,7 +215,7 @@ pub fn record(edit db: State, now: Moment, household: Str, event: Event) {
       if db.lives_in(holder, household)
           and event.enters(holder, fingerprint)
           and brings_say(old db, holder, other, Trace { fingerprint, household }) {
-        db.has_say(other, household, reach_of(fingerprint))
+        db.has_say(other, household, fingerprint.reach())
       }
     }
   }
@@ -234,7 +240,7 @@ pub fn record(edit db: State, now: Moment, household: Str, event: Event) {
 
 // `shared` is all that a household's adults share, and `brought` has their traces of whichever of
 // that has just come from elsewhere.
-pub data Findings { shared: List<Text>, brought: List<Trace>, owed: List<(Text, Reach)> }
+pub data Findings { shared: List<Fingerprint>, brought: List<Trace>, owed: List<(Text, Reach)> }
 
 // Compares a household's details with what each of its adults has shared before.
 pub fn compare(db: State, household: Str, event: Event) -> Findings {
@@ -244,7 +250,7 @@ pub fn compare(db: State, household: Str, event: Event) -> Findings {
       if db.lives_in(holder, household)
           and event.enters(holder, fingerprint)
           and brings_say(db, holder, other, Trace { fingerprint, household }) {
-        result.owed.has((other, reach_of(fingerprint)))
+        result.owed.has((other, fingerprint.reach()))
       }
     }
   }
@@ -268,7 +274,8 @@ pub fn compare(db: State, household: Str, event: Event) -> Findings {
 
   shared = shared_fingerprints(db, household)
   typed = if event is :home_saved(before) {
-    home_fingerprints(db.home_of(household)).filter(it => not home_fingerprints(before).has(it))
+    fingerprints.of_home(db.home_of(household))
+      .filter(it => not fingerprints.of_home(before).has(it))
   } else {
     []
   }
@@ -281,7 +288,7 @@ pub fn compare(db: State, household: Str, event: Event) -> Findings {
         every other: Text {
           if event.enters(done, fingerprint)
               and brings_say(db, done, other, Trace { fingerprint, household }) {
-            owed.has((other, reach_of(fingerprint)))
+            owed.has((other, fingerprint.reach()))
           }
         }
       }

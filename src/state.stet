@@ -8,6 +8,7 @@ import server/store
 import ../share/choices { Choices }
 import ../share/home { Home, Phone }
 import ../share/names { Name }
+import ./fingerprints { Fingerprint }
 import ./roles { Role }
 import ./stray_numbers { has_extension, holds_number }
 import ./traces as retyping
@@ -82,7 +83,7 @@ pub data SavedHome { details: Home }
 pub data SavedPhone { number: Phone }
 
 // A record that an adult has shared one of a household's details (traces.stet).
-pub data Trace { fingerprint: Text, household: Text }
+pub data Trace { fingerprint: Fingerprint, household: Text }
 
 // Of the traces of one detail, the last is for the household where it was shared most recently.
 pub data Traces { all: List<Trace> }

@@ -5,7 +5,8 @@
 // can't test guesses at its new address.
 import server/private_rows { Private }
 import ../share/home { Home }
-import ./fingerprints { home_fingerprints, phone_fingerprint }
+import ./fingerprints
+import ./fingerprints { Fingerprint }
 import ./state { State, Trace, Traces }
 
 // ## What each adult has shared
@@ -28,16 +29,17 @@ pub fn is_latest(traces: [Trace], trace: Trace) -> Bool {
   traces.last_where(it => it.fingerprint == trace.fingerprint) == trace
 }
 
-pub fn shared_fingerprints(db: State, household: Str) -> List<Text> {
-  own = db.residents(household).filter_map(id => phone_fingerprint(db.phone_of(id)))
-  own.filter(number => own.count(it => it == number) > 1) + home_fingerprints(db.home_of(household))
+pub fn shared_fingerprints(db: State, household: Str) -> List<Fingerprint> {
+  own = db.residents(household).filter_map(id => fingerprints.of_phone(db.phone_of(id)))
+  own.filter(number => own.count(it => it == number) > 1)
+    + fingerprints.of_home(db.home_of(household))
 }
 
-pub spec fn saved_fingerprints(db: State, household: Str) -> [Text] {
-  home_fingerprints(db.home_row(household) else Home {})
+pub spec fn saved_fingerprints(db: State, household: Str) -> [Fingerprint] {
+  fingerprints.of_home(db.home_row(household) else Home {})
 }
 
-pub spec fn has_trace(db: State, id: Str, household: Str, fingerprint: Str) -> Bool {
+pub spec fn has_trace(db: State, id: Str, household: Str, fingerprint: Fingerprint) -> Bool {
   traces_of(db, id).has(Trace { fingerprint, household })
 }
 
@@ -78,12 +80,12 @@ pub fn ending_with(traces: [Trace], latest: [Trace]) -> List<Trace> {
 // Returns whether everyone in a household has a trace of each of its details.
 pub fn are_recorded(db: State, household: Str) -> Bool {
   saved =
-    home_fingerprints(db.home_of(household)).map(fingerprint => Trace { fingerprint, household })
+    fingerprints.of_home(db.home_of(household)).map(fingerprint => Trace { fingerprint, household })
   db.residents(household).all(id => saved.all(it => traces_of(db, id).has(it)))
 }
 
 pub spec fn has_shared_number(db: State, id: Str, phone: Str, household: Str) -> Bool {
-  phone_fingerprint(phone) is some(fingerprint) and any trace in traces_of(db, id) {
+  fingerprints.of_phone(phone) is some(fingerprint) and any trace in traces_of(db, id) {
     trace.fingerprint == fingerprint and trace.household == household
   }
 }
@@ -94,7 +96,7 @@ pub fn households_sharing(db: State, id: Str, phone: Str) -> List<Text> {
     result.has(household) == has_shared_number(db, id, phone, household)
   }
 
-  fingerprint = phone_fingerprint(phone) else return []
+  fingerprint = fingerprints.of_phone(phone) else return []
   traces_of(db, id).filter(it => it.fingerprint == fingerprint).map(it => it.household)
 }
 

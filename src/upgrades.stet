@@ -3,7 +3,8 @@
 import server/private_rows { Private }
 import ../share/home { Home }
 import ./addresses
-import ./fingerprints { home_fingerprints, phone_fingerprint, reach_of }
+import ./fingerprints
+import ./fingerprints { Fingerprint }
 import ./households
 import ./says
 import ./says { give_says, keeps_all, keeps_says, still_at_home }
@@ -91,11 +92,8 @@ fn lapse_unheard_requests(edit db: State) {
 
 // ## Boxes and origins, for releases 1 to 4
 
-const bare_boxes: List<Text> = [
-  "address po box",
-  "address p o",
-  "address post box",
-  "address post office",
+const bare_boxes: List<Fingerprint> = [
+  :house("po box"), :house("p o"), :house("post box"), :house("post office"),
 ]
 
 // These releases may have traced a box by its first two words alone, which no longer match it.
@@ -132,7 +130,7 @@ fn with_box_numbers(db: State, traces: [Trace]) -> Traces {
 }
 
 fn has_box_in(traces: [Trace], household: Str) -> Bool {
-  traces.any(it => it.household == household and it.fingerprint.starts_with("address box "))
+  traces.any(it => it.household == household and it.fingerprint is :box(_))
 }
 
 // These releases didn't note origins. This works them out from the order in which each
@@ -191,9 +189,9 @@ fn give_missing_says(edit db: State, now: Moment, passages: [Passage], given_up:
 
 // Returns whether a household now has only other details, which a say would hide for no reason.
 fn is_typed_over(db: State, trace: Trace) -> Bool {
-  listed = home_fingerprints(db.home_of(trace.household))
+  listed = fingerprints.of_home(db.home_of(trace.household))
   own = db.sharers(trace.household, :everything)
-    .filter_map(id => phone_fingerprint(db.phone_of(id)))
+    .filter_map(id => fingerprints.of_phone(db.phone_of(id)))
   not listed.is_empty() and not (listed + own).has(trace.fingerprint)
 }
 
@@ -211,7 +209,7 @@ fn whole_passages(db: State) -> List<Passage> {
 
 fn passages_in(db: State, journey_of: fn(Str) -> List<Trace>) -> List<Passage> {
   db.traces.all().keys().flat_map(holder => {
-    journey = journey_of(holder).filter(it => reach_of(it.fingerprint) is :everything)
+    journey = journey_of(holder).filter(it => it.fingerprint.reach() is :everything)
     steps_in(journey).map(((from, to)) => Passage { holder, from, to })
   })
 }
@@ -235,7 +233,7 @@ fn with_whole_addresses(db: State, traces: [Trace]) -> List<Trace> {
   var journey = Set<Trace>()
   for trace in traces {
     journey.add(trace)
-    whole = addresses.fingerprints(db.home_of(db.current_id(trace.household)).address)
+    whole = addresses.read(db.home_of(db.current_id(trace.household)).address)
     if not whole.has(trace.fingerprint) { continue }
     for fingerprint in whole {
       if not traces.has(Trace { ..trace, fingerprint }) {

@@ -57,12 +57,12 @@ fn FirstRelease.save(edit self, id: Str, details: Home) {
 
 fn FirstRelease.give_up(edit self, id: Str, household: Str) { @db.says.remove((household, id)) }
 
-fn early_fingerprints(details: Home) -> List<Text> {
+fn early_fingerprints(details: Home) -> List<Fingerprint> {
   words = text_search.fold(details.address).replace(",", "").replace("-", " ").words().list()
   var found = List<Text>()
   if not words.is_empty() { found.push("address {words[..2].join(" ")}") }
   if details.phone != "" { found.push("phone {details.phone.replace("-", "")}") }
-  found
+  found.map(saved => Fingerprint.from_stand_in(saved) else panic("this release can read it"))
 }
 
 fn FirstRelease.record(edit self, household: Str) {
@@ -320,8 +320,8 @@ fn says_after_upgrade(his: Home, she_chose_at: Duration?) -> List<Text> {
     db.homes.insert(household, Private(household, SavedHome { details }))
   }
 
-  shared = Trace { fingerprint: "address 12 elm", household: "hers" }
-  typed = Trace { fingerprint: addresses.fingerprints(his.address)[0], household: "his" }
+  shared = Trace { fingerprint: :house("12 elm"), household: "hers" }
+  typed = Trace { fingerprint: addresses.read(his.address)[0], household: "his" }
 
   db.traces.insert("ann", Private("ann", Traces { all: [shared] }))
   db.traces.insert("bo", Private("bo", Traces { all: [shared, typed] }))
@@ -347,7 +347,7 @@ test "a start traces the children that an earlier release didn't, and a second c
   db.homes.insert("lees", Private("lees", SavedHome { details: Home { children: "Mia" } }))
   for _ in 0..2 {
     catch_up(edit db, Moment.epoch())
-    expect traces_of(db, "bo") == [Trace { fingerprint: "child mia", household: "lees" }]
+    expect traces_of(db, "bo") == [Trace { fingerprint: :child("mia"), household: "lees" }]
   }
 }
 
@@ -375,8 +375,8 @@ test "a start recognizes a saved address that an earlier release knew only by it
     db.homes.insert(household, Private(household, SavedHome { details: Home { address } }))
   }
 
-  shared = Trace { fingerprint: "address 12 elm", household: "hers" }
-  typed = Trace { fingerprint: "address apt b", household: "his" }
+  shared = Trace { fingerprint: :house("12 elm"), household: "hers" }
+  typed = Trace { fingerprint: :house("apt b"), household: "his" }
   db.traces.insert("ann", Private("ann", Traces { all: [shared] }))
   db.traces.insert("bo", Private("bo", Traces { all: [shared, typed] }))
   catch_up(edit db, Moment.epoch())
@@ -387,13 +387,13 @@ test "an upgrade adds a number to a box that was traced without one, and to no o
   var db = State {}
   details = Home { address: "PO Box 12" }
   db.homes.insert("hers", Private("hers", SavedHome { details }))
-  bare = Trace { fingerprint: "address po box", household: "hers" }
-  older_box = [bare, Trace { ..bare, fingerprint: "address box 5" }]
+  bare = Trace { fingerprint: :house("po box"), household: "hers" }
+  older_box = [bare, Trace { ..bare, fingerprint: :box("5") }]
   db.traces.insert("bo", Private("bo", Traces { all: [bare] }))
   db.traces.insert("cy", Private("cy", Traces { all: older_box }))
   db.left_traces.insert("hash", Private("hash", Traces { all: [bare] }))
   catch_up(edit db, Moment.epoch())
-  expect traces_of(db, "bo") == [bare, Trace { ..bare, fingerprint: "address box 12" }]
+  expect traces_of(db, "bo") == [bare, Trace { ..bare, fingerprint: :box("12") }]
   expect traces_in(db.left_traces.get("hash")) == traces_of(db, "bo")
   expect traces_of(db, "cy") == older_box
 }
@@ -405,7 +405,7 @@ test "an upgrade doesn't take one early box to have come from another" {
   for (id, household, address) in boxes {
     db.adults.insert(id, Adult { name: name_from(id), household })
     db.homes.insert(household, Private(household, SavedHome { details: Home { address } }))
-    all.push(Trace { fingerprint: "address po box", household })
+    all.push(Trace { fingerprint: :house("po box"), household })
     db.traces.insert(id, Private(id, Traces { all }))
   }
 
@@ -425,7 +425,7 @@ test "an upgrade works out where details were taken, and not where they came fro
   for (id, households) in journeys {
     household = households.last() else panic("they live somewhere")
     db.adults.insert(id, Adult { name: name_from(id), household })
-    all = households.map(it => Trace { fingerprint: "address 12 elm", household: it })
+    all = households.map(it => Trace { fingerprint: :house("12 elm"), household: it })
     db.traces.insert(id, Private(id, Traces { all }))
   }
 
