@@ -2,6 +2,7 @@
 // it shares, so that regrouping can never widen them.
 import calls
 import server/backend { Tx }
+import ./logins { KnownAs }
 import ./moving_back
 import ./returning
 import ./says
@@ -30,11 +31,11 @@ pub fn add(edit db: State, now: Moment, id: Str, adult: Adult, email: Str?) {
     traces.has_trace(db, id, adult.household, fingerprint)
   }
 
-  claim if email is some(address) { returning.has_restored(old db, db, id, address) }
+  claim if email is some(address) { returning.has_restored(old db, db, id, :email(address)) }
 
   db.adults.insert(id, adult)
   says.record(edit db, now, adult.household, :arrived(id))
-  if email is some(address) { returning.restore(edit db, now, id, address) }
+  if email is some(address) { returning.restore(edit db, now, id, :email(address)) }
 }
 
 pub fn move(edit db: State, now: Moment, id: Str, household: Str) {
@@ -97,7 +98,7 @@ pub fn start_afresh(edit db: State, now: Moment, household: Str, fresh: Str) {
 }
 
 // `known_as` has whatever they would be recognized by if they came back.
-pub fn remove(edit db: State, now: Moment, id: Str, known_as: [Text]) {
+pub fn remove(edit db: State, now: Moment, id: Str, known_as: [KnownAs]) {
   claim every it in known_as { returning.has_set_aside(old db, db, id, it) }
 
   adult = db.adults.get(id) else panic("only someone on the roll is removed")
@@ -105,7 +106,6 @@ pub fn remove(edit db: State, now: Moment, id: Str, known_as: [Text]) {
   db.adults.remove(id)
   db.phones.remove(id)
   db.traces.remove(id)
-  db.earlier_logins.remove(id)
   db.says.put((adult.household, id), Say { since: now, reach: :everything })
   erase_if_empty(edit db, adult.household)
   lapse_requests(edit db, adult.household)

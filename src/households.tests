@@ -143,12 +143,11 @@ fn summary(entries: [Entry]) -> List<Text> {
   )
 }
 
-test "an adult's number and logins are erased when they leave the roll, and a home when it empties" {
+test "an adult's number is erased when they leave the roll, and a home when it empties" {
   var db = State {}
   for id in ["ann", "bo"] {
     db.adults.insert(id, Adult { name: parish.name_from(id), household: "lees" })
     db.phones.insert(id, Private(id, state.SavedPhone { number: "555-0100" }))
-    db.earlier_logins.insert(id, state.Logins { email: "{id}@example.com" })
   }
 
   db.homes.insert("lees", Private("lees", state.SavedHome {
@@ -157,7 +156,6 @@ test "an adult's number and logins are erased when they leave the roll, and a ho
 
   remove(edit db, Moment.epoch(), "ann", known_as: [])
   expect db.phones.all().keys() == ["bo"] and db.homes.has("lees")
-  expect db.earlier_logins.all().keys() == ["bo"]
   move(edit db, Moment.epoch(), "bo", "new")
   expect not db.homes.has("lees")
 }

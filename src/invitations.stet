@@ -9,7 +9,7 @@ import ./account_mail
 import ./logins
 import ./returning
 import ./slips
-import ./state { Adult, database, Logins, State }
+import ./state { Adult, database, State }
 
 // Mails an adult a link. Until they've used it, this can send a new one, or correct the address.
 // Checking the mail settings needs a port, so the transaction is Invitation's `save`.
@@ -23,10 +23,10 @@ data Invitation { id: Text, email: Text }
 Invitation is backend.Change {
   fn save(self, volunteer: Staff, edit db: State, edit tx: Tx) {
     adult = access.on_roll(db, volunteer, @id)
-    withdraw(volunteer, edit db, edit tx, @id)
+    logins.withdraw(volunteer, edit db, edit tx, @id)
     account = new_account(volunteer, edit tx, @email)
     db.adults.put(@id, Adult { ..adult, account })
-    returning.restore(edit db, tx.now, @id, @email)
+    returning.restore(edit db, tx.now, @id, :email(@email))
   }
 }
 
@@ -38,24 +38,4 @@ pub fn new_account(volunteer: Staff, edit tx: Tx, email: Str) -> Text {
   }
 
   password_reset.invite(edit tx, email.trim(), members.as_staff(volunteer), database).id
-}
-
-// Ends this adult's invitation or slip, to make way for another. It fails if they have joined.
-pub fn withdraw(volunteer: Staff, edit db: State, edit tx: Tx, id: Str) {
-  adult = access.on_roll(db, volunteer, id)
-  if db.consents.has(id) or db.slips.get(id)?.progress is some(:vouched) { fail already_joined() }
-  replaced = logins.last_of(db, tx.members, id)
-  if replaced != (Logins {}) { db.earlier_logins.put(id, replaced) }
-  if adult.account is some(account) {
-    if tx.members.get(account)?.invited != true { fail already_joined() }
-    members.withdraw_invitation(edit tx, account, members.as_staff(volunteer), database)
-    db.adults.put(id, Adult { ..adult, account: none })
-  }
-
-  if adult.standing is not :placed { panic("only someone who has joined keeps or asks") }
-  slips.end(volunteer, edit db, edit tx, id)
-}
-
-fn already_joined() -> calls.CallError {
-  calls.forbidden("They have already joined, so they can't be given an invitation or a slip.")
 }

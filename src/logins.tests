@@ -2,7 +2,7 @@ import server/scenarios { anonymous, checkpoint, consistently, start }
 import ./account
 import ./invitations
 import ./main { play }
-import ./parish { admin, enrolled, slip_for, use_slip }
+import ./parish { admin, enrolled, name_from, slip_for, take_off_roll, use_slip }
 import ./reset
 
 with scenarios
@@ -47,5 +47,21 @@ test "asking for a link for a sign-in name gets the usual reply, and sends nothi
 
     expect replies[0] == replies[1] and replies[0].0 == 200
     expect consistently(1m, () => since.outgoing_calls("MAIL").is_empty())
+  })
+}
+
+test "an address and a name have the keys that earlier releases kept traces under" {
+  expect KnownAs.email(" BO@example.com").key()
+    == "c828d6b93b6a39e9d9632e863f62e7cc08c9278aa5120a2f0ff84d2449310d26"
+  expect KnownAs.slip(name_from("Bö  LEE")).key()
+    == "02d48d69f1350b01e643ac505e6c81faab88c22f979d5c7ed346d9bc915a6783"
+}
+
+test "an adult's earlier logins are erased when they leave the roll, and nobody else's are" {
+  play(() => {
+    (ann, bo) = (enrolled("Ann Lee"), enrolled("Bo Kim"))
+    for id in [ann, ann, bo, bo] { _ = slip_for(id) }
+    take_off_roll(ann)
+    expect scenarios.stored_rows("earlier_logins").map(it => it.value.contains("Kim")) == [true]
   })
 }

@@ -270,7 +270,7 @@ fn Story.act(edit self, actor: Int, house: Int, step: Step) {
       @cast[who].is_back = false
     }
     :take_off_roll => {
-      households.remove(edit @db, tx.now, id, ["{actor}@example.com"])
+      households.remove(edit @db, tx.now, id, [:email("{actor}@example.com")])
       @leave(who, house, to: none)
     }
     :come_back(_) => {}

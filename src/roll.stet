@@ -1,7 +1,6 @@
 // The roll that volunteers keep: who is in the parish, and who lives with whom.
 import calls { Edit, Seen }
 import server/backend { After, Now, Staff, Tx }
-import server/members
 import ../share/names { Name }
 import ./access
 import ./account_mail
@@ -172,28 +171,14 @@ export mutation start_afresh(_: Staff, edit db: State, edit tx: Tx, seen: Seen<M
 }
 
 export mutation remove(volunteer: Staff, edit db: State, edit tx: Tx, seen: Seen<Person>) {
-  adult = unchanged(db, volunteer, seen)
-
-  // They may have changed their name since their slip was printed, and may come back under either.
-  last = logins.last_of(db, tx.members, seen.value.id)
-  var known_as = List<Text>()
-  if last.slip_name is some(name) {
-    known_as = [returning.by_slip(name), returning.by_slip(adult.name)]
+  (id, adult) = (seen.value.id, unchanged(db, volunteer, seen))
+  if adult.account is some(account) and tx.members.get(account)?.role != Role.member.rank() {
+    fail calls.forbidden("They help to keep the roll. An admin has to make them a member first.")
   }
 
-  if last.email is some(email) { known_as.push(email) }
-
-  if adult.account is some(account) {
-    if tx.members.get(account)?.role != Role.member.rank() {
-      fail calls.forbidden("They help to keep the roll. An admin has to make them a member first.")
-    }
-
-    members.remove_account(edit tx, account, members.as_staff(volunteer), database)
-    db.recovery_codes.remove(account)
-  }
-
-  slips.end(volunteer, edit db, edit tx, seen.value.id)
-  households.remove(edit db, tx.now, seen.value.id, known_as)
+  known_as = logins.known_as(db, tx.members, id, adult.name)
+  logins.end_all(volunteer, edit db, edit tx, id)
+  households.remove(edit db, tx.now, id, known_as)
 }
 
 // `seen` comes from the browser, so it's only compared with the saved row.

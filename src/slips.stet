@@ -8,7 +8,7 @@ import ./access
 import ./codes
 import ./contacts
 import ./contacts { Candidate, Contact }
-import ./invitations
+import ./logins
 import ./returning
 import ./says
 import ./state { Adult, database, Slip, State }
@@ -107,7 +107,7 @@ fn issue(volunteer: Staff, edit db: State, edit tx: Tx, id: Str) -> Text {
     name,
     it => db.slips.find(index => index.sign_in_name, it) is not none,
   ) else fail calls.invalid("Too many people are called {name.full()}.")
-  invitations.withdraw(volunteer, edit db, edit tx, id)
+  logins.withdraw(volunteer, edit db, edit tx, id)
   (code, expires_at) = (codes.new_code(), tx.now + lifetime)
   db.slips.put(id, Slip {
     name,
@@ -117,19 +117,8 @@ fn issue(volunteer: Staff, edit db: State, edit tx: Tx, id: Str) -> Text {
     progress: :unused(codes.hash(code)),
   })
 
-  returning.restore(edit db, tx.now, id, returning.by_slip(name))
+  returning.restore(edit db, tx.now, id, :slip(name))
   code
-}
-
-// Removes any slip that this adult has, and the account that's waiting on it.
-pub fn end(volunteer: Staff, edit db: State, edit tx: Tx, id: Str) {
-  if db.slips.get(id)?.progress is some(:waiting(account, _)) {
-    members.remove_account(edit tx, account, members.as_staff(volunteer), database)
-    db.check_numbers.remove(account)
-    db.recovery_codes.remove(account)
-  }
-
-  db.slips.remove(id)
 }
 
 // Whether an adult is as they were, or else hadn't joined, and now has a new slip and no account.

@@ -5,6 +5,7 @@ import server/scenarios { anonymous, checkpoint, count_files_containing, day, wa
 import ../share/home { Home }
 import ./account
 import ./homes
+import ./invitations
 import ./listing { Personal }
 import ./main { play }
 import ./parish {

@@ -7,7 +7,8 @@ import ../share/check_number { TypedNumber }
 import ../share/home
 import ./access
 import ./access { Objection }
-import ./state { Adult, database, Progress, Slip, State }
+import ./logins
+import ./state { Adult, Progress, Slip, State }
 
 const most_wrong_numbers = 5
 
@@ -88,9 +89,7 @@ export mutation vouch(edit db: State, edit tx: Tx, account: Text, number: TypedN
   }
 
   // Clergy aren't staff, so they have no right of their own to remove an account.
-  members.remove_account(edit tx, account, members.allowed_by_app(), database)
-  db.check_numbers.remove(account)
-  db.recovery_codes.remove(account)
+  logins.remove_account(edit db, edit tx, account, members.allowed_by_app())
   db.slips.put(id, Slip { ..slip, progress: :ended })
   :ended
 }
