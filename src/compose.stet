@@ -4,6 +4,7 @@ import ../share/choices { Audience, Choices }
 import ../share/entry { Detail, Entry, Listed }
 import ../share/home { Home }
 import ../share/names { Name }
+import ./state { Reach }
 
 // `phone` is their own number. If it turns out to be shared, `phone_sharers` has the choices of
 // those who share it.
@@ -15,14 +16,10 @@ pub data Resident {
   phone_sharers: List<Choices> = [],
 }
 
-// `absent` has the choices of those who live elsewhere, and have a say over the whole home.
-// `children_limits` has how far each say, of either reach, lets the children's names go.
-pub data Household {
-  residents: List<Resident>,
-  absent: List<Choices> = [],
-  children_limits: List<Audience> = [],
-  home: Home = Home {},
-}
+// Someone who lives elsewhere, and has a say over that much of a household.
+pub data Absent { choices: Choices, reach: Reach }
+
+pub data Household { residents: List<Resident>, absent: List<Absent> = [], home: Home = Home {} }
 
 // The claims use this in place of `Audience.allows`, so that a slip in that can't hide from them.
 pub spec fn permits(choice: Audience, reader: Audience) -> Bool {
@@ -69,8 +66,10 @@ pub fn entry(household: Household, reader: Audience) -> Entry? {
   }
 
   // Each shared detail is shown exactly when everyone who shares it allows that.
-  spec everyone = household.residents.map(it => it.choices) + household.absent
-  spec for_children = everyone.map(it => it.children) + household.children_limits
+  spec at_home = household.residents.map(it => it.choices)
+  spec everyone =
+    at_home + household.absent.filter(it => it.reach is :everything).map(it => it.choices)
+  spec for_children = (at_home + household.absent.map(it => it.choices)).map(it => it.children)
   claim if result is some(shown) {
     shows(shown.address, household.home.address, everyone.all(it => permits(it.address, reader)))
       and shows(shown.phone, household.home.phone, everyone.all(it => permits(it.phone, reader)))
@@ -98,7 +97,7 @@ pub fn entry(household: Household, reader: Audience) -> Entry? {
   is_unlisted = adults.all(it => it.is_confidential)
   prove is_unlisted == not is_listed
   (home, sharers) = (household.home, household.sharers())
-  children_limits = sharers.map(it => it.children) + household.children_limits
+  children_limits = household.children_limits()
   prove children_limits.has(:clergy) == not for_children.all(it => permits(it, :members))
   Entry {
     adults,
@@ -108,7 +107,16 @@ pub fn entry(household: Household, reader: Audience) -> Entry? {
   }
 }
 
-pub fn Household.sharers(self) -> List<Choices> { @residents.map(it => it.choices) + @absent }
+// Returns the choices of those who limit the address and the home phone.
+fn Household.sharers(self) -> List<Choices> {
+  @residents.map(it => it.choices)
+    + @absent.filter(it => it.reach is :everything).map(it => it.choices)
+}
+
+// Every say covers the children's names.
+fn Household.children_limits(self) -> List<Audience> {
+  (@residents.map(it => it.choices) + @absent.map(it => it.choices)).map(it => it.children)
+}
 
 pub spec fn lists(resident: Resident, reader: Audience, shown: Listed) -> Bool {
   shown.name == resident.name
@@ -151,22 +159,11 @@ fn detail(text: Str, limits: [Audience], reader: Audience, is_unlisted: Bool) ->
 // households that differ only in the hidden adults' names and numbers get the same entry.
 pub proof fn hidden_adults_leave_no_trace(one: Household, other: Household, reader: Audience) {
   require one.home == other.home and one.sharers() == other.sharers()
-  require one.children_limits == other.children_limits
+  require one.children_limits() == other.children_limits()
   require identical(
     one.residents.filter(it => permits(it.choices.name, reader)),
     other.residents.filter(it => permits(it.choices.name, reader)),
   )
 
   claim entry(one, reader) == entry(other, reader)
-}
-
-// And nothing that the others choose can outvote one person who shares a detail.
-pub proof fn one_refusal_is_enough(household: Household, cautious: Resident, reader: Audience) {
-  require household.residents.has(cautious) or household.absent.has(cautious.choices)
-
-  claim if not permits(cautious.choices.address, reader) {
-    entry(household, reader)?.address is none
-  }
-
-  claim if not permits(cautious.choices.phone, reader) { entry(household, reader)?.phone is none }
 }

@@ -26,6 +26,15 @@ test "each shared detail stops at its most cautious sharer" {
   expect shown == [(true, true, true), (true, false, true), (false, false, true)]
 }
 
+test "a say over the children's names holds back nothing else, and any other holds back all" {
+  reach = each(Reach.children, Reach.everything)
+  absent = [Absent { choices: Choices {}, reach }]
+  household = Household { residents: [resident("Bo", "Lee", open)], absent, home: elm_street }
+  shown = entry(household, :members) else panic("he is named")
+  expect shown.children is none
+  expect [shown.address, shown.phone].all(it => (it is none) == (reach is :everything))
+}
+
 test "only clergy are told that something is confidential, and only if members can't see it" (
   household: Household,
 ) {

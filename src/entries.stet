@@ -4,7 +4,7 @@ import ../share/entry { Entry, Listed }
 import ../share/home { Home }
 import ./access { Viewer }
 import ./compose
-import ./compose { Household, Resident, permits }
+import ./compose { Absent, Household, Resident, permits }
 import ./promise
 import ./state { State }
 import ./traces
@@ -34,7 +34,10 @@ pub fn of_household(db: State, viewer: Viewer, id: Str) -> Entry? {
 
   (household, reader) = (gather(db, id), viewer.audience)
   entry = try compose.entry(household, reader)
-  spec everyone = household.residents.map(it => it.choices) + household.absent
+  spec at_home = household.residents.map(it => it.choices)
+  spec everyone =
+    at_home + household.absent.filter(it => it.reach is :everything).map(it => it.choices)
+  spec with_any_say = at_home + household.absent.map(it => it.choices)
   prove every adult: Text {
     if db.has_say(adult, id, :everything) { everyone.has(db.choices_of(adult)) }
   }
@@ -49,8 +52,17 @@ pub fn of_household(db: State, viewer: Viewer, id: Str) -> Entry? {
     == promise.all_allow(db, id, :everything, it => it.address, reader)
   prove everyone.all(it => permits(it.phone, reader))
     == promise.all_allow(db, id, :everything, it => it.phone, reader)
-  prove (everyone.all(it => permits(it.children, reader))
-      and household.children_limits.all(it => permits(it, reader)))
+  prove every adult: Text {
+    if db.has_say(adult, id, :children) { with_any_say.has(db.choices_of(adult)) }
+  }
+
+  prove every choices in with_any_say {
+    any adult: Text {
+      db.has_say(adult, id, :children) and db.choices_of(adult) == choices
+    }
+  }
+
+  prove with_any_say.map(it => it.children).all(it => permits(it, reader))
     == promise.all_allow(db, id, :children, it => it.children, reader)
   prove promise.has_right_details(db, id, reader, entry)
   prove every adult: Text, resident: Resident, listed: Listed {
@@ -92,17 +104,15 @@ fn gather(db: State, id: Str) -> Household {
     }
   }
 
-  claim every choices: Choices {
-    result.absent.has(choices) == any adult: Text {
-      db.has_say(adult, id, :everything)
-        and not db.lives_in(adult, id)
-        and db.choices_of(adult) == choices
+  claim every absent in result.absent {
+    any adult: Text {
+      db.has_say(adult, id, :children) and is_say_of(db, adult, id, absent)
     }
   }
 
-  claim every limit: Audience {
-    result.children_limits.has(limit) == any adult: Text {
-      db.has_say(adult, id, :children) and db.choices_of(adult).children == limit
+  claim every adult: Text {
+    if db.has_say(adult, id, :children) and not db.lives_in(adult, id) {
+      any absent in result.absent { is_say_of(db, adult, id, absent) }
     }
   }
 
@@ -114,12 +124,19 @@ fn gather(db: State, id: Str) -> Household {
     residents.push(resident_from(db, adult))
   }
 
-  Household {
-    residents,
-    absent: db.absent(id, :everything).map(adult => db.choices_of(adult)),
-    children_limits: db.sharers(id, :children).map(adult => db.choices_of(adult).children),
-    home: db.home_of(id),
-  }
+  absent = db.absent(id, :children).map(adult => absent_from(db, adult, id))
+  Household { residents, absent, home: db.home_of(id) }
+}
+
+spec fn is_say_of(db: State, id: Str, household: Str, absent: Absent) -> Bool {
+  not db.lives_in(id, household)
+    and absent.choices == db.choices_of(id)
+    and (absent.reach is :everything) == db.has_say(id, household, :everything)
+}
+
+fn absent_from(db: State, id: Str, household: Str) -> Absent {
+  say = db.says.get((household, id)) else panic("someone who is absent has a saved say")
+  Absent { choices: db.choices_of(id), reach: say.reach }
 }
 
 spec fn describes(db: State, id: Str, resident: Resident) -> Bool {
