@@ -1,4 +1,6 @@
-// The details that an adult shares with their household, and their say over any that they've left.
+// The details that an adult shares with their household, and who keeps them.
+part notices
+
 import calls { Edit }
 import server/backend { Tx, User }
 import server/http
@@ -17,13 +19,6 @@ import ./tries
 
 // Anyone can take any name, so it comes with the address that they sign in with.
 pub data Housemate { key id: Text, name: Text, email: Text }
-
-// What an adult's says over one household cover. In the last case, one of them covers everything
-// that it had before a fresh start.
-pub type Extent = everything | children | children_and_earlier
-
-// Nothing here says who lives there now, or where it is.
-pub data FormerHome { key household: Text, since: Moment, extent: Extent }
 
 // `details` is none for someone who has to ask a keeper first.
 pub data OwnHome {
@@ -104,53 +99,6 @@ spec fn are_all_known(db: State, account: Str, standing: Standing, shown: [House
   }
 }
 
-// A household is listed once, by the id that it has now, however often it was started afresh.
-fn former_homes(db: State, id: Str, own_household: Str) -> List<FormerHome> {
-  claim every household: Text, other: Text {
-    if limits_other(db, id, household, other) and db.current_id(household) != own_household {
-      result.any(it => it.household == db.current_id(household))
-    }
-  }
-
-  in_force = db.says_of(id).filter(it => is_in_force(db, id, it))
-  var former = List<FormerHome>()
-  for at, earlier in in_force {
-    invariant every done in in_force[..at] {
-      db.current_id(done) == own_household or former.any(it => it.household == db.current_id(done))
-    }
-
-    household = db.current_id(earlier)
-    if household == own_household or former.any(it => it.household == household) { continue }
-    since = db.says.get((earlier, id))?.since else panic("the index has only saved says")
-    covers_all = in_force.any(it => {
-      db.current_id(it) == household and db.says.get((it, id))?.reach is some(:everything)
-    })
-
-    extent = extent_of(covers_all, latest: db.says.get((household, id))?.reach)
-    former.push(FormerHome { household, since, extent })
-  }
-
-  former
-}
-
-fn is_in_force(db: State, id: Str, household: Str) -> Bool {
-  db.is_lived_in(household) or traces.is_traced_by_others(db, id, household)
-}
-
-table extent_of(any_covers_all: Bool, latest: Reach?) -> Extent {
-  false | _               => :children
-  true  | some(:children) => :children_and_earlier
-  true  | _               => :everything
-}
-
-// Whether this adult's say over a household limits the other's home, or the other's own number.
-spec fn limits_other(db: State, id: Str, household: Str, other: Str) -> Bool {
-  other != id
-    and db.says.row((household, id)) is not none
-    and (db.lives_in(other, household)
-      or traces.has_shared_number(db, other, db.phone_row(other), household))
-}
-
 // `household` is the one that the form was drawn for.
 export mutation save(edit db: State, edit tx: Tx, household: Text, change: Edit<Home>) -> Home {
   claim if succeeds { db.home_row(household) == result }
@@ -209,69 +157,4 @@ export mutation answer(edit db: State, edit tx: Tx, id: Text, is_let_in: Bool) {
     else fail calls.not_found("They're no longer waiting for an answer.")
   adult = db.adults.get(asker.id) else panic("an asker is on the roll")
   db.adults.put(id, Adult { ..adult, standing: if is_let_in { :keeper } else { :placed } })
-}
-
-// From then on, that household's details go as far as those who are left allow. `household` and
-// `asked` are from the notice that the adult was answering.
-export mutation give_up_say(edit db: State, edit tx: Tx, household: Text, asked: Extent) {
-  // Nobody loses a say over an address or a number unless they were asked about it.
-  claim if succeeds {
-    every id: Text, place: Text {
-      if (old db).says.row((place, id))?.reach is some(:everything)
-          and db.says.row((place, id))?.reach is not some(:everything) {
-        match asked {
-          :everything => true
-          :children => false
-          :children_and_earlier => place != household and (old db).current_id(place) == household
-        }
-      }
-    }
-  }
-
-  // It ends under every id that the household has had, unless they live there, and no other does.
-  // A part that they weren't asked about may be left, but only if it limits nobody.
-  claim if succeeds {
-    any id: Text {
-      db.is_user(id, (old tx).user_id) and every earlier: Text {
-        if (old db).current_id(earlier) == (old db).current_id(household)
-            and not db.lives_in(id, (old db).current_id(household)) {
-          db.says.row((earlier, id)) is none
-            or (is_unasked(old db, id, earlier, household, asked)
-              and every other: Text { not limits_other(old db, id, earlier, other) })
-        } else {
-          db.says.row((earlier, id)) == (old db).says.row((earlier, id))
-        }
-      }
-    }
-  }
-
-  own = access.own_place(db, tx.user_id)
-  current = db.current_id(household)
-  if current == own.adult.household { return }
-  held = db.says_of(own.id).filter(it => db.current_id(it) == current)
-  if held.any(it => is_unasked(db, own.id, it, household, asked) and is_in_force(db, own.id, it)) {
-    fail calls.invalid(
-      "Your say has changed, and now covers more than you were asked about, so nothing was given up."
-    ).with_code("say_has_grown")
-  }
-
-  ended = held.filter(it => not is_unasked(db, own.id, it, household, asked))
-  for at, earlier in ended {
-    invariant every place: Text {
-      if ended[..at].has(place) {
-        db.says.row((place, own.id)) is none
-      } else {
-        db.says.row((place, own.id)) == (old db).says.row((place, own.id))
-      }
-    }
-
-    db.says.remove((earlier, own.id))
-  }
-}
-
-// Returns whether an adult's say over a place covers more than a notice about `household` said.
-fn is_unasked(db: State, id: Str, place: Str, household: Str, asked: Extent) -> Bool {
-  is_earlier = place != household and db.current_id(place) == household
-  db.says.get((place, id))?.reach is some(:everything)
-    and (asked is :children or (asked is :children_and_earlier and not is_earlier))
 }

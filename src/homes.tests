@@ -30,149 +30,6 @@ test "an adult who hasn't answered holds back all that their household shares" {
   })
 }
 
-test "moving a cautious adult out shows nothing more, until they give up their say" {
-  play(() => {
-    (ann, bo) = the_lees(her_name_and_phone)
-    move(ann.id)
-    expect bo.reads() == ["Ann Lee", "Bo Lee, 555-0100"]
-
-    // This only ever ends the caller's own say.
-    bo.client.send(Server.homes.give_up_say(person(bo.id).household, :everything))
-    expect bo.reads() == ["Ann Lee", "Bo Lee, 555-0100"]
-
-    former = ann.client.send(Server.homes.mine()).former
-    ann.client.send(Server.homes.give_up_say(former[0].household, former[0].extent))
-    expect bo.reads() == ["Ann Lee", in_full]
-  })
-}
-
-// Gives up the one say that their listing offers.
-fn Parishioner.give_up_offered_say(self) {
-  former = @client.send(Server.homes.mine()).former
-  expect former.size == 1
-  @client.send(Server.homes.give_up_say(former[0].household, former[0].extent))
-  expect @client.send(Server.homes.mine()).former.is_empty()
-}
-
-test "a say that holds back a number can be given up, even once its household is gone" {
-  play(() => {
-    (ann, bo) = the_lees(her_name_and_phone)
-    ann.choose(Choices {})
-    move(ann.id)
-    if each(false, true) { start_afresh(bo.id) } else { move(bo.id) }
-    bo.save_phone(elm_street.phone)
-    expect bo.reads() == ["Bo Lee"]
-    ann.give_up_offered_say()
-    expect bo.reads() == ["Bo Lee 555-0100"]
-  })
-}
-
-test "a say that's given up after one fresh start doesn't come back after the next" {
-  play(() => {
-    (ann, bo) = the_lees(her_name_and_phone)
-    move(ann.id)
-    start_afresh(bo.id)
-    bo.save_home(elm_street)
-    ann.give_up_offered_say()
-    start_afresh(bo.id)
-    bo.save_home(elm_street)
-    expect bo.reads() == ["Ann Lee", in_full]
-  })
-}
-
-test "nobody is asked about a home that they had to themself, or that they still live in" {
-  play(() => {
-    (ann, bo) = the_lees(her_name_and_phone)
-    cy = joined("Cy Moss")
-    cy.save_home(Home { address: "3 Oak Rd" })
-    move(cy.id, beside: bo.id)
-    start_afresh(bo.id)
-    for adult in [ann, cy] {
-      expect adult.client.send(Server.homes.mine()).former.is_empty()
-    }
-  })
-}
-
-// Ann was moved out, and their household was started afresh. Bo has listed only Mia since.
-test "an answer about the children and the earlier details gives up no later address" {
-  later = each("nothing", "an address", "an address, and then another fresh start")
-  play(() => {
-    (ann, bo) = the_lees(her_name_and_phone)
-    move(ann.id)
-    start_afresh(bo.id)
-    bo.save_home(Home { children: "Mia" })
-    asked = copy ann.client.send(Server.homes.mine()).former[0]
-    expect asked.extent is :children_and_earlier
-    answer = Server.homes.give_up_say(asked.household, asked.extent)
-    if later == "nothing" {
-      ann.client.send(answer)
-      expect bo.reads() == ["Ann Lee", "Bo Lee, Mia"]
-      return
-    }
-
-    bo.save_home(elm_street)
-    if later != "an address" {
-      start_afresh(bo.id)
-      bo.save_home(Home { children: "Mia" })
-    }
-
-    expect ann.client.send(answer) fails e and e.message.contains("nothing was given up")
-    expect not bo.reads().join("; ").contains("Mia")
-  })
-}
-
-test "an answer that arrives again does nothing, and is refused once a wider say has come" {
-  play(() => {
-    (ann, bo) = the_lees()
-    move(bo.id)
-    bo.save_home(Home { children: "Mia" })
-    answer = Server.homes.give_up_say(person(bo.id).household, :children)
-    for _ in 0..2 { ann.client.send(answer) }
-    expect printed() == ["Bo Lee, Mia"]
-
-    bo.save_home(Home { ..elm_street, phone: "" })
-    expect ann.client.send(answer) fails e and e.message.contains("nothing was given up")
-    expect bo.reads() == ["Bo Lee"] and printed() == ["Bo Lee"]
-    expect ann.client.send(Server.homes.mine()).former.map(it => it.extent) == [:everything]
-  })
-}
-
-test "if an answer about the children and a save of her address cross, the address stays hidden" {
-  play(() => {
-    (ann, bo) = the_lees(her_name_and_phone)
-    move(bo.id)
-    mia = Home { children: "Mia" }
-    bo.save_home(mia)
-    household = person(bo.id).household
-    simulate(only: [], () => {
-      replies = tasks.map_index(2, i => {
-        if i == 0 {
-          ann.client.post_call(Server.homes.give_up_say(household, :children))
-        } else {
-          bo.client.post_call(Server.homes.save(household, Edit.of(mia, elm_street)))
-        }
-      })
-
-      expect replies[1].status() == 200
-      expect bo.reads() == ["Ann Lee, 555-0100", "Bo Lee, 555-0100"]
-    })
-  })
-}
-
-test "an old screen can't give up a say over the household that she has moved back into" {
-  play(() => {
-    (ann, bo) = the_lees(her_name_and_phone)
-    ann.choose(Choices {})
-    bo.save_phone(elm_street.phone)
-    move(ann.id)
-    late = Server.homes.give_up_say(person(bo.id).household, :everything)
-    move(ann.id, beside: bo.id)
-    start_afresh(bo.id)
-    ann.client.send(late)
-    expect bo.reads() == ["Bo Lee"]
-  })
-}
-
 test "taking them off the roll shows nothing more, and a fresh start needs the details again" {
   play(() => {
     (ann, bo) = the_lees(her_name_and_phone)
@@ -352,18 +209,6 @@ test "keepers are named to each other, until one is moved out" with test_tabs {
     expect becomes_true(15s, () => not his.screen().contains("Ann"))
     expect becomes_true(15s, () => not hers.screen().contains("Bo Lee"))
     expect not (his.screen() + hers.screen()).contains("@example.com")
-  })
-}
-
-test "someone who was moved out is asked about their say" with test_tabs {
-  play(() => {
-    (ann, bo) = the_lees(her_name_and_phone)
-    move(ann.id)
-    tab = ann.client.open_tab("/listing")
-    tab.click("Give up my say")
-    tab.click("Give it up")
-    expect not tab.is_visible("Give up my say")
-    expect bo.reads()[1] == in_full
   })
 }
 

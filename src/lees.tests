@@ -46,3 +46,11 @@ pub fn bo_apart_from(id: Str) -> Parishioner {
   bo.save_home(elm_street)
   bo
 }
+
+// Ann keeps everything for clergy. Bo has moved house, and lists their daughter there too.
+pub fn mia_in_two_homes() -> (Parishioner, Parishioner) {
+  (ann, bo) = the_lees()
+  move(bo.id)
+  bo.save_home(ash_way)
+  (ann, bo)
+}

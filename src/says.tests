@@ -7,7 +7,7 @@ import ../share/home { Home }
 import ./directory
 import ./homes
 import ./lees {
-  ash_way, bo_apart_from, bo_beside, elm_street, her_name, in_full, the_lees,
+  ash_way, bo_apart_from, bo_beside, elm_street, her_name, in_full, mia_in_two_homes, the_lees,
   the_lees_without_details, without_mia,
 }
 import ./listing
@@ -384,25 +384,7 @@ test "his listing tells him that the details are held back" with test_tabs {
   })
 }
 
-test "her listing warns her that the other household may have her own address" with test_tabs {
-  play(() => {
-    ann = joined("Ann Lee")
-    _ = bo_apart_from(ann.id)
-    tab = ann.client.open_tab("/listing")
-    tab.click("Give up my say")
-    expect tab.screen().contains("even any that are still yours")
-  })
-}
-
 // ## A say that comes only from a child's name
-
-// Ann keeps everything for clergy. Bo has moved house, and lists their daughter there too.
-fn mia_in_two_homes() -> (Parishioner, Parishioner) {
-  (ann, bo) = the_lees()
-  move(bo.id)
-  bo.save_home(ash_way)
-  (ann, bo)
-}
 
 test "listing his daughter doesn't hide a father's new address or phone" {
   play(() => {
@@ -456,79 +438,5 @@ test "two says of different reach each limit only what they cover" {
     cy.client.send(Server.homes.give_up_say(person(bo.id).household, :children))
     expect bo.reads() == ["Ann Lee, 12 Elm Street", "Bo Lee, 12 Elm Street, Mia"]
     expect printed() == only_addresses
-  })
-}
-
-test "her notice says what the say covers" with test_tabs {
-  play(() => {
-    (ann, bo) = mia_in_two_homes()
-    tab = ann.client.open_tab("/listing")
-    expect tab.has_text(css(".notice"), "covers only its children's names")
-    tab.click("Give up my say")
-    expect tab.screen().contains("Its children's names will go as far")
-
-    bo.save_home(Home { ..ash_way, phone: "555-0100" })
-    tab.reload()
-    expect tab.has_text(css(".notice"), "it was given an address, a phone number or")
-
-    // She then has one say from before the fresh start and one from after it.
-    start_afresh(bo.id)
-    bo.save_home(Home { address: "3 Oak Rd", children: "Mia" })
-    tab.reload()
-    expect tab.has_text(css(".notice"), "covers only its children's names")
-    expect tab.has_text(css(".notice"), "all that it shared before it was started afresh")
-    tab.click("Give up my say")
-    tab.click("Give it up")
-    expect printed() == ["Bo Lee, 3 Oak Rd, Mia"]
-  })
-}
-
-// Bo has been moved out and lists only Mia, and Ann is being asked to give up her say over that.
-fn asked_about_mia() -> (BrowserTab, Parishioner) {
-  (ann, bo) = the_lees()
-  move(bo.id)
-  bo.save_home(Home { children: "Mia" })
-  tab = ann.client.open_tab("/listing")
-  tab.click("Give up my say")
-  expect tab.screen().contains("Its children's names will go as far")
-  (tab, bo)
-}
-
-test "if her say grows while she's being asked, her answer gives up nothing" with test_tabs {
-  timing = each("at once", "after her page has heard", "while she's offline")
-  play(() => {
-    (tab, bo) = asked_about_mia()
-    if timing == "while she's offline" {
-      tab.set_network(:offline)
-      tab.click("Give it up")
-      if each(false, true) { start_afresh(bo.id) }
-    }
-
-    bo.save_home(elm_street)
-    if timing != "at once" { wait(10s) }
-    if timing == "while she's offline" { tab.set_network(:ok) } else { tab.click("Give it up") }
-    is_told = becomes_true(20s, () => tab.screen().contains("nothing was given up"))
-    expect printed() == ["Bo Lee"] and is_told
-    expect becomes_true(15s, () => tab.has_text(css(".notice"), "it was given an address"))
-
-    tab.click("Give up my say")
-    expect tab.screen().contains("Its address, phone and children's names will go as far")
-    tab.click("Give it up")
-    expect printed() == [in_full]
-  })
-}
-
-test "if he only adds a child meanwhile, her answer is taken, for the children alone"
-    with test_tabs {
-  play(() => {
-    (tab, bo) = asked_about_mia()
-    if each(false, true) { bo.save_home(Home {}) }
-    bo.save_home(Home { children: "Mia, Leo" })
-    wait(10s)
-    tab.click("Give it up")
-    expect printed() == ["Bo Lee, Mia, Leo"]
-
-    bo.save_home(Home { address: elm_street.address, children: "Mia, Leo" })
-    expect printed() == ["Bo Lee"]
   })
 }
