@@ -1,6 +1,4 @@
-// Saves data as the first release did, and checks what the booklet has once this one has started.
 import random
-import text_search
 import server/backend { fake_user }
 import server/private_rows { Private }
 import server/saved_state { fake_tx }
@@ -14,84 +12,20 @@ import ./homes
 import ./lees { bo_apart_from, elm_street, her_name, in_full, the_lees_without_details }
 import ./main { play }
 import ./moving_back
+import ./old_data { FirstRelease, OldRows, living_apart }
 import ./parish { all_to, joined, move, name_from, person, printed }
 import ./says
 import ./state { Adult, Consent, SavedHome, SavedPhone, Say, State, Trace, Traces }
 import ./traces
 
-// ## The first release
-// An adult's id is their first name. It knew an address by its first two words, and no children.
-
-data FirstRelease { db: State = State {}, now: Moment = Moment.epoch() + 24h }
-
-fn FirstRelease.household_of(self, id: Str) -> Text {
-  @db.adults.get(id)?.household else panic("not on the roll")
-}
-
-// Adds or moves an adult, to the home of `beside` or to a new one.
-fn FirstRelease.place(edit self, id: Str, beside: Str? = none) {
-  @now += 1h
-  var tx = fake_tx("vi", @now)
-  household = if beside is some(other) { @household_of(other) } else { tx.new_id() }
-  previous = @db.adults.get(id)?.household
-  @db.adults.put(id, Adult { name: name_from(id), household })
-  if previous is some(left) {
-    @db.says.put((left, id), Say { since: @now, reach: :everything })
-    if not @db.is_lived_in(left) { @db.homes.remove(left) }
-  }
-
-  @record(household)
-}
-
-fn FirstRelease.choose(edit self, id: Str, choices: Choices) {
-  @now += 1h
-  @db.consents.put(id, Consent { choices, given_at: @now })
-}
-
-fn FirstRelease.save(edit self, id: Str, details: Home) {
-  @now += 1h
-  household = @household_of(id)
-  @db.homes.put(household, Private(household, SavedHome { details }))
-  @record(household)
-}
-
-fn FirstRelease.give_up(edit self, id: Str, household: Str) { @db.says.remove((household, id)) }
-
-fn early_fingerprints(details: Home) -> List<Fingerprint> {
-  words = text_search.fold(details.address).replace(",", "").replace("-", " ").words().list()
-  var found = List<Text>()
-  if not words.is_empty() { found.push("address {words[..2].join(" ")}") }
-  if details.phone != "" { found.push("phone {details.phone.replace("-", "")}") }
-  found.map(saved => Fingerprint.from_stand_in(saved) else panic("this release can read it"))
-}
-
-fn FirstRelease.record(edit self, household: Str) {
-  for id in @db.residents(household) {
-    var all = traces_of(@db, id)
-    for fingerprint in early_fingerprints(@db.home_of(household)) {
-      if all.has(Trace { fingerprint, household }) { continue }
-      sources = all.filter(it => it.fingerprint == fingerprint)
-      for other in sources.flat_map(it => @db.sharers(it.household, :everything)) {
-        if @db.consents.has(other) and @household_of(other) != household {
-          @db.says.put((household, other), Say { since: @now, reach: :everything })
-        }
-      }
-
-      all.push(Trace { fingerprint, household })
-    }
-
-    @db.traces.put(id, Private(id, Traces { all }))
-  }
-}
-
-fn FirstRelease.upgraded(self) -> State {
-  var db = copy @db
-  catch_up(edit db, @now + 1h)
+fn upgraded(first: FirstRelease) -> State {
+  var db = copy first.db
+  catch_up(edit db, first.now + 1h)
   db
 }
 
 // Returns the details in the booklet after the upgrade.
-fn FirstRelease.printed(self) -> List<Text> { printed_from(@upgraded()) }
+fn printed_after_upgrade(first: FirstRelease) -> List<Text> { printed_from(upgraded(first)) }
 
 fn printed_from(saved: State) -> List<Text> {
   var db = copy saved
@@ -100,7 +34,7 @@ fn printed_from(saved: State) -> List<Text> {
   booklet.flat_map(it => [it.address, it.phone, it.children].filter_map(detail => detail?.text))
 }
 
-// ## Set histories
+// ## Set histories of the first release
 
 // Bo has been moved out of Ann's home and retyped its details, and Cy has joined him.
 fn retyped(has_ann_chosen: Bool = false) -> FirstRelease {
@@ -119,40 +53,40 @@ fn retyped(has_ann_chosen: Bool = false) -> FirstRelease {
 
 type Sequel = bo_stays | bo_moves_on | bo_moves_back | cy_takes_them
 
-fn FirstRelease.play(edit self, sequel: Sequel) {
+fn go_on(edit first: FirstRelease, sequel: Sequel) {
   match sequel {
     :bo_stays => {}
-    :bo_moves_on => @place("bo")
-    :bo_moves_back => @place("bo", beside: "ann")
+    :bo_moves_on => first.place("bo")
+    :bo_moves_back => first.place("bo", beside: "ann")
     :cy_takes_them => {
-      @place("cy")
-      @save("cy", elm_street)
-      @save("bo", Home {})
+      first.place("cy")
+      first.save("cy", elm_street)
+      first.save("bo", Home {})
     }
   }
 }
 
 test "an upgrade holds back retyped details, wherever whoever took them has gone" {
   var first = retyped()
-  first.play(each(Sequel.all))
+  go_on(edit first, each(Sequel.all))
   if each(false, true) { first.choose("ann", Choices {}) }
-  expect first.printed() == []
+  expect printed_after_upgrade(first) == []
 }
 
 test "so it does if she chose after they were retyped, and he then came back and left again" {
   var first = retyped()
   first.choose("ann", Choices {})
-  first.play(:bo_moves_back)
-  first.play(each(:bo_moves_on, :cy_takes_them))
-  expect first.printed() == []
+  go_on(edit first, :bo_moves_back)
+  go_on(edit first, each(:bo_moves_on, :cy_takes_them))
+  expect printed_after_upgrade(first) == []
 }
 
 test "a say that was given up stays given up, even if he has given up his own too" {
   var first = retyped(has_ann_chosen: true)
-  first.play(each(Sequel.all))
+  go_on(edit first, each(Sequel.all))
   first.give_up("ann", first.household_of("cy"))
   if each(false, true) { first.give_up("bo", first.household_of("ann")) }
-  expect first.printed() == ["12 Elm Street", "555-0100", "Mia"]
+  expect printed_after_upgrade(first) == ["12 Elm Street", "555-0100", "Mia"]
 }
 
 test "a say that an upgrade gave can be given up, and no restart brings it back" {
@@ -164,9 +98,9 @@ test "a say that an upgrade gave can be given up, and no restart brings it back"
   first.place("bo")
   first.save("bo", elm_street)
   expect printed_from(first.db) == ["12 Elm Street", "555-0100", "Mia"]
-  expect first.printed() == []
+  expect printed_after_upgrade(first) == []
 
-  var db = first.upgraded(), tx = fake_tx("ann", first.now + 2h)
+  var db = upgraded(first), tx = fake_tx("ann", first.now + 2h)
   _ = db.adults.update("ann", adult => { adult.account = "ann" })
   homes.give_up_say(edit db, edit tx, first.household_of("bo"), :everything)
   for _ in 0..2 { catch_up(edit db, first.now + 3h) }
@@ -186,9 +120,9 @@ test "so it does in a household that's older than her choices, or if he respelle
   address = each(elm_street.address, "Apt B-4, 12 Elm Street")
   first.save("bo", Home { ..elm_street, address })
   first.give_up("ann", first.household_of("cy"))
-  first.play(each(:bo_stays, :bo_moves_on, :bo_moves_back))
+  go_on(edit first, each(:bo_stays, :bo_moves_on, :bo_moves_back))
   first.db.are_says_complete = each(false, true)  // as it is under each later release
-  expect first.printed() == [address, "555-0100", "Mia"]
+  expect printed_after_upgrade(first) == [address, "555-0100", "Mia"]
 }
 
 test "she gets a say where the details were cleared, or where her number is now someone's own" {
@@ -199,14 +133,14 @@ test "she gets a say where the details were cleared, or where her number is now 
     first.db.phones.put("cy", Private("cy", SavedPhone { number: "555-0100" }))
   }
 
-  expect first.upgraded().says_of("ann") == [first.household_of("cy")]
+  expect upgraded(first).says_of("ann") == [first.household_of("cy")]
 }
 
 test "an upgrade doesn't hide a new address that was typed over hers" {
   var first = retyped()
   first.save("bo", Home { address: "9 Ash Way" })
-  first.play(each(:bo_stays, :bo_moves_on))
-  expect first.printed() == ["9 Ash Way"]
+  go_on(edit first, each(:bo_stays, :bo_moves_on))
+  expect printed_after_upgrade(first) == ["9 Ash Way"]
 }
 
 test "an upgrade holds back an address that was retyped in another order, whoever has it now" {
@@ -225,9 +159,9 @@ test "an upgrade holds back an address that was retyped in another order, whoeve
   first.save("bo", Home { address: typed })
   first.place("cy", beside: "bo")
   for id in ["bo", "cy"] { first.choose(id, all_to(:booklet)) }
-  first.play(each(:bo_stays, :bo_moves_on))
+  go_on(edit first, each(:bo_stays, :bo_moves_on))
   first.db.are_says_complete = each(false, true)
-  expect first.printed() == []
+  expect printed_after_upgrade(first) == []
 }
 
 test "an upgrade doesn't let someone who has left test a guess at what she has added since" {
@@ -237,7 +171,7 @@ test "an upgrade doesn't let someone who has left test a guess at what she has a
   first.save("bo", Home { address: "Rose Cottage" })
   first.place("bo")
   first.save("ann", Home { address: "Rose Cottage, 9 Quiet Lane" })
-  var db = first.upgraded()
+  var db = upgraded(first)
   his = first.household_of("bo")
   db.homes.put(his, Private(his, SavedHome { details: Home { address: "9 Quiet Lane" } }))
   says.record(edit db, first.now, his, :home_saved(Home {}))
@@ -245,7 +179,7 @@ test "an upgrade doesn't let someone who has left test a guess at what she has a
   expect db.says_of("ann") == []
 }
 
-// ## Drawn histories
+// ## Drawn histories of the first release
 
 const movers: List<Text> = ["bo", "cy", "di"]
 
@@ -302,8 +236,8 @@ test "after any history, her details are held back unless she gave up a say, and
       }
     }
 
-    if given_up.is_empty() { expect first.printed() == [] }
-    says = first.upgraded().says_of("ann")
+    if given_up.is_empty() { expect printed_after_upgrade(first) == [] }
+    says = upgraded(first).says_of("ann")
     expect says.all(it => reached.has(it))
     expect says.all(it => not given_up.has(it) or first.db.says.has((it, "ann")))
   }
@@ -311,20 +245,10 @@ test "after any history, her details are held back unless she gave up a say, and
 
 // ## Rows that are saved by hand
 
-// Bo left Ann's household at hour 2 and typed these details into his own, where she has no say.
-// Returns who has one there after the upgrade.
-fn says_after_upgrade(his: Home, she_chose_at: Duration?) -> List<Text> {
-  var db = State {}
-  for (id, household, details) in [("ann", "hers", elm_street), ("bo", "his", his)] {
-    db.adults.insert(id, Adult { name: name_from(id), household })
-    db.homes.insert(household, Private(household, SavedHome { details }))
-  }
-
-  shared = Trace { fingerprint: :house("12 elm"), household: "hers" }
-  typed = Trace { fingerprint: addresses.read(his.address)[0], household: "his" }
-
-  db.traces.insert("ann", Private("ann", Traces { all: [shared] }))
-  db.traces.insert("bo", Private("bo", Traces { all: [shared, typed] }))
+// Bo left Ann's household at hour 2 and typed this into his own, which was traced by its first two
+// words. Returns who has a say there after the upgrade.
+fn says_after_upgrade(his: Home, opening: Str, she_chose_at: Duration?) -> List<Text> {
+  var db = living_apart(elm_street, :house("12 elm"), his, :house(opening)).db
   db.says.insert(("hers", "bo"), Say { since: Moment.epoch() + 2h, reach: :everything })
   if she_chose_at is some(time) {
     db.consents.insert("ann", Consent { choices: Choices {}, given_at: Moment.epoch() + time })
@@ -335,104 +259,76 @@ fn says_after_upgrade(his: Home, she_chose_at: Duration?) -> List<Text> {
 }
 
 test "an upgrade gives a say that was missed, but not one that was given up or never due" {
-  expect says_after_upgrade(elm_street, she_chose_at: none) == ["ann"]
-  expect says_after_upgrade(elm_street, she_chose_at: 3h) == ["ann"]
-  expect says_after_upgrade(elm_street, she_chose_at: 1h) == []
-  expect says_after_upgrade(Home { address: "9 Ash Way" }, she_chose_at: none) == []
+  expect says_after_upgrade(elm_street, "12 elm", she_chose_at: none) == ["ann"]
+  expect says_after_upgrade(elm_street, "12 elm", she_chose_at: 3h) == ["ann"]
+  expect says_after_upgrade(elm_street, "12 elm", she_chose_at: 1h) == []
+  expect says_after_upgrade(Home { address: "9 Ash Way" }, "9 ash", she_chose_at: none) == []
 }
 
 test "a start traces the children that an earlier release didn't, and a second changes nothing" {
-  var db = State {}
-  db.adults.insert("bo", Adult { name: name_from("Bo"), household: "lees" })
-  db.homes.insert("lees", Private("lees", SavedHome { details: Home { children: "Mia" } }))
+  var rows = OldRows {}
+  rows.adult("bo", "lees")
+  rows.home("lees", Home { children: "Mia" })
   for _ in 0..2 {
-    catch_up(edit db, Moment.epoch())
-    expect traces_of(db, "bo") == [Trace { fingerprint: :child("mia"), household: "lees" }]
+    catch_up(edit rows.db, Moment.epoch())
+    expect traces_of(rows.db, "bo") == [Trace { fingerprint: :child("mia"), household: "lees" }]
   }
 }
 
 test "a start ends the requests that an earlier release left with no keeper, and no others" {
-  var db = State {}
-  adults: List<(Text, Text, state.Standing)> = [
-    ("ann", "lees", :asking), ("cy", "foxes", :asking), ("di", "foxes", :keeper),
-  ]
-  for (id, household, standing) in adults {
-    db.adults.insert(id, Adult { name: name_from(id), household, standing })
-  }
-
-  catch_up(edit db, Moment.epoch())
-  expect db.adults.all().values().map(it => it.standing) == [:placed, :asking, :keeper]
+  var rows = OldRows {}
+  rows.adult("ann", "lees", :asking)
+  rows.adult("cy", "foxes", :asking)
+  rows.adult("di", "foxes", :keeper)
+  catch_up(edit rows.db, Moment.epoch())
+  expect rows.db.adults.all().values().map(it => it.standing) == [:placed, :asking, :keeper]
 }
 
 test "a start recognizes a saved address that an earlier release knew only by its flat" {
-  var db = State {}
-  homes: List<(Text, Text, home.Address)> = [
-    ("ann", "hers", "12 Elm Street, Apt B-4"),
-    ("bo", "his", "Apt B-4, 12 Elm Street"),
-  ]
-  for (id, household, address) in homes {
-    db.adults.insert(id, Adult { name: name_from(id), household })
-    db.homes.insert(household, Private(household, SavedHome { details: Home { address } }))
-  }
-
-  shared = Trace { fingerprint: :house("12 elm"), household: "hers" }
-  typed = Trace { fingerprint: :house("apt b"), household: "his" }
-  db.traces.insert("ann", Private("ann", Traces { all: [shared] }))
-  db.traces.insert("bo", Private("bo", Traces { all: [shared, typed] }))
+  hers = Home { address: "12 Elm Street, Apt B-4" }
+  his = Home { address: "Apt B-4, 12 Elm Street" }
+  var db = living_apart(hers, :house("12 elm"), his, :house("apt b")).db
   catch_up(edit db, Moment.epoch())
   expect db.absent("his", :everything) == ["ann"]
 }
 
 test "an upgrade adds a number to a box that was traced without one, and to no other" {
-  var db = State {}
-  details = Home { address: "PO Box 12" }
-  db.homes.insert("hers", Private("hers", SavedHome { details }))
+  var rows = OldRows {}
+  rows.home("hers", Home { address: "PO Box 12" })
   bare = Trace { fingerprint: :house("po box"), household: "hers" }
-  older_box = [bare, Trace { ..bare, fingerprint: :box("5") }]
-  db.traces.insert("bo", Private("bo", Traces { all: [bare] }))
-  db.traces.insert("cy", Private("cy", Traces { all: older_box }))
-  db.left_traces.insert("hash", Private("hash", Traces { all: [bare] }))
-  catch_up(edit db, Moment.epoch())
-  expect traces_of(db, "bo") == [bare, Trace { ..bare, fingerprint: :box("12") }]
-  expect traces_in(db.left_traces.get("hash")) == traces_of(db, "bo")
-  expect traces_of(db, "cy") == older_box
+  for id in ["bo", "cy"] { rows.trace(id, bare.fingerprint, "hers") }
+  rows.trace("cy", :box("5"), "hers")
+  rows.db.left_traces.insert("hash", Private("hash", Traces { all: [bare] }))
+  catch_up(edit rows.db, Moment.epoch())
+  expect traces_of(rows.db, "bo") == [bare, Trace { ..bare, fingerprint: :box("12") }]
+  expect traces_in(rows.db.left_traces.get("hash")) == traces_of(rows.db, "bo")
+  expect traces_of(rows.db, "cy") == [bare, Trace { ..bare, fingerprint: :box("5") }]
 }
 
 test "an upgrade doesn't take one early box to have come from another" {
-  var db = State {}
-  boxes: List<(Text, Text, home.Address)> = [("ann", "hers", "Box 12"), ("bo", "his", "Box 97")]
-  var all = List<Trace>()
-  for (id, household, address) in boxes {
-    db.adults.insert(id, Adult { name: name_from(id), household })
-    db.homes.insert(household, Private(household, SavedHome { details: Home { address } }))
-    all.push(Trace { fingerprint: :house("po box"), household })
-    db.traces.insert(id, Private(id, Traces { all }))
-  }
-
+  bare = Fingerprint.house("po box")
+  var db = living_apart(Home { address: "Box 12" }, bare, Home { address: "Box 97" }, bare).db
   catch_up(edit db, Moment.epoch())
   expect traces.origins_of(db, "his").is_empty() and db.absent("his", :children).is_empty()
 }
 
 test "an upgrade works out where details were taken, and not where they came from" {
-  var db = State {}
-
   // Each adult's households, with the one that they live in last. Ed has come back home.
   journeys: List<(Text, List<Text>)> = [
     ("ann", ["hers", "away"]), ("al", ["first"]), ("bo", ["second", "third"]),
     ("cy", ["first", "hers"]), ("di", ["hers", "second"]), ("ed", ["visited", "hers"]),
   ]
 
-  for (id, households) in journeys {
-    household = households.last() else panic("they live somewhere")
-    db.adults.insert(id, Adult { name: name_from(id), household })
-    all = households.map(it => Trace { fingerprint: :house("12 elm"), household: it })
-    db.traces.insert(id, Private(id, Traces { all }))
+  var rows = OldRows {}
+  for (id, journey) in journeys {
+    rows.adult(id, journey.last() else panic("they live somewhere"))
+    for household in journey { rows.trace(id, :house("12 elm"), household) }
   }
 
-  db.says.insert(("hers", "ed"), Say { since: Moment.epoch(), reach: :everything })
-  note_earlier_origins(edit db)
-  moving_back.give_back_says(edit db, Moment.epoch(), "ann", "hers")
-  expect db.says_of("ann").sorted() == ["hers", "second", "third", "visited"]
+  rows.db.says.insert(("hers", "ed"), Say { since: Moment.epoch(), reach: :everything })
+  note_earlier_origins(edit rows.db)
+  moving_back.give_back_says(edit rows.db, Moment.epoch(), "ann", "hers")
+  expect rows.db.says_of("ann").sorted() == ["hers", "second", "third", "visited"]
 }
 
 // ## Restarts
