@@ -1,7 +1,6 @@
 import random
 import ../share/home { Home }
 import ./fingerprints
-import ./fingerprints { Fingerprint }
 
 expect opening_words(" 12, ÉLM Street\nSpringfield") == opening_words("12 Elm St")
 expect opening_words("12 Elm St") != opening_words("14 Elm St")

@@ -1,5 +1,5 @@
 // Gathers a household's saved rows, and has compose.stet make its entry from them.
-import ../share/choices { Audience, Choices }
+import ../share/choices { Audience }
 import ../share/entry { Entry, Listed }
 import ../share/home { Home }
 import ./access { Viewer }

@@ -10,9 +10,8 @@ import ../share/home { Home }
 import ./access
 import ./access { Enrolled }
 import ./fingerprints
-import ./fingerprints { Fingerprint }
 import ./says
-import ./state { Adult, database, Reach, SavedHome, Standing, State, Trace }
+import ./state { Adult, database, SavedHome, Standing, State, Trace }
 import ./stray_numbers
 import ./traces
 import ./tries

@@ -3,13 +3,15 @@ import tasks
 import test_tabs { css }
 import server/scenarios { becomes_true }
 import ../share/choices { Choices }
+import ./account
 import ./lees { elm_street, her_name_and_phone, in_full, the_lees }
+import ./listing
 import ./main { play }
 import ./parish {
-  Parishioner, admin, all_to, enrolled, joined, move, ordain, person, printed, start_afresh,
-  take_off_roll,
+  admin, enrolled, joined, joined_by_slip, move, ordain, person, start_afresh, take_off_roll,
 }
 import ./roll
+import ./witnesses
 
 with scenarios
 
@@ -30,7 +32,7 @@ test "an adult who hasn't answered holds back all that their household shares" {
   })
 }
 
-test "taking them off the roll shows nothing more, and a fresh start needs the details again" {
+test "taking an adult off the roll shows nothing more, and a fresh start needs the details again" {
   play(() => {
     (ann, bo) = the_lees(her_name_and_phone)
     take_off_roll(ann.id)
@@ -88,6 +90,26 @@ test "a request lapses when the last keeper leaves, even one that arrives late" 
 
     ann.client.send(asking)
     expect cy.client.send(Server.homes.mine()).askers.map(it => it.email) == ["ann@example.com"]
+  })
+}
+
+test "a request by someone who joined by slip lapses with the last keeper" {
+  play(() => {
+    the = witnesses.cast()
+    ann = joined_by_slip(the.ann, the.thomas)
+    asking = Server.homes.ask(person(the.ann).household)
+    ann.client.send(asking)
+    move(the.bo.id)
+    cy = joined("Cy Fox", beside: the.ann)
+    cy.save_home(Home { address: "3 Oak Rd" })
+    sent = cy.client.post_call(Server.homes.mine()).body
+      + cy.client.post_call(Server.listing.mine()).body
+    expect not sent.contains("Ann") and not sent.contains(ann.sign_in_name)
+    expect not cy.client.send(Server.account.me()).is_asked
+
+    ann.client.send(asking)
+    expect cy.client.send(Server.homes.mine()).askers.map(it => (it.name, it.email))
+      == [("Ann Lee", ann.sign_in_name)]
   })
 }
 

@@ -1,7 +1,6 @@
 // Plays random histories of moves and choices against the real server. After each step, it compares
 // what members and the booklet show with a plain account of who has shared what. That account knows
 // nothing of says, keepers' rows or traces.
-import calls { Seen }
 import server/private_rows { Private }
 import server/scenarios
 import ../share/choices { Audience, Choices }

@@ -7,7 +7,7 @@ import ./reset
 
 with scenarios
 
-test "an invitation still needs an email address" {
+test "an invitation needs an email address" {
   not_an_address = each("ann.lee.4821", "slip ann lee", "ann@lee", "")
   play(() => {
     expect admin().send(Server.invitations.send(enrolled("Ann Lee"), not_an_address)) fails e
@@ -15,7 +15,7 @@ test "an invitation still needs an email address" {
   })
 }
 
-test "so does an admin from the settings" {
+test "an admin from the settings needs an email address" {
   settings: [Str] = ["ADMIN_EMAIL=root", "ADMIN_PASSWORD=a-password"]
   scenarios.run(main.main, autostart: false, settings: settings, () => {
     since = checkpoint()

@@ -21,7 +21,7 @@ fn taken_while_out() -> (Parishioner, Parishioner, Parishioner) {
   (ann, bo, cy)
 }
 
-test "moving her back gives her a say over what was retyped while she was out" {
+test "moving someone back gives her a say over what was retyped while she was out" {
   play(() => {
     (ann, bo, cy) = taken_while_out()
     move(ann.id, beside: cy.id)
@@ -32,7 +32,7 @@ test "moving her back gives her a say over what was retyped while she was out" {
   })
 }
 
-test "so it does after both households were started afresh, but moving her elsewhere doesn't" {
+test "moving back gives a say after both households were started afresh, and other moves don't" {
   play(() => {
     (ann, bo, cy) = taken_while_out()
     for adult in [cy, bo] { start_afresh(adult.id) }
@@ -45,7 +45,7 @@ test "so it does after both households were started afresh, but moving her elsew
   })
 }
 
-test "moving her back renews a say that she gave up, though a fresh start doesn't" {
+test "moving someone back renews a say that she gave up, though a fresh start doesn't" {
   play(() => {
     (ann, bo, cy) = taken_while_out()
     move(ann.id, beside: cy.id)
@@ -71,7 +71,7 @@ test "being taken off the roll and added there again counts as moving back" {
   })
 }
 
-test "her say follows the details at second hand, even if whoever took them has left the roll" {
+test "moving back follows details at second hand, even if whoever took them has left the roll" {
   play(() => {
     (ann, bo, cy) = taken_while_out()
     di = joined("Di Orr", beside: bo.id)

@@ -172,7 +172,7 @@ test "someone who was moved out is asked about their say" with test_tabs {
   })
 }
 
-test "her listing warns her that the other household may have her own address" with test_tabs {
+test "giving up a say warns that the other household may have one's own address" with test_tabs {
   play(() => {
     ann = joined("Ann Lee")
     _ = bo_apart_from(ann.id)
@@ -182,7 +182,7 @@ test "her listing warns her that the other household may have her own address" w
   })
 }
 
-test "her notice says what the say covers" with test_tabs {
+test "a notice says what its say covers" with test_tabs {
   play(() => {
     (ann, bo) = mia_in_two_homes()
     tab = ann.client.open_tab("/listing")
@@ -217,7 +217,7 @@ fn asked_about_mia() -> (BrowserTab, Parishioner) {
   (tab, bo)
 }
 
-test "if her say grows while she's being asked, her answer gives up nothing" with test_tabs {
+test "if a say grows while its owner is being asked, her answer gives up nothing" with test_tabs {
   timing = each("at once", "after her page has heard", "while she's offline")
   play(() => {
     (tab, bo) = asked_about_mia()
@@ -241,7 +241,7 @@ test "if her say grows while she's being asked, her answer gives up nothing" wit
   })
 }
 
-test "if he only adds a child meanwhile, her answer is taken, for the children alone"
+test "if only a child is added while she's asked, an answer is taken for the children alone"
     with test_tabs {
   play(() => {
     (tab, bo) = asked_about_mia()

@@ -18,7 +18,7 @@ with scenarios
 
 // ## By email address
 
-test "being taken off the roll and added again doesn't shake her off" {
+test "being taken off the roll and added again doesn't free what was shared" {
   play(() => {
     take_off_roll(bo_beside(enrolled("Ann Lee")).id)
     bo = if each(false, true) { joined("Bo Lee") } else { invited(enrolled("Bo Lee"), "BO") }
@@ -32,7 +32,7 @@ test "being taken off the roll and added again doesn't shake her off" {
   })
 }
 
-test "nor does coming back into a household that already has her address" {
+test "coming back into a household that already has a shared address brings its says there" {
   play(() => {
     take_off_roll(bo_beside(enrolled("Ann Lee")).id)
     di = joined("Di Orr")
@@ -49,7 +49,7 @@ test "nor does coming back into a household that already has her address" {
   })
 }
 
-test "nor does lending his email address to someone else first" {
+test "someone is recognized even if his email address was lent to another adult first" {
   play(() => {
     take_off_roll(bo_beside(enrolled("Ann Lee")).id)
     decoy = enrolled("Cy Moss")
@@ -64,7 +64,7 @@ test "nor does lending his email address to someone else first" {
   })
 }
 
-test "nor does coming back as an admin" {
+test "someone who comes back as an admin is recognized by his email address" {
   play(() => {
     take_off_roll(bo_beside(enrolled("Ann Lee")).id)
     scenarios.kill()
@@ -122,7 +122,7 @@ test "someone who comes back by slip is known by their name, and a stranger isn'
   })
 }
 
-test "a slip for her old household gives her back her say, as an invitation would" {
+test "a slip for someone's old household gives her back her say, as an invitation would" {
   play(() => {
     the = witnesses.cast()
     cy = joined("Cy Fox", beside: the.bo.id)

@@ -94,7 +94,9 @@ test "wherever a detail is retyped, it's held back for those who shared it, and 
 
 // Generated histories repeat themselves, and missed a leak that took four steps. These are drawn
 // evenly.
-test "the same holds for histories in which every kind of step is common" (seed: u32) {
+test "retyped details are held back just as far as they should be, in evenly drawn histories" (
+  seed: u32,
+) {
   set_time_limit(5m)
   var rng = random.new(u64(seed))
   for _ in 0..50 {

@@ -43,7 +43,7 @@ test "a volunteer can't mark themself as clergy, or move in with someone" {
   })
 }
 
-test "nor can they move someone in with themself, though another volunteer can" {
+test "a volunteer can't move someone in with themself, though another volunteer can" {
   play(() => {
     (ann, vi) = (joined("Ann Lee"), joined("Vi Orr", role: :volunteer))
     moving = Server.roll.move(Seen.of(person(ann.id)), person(vi.id).household)

@@ -1,24 +1,25 @@
 import calls { Seen }
-import test_tabs { BrowserTab, css }
-import server/scenarios { becomes_true, wait }
+import test_tabs { css }
+import server/scenarios
 import ../share/choices { Choices }
 import ../share/home
 import ../share/home { Home }
 import ./directory
 import ./homes
 import ./lees {
-  ash_way, bo_apart_from, bo_beside, elm_street, her_name, in_full, mia_in_two_homes, the_lees,
+  ash_way, bo_apart_from, bo_beside, elm_street, her_name, in_full, mia_in_two_homes,
   the_lees_without_details, without_mia,
 }
 import ./listing
 import ./main { play }
 import ./parish {
-  Parishioner, admin, all_to, enrolled, invited, joined, move, ordain, person, printed,
-  start_afresh, take_off_roll,
+  admin, all_to, enrolled, joined, move, ordain, person, printed, start_afresh, take_off_roll,
 }
 import ./roll
 
 with scenarios
+
+// ## An adult's own number
 
 test "an adult's own number follows their own choice" {
   play(() => {
@@ -53,46 +54,6 @@ test "a number that two adults both gave stays shared, whatever the volunteer do
   })
 }
 
-test "an address that's typed into a new household brings its sharers' says with it" {
-  play(() => {
-    (ann, bo) = the_lees_without_details(her_name)
-    bo.save_home(Home { address: "12 Elm St" })
-    move(bo.id)
-    bo.save_home(Home { address: "12 Elm Street" })
-    expect bo.reads() == ["Ann Lee", "Bo Lee"]
-
-    // Once she gives that up, saving the form again doesn't bring it back.
-    ann.client.send(Server.homes.give_up_say(person(bo.id).household, :everything))
-    bo.save_home(Home { address: "12 Elm Street", children: "Mia" })
-    expect bo.reads() == ["Ann Lee", "Bo Lee, 12 Elm Street, Mia"]
-  })
-}
-
-test "another post office box isn't held back as if it were hers" {
-  play(() => {
-    (_, bo) = the_lees_without_details(her_name)
-    bo.save_home(Home { address: "12 Elm St", phone: "555-0100" })
-    bo.save_home(Home { address: "PO Box 12", phone: "555-0100" })
-    move(bo.id)
-    bo.save_home(Home { address: "PO Box 97" })
-    expect printed() == ["Bo Lee, PO Box 97"]
-
-    bo.save_home(Home { address: "P.O. Box 12" })
-    expect bo.reads() == ["Ann Lee", "Bo Lee"] and printed() == ["Bo Lee"]
-  })
-}
-
-test "someone who has left has no say over a new address, and can't test a guess at it" {
-  play(() => {
-    (ann, bo) = the_lees_without_details(her_name)
-    bo.save_home(Home { address: "12 Elm St" })
-    move(bo.id)
-    ann.save_home(Home { address: "9 Quiet Lane" })
-    bo.save_home(Home { address: each("3 Oak Rd", "9 Quiet Lane") })
-    expect bo.reads()[1].starts_with("Bo Lee, ")
-  })
-}
-
 test "someone who comes to a household later shares its phone too" {
   play(() => {
     (ann, _) = the_lees_without_details(her_name)
@@ -108,62 +69,33 @@ test "someone who comes to a household later shares its phone too" {
   })
 }
 
-test "a fresh start ends the say of someone who was placed by mistake and has never chosen" {
+test "a home phone can't be passed off as one's own number after a move and a fresh start" {
   play(() => {
-    bo = joined("Bo Lee")
-    bo.choose(all_to(:members))
-    bo.save_home(Home { address: "12 Elm St" })
-    move(enrolled("Cy Moss", beside: bo.id))
-    expect bo.reads() == ["Bo Lee"]
-
+    bo = bo_beside(enrolled("Ann Lee"))
+    move(bo.id)
     start_afresh(bo.id)
-    bo.save_home(Home { address: "12 Elm St" })
-    expect bo.reads() == ["Bo Lee, 12 Elm St"]
-  })
-}
-
-test "moving her out and starting afresh doesn't free the children's names" {
-  play(() => {
-    (ann, bo) = the_lees_without_details(her_name)
-    bo.save_home(Home { children: "Mia and Theo" })
-    move(ann.id)
-    start_afresh(bo.id)
-    bo.save_home(Home { children: "Ada and Nils" })
-    expect printed() == ["Bo Lee, Ada and Nils"]
-
-    bo.save_home(Home { children: "Ada, Theo" })
+    bo.save_phone("555-0100")
     expect printed() == ["Bo Lee"]
-    ann.client.send(Server.homes.give_up_say(person(bo.id).household, :everything))
-    expect printed() == ["Bo Lee, Ada, Theo"]
   })
 }
 
-// ## A housemate who hasn't chosen
+// ## An address that's respelled
 
-test "details that are typed into a new household stay with clergy, if she still lives there" {
+test "another post office box isn't held back as if it were the one that was shared" {
   play(() => {
-    bo = bo_apart_from(enrolled("Ann Lee"))
-    expect bo.reads() == ["Bo Lee"] and printed() == ["Bo Lee"]
+    (_, bo) = the_lees_without_details(her_name)
+    bo.save_home(Home { address: "12 Elm St", phone: "555-0100" })
+    bo.save_home(Home { address: "PO Box 12", phone: "555-0100" })
+    move(bo.id)
+    bo.save_home(Home { address: "PO Box 97" })
+    expect printed() == ["Bo Lee, PO Box 97"]
 
-    tom = joined("Tom Ray")
-    ordain(tom.id)
-    expect tom.reads() == ["Ann Lee, 12 Elm Street, 555-0100, Mia", in_full, "Tom Ray"]
-    for lee in tom.client.send(Server.directory.list())[..2] {
-      expect lee.address?.is_confidential == true and lee.phone?.is_confidential == true
-    }
+    bo.save_home(Home { address: "P.O. Box 12" })
+    expect bo.reads() == ["Ann Lee", "Bo Lee"] and printed() == ["Bo Lee"]
   })
 }
 
-test "starting the new household afresh and retyping doesn't shake her off" {
-  play(() => {
-    bo = bo_apart_from(enrolled("Ann Lee"))
-    start_afresh(bo.id)
-    bo.save_home(Home { address: "12 elm st", phone: "(217) 555-0100" })
-    expect bo.reads() == ["Bo Lee"] and printed() == ["Bo Lee"]
-  })
-}
-
-test "her address is recognized when its parts are typed in another order" {
+test "a shared address is recognized when its parts are typed in another order" {
   play(() => {
     bo = joined("Bo Lee", beside: enrolled("Ann Lee"))
     bo.choose(all_to(:booklet))
@@ -184,7 +116,7 @@ fn after_retyping(shared: home.Address, retyped: home.Address) -> (List<Text>, I
   (printed(), ann.client.send(Server.homes.mine()).former.size)
 }
 
-test "her address is recognized wherever its flat or its box is put" {
+test "a shared address is held back however it's respelled, and its sharer is told" {
   (shared, retyped) = each(
     ("12 Elm Street, Apt B-4", "Apt B-4, 12 Elm Street"),
     ("PO Box 44\n12 Elm Street", "12 Elm Street"),
@@ -201,7 +133,7 @@ test "her address is recognized wherever its flat or its box is put" {
   play(() => { expect after_retyping(shared, retyped) == (["Bo Lee"], 1) })
 }
 
-test "an address that is only like hers, or that has hers as its fourth house, gives her no say" {
+test "an address that's only like a shared one, or has it as a fourth house, brings no say" {
   (shared, retyped) = each(
     ("12 Elm Street\nMillbrook, IL 62704", "14 Elm Street\nMillbrook, IL 62704"),
     ("12 Elm Street, Apt 4\nMillbrook", "9 Ash Way, Apt 4\nMillbrook"),
@@ -217,7 +149,90 @@ test "an address that is only like hers, or that has hers as its fourth house, g
   })
 }
 
-test "once she chooses, her say in the new household is like any other" {
+// ## Details that are typed into another household
+
+test "an address that's typed into a new household brings its sharers' says with it" {
+  play(() => {
+    (ann, bo) = the_lees_without_details(her_name)
+    bo.save_home(Home { address: "12 Elm St" })
+    move(bo.id)
+    bo.save_home(Home { address: "12 Elm Street" })
+    expect bo.reads() == ["Ann Lee", "Bo Lee"]
+
+    // Once she gives that up, saving the form again doesn't bring it back.
+    ann.client.send(Server.homes.give_up_say(person(bo.id).household, :everything))
+    bo.save_home(Home { address: "12 Elm Street", children: "Mia" })
+    expect bo.reads() == ["Ann Lee", "Bo Lee, 12 Elm Street, Mia"]
+  })
+}
+
+test "someone who has left has no say over a new address, and can't test a guess at it" {
+  play(() => {
+    (ann, bo) = the_lees_without_details(her_name)
+    bo.save_home(Home { address: "12 Elm St" })
+    move(bo.id)
+    ann.save_home(Home { address: "9 Quiet Lane" })
+    bo.save_home(Home { address: each("3 Oak Rd", "9 Quiet Lane") })
+    expect bo.reads()[1].starts_with("Bo Lee, ")
+  })
+}
+
+test "a fresh start ends the say of someone who was placed by mistake and has never chosen" {
+  play(() => {
+    bo = joined("Bo Lee")
+    bo.choose(all_to(:members))
+    bo.save_home(Home { address: "12 Elm St" })
+    move(enrolled("Cy Moss", beside: bo.id))
+    expect bo.reads() == ["Bo Lee"]
+
+    start_afresh(bo.id)
+    bo.save_home(Home { address: "12 Elm St" })
+    expect bo.reads() == ["Bo Lee, 12 Elm St"]
+  })
+}
+
+test "moving a parent out and starting afresh doesn't free the children's names" {
+  play(() => {
+    (ann, bo) = the_lees_without_details(her_name)
+    bo.save_home(Home { children: "Mia and Theo" })
+    move(ann.id)
+    start_afresh(bo.id)
+    bo.save_home(Home { children: "Ada and Nils" })
+    expect printed() == ["Bo Lee, Ada and Nils"]
+
+    bo.save_home(Home { children: "Ada, Theo" })
+    expect printed() == ["Bo Lee"]
+    ann.client.send(Server.homes.give_up_say(person(bo.id).household, :everything))
+    expect printed() == ["Bo Lee, Ada, Theo"]
+  })
+}
+
+// ## A housemate who hasn't chosen
+
+test "retyped details stay with clergy while someone who hasn't chosen lives in the old home" {
+  play(() => {
+    bo = bo_apart_from(enrolled("Ann Lee"))
+    expect bo.reads() == ["Bo Lee"] and printed() == ["Bo Lee"]
+
+    tom = joined("Tom Ray")
+    ordain(tom.id)
+    expect tom.reads() == ["Ann Lee, 12 Elm Street, 555-0100, Mia", in_full, "Tom Ray"]
+    for lee in tom.client.send(Server.directory.list())[..2] {
+      expect lee.address?.is_confidential == true and lee.phone?.is_confidential == true
+    }
+  })
+}
+
+test "starting the new household afresh and retyping doesn't end the say of whoever stayed" {
+  play(() => {
+    bo = bo_apart_from(enrolled("Ann Lee"))
+    start_afresh(bo.id)
+    bo.save_home(Home { address: "12 elm st", phone: "(217) 555-0100" })
+    expect bo.reads() == ["Bo Lee"] and printed() == ["Bo Lee"]
+  })
+}
+
+test "a say that came before its owner had chosen follows her choices, and can be given up" {
   play(() => {
     ann = joined("Ann Lee")
     bo = bo_apart_from(ann.id)
@@ -229,7 +244,7 @@ test "once she chooses, her say in the new household is like any other" {
   })
 }
 
-test "she has no say over details that she never shared" {
+test "a former housemate has no say over details that she never shared" {
   play(() => {
     bo = bo_beside(enrolled("Ann Lee"))
     move(bo.id)
@@ -238,7 +253,7 @@ test "she has no say over details that she never shared" {
   })
 }
 
-test "once she's off the roll, a fresh start ends her say in the new household" {
+test "a fresh start of the new household ends the say of someone who is off the roll" {
   play(() => {
     ann = enrolled("Ann Lee")
     bo = bo_apart_from(ann)
@@ -251,7 +266,7 @@ test "once she's off the roll, a fresh start ends her say in the new household" 
   })
 }
 
-test "if she's the one who was moved out, a fresh start ends her say" {
+test "a fresh start ends the say of someone who was moved out and has never chosen" {
   play(() => {
     ann = enrolled("Ann Lee")
     bo = bo_beside(ann)
@@ -264,7 +279,7 @@ test "if she's the one who was moved out, a fresh start ends her say" {
   })
 }
 
-test "a fresh start ends her say even if the household that she was moved to has the same details" {
+test "a fresh start ends a leaver's unchosen say, even if her new home has the same details" {
   play(() => {
     ann = joined("Ann Lee")
     bo = bo_beside(ann.id)
@@ -276,7 +291,7 @@ test "a fresh start ends her say even if the household that she was moved to has
   })
 }
 
-test "starting her own household afresh isn't moving her out" {
+test "starting someone's own household afresh doesn't count as moving her out" {
   play(() => {
     ann = enrolled("Ann Lee")
     bo = bo_beside(ann)
@@ -292,7 +307,7 @@ test "starting her own household afresh isn't moving her out" {
   })
 }
 
-test "a fresh start doesn't shake her off once the housemate who brought the details has gone" {
+test "a fresh start doesn't end a say once the housemate who brought the details has gone" {
   play(() => {
     bo = bo_apart_from(enrolled("Ann Lee"))
     di = joined("Di Orr", beside: bo.id)
@@ -304,7 +319,7 @@ test "a fresh start doesn't shake her off once the housemate who brought the det
   })
 }
 
-test "a fresh start frees a new address that was typed over hers" {
+test "a fresh start frees a new address that was typed over a shared one" {
   play(() => {
     bo = bo_apart_from(enrolled("Ann Lee"))
     bo.save_home(Home { address: "9 Ash Way" })
@@ -316,7 +331,7 @@ test "a fresh start frees a new address that was typed over hers" {
   })
 }
 
-test "she gets a say even in a household that had the details before he lived with her" {
+test "a say is given even in a household that had the details before they were shared" {
   play(() => {
     (ann, di) = (enrolled("Ann Lee"), joined("Di Orr"))
     di.choose(Choices { ..all_to(:booklet), name: :clergy })
@@ -331,7 +346,7 @@ test "she gets a say even in a household that had the details before he lived wi
   })
 }
 
-test "so does someone who has chosen, even if she's moved out just before he goes back there" {
+test "someone who has chosen gets a say, even if she's moved out just before her details go" {
   play(() => {
     (ann, di) = (joined("Ann Lee"), joined("Di Orr"))
     ann.choose(Choices {})
@@ -364,17 +379,7 @@ test "retyping gives a say to whoever lives there then, but not back to someone 
   })
 }
 
-test "her home phone can't be passed off as his own number after he's moved" {
-  play(() => {
-    bo = bo_beside(enrolled("Ann Lee"))
-    move(bo.id)
-    start_afresh(bo.id)
-    bo.save_phone("555-0100")
-    expect printed() == ["Bo Lee"]
-  })
-}
-
-test "his listing tells him that the details are held back" with test_tabs {
+test "the listing of whoever retyped the details says that they are held back" with test_tabs {
   play(() => {
     tab = bo_apart_from(enrolled("Ann Lee")).client.open_tab("/listing")
     expect tab.texts(css(".preview :is(.name, .address, .phone)")) == ["Bo Lee", "Bo Lee"]
@@ -398,7 +403,7 @@ test "listing his daughter doesn't hide a father's new address or phone" {
   })
 }
 
-test "nor does it hide his new number when he gives that as his own" {
+test "listing his daughter doesn't hide a father's new number when he gives it as his own" {
   play(() => {
     (_, bo) = mia_in_two_homes()
     bo.save_phone(ash_way.phone)
@@ -406,7 +411,7 @@ test "nor does it hide his new number when he gives that as his own" {
   })
 }
 
-test "such a say follows just the children, and covers everything once her number is typed too" {
+test "a say over children's names follows just those, until a shared number is typed too" {
   play(() => {
     (_, bo) = mia_in_two_homes()
     start_afresh(bo.id)

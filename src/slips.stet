@@ -11,7 +11,7 @@ import ./contacts { Candidate, Contact }
 import ./logins
 import ./returning
 import ./says
-import ./state { Adult, database, Slip, State }
+import ./state { Adult, Slip, State }
 
 const lifetime = 720h
 

@@ -1,19 +1,11 @@
-import calls { Edit }
 import tasks
 import test_tabs { css }
 import server/scenarios { anonymous, checkpoint, count_files_containing, day, wait }
 import ../share/home { Home }
-import ./account
-import ./homes
 import ./invitations
-import ./listing { Personal }
 import ./main { play }
-import ./parish {
-  Parishioner, admin, all_to, as_member, enrolled, joined, joined_by_slip, mailed_code, name_from,
-  on_roll, printed, slip_for, take_off_roll,
-}
+import ./parish { admin, enrolled, joined, mailed_code, on_roll, slip_for, take_off_roll }
 import ./reset
-import ./witnesses
 
 with scenarios
 
@@ -89,26 +81,6 @@ test "of two volunteers who print all at the same time, only one gets each slip"
       printouts = tasks.map_index(2, i => volunteers[i].send(Server.slips.print_all()))
       expect printouts.map(it => it.sheets.size).sorted() == [0, 2]
     })
-  })
-}
-
-test "a request by someone who joined by slip lapses with the last keeper" {
-  play(() => {
-    the = witnesses.cast()
-    ann = joined_by_slip(the.ann, the.thomas)
-    asking = Server.homes.ask(parish.person(the.ann).household)
-    ann.client.send(asking)
-    parish.move(the.bo.id)
-    cy = joined("Cy Fox", beside: the.ann)
-    cy.save_home(Home { address: "3 Oak Rd" })
-    sent = cy.client.post_call(Server.homes.mine()).body
-      + cy.client.post_call(Server.listing.mine()).body
-    expect not sent.contains("Ann") and not sent.contains(ann.sign_in_name)
-    expect not cy.client.send(Server.account.me()).is_asked
-
-    ann.client.send(asking)
-    expect cy.client.send(Server.homes.mine()).askers.map(it => (it.name, it.email))
-      == [("Ann Lee", ann.sign_in_name)]
   })
 }
 

@@ -1,7 +1,6 @@
 // What the server does to its saved data as it starts. A new parish needs none of it. README.md
 // lists the releases, under Upgrading.
 import server/private_rows { Private }
-import ../share/home { Home }
 import ./addresses
 import ./fingerprints
 import ./fingerprints { Fingerprint }

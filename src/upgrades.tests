@@ -73,7 +73,7 @@ test "an upgrade holds back retyped details, wherever whoever took them has gone
   expect printed_after_upgrade(first) == []
 }
 
-test "so it does if she chose after they were retyped, and he then came back and left again" {
+test "an upgrade holds back details that were retyped before their sharer chose, after any moves" {
   var first = retyped()
   first.choose("ann", Choices {})
   go_on(edit first, :bo_moves_back)
@@ -81,7 +81,7 @@ test "so it does if she chose after they were retyped, and he then came back and
   expect printed_after_upgrade(first) == []
 }
 
-test "a say that was given up stays given up, even if he has given up his own too" {
+test "an upgrade brings back no say that was given up, even if the retyper gave up his own too" {
   var first = retyped(has_ann_chosen: true)
   go_on(edit first, each(Sequel.all))
   first.give_up("ann", first.household_of("cy"))
@@ -108,7 +108,7 @@ test "a say that an upgrade gave can be given up, and no restart brings it back"
   expect db.says_of("ann") == []
 }
 
-test "so it does in a household that's older than her choices, or if he respelled the address" {
+test "an upgrade brings back no say that was given up in an older household, or if respelled" {
   var first = FirstRelease {}
   for id in ["ann", "cy"] { first.place(id) }
   first.place("bo", beside: "ann")
@@ -125,7 +125,7 @@ test "so it does in a household that's older than her choices, or if he respelle
   expect printed_after_upgrade(first) == [address, "555-0100", "Mia"]
 }
 
-test "she gets a say where the details were cleared, or where her number is now someone's own" {
+test "an upgrade gives a say where details were cleared, or a shared number is now someone's own" {
   var first = retyped()
   is_cleared = each(true, false)
   first.save("bo", if is_cleared { Home {} } else { Home { address: "9 Ash Way" } })
@@ -136,7 +136,7 @@ test "she gets a say where the details were cleared, or where her number is now 
   expect upgraded(first).says_of("ann") == [first.household_of("cy")]
 }
 
-test "an upgrade doesn't hide a new address that was typed over hers" {
+test "an upgrade doesn't hide a new address that was typed over a shared one" {
   var first = retyped()
   first.save("bo", Home { address: "9 Ash Way" })
   go_on(edit first, each(:bo_stays, :bo_moves_on))
@@ -164,7 +164,7 @@ test "an upgrade holds back an address that was retyped in another order, whoeve
   expect printed_after_upgrade(first) == []
 }
 
-test "an upgrade doesn't let someone who has left test a guess at what she has added since" {
+test "an upgrade doesn't let someone who has left test a guess at what was added since" {
   var first = FirstRelease {}
   first.place("ann")
   first.place("bo", beside: "ann")
@@ -185,7 +185,7 @@ const movers: List<Text> = ["bo", "cy", "di"]
 
 // Ann stays at home, and allows only clergy. Her details are only ever typed by those who have
 // lived with them, so wherever they are, they came from her.
-test "after any history, her details are held back unless she gave up a say, and that stays so" (
+test "after any history, an upgrade holds back Ann's details, and keeps given up what she gave up" (
   seed: u32,
 ) {
   set_time_limit(2m)
@@ -344,7 +344,7 @@ test "a restart doesn't bring back a say that was given up" with scenarios {
   })
 }
 
-test "a restart doesn't take an address that she shared for the box that she has now"
+test "a restart doesn't take a shared address for the box that its household has now"
     with scenarios {
   shared = each("Post Office Cottage, Mill Lane", "P.O. Drawer 5")
   retyped = each(shared, "PO Box 43", "PO Box 44")
