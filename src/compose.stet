@@ -69,14 +69,14 @@ pub fn entry(household: Household, reader: Audience) -> Entry? {
   spec at_home = household.residents.map(it => it.choices)
   spec everyone =
     at_home + household.absent.filter(it => it.reach is :everything).map(it => it.choices)
-  spec for_children = (at_home + household.absent.map(it => it.choices)).map(it => it.children)
+  spec with_any_say = at_home + household.absent.map(it => it.choices)
   claim if result is some(shown) {
     shows(shown.address, household.home.address, everyone.all(it => permits(it.address, reader)))
       and shows(shown.phone, household.home.phone, everyone.all(it => permits(it.phone, reader)))
       and shows(
         shown.children,
         household.home.children,
-        for_children.all(it => permits(it, reader)),
+        with_any_say.all(it => permits(it.children, reader)),
       )
   }
 
@@ -85,7 +85,10 @@ pub fn entry(household: Household, reader: Audience) -> Entry? {
   claim if result is some(shown) {
     marks(shown.address, is_listed and everyone.all(it => permits(it.address, :members)))
       and marks(shown.phone, is_listed and everyone.all(it => permits(it.phone, :members)))
-      and marks(shown.children, is_listed and for_children.all(it => permits(it, :members)))
+      and marks(
+        shown.children,
+        is_listed and with_any_say.all(it => permits(it.children, :members)),
+      )
   }
 
   var adults =
@@ -98,7 +101,12 @@ pub fn entry(household: Household, reader: Audience) -> Entry? {
   prove is_unlisted == not is_listed
   (home, sharers) = (household.home, household.sharers())
   children_limits = household.children_limits()
-  prove children_limits.has(:clergy) == not for_children.all(it => permits(it, :members))
+  prove sharers == everyone
+  prove sharers.map(it => it.address).has(:clergy)
+    == not everyone.all(it => permits(it.address, :members))
+  prove sharers.map(it => it.phone).has(:clergy)
+    == not everyone.all(it => permits(it.phone, :members))
+  prove children_limits.has(:clergy) == not with_any_say.all(it => permits(it.children, :members))
   Entry {
     adults,
     address: detail(home.address, sharers.map(it => it.address), reader, is_unlisted),

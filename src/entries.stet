@@ -62,7 +62,7 @@ pub fn of_household(db: State, viewer: Viewer, id: Str) -> Entry? {
     }
   }
 
-  prove with_any_say.map(it => it.children).all(it => permits(it, reader))
+  prove with_any_say.all(it => permits(it.children, reader))
     == promise.all_allow(db, id, :children, it => it.children, reader)
   prove promise.has_right_details(db, id, reader, entry)
   prove every adult: Text, resident: Resident, listed: Listed {

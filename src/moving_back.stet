@@ -6,16 +6,22 @@ import ./traces { histories, origins_of, traces_of }
 
 // Whether an adult has a say wherever a detail that they shared in this household has been taken.
 pub spec fn has_says_back(before: State, after: State, id: Str, household: Str) -> Bool {
+  has_says_for(before, after, id, household, traces_of(before, id))
+}
+
+spec fn has_says_for(before: State, after: State, id: Str, household: Str, own: [Trace]) -> Bool {
   every place: Text {
     every origin in origins_of(before, place) {
-      every own in traces_of(before, id) {
-        if own.fingerprint == origin.fingerprint
-            and before.current_id(own.household) == household
-            and before.current_id(origin.household) == household {
-          after.has_say(id, place, origin.fingerprint.reach())
-        }
+      if was_shared_at_home(before, own, household, origin) {
+        after.has_say(id, place, origin.fingerprint.reach())
       }
     }
+  }
+}
+
+spec fn was_shared_at_home(db: State, own: [Trace], household: Str, origin: Trace) -> Bool {
+  db.current_id(origin.household) == household and any trace in own {
+    trace.fingerprint == origin.fingerprint and db.current_id(trace.household) == household
   }
 }
 
@@ -23,30 +29,12 @@ pub spec fn has_says_back(before: State, after: State, id: Str, household: Str) 
 pub fn give_back_says(edit db: State, now: Moment, id: Str, household: Str) {
   claim keeps_says(old db, db) and has_says_back(old db, db, id, household)
 
-  own = traces_of(db, id)
-  prove every origin: Trace {
-    every trace in own {
-      if trace.fingerprint == origin.fingerprint
-          and db.current_id(trace.household) == household
-          and db.current_id(origin.household) == household {
-        is_from_home(db, own, household, origin)
-      }
-    }
-  }
-
-  give_says_for(edit db, now, id, household, own)
+  give_says_for(edit db, now, id, household, traces_of(db, id))
 }
 
 // `own` are the adult's traces from before they came back.
 pub fn give_says_for(edit db: State, now: Moment, id: Str, household: Str, own: [Trace]) {
-  claim keeps_says(old db, db)
-  claim every place: Text {
-    every origin in origins_of(old db, place) {
-      if is_from_home(old db, own, household, origin) {
-        db.has_say(id, place, origin.fingerprint.reach())
-      }
-    }
-  }
+  claim keeps_says(old db, db) and has_says_for(old db, db, id, household, own)
 
   if not own.any(it => db.current_id(it.household) == household) { return }
 
@@ -57,7 +45,7 @@ pub fn give_says_for(edit db: State, now: Moment, id: Str, household: Str, own: 
   taken = places.flat_map(place => taken_to(db, own, household, place))
   prove every place: Text {
     every origin in origins_of(db, place) {
-      if is_from_home(db, own, household, origin) {
+      if was_shared_at_home(db, own, household, origin) {
         taken.has(Trace { ..origin, household: place })
       }
     }
@@ -75,7 +63,9 @@ pub fn give_says_for(edit db: State, now: Moment, id: Str, household: Str, own: 
 // Returns those of the adult's details that have been taken to this place, as traces there.
 fn taken_to(db: State, own: [Trace], household: Str, place: Str) -> List<Trace> {
   claim every origin in origins_of(db, place) {
-    if is_from_home(db, own, household, origin) { result.has(Trace { ..origin, household: place }) }
+    if was_shared_at_home(db, own, household, origin) {
+      result.has(Trace { ..origin, household: place })
+    }
   }
 
   origins_of(db, place)

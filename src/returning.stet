@@ -66,6 +66,8 @@ pub fn restore(edit db: State, now: Moment, id: Str, known_as: KnownAs) {
   own = traces_of(db, id)
   restored = traces_in(db.left_traces.get(known_as.key()))
   db.traces.put(id, Private(id, Traces { all: own + restored.filter(it => not own.has(it)) }))
+  prove every trace in restored { traces_of(db, id).has(trace) }
+  prove keeps_traces(old db, db)
   give_says_for(edit db, now, id, household, restored)
   record(edit db, now, household, :other)
 }

@@ -235,7 +235,6 @@ pub fn record(edit db: State, now: Moment, household: Str, event: Event) {
 
   findings = compare(db, household, event)
   act_on(edit db, now, household, findings)
-  prove every earlier in findings.brought { has_noted(old db, db, household, earlier) }
 }
 
 // `shared` is all that a household's adults share, and `brought` has their traces of whichever of
@@ -244,7 +243,7 @@ pub data Findings { shared: List<Fingerprint>, brought: List<Trace>, owed: List<
 
 // Compares a household's details with what each of its adults has shared before.
 pub fn compare(db: State, household: Str, event: Event) -> Findings {
-  claim result.shared == shared_fingerprints(db, household)
+  claim every fingerprint in saved_fingerprints(db, household) { result.shared.has(fingerprint) }
   claim every holder: Text, other: Text {
     every fingerprint in saved_fingerprints(db, household) {
       if db.lives_in(holder, household)
@@ -322,6 +321,21 @@ pub fn compare(db: State, household: Str, event: Event) -> Findings {
 }
 
 pub fn act_on(edit db: State, now: Moment, household: Str, findings: Findings) {
+  claim keeps_all(old db, db)
+  claim every it in findings.owed { db.has_say(it.0, household, it.1) }
+  claim every id: Text {
+    if db.has_say(id, household, :everything) {
+      (old db).has_say(id, household, :everything) or findings.owed.has((id, :everything))
+    }
+  }
+
+  claim every earlier in findings.brought { has_noted(old db, db, household, earlier) }
+  claim every id: Text {
+    every fingerprint in findings.shared {
+      if db.lives_in(id, household) { traces_of(db, id).has(Trace { fingerprint, household }) }
+    }
+  }
+
   Findings { shared, brought, owed } = findings
   residents = db.residents(household)
   _ = note_origins(edit db, household, brought)

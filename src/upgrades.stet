@@ -7,7 +7,7 @@ import ./fingerprints { Fingerprint }
 import ./households
 import ./says
 import ./says { give_says, keeps_all, keeps_says, still_at_home }
-import ./state { Reach, State, Trace, Traces }
+import ./state { Adult, Reach, State, Trace, Traces }
 import ./traces {
   has_traces_of, histories, keeps_origins, keeps_traces, note_origins, traces_in, traces_of,
 }
@@ -26,7 +26,7 @@ fn who_saved(db: State) -> SavedBy {
 // Call this at each start.
 pub fn catch_up(edit db: State, now: Moment) {
   // A start forgets nothing that anyone has shared, and ends no say.
-  claim keeps_all(old db, db) and keeps_left_traces(old db, db)
+  claim keeps_all(old db, db) and keeps_left_traces(old db, db) and keeps_roll(old db, db)
 
   saved_by = who_saved(db)
 
@@ -61,6 +61,16 @@ spec fn keeps_left_traces(before: State, after: State) -> Bool {
   }
 }
 
+// Whether every adult is as they were, unless it's that their request to be a keeper has ended.
+spec fn keeps_roll(before: State, after: State) -> Bool {
+  every id: Text {
+    after.adults.row(id) == before.adults.row(id)
+      or (before.adults.row(id) is some(adult)
+        and adult.standing is :asking
+        and after.adults.row(id) == Adult { ..adult, standing: :placed })
+  }
+}
+
 // ## At every start
 
 // An earlier release may not have traced all that this one does.
@@ -86,7 +96,13 @@ fn record_again(edit db: State, now: Moment, household: Str, given_up: [Text]) {
 
 // Releases 1 to 5 let a request outlive the last keeper.
 fn lapse_unheard_requests(edit db: State) {
-  for household in db.households() { households.lapse_requests(edit db, household) }
+  claim keeps_roll(old db, db)
+
+  for household in db.households() {
+    invariant keeps_roll(old db, db)
+
+    households.lapse_requests(edit db, household)
+  }
 }
 
 // ## Boxes and origins, for releases 1 to 4
