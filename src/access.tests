@@ -192,7 +192,7 @@ test "a volunteer who prints a slip can't tell a witness's hidden number" {
   })
 }
 
-// While he has tries left he could, as NOTES.md says.
+// While he has tries left he could, as README.md says.
 test "a placed housemate who has used his tries learns nothing from a guess that's right" {
   set_time_limit(5m)
   is_moved_out = each(false, true)

@@ -1,5 +1,5 @@
-// What the server does to its saved data as it starts. A new parish needs none of it. README.md
-// lists the releases, under Upgrading.
+// What the server does to its saved data as it starts. A new parish needs none of it. UPGRADING.md
+// numbers the releases.
 import server/private_rows { Private }
 import ./addresses
 import ./fingerprints

@@ -216,7 +216,7 @@ test "after any history, an upgrade holds back Ann's details, and keeps given up
       match rng.below(8) {
         0 => first.place(id)
         1 | 2 => if first.household_of(other) != household {
-          // Moving there and back again can erase the only sign of when she chose (README.md).
+          // Moving there and back again can erase the only sign of when she chose (UPGRADING.md).
           if chooses_at is not none and first.db.says.has((first.household_of(other), id)) {
             if returned.has(id) { continue }
             returned.add(id)
