@@ -1,9 +1,11 @@
 // Recognizes a post office box among an address's words. All boxes begin alike, so one goes by its
-// number. Each of the readings in addresses.stet asks for as much of a label as its place calls
-// for.
+// number. How clear its label has to be depends on where it stands.
 import ../share/home
 
 const sure_labels: List<Text> = ["po box", "p o box", "pobox", "pob", "p o b", "post office box"]
+
+const sure_words: List<List<Text>> =
+  sure_labels.map(it => it.words().list().map(word => Text(word)))
 
 // These may also be part of a name, as in Box Lane or The Old Post Box.
 const labels: List<Text> = sure_labels + ["box", "post box"]
@@ -27,10 +29,9 @@ pub fn at_start(words: [Text]) -> Text? {
 // Returns the box's number, if this word is one. That takes a sure label among the address's
 // `earlier` words, or else "box" just `before` it in its own part, and a word that's like a number.
 pub fn at_word(word: Str, earlier: [Text], before: [Text]) -> Text? {
-  spelled = " {earlier.join(" ")}"
   is_like_number = word.size == 1 or home.digits(word) != ""
-  is_labeled = sure_labels.any(label => spelled.ends_with(" {label}"))
-    or (before.last() == "box" and is_like_number)
+  is_labeled =
+    sure_words.any(label => earlier.ends_with(label)) or (before.last() == "box" and is_like_number)
   if is_labeled { number_in(word) } else { at_start([word]) }
 }
 

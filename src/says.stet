@@ -1,6 +1,6 @@
-// Who gets a say over a household when a detail that was shared elsewhere turns up there. Without
-// that, someone could get round a housemate's choice by entering the same address in a new
-// household.
+// An adult with a say over a household limits what it shows. This decides who gets one when a
+// detail that was shared elsewhere turns up there. Otherwise someone could get round a housemate's
+// choice by entering the same address in a new household.
 //
 // A say also comes from leaving a household (households.stet), and from being moved back into one
 // (moving_back.stet).
